@@ -1,0 +1,30 @@
+// Steps for the tests that run the real server, on a simulated network, disk and clock.
+import json
+import server/scenarios { Reply, TestClient, as_user }
+import ./main
+
+const office_token = "office-token-for-the-tests"
+
+pub fn with_server(scene: fn()) {
+  scenarios.run(main.main, settings: ["OFFICE_TOKENS=office:{office_token}"], scene)
+}
+
+pub fn office() -> TestClient {
+  as_user("office").with_header("authorization", "Bearer {office_token}")
+}
+
+pub data Enrolled { id: Text, client: TestClient }
+
+pub fn enroll(name: Str, role: Str) -> Enrolled {
+  reply = office().post("/people", json.object().put("name", name).put("role", role).finish())
+  Enrolled { id: reply.text_at("id"), client: as_user(name).with_login(reply) }
+}
+
+// A reply's status, and its error code if it's a refusal, as in "409 final".
+pub fn outcome(reply: Reply) -> Text {
+  if reply.status() < 400 {
+    "{reply.status()}"
+  } else {
+    "{reply.status()} {reply.text_at("error")}"
+  }
+}
