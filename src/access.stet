@@ -22,6 +22,10 @@ pub fn sign_in(request: http.SignInRequest, office_tokens: config.Tokens) -> aut
 // Who is asking. The fields are private, so that only this module can test them.
 pub check Viewer { role: Role }
 
+pub fn viewer_for(caller: http.SignedIn<Text>) -> Viewer {
+  Viewer { role: role_numbered(caller.role) }
+}
+
 // Who a change is for, which a handler can't set.
 pub fn writer_for(tx: Tx) -> Viewer { Viewer { role: role_numbered(tx.role) } }
 
