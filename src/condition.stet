@@ -1,0 +1,79 @@
+// How an item's condition is described, so that two handovers can be compared.
+//
+// Damage is a mark: one kind of damage, on one area of the item, at one severity. The words come
+// from fixed lists, so two crews who see the same scratch describe it alike.
+import json { Json }
+
+pub type Kind = scratch | dent | chip | crack | tear | stain | water | broken_part | malfunction
+
+// The areas don't overlap, or an old mark could pass for a new one under another area's name.
+pub type Area = top | bottom | front | back | left | right | inside
+
+pub table Severity | rank: Int {
+  minor            | 1
+  moderate         | 2
+  severe           | 3
+  ruined           | 4
+}
+
+// The severity is that of all the damage of this kind on this area, taken together.
+pub data Mark { kind: Kind, area: Area, severity: Severity }
+  where kind is not :malfunction or area is :inside, "a malfunction's area must be inside"
+
+pub Mark is Json
+
+pub fn Mark.is_same_spot(self, other: Mark) -> Bool { @kind == other.kind and @area == other.area }
+
+pub type Marks = List<Mark>
+  where it.size <= 20, "must have at most 20 marks",
+    every i in 0..it.size {
+      every j in 0..i { not it[i].is_same_spot(it[j]) }
+    }, "must have only one mark for each kind and area"
+
+// Words for people to read. They're never compared or valued.
+pub type Remark = Text where it.char_count() <= 200, "must have at most 200 characters"
+
+pub data Condition { missing: Bool = false, marks: Marks = [], remark: Remark = "" }
+  where not missing or marks.is_empty(), "a missing item can't have marks"
+
+pub Condition is Json
+
+// Returns how bad the damage of the mark's kind is on its area, or none if there isn't any.
+pub fn Condition.severity_at(self, spot: Mark) -> Severity? {
+  claim (result is none) == every mark in @marks { not mark.is_same_spot(spot) }
+  claim every mark in @marks {
+    if mark.is_same_spot(spot) { result == mark.severity }
+  }
+
+  @marks.first_where(mark => mark.is_same_spot(spot))?.severity
+}
+
+// A mark that came, went or changed its severity. None stands for no damage.
+pub data MarkChange { kind: Kind, area: Area, was: Severity?, now: Severity? }
+pub MarkChange is Json { writes_null = true }
+
+pub data Difference { was_missing: Bool, is_missing: Bool, marks: List<MarkChange> }
+pub Difference is Json
+
+pub fn Difference.is_empty(self) -> Bool { @was_missing == @is_missing and @marks.is_empty() }
+
+pub fn compare(earlier: Condition, later: Condition) -> Difference {
+  Difference {
+    was_missing: earlier.missing,
+    is_missing: later.missing,
+    // An item that's out of sight hasn't been repaired.
+    marks: if later.missing { [] } else { mark_changes(earlier, later) },
+  }
+}
+
+fn mark_changes(earlier: Condition, later: Condition) -> List<MarkChange> {
+  gone = earlier.marks.filter(mark => later.severity_at(mark) is none)
+  (later.marks + gone)
+    .map(spot => MarkChange {
+      kind: spot.kind,
+      area: spot.area,
+      was: earlier.severity_at(spot),
+      now: later.severity_at(spot),
+    })
+    .filter(change => change.was != change.now)
+}
