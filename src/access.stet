@@ -35,11 +35,11 @@ fn role_numbered(number: Int) -> Role {
   Role.all.first_where(role => role.number == number) else panic("sign_in gives everyone a role")
 }
 
-pub type Action = manage_people
+pub type Action = manage_people | manage_plans
 
 table may(role: Role, action: Action) -> Bool {
-  :office | :manage_people => true
-  _       | _              => false
+  :office | :manage_people or :manage_plans => true
+  _       | _                               => false
 }
 
 pub fn Viewer.permit(self, action: Action) {

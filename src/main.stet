@@ -8,10 +8,12 @@ import server/http
 import server/saved_state
 import ./access
 import ./routes/people
+import ./routes/plans
 import ./state { database }
 
 fn add_routes(edit router: http.Router<Text>) {
   people.add_routes(edit router)
+  plans.add_routes(edit router)
   router.health("/healthz", () => true)
 }
 

@@ -28,3 +28,16 @@ pub fn outcome(reply: Reply) -> Text {
     "{reply.status()} {reply.text_at("error")}"
   }
 }
+
+pub const released_value = """
+  \{"name":"Released value","terms":\{"pays":\{"by":"weight","per_pound":0.60},"deductible":0,
+  "damage_percent":\{"minor":10,"moderate":30,"severe":60}}}
+  """
+
+pub const full_value = """
+  \{"name":"Full value","terms":\{"pays":\{"by":"declared_value"},"deductible":250,
+  "damage_percent":\{"minor":10,"moderate":30,"severe":60}}}
+  """
+
+// Returns the plan's id.
+pub fn offer_plan(plan: Str) -> Text { office().post("/plans", plan).text_at("id") }

@@ -3,6 +3,7 @@ import error
 import server/saved_state { Tx }
 import server/store
 import ./person { Person, Role }
+import ./terms { Plan }
 
 pub data PersonIndexes { token_hash: store.Index<Text> }
 
@@ -14,6 +15,7 @@ pub PersonIndexes is store.Indexes<Text, Person> {
 
 pub type State {
   pub people: store.Table<Text, Person, store.InMemory, PersonIndexes> = store.Table(),
+  pub plans: store.Table<Text, Plan> = store.Table(),
 }
 
 pub State is store.Tables
@@ -33,9 +35,10 @@ pub State is saved_state.Stored {
 
   fn rules(before: State, after: State, edit tx: Tx) {
     // A new table won't compile until it's listed here.
-    State { people } = after
+    State { people, plans } = after
 
     by_office = people.all_changes(before.people, (_, _, _) => tx.role == Role.office.number)
-    tx.guard_rule("only the office enrolls people or changes their tokens", by_office)
+      and plans.all_changes(before.plans, (_, _, _) => tx.role == Role.office.number)
+    tx.guard_rule("only the office changes people and plans", by_office)
   }
 }
