@@ -1,0 +1,64 @@
+// What the harm to one item is worth, before the deductible.
+import ./condition { Condition, Mark }
+import ./item { Item }
+import ./terms { Amount, Money, Percent, Scale, Terms }
+
+pub data Valuation { cover: Amount, percent_lost: Percent, amount: Amount }
+
+pub fn value(terms: Terms, item: Item, pickup: Condition, delivery: Condition) -> Valuation {
+  require cover(terms, item) is not none
+
+  claim result.cover == cover(terms, item)
+  claim result.percent_lost == percent_lost(terms.damage_percent, pickup, delivery)
+
+  // The amount is that share of the cover, to the nearest cent, with a half going to the customer.
+  claim -50 < result.amount.units * 100 - result.cover.units * result.percent_lost <= 50
+
+  // The company never pays for what was already there, or more than the item is covered for.
+  claim if is_no_worse(pickup, delivery) { result.amount == 0 }
+  claim result.amount <= result.cover
+
+  // A customer whose item was lost gets all of its cover, whatever marks it had.
+  claim if delivery.missing and not pickup.missing { result.amount == result.cover }
+
+  covered = cover(terms, item) else panic("the item has a cover")
+  percent = percent_lost(terms.damage_percent, pickup, delivery)
+  Valuation {
+    cover: covered,
+    percent_lost: percent,
+    amount: (covered * percent).div(100, :half_up),
+  }
+}
+
+// The item was never handed over, or it arrived with only marks that were as bad at pickup.
+spec fn is_no_worse(pickup: Condition, delivery: Condition) -> Bool {
+  pickup.missing
+    or (not delivery.missing and every mark in delivery.marks {
+      any noted in pickup.marks {
+        noted.kind == mark.kind
+          and noted.area == mark.area
+          and noted.severity.rank >= mark.severity.rank
+      }
+    })
+}
+
+// The most that the plan pays for an item. It's none if that takes a value that wasn't declared.
+pub fn cover(terms: Terms, item: Item) -> Amount? {
+  match terms.pays {
+    :weight(rate) => rate.per_pound * item.weight_lb
+    :declared_value => item.declared_value
+  }
+}
+
+fn percent_lost(scale: Scale, pickup: Condition, delivery: Condition) -> Percent {
+  if pickup.missing { return 0 }
+  if delivery.missing { return 100 }
+  min(delivery.marks.sum(mark => percent_added(scale, pickup, mark)), 100)
+}
+
+// A mark that got worse earns only the difference. One that got better takes nothing off the
+// others.
+fn percent_added(scale: Scale, pickup: Condition, mark: Mark) -> Percent {
+  at_pickup = pickup.severity_at(mark).map(severity => scale.percent(severity)) else 0
+  max(scale.percent(mark.severity) - at_pickup, 0)
+}
