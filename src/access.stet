@@ -4,9 +4,11 @@ import error
 import server/auth
 import server/config
 import server/http
+import server/private_rows { Private, Reader }
 import server/saved_state { Tx }
+import ./move { Move }
 import ./person { Role }
-import ./state { database }
+import ./state { database, State }
 
 pub fn sign_in(request: http.SignInRequest, office_tokens: config.Tokens) -> auth.SignIn<Text> {
   if auth.verify_token(request.bearer(), office_tokens) is some(proof) {
@@ -20,14 +22,20 @@ pub fn sign_in(request: http.SignInRequest, office_tokens: config.Tokens) -> aut
 }
 
 // Who is asking. The fields are private, so that only this module can test them.
-pub check Viewer { role: Role }
+pub check Viewer { id: Text, role: Role }
 
 pub fn viewer_for(caller: http.SignedIn<Text>) -> Viewer {
-  Viewer { role: role_numbered(caller.role) }
+  claim result.id == caller.id and result.role.number == caller.role
+
+  Viewer { id: caller.id, role: role_numbered(caller.role) }
 }
 
 // Who a change is for, which a handler can't set.
-pub fn writer_for(tx: Tx) -> Viewer { Viewer { role: role_numbered(tx.role) } }
+pub fn writer_for(tx: Tx) -> Viewer {
+  claim result.id == tx.user_id and result.role.number == tx.role
+
+  Viewer { id: tx.user_id, role: role_numbered(tx.role) }
+}
 
 fn role_numbered(number: Int) -> Role {
   claim result.number == number
@@ -35,11 +43,12 @@ fn role_numbered(number: Int) -> Role {
   Role.all.first_where(role => role.number == number) else panic("sign_in gives everyone a role")
 }
 
-pub type Action = manage_people | manage_plans
+pub type Action = manage_people | manage_plans | book_move | see_move
 
 table may(role: Role, action: Action) -> Bool {
-  :office | :manage_people or :manage_plans => true
-  _       | _                               => false
+  _       | :see_move => true
+  :office | :manage_people or :manage_plans or :book_move => true
+  _       | _         => false
 }
 
 pub fn Viewer.permit(self, action: Action) {
@@ -48,4 +57,37 @@ pub fn Viewer.permit(self, action: Action) {
   if not may(@role, action) {
     fail error.forbidden("Your role can't do that.", code: "wrong_role")
   }
+}
+
+// The customer whose moves are all that the viewer may see. It's none for staff, who see every
+// move.
+pub fn Viewer.only_customer(self) -> Str? {
+  if @role is :customer { @id } else { none }
+}
+
+// The right to one move's rows, which is the only way that a handler can look inside them.
+pub check MoveFile { pub readonly id: Text, reader: Reader }
+
+// Another customer's move gets 404, as if it didn't exist.
+pub fn Viewer.open(self, state: State, id: Str, action: Action) -> MoveFile {
+  claim succeeds
+    == (may(@role, action)
+      and state.moves.row(id) is some(stored)
+      and (@role is not :customer or stored.owner == @id))
+  claim if succeeds and @role is :customer { result.reader.owner == @id }
+
+  @permit(action)
+  owner = error.found(state.moves.get(id)).owner
+  if @only_customer() is some(customer) and customer != owner { fail error.not_found() }
+  MoveFile { id, reader: private_rows.read_as(owner) }
+}
+
+pub fn MoveFile.customer(self) -> Str { @reader.owner }
+
+fn MoveFile.read<T>(self, stored: Private<T>) -> read T {
+  stored.read(@reader) else panic("all of a move's rows belong to its customer")
+}
+
+pub fn MoveFile.move(self, state: State) -> Move {
+  @read(state.moves.get(@id) else panic("a move is never removed"))
 }

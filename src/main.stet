@@ -5,15 +5,21 @@ import settings
 import system
 import server/config
 import server/http
+import server/private_rows
 import server/saved_state
 import ./access
+import ./routes/moves
 import ./routes/people
 import ./routes/plans
 import ./state { database }
 
+// A move's rows can only be read by someone whom `Viewer.open` lets in.
+claim never uses private_rows.read_as except [access.Viewer.open]
+
 fn add_routes(edit router: http.Router<Text>) {
   people.add_routes(edit router)
   plans.add_routes(edit router)
+  moves.add_routes(edit router)
   router.health("/healthz", () => true)
 }
 

@@ -41,3 +41,22 @@ pub const full_value = """
 
 // Returns the plan's id.
 pub fn offer_plan(plan: Str) -> Text { office().post("/plans", plan).text_at("id") }
+
+// A booked move, and the people who work on it.
+pub data Booking { path: Text, customer: TestClient, crew: TestClient, adjuster: TestClient }
+
+pub fn book_move(name: Str) -> Booking {
+  customer = enroll(name, "customer")
+  body = json.object()
+    .put("customer", customer.id)
+    .put("origin", "{name}'s old home")
+    .put("destination", "{name}'s new home")
+    .finish()
+
+  Booking {
+    path: "/moves/{office().post("/moves", body).text_at("id")}",
+    customer: customer.client,
+    crew: enroll("crew-of-{name}", "crew").client,
+    adjuster: enroll("adjuster-of-{name}", "adjuster").client,
+  }
+}

@@ -1,7 +1,9 @@
 // The stored data, and the rules that every change to it has to pass.
 import error
+import server/private_rows { Private }
 import server/saved_state { Tx }
 import server/store
+import ./move { Move }
 import ./person { Person, Role }
 import ./terms { Plan }
 
@@ -13,9 +15,17 @@ pub PersonIndexes is store.Indexes<Text, Person> {
   }
 }
 
+pub data MoveIndexes { customer: store.Index<Text> }
+
+pub MoveIndexes is store.Indexes<Text, Private<Move>> {
+  fn add_keys(edit self, _id: Text, stored: Private<Move>) { @customer.add(stored.owner) }
+}
+
+// The owner of a `Private` row is the customer whose move it's about.
 pub type State {
   pub people: store.Table<Text, Person, store.InMemory, PersonIndexes> = store.Table(),
   pub plans: store.Table<Text, Plan> = store.Table(),
+  pub moves: store.Table<Text, Private<Move>, store.InMemory, MoveIndexes> = store.Table(),
 }
 
 pub State is store.Tables
@@ -35,10 +45,14 @@ pub State is saved_state.Stored {
 
   fn rules(before: State, after: State, edit tx: Tx) {
     // A new table won't compile until it's listed here.
-    State { people, plans } = after
+    State { people, plans, moves } = after
 
     by_office = people.all_changes(before.people, (_, _, _) => tx.role == Role.office.number)
       and plans.all_changes(before.plans, (_, _, _) => tx.role == Role.office.number)
     tx.guard_rule("only the office changes people and plans", by_office)
+
+    same_customer =
+      moves.all_changes(before.moves, (_, was, now) => was is none or now?.owner == was?.owner)
+    tx.guard_rule("a move is never removed, or given to another customer", same_customer)
   }
 }
