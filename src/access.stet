@@ -43,12 +43,14 @@ fn role_numbered(number: Int) -> Role {
   Role.all.first_where(role => role.number == number) else panic("sign_in gives everyone a role")
 }
 
-pub type Action = manage_people | manage_plans | book_move | see_move
+pub type Action = manage_people | manage_plans | book_move | see_move | list_items | choose_cover
 
 table may(role: Role, action: Action) -> Bool {
-  _       | :see_move => true
-  :office | :manage_people or :manage_plans or :book_move => true
-  _       | _         => false
+  _         | :see_move     => true
+  :office   | :manage_people or :manage_plans or :book_move => true
+  :crew     | :list_items   => true
+  :customer | :choose_cover => true
+  _         | _             => false
 }
 
 pub fn Viewer.permit(self, action: Action) {
@@ -90,4 +92,8 @@ fn MoveFile.read<T>(self, stored: Private<T>) -> read T {
 
 pub fn MoveFile.move(self, state: State) -> Move {
   @read(state.moves.get(@id) else panic("a move is never removed"))
+}
+
+pub fn MoveFile.save_move(self, edit state: State, take move: Move) {
+  state.moves.put(@id, Private(@customer(), move))
 }

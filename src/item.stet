@@ -1,4 +1,5 @@
 // One of a household's belongings.
+import error
 import ./person { Name }
 import ./terms { Amount }
 
@@ -8,3 +9,14 @@ pub type ItemNumber = Int where it >= 1
 pub type Pounds = Int where 1 <= it <= 20_000
 
 pub data Item { name: Name, weight_lb: Pounds, declared_value: Amount? = none }
+
+// Takes what a request says about each of several items, and refuses one that names an item twice.
+pub fn by_number<T>(take lines: List<(ItemNumber, T)>) -> Map<ItemNumber, T> {
+  var found = Map<ItemNumber, T>()
+  for (number, said) in take lines {
+    error.check(not found.has(number), "Item {number} is named twice.", code: "repeated_item")
+    found[number] = said
+  }
+
+  found
+}

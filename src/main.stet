@@ -8,6 +8,7 @@ import server/http
 import server/private_rows
 import server/saved_state
 import ./access
+import ./routes/inventory
 import ./routes/moves
 import ./routes/people
 import ./routes/plans
@@ -20,6 +21,12 @@ fn add_routes(edit router: http.Router<Text>) {
   people.add_routes(edit router)
   plans.add_routes(edit router)
   moves.add_routes(edit router)
+
+  // These may name every item in a move.
+  router.with(http.Options { max_body: 8 << 20, cpu: 2s }, group => {
+    inventory.add_routes(edit group)
+  })
+
   router.health("/healthz", () => true)
 }
 

@@ -1,6 +1,43 @@
-// A household's move.
+// A household's move: what's being moved, and the cover that the customer chose for it.
+import error
+import ./item { Item, ItemNumber }
+import ./terms { Amount, Plan }
+
+pub const max_items = 2_000
 
 pub type Address = Text
   where not it.is_blank() and it.char_count() <= 300, "must have 1 to 300 characters"
 
-pub data Move { origin: Address, destination: Address }
+// `plan` is a copy, so that retiring a plan changes nothing for those who chose it.
+pub data Move {
+  origin: Address,
+  destination: Address,
+  items: Map<ItemNumber, Item> = Map(),
+  next_item: ItemNumber = 1,
+  plan: Plan? = none,
+}
+
+pub fn Move.add_item(edit self, take item: Item) -> ItemNumber {
+  if @items.size >= max_items {
+    fail error.conflict("A move has at most {max_items} items.", code: "too_many_items")
+  }
+
+  number = @next_item
+  @items[number] = item
+  @next_item += 1
+  number
+}
+
+pub fn Move.remove_item(edit self, number: ItemNumber) {
+  if not @items.has(number) { fail error.not_found() }
+  @items.retain((listed, _) => listed != number)
+}
+
+pub fn Move.declare_value(edit self, number: ItemNumber, value: Amount) {
+  edit item = @items.get(number) else fail unknown_item(number)
+  item.declared_value = value
+}
+
+pub fn unknown_item(number: ItemNumber) -> error.Error {
+  error.bad_request("Item {number} isn't on the inventory.", code: "unknown_item")
+}

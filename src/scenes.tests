@@ -60,3 +60,8 @@ pub fn book_move(name: Str) -> Booking {
     adjuster: enroll("adjuster-of-{name}", "adjuster").client,
   }
 }
+
+pub const furniture = """
+  \{"items":[\{"name":"Desk","weight_lb":80},\{"name":"Sofa","weight_lb":200},
+  \{"name":"Lamp","weight_lb":5}]}
+  """

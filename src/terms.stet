@@ -30,3 +30,4 @@ pub data Terms { pays: Basis, deductible: Amount, damage_percent: Scale }
 pub Terms is Json
 
 pub data Plan { name: Text, terms: Terms }
+pub Plan is Json

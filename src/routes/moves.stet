@@ -7,6 +7,7 @@ import server/verbs { Verbs }
 import /src/access { MoveFile }
 import /src/move { Address, Move }
 import /src/state { database, State }
+import /src/terms { Plan }
 import ./paging { Listing, Wanted }
 
 pub fn add_routes(edit router: http.Router<Text>) {
@@ -15,7 +16,7 @@ pub fn add_routes(edit router: http.Router<Text>) {
   router.read("GET /moves/:id", show)
 }
 
-data MoveView is Json { id: Text, customer: Text, origin: Text, destination: Text }
+data MoveView is Json { id: Text, customer: Text, origin: Text, destination: Text, plan: Plan? }
 
 fn view(state: State, file: MoveFile) -> MoveView {
   move = file.move(state)
@@ -24,6 +25,7 @@ fn view(state: State, file: MoveFile) -> MoveView {
     customer: file.customer(),
     origin: move.origin,
     destination: move.destination,
+    plan: move.plan,
   }
 }
 

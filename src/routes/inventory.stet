@@ -1,0 +1,98 @@
+// What's settled before pickup. The crew lists the items, and the customer chooses their cover.
+import error
+import json { Json }
+import server/http { Created, Reply, Request, Response, SignedIn }
+import server/verbs { Verbs }
+import /src/access
+import /src/item { by_number, Item, ItemNumber, Pounds }
+import /src/move { Move }
+import /src/person { Name }
+import /src/state { database }
+import /src/terms { Amount }
+
+pub fn add_routes(edit router: http.Router<Text>) {
+  router.read("GET /moves/:id/items", list_items)
+  router.write("POST /moves/:id/items", add_items)
+  router.write("DELETE /moves/:id/items/:item", remove_item)
+  router.write("PUT /moves/:id/plan", choose_plan)
+  router.write("POST /moves/:id/declared-values", declare_values)
+}
+
+data ItemView { item: Int, name: Text, weight_lb: Int, declared_value: Amount? }
+data ItemsView is Json { items: List<ItemView> }
+
+fn view(number: ItemNumber, item: Item) -> ItemView {
+  ItemView {
+    item: number,
+    name: item.name,
+    weight_lb: item.weight_lb,
+    declared_value: item.declared_value,
+  }
+}
+
+fn list_items(caller: SignedIn<Text>, request: Request, id: Str) -> ItemsView {
+  database.read(request, state => {
+    move = access.viewer_for(caller).open(state, id, :see_move).move(state)
+    ItemsView { items: move.items.map((number, item) => view(number, item)) }
+  })
+}
+
+data NewItem { name: Name, weight_lb: Pounds }
+data NewItems is Json { items: List<NewItem> }
+
+fn add_items(caller: SignedIn<Text>, request: Request, id: Str, new: NewItems) -> Response {
+  database.write(request, caller, (state, tx) => {
+    file = access.writer_for(tx).open(state, id, :list_items)
+    var move = file.move(state), added = List<ItemView>()
+    for sent in new.items {
+      item = Item { name: sent.name, weight_lb: sent.weight_lb }
+      added.push(view(move.add_item(item), item))
+    }
+
+    file.save_move(edit state, move)
+    Created(ItemsView { items: added }).respond()
+  })
+}
+
+fn remove_item(caller: SignedIn<Text>, request: Request, id: Str, item: ItemNumber) -> Response {
+  database.write(request, caller, (state, tx) => {
+    file = access.writer_for(tx).open(state, id, :list_items)
+    var move = file.move(state)
+    move.remove_item(item)
+    file.save_move(edit state, move)
+    http.empty(204)
+  })
+}
+
+data Choice is Json { plan: Text }
+
+fn choose_plan(caller: SignedIn<Text>, request: Request, id: Str, choice: Choice) -> Response {
+  database.write(request, caller, (state, tx) => {
+    file = access.writer_for(tx).open(state, id, :choose_cover)
+    plan = state.plans.get(choice.plan)
+      else fail error.bad_request("No plan on offer has that id.", code: "unknown_plan")
+    file.save_move(edit state, Move { ..file.move(state), plan })
+    http.empty(204)
+  })
+}
+
+data DeclaredValue { item: ItemNumber, value: Amount }
+data Declaration is Json { values: List<DeclaredValue> }
+
+fn declare_values(
+  caller: SignedIn<Text>,
+  request: Request,
+  id: Str,
+  sent: Declaration,
+) -> Response {
+  database.write(request, caller, (state, tx) => {
+    file = access.writer_for(tx).open(state, id, :choose_cover)
+    var move = file.move(state)
+    for number, value in by_number(sent.values.map(line => (line.item, line.value))) {
+      move.declare_value(number, value)
+    }
+
+    file.save_move(edit state, move)
+    http.empty(204)
+  })
+}

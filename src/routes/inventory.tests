@@ -1,0 +1,56 @@
+import server/scenarios
+import /src/scenes { book_move, full_value, furniture, office, offer_plan, outcome, with_server }
+
+with scenarios
+
+test "the crew lists items, and a number is never given out twice" {
+  with_server(() => {
+    ann = book_move("ann")
+    expect outcome(ann.customer.post("{ann.path}/items", furniture)) == "403 wrong_role"
+    expect ann.crew.post("{ann.path}/items", furniture).int_at("items.2.item") == 3
+    expect ann.crew.delete("{ann.path}/items/3").status() == 204
+    expect ann.crew.delete("{ann.path}/items/3").status() == 404
+    expect ann.crew.post("{ann.path}/items", furniture).int_at("items.0.item") == 4
+    expect ann.customer.get("{ann.path}/items").int_at("items.size") == 5
+  })
+}
+
+test "a batch that would overfill the inventory adds nothing" {
+  with_server(() => {
+    ann = book_move("ann")
+    boxes = NewItems { items: List.filled(1_998, NewItem { name: "Box", weight_lb: 1 }) }
+    expect ann.crew.post("{ann.path}/items", json.encode(boxes)).status() == 201
+    expect outcome(ann.crew.post("{ann.path}/items", furniture)) == "409 too_many_items"
+    expect ann.crew.get("{ann.path}/items").int_at("items.size") == 1_998
+  })
+}
+
+test "a customer keeps the plan that they chose, even once it's retired" {
+  with_server(() => {
+    (ann, bo, plan) = (book_move("ann"), book_move("bo"), offer_plan(full_value))
+    choice = json.encode(Choice { plan })
+    expect outcome(ann.crew.put("{ann.path}/plan", choice)) == "403 wrong_role"
+    expect bo.customer.put("{ann.path}/plan", choice).status() == 404
+    expect ann.customer.put("{ann.path}/plan", choice).status() == 204
+
+    expect office().delete("/plans/{plan}").status() == 204
+    expect ann.customer.get(ann.path).json_at("plan.terms.deductible") == "250.00"
+    expect outcome(bo.customer.put("{bo.path}/plan", choice)) == "400 unknown_plan"
+  })
+}
+
+test "a customer declares values, all or none" {
+  with_server(() => {
+    ann = book_move("ann")
+    path = "{ann.path}/declared-values"
+    expect ann.crew.post("{ann.path}/items", furniture).status() == 201
+    expect ann.customer.post(path, `{"values":[{"item":1,"value":899.99}]}`).status() == 204
+
+    two = `{"values":[{"item":1,"value":5},{"item":2,"value":6}]}`
+    expect outcome(ann.crew.post(path, two)) == "403 wrong_role"
+    expect outcome(ann.customer.post(path, two.replace("2", "9"))) == "400 unknown_item"
+    expect outcome(ann.customer.post(path, two.replace("2", "1"))) == "400 repeated_item"
+    expect ann.customer.post(path, two.replace("6", "-6")).status() == 400
+    expect ann.customer.get("{ann.path}/items").json_at("items.0.declared_value") == "899.99"
+  })
+}
