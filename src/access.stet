@@ -6,8 +6,10 @@ import server/config
 import server/http
 import server/private_rows { Private, Reader }
 import server/saved_state { Tx }
+import ./journey { Journey, RecordNumber, Stop }
 import ./move { Move }
-import ./person { Role }
+import ./person { Role, Signature }
+import ./record { Record }
 import ./state { database, State }
 
 pub fn sign_in(request: http.SignInRequest, office_tokens: config.Tokens) -> auth.SignIn<Text> {
@@ -37,20 +39,29 @@ pub fn writer_for(tx: Tx) -> Viewer {
   Viewer { id: tx.user_id, role: role_numbered(tx.role) }
 }
 
+pub fn signature(tx: Tx) -> Signature { Signature { by: tx.user_id, at: tx.now } }
+
 fn role_numbered(number: Int) -> Role {
   claim result.number == number
 
   Role.all.first_where(role => role.number == number) else panic("sign_in gives everyone a role")
 }
 
-pub type Action = manage_people | manage_plans | book_move | see_move | list_items | choose_cover
+pub type Action =
+  | manage_people
+  | manage_plans
+  | book_move
+  | see_move
+  | list_items
+  | choose_cover
+  | record_handover
 
 table may(role: Role, action: Action) -> Bool {
-  _         | :see_move     => true
+  _         | :see_move                       => true
   :office   | :manage_people or :manage_plans or :book_move => true
-  :crew     | :list_items   => true
-  :customer | :choose_cover => true
-  _         | _             => false
+  :crew     | :list_items or :record_handover => true
+  :customer | :choose_cover                   => true
+  _         | _                               => false
 }
 
 pub fn Viewer.permit(self, action: Action) {
@@ -86,7 +97,7 @@ pub fn Viewer.open(self, state: State, id: Str, action: Action) -> MoveFile {
 
 pub fn MoveFile.customer(self) -> Str { @reader.owner }
 
-fn MoveFile.read<T>(self, stored: Private<T>) -> read T {
+pub fn MoveFile.read<T>(self, stored: Private<T>) -> read T {
   stored.read(@reader) else panic("all of a move's rows belong to its customer")
 }
 
@@ -96,4 +107,21 @@ pub fn MoveFile.move(self, state: State) -> Move {
 
 pub fn MoveFile.save_move(self, edit state: State, take move: Move) {
   state.moves.put(@id, Private(@customer(), move))
+}
+
+pub fn MoveFile.journey(self, state: State) -> Journey {
+  stops = state.records.all()
+    .under(@id)
+    .map(row => Stop { record: row.key().1, place: row.read(stored => @read(stored).to) })
+  Journey { stops, records_made: state.records.count_under(@id) }
+}
+
+pub fn MoveFile.record(self, state: State, number: RecordNumber) -> Record {
+  @read(error.found(state.records.get((@id, number))))
+}
+
+pub fn MoveFile.add_record(self, edit state: State, take record: Record) -> RecordNumber {
+  number = state.records.count_under(@id) + 1
+  state.records.insert((@id, number), Private(@customer(), record))
+  number
 }

@@ -12,6 +12,7 @@ import ./routes/inventory
 import ./routes/moves
 import ./routes/people
 import ./routes/plans
+import ./routes/records
 import ./state { database }
 
 // A move's rows can only be read by someone whom `Viewer.open` lets in.
@@ -25,6 +26,7 @@ fn add_routes(edit router: http.Router<Text>) {
   // These may name every item in a move.
   router.with(http.Options { max_body: 8 << 20, cpu: 2s }, group => {
     inventory.add_routes(edit group)
+    records.add_routes(edit group)
   })
 
   router.health("/healthz", () => true)

@@ -2,6 +2,7 @@
 import error
 import ./item { Item, ItemNumber }
 import ./terms { Amount, Plan }
+import ./valuation
 
 pub const max_items = 2_000
 
@@ -36,6 +37,19 @@ pub fn Move.remove_item(edit self, number: ItemNumber) {
 pub fn Move.declare_value(edit self, number: ItemNumber, value: Amount) {
   edit item = @items.get(number) else fail unknown_item(number)
   item.declared_value = value
+}
+
+pub fn Move.check_ready_for_pickup(self) {
+  if @items.is_empty() {
+    fail error.conflict("The inventory is empty.", code: "no_items")
+  }
+
+  plan = @plan else fail error.conflict("The customer hasn't chosen a plan.", code: "no_plan")
+  for number, item in @items {
+    if valuation.cover(plan.terms, item) is none {
+      fail error.conflict("Item {number} needs a declared value.", code: "value_not_declared")
+    }
+  }
 }
 
 pub fn unknown_item(number: ItemNumber) -> error.Error {

@@ -17,3 +17,7 @@ pub type Name = Text
 
 // `token_hash` is the SHA-256 of their token, in hex.
 pub data Person { name: Name, role: Role, token_hash: Text? }
+
+// Who did something, and when.
+pub data Signature { by: Text, at: Moment }
+pub Signature is Json

@@ -65,3 +65,37 @@ pub const furniture = """
   \{"items":[\{"name":"Desk","weight_lb":80},\{"name":"Sofa","weight_lb":200},
   \{"name":"Lamp","weight_lb":5}]}
   """
+
+pub fn choose(booking: Booking, plan: Str) -> Reply {
+  booking.customer.put("{booking.path}/plan", json.object().put("plan", offer_plan(plan)).finish())
+}
+
+// A move that's ready for pickup, of a $900 desk, a $2,000 sofa and a $100 lamp.
+pub fn ready_move(name: Str, plan: Str) -> Booking {
+  booking = book_move(name)
+  values = `{"values":[{"item":1,"value":900},{"item":2,"value":2000},{"item":3,"value":100}]}`
+  expect booking.crew.post("{booking.path}/items", furniture).status() == 201
+  expect booking.customer.post("{booking.path}/declared-values", values).status() == 204
+  expect choose(booking, plan).status() == 204
+  booking
+}
+
+pub const sound = `{}`
+pub const scratched = `{"marks":[{"kind":"scratch","area":"top","severity":"minor"}]}`
+
+pub fn hand_over(
+  booking: Booking,
+  from: Str,
+  to: Str,
+  desk: Str = sound,
+  sofa: Str = sound,
+  lamp: Str = sound,
+) -> Reply {
+  booking.crew.post(
+    "{booking.path}/records",
+    """
+      \{"from":"{from}","to":"{to}","items":[
+      \{"item":1,"condition":{desk}},\{"item":2,"condition":{sofa}},\{"item":3,"condition":{lamp}}]}
+      """,
+  )
+}

@@ -5,6 +5,7 @@ import server/saved_state { Tx }
 import server/store
 import ./move { Move }
 import ./person { Person, Role }
+import ./record { Record }
 import ./terms { Plan }
 
 pub data PersonIndexes { token_hash: store.Index<Text> }
@@ -26,6 +27,7 @@ pub type State {
   pub people: store.Table<Text, Person, store.InMemory, PersonIndexes> = store.Table(),
   pub plans: store.Table<Text, Plan> = store.Table(),
   pub moves: store.Table<Text, Private<Move>, store.InMemory, MoveIndexes> = store.Table(),
+  pub records: store.Table<(Text, Int), Private<Record>> = store.Table(),  // by move and number
 }
 
 pub State is store.Tables
@@ -45,7 +47,7 @@ pub State is saved_state.Stored {
 
   fn rules(before: State, after: State, edit tx: Tx) {
     // A new table won't compile until it's listed here.
-    State { people, plans, moves } = after
+    State { people, plans, moves, records: _ } = after
 
     by_office = people.all_changes(before.people, (_, _, _) => tx.role == Role.office.number)
       and plans.all_changes(before.plans, (_, _, _) => tx.role == Role.office.number)

@@ -43,6 +43,7 @@ data NewItems is Json { items: List<NewItem> }
 fn add_items(caller: SignedIn<Text>, request: Request, id: Str, new: NewItems) -> Response {
   database.write(request, caller, (state, tx) => {
     file = access.writer_for(tx).open(state, id, :list_items)
+    file.journey(state).check_inventory_open()
     var move = file.move(state), added = List<ItemView>()
     for sent in new.items {
       item = Item { name: sent.name, weight_lb: sent.weight_lb }
@@ -57,6 +58,7 @@ fn add_items(caller: SignedIn<Text>, request: Request, id: Str, new: NewItems) -
 fn remove_item(caller: SignedIn<Text>, request: Request, id: Str, item: ItemNumber) -> Response {
   database.write(request, caller, (state, tx) => {
     file = access.writer_for(tx).open(state, id, :list_items)
+    file.journey(state).check_inventory_open()
     var move = file.move(state)
     move.remove_item(item)
     file.save_move(edit state, move)
@@ -69,6 +71,7 @@ data Choice is Json { plan: Text }
 fn choose_plan(caller: SignedIn<Text>, request: Request, id: Str, choice: Choice) -> Response {
   database.write(request, caller, (state, tx) => {
     file = access.writer_for(tx).open(state, id, :choose_cover)
+    file.journey(state).check_cover_open()
     plan = state.plans.get(choice.plan)
       else fail error.bad_request("No plan on offer has that id.", code: "unknown_plan")
     file.save_move(edit state, Move { ..file.move(state), plan })
@@ -87,6 +90,7 @@ fn declare_values(
 ) -> Response {
   database.write(request, caller, (state, tx) => {
     file = access.writer_for(tx).open(state, id, :choose_cover)
+    file.journey(state).check_cover_open()
     var move = file.move(state)
     for number, value in by_number(sent.values.map(line => (line.item, line.value))) {
       move.declare_value(number, value)

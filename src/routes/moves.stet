@@ -5,6 +5,7 @@ import server/http { Created, Reply, Request, Response, SignedIn }
 import server/private_rows { Private }
 import server/verbs { Verbs }
 import /src/access { MoveFile }
+import /src/journey { Place }
 import /src/move { Address, Move }
 import /src/state { database, State }
 import /src/terms { Plan }
@@ -16,7 +17,14 @@ pub fn add_routes(edit router: http.Router<Text>) {
   router.read("GET /moves/:id", show)
 }
 
-data MoveView is Json { id: Text, customer: Text, origin: Text, destination: Text, plan: Plan? }
+data MoveView is Json {
+  id: Text,
+  customer: Text,
+  origin: Text,
+  destination: Text,
+  place: Place,
+  plan: Plan?,
+}
 
 fn view(state: State, file: MoveFile) -> MoveView {
   move = file.move(state)
@@ -25,6 +33,7 @@ fn view(state: State, file: MoveFile) -> MoveView {
     customer: file.customer(),
     origin: move.origin,
     destination: move.destination,
+    place: file.journey(state).place(),
     plan: move.plan,
   }
 }

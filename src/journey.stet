@@ -1,0 +1,52 @@
+// The order of a move's handovers, and what each of them puts an end to.
+import error
+import json { Json }
+
+pub type Place = old_home | truck | warehouse | new_home
+pub Place is Json
+
+table can_hand_over(from: Place, to: Place) -> Bool {
+  :old_home  | :truck                            => true
+  :truck     | :truck or :warehouse or :new_home => true
+  :warehouse | :truck or :new_home               => true
+  _          | _                                 => false
+}
+
+// So a move has at most one pickup and one delivery.
+claim every place: Place {
+  not can_hand_over(place, :old_home) and not can_hand_over(:new_home, place)
+}
+
+// A move's records are numbered from 1, in the order that they were made.
+pub type RecordNumber = Int where it >= 1
+
+pub data Stop { record: RecordNumber, place: Place }
+
+pub data Journey { stops: List<Stop>, records_made: Size }
+
+// Where the goods are now.
+pub fn Journey.place(self) -> Place { @stops.last()?.place else :old_home }
+
+pub fn Journey.check_handover(self, from: Place, to: Place) {
+  if from != @place() {
+    fail error.conflict("The goods are at: {@place()}.", code: "wrong_place")
+  }
+
+  error.check(
+    can_hand_over(from, to),
+    "Goods can't go from {from} to {to}.",
+    code: "no_such_handover",
+  )
+}
+
+pub fn Journey.check_inventory_open(self) {
+  if not @stops.is_empty() { fail picked_up() }
+}
+
+pub fn Journey.check_cover_open(self) {
+  if @records_made > 0 { fail picked_up() }
+}
+
+fn picked_up() -> error.Error {
+  error.conflict("That can't change after pickup.", code: "picked_up")
+}

@@ -1,0 +1,83 @@
+// Recording handovers, and reading the records.
+import format
+import json { Json }
+import server/http { Created, Reply, Request, Response, SignedIn }
+import server/verbs { Verbs }
+import /src/access
+import /src/condition { Condition }
+import /src/item { by_number, ItemNumber }
+import /src/journey { Place, RecordNumber }
+import /src/person { Signature }
+import /src/record { entries_for, Record }
+import /src/state { database }
+import /src/terms { Amount }
+import ./paging { Listing, Wanted }
+
+pub fn add_routes(edit router: http.Router<Text>) {
+  router.write("POST /moves/:id/records", record_handover)
+  router.read("GET /moves/:id/records", list)
+  router.read("GET /moves/:id/records/:number", show)
+}
+
+data Summary is Json { number: Int, from: Place, to: Place, recorded: Signature }
+
+fn summary(number: RecordNumber, record: Record) -> Summary {
+  Summary { number, from: record.from, to: record.to, recorded: record.recorded }
+}
+
+data EntryView {
+  item: Int,
+  name: Text,
+  weight_lb: Int,
+  declared_value: Amount?,
+  condition: Condition,
+}
+
+data RecordView is Json { summary: format.Flat<Summary>, items: List<EntryView> }
+
+fn view(number: RecordNumber, record: Record) -> RecordView {
+  items = record.entries.map((item, entry) => EntryView {
+    item,
+    name: entry.item.name,
+    weight_lb: entry.item.weight_lb,
+    declared_value: entry.item.declared_value,
+    condition: entry.condition,
+  })
+
+  RecordView { summary: format.Flat(summary(number, record)), items }
+}
+
+data Finding { item: ItemNumber, condition: Condition }
+
+// `from` is asked for so that a request that's sent twice isn't taken for the next handover.
+data NewRecord is Json { from: Place, to: Place, items: List<Finding> }
+
+fn record_handover(caller: SignedIn<Text>, request: Request, id: Str, new: NewRecord) -> Response {
+  database.write(request, caller, (state, tx) => {
+    file = access.writer_for(tx).open(state, id, :record_handover)
+    (move, journey) = (file.move(state), file.journey(state))
+    journey.check_handover(new.from, new.to)
+    if new.from is :old_home { move.check_ready_for_pickup() }
+
+    entries = entries_for(move, by_number(new.items.map(found => (found.item, found.condition))))
+    record = Record { from: new.from, to: new.to, entries, recorded: access.signature(tx) }
+    number = file.add_record(edit state, record)
+    Created(summary(number, record)).respond()
+  })
+}
+
+fn list(caller: SignedIn<Text>, request: Request, id: Str, wanted: Wanted) -> Listing<Summary> {
+  database.read(request, state => {
+    file = access.viewer_for(caller).open(state, id, :see_move)
+    page = state.records.all()
+      .under(id)
+      .page(wanted.from, wanted.limit, ((_, number), stored) => summary(number, file.read(stored)))
+    Listing { items: page.items, next: page.next }
+  })
+}
+
+fn show(caller: SignedIn<Text>, request: Request, id: Str, number: RecordNumber) -> RecordView {
+  database.read(request, state => {
+    view(number, access.viewer_for(caller).open(state, id, :see_move).record(state, number))
+  })
+}
