@@ -55,12 +55,13 @@ pub type Action =
   | list_items
   | choose_cover
   | record_handover
+  | answer_record
 
 table may(role: Role, action: Action) -> Bool {
   _         | :see_move                       => true
   :office   | :manage_people or :manage_plans or :book_move => true
   :crew     | :list_items or :record_handover => true
-  :customer | :choose_cover                   => true
+  :customer | :choose_cover or :answer_record => true
   _         | _                               => false
 }
 
@@ -124,4 +125,8 @@ pub fn MoveFile.add_record(self, edit state: State, take record: Record) -> Reco
   number = state.records.count_under(@id) + 1
   state.records.insert((@id, number), Private(@customer(), record))
   number
+}
+
+pub fn MoveFile.save_record(self, edit state: State, number: RecordNumber, take record: Record) {
+  state.records.put((@id, number), Private(@customer(), record))
 }

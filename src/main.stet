@@ -13,10 +13,11 @@ import ./routes/moves
 import ./routes/people
 import ./routes/plans
 import ./routes/records
+import ./routes/signing
 import ./state { database }
 
-// A move's rows can only be read by someone whom `Viewer.open` lets in.
-claim never uses private_rows.read_as except [access.Viewer.open]
+// A move's rows can only be read by someone whom `Viewer.open` lets in, and by the rules.
+claim never uses private_rows.read_as except [access.Viewer.open, state.State.rules]
 
 fn add_routes(edit router: http.Router<Text>) {
   people.add_routes(edit router)
@@ -27,6 +28,7 @@ fn add_routes(edit router: http.Router<Text>) {
   router.with(http.Options { max_body: 8 << 20, cpu: 2s }, group => {
     inventory.add_routes(edit group)
     records.add_routes(edit group)
+    signing.add_routes(edit group)
   })
 
   router.health("/healthz", () => true)

@@ -21,3 +21,14 @@ pub data Person { name: Name, role: Role, token_hash: Text? }
 // Who did something, and when.
 pub data Signature { by: Text, at: Moment }
 pub Signature is Json
+
+pub type Reason = Text
+  where not it.is_blank() and it.char_count() <= 2_000, "must have 1 to 2,000 characters"
+
+// Who did something, when, and why.
+pub data Statement { by: Text, at: Moment, reason: Reason }
+pub Statement is Json
+
+pub fn Signature.because(self, reason: Reason) -> Statement {
+  Statement { by: @by, at: @at, reason }
+}

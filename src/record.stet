@@ -1,15 +1,58 @@
 // The record of one handover: the condition of every item, as a crew member found it.
 import error
+import json { Json }
 import ./condition { Condition }
 import ./item { Item, ItemNumber }
 import ./journey { Place }
 import ./move { Move, unknown_item }
-import ./person { Signature }
+import ./person { Signature, Statement }
 
 // The item is a copy, so that a record holds all that the customer is asked to sign for.
 pub data Entry { item: Item, condition: Condition }
 
-pub data Record { from: Place, to: Place, entries: Map<ItemNumber, Entry>, recorded: Signature }
+pub type Closing = countersigned(Signature)
+pub Closing is Json { tag = :member("as") }
+
+// What the crew wrote is never edited, so a record's number stands for exactly what's signed.
+pub data Record {
+  from: Place,
+  to: Place,
+  entries: Map<ItemNumber, Entry>,
+  recorded: Signature,
+  refusal: Statement? = none,
+  closing: Closing? = none,
+}
+
+pub type Status = unanswered | refused | countersigned
+pub Status is Json
+
+pub fn Record.status(self) -> Status {
+  match @closing {
+    none => if @refusal is none { :unanswered } else { :refused }
+    some(:countersigned(_)) => :countersigned
+  }
+}
+
+pub fn Record.countersign(edit self, signature: Signature) {
+  @check_open()
+  @closing = :countersigned(signature)
+}
+
+// The record stays open, so the customer can still change their mind.
+pub fn Record.refuse(edit self, refusal: Statement) {
+  @check_open()
+  if @refusal is not none {
+    fail error.conflict("You've already refused to sign.", code: "already_refused")
+  }
+
+  @refusal = refusal
+}
+
+fn Record.check_open(self) {
+  if @closing is not none {
+    fail error.conflict("The record is {@status()}, and can't change.", code: "record_closed")
+  }
+}
 
 // An item that the crew leaves out isn't taken to be sound, or lost: the record is refused.
 pub fn entries_for(move: Move, conditions: Map<ItemNumber, Condition>) -> Map<ItemNumber, Entry> {

@@ -99,3 +99,14 @@ pub fn hand_over(
       """,
   )
 }
+
+pub fn sign(booking: Booking, record: Int) -> Reply {
+  booking.customer.post("{booking.path}/records/{record}/countersignature", "")
+}
+
+pub fn refuse_record(booking: Booking, record: Int) -> Reply {
+  booking.customer.post(
+    "{booking.path}/records/{record}/refusal",
+    `{"reason":"That's not how it was."}`,
+  )
+}

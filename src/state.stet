@@ -47,7 +47,7 @@ pub State is saved_state.Stored {
 
   fn rules(before: State, after: State, edit tx: Tx) {
     // A new table won't compile until it's listed here.
-    State { people, plans, moves, records: _ } = after
+    State { people, plans, moves, records } = after
 
     by_office = people.all_changes(before.people, (_, _, _) => tx.role == Role.office.number)
       and plans.all_changes(before.plans, (_, _, _) => tx.role == Role.office.number)
@@ -56,5 +56,44 @@ pub State is saved_state.Stored {
     same_customer =
       moves.all_changes(before.moves, (_, was, now) => was is none or now?.owner == was?.owner)
     tx.guard_rule("a move is never removed, or given to another customer", same_customer)
+
+    closed_is_fixed =
+      records.all_old_rows(before.records, stored => contents(stored).closing is none)
+    kept_closed_is_fixed = tx.keeps_rule("a closed record never changes", closed_is_fixed)
+    proved require kept_closed_is_fixed
+
+    findings_are_fixed = records.all_changes(before.records, (_, was, now) => {
+      was is not some(earlier) or (now is some(later) and has_same_findings(earlier, later))
+    })
+
+    kept_findings_are_fixed =
+      tx.keeps_rule("what the crew recorded is never edited or removed", findings_are_fixed)
+    proved require kept_findings_are_fixed
+
+    signed_by_customer = records.all_changes(before.records, (_, _, now) => {
+      if now is some(stored) and contents(stored).closing is some(:countersigned(signature)) {
+        signature.by == tx.user_id and stored.owner == tx.user_id
+      } else {
+        true
+      }
+    })
+
+    kept_signed_by_customer =
+      tx.keeps_rule("only its customer countersigns a record", signed_by_customer)
+    proved require kept_signed_by_customer
   }
+}
+
+// This opens any customer's row, so it's only for the rules.
+fn contents<T>(stored: Private<T>) -> read T {
+  stored.read(private_rows.read_as(stored.owner)) else panic("an owner can read their own row")
+}
+
+fn has_same_findings(earlier: Private<Record>, later: Private<Record>) -> Bool {
+  (was, now) = (contents(earlier), contents(later))
+  earlier.owner == later.owner
+    and now.from == was.from
+    and now.to == was.to
+    and now.recorded == was.recorded
+    and now.entries == was.entries
 }

@@ -7,8 +7,8 @@ import /src/access
 import /src/condition { Condition }
 import /src/item { by_number, ItemNumber }
 import /src/journey { Place, RecordNumber }
-import /src/person { Signature }
-import /src/record { entries_for, Record }
+import /src/person { Signature, Statement }
+import /src/record { Closing, entries_for, Record, Status }
 import /src/state { database }
 import /src/terms { Amount }
 import ./paging { Listing, Wanted }
@@ -19,10 +19,26 @@ pub fn add_routes(edit router: http.Router<Text>) {
   router.read("GET /moves/:id/records/:number", show)
 }
 
-data Summary is Json { number: Int, from: Place, to: Place, recorded: Signature }
+pub data Summary is Json {
+  number: Int,
+  from: Place,
+  to: Place,
+  status: Status,
+  recorded: Signature,
+  refusal: Statement?,
+  closed: Closing?,
+}
 
-fn summary(number: RecordNumber, record: Record) -> Summary {
-  Summary { number, from: record.from, to: record.to, recorded: record.recorded }
+pub fn summary(number: RecordNumber, record: Record) -> Summary {
+  Summary {
+    number,
+    from: record.from,
+    to: record.to,
+    status: record.status(),
+    recorded: record.recorded,
+    refusal: record.refusal,
+    closed: record.closing,
+  }
 }
 
 data EntryView {

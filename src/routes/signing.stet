@@ -1,0 +1,47 @@
+// What becomes of a record once the crew has made it.
+import json { Json }
+import server/http { Request, Response, SignedIn }
+import server/verbs { Verbs }
+import /src/access
+import /src/journey { RecordNumber }
+import /src/person { Reason }
+import /src/state { database }
+import ./records { summary }
+
+pub fn add_routes(edit router: http.Router<Text>) {
+  router.write("POST /moves/:id/records/:number/countersignature", countersign)
+  router.write("POST /moves/:id/records/:number/refusal", refuse)
+}
+
+fn countersign(
+  caller: SignedIn<Text>,
+  request: Request,
+  id: Str,
+  number: RecordNumber,
+) -> Response {
+  database.write(request, caller, (state, tx) => {
+    file = access.writer_for(tx).open(state, id, :answer_record)
+    var record = file.record(state, number)
+    record.countersign(access.signature(tx))
+    file.save_record(edit state, number, record)
+    http.json_of(200, summary(number, record))
+  })
+}
+
+data Why is Json { reason: Reason }
+
+fn refuse(
+  caller: SignedIn<Text>,
+  request: Request,
+  id: Str,
+  number: RecordNumber,
+  why: Why,
+) -> Response {
+  database.write(request, caller, (state, tx) => {
+    file = access.writer_for(tx).open(state, id, :answer_record)
+    var record = file.record(state, number)
+    record.refuse(access.signature(tx).because(why.reason))
+    file.save_record(edit state, number, record)
+    http.json_of(200, summary(number, record))
+  })
+}
