@@ -111,9 +111,15 @@ pub fn MoveFile.save_move(self, edit state: State, take move: Move) {
 }
 
 pub fn MoveFile.journey(self, state: State) -> Journey {
-  stops = state.records.all()
-    .under(@id)
-    .map(row => Stop { record: row.key().1, place: row.read(stored => @read(stored).to) })
+  stops = state.records.all().under(@id).filter_map(row => row.read(stored => {
+    record = @read(stored)
+    if record.status() is :withdrawn {
+      none
+    } else {
+      some(Stop { record: row.key().1, place: record.to })
+    }
+  }))
+
   Journey { stops, records_made: state.records.count_under(@id) }
 }
 

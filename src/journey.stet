@@ -22,6 +22,7 @@ pub type RecordNumber = Int where it >= 1
 
 pub data Stop { record: RecordNumber, place: Place }
 
+// `stops` leaves out the records that were withdrawn, and `records_made` counts them too.
 pub data Journey { stops: List<Stop>, records_made: Size }
 
 // Where the goods are now.
@@ -39,10 +40,19 @@ pub fn Journey.check_handover(self, from: Place, to: Place) {
   )
 }
 
+// Taking out an earlier record would leave a gap in the journey.
+pub fn Journey.check_is_latest(self, record: RecordNumber) {
+  if @stops.last()?.record != record {
+    fail error.conflict("Only the latest handover's record can be withdrawn.", code: "not_latest")
+  }
+}
+
+// Withdrawing the pickup's record lets the crew correct the inventory.
 pub fn Journey.check_inventory_open(self) {
   if not @stops.is_empty() { fail picked_up() }
 }
 
+// It doesn't let the customer choose again, since by then they may know of some damage.
 pub fn Journey.check_cover_open(self) {
   if @records_made > 0 { fail picked_up() }
 }

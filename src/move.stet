@@ -1,6 +1,7 @@
 // A household's move: what's being moved, and the cover that the customer chose for it.
 import error
 import ./item { Item, ItemNumber }
+import ./journey { Journey }
 import ./terms { Amount, Plan }
 import ./valuation
 
@@ -34,9 +35,16 @@ pub fn Move.remove_item(edit self, number: ItemNumber) {
   @items.retain((listed, _) => listed != number)
 }
 
-pub fn Move.declare_value(edit self, number: ItemNumber, value: Amount) {
-  edit item = @items.get(number) else fail unknown_item(number)
-  item.declared_value = value
+// An item that's added after a withdrawn pickup still needs its first value.
+pub fn Move.declare_values(edit self, journey: Journey, values: Map<ItemNumber, Amount>) {
+  claim @plan == old @plan
+
+  journey.check_inventory_open()
+  for number, value in values {
+    edit item = @items.get(number) else fail unknown_item(number)
+    if item.declared_value is not none { journey.check_cover_open() }
+    item.declared_value = value
+  }
 }
 
 pub fn Move.check_ready_for_pickup(self) {

@@ -10,7 +10,7 @@ import ./person { Signature, Statement }
 // The item is a copy, so that a record holds all that the customer is asked to sign for.
 pub data Entry { item: Item, condition: Condition }
 
-pub type Closing = countersigned(Signature)
+pub type Closing = countersigned(Signature) | withdrawn(Statement)
 pub Closing is Json { tag = :member("as") }
 
 // What the crew wrote is never edited, so a record's number stands for exactly what's signed.
@@ -23,13 +23,14 @@ pub data Record {
   closing: Closing? = none,
 }
 
-pub type Status = unanswered | refused | countersigned
+pub type Status = unanswered | refused | countersigned | withdrawn
 pub Status is Json
 
 pub fn Record.status(self) -> Status {
   match @closing {
     none => if @refusal is none { :unanswered } else { :refused }
     some(:countersigned(_)) => :countersigned
+    some(:withdrawn(_)) => :withdrawn
   }
 }
 
@@ -46,6 +47,12 @@ pub fn Record.refuse(edit self, refusal: Statement) {
   }
 
   @refusal = refusal
+}
+
+// This is how the crew corrects a record: it stays on file, and they make another.
+pub fn Record.withdraw(edit self, withdrawal: Statement) {
+  @check_open()
+  @closing = :withdrawn(withdrawal)
 }
 
 fn Record.check_open(self) {

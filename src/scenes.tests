@@ -110,3 +110,7 @@ pub fn refuse_record(booking: Booking, record: Int) -> Reply {
     `{"reason":"That's not how it was."}`,
   )
 }
+
+pub fn withdraw_record(booking: Booking, record: Int) -> Reply {
+  booking.crew.post("{booking.path}/records/{record}/withdrawal", `{"reason":"Our mistake."}`)
+}

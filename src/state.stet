@@ -57,6 +57,27 @@ pub State is saved_state.Stored {
       moves.all_changes(before.moves, (_, was, now) => was is none or now?.owner == was?.owner)
     tx.guard_rule("a move is never removed, or given to another customer", same_customer)
 
+    plan_is_fixed = moves.all_changes(before.moves, (id, was, now) => {
+      if before.records.count_under(id) > 0 and was is some(earlier) and now is some(later) {
+        contents(later).plan == contents(earlier).plan
+      } else {
+        true
+      }
+    })
+
+    kept_plan_is_fixed = tx.keeps_rule("the plan never changes after pickup", plan_is_fixed)
+    proved require kept_plan_is_fixed
+
+    values_are_fixed = moves.all_changes(before.moves, (id, was, now) => {
+      if before.records.count_under(id) > 0 and was is some(earlier) and now is some(later) {
+        has_same_values(contents(earlier), contents(later))
+      } else {
+        true
+      }
+    })
+
+    tx.guard_rule("a declared value never changes after pickup", values_are_fixed)
+
     closed_is_fixed =
       records.all_old_rows(before.records, stored => contents(stored).closing is none)
     kept_closed_is_fixed = tx.keeps_rule("a closed record never changes", closed_is_fixed)
@@ -96,4 +117,10 @@ fn has_same_findings(earlier: Private<Record>, later: Private<Record>) -> Bool {
     and now.to == was.to
     and now.recorded == was.recorded
     and now.entries == was.entries
+}
+
+fn has_same_values(was: Move, now: Move) -> Bool {
+  now.items.all((number, item) => {
+    was.items.get(number)?.declared_value is not some(declared) or item.declared_value == declared
+  })
 }

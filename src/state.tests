@@ -96,3 +96,18 @@ test "only its customer countersigns a record" {
   expect saving_record(pickup(), countersigned("ann"), "crew", :crew) == rule
   expect saving_record(pickup(), countersigned("bo"), "bo", :customer) == rule
 }
+
+fn saving_move(before: State, move: Move) -> Text {
+  broken_by(before, "ann", :customer, state => state.moves.put("m", Private("ann", move)))
+}
+
+test "the plan and the declared values never change after pickup" {
+  (picked_up, no_plan) = (state_with(pickup()), Move { ..anns_move(), plan: none })
+  raised = Move { ..anns_move(), items: Map.of_pairs([(1, Item { ..desk, declared_value: 901 })]) }
+  expect saving_move(picked_up, no_plan) == "the plan never changes after pickup"
+  expect saving_move(picked_up, raised) == "a declared value never changes after pickup"
+
+  var booked = copy picked_up
+  booked.records.remove(("m", 1))
+  expect saving_move(booked, no_plan) == "" and saving_move(booked, raised) == ""
+}

@@ -90,12 +90,9 @@ fn declare_values(
 ) -> Response {
   database.write(request, caller, (state, tx) => {
     file = access.writer_for(tx).open(state, id, :choose_cover)
-    file.journey(state).check_cover_open()
+    values = by_number(sent.values.map(line => (line.item, line.value)))
     var move = file.move(state)
-    for number, value in by_number(sent.values.map(line => (line.item, line.value))) {
-      move.declare_value(number, value)
-    }
-
+    move.declare_values(file.journey(state), values)
     file.save_move(edit state, move)
     http.empty(204)
   })

@@ -11,6 +11,7 @@ import ./records { summary }
 pub fn add_routes(edit router: http.Router<Text>) {
   router.write("POST /moves/:id/records/:number/countersignature", countersign)
   router.write("POST /moves/:id/records/:number/refusal", refuse)
+  router.write("POST /moves/:id/records/:number/withdrawal", withdraw)
 }
 
 fn countersign(
@@ -41,6 +42,23 @@ fn refuse(
     file = access.writer_for(tx).open(state, id, :answer_record)
     var record = file.record(state, number)
     record.refuse(access.signature(tx).because(why.reason))
+    file.save_record(edit state, number, record)
+    http.json_of(200, summary(number, record))
+  })
+}
+
+fn withdraw(
+  caller: SignedIn<Text>,
+  request: Request,
+  id: Str,
+  number: RecordNumber,
+  why: Why,
+) -> Response {
+  database.write(request, caller, (state, tx) => {
+    file = access.writer_for(tx).open(state, id, :record_handover)
+    var record = file.record(state, number)
+    record.withdraw(access.signature(tx).because(why.reason))
+    file.journey(state).check_is_latest(number)
     file.save_record(edit state, number, record)
     http.json_of(200, summary(number, record))
   })

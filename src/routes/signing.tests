@@ -1,6 +1,8 @@
+import tasks
 import server/scenarios
 import /src/scenes {
-  book_move, full_value, hand_over, office, outcome, ready_move, refuse_record, sign, with_server,
+  book_move, choose, released_value, scratched, withdraw_record, full_value, hand_over, office,
+  outcome, ready_move, refuse_record, sign, with_server,
 }
 
 with scenarios
@@ -21,6 +23,7 @@ test "only the move's customer countersigns, and that closes the record" {
     expect signed.text_at("status") == "countersigned"
     expect outcome(sign(ann, 1)) == "409 record_closed"
     expect outcome(refuse_record(ann, 1)) == "409 record_closed"
+    expect outcome(withdraw_record(ann, 1)) == "409 record_closed"
     expect ann.customer.get(path).body == signed.body
   })
 }
@@ -37,5 +40,50 @@ test "a refusal doesn't hold up the truck, and stays on file if the customer sig
     signed = sign(ann, 1)
     expect signed.text_at("status") == "countersigned"
     expect signed.text_at("refusal.reason") == "That's not how it was."
+  })
+}
+
+test "the crew corrects a refused record by withdrawing it and making another" {
+  with_server(() => {
+    ann = ready_move("ann", full_value)
+    expect hand_over(ann, "old_home", "truck", desk: scratched).status() == 201
+    expect refuse_record(ann, 1).status() == 200
+    expect withdraw_record(ann, 1).text_at("status") == "withdrawn"
+    expect hand_over(ann, "old_home", "truck").int_at("number") == 2
+
+    expect outcome(sign(ann, 1)) == "409 record_closed"
+    expect ann.customer.get("{ann.path}/records/1").int_at("items.0.condition.marks.size") == 1
+    expect hand_over(ann, "truck", "new_home").int_at("number") == 3
+    expect outcome(withdraw_record(ann, 2)) == "409 not_latest"
+  })
+}
+
+test "withdrawing the pickup reopens the inventory, but not the cover" {
+  with_server(() => {
+    ann = ready_move("ann", full_value)
+    expect hand_over(ann, "old_home", "truck").status() == 201
+    expect withdraw_record(ann, 1).status() == 200
+    expect outcome(choose(ann, released_value)) == "409 picked_up"
+
+    rug = `{"items":[{"name":"Rug","weight_lb":30}]}`
+    expect ann.crew.post("{ann.path}/items", rug).int_at("items.0.item") == 4
+    (path, value) = ("{ann.path}/declared-values", `{"values":[{"item":4,"value":300}]}`)
+    expect outcome(ann.customer.post(path, value.replace("4", "1"))) == "409 picked_up"
+    expect outcome(ann.customer.post(path, value)) == "204"
+    expect outcome(ann.customer.post(path, value)) == "409 picked_up"
+  })
+}
+
+test "of a countersignature and a withdrawal that race, only one is saved" {
+  with_server(() => {
+    ann = ready_move("ann", full_value)
+    expect hand_over(ann, "old_home", "truck").status() == 201
+    outcomes = simulate(only: [], () => tasks.map_index(2, i => {
+      outcome(if i == 0 { sign(ann, 1) } else { withdraw_record(ann, 1) })
+    }))
+
+    expect outcomes.sorted() == ["200", "409 record_closed"]
+    winner = if outcomes[0] == "200" { "countersigned" } else { "withdrawn" }
+    expect ann.customer.get("{ann.path}/records/1").text_at("status") == winner
   })
 }
