@@ -56,11 +56,13 @@ pub type Action =
   | choose_cover
   | record_handover
   | answer_record
+  | adjust
 
 table may(role: Role, action: Action) -> Bool {
   _         | :see_move                       => true
   :office   | :manage_people or :manage_plans or :book_move => true
   :crew     | :list_items or :record_handover => true
+  :adjuster | :adjust                         => true
   :customer | :choose_cover or :answer_record => true
   _         | _                               => false
 }

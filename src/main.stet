@@ -8,6 +8,7 @@ import server/http
 import server/private_rows
 import server/saved_state
 import ./access
+import ./routes/disputes
 import ./routes/inventory
 import ./routes/moves
 import ./routes/people
@@ -29,6 +30,7 @@ fn add_routes(edit router: http.Router<Text>) {
     inventory.add_routes(edit group)
     records.add_routes(edit group)
     signing.add_routes(edit group)
+    disputes.add_routes(edit group)
   })
 
   router.health("/healthz", () => true)

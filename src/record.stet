@@ -7,10 +7,12 @@ import ./journey { Place }
 import ./move { Move, unknown_item }
 import ./person { Signature, Statement }
 
+const time_to_answer = 168h  // a week
+
 // The item is a copy, so that a record holds all that the customer is asked to sign for.
 pub data Entry { item: Item, condition: Condition }
 
-pub type Closing = countersigned(Signature) | withdrawn(Statement)
+pub type Closing = countersigned(Signature) | ruled(Statement) | withdrawn(Statement)
 pub Closing is Json { tag = :member("as") }
 
 // What the crew wrote is never edited, so a record's number stands for exactly what's signed.
@@ -21,15 +23,17 @@ pub data Record {
   recorded: Signature,
   refusal: Statement? = none,
   closing: Closing? = none,
+  corrections: Map<ItemNumber, Condition> = Map(),  // from an adjuster's ruling
 }
 
-pub type Status = unanswered | refused | countersigned | withdrawn
+pub type Status = unanswered | refused | countersigned | ruled | withdrawn
 pub Status is Json
 
 pub fn Record.status(self) -> Status {
   match @closing {
     none => if @refusal is none { :unanswered } else { :refused }
     some(:countersigned(_)) => :countersigned
+    some(:ruled(_)) => :ruled
     some(:withdrawn(_)) => :withdrawn
   }
 }
@@ -47,6 +51,27 @@ pub fn Record.refuse(edit self, refusal: Statement) {
   }
 
   @refusal = refusal
+}
+
+// When an adjuster may step in, which is once the customer has refused or has had time to answer.
+// It's none for a closed record.
+pub fn Record.disputed_from(self) -> Moment? {
+  if @closing is not none { return none }
+  @refusal?.at else (@recorded.at + time_to_answer)
+}
+
+pub fn Record.rule_on(edit self, ruling: Statement, take corrections: Map<ItemNumber, Condition>) {
+  @check_open()
+  if not (@disputed_from() is some(from) and from <= ruling.at) {
+    fail error.conflict("The customer still has time to answer.", code: "not_disputed")
+  }
+
+  if corrections.keys().first_where(number => not @entries.has(number)) is some(number) {
+    fail unknown_item(number)
+  }
+
+  @corrections = corrections
+  @closing = :ruled(ruling)
 }
 
 // This is how the crew corrects a record: it stays on file, and they make another.

@@ -22,12 +22,24 @@ pub MoveIndexes is store.Indexes<Text, Private<Move>> {
   fn add_keys(edit self, _id: Text, stored: Private<Move>) { @customer.add(stored.owner) }
 }
 
+pub data RecordIndexes { disputed_from: store.Index<Moment> }
+
+pub RecordIndexes is store.Indexes<(Text, Int), Private<Record>> {
+  fn add_keys(edit self, _key: (Text, Int), stored: Private<Record>) {
+    if stored.read_for_index(@disputed_from).disputed_from() is some(from) {
+      @disputed_from.add(from)
+    }
+  }
+}
+
 // The owner of a `Private` row is the customer whose move it's about.
 pub type State {
   pub people: store.Table<Text, Person, store.InMemory, PersonIndexes> = store.Table(),
   pub plans: store.Table<Text, Plan> = store.Table(),
   pub moves: store.Table<Text, Private<Move>, store.InMemory, MoveIndexes> = store.Table(),
-  pub records: store.Table<(Text, Int), Private<Record>> = store.Table(),  // by move and number
+  // A record's key is its move's id and its number.
+  pub records: store.Table<(Text, Int), Private<Record>, store.InMemory, RecordIndexes> =
+    store.Table(),
 }
 
 pub State is store.Tables

@@ -47,6 +47,7 @@ data EntryView {
   weight_lb: Int,
   declared_value: Amount?,
   condition: Condition,
+  ruled_condition: Condition?,
 }
 
 data RecordView is Json { summary: format.Flat<Summary>, items: List<EntryView> }
@@ -58,12 +59,17 @@ fn view(number: RecordNumber, record: Record) -> RecordView {
     weight_lb: entry.item.weight_lb,
     declared_value: entry.item.declared_value,
     condition: entry.condition,
+    ruled_condition: record.corrections.get(item),
   })
 
   RecordView { summary: format.Flat(summary(number, record)), items }
 }
 
-data Finding { item: ItemNumber, condition: Condition }
+pub data Finding is Json { item: ItemNumber, condition: Condition }
+
+pub fn conditions_of(findings: [Finding]) -> Map<ItemNumber, Condition> {
+  by_number(findings.map(found => (found.item, found.condition)))
+}
 
 // `from` is asked for so that a request that's sent twice isn't taken for the next handover.
 data NewRecord is Json { from: Place, to: Place, items: List<Finding> }
@@ -75,7 +81,7 @@ fn record_handover(caller: SignedIn<Text>, request: Request, id: Str, new: NewRe
     journey.check_handover(new.from, new.to)
     if new.from is :old_home { move.check_ready_for_pickup() }
 
-    entries = entries_for(move, by_number(new.items.map(found => (found.item, found.condition))))
+    entries = entries_for(move, conditions_of(new.items))
     record = Record { from: new.from, to: new.to, entries, recorded: access.signature(tx) }
     number = file.add_record(edit state, record)
     Created(summary(number, record)).respond()

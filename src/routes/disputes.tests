@@ -1,0 +1,54 @@
+import server/scenarios { day, wait }
+import /src/scenes {
+  full_value, hand_over, outcome, ready_move, refuse_record, scratched, sign, with_server,
+}
+
+with scenarios
+
+const no_scratch = `{"reason":"The photos show none.","corrections":[{"item":1,"condition":{}}]}`
+
+test "an adjuster rules on a refused record, and the crew's findings stay beside the ruling" {
+  with_server(() => {
+    ann = ready_move("ann", full_value)
+    path = "{ann.path}/records/1/ruling"
+    expect hand_over(ann, "old_home", "truck", desk: scratched).status() == 201
+    expect outcome(ann.adjuster.post(path, no_scratch)) == "409 not_disputed"
+    expect refuse_record(ann, 1).status() == 200
+    expect ann.adjuster.get("/disputes").text_at("items.0.record.status") == "refused"
+
+    for other in [ann.customer, ann.crew] {
+      expect outcome(other.get("/disputes")) == "403 wrong_role"
+      expect outcome(other.post(path, no_scratch)) == "403 wrong_role"
+    }
+
+    expect outcome(ann.adjuster.post(path, no_scratch.replace("1", "9"))) == "400 unknown_item"
+    expect ann.adjuster.post(path, no_scratch).text_at("status") == "ruled"
+    expect outcome(ann.adjuster.post(path, no_scratch)) == "409 record_closed"
+    expect outcome(sign(ann, 1)) == "409 record_closed"
+    expect ann.adjuster.get("/disputes").int_at("items.size") == 0
+
+    ruled = ann.customer.get("{ann.path}/records/1")
+    expect ruled.int_at("items.0.condition.marks.size") == 1
+    expect ruled.int_at("items.0.ruled_condition.marks.size") == 0
+  })
+}
+
+test "a week of silence counts as a refusal, but a signed record is never ruled on" {
+  with_server(() => {
+    ann = ready_move("ann", full_value)
+    (pickup, delivery) = ("{ann.path}/records/1/ruling", "{ann.path}/records/2/ruling")
+    expect hand_over(ann, "old_home", "truck").status() == 201
+    expect hand_over(ann, "truck", "new_home").status() == 201
+    expect sign(ann, 1).status() == 200
+
+    wait(day * 7 - 1m)
+    expect ann.adjuster.get("/disputes").int_at("items.size") == 0
+    expect outcome(ann.adjuster.post(delivery, no_scratch)) == "409 not_disputed"
+
+    wait(1m)
+    disputes = ann.adjuster.get("/disputes")
+    expect disputes.int_at("items.size") == 1 and disputes.int_at("items.0.record.number") == 2
+    expect outcome(ann.adjuster.post(pickup, no_scratch)) == "409 record_closed"
+    expect outcome(ann.adjuster.post(delivery, no_scratch)) == "200"
+  })
+}
