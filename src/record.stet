@@ -1,7 +1,7 @@
 // The record of one handover: the condition of every item, as a crew member found it.
 import error
 import json { Json }
-import ./condition { Condition }
+import ./condition { compare, Condition, Difference }
 import ./item { Item, ItemNumber }
 import ./journey { Place }
 import ./move { Move, unknown_item }
@@ -36,6 +36,17 @@ pub fn Record.status(self) -> Status {
     some(:ruled(_)) => :ruled
     some(:withdrawn(_)) => :withdrawn
   }
+}
+
+// An item's condition as it stands, after any ruling. It's none if the record has no such item.
+pub fn Record.condition_of(self, number: ItemNumber) -> Condition? {
+  entry = try @entries.get(number)
+  @corrections.get(number) else entry.condition
+}
+
+// Returns none unless both records have the item. Only a withdrawn one can have other items.
+pub fn Record.difference_since(self, earlier: Record, number: ItemNumber) -> Difference? {
+  compare(try earlier.condition_of(number), try @condition_of(number))
 }
 
 pub fn Record.countersign(edit self, signature: Signature) {

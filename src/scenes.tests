@@ -81,6 +81,7 @@ pub fn ready_move(name: Str, plan: Str) -> Booking {
 }
 
 pub const sound = `{}`
+pub const lost = `{"missing":true}`
 pub const scratched = `{"marks":[{"kind":"scratch","area":"top","severity":"minor"}]}`
 
 pub fn hand_over(

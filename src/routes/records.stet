@@ -4,7 +4,7 @@ import json { Json }
 import server/http { Created, Reply, Request, Response, SignedIn }
 import server/verbs { Verbs }
 import /src/access
-import /src/condition { Condition }
+import /src/condition { Condition, Difference }
 import /src/item { by_number, ItemNumber }
 import /src/journey { Place, RecordNumber }
 import /src/person { Signature, Statement }
@@ -17,6 +17,7 @@ pub fn add_routes(edit router: http.Router<Text>) {
   router.write("POST /moves/:id/records", record_handover)
   router.read("GET /moves/:id/records", list)
   router.read("GET /moves/:id/records/:number", show)
+  router.read("GET /moves/:id/changes", list_changes)
 }
 
 pub data Summary is Json {
@@ -101,5 +102,26 @@ fn list(caller: SignedIn<Text>, request: Request, id: Str, wanted: Wanted) -> Li
 fn show(caller: SignedIn<Text>, request: Request, id: Str, number: RecordNumber) -> RecordView {
   database.read(request, state => {
     view(number, access.viewer_for(caller).open(state, id, :see_move).record(state, number))
+  })
+}
+
+data Between is http.Query { from: RecordNumber, to: RecordNumber }
+data ItemChange { item: Int, name: Text, change: Difference }
+data Changes is Json { items: List<ItemChange> }
+
+fn list_changes(caller: SignedIn<Text>, request: Request, id: Str, between: Between) -> Changes {
+  database.read(request, state => {
+    file = access.viewer_for(caller).open(state, id, :see_move)
+    (earlier, later) = (file.record(state, between.from), file.record(state, between.to))
+    Changes {
+      items: later.entries.filter_map((item, entry) => {
+        change = try later.difference_since(earlier, item)
+        if change.is_empty() {
+          none
+        } else {
+          some(ItemChange { item, name: entry.item.name, change })
+        }
+      }),
+    }
   })
 }

@@ -1,6 +1,6 @@
 import server/scenarios
 import /src/scenes {
-  book_move, choose, furniture, full_value, hand_over, outcome, ready_move, released_value,
+  book_move, choose, furniture, full_value, hand_over, lost, outcome, ready_move, released_value,
   scratched, with_server,
 }
 
@@ -67,5 +67,22 @@ test "the items, their values and the plan are fixed at pickup" {
 
     raised = `{"values":[{"item":1,"value":5000}]}`
     expect outcome(ann.customer.post("{ann.path}/declared-values", raised)) == "409 picked_up"
+  })
+}
+
+test "two records are compared item by item" {
+  with_server(() => {
+    ann = ready_move("ann", full_value)
+    expect hand_over(ann, "old_home", "truck", desk: scratched).status() == 201
+    expect hand_over(ann, "truck", "warehouse", desk: scratched, sofa: scratched, lamp: lost)
+        .status()
+      == 201
+
+    changes = ann.customer.get("{ann.path}/changes?from=1&to=2")
+    expect changes.int_at("items.size") == 2 and changes.text_at("items.0.name") == "Sofa"
+    expect changes.json_at("items.0.change.marks")
+      == `[{"kind":"scratch","area":"top","was":null,"now":"minor"}]`
+    expect changes.json_at("items.1.change") == `{"was_missing":false,"is_missing":true,"marks":[]}`
+    expect ann.customer.get("{ann.path}/changes?from=1&to=3").status() == 404
   })
 }
