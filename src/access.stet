@@ -6,7 +6,9 @@ import server/config
 import server/http
 import server/private_rows { Private, Reader }
 import server/saved_state { Tx }
+import ./evidence { Evidence }
 import ./journey { Journey, RecordNumber, Stop }
+import ./ledger { Ledger }
 import ./move { Move }
 import ./person { Role, Signature }
 import ./record { Record }
@@ -56,15 +58,18 @@ pub type Action =
   | choose_cover
   | record_handover
   | answer_record
+  | file_claim
+  | see_claims
   | adjust
 
 table may(role: Role, action: Action) -> Bool {
-  _         | :see_move                       => true
-  :office   | :manage_people or :manage_plans or :book_move => true
-  :crew     | :list_items or :record_handover => true
-  :adjuster | :adjust                         => true
-  :customer | :choose_cover or :answer_record => true
-  _         | _                               => false
+  _                                 | :see_move                       => true
+  :customer or :adjuster or :office | :see_claims                     => true
+  :office                           | :manage_people or :manage_plans or :book_move => true
+  :crew                             | :list_items or :record_handover => true
+  :adjuster                         | :adjust                         => true
+  :customer                         | :choose_cover or :answer_record or :file_claim => true
+  _                                 | _                               => false
 }
 
 pub fn Viewer.permit(self, action: Action) {
@@ -137,4 +142,17 @@ pub fn MoveFile.add_record(self, edit state: State, take record: Record) -> Reco
 
 pub fn MoveFile.save_record(self, edit state: State, number: RecordNumber, take record: Record) {
   state.records.put((@id, number), Private(@customer(), record))
+}
+
+pub fn MoveFile.evidence(self, state: State) -> Evidence {
+  (pickup, delivery) = @journey(state).ends()
+  plan = @move(state).plan else panic("nothing is picked up without a plan")
+  Evidence(plan.terms, @record(state, pickup), @record(state, delivery))
+}
+
+// It's none until the first claim is filed.
+pub fn MoveFile.ledger(self, state: State) -> Ledger? { @read(try state.ledgers.get(@id)) }
+
+pub fn MoveFile.save_ledger(self, edit state: State, take ledger: Ledger) {
+  state.ledgers.put(@id, Private(@customer(), ledger))
 }

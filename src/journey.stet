@@ -28,6 +28,15 @@ pub data Journey { stops: List<Stop>, records_made: Size }
 // Where the goods are now.
 pub fn Journey.place(self) -> Place { @stops.last()?.place else :old_home }
 
+// Returns the numbers of the pickup's and the delivery's records.
+pub fn Journey.ends(self) -> (RecordNumber, RecordNumber) {
+  if @place() is not :new_home {
+    fail error.conflict("The goods haven't been delivered.", code: "not_delivered")
+  }
+
+  (@stops[0].record, @stops[@stops.size - 1].record)
+}
+
 pub fn Journey.check_handover(self, from: Place, to: Place) {
   if from != @place() {
     fail error.conflict("The goods are at: {@place()}.", code: "wrong_place")

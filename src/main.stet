@@ -8,6 +8,7 @@ import server/http
 import server/private_rows
 import server/saved_state
 import ./access
+import ./routes/claims
 import ./routes/disputes
 import ./routes/inventory
 import ./routes/moves
@@ -31,6 +32,7 @@ fn add_routes(edit router: http.Router<Text>) {
     records.add_routes(edit group)
     signing.add_routes(edit group)
     disputes.add_routes(edit group)
+    claims.add_routes(edit group)
   })
 
   router.health("/healthz", () => true)

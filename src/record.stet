@@ -38,6 +38,8 @@ pub fn Record.status(self) -> Status {
   }
 }
 
+pub fn Record.is_binding(self) -> Bool { @status() is :countersigned | :ruled }
+
 // An item's condition as it stands, after any ruling. It's none if the record has no such item.
 pub fn Record.condition_of(self, number: ItemNumber) -> Condition? {
   entry = try @entries.get(number)

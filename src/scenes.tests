@@ -115,3 +115,21 @@ pub fn refuse_record(booking: Booking, record: Int) -> Reply {
 pub fn withdraw_record(booking: Booking, record: Int) -> Reply {
   booking.crew.post("{booking.path}/records/{record}/withdrawal", `{"reason":"Our mistake."}`)
 }
+
+// The desk was scratched from the start. On the way, the sofa was scratched and the lamp was lost.
+pub fn delivered_move(name: Str, plan: Str) -> Booking {
+  booking = ready_move(name, plan)
+  expect hand_over(booking, "old_home", "truck", desk: scratched).status() == 201
+  expect hand_over(booking, "truck", "new_home", scratched, scratched, lost).status() == 201
+  for record in [1, 2] { expect sign(booking, record).status() == 200 }
+  booking
+}
+
+pub fn claim_for(booking: Booking, items: List<Int>) -> Reply {
+  booking.customer.post("{booking.path}/claims", json.object().put("items", items).finish())
+}
+
+// A claim's amount, less what comes off it.
+pub fn figures(reply: Reply) -> Text {
+  "{reply.json_at("amount")} - {reply.json_at("deducted")} = {reply.json_at("payout")}"
+}

@@ -3,6 +3,7 @@ import error
 import server/private_rows { Private }
 import server/saved_state { Tx }
 import server/store
+import ./ledger { Ledger }
 import ./move { Move }
 import ./person { Person, Role }
 import ./record { Record }
@@ -40,6 +41,7 @@ pub type State {
   // A record's key is its move's id and its number.
   pub records: store.Table<(Text, Int), Private<Record>, store.InMemory, RecordIndexes> =
     store.Table(),
+  pub ledgers: store.Table<Text, Private<Ledger>> = store.Table(),  // by the move's id
 }
 
 pub State is store.Tables
@@ -59,7 +61,7 @@ pub State is saved_state.Stored {
 
   fn rules(before: State, after: State, edit tx: Tx) {
     // A new table won't compile until it's listed here.
-    State { people, plans, moves, records } = after
+    State { people, plans, moves, records, ledgers: _ } = after
 
     by_office = people.all_changes(before.people, (_, _, _) => tx.role == Role.office.number)
       and plans.all_changes(before.plans, (_, _, _) => tx.role == Role.office.number)

@@ -1,0 +1,40 @@
+// What a claim is valued from: the plan's terms, and the records of the pickup and the delivery.
+import error
+import ./condition { Difference }
+import ./item { ItemNumber }
+import ./move { unknown_item }
+import ./record { Record }
+import ./terms { Terms }
+import ./valuation { Valuation }
+
+pub type Evidence { pub readonly terms: Terms, pickup: Record, delivery: Record }
+  claim @pickup.from is :old_home and @delivery.to is :new_home
+  claim @pickup.is_binding() and @delivery.is_binding()
+
+pub fn Evidence.new(terms: Terms, take pickup: Record, take delivery: Record) -> Evidence {
+  require pickup.from is :old_home and delivery.to is :new_home
+
+  if not (pickup.is_binding() and delivery.is_binding()) {
+    fail error.conflict(
+      "The pickup's and the delivery's records have to be countersigned or ruled on first.",
+      code: "record_open",
+    )
+  }
+
+  Evidence { terms, pickup, delivery }
+}
+
+pub fn Evidence.value(self, number: ItemNumber) -> Valuation {
+  item = (@pickup.entries.get(number) else fail unknown_item(number)).item
+  at_pickup = @pickup.condition_of(number) else panic("the item is in the record")
+  at_delivery = @delivery.condition_of(number) else panic("the inventory is fixed at pickup")
+  valuation.value(@terms, item, at_pickup, at_delivery)
+}
+
+// A claimed item's name, and what happened to it.
+pub fn Evidence.describe(self, number: ItemNumber) -> (Text, Difference) {
+  entry = @pickup.entries.get(number) else panic("a claimed item was picked up")
+  change =
+    @delivery.difference_since(@pickup, number) else panic("the inventory is fixed at pickup")
+  (entry.item.name, change)
+}

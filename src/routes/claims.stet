@@ -1,0 +1,123 @@
+// Filing claims, and reading them.
+import error
+import format
+import json { Json }
+import server/http { Created, Reply, Request, Response, SignedIn }
+import server/verbs { Verbs }
+import /src/access
+import /src/condition { Difference }
+import /src/item { by_number, ItemNumber }
+import /src/ledger { ClaimNumber, Ledger, Split }
+import /src/person { Signature }
+import /src/state { database }
+import /src/terms { Money }
+
+pub fn add_routes(edit router: http.Router<Text>) {
+  router.write("POST /moves/:id/claims", file_claim)
+  router.read("GET /moves/:id/claims", list)
+  router.read("GET /moves/:id/claims/:number", show)
+}
+
+pub type Status = pending | approved | denied
+
+// A pending claim's `deducted` and `payout` are what they'd be if it were approved now.
+pub data Summary is Json {
+  number: Int,
+  status: Status,
+  amount: Money,
+  deducted: Money,
+  payout: Money,
+  filed: Signature,
+  decided: Signature? = none,
+  reason: Text? = none,
+}
+
+pub fn summary(ledger: Ledger, number: ClaimNumber) -> Summary {
+  found = ledger.find(number)
+  settled = Summary {
+    number,
+    status: :pending,
+    amount: found.amount,
+    deducted: found.borne(),
+    payout: found.paid(),
+    filed: found.filed,
+  }
+
+  match found.decision {
+    none => {
+      Split { deducted, payout } = ledger.split(found.amount)
+      Summary { ..settled, deducted, payout }
+    }
+    some(:approved(signature, _)) => Summary { ..settled, status: :approved, decided: signature }
+    some(:denied(denial)) => Summary {
+      ..settled,
+      status: :denied,
+      decided: Signature { by: denial.by, at: denial.at },
+      reason: denial.reason,
+    }
+  }
+}
+
+type ClaimedItems = List<ItemNumber> where not it.is_empty(), "can't be empty"
+data NewClaim is Json { items: ClaimedItems }
+
+fn file_claim(caller: SignedIn<Text>, request: Request, id: Str, new: NewClaim) -> Response {
+  database.write(request, caller, (state, tx) => {
+    file = access.writer_for(tx).open(state, id, :file_claim)
+    evidence = file.evidence(state)
+    lines = by_number(new.items.map(item => (item, evidence.value(item))))
+
+    var ledger = file.ledger(state) else Ledger(evidence.terms.deductible)
+    number = ledger.file(lines, access.signature(tx))
+    file.save_ledger(edit state, ledger)
+    Created(summary(ledger, number)).respond()
+  })
+}
+
+// The totals are those of the approved claims.
+data ClaimsView is Json { deducted: Money, payout: Money, items: List<Summary> }
+
+fn list(caller: SignedIn<Text>, request: Request, id: Str) -> ClaimsView {
+  database.read(request, state => {
+    ledger = access.viewer_for(caller).open(state, id, :see_claims).ledger(state)
+      else return ClaimsView { deducted: 0, payout: 0, items: [] }
+
+    ClaimsView {
+      deducted: ledger.claims.sum(one => one.borne()),
+      payout: ledger.claims.sum(one => one.paid()),
+      items: List.filled_by(ledger.claims.size, i => summary(ledger, i + 1)),
+    }
+  })
+}
+
+data Line {
+  item: Int,
+  name: Text,
+  change: Difference,
+  cover: Money,
+  percent_lost: Int,
+  amount: Money,
+}
+
+data ClaimView is Json { summary: format.Flat<Summary>, items: List<Line> }
+
+fn show(caller: SignedIn<Text>, request: Request, id: Str, number: ClaimNumber) -> ClaimView {
+  database.read(request, state => {
+    file = access.viewer_for(caller).open(state, id, :see_claims)
+    ledger = error.found(file.ledger(state))
+    evidence = file.evidence(state)
+    items = ledger.find(number).lines.map((item, valued) => {
+      (name, change) = evidence.describe(item)
+      Line {
+        item,
+        name,
+        change,
+        cover: valued.cover,
+        percent_lost: valued.percent_lost,
+        amount: valued.amount,
+      }
+    })
+
+    ClaimView { summary: format.Flat(summary(ledger, number)), items }
+  })
+}

@@ -1,0 +1,80 @@
+import tasks
+import server/scenarios
+import /src/scenes {
+  claim_for, delivered_move, figures, full_value, hand_over, lost, outcome, ready_move,
+  refuse_record, released_value, scratched, sign, with_server, withdraw_record,
+}
+
+with scenarios
+
+test "a claim is valued from the records, and a scratch from the first day earns nothing" {
+  with_server(() => {
+    ann = delivered_move("ann", full_value)
+    expect figures(claim_for(ann, [1, 2, 3])) == "300.00 - 250.00 = 50.00"
+
+    shown = ann.adjuster.get("{ann.path}/claims/1")
+    expect shown.text_at("status") == "pending"
+    expect [0, 1, 2].map(i => shown.json_at("items.{i}.amount")) == ["0.00", "200.00", "100.00"]
+    expect shown.text_at("items.1.change.marks.0.now") == "minor"
+    expect ann.customer.get("{ann.path}/claims").json_at("payout") == "0.00"
+    expect ann.customer.get("{ann.path}/claims/2").status() == 404
+  })
+}
+
+test "the same harm is valued by weight under the other plan" {
+  with_server(() => {
+    expect figures(claim_for(delivered_move("ann", released_value), [1, 2, 3]))
+      == "15.00 - 0.00 = 15.00"
+  })
+}
+
+test "a claim waits until the pickup and the delivery are both settled" {
+  with_server(() => {
+    ann = ready_move("ann", full_value)
+    expect outcome(claim_for(ann, [1])) == "409 not_delivered"
+    expect hand_over(ann, "old_home", "truck", desk: scratched).status() == 201
+    expect hand_over(ann, "truck", "warehouse", desk: scratched).status() == 201
+    expect outcome(claim_for(ann, [1])) == "409 not_delivered"
+    expect hand_over(ann, "warehouse", "new_home", desk: scratched).status() == 201
+    expect sign(ann, 3).status() == 200
+    expect refuse_record(ann, 1).status() == 200
+    expect outcome(claim_for(ann, [1])) == "409 record_open"
+
+    ruling = `{"reason":"The photos show none.","corrections":[{"item":1,"condition":{}}]}`
+    expect ann.adjuster.post("{ann.path}/records/1/ruling", ruling).status() == 200
+    expect figures(claim_for(ann, [1])) == "90.00 - 90.00 = 0.00"
+  })
+}
+
+test "withdrawn records, and an item that turned up again, earn nothing" {
+  with_server(() => {
+    ann = ready_move("ann", full_value)
+    expect hand_over(ann, "old_home", "truck").status() == 201
+    expect withdraw_record(ann, 1).status() == 200
+    expect hand_over(ann, "old_home", "truck", desk: scratched).status() == 201
+    expect hand_over(ann, "truck", "warehouse", desk: scratched, lamp: lost).status() == 201
+    expect hand_over(ann, "warehouse", "new_home", desk: scratched, sofa: lost).status() == 201
+    expect withdraw_record(ann, 4).status() == 200
+    expect hand_over(ann, "warehouse", "new_home", desk: scratched).status() == 201
+    for record in [2, 3] { expect sign(ann, record).status() == 200 }
+    expect outcome(claim_for(ann, [1])) == "409 record_open"
+
+    expect sign(ann, 5).status() == 200
+    expect figures(claim_for(ann, [1, 2, 3])) == "0.00 - 0.00 = 0.00"
+  })
+}
+
+test "only the customer claims, for their own items, once each" {
+  with_server(() => {
+    ann = delivered_move("ann", full_value)
+    expect outcome(ann.adjuster.post("{ann.path}/claims", `{"items":[2]}`)) == "403 wrong_role"
+    expect outcome(ann.crew.get("{ann.path}/claims")) == "403 wrong_role"
+    expect claim_for(ann, []).status() == 400
+    expect outcome(claim_for(ann, [2, 4])) == "400 unknown_item"
+    expect outcome(claim_for(ann, [2, 2])) == "400 repeated_item"
+
+    outcomes =
+      simulate(only: [], () => tasks.map_index(2, i => outcome(claim_for(ann, [2, 1 + i * 2]))))
+    expect outcomes.sorted() == ["201", "409 already_claimed"]
+  })
+}
