@@ -58,6 +58,7 @@ pub type Ledger {
   }
 
 pub Ledger is store.Row
+pub Ledger is Equal
 
 pub proof fn no_item_is_paid_twice(ledger: Ledger, first: Size, second: Size, item: ItemNumber) {
   require first < second < ledger.claims.size

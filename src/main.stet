@@ -15,6 +15,7 @@ import ./routes/moves
 import ./routes/people
 import ./routes/plans
 import ./routes/records
+import ./routes/reviews
 import ./routes/signing
 import ./state { database }
 
@@ -33,6 +34,7 @@ fn add_routes(edit router: http.Router<Text>) {
     signing.add_routes(edit group)
     disputes.add_routes(edit group)
     claims.add_routes(edit group)
+    reviews.add_routes(edit group)
   })
 
   router.health("/healthz", () => true)

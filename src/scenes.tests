@@ -133,3 +133,11 @@ pub fn claim_for(booking: Booking, items: List<Int>) -> Reply {
 pub fn figures(reply: Reply) -> Text {
   "{reply.json_at("amount")} - {reply.json_at("deducted")} = {reply.json_at("payout")}"
 }
+
+pub fn approve_claim(booking: Booking, number: Int) -> Reply {
+  booking.adjuster.post("{booking.path}/claims/{number}/approval", "")
+}
+
+pub fn deny_claim(booking: Booking, number: Int) -> Reply {
+  booking.adjuster.post("{booking.path}/claims/{number}/denial", `{"reason":"We found the lamp."}`)
+}

@@ -33,6 +33,17 @@ pub RecordIndexes is store.Indexes<(Text, Int), Private<Record>> {
   }
 }
 
+pub data LedgerIndexes { pending_since: store.Index<Moment> }
+
+pub LedgerIndexes is store.Indexes<Text, Private<Ledger>> {
+  fn add_keys(edit self, _id: Text, stored: Private<Ledger>) {
+    claims = stored.read_for_index(@pending_since).claims
+    if claims.first_where(one => one.decision is none) is some(oldest) {
+      @pending_since.add(oldest.filed.at)
+    }
+  }
+}
+
 // The owner of a `Private` row is the customer whose move it's about.
 pub type State {
   pub people: store.Table<Text, Person, store.InMemory, PersonIndexes> = store.Table(),
@@ -41,7 +52,8 @@ pub type State {
   // A record's key is its move's id and its number.
   pub records: store.Table<(Text, Int), Private<Record>, store.InMemory, RecordIndexes> =
     store.Table(),
-  pub ledgers: store.Table<Text, Private<Ledger>> = store.Table(),  // by the move's id
+  // A ledger's key is its move's id.
+  pub ledgers: store.Table<Text, Private<Ledger>, store.InMemory, LedgerIndexes> = store.Table(),
 }
 
 pub State is store.Tables
@@ -61,7 +73,7 @@ pub State is saved_state.Stored {
 
   fn rules(before: State, after: State, edit tx: Tx) {
     // A new table won't compile until it's listed here.
-    State { people, plans, moves, records, ledgers: _ } = after
+    State { people, plans, moves, records, ledgers } = after
 
     by_office = people.all_changes(before.people, (_, _, _) => tx.role == Role.office.number)
       and plans.all_changes(before.plans, (_, _, _) => tx.role == Role.office.number)
@@ -116,6 +128,30 @@ pub State is saved_state.Stored {
     kept_signed_by_customer =
       tx.keeps_rule("only its customer countersigns a record", signed_by_customer)
     proved require kept_signed_by_customer
+
+    plans_deductible = ledgers.all_changes(before.ledgers, (id, _, now) => {
+      now is not some(ledger)
+        or (moves.get(id) is some(move)
+          and contents(move).plan?.terms.deductible == contents(ledger).deductible)
+    })
+
+    tx.guard_rule("a move's deductible is its plan's", plans_deductible)
+
+    decisions_stand = ledgers.all_changes(before.ledgers, (_, was, now) => {
+      was is not some(earlier)
+        or (now is some(later) and keeps_decisions(contents(earlier), contents(later)))
+    })
+
+    kept_decisions_stand = tx.keeps_rule("a decided claim never changes", decisions_stand)
+    proved require kept_decisions_stand
+
+    by_adjuster = tx.role == Role.adjuster.number
+      or ledgers.all_changes(before.ledgers, (_, was, now) => {
+        decided_count(now) == decided_count(was)
+      })
+
+    kept_by_adjuster = tx.keeps_rule("only an adjuster decides a claim", by_adjuster)
+    proved require kept_by_adjuster
   }
 }
 
@@ -137,4 +173,18 @@ fn has_same_values(was: Move, now: Move) -> Bool {
   now.items.all((number, item) => {
     was.items.get(number)?.declared_value is not some(declared) or item.declared_value == declared
   })
+}
+
+fn keeps_decisions(was: Ledger, now: Ledger) -> Bool {
+  was.claims.size <= now.claims.size and every i in 0..was.claims.size {
+    was.claims[i].decision is none or now.claims[i] == was.claims[i]
+  }
+}
+
+fn decided_count(stored: Private<Ledger>?) -> Int {
+  if stored is some(ledger) {
+    contents(ledger).claims.count(one => one.decision is not none)
+  } else {
+    0
+  }
 }

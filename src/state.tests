@@ -5,6 +5,7 @@ import ./item { Item }
 import ./person { Signature }
 import ./record { Entry }
 import ./terms { Scale, Terms }
+import ./valuation { Valuation }
 
 const scale = Scale { minor: 10, moderate: 30, severe: 60 }
 
@@ -110,4 +111,32 @@ test "the plan and the declared values never change after pickup" {
   var booked = copy picked_up
   booked.records.remove(("m", 1))
   expect saving_move(booked, no_plan) == "" and saving_move(booked, raised) == ""
+}
+
+fn saving_ledger(was: Ledger, now: Ledger, role: Role) -> Text {
+  var before = state_with(countersigned("ann"))
+  before.ledgers.put("m", Private("ann", was))
+  broken_by(before, role.name, role, state => state.ledgers.put("m", Private("ann", now)))
+}
+
+test "a move's deductible is its plan's" {
+  expect saving_ledger(Ledger(250), Ledger(0), :adjuster) == "a move's deductible is its plan's"
+}
+
+test "only an adjuster decides a claim, and the decision stands" {
+  var pending = Ledger(250)
+  _ = pending.file(
+    Map.of_pairs([(1, Valuation { cover: 900, percent_lost: 100, amount: 900 })]),
+    signed_by("ann"),
+  )
+  var approved = copy pending, denied = copy pending
+  approved.approve(1, signed_by("al"))
+  denied.deny(1, signed_by("al").because("No."))
+
+  expect saving_ledger(pending, approved, :adjuster) == ""
+  expect saving_ledger(pending, approved, each(Role.customer, Role.crew, Role.office))
+    == "only an adjuster decides a claim"
+  for later in [pending, denied, Ledger(250)] {
+    expect saving_ledger(approved, later, :adjuster) == "a decided claim never changes"
+  }
 }

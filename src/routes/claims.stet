@@ -34,7 +34,7 @@ pub data Summary is Json {
 
 pub fn summary(ledger: Ledger, number: ClaimNumber) -> Summary {
   found = ledger.find(number)
-  settled = Summary {
+  shown = Summary {
     number,
     status: :pending,
     amount: found.amount,
@@ -46,16 +46,20 @@ pub fn summary(ledger: Ledger, number: ClaimNumber) -> Summary {
   match found.decision {
     none => {
       Split { deducted, payout } = ledger.split(found.amount)
-      Summary { ..settled, deducted, payout }
+      Summary { ..shown, deducted, payout }
     }
-    some(:approved(signature, _)) => Summary { ..settled, status: :approved, decided: signature }
+    some(:approved(signature, _)) => Summary { ..shown, status: :approved, decided: signature }
     some(:denied(denial)) => Summary {
-      ..settled,
+      ..shown,
       status: :denied,
       decided: Signature { by: denial.by, at: denial.at },
       reason: denial.reason,
     }
   }
+}
+
+pub fn summaries(ledger: Ledger) -> List<Summary> {
+  List.filled_by(ledger.claims.size, i => summary(ledger, i + 1))
 }
 
 type ClaimedItems = List<ItemNumber> where not it.is_empty(), "can't be empty"
@@ -85,7 +89,7 @@ fn list(caller: SignedIn<Text>, request: Request, id: Str) -> ClaimsView {
     ClaimsView {
       deducted: ledger.claims.sum(one => one.borne()),
       payout: ledger.claims.sum(one => one.paid()),
-      items: List.filled_by(ledger.claims.size, i => summary(ledger, i + 1)),
+      items: summaries(ledger),
     }
   })
 }

@@ -29,7 +29,7 @@ fn countersign(
   })
 }
 
-data Why is Json { reason: Reason }
+pub data Why is Json { reason: Reason }
 
 fn refuse(
   caller: SignedIn<Text>,
