@@ -74,7 +74,8 @@ pub fn choose(booking: Booking, plan: Str) -> Reply {
 pub fn ready_move(name: Str, plan: Str) -> Booking {
   booking = book_move(name)
   values = `{"values":[{"item":1,"value":900},{"item":2,"value":2000},{"item":3,"value":100}]}`
-  expect booking.crew.post("{booking.path}/items", furniture).status() == 201
+  items = furniture.replace("Sofa", "{name}'s sofa")  // The access test knows a leak by the name.
+  expect booking.crew.post("{booking.path}/items", items).status() == 201
   expect booking.customer.post("{booking.path}/declared-values", values).status() == 204
   expect choose(booking, plan).status() == 204
   booking

@@ -79,7 +79,7 @@ test "two records are compared item by item" {
       == 201
 
     changes = ann.customer.get("{ann.path}/changes?from=1&to=2")
-    expect changes.int_at("items.size") == 2 and changes.text_at("items.0.name") == "Sofa"
+    expect changes.int_at("items.size") == 2 and changes.text_at("items.0.name") == "ann's sofa"
     expect changes.json_at("items.0.change.marks")
       == `[{"kind":"scratch","area":"top","was":null,"now":"minor"}]`
     expect changes.json_at("items.1.change") == `{"was_missing":false,"is_missing":true,"marks":[]}`

@@ -1,0 +1,110 @@
+// Tests of the whole server: its failures, and every route against every kind of caller.
+import tasks
+import server/access_test { Customer }
+import server/request_search
+import server/scenarios { anonymous, power_loss, start }
+import server/two_worlds
+import ./scenes {
+  approve_claim, claim_for, delivered_move, deny_claim, enroll, full_value, hand_over, lost, office,
+  outcome, ready_move, refuse_record, scratched, sign, with_server, withdraw_record,
+}
+
+with scenarios
+
+test "records, claims and tokens outlast a power failure" {
+  with_server(() => {
+    ann = delivered_move("ann", full_value)
+    expect claim_for(ann, [2, 3]).status() == 201
+    expect approve_claim(ann, 1).status() == 200
+    paths = ["", "/items", "/records/1", "/records/2", "/claims", "/claims/1"]
+    saved = paths.map(path => ann.customer.get("{ann.path}{path}").body)
+
+    power_loss()
+    start([])
+    expect paths.map(path => ann.customer.get("{ann.path}{path}").body) == saved
+    expect outcome(claim_for(ann, [3])) == "409 already_claimed"
+  })
+}
+
+test "whatever fails, an acknowledged approval is kept and the deductible comes off once" {
+  with_server(() => {
+    ann = delivered_move("ann", full_value)
+    for item in [2, 3] { expect claim_for(ann, [item]).status() == 201 }
+    replies = simulate(() => tasks.map_index(2, i => approve_claim(ann, i + 1)))
+
+    // An adjuster who got no reply tries again.
+    for i, reply in replies {
+      again = outcome(approve_claim(ann, i + 1))
+      expect again == "409 already_decided" or (again == "200" and reply.end is not :status(200))
+    }
+
+    totals = ann.customer.get("{ann.path}/claims")
+    expect totals.json_at("deducted") == "250.00" and totals.json_at("payout") == "50.00"
+  })
+}
+
+const ruling = """
+  \{"reason":"It's worse than that.","corrections":[\{"item":3,"condition":\{"missing":true}},
+  \{"item":2,"condition":\{"marks":[\{"kind":"tear","area":"top","severity":"severe"},
+  \{"kind":"malfunction","area":"inside","severity":"minor"}]}}]}
+  """
+
+// Takes a move through every step, and leaves a record open and a claim pending.
+fn set_up_customer(name: Str) -> Customer {
+  move = ready_move(name, full_value)
+  expect move.crew.post("{move.path}/items", `{"items":[{"name":"Rug","weight_lb":9}]}`).status()
+    == 201
+  expect move.crew.delete("{move.path}/items/4").status() == 204
+  expect hand_over(move, "old_home", "truck").status() == 201
+  expect withdraw_record(move, 1).status() == 200
+  expect hand_over(move, "old_home", "truck", desk: scratched).status() == 201
+  expect hand_over(move, "truck", "warehouse", desk: scratched).status() == 201
+  expect hand_over(move, "warehouse", "new_home", scratched, scratched, lost).status() == 201
+  expect sign(move, 2).status() == 200
+  expect refuse_record(move, 4).status() == 200
+  expect move.adjuster.post("{move.path}/records/4/ruling", ruling).status() == 200
+  expect move.customer.get("{move.path}/changes?from=2&to=4").status() == 200
+  expect claim_for(move, [1, 2]).status() == 201
+  expect deny_claim(move, 1).status() == 200
+  for item in [2, 3] { expect claim_for(move, [item]).status() == 201 }
+  expect approve_claim(move, 2).status() == 200
+
+  Customer {
+    people: [move.customer],
+    staff: [office(), move.adjuster, move.crew],
+    staff_only: [
+      "/people/*",
+      "/disputes",
+      "/reviews",
+      "POST DELETE /plans/*",
+      "POST /moves",
+      "POST DELETE /moves/:id/items/*",
+      "POST /moves/:id/records",
+      "/moves/:id/records/:number/withdrawal",
+      "/moves/:id/records/:number/ruling",
+      "/moves/:id/claims/:number/approval",
+      "/moves/:id/claims/:number/denial",
+    ],
+    refused: [(move.crew, "/moves/:id/claims/*")],
+  }
+}
+
+test "each route keeps customers apart" {
+  set_time_limit(5m)
+  access_test.run(with_server, set_up_customer, [:shared("GET /plans")])
+}
+
+test "no sequence of requests breaks a rule" (seed: request_search.Seed) {
+  set_time_limit(5m)
+  request_search.run(with_server, seed, set_up_customer)
+}
+
+test "nobody else can tell that Ann has filed a claim" {
+  set_time_limit(5m)
+  two_worlds.run(with_server, worlds => {
+    (ann, bo) = (delivered_move("ann", full_value), enroll("bo", "customer").client)
+    _ = worlds.secretly(owner: ann.customer, outsiders: [bo, anonymous()], () => claim_for(ann, [
+      2,
+    ]))
+  })
+}
