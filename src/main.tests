@@ -103,8 +103,8 @@ test "nobody else can tell that Ann has filed a claim" {
   set_time_limit(5m)
   two_worlds.run(with_server, worlds => {
     (ann, bo) = (delivered_move("ann", full_value), enroll("bo", "customer").client)
-    _ = worlds.secretly(owner: ann.customer, outsiders: [bo, anonymous()], () => claim_for(ann, [
-      2,
-    ]))
+    outsiders = [bo, anonymous()]
+    _ = worlds.secretly(owner: ann.customer, outsiders: outsiders, () => claim_for(ann, [2]))
+    expect bo.post("{ann.path}/records/1/refusal", `{"reason":"No."}`).status() == 404
   })
 }

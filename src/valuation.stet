@@ -21,6 +21,14 @@ pub fn value(terms: Terms, item: Item, pickup: Condition, delivery: Condition) -
   // A customer whose item was lost gets all of its cover, whatever marks it had.
   claim if delivery.missing and not pickup.missing { result.amount == result.cover }
 
+  // A mark where there was none at pickup earns at least its share, whatever else happened.
+  claim every mark in delivery.marks {
+    if not pickup.missing
+        and every noted in pickup.marks { noted.kind != mark.kind or noted.area != mark.area } {
+      result.percent_lost >= terms.damage_percent.percent(mark.severity)
+    }
+  }
+
   covered = cover(terms, item) else panic("the item has a cover")
   percent = percent_lost(terms.damage_percent, pickup, delivery)
   Valuation {

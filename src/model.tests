@@ -1,0 +1,123 @@
+// Takes a move through generated steps on the real server, and compares it with a plain model that
+// shares none of its code.
+import json
+import server/scenarios
+import ./scenes {
+  approve_claim, Booking, claim_for, full_value, hand_over, ready_move, refuse_record, sign,
+  with_server, withdraw_record,
+}
+
+// How bad a scratch and a dent are on an item's top, where 0 is none at all.
+type Grade = Int where 0 <= it <= 4
+type Look = gone | seen(Grade, Grade)
+
+const severities = ["", "minor", "moderate", "severe", "ruined"]
+const percents = [0, 10, 30, 60, 100]
+
+fn Look.body(self) -> Text {
+  :seen(scratch, dent) = self else return `{"missing":true}`
+  marks = [("scratch", scratch), ("dent", dent)]
+    .filter(((_, grade)) => grade > 0)
+    .map(
+      ((kind, grade)) => json.object()
+        .put("kind", kind)
+        .put("area", "top")
+        .put("severity", severities[grade])
+        .finish()
+    )
+  "\{\"marks\":[{marks.join(",")}]}"
+}
+
+fn percent_owed(pickup: Look, delivery: Look) -> Int {
+  :seen(old_scratch, old_dent) = pickup else return 0
+  :seen(scratch, dent) = delivery else return 100
+  var owed = 0
+  if scratch > old_scratch { owed += percents[scratch] - percents[old_scratch] }
+  if dent > old_dent { owed += percents[dent] - percents[old_dent] }
+  min(owed, 100)
+}
+
+// Only the $2,000 sofa's condition varies.
+data Sheet {
+  to: Text,
+  sofa: Look,
+  is_refused: Bool = false,
+  is_closed: Bool = false,
+  is_withdrawn: Bool = false,
+}
+
+type Number = Int where 1 <= it <= 4
+type Step = move_on(Look) | sign(Number) | refuse(Number) | withdraw(Number) | rule(Number, Look)
+
+type Model { sheets: List<Sheet> = [] }
+
+fn Model.standing(self) -> List<Sheet> { @sheets.filter(sheet => not sheet.is_withdrawn) }
+
+fn Model.place(self) -> Text { @standing().last()?.to else "old_home" }
+
+fn Model.is_open(self, number: Int) -> Bool { @sheets.get(number - 1)?.is_closed == false }
+
+fn Model.move_on(edit self, move: Booking, sofa: Look) {
+  to = match @place() {
+    "old_home" => "truck"
+    "truck" => "warehouse"
+    else => "new_home"
+  }
+
+  is_allowed = @place() != "new_home"
+  expect (hand_over(move, @place(), to, sofa: sofa.body()).status() == 201) == is_allowed
+  if is_allowed { @sheets.push(Sheet { to, sofa }) }
+}
+
+fn Model.take_step(edit self, move: Booking, step: Step) {
+  match step {
+    :move_on(sofa) => @move_on(move, sofa)
+    :sign(n) => if agree(sign(move, n), @is_open(n)) { @sheets[n - 1].is_closed = true }
+    :refuse(n) => if agree(refuse_record(move, n), @is_open(n) and not @sheets[n - 1].is_refused) {
+      @sheets[n - 1].is_refused = true
+    }
+    :withdraw(n) => if agree(
+      withdraw_record(move, n),
+      @is_open(n) and @sheets[n..].all(later => later.is_withdrawn),
+    ) {
+      @sheets[n - 1].is_closed = true
+      @sheets[n - 1].is_withdrawn = true
+    }
+    :rule(n, sofa) => {
+      ruling = "\{\"reason\":\"So.\",\"corrections\":[\{\"item\":2,\"condition\":{sofa.body()}}]}"
+      reply = move.adjuster.post("{move.path}/records/{n}/ruling", ruling)
+      if agree(reply, @is_open(n) and @sheets[n - 1].is_refused) {
+        @sheets[n - 1].is_closed = true
+        @sheets[n - 1].sofa = sofa
+      }
+    }
+  }
+}
+
+fn agree(reply: scenarios.Reply, is_allowed: Bool) -> Bool {
+  expect if is_allowed { reply.status() == 200 } else { reply.status() is 404 | 409 }
+  is_allowed
+}
+
+test "whatever becomes of the records, the payout is the model's" (
+  first: Look,
+  steps: List<Step>,
+  last: Look,
+) with scenarios {
+  set_time_limit(120s)
+  with_server(() => {
+    move = ready_move("ann", full_value)
+    var model = Model {}
+    model.move_on(move, first)
+    for step in steps { model.take_step(move, step) }
+    while model.place() != "new_home" { model.move_on(move, last) }
+    for n in 1..=model.sheets.size {
+      if model.is_open(n) { expect sign(move, n).status() == 200 }
+    }
+
+    standing = model.standing()
+    dollars = 20 * percent_owed(standing[0].sofa, standing[standing.size - 1].sofa)
+    expect claim_for(move, [1, 2, 3]).json_at("amount") == "{dollars}.00"
+    expect approve_claim(move, 1).json_at("payout") == "{max(dollars - 250, 0)}.00"
+  })
+}
