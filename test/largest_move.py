@@ -1,0 +1,118 @@
+#!/usr/bin/env python3
+"""Takes the largest move that the limits allow through the built server, and kills it at the end."""
+import json
+import os
+import re
+import subprocess
+import time
+import urllib.request
+
+OFFICE = "office-token-for-this-script"
+ITEMS = range(1, 2001)
+AREAS = ["top", "bottom", "front", "back", "left"]
+WIDE = "\U0001F4E6"  # a character that takes 4 bytes to store, and 12 in this script's JSON
+
+slowest = {}
+
+
+def start():
+    env = {**os.environ, "OFFICE_TOKENS": f"office:{OFFICE}"}
+    with open("server.log", "a") as log:
+        server = subprocess.Popen([env["PROGRAM"]], env=env, stdout=subprocess.PIPE, stderr=log)
+    assert server.stdout.readline(), "the server didn't start"
+    return server
+
+
+def call(token, method, path, body=None):
+    data = None if body is None else json.dumps(body).encode()
+    headers = {"authorization": f"Bearer {token}", "content-type": "application/json"}
+    request = urllib.request.Request(os.environ["URL"] + path, data, headers, method=method)
+    began = time.monotonic()
+    with urllib.request.urlopen(request, timeout=60) as response:
+        reply = response.read()
+
+    route = method + " " + re.sub(r"/[0-9a-f]+(?=/|$)", "/*", path)
+    slowest[route] = max(slowest.get(route, 0), time.monotonic() - began)
+    return json.loads(reply) if reply else None
+
+
+def findings(kinds):
+    marks = [{"kind": kind, "area": area, "severity": "moderate"} for kind in kinds for area in AREAS]
+    return [{"item": item, "condition": {"marks": marks, "remark": WIDE * 200}} for item in ITEMS]
+
+
+def enroll(role):
+    return call(OFFICE, "POST", "/people", {"name": WIDE * 100, "role": role})
+
+
+def book(customer, crew):
+    terms = {
+        "pays": {"by": "declared_value"},
+        "deductible": 10_000_000,
+        "damage_percent": {"minor": 10, "moderate": 30, "severe": 60},
+    }
+    plan = call(OFFICE, "POST", "/plans", {"name": "Full value", "terms": terms})
+    booking = {"customer": customer["id"], "origin": WIDE * 300, "destination": WIDE * 300}
+    move = "/moves/" + call(OFFICE, "POST", "/moves", booking)["id"]
+    items = [{"name": WIDE * 100, "weight_lb": 20_000} for _ in ITEMS]
+    call(crew, "POST", f"{move}/items", {"items": items})
+    values = [{"item": item, "value": 10_000_000} for item in ITEMS]
+    call(customer["token"], "POST", f"{move}/declared-values", {"values": values})
+    call(customer["token"], "PUT", f"{move}/plan", {"plan": plan["id"]})
+    assert len(call(crew, "GET", f"{move}/items")["items"]) == len(ITEMS)
+    return move
+
+
+def deliver(move, customer, crew, adjuster):
+    before = findings(["scratch", "dent", "chip", "crack"])
+    after = findings(["tear", "stain", "water", "broken_part"])
+    reason = {"reason": WIDE * 2000}
+    call(crew, "POST", f"{move}/records", {"from": "old_home", "to": "truck", "items": before})
+    call(customer, "POST", f"{move}/records/1/countersignature")
+    call(crew, "POST", f"{move}/records", {"from": "truck", "to": "warehouse", "items": before})
+    call(crew, "POST", f"{move}/records/2/withdrawal", reason)
+    call(crew, "POST", f"{move}/records", {"from": "truck", "to": "new_home", "items": before})
+    call(customer, "POST", f"{move}/records/3/refusal", reason)
+    assert len(call(adjuster, "GET", "/disputes")["items"]) == 1
+    call(adjuster, "POST", f"{move}/records/3/ruling", {**reason, "corrections": after})
+    changes = call(customer, "GET", f"{move}/changes?from=1&to=3")["items"]
+    assert [len(item["change"]["marks"]) for item in changes] == [40] * len(ITEMS)
+
+
+def claim(move, customer, adjuster):
+    whole = call(customer, "POST", f"{move}/claims", {"items": list(ITEMS)})
+    assert (whole["amount"], whole["payout"]) == (20_000_000_000, 19_990_000_000)
+    assert len(call(adjuster, "GET", f"{move}/claims/1")["items"]) == len(ITEMS)
+    call(adjuster, "POST", f"{move}/claims/1/denial", {"reason": WIDE * 2000})
+
+    # With ITEMS_PER_CLAIM=1 there are as many claims as can be, which takes half a minute.
+    batch = int(os.environ.get("ITEMS_PER_CLAIM", 100))
+    for first in ITEMS[::batch]:
+        call(customer, "POST", f"{move}/claims", {"items": list(range(first, first + batch))})
+    for pending in call(adjuster, "GET", "/reviews")["items"][0]["claims"]:
+        call(adjuster, "POST", f"{move}/claims/{pending['number']}/approval")
+
+
+server = start()
+try:
+    person, crew, adjuster = enroll("customer"), enroll("crew")["token"], enroll("adjuster")["token"]
+    customer = person["token"]
+    move = book(person, crew)
+    deliver(move, customer, crew, adjuster)
+    claim(move, customer, adjuster)
+    delivery = call(customer, "GET", f"{move}/records/3")
+
+    server.kill()
+    server.wait()
+    server = start()
+    assert call(customer, "GET", f"{move}/records/3") == delivery
+    totals = call(customer, "GET", f"{move}/claims")
+    assert (totals["deducted"], totals["payout"]) == (10_000_000, 19_990_000_000)
+
+    server.terminate()
+    assert server.wait(20) == 0, "the server didn't stop cleanly"
+finally:
+    server.kill()
+
+for route, seconds in slowest.items():
+    print(f"{seconds:6.3f} s  {route}")
