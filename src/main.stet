@@ -27,14 +27,17 @@ fn add_routes(edit router: http.Router<Text>) {
   plans.add_routes(edit router)
   moves.add_routes(edit router)
 
-  // These may name every item in a move.
-  router.with(http.Options { max_body: 8 << 20, cpu: 2s }, group => {
-    inventory.add_routes(edit group)
-    records.add_routes(edit group)
-    signing.add_routes(edit group)
-    disputes.add_routes(edit group)
-    claims.add_routes(edit group)
-    reviews.add_routes(edit group)
+  // These may read, write or send something about every item in a move.
+  router.with(http.Options { cpu: 2s }, whole_move => {
+    signing.add_routes(edit whole_move)
+    claims.add_routes(edit whole_move)
+    reviews.add_routes(edit whole_move)
+
+    whole_move.with(http.Options { max_body: 8 << 20 }, large_body => {
+      inventory.add_routes(edit large_body)
+      records.add_routes(edit large_body)
+      disputes.add_routes(edit large_body)
+    })
   })
 
   router.health("/healthz", () => true)

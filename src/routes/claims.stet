@@ -8,6 +8,7 @@ import /src/access
 import /src/condition { Difference }
 import /src/item { by_number, ItemNumber }
 import /src/ledger { ClaimNumber, Ledger, Split }
+import /src/move { max_items }
 import /src/person { Signature }
 import /src/state { database }
 import /src/terms { Money }
@@ -62,7 +63,7 @@ pub fn summaries(ledger: Ledger) -> List<Summary> {
   List.filled_by(ledger.claims.size, i => summary(ledger, i + 1))
 }
 
-type ClaimedItems = List<ItemNumber> where not it.is_empty(), "can't be empty"
+type ClaimedItems = List<ItemNumber> where 1 <= it.size <= max_items
 data NewClaim is Json { items: ClaimedItems }
 
 fn file_claim(caller: SignedIn<Text>, request: Request, id: Str, new: NewClaim) -> Response {

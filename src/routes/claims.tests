@@ -70,6 +70,7 @@ test "only the customer claims, for their own items, once each" {
     expect outcome(ann.adjuster.post("{ann.path}/claims", `{"items":[2]}`)) == "403 wrong_role"
     expect outcome(ann.crew.get("{ann.path}/claims")) == "403 wrong_role"
     expect claim_for(ann, []).status() == 400
+    expect claim_for(ann, List.filled(2_001, 2)).text_at("field") == "items"
     expect outcome(claim_for(ann, [2, 4])) == "400 unknown_item"
     expect outcome(claim_for(ann, [2, 2])) == "400 repeated_item"
 

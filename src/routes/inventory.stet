@@ -5,7 +5,7 @@ import server/http { Created, Reply, Request, Response, SignedIn }
 import server/verbs { Verbs }
 import /src/access
 import /src/item { by_number, Item, ItemNumber, Pounds }
-import /src/move { Move }
+import /src/move { max_items, Move }
 import /src/person { Name }
 import /src/state { database }
 import /src/terms { Amount }
@@ -80,7 +80,8 @@ fn choose_plan(caller: SignedIn<Text>, request: Request, id: Str, choice: Choice
 }
 
 data DeclaredValue { item: ItemNumber, value: Amount }
-data Declaration is Json { values: List<DeclaredValue> }
+type DeclaredValues = List<DeclaredValue> where it.size <= max_items
+data Declaration is Json { values: DeclaredValues }
 
 fn declare_values(
   caller: SignedIn<Text>,
