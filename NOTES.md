@@ -18,3 +18,28 @@
 5. My claims are valued by the plan and the values that I chose before pickup.
 6. No other customer can see or touch my move.
 7. Only an adjuster decides a claim, and the decision stands.
+
+## Other rules
+- Crews, adjusters and the office see every move. Crews aren't assigned to moves.
+- A token is shown once, and lasts until the office replaces or revokes it.
+- A plan can't be edited. Retiring it changes nothing for the customers who have chosen it.
+- A pickup is refused until there's an item and a plan, and every item has a declared value if the
+  plan pays by those.
+- Goods go from the old home to a truck, and from a truck to another truck, a warehouse or the new
+  home. From a warehouse they go to a truck or the new home. Nothing is recorded after delivery.
+- Every record has every item, once. An item that's missing at pickup can never earn anything.
+- The crew can withdraw only the latest handover's record, and only while it's open.
+- Withdrawing the pickup's record reopens the inventory. The plan and the values that were declared
+  stay fixed, and the customer can only give a value to an item that has none.
+- A customer can refuse a record once. An adjuster's ruling is final, and is shown beside what the
+  crew wrote.
+- A claim for an item with no new harm is accepted, and valued at nothing.
+- An item can be in only one claim, unless that claim was denied.
+- A pending claim shows what it would pay if it were approved now. That can rise when another claim
+  is approved first.
+- Money has two decimal places, in one currency. Each item is rounded to the cent, with a half going
+  to the customer.
+- A move has at most 2,000 items, each of 1 to 20,000 whole pounds. A value or a deductible is at
+  most 10,000,000, and a rate at most 500 a pound.
+- A name has at most 100 characters, a remark 200, an address 300 and a reason 2,000.
+- Moves, records and claims are never deleted.

@@ -1,4 +1,12 @@
 // The claim desk: condition records for household moves, and the claims that are valued from them.
+//
+// What must never happen (NOTES.md), and what stops it:
+// - A countersigned record changes, or someone signs for the customer: `State.rules`.
+// - Old damage is paid for, or an item earns more than its cover: the claims on `valuation.value`.
+// - The deductible comes off twice, or an item is paid for twice: the claims on `Ledger`.
+// - The plan or a declared value changes after pickup: `State.rules`.
+// - A customer reaches another's move: the claim below, and those on `Viewer.open`.
+// - A claim is decided by someone who isn't an adjuster, or decided again: `State.rules`.
 
 import cores
 import settings
