@@ -43,6 +43,17 @@ test "whatever fails, an acknowledged approval is kept and the deductible comes 
   })
 }
 
+test "a handover that's sent again under its idempotency key is recorded once" {
+  with_server(() => {
+    ann = ready_move("ann", full_value)
+    expect hand_over(ann, "old_home", "truck").status() == 201
+    retrying = scenes.Booking { ..ann, crew: ann.crew.with_header("idempotency-key", "k") }
+    for _ in 0..2 {
+      expect hand_over(retrying, "truck", "truck").int_at("number") == 2
+    }
+  })
+}
+
 const ruling = """
   \{"reason":"It's worse than that.","corrections":[\{"item":3,"condition":\{"missing":true}},
   \{"item":2,"condition":\{"marks":[\{"kind":"tear","area":"top","severity":"severe"},
