@@ -1,5 +1,5 @@
 // What the harm to one item is worth, before the deductible.
-import ./condition { Condition, Mark }
+import ./condition { Condition, Mark, Severity }
 import ./item { Item }
 import ./terms { Amount, Money, Percent, Scale, Terms }
 
@@ -8,8 +8,12 @@ pub data Valuation { cover: Amount, percent_lost: Percent, amount: Amount }
 pub fn value(terms: Terms, item: Item, pickup: Condition, delivery: Condition) -> Valuation {
   require cover(terms, item) is not none
 
-  claim result.cover == cover(terms, item)
-  claim result.percent_lost == percent_lost(terms.damage_percent, pickup, delivery)
+  claim match terms.pays {
+    :weight(rate) => result.cover.units == rate.per_pound.units * item.weight_lb
+    :declared_value => result.cover == item.declared_value
+  }
+
+  claim result.percent_lost == percent_owed(terms.damage_percent, pickup, delivery)
 
   // The amount is that share of the cover, to the nearest cent, with a half going to the customer.
   claim -50 < result.amount.units * 100 - result.cover.units * result.percent_lost <= 50
@@ -25,7 +29,7 @@ pub fn value(terms: Terms, item: Item, pickup: Condition, delivery: Condition) -
   claim every mark in delivery.marks {
     if not pickup.missing
         and every noted in pickup.marks { noted.kind != mark.kind or noted.area != mark.area } {
-      result.percent_lost >= terms.damage_percent.percent(mark.severity)
+      result.percent_lost >= share(terms.damage_percent, mark.severity)
     }
   }
 
@@ -38,16 +42,53 @@ pub fn value(terms: Terms, item: Item, pickup: Condition, delivery: Condition) -
   }
 }
 
+// Whatever else happened to an item, it earns the same as if the marks from the first day had been
+// left off the delivery's record.
+pub proof fn old_marks_earn_nothing(
+  terms: Terms,
+  item: Item,
+  pickup: Condition,
+  delivery: Condition,
+  only_new: Condition,
+) {
+  require cover(terms, item) is not none
+  require only_new.missing == delivery.missing
+  require only_new.marks == delivery.marks.filter(mark => not was_there(pickup, mark))
+
+  claim value(terms, item, pickup, delivery) == value(terms, item, pickup, only_new)
+}
+
 // The item was never handed over, or it arrived with only marks that were as bad at pickup.
 spec fn is_no_worse(pickup: Condition, delivery: Condition) -> Bool {
   pickup.missing
-    or (not delivery.missing and every mark in delivery.marks {
-      any noted in pickup.marks {
-        noted.kind == mark.kind
-          and noted.area == mark.area
-          and noted.severity.rank >= mark.severity.rank
-      }
-    })
+    or (not delivery.missing and every mark in delivery.marks { was_there(pickup, mark) })
+}
+
+spec fn was_there(pickup: Condition, mark: Mark) -> Bool {
+  any noted in pickup.marks {
+    noted.kind == mark.kind
+      and noted.area == mark.area
+      and noted.severity.rank >= mark.severity.rank
+  }
+}
+
+// README.md's rule for payouts. It calls none of the code below, so that a slip there shows.
+spec fn percent_owed(scale: Scale, pickup: Condition, delivery: Condition) -> Int {
+  if pickup.missing { return 0 }
+  if delivery.missing { return 100 }
+  min(delivery.marks.sum(mark => owed_for_mark(scale, pickup, mark)), 100)
+}
+
+spec fn owed_for_mark(scale: Scale, pickup: Condition, mark: Mark) -> Int {
+  if was_there(pickup, mark) { return 0 }
+  match pickup.marks.first_where(noted => noted.kind == mark.kind and noted.area == mark.area) {
+    none => share(scale, mark.severity)
+    some(milder) => share(scale, mark.severity) - share(scale, milder.severity)
+  }
+}
+
+spec fn share(scale: Scale, severity: Severity) -> Int {
+  [scale.minor, scale.moderate, scale.severe, 100][severity.rank - 1]
 }
 
 // The most that the plan pays for an item. It's none if that takes a value that wasn't declared.
@@ -67,6 +108,8 @@ fn percent_lost(scale: Scale, pickup: Condition, delivery: Condition) -> Percent
 // A mark that got worse earns only the difference. One that got better takes nothing off the
 // others.
 fn percent_added(scale: Scale, pickup: Condition, mark: Mark) -> Percent {
+  claim result == owed_for_mark(scale, pickup, mark)
+
   at_pickup = pickup.severity_at(mark).map(severity => scale.percent(severity)) else 0
   max(scale.percent(mark.severity) - at_pickup, 0)
 }

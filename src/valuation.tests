@@ -1,4 +1,4 @@
-import ./condition { Area, Kind, Severity }
+import ./condition { Area, Kind }
 import ./terms { Rate }
 
 const scale = Scale { minor: 10, moderate: 30, severe: 60 }
@@ -31,6 +31,11 @@ test "a mark earns only what it added since pickup" {
   expect paid([scratch(:minor)], [scratch(:severe)]) == 450
   expect paid([scratch(:severe)], [scratch(:minor), dent(:moderate)]) == 270
   expect paid([scratch(:minor)], [Mark { ..scratch(:minor), area: :left }]) == 90
+}
+
+test "a scratch from the first day earns nothing beside new damage" {
+  expect paid([scratch(:moderate)], [scratch(:moderate), dent(:minor)]) == 90
+  expect paid([scratch(:ruined), dent(:minor)], [dent(:severe), scratch(:ruined)]) == 450
 }
 
 test "marks add up, to the item's cover at most" {
