@@ -1,4 +1,6 @@
 // The stored data, and the rules that every change to it has to pass.
+part rules/moves, rules/records, rules/claims
+
 import error
 import server/private_rows { Private }
 import server/saved_state { Tx }
@@ -71,120 +73,55 @@ pub State is saved_state.Stored {
     if @token_holder(hash) is none { fail error.new(401, code: "token_revoked") }
   }
 
+  // Each rule's condition is in rules/, and is `inline` so that the proofs can see inside it.
   fn rules(before: State, after: State, edit tx: Tx) {
     // A new table won't compile until it's listed here.
-    State { people, plans, moves, records, ledgers } = after
+    State { people, plans, moves: _, records: _, ledgers: _ } = after
 
     by_office = people.all_changes(before.people, (_, _, _) => tx.role == Role.office.number)
       and plans.all_changes(before.plans, (_, _, _) => tx.role == Role.office.number)
     tx.guard_rule("only the office changes people and plans", by_office)
 
-    same_customer =
-      moves.all_changes(before.moves, (_, was, now) => was is none or now?.owner == was?.owner)
-    tx.guard_rule("a move is never removed, or given to another customer", same_customer)
+    tx.guard_rule(
+      "a move is never removed, or given to another customer",
+      same_customer(before, after),
+    )
 
-    plan_is_fixed = moves.all_changes(before.moves, (id, was, now) => {
-      if before.records.count_under(id) > 0 and was is some(earlier) and now is some(later) {
-        contents(later).plan == contents(earlier).plan
-      } else {
-        true
-      }
-    })
-
-    kept_plan_is_fixed = tx.keeps_rule("the plan never changes after pickup", plan_is_fixed)
+    kept_plan_is_fixed =
+      tx.keeps_rule("the plan never changes after pickup", plan_is_fixed(before, after))
     proved require kept_plan_is_fixed
 
-    values_are_fixed = moves.all_changes(before.moves, (id, was, now) => {
-      if before.records.count_under(id) > 0 and was is some(earlier) and now is some(later) {
-        has_same_values(contents(earlier), contents(later))
-      } else {
-        true
-      }
-    })
+    tx.guard_rule("a declared value never changes after pickup", values_are_fixed(before, after))
 
-    tx.guard_rule("a declared value never changes after pickup", values_are_fixed)
-
-    closed_is_fixed =
-      records.all_old_rows(before.records, stored => contents(stored).closing is none)
-    kept_closed_is_fixed = tx.keeps_rule("a closed record never changes", closed_is_fixed)
+    kept_closed_is_fixed =
+      tx.keeps_rule("a closed record never changes", closed_is_fixed(before, after))
     proved require kept_closed_is_fixed
 
-    findings_are_fixed = records.all_changes(before.records, (_, was, now) => {
-      was is not some(earlier) or (now is some(later) and has_same_findings(earlier, later))
-    })
-
-    kept_findings_are_fixed =
-      tx.keeps_rule("what the crew recorded is never edited or removed", findings_are_fixed)
+    kept_findings_are_fixed = tx.keeps_rule(
+      "what the crew recorded is never edited or removed",
+      findings_are_fixed(before, after),
+    )
     proved require kept_findings_are_fixed
 
-    signed_by_customer = records.all_changes(before.records, (_, _, now) => {
-      if now is some(stored) and contents(stored).closing is some(:countersigned(signature)) {
-        signature.by == tx.user_id and stored.owner == tx.user_id
-      } else {
-        true
-      }
-    })
-
-    kept_signed_by_customer =
-      tx.keeps_rule("only its customer countersigns a record", signed_by_customer)
+    kept_signed_by_customer = tx.keeps_rule(
+      "only its customer countersigns a record",
+      signed_by_customer(before, after, tx),
+    )
     proved require kept_signed_by_customer
 
-    plans_deductible = ledgers.all_changes(before.ledgers, (id, _, now) => {
-      now is not some(ledger)
-        or (moves.get(id) is some(move)
-          and contents(move).plan?.terms.deductible == contents(ledger).deductible)
-    })
+    tx.guard_rule("a move's deductible is its plan's", plans_deductible(before, after))
 
-    tx.guard_rule("a move's deductible is its plan's", plans_deductible)
-
-    decisions_stand = ledgers.all_changes(before.ledgers, (_, was, now) => {
-      was is not some(earlier)
-        or (now is some(later) and keeps_decisions(contents(earlier), contents(later)))
-    })
-
-    kept_decisions_stand = tx.keeps_rule("a decided claim never changes", decisions_stand)
+    kept_decisions_stand =
+      tx.keeps_rule("a decided claim never changes", decisions_stand(before, after))
     proved require kept_decisions_stand
 
-    by_adjuster = tx.role == Role.adjuster.number
-      or ledgers.all_changes(before.ledgers, (_, was, now) => {
-        decided_count(now) == decided_count(was)
-      })
-
-    kept_by_adjuster = tx.keeps_rule("only an adjuster decides a claim", by_adjuster)
-    proved require kept_by_adjuster
+    kept_decided_by_adjuster =
+      tx.keeps_rule("only an adjuster decides a claim", decided_by_adjuster(before, after, tx))
+    proved require kept_decided_by_adjuster
   }
 }
 
 // This opens any customer's row, so it's only for the rules.
 fn contents<T>(stored: Private<T>) -> read T {
   stored.read(private_rows.read_as(stored.owner)) else panic("an owner can read their own row")
-}
-
-fn has_same_findings(earlier: Private<Record>, later: Private<Record>) -> Bool {
-  (was, now) = (contents(earlier), contents(later))
-  earlier.owner == later.owner
-    and now.from == was.from
-    and now.to == was.to
-    and now.recorded == was.recorded
-    and now.entries == was.entries
-}
-
-fn has_same_values(was: Move, now: Move) -> Bool {
-  now.items.all((number, item) => {
-    was.items.get(number)?.declared_value is not some(declared) or item.declared_value == declared
-  })
-}
-
-fn keeps_decisions(was: Ledger, now: Ledger) -> Bool {
-  was.claims.size <= now.claims.size and every i in 0..was.claims.size {
-    was.claims[i].decision is none or now.claims[i] == was.claims[i]
-  }
-}
-
-fn decided_count(stored: Private<Ledger>?) -> Int {
-  if stored is some(ledger) {
-    contents(ledger).claims.count(one => one.decision is not none)
-  } else {
-    0
-  }
 }
