@@ -1,6 +1,7 @@
 // The record of one handover: the condition of every item, as a crew member found it.
 import error
 import json { Json }
+import server/store
 import ./condition { compare, Condition, Difference }
 import ./item { Item, ItemNumber }
 import ./journey { Place }
@@ -16,14 +17,23 @@ pub type Closing = countersigned(Signature) | ruled(Statement) | withdrawn(State
 pub Closing is Json { tag = :member("as") }
 
 // What the crew wrote is never edited, so a record's number stands for exactly what's signed.
-pub data Record {
-  from: Place,
-  to: Place,
-  entries: Map<ItemNumber, Entry>,
-  recorded: Signature,
-  refusal: Statement? = none,
-  closing: Closing? = none,
-  corrections: Map<ItemNumber, Condition> = Map(),  // from an adjuster's ruling
+pub type Record {
+  pub readonly from: Place,
+  pub readonly to: Place,
+  pub readonly entries: Map<ItemNumber, Entry>,
+  pub readonly recorded: Signature,
+  pub readonly refusal: Statement? = none,
+  pub readonly closing: Closing? = none,
+  pub readonly corrections: Map<ItemNumber, Condition> = Map(),
+}
+  // Only a ruling corrects a record, so a countersigned one stands as the crew wrote it.
+  claim @corrections.is_empty() or @closing is some(:ruled(_))
+
+pub Record is store.Row
+pub Record is Equal
+
+pub fn Record.new(from: Place, to: Place, take entries: Map<ItemNumber, Entry>, recorded: Signature) -> Record {
+  Record { from, to, entries, recorded }
 }
 
 pub type Status = unanswered | refused | countersigned | ruled | withdrawn
@@ -83,8 +93,8 @@ pub fn Record.rule_on(edit self, ruling: Statement, take corrections: Map<ItemNu
     fail unknown_item(number)
   }
 
-  @corrections = corrections
   @closing = :ruled(ruling)
+  @corrections = corrections
 }
 
 // This is how the crew corrects a record: it stays on file, and they make another.

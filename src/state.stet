@@ -7,7 +7,7 @@ import server/saved_state { Tx }
 import server/store
 import ./ledger { Ledger }
 import ./move { Move }
-import ./person { Person, Role }
+import ./person { Person, Role, Signature, Statement }
 import ./record { Record }
 import ./terms { Plan }
 
@@ -108,6 +108,24 @@ pub State is saved_state.Stored {
       signed_by_customer(before, after, tx),
     )
     proved require kept_signed_by_customer
+
+    kept_refused_by_customer = tx.keeps_rule(
+      "only its customer refuses a record, and the refusal stays on file",
+      refused_by_customer(before, after, tx),
+    )
+    proved require kept_refused_by_customer
+
+    kept_ruled_by_adjuster = tx.keeps_rule(
+      "only an adjuster rules on a record, and only on a disputed one",
+      ruled_by_adjuster(before, after, tx),
+    )
+    proved require kept_ruled_by_adjuster
+
+    kept_recorded_by_crew = tx.keeps_rule(
+      "only the crew makes or withdraws a record",
+      recorded_by_crew(before, after, tx),
+    )
+    proved require kept_recorded_by_crew
 
     tx.guard_rule("a move's deductible is its plan's", plans_deductible(before, after))
 

@@ -2,7 +2,8 @@
 // would notice if a rule were weakened or removed.
 import ./condition { Condition }
 import ./item { Item }
-import ./person { Signature }
+import ./journey { Place }
+import ./person { Reason }
 import ./record { Entry }
 import ./terms { Scale, Terms }
 import ./valuation { Valuation }
@@ -22,20 +23,44 @@ fn anns_move() -> Move {
   Move { origin: "Here", destination: "There", items: Map.of_pairs([(1, desk)]), plan }
 }
 
-fn pickup() -> Record {
-  entries: Map<item.ItemNumber, Entry> =
-    Map.of_pairs([(1, Entry { item: desk, condition: Condition {} })])
-  Record { from: :old_home, to: :truck, entries, recorded: signed_by("crew") }
+fn handover(from: Place, to: Place, condition: Condition = Condition {}) -> Record {
+  Record(from, to, Map.of_pairs([(1, Entry { item: desk, condition })]), signed_by("crew"))
 }
 
-fn countersigned(by: Str) -> Record {
-  Record { ..pickup(), closing: :countersigned(signed_by(by)) }
+fn pickup() -> Record { handover(:old_home, :truck) }
+
+fn countersigned(by: Str, take record: Record = pickup()) -> Record {
+  record.countersign(signed_by(by))
+  record
+}
+
+fn refused(by: Str, reason: Reason = "No.") -> Record {
+  var record = pickup()
+  record.refuse(signed_by(by).because(reason))
+  record
+}
+
+// The ruling says that a week has passed, and that the desk was missing.
+fn ruled(by: Str, take record: Record) -> Record {
+  ruling = Signature { by, at: Moment.epoch() + 168h }.because("So.")
+  record.rule_on(ruling, Map.of_pairs([(1, Condition { missing: true })]))
+  record
+}
+
+fn withdrawn(by: Str, take record: Record = pickup()) -> Record {
+  record.withdraw(signed_by(by).because("Our mistake."))
+  record
+}
+
+fn booked() -> State {
+  var state = State {}
+  state.moves.put("m", Private("ann", anns_move()))
+  state
 }
 
 // Ann's move "m" has one record.
 fn state_with(record: Record) -> State {
-  var state = State {}
-  state.moves.put("m", Private("ann", anns_move()))
+  var state = booked()
   state.records.put(("m", 1), Private("ann", record))
   state
 }
@@ -85,8 +110,9 @@ test "a closed record never changes" {
 
 test "what the crew recorded is never edited or removed" {
   rule = "what the crew recorded is never edited or removed"
-  expect saving_record(pickup(), Record { ..pickup(), entries: Map() }, "crew", :crew) == rule
-  expect saving_record(pickup(), Record { ..pickup(), to: :warehouse }, "crew", :crew) == rule
+  expect saving_record(pickup(), Record(:old_home, :truck, Map(), signed_by("crew")), "crew", :crew)
+    == rule
+  expect saving_record(pickup(), handover(:old_home, :warehouse), "crew", :crew) == rule
   expect broken_by(state_with(pickup()), "crew", :crew, state => state.records.remove(("m", 1)))
     == rule
 }
@@ -98,6 +124,54 @@ test "only its customer countersigns a record" {
   expect saving_record(pickup(), countersigned("bo"), "bo", :customer) == rule
 }
 
+test "only its customer refuses a record, and the refusal stays on file" {
+  rule = "only its customer refuses a record, and the refusal stays on file"
+  expect saving_record(pickup(), refused("ann"), "ann", :customer) == ""
+  expect saving_record(pickup(), refused("ann"), "al", :adjuster) == rule
+  expect saving_record(pickup(), refused("bo"), "bo", :customer) == rule
+  expect saving_record(pickup(), refused("bo"), "ann", :customer) == rule
+
+  expect saving_record(refused("ann"), countersigned("ann", refused("ann")), "ann", :customer) == ""
+  for later in [pickup(), countersigned("ann"), refused("ann", "Reworded.")] {
+    expect saving_record(refused("ann"), later, "ann", :customer) == rule
+  }
+}
+
+test "only an adjuster rules on a record, and only on a disputed one" {
+  (disputed, rule) =
+    (refused("ann"), "only an adjuster rules on a record, and only on a disputed one")
+  expect saving_record(disputed, ruled("al", disputed), "al", :adjuster) == ""
+  expect saving_record(
+    disputed,
+    ruled("al", disputed),
+    "al",
+    each(Role.customer, Role.crew, Role.office),
+  ) == rule
+  expect saving_record(disputed, ruled("zed", disputed), "al", :adjuster) == rule
+  expect saving_record(pickup(), ruled("al", pickup()), "al", :adjuster) == rule
+}
+
+fn adding_record(before: State, record: Record, user_id: Str = "crew", role: Role = :crew) -> Text {
+  key = ("m", before.records.size() + 1)
+  broken_by(before, user_id, role, state => state.records.put(key, Private("ann", record)))
+}
+
+test "only the crew makes or withdraws a record" {
+  (rule, other_role) =
+    ("only the crew makes or withdraws a record", each(Role.customer, Role.adjuster, Role.office))
+  expect adding_record(booked(), pickup()) == ""
+  expect adding_record(booked(), pickup(), "crew", other_role) == rule
+  expect adding_record(booked(), pickup(), "other crew") == rule
+
+  // This would cut short the customer's week to answer.
+  backdated = Signature { by: "crew", at: Moment.epoch() - 168h }
+  expect adding_record(booked(), Record(:old_home, :truck, pickup().entries, backdated)) == rule
+
+  expect saving_record(pickup(), withdrawn("cy"), "cy", :crew) == ""
+  expect saving_record(pickup(), withdrawn("cy"), "cy", other_role) == rule
+  expect saving_record(pickup(), withdrawn("cy"), "crew", :crew) == rule
+}
+
 fn saving_move(before: State, move: Move) -> Text {
   broken_by(before, "ann", :customer, state => state.moves.put("m", Private("ann", move)))
 }
@@ -107,10 +181,7 @@ test "the plan and the declared values never change after pickup" {
   raised = Move { ..anns_move(), items: Map.of_pairs([(1, Item { ..desk, declared_value: 901 })]) }
   expect saving_move(picked_up, no_plan) == "the plan never changes after pickup"
   expect saving_move(picked_up, raised) == "a declared value never changes after pickup"
-
-  var booked = copy picked_up
-  booked.records.remove(("m", 1))
-  expect saving_move(booked, no_plan) == "" and saving_move(booked, raised) == ""
+  expect saving_move(booked(), no_plan) == "" and saving_move(booked(), raised) == ""
 }
 
 fn saving_ledger(was: Ledger, now: Ledger, role: Role) -> Text {

@@ -29,3 +29,46 @@ inline fn signed_by_customer(before: State, after: State, tx: Tx) -> Bool {
     }
   })
 }
+
+inline fn refused_by_customer(before: State, after: State, tx: Tx) -> Bool {
+  after.records.all_changes(before.records, (_, was, now) => {
+    refusal_in(now) == refusal_in(was)
+      or (refusal_in(was) is none
+        and refusal_in(now)?.by == tx.user_id
+        and now?.owner == tx.user_id)
+  })
+}
+
+fn refusal_in(stored: Private<Record>?) -> Statement? { contents(try stored).refusal }
+
+// Only a record that's ruled on can have corrections, so this covers those too.
+inline fn ruled_by_adjuster(before: State, after: State, tx: Tx) -> Bool {
+  after.records.all_changes(before.records, (_, was, now) => {
+    if now is some(later) and contents(later).closing is some(:ruled(ruling)) {
+      tx.role == Role.adjuster.number
+        and ruling.by == tx.user_id
+        and was is some(earlier)
+        and is_disputed(contents(earlier), tx.now)
+    } else {
+      true
+    }
+  })
+}
+
+fn is_disputed(record: Record, now: Moment) -> Bool {
+  record.refusal is not none or record.recorded.at + 24h * 7 <= now
+}
+
+inline fn recorded_by_crew(before: State, after: State, tx: Tx) -> Bool {
+  is_crew = tx.role == Role.crew.number
+  after.records.all_changes(before.records, (_, was, now) => {
+    stored = now else return true
+    record = contents(stored)
+    if was is none
+        and not (is_crew and record.recorded == Signature { by: tx.user_id, at: tx.now }) {
+      return false
+    }
+
+    record.closing is not some(:withdrawn(withdrawal)) or (is_crew and withdrawal.by == tx.user_id)
+  })
+}
