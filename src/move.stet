@@ -1,5 +1,6 @@
 // A household's move: what's being moved, and the cover that the customer chose for it.
 import error
+import server/store
 import ./item { Item, ItemNumber }
 import ./journey { Journey }
 import ./terms { Amount, Plan }
@@ -11,15 +12,30 @@ pub type Address = Text
   where not it.is_blank() and it.char_count() <= 300, "must have 1 to 300 characters"
 
 // `plan` is a copy, so that retiring a plan changes nothing for those who chose it.
-pub data Move {
-  origin: Address,
-  destination: Address,
-  items: Map<ItemNumber, Item> = Map(),
+pub type Move {
+  pub readonly origin: Address,
+  pub readonly destination: Address,
+  pub readonly items: Map<ItemNumber, Item> = Map(),
   next_item: ItemNumber = 1,
-  plan: Plan? = none,
+  pub plan: Plan? = none,
+}
+  // So a new item never takes the place of one that's listed.
+  claim every number, _ in @items { number < @next_item }
+
+pub Move is store.Row
+pub Move is Equal
+
+pub fn Move.new(origin: Address, destination: Address) -> Move { Move { origin, destination } }
+
+pub fn Move.value_of(self, number: ItemNumber) -> Amount? { @items.get(number)?.declared_value }
+
+pub spec fn Move.has_cover_of(self, was: Move) -> Bool {
+  @plan == was.plan and every number: ItemNumber { @value_of(number) == was.value_of(number) }
 }
 
 pub fn Move.add_item(edit self, take item: Item) -> ItemNumber {
+  claim if old item.declared_value is none { @has_cover_of(old self) }
+
   if @items.size >= max_items {
     fail error.conflict("A move has at most {max_items} items.", code: "too_many_items")
   }
@@ -38,12 +54,21 @@ pub fn Move.remove_item(edit self, number: ItemNumber) {
 // An item that's added after a withdrawn pickup still needs its first value.
 pub fn Move.declare_values(edit self, journey: Journey, values: Map<ItemNumber, Amount>) {
   claim @plan == old @plan
+  claim if journey.records_made > 0 { @keeps_values_of(old self) }
 
   journey.check_inventory_open()
   for number, value in values {
+    invariant if journey.records_made > 0 { @keeps_values_of(old self) }
+
     edit item = @items.get(number) else fail unknown_item(number)
     if item.declared_value is not none { journey.check_cover_open() }
     item.declared_value = value
+  }
+}
+
+spec fn Move.keeps_values_of(self, was: Move) -> Bool {
+  every number: ItemNumber {
+    was.value_of(number) is none or @value_of(number) == was.value_of(number)
   }
 }
 

@@ -32,7 +32,12 @@ pub type Record {
 pub Record is store.Row
 pub Record is Equal
 
-pub fn Record.new(from: Place, to: Place, take entries: Map<ItemNumber, Entry>, recorded: Signature) -> Record {
+pub fn Record.new(
+  from: Place,
+  to: Place,
+  take entries: Map<ItemNumber, Entry>,
+  recorded: Signature,
+) -> Record {
   Record { from, to, entries, recorded }
 }
 

@@ -5,11 +5,12 @@ import error
 import server/private_rows { Private }
 import server/saved_state { Tx }
 import server/store
+import ./item { ItemNumber }
 import ./ledger { Ledger }
 import ./move { Move }
 import ./person { Person, Role, Signature, Statement }
 import ./record { Record }
-import ./terms { Plan }
+import ./terms { Amount, Plan }
 
 pub data PersonIndexes { token_hash: store.Index<Text> }
 
@@ -80,18 +81,38 @@ pub State is saved_state.Stored {
 
     by_office = people.all_changes(before.people, (_, _, _) => tx.role == Role.office.number)
       and plans.all_changes(before.plans, (_, _, _) => tx.role == Role.office.number)
-    tx.guard_rule("only the office changes people and plans", by_office)
+    kept_by_office = tx.keeps_rule("only the office changes people and plans", by_office)
+    proved require kept_by_office
 
-    tx.guard_rule(
+    kept_same_customer = tx.keeps_rule(
       "a move is never removed, or given to another customer",
       same_customer(before, after),
     )
+    proved require kept_same_customer
+
+    kept_rows_are_customers = tx.keeps_rule(
+      "a move's records and claims are its customer's",
+      rows_are_customers(before, after),
+    )
+    proved require kept_rows_are_customers
+
+    kept_chosen_by_customer = tx.keeps_rule(
+      "only its customer chooses a move's plan and values",
+      chosen_by_customer(before, after, tx),
+    )
+    proved require kept_chosen_by_customer
+
+    kept_plan_is_on_offer =
+      tx.keeps_rule("a chosen plan is one that's on offer", plan_is_on_offer(before, after))
+    proved require kept_plan_is_on_offer
 
     kept_plan_is_fixed =
       tx.keeps_rule("the plan never changes after pickup", plan_is_fixed(before, after))
     proved require kept_plan_is_fixed
 
-    tx.guard_rule("a declared value never changes after pickup", values_are_fixed(before, after))
+    kept_values_are_fixed =
+      tx.keeps_rule("a declared value never changes after pickup", values_are_fixed(before, after))
+    proved require kept_values_are_fixed
 
     kept_closed_is_fixed =
       tx.keeps_rule("a closed record never changes", closed_is_fixed(before, after))

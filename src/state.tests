@@ -19,8 +19,11 @@ const desk = Item { name: "Desk", weight_lb: 80, declared_value: 900 }
 
 fn signed_by(id: Str) -> Signature { Signature { by: id, at: Moment.epoch() } }
 
-fn anns_move() -> Move {
-  Move { origin: "Here", destination: "There", items: Map.of_pairs([(1, desk)]), plan }
+fn anns_move(chosen: Plan? = plan, items: List<Item> = [desk]) -> Move {
+  var move = Move("Here", "There")
+  move.plan = chosen
+  for item in items { _ = move.add_item(item) }
+  move
 }
 
 fn handover(from: Place, to: Place, condition: Condition = Condition {}) -> Record {
@@ -54,6 +57,7 @@ fn withdrawn(by: Str, take record: Record = pickup()) -> Record {
 
 fn booked() -> State {
   var state = State {}
+  state.plans.put("p", plan)
   state.moves.put("m", Private("ann", anns_move()))
   state
 }
@@ -172,16 +176,61 @@ test "only the crew makes or withdraws a record" {
   expect saving_record(pickup(), withdrawn("cy"), "crew", :crew) == rule
 }
 
-fn saving_move(before: State, move: Move) -> Text {
-  broken_by(before, "ann", :customer, state => state.moves.put("m", Private("ann", move)))
+test "a move's records and claims are its customer's" {
+  rule = "a move's records and claims are its customer's"
+  for (id, owner) in [("m", "bo"), ("no such move", "ann")] {
+    expect broken_by(
+      booked(),
+      "crew",
+      :crew,
+      state => state.records.put((id, 1), Private(owner, pickup())),
+    ) == rule
+    expect broken_by(
+      booked(),
+      owner,
+      :customer,
+      state => state.ledgers.put(id, Private(owner, Ledger(250))),
+    ) == rule
+  }
+}
+
+fn saving_move(before: State, move: Move, user_id: Str = "ann", role: Role = :customer) -> Text {
+  broken_by(before, user_id, role, state => state.moves.put("m", Private("ann", move)))
+}
+
+fn with_desk_at(declared_value: Amount?) -> Move {
+  anns_move(items: [Item { ..desk, declared_value }])
+}
+
+const basic = Plan { name: "Basic", terms: Terms { ..plan.terms, deductible: 0 } }
+
+fn with_basic_on_offer(take state: State) -> State {
+  state.plans.put("basic", basic)
+  state
+}
+
+test "only its customer chooses a move's plan and values" {
+  (before, rule) =
+    (with_basic_on_offer(booked()), "only its customer chooses a move's plan and values")
+  for move in [anns_move(basic), with_desk_at(1), with_desk_at(none)] {
+    expect saving_move(before, move) == ""
+    expect saving_move(before, move, "bo", each(Role.all)) == rule
+  }
+
+  expect saving_move(before, anns_move(items: []), "crew", :crew) == ""
+}
+
+test "a chosen plan is one that's on offer" {
+  expect saving_move(booked(), anns_move(basic)) == "a chosen plan is one that's on offer"
 }
 
 test "the plan and the declared values never change after pickup" {
-  (picked_up, no_plan) = (state_with(pickup()), Move { ..anns_move(), plan: none })
-  raised = Move { ..anns_move(), items: Map.of_pairs([(1, Item { ..desk, declared_value: 901 })]) }
-  expect saving_move(picked_up, no_plan) == "the plan never changes after pickup"
-  expect saving_move(picked_up, raised) == "a declared value never changes after pickup"
-  expect saving_move(booked(), no_plan) == "" and saving_move(booked(), raised) == ""
+  picked_up = with_basic_on_offer(state_with(each(pickup(), withdrawn("crew"))))
+  expect saving_move(picked_up, anns_move(basic)) == "the plan never changes after pickup"
+  for value in [some(Amount(901)), none] {
+    expect saving_move(picked_up, with_desk_at(value))
+      == "a declared value never changes after pickup"
+  }
 }
 
 fn saving_ledger(was: Ledger, now: Ledger, role: Role) -> Text {

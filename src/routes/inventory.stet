@@ -5,7 +5,7 @@ import server/http { Created, Reply, Request, Response, SignedIn }
 import server/verbs { Verbs }
 import /src/access
 import /src/item { by_number, Item, ItemNumber, Pounds }
-import /src/move { max_items, Move }
+import /src/move { max_items }
 import /src/person { Name }
 import /src/state { database }
 import /src/terms { Amount }
@@ -45,7 +45,10 @@ fn add_items(caller: SignedIn<Text>, request: Request, id: Str, new: NewItems) -
     file = access.writer_for(tx).open(state, id, :list_items)
     file.journey(state).check_inventory_open()
     var move = file.move(state), added = List<ItemView>()
+    spec listed = move
     for sent in new.items {
+      invariant move.has_cover_of(listed)
+
       item = Item { name: sent.name, weight_lb: sent.weight_lb }
       added.push(view(move.add_item(item), item))
     }
@@ -74,7 +77,9 @@ fn choose_plan(caller: SignedIn<Text>, request: Request, id: Str, choice: Choice
     file.journey(state).check_cover_open()
     plan = state.plans.get(choice.plan)
       else fail error.bad_request("No plan on offer has that id.", code: "unknown_plan")
-    file.save_move(edit state, Move { ..file.move(state), plan })
+    var move = file.move(state)
+    move.plan = plan
+    file.save_move(edit state, move)
     http.empty(204)
   })
 }

@@ -51,11 +51,7 @@ fn book(caller: SignedIn<Text>, request: Request, new: NewMove) -> Response {
     )
 
     id = tx.new_id()
-    state.moves.insert(id, Private(new.customer, Move {
-      origin: new.origin,
-      destination: new.destination,
-    }))
-
+    state.moves.insert(id, Private(new.customer, Move(new.origin, new.destination)))
     Created(view(state, viewer.open(state, id, :see_move))).respond()
   })
 }

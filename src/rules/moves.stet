@@ -5,6 +5,40 @@ inline fn same_customer(before: State, after: State) -> Bool {
   after.moves.all_changes(before.moves, (_, was, now) => was is none or now?.owner == was?.owner)
 }
 
+// The other rules, and `MoveFile.read`, take a row's owner for the move's customer.
+inline fn rows_are_customers(before: State, after: State) -> Bool {
+  after.records.all_changes(before.records, ((id, _), _, now) => {
+    now is not some(record) or after.customer_of(id) == record.owner
+  })
+    and after.ledgers.all_changes(before.ledgers, (id, _, now) => {
+      now is not some(ledger) or after.customer_of(id) == ledger.owner
+    })
+}
+
+fn State.customer_of(self, id: Str) -> Text? { @moves.read(id, stored => copy stored.owner) }
+
+inline fn chosen_by_customer(before: State, after: State, tx: Tx) -> Bool {
+  after.moves.all_changes(before.moves, (_, was, now) => {
+    later = now else return true
+    later.owner == tx.user_id
+      or (plan_in(now) == plan_in(was) and contents(later).items
+        .all((number, item) => { item.declared_value == value_in(was, number) }))
+  })
+}
+
+inline fn plan_is_on_offer(before: State, after: State) -> Bool {
+  after.moves.all_changes(before.moves, (_, was, now) => {
+    plan_in(now) == plan_in(was)
+      or before.plans.keys_in(:all).any(id => before.plans.get(id) == plan_in(now))
+  })
+}
+
+fn plan_in(stored: Private<Move>?) -> Plan? { contents(try stored).plan }
+
+fn value_in(stored: Private<Move>?, number: ItemNumber) -> Amount? {
+  contents(try stored).items.get(number)?.declared_value
+}
+
 inline fn plan_is_fixed(before: State, after: State) -> Bool {
   after.moves.all_changes(before.moves, (id, was, now) => {
     if before.records.count_under(id) > 0 and was is some(earlier) and now is some(later) {
