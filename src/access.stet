@@ -118,14 +118,35 @@ pub fn MoveFile.save_move(self, edit state: State, take move: Move) {
 }
 
 pub fn MoveFile.journey(self, state: State) -> Journey {
-  stops = state.records.all().under(@id).filter_map(row => row.read(stored => {
-    record = @read(stored)
-    if record.status() is :withdrawn {
-      none
-    } else {
-      some(Stop { record: row.key().1, place: record.to })
+  claim result.records_made == state.records.count_in(:under(@id))
+
+  // The stops are just the records that stand, and the last of them is the latest.
+  claim every stop in result.stops { state.leg(@id, stop.record)?.1 == stop.place }
+  claim every number: Int {
+    if state.leg(@id, number) is not none {
+      result.stops.size > 0 and number <= result.stops[result.stops.size - 1].record
     }
-  }))
+  }
+
+  claim if state.journeys_have_two_ends() and result.place() is not :new_home {
+    state.can_leave(@id, result.place())
+  }
+
+  var stops = List<Stop>()
+  keys = state.records.keys_in(:under(@id))
+  for done, key in keys {
+    invariant every stop in stops { state.leg(@id, stop.record)?.1 == stop.place }
+    invariant every i in 0..done {
+      if state.leg(@id, keys[i].1) is not none {
+        stops.size > 0 and keys[i].1 <= stops[stops.size - 1].record
+      }
+    }
+
+    _ = state.records.read(key, stored => {
+      record = @read(stored)
+      if record.status() is not :withdrawn { stops.push(Stop { record: key.1, place: record.to }) }
+    })
+  }
 
   Journey { stops, records_made: state.records.count_under(@id) }
 }
@@ -135,13 +156,39 @@ pub fn MoveFile.record(self, state: State, number: RecordNumber) -> Record {
 }
 
 pub fn MoveFile.add_record(self, edit state: State, take record: Record) -> RecordNumber {
+  claim if (old state).records_are_numbered()
+      and (old state).journeys_have_two_ends()
+      and (old state).can_leave(@id, old record.from)
+      and old record.to is not :old_home {
+    state.journeys_have_two_ends()
+  }
+
   number = state.records.count_under(@id) + 1
   state.records.insert((@id, number), Private(@customer(), record))
+  prove every id: Text {
+    every other: Int {
+      (id == @id and other == number) or state.leg(id, other) == (old state).leg(id, other)
+    }
+  }
+
+  prove state.leg(@id, number) is none or state.leg(@id, number) == (old record.from, old record.to)
   number
 }
 
 pub fn MoveFile.save_record(self, edit state: State, number: RecordNumber, take record: Record) {
+  claim if (old state).journeys_have_two_ends()
+      and (old state).leg(@id, number) == (old record.from, old record.to) {
+    state.journeys_have_two_ends()
+  }
+
   state.records.put((@id, number), Private(@customer(), record))
+  prove every id: Text {
+    every other: Int {
+      (id == @id and other == number) or state.leg(id, other) == (old state).leg(id, other)
+    }
+  }
+
+  prove state.leg(@id, number) is none or state.leg(@id, number) == (old record.from, old record.to)
 }
 
 pub fn MoveFile.evidence(self, state: State) -> Evidence {

@@ -1,11 +1,12 @@
 // The stored data, and the rules that every change to it has to pass.
-part rules/moves, rules/records, rules/claims
+part rules/moves, rules/records, rules/claims, rules/valid
 
 import error
 import server/private_rows { Private }
 import server/saved_state { Tx }
 import server/store
 import ./item { ItemNumber }
+import ./journey { Place }
 import ./ledger { Ledger }
 import ./move { Move }
 import ./person { Person, Role, Signature, Statement }
@@ -148,8 +149,6 @@ pub State is saved_state.Stored {
     )
     proved require kept_recorded_by_crew
 
-    tx.guard_rule("a move's deductible is its plan's", plans_deductible(before, after))
-
     kept_decisions_stand =
       tx.keeps_rule("a decided claim never changes", decisions_stand(before, after))
     proved require kept_decisions_stand
@@ -157,6 +156,21 @@ pub State is saved_state.Stored {
     kept_decided_by_adjuster =
       tx.keeps_rule("only an adjuster decides a claim", decided_by_adjuster(before, after, tx))
     proved require kept_decided_by_adjuster
+
+    // The proofs of these two depend on rows that the change may not read.
+    has_two_ends = one_pickup_and_delivery(before, after)
+    tx.guard_rule("a move has one pickup, and nothing is recorded after delivery", has_two_ends)
+
+    has_plans_deductible = plans_deductible(before, after)
+    tx.guard_rule("a move's deductible is its plan's", has_plans_deductible)
+
+    if not tx.skips_proof {
+      proved require if before.is_valid() { has_two_ends }
+      proved require if before.is_valid() { has_plans_deductible }
+      proved require if before.is_valid() { after.records_are_numbered() }
+      proved require if before.is_valid() { after.journeys_have_two_ends() }
+      proved require if before.is_valid() { after.deductibles_are_the_plans() }
+    }
   }
 }
 

@@ -62,10 +62,10 @@ fn booked() -> State {
   state
 }
 
-// Ann's move "m" has one record.
-fn state_with(record: Record) -> State {
+// Ann's move "m" has these records, in this order.
+fn journey_of(records: List<Record>) -> State {
   var state = booked()
-  state.records.put(("m", 1), Private("ann", record))
+  for i, record in records { state.records.put(("m", i + 1), Private("ann", record)) }
   state
 }
 
@@ -79,7 +79,7 @@ fn broken_by(before: State, user_id: Str, role: Role, make_edit: fn(edit State))
 
 fn saving_record(was: Record, now: Record, user_id: Str, role: Role) -> Text {
   broken_by(
-    state_with(was),
+    journey_of([was]),
     user_id,
     role,
     state => state.records.put(("m", 1), Private("ann", now)),
@@ -95,7 +95,7 @@ test "only the office changes people and plans" {
 }
 
 test "a move is never removed, or given to another customer" {
-  (before, rule) = (state_with(pickup()), "a move is never removed, or given to another customer")
+  (before, rule) = (journey_of([pickup()]), "a move is never removed, or given to another customer")
   expect broken_by(before, "office", :office, state => state.moves.remove("m")) == rule
   expect broken_by(
     before,
@@ -108,7 +108,7 @@ test "a move is never removed, or given to another customer" {
 test "a closed record never changes" {
   (signed, rule) = (countersigned("ann"), "a closed record never changes")
   expect saving_record(signed, pickup(), "ann", :customer) == rule
-  expect broken_by(state_with(signed), "office", :office, state => state.records.remove(("m", 1)))
+  expect broken_by(journey_of([signed]), "office", :office, state => state.records.remove(("m", 1)))
     == rule
 }
 
@@ -117,7 +117,7 @@ test "what the crew recorded is never edited or removed" {
   expect saving_record(pickup(), Record(:old_home, :truck, Map(), signed_by("crew")), "crew", :crew)
     == rule
   expect saving_record(pickup(), handover(:old_home, :warehouse), "crew", :crew) == rule
-  expect broken_by(state_with(pickup()), "crew", :crew, state => state.records.remove(("m", 1)))
+  expect broken_by(journey_of([pickup()]), "crew", :crew, state => state.records.remove(("m", 1)))
     == rule
 }
 
@@ -176,6 +176,17 @@ test "only the crew makes or withdraws a record" {
   expect saving_record(pickup(), withdrawn("cy"), "crew", :crew) == rule
 }
 
+test "a move has one pickup, and nothing is recorded after delivery" {
+  rule = "a move has one pickup, and nothing is recorded after delivery"
+  delivery = handover(:truck, :new_home)
+  expect adding_record(journey_of([countersigned("ann")]), pickup()) == rule
+  expect adding_record(journey_of([pickup(), countersigned("ann", delivery)]), delivery) == rule
+  expect adding_record(journey_of([pickup(), delivery]), handover(:truck, :warehouse)) == rule
+
+  expect adding_record(journey_of([withdrawn("crew")]), pickup()) == ""
+  expect adding_record(journey_of([pickup(), withdrawn("crew", delivery)]), delivery) == ""
+}
+
 test "a move's records and claims are its customer's" {
   rule = "a move's records and claims are its customer's"
   for (id, owner) in [("m", "bo"), ("no such move", "ann")] {
@@ -225,7 +236,7 @@ test "a chosen plan is one that's on offer" {
 }
 
 test "the plan and the declared values never change after pickup" {
-  picked_up = with_basic_on_offer(state_with(each(pickup(), withdrawn("crew"))))
+  picked_up = with_basic_on_offer(journey_of([each(pickup(), withdrawn("crew"))]))
   expect saving_move(picked_up, anns_move(basic)) == "the plan never changes after pickup"
   for value in [some(Amount(901)), none] {
     expect saving_move(picked_up, with_desk_at(value))
@@ -234,7 +245,7 @@ test "the plan and the declared values never change after pickup" {
 }
 
 fn saving_ledger(was: Ledger, now: Ledger, role: Role) -> Text {
-  var before = state_with(countersigned("ann"))
+  var before = journey_of([countersigned("ann")])
   before.ledgers.put("m", Private("ann", was))
   broken_by(before, role.name, role, state => state.ledgers.put("m", Private("ann", now)))
 }

@@ -72,3 +72,26 @@ inline fn recorded_by_crew(before: State, after: State, tx: Tx) -> Bool {
     record.closing is not some(:withdrawn(withdrawal)) or (is_crew and withdrawal.by == tx.user_id)
   })
 }
+
+// Otherwise a new record could take the place of a countersigned one, without changing it.
+inline fn one_pickup_and_delivery(before: State, after: State) -> Bool {
+  after.records.all_changes(before.records, ((id, _), was, now) => {
+    was is not none or now is not some(added) or before.takes_handover(id, contents(added).from)
+  })
+}
+
+fn State.takes_handover(self, id: Text, from: Place) -> Bool {
+  claim if @can_leave(id, from) { result }
+
+  @records.keys_in(:under(id)).all(((_, number)) => {
+    @leg(id, number) is not some((_, to)) or (to is not :new_home and from is not :old_home)
+  })
+}
+
+// Returns where a record's goods came from and went to, unless it's missing or was withdrawn.
+pub fn State.leg(self, id: Str, number: Int) -> (Place, Place)? {
+  try @records.read((id, number), stored => {
+    record = contents(stored)
+    if record.closing is some(:withdrawn(_)) { none } else { some((record.from, record.to)) }
+  })
+}
