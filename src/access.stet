@@ -8,11 +8,11 @@ import server/private_rows { Private, Reader }
 import server/saved_state { Tx }
 import ./evidence { Evidence }
 import ./journey { Journey, RecordNumber, Stop }
-import ./ledger { Ledger }
+import ./ledger { Claim, Ledger }
 import ./move { Move }
 import ./person { Role, Signature }
 import ./record { Record }
-import ./state { database, State }
+import ./state { database, is_valued_from, State }
 
 pub fn sign_in(request: http.SignInRequest, office_tokens: config.Tokens) -> auth.SignIn<Text> {
   if auth.verify_token(request.bearer(), office_tokens) is some(proof) {
@@ -192,6 +192,19 @@ pub fn MoveFile.save_record(self, edit state: State, number: RecordNumber, take 
 }
 
 pub fn MoveFile.evidence(self, state: State) -> Evidence {
+  claim if succeeds {
+    state.deductible_of(@id) == result.terms.deductible and state.records.count_in(:under(@id)) > 0
+  }
+
+  claim if succeeds and state.journeys_have_two_ends() {
+    every filed: Claim {
+      if is_valued_from(result.terms, result.pickup, result.delivery, filed)
+          and state.supports(@id, filed) returns holds {
+        holds
+      }
+    }
+  }
+
   (pickup, delivery) = @journey(state).ends()
   plan = @move(state).plan else panic("nothing is picked up without a plan")
   Evidence(plan.terms, @record(state, pickup), @record(state, delivery))
@@ -201,5 +214,12 @@ pub fn MoveFile.evidence(self, state: State) -> Evidence {
 pub fn MoveFile.ledger(self, state: State) -> Ledger? { @read(try state.ledgers.get(@id)) }
 
 pub fn MoveFile.save_ledger(self, edit state: State, take ledger: Ledger) {
+  claim if (old state).journeys_have_two_ends() { state.journeys_have_two_ends() }
+  claim if (old state).deductibles_are_the_plans()
+      and (old state).deductible_of(@id) == old ledger.deductible
+      and (old state).records.count_in(:under(@id)) > 0 {
+    state.deductibles_are_the_plans()
+  }
+
   state.ledgers.put(@id, Private(@customer(), ledger))
 }

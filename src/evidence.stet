@@ -1,13 +1,18 @@
 // What a claim is valued from: the plan's terms, and the records of the pickup and the delivery.
 import error
 import ./condition { Difference }
-import ./item { ItemNumber }
+import ./item { by_number, ItemNumber }
 import ./move { unknown_item }
 import ./record { Record }
+import ./state { value_between }
 import ./terms { Terms }
 import ./valuation { Valuation }
 
-pub type Evidence { pub readonly terms: Terms, pickup: Record, delivery: Record }
+pub type Evidence {
+  pub readonly terms: Terms,
+  pub readonly pickup: Record,
+  pub readonly delivery: Record,
+}
   claim @pickup.from is :old_home and @delivery.to is :new_home
   claim @pickup.is_binding() and @delivery.is_binding()
 
@@ -24,7 +29,22 @@ pub fn Evidence.new(terms: Terms, take pickup: Record, take delivery: Record) ->
   Evidence { terms, pickup, delivery }
 }
 
-pub fn Evidence.value(self, number: ItemNumber) -> Valuation {
+// A claim's lines, one for each of these items.
+pub fn Evidence.value_all(self, numbers: [ItemNumber]) -> Map<ItemNumber, Valuation> {
+  claim if succeeds {
+    every number, line in result { value_between(@terms, @pickup, @delivery, number) == line }
+  }
+
+  claim if succeeds {
+    every number: ItemNumber { result.has(number) == numbers.has(number) }
+  }
+
+  by_number(numbers.map(number => (number, @value(number))))
+}
+
+fn Evidence.value(self, number: ItemNumber) -> Valuation {
+  claim if succeeds { value_between(@terms, @pickup, @delivery, number) == result }
+
   item = (@pickup.entries.get(number) else fail unknown_item(number)).item
   at_pickup = @pickup.condition_of(number) else panic("the item is in the record")
   at_delivery = @delivery.condition_of(number) else panic("the inventory is fixed at pickup")

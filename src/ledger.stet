@@ -82,10 +82,16 @@ pub fn Ledger.file(
   take lines: Map<ItemNumber, Valuation>,
   filed: Signature,
 ) -> ClaimNumber {
+  claim @deductible == old @deductible
   claim if succeeds {
-    result == @claims.size
+    result == @claims.size == old @claims.size + 1
+      and identical(@claims[result - 1].lines, old lines)
       and @claims[result - 1].amount == (old lines).values().sum(line => line.amount)
+      and @claims[result - 1].filed == filed
+      and @claims[result - 1].decision is none
   }
+
+  claim every i in 0..old @claims.size { identical(@claims[i], (old @claims)[i]) }
 
   items = lines.keys()
   if items.first_where(item => @holders.has(item)) is some(item) {
@@ -110,15 +116,39 @@ fn hold(edit holders: Map<ItemNumber, ClaimNumber>, items: [ItemNumber], number:
 
 // The deductible comes off here and not at filing, so a claim that's denied uses none of it.
 pub fn Ledger.approve(edit self, number: ClaimNumber, signature: Signature) {
+  claim succeeds == (old self).is_pending(number)
+  claim @only_decides(old self, number)
+  claim if succeeds {
+    @claims[number - 1].decision is some(:approved(approval, _)) and approval == signature
+  }
+
   @check_pending(number)
   split = @split(@claims[number - 1].amount)
   @claims[number - 1].decision = :approved(signature, split)
 }
 
 pub fn Ledger.deny(edit self, number: ClaimNumber, denial: Statement) {
+  claim succeeds == (old self).is_pending(number)
+  claim @only_decides(old self, number)
+  claim if succeeds { @claims[number - 1].decision == :denied(denial) }
+
   @check_pending(number)
   @claims[number - 1].decision = :denied(denial)
   @holders.retain((_, holder) => holder != number)
+}
+
+spec fn Ledger.is_pending(self, number: ClaimNumber) -> Bool {
+  number <= @claims.size and @claims[number - 1].decision is none
+}
+
+// Nothing but this claim's decision is different.
+spec fn Ledger.only_decides(self, was: Ledger, number: ClaimNumber) -> Bool {
+  @deductible == was.deductible and @claims.size == was.claims.size and every i in 0..@claims.size {
+    identical(@claims[i].lines, was.claims[i].lines)
+      and @claims[i].amount == was.claims[i].amount
+      and @claims[i].filed == was.claims[i].filed
+      and (i == number - 1 or @claims[i].decision == was.claims[i].decision)
+  }
 }
 
 pub fn Ledger.find(self, number: ClaimNumber) -> read Claim {

@@ -7,11 +7,12 @@ import server/saved_state { Tx }
 import server/store
 import ./item { ItemNumber }
 import ./journey { Place }
-import ./ledger { Ledger }
+import ./ledger { Claim, Ledger }
 import ./move { Move }
 import ./person { Person, Role, Signature, Statement }
 import ./record { Record }
-import ./terms { Amount, Plan }
+import ./terms { Amount, Plan, Terms }
+import ./valuation { Valuation }
 
 pub data PersonIndexes { token_hash: store.Index<Text> }
 
@@ -153,20 +154,32 @@ pub State is saved_state.Stored {
       tx.keeps_rule("a decided claim never changes", decisions_stand(before, after))
     proved require kept_decisions_stand
 
+    kept_filings_are_fixed =
+      tx.keeps_rule("a claim's figures never change", filings_are_fixed(before, after))
+    proved require kept_filings_are_fixed
+
+    kept_filed_by_customer =
+      tx.keeps_rule("only its customer files a move's claims", filed_by_customer(before, after, tx))
+    proved require kept_filed_by_customer
+
     kept_decided_by_adjuster =
       tx.keeps_rule("only an adjuster decides a claim", decided_by_adjuster(before, after, tx))
     proved require kept_decided_by_adjuster
 
-    // The proofs of these two depend on rows that the change may not read.
+    // The proofs of these three depend on rows that the change may not read.
     has_two_ends = one_pickup_and_delivery(before, after)
     tx.guard_rule("a move has one pickup, and nothing is recorded after delivery", has_two_ends)
 
     has_plans_deductible = plans_deductible(before, after)
     tx.guard_rule("a move's deductible is its plan's", has_plans_deductible)
 
+    is_valued = valued_from_records(before, after)
+    tx.guard_rule("a claim is valued from the binding records and the plan", is_valued)
+
     if not tx.skips_proof {
       proved require if before.is_valid() { has_two_ends }
       proved require if before.is_valid() { has_plans_deductible }
+      proved require if before.is_valid() { is_valued }
       proved require if before.is_valid() { after.records_are_numbered() }
       proved require if before.is_valid() { after.journeys_have_two_ends() }
       proved require if before.is_valid() { after.deductibles_are_the_plans() }

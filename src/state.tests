@@ -5,8 +5,7 @@ import ./item { Item }
 import ./journey { Place }
 import ./person { Reason }
 import ./record { Entry }
-import ./terms { Scale, Terms }
-import ./valuation { Valuation }
+import ./terms { Scale }
 
 const scale = Scale { minor: 10, moderate: 30, severe: 60 }
 
@@ -254,12 +253,109 @@ test "a move's deductible is its plan's" {
   expect saving_ledger(Ledger(250), Ledger(0), :adjuster) == "a move's deductible is its plan's"
 }
 
-test "only an adjuster decides a claim, and the decision stands" {
-  var pending = Ledger(250)
-  _ = pending.file(
-    Map.of_pairs([(1, Valuation { cover: 900, percent_lost: 100, amount: 900 })]),
-    signed_by("ann"),
+const desk_lost = Valuation { cover: 900, percent_lost: 100, amount: 900 }
+const desk_unharmed = Valuation { cover: 900, percent_lost: 0, amount: 0 }
+
+// A ledger with one pending claim.
+fn claiming(line: Valuation, item: ItemNumber = 1, by: Str = "ann") -> Ledger {
+  var ledger = Ledger(250)
+  _ = ledger.file(Map.of_pairs([(item, line)]), signed_by(by))
+  ledger
+}
+
+fn filing(records: List<Record>, ledger: Ledger, user_id: Str = "ann") -> Text {
+  broken_by(
+    journey_of(records),
+    user_id,
+    :customer,
+    state => state.ledgers.put("m", Private("ann", ledger)),
   )
+}
+
+fn lost_on(from: Place, to: Place) -> Record { handover(from, to, Condition { missing: true }) }
+
+fn signed_loss() -> List<Record> {
+  [countersigned("ann"), countersigned("ann", lost_on(:truck, :new_home))]
+}
+
+const valued_rule = "a claim is valued from the binding records and the plan"
+
+test "a claim has the figures that the records and the plan give" {
+  expect filing(signed_loss(), claiming(desk_lost)) == ""
+  expect filing(signed_loss(), claiming(desk_lost, item: 2)) == valued_rule
+
+  line = each(
+    desk_unharmed,
+    Valuation { ..desk_lost, amount: 900.01 },
+    Valuation { ..desk_lost, cover: 901 },
+    Valuation { ..desk_lost, percent_lost: 99 },
+  )
+
+  expect filing(signed_loss(), claiming(line)) == valued_rule
+}
+
+// No Ledger can be made to hold such a claim, so this asks the rule's condition directly.
+test "a claim's amount is the sum of its lines" {
+  (state, filed) = (journey_of(signed_loss()), claiming(desk_lost).claims[0])
+  expect state.supports("m", filed)
+  expect not state.supports("m", Claim { ..filed, amount: filed.amount + 0.01 })
+}
+
+test "a claim can't be valued from a record that's open, withdrawn or made on the way" {
+  (signed, loss) = (countersigned("ann"), lost_on(:truck, :new_home))
+  on_the_way = countersigned("ann", lost_on(:truck, :warehouse))
+  turned_up = countersigned("ann", handover(:warehouse, :new_home))
+  records = each<List<Record>>(
+    [signed, loss],
+    [pickup(), countersigned("ann", loss)],
+    [refused("ann"), countersigned("ann", loss)],
+    [signed, withdrawn("crew", loss)],
+    [signed, on_the_way],
+    [signed, on_the_way, turned_up],
+    [
+      withdrawn("crew"),
+      countersigned("ann", lost_on(:old_home, :truck)),
+      countersigned("ann", loss),
+    ],
+  )
+
+  expect filing(records, claiming(desk_lost)) == valued_rule
+}
+
+test "a claim is valued from what an adjuster ruled, and not from what the crew wrote" {
+  lost_by_ruling: List<Record> = [countersigned("ann"), ruled("al", handover(:truck, :new_home))]
+  expect filing(lost_by_ruling, claiming(desk_lost)) == ""
+  expect filing(lost_by_ruling, claiming(desk_unharmed)) == valued_rule
+
+  never_sent: List<Record> = [
+    ruled("al", pickup()),
+    countersigned("ann", lost_on(:truck, :new_home)),
+  ]
+  expect filing(never_sent, claiming(desk_unharmed)) == ""
+  expect filing(never_sent, claiming(desk_lost)) == valued_rule
+}
+
+test "only its customer files a move's claims" {
+  rule = "only its customer files a move's claims"
+  expect filing(signed_loss(), claiming(desk_lost), "bo") == rule
+  expect filing(signed_loss(), claiming(desk_lost, by: "bo"), each("ann", "bo")) == rule
+}
+
+test "a claim's figures never change" {
+  var approved_for_less = claiming(desk_unharmed)
+  approved_for_less.approve(1, signed_by("adjuster"))
+  later = each(
+    claiming(desk_unharmed),
+    claiming(desk_lost, item: 2),
+    claiming(desk_lost, by: "bo"),
+    approved_for_less,
+  )
+
+  expect saving_ledger(claiming(desk_lost), later, :adjuster) == "a claim's figures never change"
+}
+
+test "only an adjuster decides a claim, and the decision stands" {
+  pending = claiming(desk_lost)
   var approved = copy pending, denied = copy pending
   approved.approve(1, signed_by("al"))
   denied.deny(1, signed_by("al").because("No."))

@@ -6,11 +6,11 @@ import server/http { Created, Reply, Request, Response, SignedIn }
 import server/verbs { Verbs }
 import /src/access
 import /src/condition { Difference }
-import /src/item { by_number, ItemNumber }
+import /src/item { ItemNumber }
 import /src/ledger { ClaimNumber, Ledger, Split }
 import /src/move { max_items }
 import /src/person { Signature }
-import /src/state { database }
+import /src/state { database, is_valued_from }
 import /src/terms { Money }
 
 pub fn add_routes(edit router: http.Router<Text>) {
@@ -70,10 +70,21 @@ fn file_claim(caller: SignedIn<Text>, request: Request, id: Str, new: NewClaim) 
   database.write(request, caller, (state, tx) => {
     file = access.writer_for(tx).open(state, id, :file_claim)
     evidence = file.evidence(state)
-    lines = by_number(new.items.map(item => (item, evidence.value(item))))
+    lines = evidence.value_all(new.items)
 
     var ledger = file.ledger(state) else Ledger(evidence.terms.deductible)
     number = ledger.file(lines, access.signature(tx))
+    spec filed = ledger.claims[number - 1]
+    prove is_valued_from(evidence.terms, evidence.pickup, evidence.delivery, filed)
+    prove if state.journeys_have_two_ends() and state.supports(file.id, filed) returns holds {
+      holds
+    }
+
+    prove if state.journeys_have_two_ends()
+        and state.supports_all(file.id, ledger, number - 1) returns holds {
+      holds
+    }
+
     file.save_ledger(edit state, ledger)
     Created(summary(ledger, number)).respond()
   })

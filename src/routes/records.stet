@@ -80,7 +80,6 @@ fn record_handover(caller: SignedIn<Text>, request: Request, id: Str, new: NewRe
     file = access.writer_for(tx).open(state, id, :record_handover)
     (move, journey) = (file.move(state), file.journey(state))
     journey.check_handover(new.from, new.to)
-    prove if state.journeys_have_two_ends() { state.can_leave(id, new.from) }
     if new.from is :old_home { move.check_ready_for_pickup() }
 
     entries = entries_for(move, conditions_of(new.items))

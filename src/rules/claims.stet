@@ -35,3 +35,102 @@ fn decided_count(stored: Private<Ledger>?) -> Int {
     0
   }
 }
+
+inline fn filings_are_fixed(before: State, after: State) -> Bool {
+  after.ledgers.all_changes(before.ledgers, (_, was, now) => {
+    was is not some(earlier)
+      or (now is some(later) and keeps_filings(contents(earlier), contents(later)))
+  })
+}
+
+fn keeps_filings(was: Ledger, now: Ledger) -> Bool {
+  was.claims.size <= now.claims.size and every i in 0..was.claims.size {
+    now.claims[i].lines == was.claims[i].lines
+      and now.claims[i].amount == was.claims[i].amount
+      and now.claims[i].filed == was.claims[i].filed
+  }
+}
+
+inline fn filed_by_customer(before: State, after: State, tx: Tx) -> Bool {
+  after.ledgers.all_changes(before.ledgers, (_, was, now) => {
+    now is not some(later)
+      or filed_count(now) == filed_count(was)
+      or (later.owner == tx.user_id and are_filed_by(tx.user_id, contents(later), filed_count(was)))
+  })
+}
+
+fn are_filed_by(user_id: Str, ledger: Ledger, first: Size) -> Bool {
+  every i in first..ledger.claims.size { ledger.claims[i].filed.by == user_id }
+}
+
+fn filed_count(stored: Private<Ledger>?) -> Size {
+  if stored is some(ledger) { contents(ledger).claims.size } else { 0 }
+}
+
+// It's enough to test a claim as it's filed, since other rules keep its figures, the plan and the
+// closed records from changing.
+inline fn valued_from_records(before: State, after: State) -> Bool {
+  after.ledgers.all_changes(before.ledgers, (id, was, now) => {
+    now is not some(later)
+      or filed_count(now) == filed_count(was)
+      or before.supports_all(id, contents(later), filed_count(was))
+  })
+}
+
+pub fn State.supports_all(self, id: Text, ledger: Ledger, first: Size) -> Bool {
+  every i in first..ledger.claims.size { @supports(id, ledger.claims[i]) }
+}
+
+// This finds the records for itself, and doesn't use `Evidence`, so that a slip there shows.
+pub fn State.supports(self, id: Text, filed: Claim) -> Bool {
+  plan = @plan_of(id) else return false
+  (first, last) = @ends_of(id) else return false
+  is_supported = @records.read((id, first), pickup => {
+    @records.read((id, last), delivery => {
+      is_valued_from(plan.terms, contents(pickup), contents(delivery), filed)
+    }) == true
+  })
+
+  is_supported == true
+}
+
+fn State.plan_of(self, id: Text) -> Plan? { try @moves.read(id, stored => contents(stored).plan) }
+
+// Returns the numbers of the pickup's and the delivery's records.
+fn State.ends_of(self, id: Text) -> (Int, Int)? {
+  claim every first: Int {
+    every last: Int {
+      if @has_two_ends(id) and @leg(id, first)?.0 == :old_home and @leg(id, last)?.1 == :new_home {
+        result == (first, last)
+      }
+    }
+  }
+
+  keys = @records.keys_in(:under(id))
+  pickup = try keys.first_where(key => @leg(id, key.1)?.0 == :old_home)
+  delivery = try keys.first_where(key => @leg(id, key.1)?.1 == :new_home)
+  (pickup.1, delivery.1)
+}
+
+pub fn is_valued_from(terms: Terms, pickup: Record, delivery: Record, filed: Claim) -> Bool {
+  pickup.closing is some(:countersigned(_) | :ruled(_))
+    and delivery.closing is some(:countersigned(_) | :ruled(_))
+    and filed.lines.all((number, line) => value_between(terms, pickup, delivery, number) == line)
+    and filed.amount == filed.lines.values().sum(line => line.amount)
+}
+
+pub fn value_between(
+  terms: Terms,
+  pickup: Record,
+  delivery: Record,
+  number: ItemNumber,
+) -> Valuation? {
+  (sent, arrived) = (try pickup.entries.get(number), try delivery.entries.get(number))
+  if valuation.cover(terms, sent.item) is none { return none }
+  valuation.value(
+    terms,
+    sent.item,
+    pickup.corrections.get(number) else sent.condition,
+    delivery.corrections.get(number) else arrived.condition,
+  )
+}

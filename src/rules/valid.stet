@@ -39,11 +39,14 @@ pub spec fn State.can_leave(self, id: Text, from: Place) -> Bool {
   }
 }
 
-spec fn State.deductibles_are_the_plans(self) -> Bool {
+pub spec fn State.deductibles_are_the_plans(self) -> Bool {
   every id: Text {
     if @ledgers.row(id) is some(ledger) {
-      @records.count_in(:under(id)) > 0
-        and plan_in(@moves.row(id))?.terms.deductible == contents(ledger).deductible
+      @records.count_in(:under(id)) > 0 and @deductible_of(id) == contents(ledger).deductible
     }
   }
+}
+
+pub spec fn State.deductible_of(self, id: Text) -> Amount? {
+  plan_in(@moves.row(id))?.terms.deductible
 }
