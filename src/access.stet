@@ -128,6 +128,7 @@ pub fn MoveFile.journey(self, state: State) -> Journey {
     }
   }
 
+  claim if result.stops.is_empty() { state.can_leave(@id, :old_home) }
   claim if state.journeys_have_two_ends() and result.place() is not :new_home {
     state.can_leave(@id, result.place())
   }

@@ -116,6 +116,13 @@ fn Record.check_open(self) {
 
 // An item that the crew leaves out isn't taken to be sound, or lost: the record is refused.
 pub fn entries_for(move: Move, conditions: Map<ItemNumber, Condition>) -> Map<ItemNumber, Entry> {
+  claim if succeeds {
+    every number: ItemNumber {
+      result.get(number)?.item == move.items.get(number)
+        and result.get(number)?.condition == conditions.get(number)
+    }
+  }
+
   for number, _ in conditions {
     if not move.items.has(number) { fail unknown_item(number) }
   }

@@ -116,6 +116,12 @@ pub State is saved_state.Stored {
       tx.keeps_rule("a declared value never changes after pickup", values_are_fixed(before, after))
     proved require kept_values_are_fixed
 
+    kept_inventory_is_fixed = tx.keeps_rule(
+      "the inventory never changes while a record stands",
+      inventory_is_fixed(before, after),
+    )
+    proved require kept_inventory_is_fixed
+
     kept_closed_is_fixed =
       tx.keeps_rule("a closed record never changes", closed_is_fixed(before, after))
     proved require kept_closed_is_fixed
@@ -149,6 +155,12 @@ pub State is saved_state.Stored {
       recorded_by_crew(before, after, tx),
     )
     proved require kept_recorded_by_crew
+
+    kept_records_list_inventory = tx.keeps_rule(
+      "a record lists the move's items, as they were declared",
+      records_list_inventory(before, after),
+    )
+    proved require kept_records_list_inventory
 
     kept_decisions_stand =
       tx.keeps_rule("a decided claim never changes", decisions_stand(before, after))

@@ -243,6 +243,27 @@ test "the plan and the declared values never change after pickup" {
   }
 }
 
+test "the inventory never changes while a record stands" {
+  rug = Item { name: "Rug", weight_lb: 9 }
+  changed = anns_move(items: each<List<Item>>([], [desk, rug], [Item { ..desk, weight_lb: 1 }]))
+  expect saving_move(journey_of([pickup()]), changed, "crew", :crew)
+    == "the inventory never changes while a record stands"
+  expect saving_move(journey_of([withdrawn("crew")]), changed, "crew", :crew) == ""
+}
+
+test "a record lists the move's items, as they were declared" {
+  items = each<List<Item>>(
+    [],
+    [desk, desk],
+    [Item { ..desk, declared_value: 1 }],
+    [Item { ..desk, weight_lb: 1 }],
+  )
+  var entries = Map<ItemNumber, Entry>()
+  for i, item in items { entries[i + 1] = Entry { item, condition: Condition {} } }
+  expect adding_record(booked(), Record(:old_home, :truck, entries, signed_by("crew")))
+    == "a record lists the move's items, as they were declared"
+}
+
 fn saving_ledger(was: Ledger, now: Ledger, role: Role) -> Text {
   var before = journey_of([countersigned("ann")])
   before.ledgers.put("m", Private("ann", was))

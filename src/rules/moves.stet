@@ -64,3 +64,13 @@ fn has_same_values(was: Move, now: Move) -> Bool {
     was.items.get(number)?.declared_value is not some(declared) or item.declared_value == declared
   })
 }
+
+// The inventory is open only while a pickup could be recorded, so every handover has the same
+// items.
+inline fn inventory_is_fixed(before: State, after: State) -> Bool {
+  after.moves.all_changes(before.moves, (id, was, now) => {
+    before.takes_handover(id, :old_home)
+      or was is not some(earlier)
+      or (now is some(later) and contents(later).items == contents(earlier).items)
+  })
+}

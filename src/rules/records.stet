@@ -73,6 +73,20 @@ inline fn recorded_by_crew(before: State, after: State, tx: Tx) -> Bool {
   })
 }
 
+// A claim is valued from the pickup's copy of an item, so this ties it to what was declared.
+inline fn records_list_inventory(before: State, after: State) -> Bool {
+  after.records.all_changes(before.records, ((id, _), was, now) => {
+    was is not none
+      or now is not some(added)
+      or (before.moves.get(id) is some(move) and lists_items(contents(added), contents(move)))
+  })
+}
+
+fn lists_items(record: Record, move: Move) -> Bool {
+  move.items.all((number, item) => record.entries.get(number)?.item == item)
+    and record.entries.all((number, _) => move.items.has(number))
+}
+
 // Otherwise a new record could take the place of a countersigned one, without changing it.
 inline fn one_pickup_and_delivery(before: State, after: State) -> Bool {
   after.records.all_changes(before.records, ((id, _), was, now) => {
