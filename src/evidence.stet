@@ -19,6 +19,10 @@ pub type Evidence {
 pub fn Evidence.new(terms: Terms, take pickup: Record, take delivery: Record) -> Evidence {
   require pickup.from is :old_home and delivery.to is :new_home
 
+  claim succeeds == [old pickup.closing, old delivery.closing].all(
+    closing => closing is some(:countersigned(_) | :ruled(_))
+  )
+
   if not (pickup.is_binding() and delivery.is_binding()) {
     fail error.conflict(
       "The pickup's and the delivery's records have to be countersigned or ruled on first.",
@@ -31,6 +35,11 @@ pub fn Evidence.new(terms: Terms, take pickup: Record, take delivery: Record) ->
 
 // A claim's lines, one for each of these items.
 pub fn Evidence.value_all(self, numbers: [ItemNumber]) -> Map<ItemNumber, Valuation> {
+  claim if numbers.all_distinct(number => number)
+      and numbers.all(number => @pickup.entries.has(number)) {
+    succeeds
+  }
+
   claim if succeeds {
     every number, line in result { value_between(@terms, @pickup, @delivery, number) == line }
   }

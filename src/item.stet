@@ -12,8 +12,14 @@ pub data Item { name: Name, weight_lb: Pounds, declared_value: Amount? = none }
 
 // Takes what a request says about each of several items, and refuses one that names an item twice.
 pub fn by_number<T>(take lines: List<(ItemNumber, T)>) -> Map<ItemNumber, T> {
+  claim if (old lines).all_distinct(line => line.0) { succeeds }
+
   var found = Map<ItemNumber, T>()
-  for (number, said) in take lines {
+  for done, (number, said) in take lines {
+    invariant every key, _ in found {
+      any i in 0..done { (old lines)[i].0 == key }
+    }
+
     error.check(not found.has(number), "Item {number} is named twice.", code: "repeated_item")
     found[number] = said
   }

@@ -119,7 +119,9 @@ pub fn Ledger.approve(edit self, number: ClaimNumber, signature: Signature) {
   claim succeeds == (old self).is_pending(number)
   claim @only_decides(old self, number)
   claim if succeeds {
-    @claims[number - 1].decision is some(:approved(approval, _)) and approval == signature
+    @claims[number - 1].decision is some(:approved(approval, shares))
+      and approval == signature
+      and shares.deducted + shares.payout == @claims[number - 1].amount
   }
 
   @check_pending(number)

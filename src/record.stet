@@ -67,12 +67,18 @@ pub fn Record.difference_since(self, earlier: Record, number: ItemNumber) -> Dif
 }
 
 pub fn Record.countersign(edit self, signature: Signature) {
+  claim succeeds == (old @closing is none)
+  claim if succeeds { @closing == :countersigned(signature) }
+
   @check_open()
   @closing = :countersigned(signature)
 }
 
 // The record stays open, so the customer can still change their mind.
 pub fn Record.refuse(edit self, refusal: Statement) {
+  claim succeeds == (old @closing is none and old @refusal is none)
+  claim if succeeds { @refusal == refusal and @closing is none }
+
   @check_open()
   if @refusal is not none {
     fail error.conflict("You've already refused to sign.", code: "already_refused")
@@ -89,6 +95,17 @@ pub fn Record.disputed_from(self) -> Moment? {
 }
 
 pub fn Record.rule_on(edit self, ruling: Statement, take corrections: Map<ItemNumber, Condition>) {
+  claim if succeeds {
+    @closing == :ruled(ruling) and identical(@corrections, old corrections)
+  }
+
+  // A customer who won't answer can't hold up a ruling for more than a week.
+  claim if old @closing is none
+      and (@refusal?.at else (@recorded.at + 24h * 7)) <= ruling.at
+      and every number, _ in old corrections { @entries.has(number) } {
+    succeeds
+  }
+
   @check_open()
   if not (@disputed_from() is some(from) and from <= ruling.at) {
     fail error.conflict("The customer still has time to answer.", code: "not_disputed")
@@ -104,6 +121,9 @@ pub fn Record.rule_on(edit self, ruling: Statement, take corrections: Map<ItemNu
 
 // This is how the crew corrects a record: it stays on file, and they make another.
 pub fn Record.withdraw(edit self, withdrawal: Statement) {
+  claim succeeds == (old @closing is none)
+  claim if succeeds { @closing == :withdrawn(withdrawal) }
+
   @check_open()
   @closing = :withdrawn(withdrawal)
 }

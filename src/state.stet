@@ -178,6 +178,12 @@ pub State is saved_state.Stored {
       tx.keeps_rule("only an adjuster decides a claim", decided_by_adjuster(before, after, tx))
     proved require kept_decided_by_adjuster
 
+    kept_decided_in_own_name = tx.keeps_rule(
+      "a decision names the adjuster who made it",
+      decided_in_own_name(before, after, tx),
+    )
+    proved require kept_decided_in_own_name
+
     // The proofs of these three depend on rows that the change may not read.
     has_two_ends = one_pickup_and_delivery(before, after)
     tx.guard_rule("a move has one pickup, and nothing is recorded after delivery", has_two_ends)

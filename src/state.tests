@@ -267,7 +267,7 @@ test "a record lists the move's items, as they were declared" {
 fn saving_ledger(was: Ledger, now: Ledger, role: Role) -> Text {
   var before = journey_of([countersigned("ann")])
   before.ledgers.put("m", Private("ann", was))
-  broken_by(before, role.name, role, state => state.ledgers.put("m", Private("ann", now)))
+  broken_by(before, "al", role, state => state.ledgers.put("m", Private("ann", now)))
 }
 
 test "a move's deductible is its plan's" {
@@ -364,7 +364,7 @@ test "only its customer files a move's claims" {
 
 test "a claim's figures never change" {
   var approved_for_less = claiming(desk_unharmed)
-  approved_for_less.approve(1, signed_by("adjuster"))
+  approved_for_less.approve(1, signed_by("al"))
   later = each(
     claiming(desk_unharmed),
     claiming(desk_lost, item: 2),
@@ -387,4 +387,13 @@ test "only an adjuster decides a claim, and the decision stands" {
   for later in [pending, denied, Ledger(250)] {
     expect saving_ledger(approved, later, :adjuster) == "a decided claim never changes"
   }
+}
+
+test "a decision names the adjuster who made it" {
+  pending = claiming(desk_lost)
+  var approved = copy pending, denied = copy pending
+  approved.approve(1, signed_by("zed"))
+  denied.deny(1, signed_by("zed").because("No."))
+  expect saving_ledger(pending, each(approved, denied), :adjuster)
+    == "a decision names the adjuster who made it"
 }

@@ -34,6 +34,18 @@ pub data Summary is Json {
 }
 
 pub fn summary(ledger: Ledger, number: ClaimNumber) -> Summary {
+  claim if succeeds {
+    result.amount == ledger.claims[number - 1].amount and match ledger.claims[number - 1].decision {
+      none => result.status is :pending
+        and result.deducted == min(result.amount, ledger.deductible_left())
+        and result.payout == result.amount - result.deducted
+      some(:approved(_, split)) => result.status is :approved
+        and result.deducted == split.deducted
+        and result.payout == split.payout
+      some(:denied(_)) => result.status is :denied and result.deducted == 0 and result.payout == 0
+    }
+  }
+
   found = ledger.find(number)
   shown = Summary {
     number,

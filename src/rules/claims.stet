@@ -36,6 +36,24 @@ fn decided_count(stored: Private<Ledger>?) -> Int {
   }
 }
 
+inline fn decided_in_own_name(before: State, after: State, tx: Tx) -> Bool {
+  after.ledgers.all_changes(before.ledgers, (_, was, now) => {
+    was is not some(earlier)
+      or now is not some(later)
+      or are_decided_by(tx.user_id, contents(earlier), contents(later))
+  })
+}
+
+fn are_decided_by(user_id: Str, was: Ledger, now: Ledger) -> Bool {
+  every i in 0..min(was.claims.size, now.claims.size) {
+    was.claims[i].decision is not none or match now.claims[i].decision {
+      none => true
+      some(:approved(signature, _)) => signature.by == user_id
+      some(:denied(denial)) => denial.by == user_id
+    }
+  }
+}
+
 inline fn filings_are_fixed(before: State, after: State) -> Bool {
   after.ledgers.all_changes(before.ledgers, (_, was, now) => {
     was is not some(earlier)
