@@ -16,6 +16,7 @@ import server/http
 import server/private_rows
 import server/saved_state
 import ./access
+import ./privacy
 import ./routes/claims
 import ./routes/disputes
 import ./routes/inventory

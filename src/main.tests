@@ -1,4 +1,5 @@
 // Tests of the whole server: its failures, and every route against every kind of caller.
+import json
 import tasks
 import server/access_test { Customer }
 import server/request_search
@@ -114,8 +115,48 @@ test "nobody else can tell that Ann has filed a claim" {
   set_time_limit(5m)
   two_worlds.run(with_server, worlds => {
     (ann, bo) = (delivered_move("ann", full_value), enroll("bo", "customer").client)
-    outsiders = [bo, anonymous()]
+    outsiders = [bo, ann.crew, anonymous()]
     _ = worlds.secretly(owner: ann.customer, outsiders: outsiders, () => claim_for(ann, [2]))
     expect bo.post("{ann.path}/records/1/refusal", `{"reason":"No."}`).status() == 404
+    expect outcome(ann.crew.post("{ann.path}/records/1/refusal", `{"reason":"No."}`))
+      == "403 wrong_role"
+    expect outcome(ann.crew.delete("{ann.path}/items/2")) == "409 picked_up"
+    expect outcome(withdraw_record(ann, 2)) == "409 record_closed"
+    expect outcome(bo.delete("{ann.path}/items/2")) == "403 wrong_role"
+    expect outcome(bo.post("{ann.path}/records/2/withdrawal", `{"reason":"No."}`))
+      == "403 wrong_role"
+  })
+}
+
+test "Bo can't tell that Ann has booked a move" {
+  set_time_limit(5m)
+  two_worlds.run(with_server, worlds => {
+    (ann, bo) = (enroll("ann", "customer"), delivered_move("bo", full_value))
+    body =
+      json.object().put("customer", ann.id).put("origin", "Elm").put("destination", "Oak").finish()
+    booked = worlds.secretly(
+      owner: ann.client,
+      outsiders: [bo.customer],
+      () => office().post("/moves", body),
+    )
+    path = "/moves/{booked.text_at("id")}"
+    expect bo.customer.post("{path}/records/1/refusal", `{"reason":"No."}`).status() == 404
+    worlds.also_get(["/moves?limit=1", path])
+  })
+}
+
+test "Bo can't tell what became of Ann's goods" {
+  set_time_limit(5m)
+  two_worlds.run(with_server, worlds => {
+    (ann, bo) = (ready_move("ann", full_value), delivered_move("bo", full_value))
+    _ = worlds.secretly(owner: ann.customer, outsiders: [bo.customer], () => {
+      expect hand_over(ann, "old_home", "truck", desk: scratched).status() == 201
+      refuse_record(ann, 1)
+    })
+
+    expect bo.customer.post("{ann.path}/claims", `{"items":[1]}`).status() == 404
+    for move in [ann, bo] {
+      worlds.also_get(["{move.path}/records?limit=1", "{move.path}/changes?from=1&to=1"])
+    }
   })
 }

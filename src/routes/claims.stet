@@ -4,13 +4,13 @@ import format
 import json { Json }
 import server/http { Created, Reply, Request, Response, SignedIn }
 import server/verbs { Verbs }
-import /src/access
+import /src/access { Viewer }
 import /src/condition { Difference }
 import /src/item { ItemNumber }
 import /src/ledger { ClaimNumber, Ledger, Split }
 import /src/move { max_items }
 import /src/person { Signature }
-import /src/state { database, is_valued_from }
+import /src/state { database, is_valued_from, State }
 import /src/terms { Money }
 
 pub fn add_routes(edit router: http.Router<Text>) {
@@ -103,22 +103,24 @@ fn file_claim(caller: SignedIn<Text>, request: Request, id: Str, new: NewClaim) 
 }
 
 // The totals are those of the approved claims.
-data ClaimsView is Json { deducted: Money, payout: Money, items: List<Summary> }
+pub data ClaimsView is Json { deducted: Money, payout: Money, items: List<Summary> }
 
 fn list(caller: SignedIn<Text>, request: Request, id: Str) -> ClaimsView {
-  database.read(request, state => {
-    ledger = access.viewer_for(caller).open(state, id, :see_claims).ledger(state)
-      else return ClaimsView { deducted: 0, payout: 0, items: [] }
-
-    ClaimsView {
-      deducted: ledger.claims.sum(one => one.borne()),
-      payout: ledger.claims.sum(one => one.paid()),
-      items: summaries(ledger),
-    }
-  })
+  database.read(request, state => claims_view(state, access.viewer_for(caller), id))
 }
 
-data Line {
+pub fn claims_view(state: State, viewer: Viewer, id: Str) -> ClaimsView {
+  ledger = viewer.open(state, id, :see_claims).ledger(state)
+    else return ClaimsView { deducted: 0, payout: 0, items: [] }
+
+  ClaimsView {
+    deducted: ledger.claims.sum(one => one.borne()),
+    payout: ledger.claims.sum(one => one.paid()),
+    items: summaries(ledger),
+  }
+}
+
+pub data Line {
   item: Int,
   name: Text,
   change: Difference,
@@ -127,25 +129,27 @@ data Line {
   amount: Money,
 }
 
-data ClaimView is Json { summary: format.Flat<Summary>, items: List<Line> }
+pub data ClaimView is Json { summary: format.Flat<Summary>, items: List<Line> }
 
 fn show(caller: SignedIn<Text>, request: Request, id: Str, number: ClaimNumber) -> ClaimView {
-  database.read(request, state => {
-    file = access.viewer_for(caller).open(state, id, :see_claims)
-    ledger = error.found(file.ledger(state))
-    evidence = file.evidence(state)
-    items = ledger.find(number).lines.map((item, valued) => {
-      (name, change) = evidence.describe(item)
-      Line {
-        item,
-        name,
-        change,
-        cover: valued.cover,
-        percent_lost: valued.percent_lost,
-        amount: valued.amount,
-      }
-    })
+  database.read(request, state => claim_view(state, access.viewer_for(caller), id, number))
+}
 
-    ClaimView { summary: format.Flat(summary(ledger, number)), items }
+pub fn claim_view(state: State, viewer: Viewer, id: Str, number: ClaimNumber) -> ClaimView {
+  file = viewer.open(state, id, :see_claims)
+  ledger = error.found(file.ledger(state))
+  evidence = file.evidence(state)
+  items = ledger.find(number).lines.map((item, valued) => {
+    (name, change) = evidence.describe(item)
+    Line {
+      item,
+      name,
+      change,
+      cover: valued.cover,
+      percent_lost: valued.percent_lost,
+      amount: valued.amount,
+    }
   })
+
+  ClaimView { summary: format.Flat(summary(ledger, number)), items }
 }
