@@ -223,4 +223,10 @@ pub fn MoveFile.save_ledger(self, edit state: State, take ledger: Ledger) {
   }
 
   state.ledgers.put(@id, Private(@customer(), ledger))
+
+  // These save the proof a long search.
+  prove every id: Text { state.deductible_of(id) == (old state).deductible_of(id) }
+  prove every id: Text {
+    id == @id or identical(state.ledgers.row(id), (old state).ledgers.row(id))
+  }
 }

@@ -7,6 +7,7 @@ import ./item { Item, ItemNumber }
 import ./journey { Place }
 import ./move { Move, unknown_item }
 import ./person { Signature, Statement }
+import ./state { lists_items }
 
 const time_to_answer = 168h  // a week
 
@@ -136,11 +137,9 @@ fn Record.check_open(self) {
 
 // An item that the crew leaves out isn't taken to be sound, or lost: the record is refused.
 pub fn entries_for(move: Move, conditions: Map<ItemNumber, Condition>) -> Map<ItemNumber, Entry> {
+  claim if succeeds { lists_items(result, move.items) }
   claim if succeeds {
-    every number: ItemNumber {
-      result.get(number)?.item == move.items.get(number)
-        and result.get(number)?.condition == conditions.get(number)
-    }
+    every number: ItemNumber { result.get(number)?.condition == conditions.get(number) }
   }
 
   for number, _ in conditions {
@@ -149,6 +148,16 @@ pub fn entries_for(move: Move, conditions: Map<ItemNumber, Condition>) -> Map<It
 
   var entries = Map<ItemNumber, Entry>()
   for number, item in move.items {
+    invariant every other: ItemNumber {
+      if move.items.has(other) and not _rest.has(other) {
+        entries.get(other) is some(entry)
+          and identical(entry.item, move.items[other])
+          and entry.condition == conditions.get(other)
+      } else {
+        not entries.has(other)
+      }
+    }
+
     condition = conditions.get(number)
       else fail error.bad_request("Item {number} has no condition.", code: "item_left_out")
     entries[number] = Entry { item, condition }

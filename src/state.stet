@@ -5,12 +5,12 @@ import error
 import server/private_rows { Private }
 import server/saved_state { Tx }
 import server/store
-import ./item { ItemNumber }
+import ./item { Item, ItemNumber }
 import ./journey { Place }
 import ./ledger { Claim, Ledger }
 import ./move { Move }
 import ./person { Person, Role, Signature, Statement }
-import ./record { Record }
+import ./record { Entry, Record }
 import ./terms { Amount, Plan, Terms }
 import ./valuation { Valuation }
 
@@ -198,9 +198,7 @@ pub State is saved_state.Stored {
       proved require if before.is_valid() { has_two_ends }
       proved require if before.is_valid() { has_plans_deductible }
       proved require if before.is_valid() { is_valued }
-      proved require if before.is_valid() { after.records_are_numbered() }
-      proved require if before.is_valid() { after.journeys_have_two_ends() }
-      proved require if before.is_valid() { after.deductibles_are_the_plans() }
+      proved require if before.is_valid() { after.is_valid() }
     }
   }
 }

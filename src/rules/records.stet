@@ -78,13 +78,14 @@ inline fn records_list_inventory(before: State, after: State) -> Bool {
   after.records.all_changes(before.records, ((id, _), was, now) => {
     was is not none
       or now is not some(added)
-      or (before.moves.get(id) is some(move) and lists_items(contents(added), contents(move)))
+      or (before.moves.get(id) is some(move)
+        and lists_items(contents(added).entries, contents(move).items))
   })
 }
 
-fn lists_items(record: Record, move: Move) -> Bool {
-  move.items.all((number, item) => record.entries.get(number)?.item == item)
-    and record.entries.all((number, _) => move.items.has(number))
+pub fn lists_items(entries: Map<ItemNumber, Entry>, items: Map<ItemNumber, Item>) -> Bool {
+  items.all((number, item) => entries.get(number)?.item == item)
+    and entries.all((number, _) => items.has(number))
 }
 
 // Otherwise a new record could take the place of a countersigned one, without changing it.
