@@ -156,6 +156,7 @@ pub fn MoveFile.record(self, state: State, number: RecordNumber) -> Record {
   @read(error.found(state.records.get((@id, number))))
 }
 
+// The claims here and below are what the proofs of `State.rules` need (rules/valid.stet).
 pub fn MoveFile.add_record(self, edit state: State, take record: Record) -> RecordNumber {
   claim if (old state).records_are_numbered()
       and (old state).journeys_have_two_ends()

@@ -86,6 +86,8 @@ fn file_claim(caller: SignedIn<Text>, request: Request, id: Str, new: NewClaim) 
 
     var ledger = file.ledger(state) else Ledger(evidence.terms.deductible)
     number = ledger.file(lines, access.signature(tx))
+
+    // These steps show the prover that the new claim has the figures that `State.rules` asks for.
     spec filed = ledger.claims[number - 1]
     prove is_valued_from(evidence.terms, evidence.pickup, evidence.delivery, filed)
     prove if state.journeys_have_two_ends() and state.supports(file.id, filed) returns holds {
