@@ -9,6 +9,10 @@
   adjuster approves or denies a claim whole.
 - **Who enrolls people, supplies the terms and books moves?** The spec doesn't say, so there's a
   fourth role, the office. It hands out every token, so it's trusted not to sign as a customer.
+- **May an item be listed again after a withdrawn pickup?** The crew can remove it and add it under
+  a new number, and the customer then declares its value afresh, perhaps knowing of some damage.
+  It's allowed, since that's the only way to correct an item, and the withdrawn record keeps the old
+  value on file.
 
 ## What must always hold
 1. Nobody can change a record that I've countersigned, and nobody else can countersign for me.
@@ -18,6 +22,8 @@
 5. My claims are valued by the plan and the values that I chose before pickup.
 6. No other customer can see or touch my move.
 7. Only an adjuster decides a claim, and the decision stands.
+8. My claim's figures come from the binding pickup and delivery records, and never change.
+9. My refusal to sign stays on file, and only an adjuster's ruling can correct a record.
 
 ## Other rules
 - Crews, adjusters and the office see every move. Crews aren't assigned to moves.

@@ -91,22 +91,51 @@ and a `message`. A write can be retried safely under an `Idempotency-Key` header
 
 ## What's proved, and what isn't
 
-Proved, trusting the server library's sign-in and store:
-- No route changes or removes a record that's countersigned, ruled on or withdrawn, or edits what
-  the crew recorded. Only the customer who owns a record countersigns it.
-- Given an item's conditions at pickup and at delivery, it earns nothing unless it was lost or has a
-  new or worse mark, and never more than its cover. A lost item earns all of its cover, and a mark
-  in a new place at least its share. Finding those conditions in signed or ruled records, the cover
-  and the shares in the plan, and the exact sum for several or worsened marks are only tested.
+The proofs trust the server library's sign-in and store, and cover the calls that don't panic. A
+change that panics saves nothing.
+
+**Proved for every route,** and also checked as each change is saved:
+- No record changes once it's countersigned, ruled on or withdrawn, and what the crew recorded is
+  never edited or removed.
+- Only the move's customer countersigns or refuses a record, and a refusal stays on file. Only an
+  adjuster rules, after a refusal or a week of silence, and only a ruled record has corrections.
+  Only the crew makes or withdraws a record.
+- Only the move's customer chooses its plan, from those on offer, and declares its values. Once a
+  pickup has been recorded, the plan can't change, and nor can a value while its item is listed.
+- Every record lists the move's items as they were declared, and the inventory is fixed while any
+  record stands. A record stands unless it's withdrawn.
+- At most one pickup and one delivery stand, and nothing is recorded after delivery. (†)
+- A claim is saved only if those two records are countersigned or ruled on. Each line is what they
+  and the move's plan give for that item, after any corrections, and the amount is their sum. The
+  deductible is the plan's. (†)
+- Only the move's customer files a claim, and its figures never change. Only an adjuster decides it,
+  in their own name, and the decision stands.
+- A move keeps its customer, and only the office changes people and plans.
+
+(†) These proofs assume that the saved data is as `src/rules/valid.stet` says. That's proved of a
+new server and after each change, but isn't checked of data that an earlier version saved.
+
+**Proved of the calculations:**
+- An item earns exactly what Payouts says above, to the cent. So it never earns more than its cover,
+  and a mark that was as bad at pickup adds nothing, whatever else happened to the item.
 - A move's payouts add up to its approved claims less one deductible, or to nothing if that's
-  larger. No item is paid for in two claims.
-- No route changes the plan once a pickup has been recorded.
-- Only an adjuster decides a claim, and no route changes a decided one.
-- A customer can open only their own moves, and no route reads a move's rows without opening it.
+  larger. No item is paid for in two claims. A claim's summary shows the figures that were saved.
 
-Checked on every change: declared values don't change after pickup, the deductible is the plan's, a
-move keeps its customer, and only the office changes people and plans.
+**Proved about privacy:**
+- A customer can open only their own moves, and no route looks inside a move's rows without opening
+  a move of the same customer. Opening someone else's is refused just as if it didn't exist.
+- The two routes that read claims answer the crew, or another customer, the same whatever claims
+  there are. This trusts their handlers to pass on the real caller.
 
-Only tested: the other limits on each role, the order of handovers, the time to answer, comparisons,
-what replies show, and surviving crashes and races. A script runs the largest move through the built
-server.
+A route can still count rows that it can't look inside. That no other reply gives away a booking, a
+handover or a claim is only tested, and timing isn't tested.
+
+**Proved of single steps,** so that refusing everything wouldn't pass: an open record can be
+countersigned, refused once, or ruled on when it's disputed, two binding records can value any of
+their items, and a pending claim can be approved or denied.
+
+**Only tested:** that whole requests which are valid are accepted, and save what was sent; that a
+denied claim's items can be claimed again; the order of the handovers on the way, and that only the
+latest can be withdrawn; which staff may read what, book a move or list items; comparisons; the rest
+of what replies show; and surviving crashes and races. A script runs the largest move through the
+built server.

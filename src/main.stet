@@ -1,11 +1,15 @@
 // The claim desk: condition records for household moves, and the claims that are valued from them.
 //
 // What must never happen (NOTES.md), and what stops it:
-// - A countersigned record changes, or someone signs for the customer: `State.rules`.
-// - Old damage is paid for, or an item earns more than its cover: the claims on `valuation.value`.
+// - A countersigned record changes or is replaced, or someone signs for the customer:
+//   `State.rules`.
+// - A refusal is lost, or someone who isn't an adjuster corrects a record: `State.rules`, and the
+//   claim on `Record`.
+// - Old damage is paid for, or an item earns more than its cover: the claims in valuation.stet.
+// - A saved claim has other figures than its records and its plan give: `State.rules`.
 // - The deductible comes off twice, or an item is paid for twice: the claims on `Ledger`.
-// - The plan or a declared value changes after pickup: `State.rules`.
-// - A customer reaches another's move: the claim below, and those on `Viewer.open`.
+// - The plan or a declared value isn't the customer's, or changes after pickup: `State.rules`.
+// - A customer reaches another's move: the claim below, those on `Viewer.open`, and privacy.stet.
 // - A claim is decided by someone who isn't an adjuster, or decided again: `State.rules`.
 
 import cores
