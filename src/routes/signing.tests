@@ -1,8 +1,8 @@
 import tasks
 import server/scenarios
 import /src/scenes {
-  book_move, choose, released_value, scratched, withdraw_record, full_value, hand_over, office,
-  outcome, ready_move, refuse_record, sign, with_server,
+  book_move, choose, claim_for, figures, full_value, hand_over, lost, office, outcome, ready_move,
+  refuse_record, released_value, scratched, sign, with_server, withdraw_record,
 }
 
 with scenarios
@@ -71,6 +71,26 @@ test "withdrawing the pickup reopens the inventory, but not the cover" {
     expect outcome(ann.customer.post(path, value.replace("4", "1"))) == "409 picked_up"
     expect outcome(ann.customer.post(path, value)) == "204"
     expect outcome(ann.customer.post(path, value)) == "409 picked_up"
+  })
+}
+
+test "a crew that has lost the sofa can't write it out of the move by withdrawing its records" {
+  with_server(() => {
+    ann = ready_move("ann", full_value)
+    expect hand_over(ann, "old_home", "truck").status() == 201
+    expect refuse_record(ann, 1).status() == 200
+    expect hand_over(ann, "truck", "new_home", sofa: lost).status() == 201
+    for record in [2, 1] { expect withdraw_record(ann, record).status() == 200 }
+    expect outcome(ann.crew.delete("{ann.path}/items/2")) == "409 item_recorded"
+
+    // They can say that they never had it, but an adjuster can overrule that.
+    expect hand_over(ann, "old_home", "truck", sofa: lost).status() == 201
+    expect hand_over(ann, "truck", "new_home", sofa: lost).status() == 201
+    expect refuse_record(ann, 3).status() == 200
+    ruling = `{"reason":"Record 1 has it.","corrections":[{"item":2,"condition":{}}]}`
+    expect ann.adjuster.post("{ann.path}/records/3/ruling", ruling).status() == 200
+    expect sign(ann, 4).status() == 200
+    expect figures(claim_for(ann, [2])) == "2000.00 - 250.00 = 1750.00"
   })
 }
 
