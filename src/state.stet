@@ -122,6 +122,12 @@ pub State is saved_state.Stored {
     )
     proved require kept_inventory_is_fixed
 
+    kept_recorded_items_stay = tx.keeps_rule(
+      "an item that's on any record stays on the inventory",
+      recorded_items_stay(before, after),
+    )
+    proved require kept_recorded_items_stay
+
     kept_closed_is_fixed =
       tx.keeps_rule("a closed record never changes", closed_is_fixed(before, after))
     proved require kept_closed_is_fixed

@@ -248,7 +248,20 @@ test "the inventory never changes while a record stands" {
   changed = anns_move(items: each<List<Item>>([], [desk, rug], [Item { ..desk, weight_lb: 1 }]))
   expect saving_move(journey_of([pickup()]), changed, "crew", :crew)
     == "the inventory never changes while a record stands"
-  expect saving_move(journey_of([withdrawn("crew")]), changed, "crew", :crew) == ""
+
+  if not changed.items.is_empty() {
+    expect saving_move(journey_of([withdrawn("crew")]), changed, "crew", :crew) == ""
+  }
+}
+
+test "an item that's on any record stays on the inventory" {
+  var before = journey_of([withdrawn("crew")])
+  expect saving_move(before, anns_move(items: []), "crew", :crew)
+    == "an item that's on any record stays on the inventory"
+
+  with_rug = anns_move(items: [desk, Item { name: "Rug", weight_lb: 9 }])
+  before.moves.put("m", Private("ann", with_rug))
+  expect saving_move(before, anns_move(), "crew", :crew) == ""
 }
 
 test "a record lists the move's items, as they were declared" {

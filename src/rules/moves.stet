@@ -74,3 +74,29 @@ inline fn inventory_is_fixed(before: State, after: State) -> Bool {
       or (now is some(later) and contents(later).items == contents(earlier).items)
   })
 }
+
+// Nobody could claim for an item that had left the inventory, and no adjuster could put it back.
+inline fn recorded_items_stay(before: State, after: State) -> Bool {
+  after.moves.all_changes(before.moves, (id, was, now) => {
+    earlier = was else return true
+    later = now else return false
+    contents(earlier).items.all((number, _) => {
+      contents(later).items.has(number) or not before.is_recorded(id, number)
+    })
+  })
+}
+
+fn State.is_recorded(self, id: Text, item: ItemNumber) -> Bool {
+  claim if @is_on_no_record(id, item) { not result }
+
+  @records.keys_in(:under(id)).any(key => {
+    @records.read(key, stored => contents(stored).entries.has(item)) == true
+  })
+}
+
+// Withdrawn records count too.
+pub spec fn State.is_on_no_record(self, id: Text, item: ItemNumber) -> Bool {
+  every number: Int {
+    if @records.row((id, number)) is some(stored) { not contents(stored).entries.has(item) }
+  }
+}
