@@ -9,10 +9,11 @@
   adjuster approves or denies a claim whole.
 - **Who enrolls people, supplies the terms and books moves?** The spec doesn't say, so there's a
   fourth role, the office. It hands out every token, so it's trusted not to sign as a customer.
-- **May an item be listed again after a withdrawn pickup?** The crew can remove it and add it under
-  a new number, and the customer then declares its value afresh, perhaps knowing of some damage.
-  It's allowed, since that's the only way to correct an item, and the withdrawn record keeps the old
-  value on file.
+- **May items be added after a withdrawn pickup?** They may, since that's the only way to list one
+  that was forgotten or to correct a weight. But the customer then gives the new item a value,
+  perhaps knowing of some damage, so with a crew's help a $2,000 sofa can come back at any price. The
+  old entry stays on every record for an adjuster to see. The alternative is to fix the inventory for
+  good at the first record.
 
 ## What must always hold
 1. Nobody can change a record that I've countersigned, and nobody else can countersign for me.
@@ -24,6 +25,7 @@
 7. Only an adjuster decides a claim, and the decision stands.
 8. My claim's figures come from the binding pickup and delivery records, and never change.
 9. My refusal to sign stays on file, and only an adjuster's ruling can correct a record.
+10. Once an item of mine is on a record, nobody can take it off my move.
 
 ## Other rules
 - Crews, adjusters and the office see every move. Crews aren't assigned to moves.
@@ -36,7 +38,8 @@
 - Every record has every item, once. An item that's missing at pickup can never earn anything.
 - The crew can withdraw only the latest handover's record, and only while it's open.
 - Withdrawing the pickup's record reopens the inventory. The plan and the values that were declared
-  stay fixed, and the customer can only give a value to an item that has none.
+  stay fixed, and the customer can only give a value to an item that has none. An item that's on any
+  record can't be removed, so one that was listed by mistake is recorded as missing from then on.
 - A customer can refuse a record once. An adjuster's ruling is final, and is shown beside what the
   crew wrote.
 - A claim for an item with no new harm is accepted, and valued at nothing.

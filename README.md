@@ -103,7 +103,8 @@ change that panics saves nothing.
 - Only the move's customer chooses its plan, from those on offer, and declares its values. Once a
   pickup has been recorded, the plan can't change, and nor can a value while its item is listed.
 - Every record lists the move's items as they were declared, and the inventory is fixed while any
-  record stands. A record stands unless it's withdrawn.
+  record stands. A record stands unless it's withdrawn. An item that's on any record, even a
+  withdrawn one, is never removed.
 - At most one pickup and one delivery stand, and nothing is recorded after delivery. (†)
 - A claim is saved only if those two records are countersigned or ruled on. Each line is what they
   and the move's plan give for that item, after any corrections, and the amount is their sum. The

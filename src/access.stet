@@ -7,6 +7,7 @@ import server/http
 import server/private_rows { Private, Reader }
 import server/saved_state { Tx }
 import ./evidence { Evidence }
+import ./item { ItemNumber }
 import ./journey { Journey, RecordNumber, Stop }
 import ./ledger { Claim, Ledger }
 import ./move { Move }
@@ -154,6 +155,15 @@ pub fn MoveFile.journey(self, state: State) -> Journey {
 
 pub fn MoveFile.record(self, state: State, number: RecordNumber) -> Record {
   @read(error.found(state.records.get((@id, number))))
+}
+
+// Whether any of the move's records lists the item, even one that was withdrawn.
+pub fn MoveFile.is_recorded(self, state: State, item: ItemNumber) -> Bool {
+  claim result == not state.is_on_no_record(@id, item)
+
+  state.records.keys_in(:under(@id)).any(key => {
+    state.records.read(key, stored => @read(stored).entries.has(item)) == true
+  })
 }
 
 // The claims here and below are what the proofs of `State.rules` need (rules/valid.stet).

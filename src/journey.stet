@@ -56,7 +56,7 @@ pub fn Journey.check_is_latest(self, record: RecordNumber) {
   }
 }
 
-// Withdrawing the pickup's record lets the crew correct the inventory.
+// Withdrawing the pickup's record lets the crew add to the inventory.
 pub fn Journey.check_inventory_open(self) {
   if not @stops.is_empty() { fail picked_up() }
 }

@@ -9,6 +9,7 @@
 // - A saved claim has other figures than its records and its plan give: `State.rules`.
 // - The deductible comes off twice, or an item is paid for twice: the claims on `Ledger`.
 // - The plan or a declared value isn't the customer's, or changes after pickup: `State.rules`.
+// - An item that was picked up is taken off the move: `State.rules`.
 // - A customer reaches another's move: the claim below, those on `Viewer.open`, and privacy.stet.
 // - A claim is decided by someone who isn't an adjuster, or decided again: `State.rules`.
 

@@ -33,7 +33,12 @@ pub spec fn Move.has_cover_of(self, was: Move) -> Bool {
   @plan == was.plan and every number: ItemNumber { @value_of(number) == was.value_of(number) }
 }
 
+pub spec fn Move.keeps_items_of(self, was: Move) -> Bool {
+  every number, _ in was.items { @items.has(number) }
+}
+
 pub fn Move.add_item(edit self, take item: Item) -> ItemNumber {
+  claim @keeps_items_of(old self)
   claim if old item.declared_value is none { @has_cover_of(old self) }
 
   if @items.size >= max_items {
@@ -47,17 +52,20 @@ pub fn Move.add_item(edit self, take item: Item) -> ItemNumber {
 }
 
 pub fn Move.remove_item(edit self, number: ItemNumber) {
+  claim every other, item in old @items { other == number or @items.get(other) == item }
+
   if not @items.has(number) { fail error.not_found() }
   @items.retain((listed, _) => listed != number)
 }
 
 // An item that's added after a withdrawn pickup still needs its first value.
 pub fn Move.declare_values(edit self, journey: Journey, values: Map<ItemNumber, Amount>) {
-  claim @plan == old @plan
+  claim @plan == old @plan and @keeps_items_of(old self)
   claim if journey.records_made > 0 { @keeps_values_of(old self) }
 
   journey.check_inventory_open()
   for number, value in values {
+    invariant @keeps_items_of(old self)
     invariant if journey.records_made > 0 { @keeps_values_of(old self) }
 
     edit item = @items.get(number) else fail unknown_item(number)

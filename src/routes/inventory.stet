@@ -47,7 +47,7 @@ fn add_items(caller: SignedIn<Text>, request: Request, id: Str, new: NewItems) -
     var move = file.move(state), added = List<ItemView>()
     spec listed = move
     for sent in new.items {
-      invariant move.has_cover_of(listed)
+      invariant move.has_cover_of(listed) and move.keeps_items_of(listed)
 
       item = Item { name: sent.name, weight_lb: sent.weight_lb }
       added.push(view(move.add_item(item), item))
@@ -64,6 +64,13 @@ fn remove_item(caller: SignedIn<Text>, request: Request, id: Str, item: ItemNumb
     file.journey(state).check_inventory_open()
     var move = file.move(state)
     move.remove_item(item)
+    if file.is_recorded(state, item) {
+      fail error.conflict(
+        "Item {item} is on a record. If it isn't being moved, record it as missing.",
+        code: "item_recorded",
+      )
+    }
+
     file.save_move(edit state, move)
     http.empty(204)
   })

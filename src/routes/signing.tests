@@ -71,6 +71,7 @@ test "withdrawing the pickup reopens the inventory, but not the cover" {
     expect outcome(ann.customer.post(path, value.replace("4", "1"))) == "409 picked_up"
     expect outcome(ann.customer.post(path, value)) == "204"
     expect outcome(ann.customer.post(path, value)) == "409 picked_up"
+    expect outcome(ann.crew.delete("{ann.path}/items/4")) == "204"  // It's on no record.
   })
 }
 
