@@ -52,3 +52,19 @@ test "a week of silence counts as a refusal, but a signed record is never ruled 
     expect outcome(ann.adjuster.post(delivery, no_scratch)) == "200"
   })
 }
+
+test "a customer who refuses after a week's silence keeps their place among the disputes" {
+  with_server(() => {
+    (ann, bo) = (ready_move("ann", full_value), ready_move("bo", full_value))
+    expect hand_over(ann, "old_home", "truck").status() == 201
+    wait(day * 8)
+    expect hand_over(bo, "old_home", "truck").status() == 201
+
+    for refusing in [bo, ann] {
+      wait(1h)
+      expect refuse_record(refusing, 1).status() == 200
+      disputes = ann.adjuster.get("/disputes")
+      expect [0, 1].map(i => "/moves/{disputes.text_at("items.{i}.move")}") == [ann.path, bo.path]
+    }
+  })
+}
