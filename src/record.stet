@@ -91,6 +91,9 @@ pub fn Record.refuse(edit self, refusal: Statement) {
 // When an adjuster may step in, which is once the customer has refused or has had time to answer.
 // It's none for a closed record.
 pub fn Record.disputed_from(self) -> Moment? {
+  // Whatever the customer does, an open record comes before the adjusters within a week.
+  claim if @closing is none { result is some(from) and from <= @recorded.at + 24h * 7 }
+
   if @closing is not none { return none }
   @refusal?.at else (@recorded.at + time_to_answer)
 }
@@ -102,7 +105,7 @@ pub fn Record.rule_on(edit self, ruling: Statement, take corrections: Map<ItemNu
 
   // A customer who won't answer can't hold up a ruling for more than a week.
   claim if old @closing is none
-      and (@refusal?.at else (@recorded.at + 24h * 7)) <= ruling.at
+      and (@refusal is not none or @recorded.at + 24h * 7 <= ruling.at)
       and every number, _ in old corrections { @entries.has(number) } {
     succeeds
   }
