@@ -42,6 +42,8 @@
   record can't be removed, so one that was listed by mistake is recorded as missing from then on.
 - A customer can refuse a record once. An adjuster's ruling is final, and is shown beside what the
   crew wrote.
+- Disputes are listed from the oldest. One begins at the refusal or a week after the record was made,
+  whichever is first.
 - A claim for an item with no new harm is accepted, and valued at nothing.
 - An item can be in only one claim, unless that claim was denied.
 - A pending claim shows what it would pay if it were approved now. That can rise when another claim

@@ -95,8 +95,10 @@ pub fn Record.disputed_from(self) -> Moment? {
   claim if @closing is none { result is some(from) and from <= @recorded.at + 24h * 7 }
 
   if @closing is not none { return none }
-  @refusal?.at else (@recorded.at + time_to_answer)
+  if @refusal is some(refusal) { min(refusal.at, @answer_due()) } else { @answer_due() }
 }
+
+fn Record.answer_due(self) -> Moment { @recorded.at + time_to_answer }
 
 pub fn Record.rule_on(edit self, ruling: Statement, take corrections: Map<ItemNumber, Condition>) {
   claim if succeeds {
@@ -111,7 +113,7 @@ pub fn Record.rule_on(edit self, ruling: Statement, take corrections: Map<ItemNu
   }
 
   @check_open()
-  if not (@disputed_from() is some(from) and from <= ruling.at) {
+  if @refusal is none and ruling.at < @answer_due() {
     fail error.conflict("The customer still has time to answer.", code: "not_disputed")
   }
 
