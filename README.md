@@ -100,8 +100,9 @@ change that panics saves nothing.
 - Only the move's customer countersigns or refuses a record, and a refusal stays on file. Only an
   adjuster rules, after a refusal or a week of silence, and only a ruled record has corrections.
   Only the crew makes or withdraws a record.
-- Only the move's customer chooses its plan, from those on offer, and declares its values. Once a
-  pickup has been recorded, the plan can't change, and nor can a value while its item is listed.
+- Only the move's customer chooses its plan, from those on offer, and declares its values. Nothing
+  is picked up without a plan, or without a value if the plan pays by those. Once a pickup has been
+  recorded, the plan can't change, and nor can a value while its item is listed.
 - Every record lists the move's items as they were declared, and the inventory is fixed while any
   record stands. A record stands unless it's withdrawn. An item that's on any record, even a
   withdrawn one, is never removed.

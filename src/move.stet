@@ -3,6 +3,7 @@ import error
 import server/store
 import ./item { Item, ItemNumber }
 import ./journey { Journey }
+import ./state { is_covered }
 import ./terms { Amount, Plan }
 import ./valuation
 
@@ -81,6 +82,8 @@ spec fn Move.keeps_values_of(self, was: Move) -> Bool {
 }
 
 pub fn Move.check_ready_for_pickup(self) {
+  claim succeeds == (not @items.is_empty() and is_covered(self))
+
   if @items.is_empty() {
     fail error.conflict("The inventory is empty.", code: "no_items")
   }

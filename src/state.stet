@@ -168,6 +168,10 @@ pub State is saved_state.Stored {
     )
     proved require kept_records_list_inventory
 
+    kept_pickup_is_covered =
+      tx.keeps_rule("nothing is picked up without cover", pickup_is_covered(before, after))
+    proved require kept_pickup_is_covered
+
     kept_decisions_stand =
       tx.keeps_rule("a decided claim never changes", decisions_stand(before, after))
     proved require kept_decisions_stand

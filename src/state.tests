@@ -5,7 +5,7 @@ import ./item { Item }
 import ./journey { Place }
 import ./person { Reason }
 import ./record { Entry }
-import ./terms { Scale }
+import ./terms { Rate, Scale }
 
 const scale = Scale { minor: 10, moderate: 30, severe: 60 }
 
@@ -275,6 +275,33 @@ test "a record lists the move's items, as they were declared" {
   for i, item in items { entries[i + 1] = Entry { item, condition: Condition {} } }
   expect adding_record(booked(), Record(:old_home, :truck, entries, signed_by("crew")))
     == "a record lists the move's items, as they were declared"
+}
+
+test "the change that records a pickup can't also add to the inventory" {
+  with_rug = anns_move(items: [desk, Item { name: "Rug", weight_lb: 9 }])
+  broken = broken_by(booked(), "crew", :crew, state => {
+    state.records.put(("m", 1), Private("ann", pickup()))
+    state.moves.put("m", Private("ann", with_rug))
+  })
+
+  expect broken == "a record lists the move's items, as they were declared"
+}
+
+fn picking_up(chosen: Plan?, item: Item) -> Text {
+  var before = State {}
+  before.moves.put("m", Private("ann", anns_move(chosen, [item])))
+  entries = Map<ItemNumber, Entry>.of_pairs([(1, Entry { item, condition: Condition {} })])
+  adding_record(before, Record(:old_home, :truck, entries, signed_by("crew")))
+}
+
+test "nothing is picked up without cover" {
+  (unvalued, rule) = (Item { ..desk, declared_value: none }, "nothing is picked up without cover")
+  expect picking_up(none, desk) == rule
+  expect picking_up(plan, unvalued) == rule
+  expect picking_up(plan, desk) == ""
+
+  by_weight = Terms { ..plan.terms, pays: :weight(Rate { per_pound: 0.60 }) }
+  expect picking_up(Plan { ..plan, terms: by_weight }, unvalued) == ""
 }
 
 fn saving_ledger(was: Ledger, now: Ledger, role: Role) -> Text {

@@ -78,7 +78,7 @@ inline fn records_list_inventory(before: State, after: State) -> Bool {
   after.records.all_changes(before.records, ((id, _), was, now) => {
     was is not none
       or now is not some(added)
-      or (before.moves.get(id) is some(move)
+      or (after.moves.get(id) is some(move)
         and lists_items(contents(added).entries, contents(move).items))
   })
 }
@@ -86,6 +86,21 @@ inline fn records_list_inventory(before: State, after: State) -> Bool {
 pub fn lists_items(entries: Map<ItemNumber, Entry>, items: Map<ItemNumber, Item>) -> Bool {
   items.all((number, item) => entries.get(number)?.item == item)
     and entries.all((number, _) => items.has(number))
+}
+
+// The cover is fixed from then on, so an item that had none could never be claimed for.
+inline fn pickup_is_covered(before: State, after: State) -> Bool {
+  after.records.all_changes(before.records, ((id, _), was, now) => {
+    was is not none
+      or now is not some(added)
+      or contents(added).from is not :old_home
+      or (after.moves.get(id) is some(move) and is_covered(contents(move)))
+  })
+}
+
+pub fn is_covered(move: Move) -> Bool {
+  plan = move.plan else return false
+  plan.terms.pays is :weight(_) or move.items.all((_, item) => item.declared_value is not none)
 }
 
 // Otherwise a new record could take the place of a countersigned one, without changing it.
