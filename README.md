@@ -99,7 +99,7 @@ change that panics saves nothing.
   never edited or removed.
 - Only the move's customer countersigns or refuses a record, and a refusal stays on file. Only an
   adjuster rules, after a refusal or a week of silence, and only a ruled record has corrections.
-  Only the crew makes or withdraws a record.
+  Only the crew makes or withdraws a record, and it can withdraw only the latest that stands.
 - Only the move's customer chooses its plan, from those on offer, and declares its values. Nothing
   is picked up without a plan, or without a value if the plan pays by those. Once a pickup has been
   recorded, the plan can't change, and nor can a value while its item is listed.
@@ -137,7 +137,7 @@ countersigned, refused once, or ruled on when it's disputed, two binding records
 their items, and a pending claim can be approved or denied.
 
 **Only tested:** that whole requests which are valid are accepted, and save what was sent; that a
-denied claim's items can be claimed again; the order of the handovers on the way, and that only the
-latest can be withdrawn; which staff may read what, book a move or list items; comparisons; the rest
+denied claim's items can be claimed again; the order of the handovers on the way;
+which staff may read what, book a move or list items; comparisons; the rest
 of what replies show; and surviving crashes and races. A script runs the largest move through the
 built server.

@@ -162,6 +162,12 @@ pub State is saved_state.Stored {
     )
     proved require kept_recorded_by_crew
 
+    kept_only_latest_is_withdrawn = tx.keeps_rule(
+      "only the latest record that stands is withdrawn",
+      only_latest_is_withdrawn(before, after),
+    )
+    proved require kept_only_latest_is_withdrawn
+
     kept_records_list_inventory = tx.keeps_rule(
       "a record lists the move's items, as they were declared",
       records_list_inventory(before, after),

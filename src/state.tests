@@ -186,6 +186,20 @@ test "a move has one pickup, and nothing is recorded after delivery" {
   expect adding_record(journey_of([pickup(), withdrawn("crew", delivery)]), delivery) == ""
 }
 
+test "only the latest record that stands is withdrawn" {
+  (delivery, rule) =
+    (handover(:truck, :new_home), "only the latest record that stands is withdrawn")
+  expect withdrawing_pickup_before(delivery) == rule
+  expect withdrawing_pickup_before(countersigned("ann", delivery)) == rule
+  expect withdrawing_pickup_before(withdrawn("crew", delivery)) == ""
+}
+
+fn withdrawing_pickup_before(later: Record) -> Text {
+  broken_by(journey_of([pickup(), later]), "crew", :crew, state => {
+    state.records.put(("m", 1), Private("ann", withdrawn("crew")))
+  })
+}
+
 test "a move's records and claims are its customer's" {
   rule = "a move's records and claims are its customer's"
   for (id, owner) in [("m", "bo"), ("no such move", "ann")] {

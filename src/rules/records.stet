@@ -118,6 +118,22 @@ fn State.takes_handover(self, id: Text, from: Place) -> Bool {
   })
 }
 
+// Otherwise the pickup could be taken out from under a countersigned delivery, and leave nothing to
+// value a claim from.
+inline fn only_latest_is_withdrawn(before: State, after: State) -> Bool {
+  after.records.all_changes(before.records, ((id, number), _, now) => {
+    now is not some(stored)
+      or contents(stored).closing is not some(:withdrawn(_))
+      or before.has_no_leg_after(id, number)
+  })
+}
+
+fn State.has_no_leg_after(self, id: Text, number: Int) -> Bool {
+  claim if every later: Int { later <= number or @leg(id, later) is none } { result }
+
+  @records.keys_in(:under(id)).all(((_, later)) => later <= number or @leg(id, later) is none)
+}
+
 // Returns where a record's goods came from and went to, unless it's missing or was withdrawn.
 pub fn State.leg(self, id: Str, number: Int) -> (Place, Place)? {
   try @records.read((id, number), stored => {
