@@ -112,7 +112,8 @@ change that panics saves nothing.
   deductible is the plan's. (†)
 - Only the move's customer files a claim, and its figures never change. Only an adjuster decides it,
   in their own name, and the decision stands.
-- A move keeps its customer, and only the office changes people and plans.
+- Only the crew lists or removes an item, and an item's name and weight never change.
+- A move keeps its customer. Only the office books a move, or changes people and plans.
 
 (†) These proofs assume that the saved data is as `src/rules/valid.stet` says. That's proved of a
 new server and after each change, but isn't checked of data that an earlier version saved.
@@ -138,6 +139,6 @@ their items, and a pending claim can be approved or denied.
 
 **Only tested:** that whole requests which are valid are accepted, and save what was sent; that a
 denied claim's items can be claimed again; the order of the handovers on the way;
-which staff may read what, book a move or list items; comparisons; the rest
+which staff may read what; comparisons; the rest
 of what replies show; and surviving crashes and races. A script runs the largest move through the
 built server.

@@ -10,6 +10,10 @@ pub type Pounds = Int where 1 <= it <= 20_000
 
 pub data Item { name: Name, weight_lb: Pounds, declared_value: Amount? = none }
 
+pub fn Item.is_same_but_for_value(self, other: Item) -> Bool {
+  @name == other.name and @weight_lb == other.weight_lb
+}
+
 // Takes what a request says about each of several items, and refuses one that names an item twice.
 pub fn by_number<T>(take lines: List<(ItemNumber, T)>) -> Map<ItemNumber, T> {
   claim if (old lines).all_distinct(line => line.0) { succeeds }

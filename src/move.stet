@@ -35,7 +35,9 @@ pub spec fn Move.has_cover_of(self, was: Move) -> Bool {
 }
 
 pub spec fn Move.keeps_items_of(self, was: Move) -> Bool {
-  every number, _ in was.items { @items.has(number) }
+  every number, item in was.items {
+    @items.get(number) is some(kept) and kept.is_same_but_for_value(item)
+  }
 }
 
 pub fn Move.add_item(edit self, take item: Item) -> ItemNumber {
@@ -53,6 +55,7 @@ pub fn Move.add_item(edit self, take item: Item) -> ItemNumber {
 }
 
 pub fn Move.remove_item(edit self, number: ItemNumber) {
+  claim if succeeds { not @items.has(number) }
   claim every other, item in old @items { other == number or @items.get(other) == item }
 
   if not @items.has(number) { fail error.not_found() }
@@ -61,18 +64,38 @@ pub fn Move.remove_item(edit self, number: ItemNumber) {
 
 // An item that's added after a withdrawn pickup still needs its first value.
 pub fn Move.declare_values(edit self, journey: Journey, values: Map<ItemNumber, Amount>) {
-  claim @plan == old @plan and @keeps_items_of(old self)
+  claim @plan == old @plan and @has_items_of(old self)
+  claim if succeeds {
+    every number: ItemNumber {
+      @value_of(number) == (values.get(number) else (old self).value_of(number))
+    }
+  }
+
+  claim if succeeds { journey.stops.is_empty() }
   claim if journey.records_made > 0 { @keeps_values_of(old self) }
 
   journey.check_inventory_open()
   for number, value in values {
-    invariant @keeps_items_of(old self)
+    invariant @has_items_of(old self)
+    invariant every other: ItemNumber {
+      @value_of(other)
+        == if values.has(other) and not _rest.has(other) {
+          values.get(other)
+        } else {
+          (old self).value_of(other)
+        }
+    }
+
     invariant if journey.records_made > 0 { @keeps_values_of(old self) }
 
     edit item = @items.get(number) else fail unknown_item(number)
     if item.declared_value is not none { journey.check_cover_open() }
     item.declared_value = value
   }
+}
+
+spec fn Move.has_items_of(self, was: Move) -> Bool {
+  @keeps_items_of(was) and every number: ItemNumber { @items.has(number) == was.items.has(number) }
 }
 
 spec fn Move.keeps_values_of(self, was: Move) -> Bool {

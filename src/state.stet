@@ -86,6 +86,10 @@ pub State is saved_state.Stored {
     kept_by_office = tx.keeps_rule("only the office changes people and plans", by_office)
     proved require kept_by_office
 
+    kept_booked_by_office =
+      tx.keeps_rule("only the office books a move", booked_by_office(before, after, tx))
+    proved require kept_booked_by_office
+
     kept_same_customer = tx.keeps_rule(
       "a move is never removed, or given to another customer",
       same_customer(before, after),
@@ -121,6 +125,12 @@ pub State is saved_state.Stored {
       inventory_is_fixed(before, after),
     )
     proved require kept_inventory_is_fixed
+
+    kept_listed_by_crew = tx.keeps_rule(
+      "only the crew lists or removes an item, and nobody renames or reweighs one",
+      listed_by_crew(before, after, tx),
+    )
+    proved require kept_listed_by_crew
 
     kept_recorded_items_stay = tx.keeps_rule(
       "an item that's on any record stays on the inventory",

@@ -15,6 +15,7 @@ const plan = Plan {
 }
 
 const desk = Item { name: "Desk", weight_lb: 80, declared_value: 900 }
+const rug = Item { name: "Rug", weight_lb: 9 }
 
 fn signed_by(id: Str) -> Signature { Signature { by: id, at: Moment.epoch() } }
 
@@ -91,6 +92,15 @@ test "only the office changes people and plans" {
   expect broken_by(State {}, "ann", :customer, state => state.people.put("mal", mal)) == rule
   expect broken_by(State {}, "al", :adjuster, state => state.plans.put("p", plan)) == rule
   expect broken_by(State {}, "office", :office, state => state.plans.put("p", plan)) == ""
+}
+
+test "only the office books a move" {
+  role = each(Role.all)
+  broken = broken_by(State {}, "ann", role, state => {
+    state.moves.put("m", Private("ann", Move("Here", "There")))
+  })
+
+  expect broken == if role is :office { "" } else { "only the office books a move" }
 }
 
 test "a move is never removed, or given to another customer" {
@@ -258,14 +268,24 @@ test "the plan and the declared values never change after pickup" {
 }
 
 test "the inventory never changes while a record stands" {
-  rug = Item { name: "Rug", weight_lb: 9 }
   changed = anns_move(items: each<List<Item>>([], [desk, rug], [Item { ..desk, weight_lb: 1 }]))
   expect saving_move(journey_of([pickup()]), changed, "crew", :crew)
     == "the inventory never changes while a record stands"
+  expect saving_move(journey_of([withdrawn("crew")]), anns_move(items: [desk, rug]), "crew", :crew)
+    == ""
+}
 
-  if not changed.items.is_empty() {
-    expect saving_move(journey_of([withdrawn("crew")]), changed, "crew", :crew) == ""
+test "only the crew lists or removes an item, and nobody renames or reweighs one" {
+  rule = "only the crew lists or removes an item, and nobody renames or reweighs one"
+  for move in [anns_move(items: []), anns_move(items: [desk, rug])] {
+    expect saving_move(booked(), move, "crew", :crew) == ""
+    for role in [Role.customer, Role.adjuster, Role.office] {
+      expect saving_move(booked(), move, "ann", role) == rule
+    }
   }
+
+  edited = each(Item { ..desk, weight_lb: 1 }, Item { ..desk, name: "Stool" })
+  expect saving_move(booked(), anns_move(items: [edited]), "ann", each(Role.all)) == rule
 }
 
 test "an item that's on any record stays on the inventory" {
@@ -273,7 +293,7 @@ test "an item that's on any record stays on the inventory" {
   expect saving_move(before, anns_move(items: []), "crew", :crew)
     == "an item that's on any record stays on the inventory"
 
-  with_rug = anns_move(items: [desk, Item { name: "Rug", weight_lb: 9 }])
+  with_rug = anns_move(items: [desk, rug])
   before.moves.put("m", Private("ann", with_rug))
   expect saving_move(before, anns_move(), "crew", :crew) == ""
 }
@@ -292,7 +312,7 @@ test "a record lists the move's items, as they were declared" {
 }
 
 test "the change that records a pickup can't also add to the inventory" {
-  with_rug = anns_move(items: [desk, Item { name: "Rug", weight_lb: 9 }])
+  with_rug = anns_move(items: [desk, rug])
   broken = broken_by(booked(), "crew", :crew, state => {
     state.records.put(("m", 1), Private("ann", pickup()))
     state.moves.put("m", Private("ann", with_rug))

@@ -1,6 +1,11 @@
 // The rules about a move's customer and its cover.
 part of state
 
+inline fn booked_by_office(before: State, after: State, tx: Tx) -> Bool {
+  tx.role == Role.office.number
+    or after.moves.all_changes(before.moves, (_, was, _) => was is not none)
+}
+
 inline fn same_customer(before: State, after: State) -> Bool {
   after.moves.all_changes(before.moves, (_, was, now) => was is none or now?.owner == was?.owner)
 }
@@ -16,6 +21,19 @@ inline fn rows_are_customers(before: State, after: State) -> Bool {
 }
 
 fn State.customer_of(self, id: Str) -> Text? { @moves.read(id, stored => copy stored.owner) }
+
+// A plan may pay by an item's weight, so that mustn't come from the customer.
+inline fn listed_by_crew(before: State, after: State, tx: Tx) -> Bool {
+  is_crew = tx.role == Role.crew.number
+  after.moves.all_changes(before.moves, (_, was, now) => {
+    later = now else return true
+    earlier = was else return contents(later).items.is_empty()
+    (listed, items) = (contents(earlier).items, contents(later).items)
+    listed.all((number, item) => {
+      if items.get(number) is some(kept) { kept.is_same_but_for_value(item) } else { is_crew }
+    }) and items.all((number, _) => is_crew or listed.has(number))
+  })
+}
 
 inline fn chosen_by_customer(before: State, after: State, tx: Tx) -> Bool {
   after.moves.all_changes(before.moves, (_, was, now) => {
