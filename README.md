@@ -97,9 +97,10 @@ change that panics saves nothing.
 **Proved for every route,** and also checked as each change is saved:
 - No record changes once it's countersigned, ruled on or withdrawn, and what the crew recorded is
   never edited or removed.
-- Only the move's customer countersigns or refuses a record, and a refusal stays on file. Only an
-  adjuster rules, after a refusal or a week of silence, and only a ruled record has corrections.
-  Only the crew makes or withdraws a record, and it can withdraw only the latest that stands.
+- Only the move's customer countersigns or refuses a record. Their answer is dated by the server's
+  clock, and a refusal stays on file. Only an adjuster rules, after a refusal or a week of silence,
+  and only a ruled record has corrections.
+- Only the crew makes or withdraws a record, and it can withdraw only the latest that stands.
 - Only the move's customer chooses its plan, from those on offer, and declares its values. Nothing
   is picked up without a plan, or without a value if the plan pays by those. Once a pickup has been
   recorded, the plan can't change, and nor can a value while its item is listed.

@@ -150,6 +150,17 @@ test "only its customer refuses a record, and the refusal stays on file" {
   }
 }
 
+test "a customer's answer is dated when it's given" {
+  misdated = Signature { by: "ann", at: each(Moment.epoch() - 1s, Moment.epoch() + 1s) }
+  var signed = pickup(), disputed = pickup()
+  signed.countersign(misdated)
+  disputed.refuse(misdated.because("No."))
+  expect saving_record(pickup(), signed, "ann", :customer)
+    == "only its customer countersigns a record"
+  expect saving_record(pickup(), disputed, "ann", :customer)
+    == "only its customer refuses a record, and the refusal stays on file"
+}
+
 test "only an adjuster rules on a record, and only on a disputed one" {
   (disputed, rule) =
     (refused("ann"), "only an adjuster rules on a record, and only on a disputed one")

@@ -23,7 +23,7 @@ fn has_same_findings(earlier: Private<Record>, later: Private<Record>) -> Bool {
 inline fn signed_by_customer(before: State, after: State, tx: Tx) -> Bool {
   after.records.all_changes(before.records, (_, _, now) => {
     if now is some(stored) and contents(stored).closing is some(:countersigned(signature)) {
-      signature.by == tx.user_id and stored.owner == tx.user_id
+      signature == Signature { by: tx.user_id, at: tx.now } and stored.owner == tx.user_id
     } else {
       true
     }
@@ -35,6 +35,7 @@ inline fn refused_by_customer(before: State, after: State, tx: Tx) -> Bool {
     refusal_in(now) == refusal_in(was)
       or (refusal_in(was) is none
         and refusal_in(now)?.by == tx.user_id
+        and refusal_in(now)?.at == tx.now
         and now?.owner == tx.user_id)
   })
 }
