@@ -132,7 +132,8 @@ new server and after each change, but isn't checked of data that an earlier vers
   there are. This trusts their handlers to pass on the real caller.
 
 A route can still count rows that it can't look inside. That no other reply gives away a booking, a
-handover or a claim is only tested, and timing isn't tested.
+handover or a claim is only tested. The only test of timing is `slow/refusal_time.py`, which is run
+by hand, and checks that a stranger's 404 takes no longer for a move that exists.
 
 **Proved of single steps,** so that refusing everything wouldn't pass: an open record can be
 countersigned, refused once, or ruled on when it's disputed, two binding records can value any of

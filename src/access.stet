@@ -99,7 +99,9 @@ pub fn Viewer.open(self, state: State, id: Str, action: Action) -> MoveFile {
   claim if succeeds and @role is :customer { result.reader.owner == @id }
 
   @permit(action)
-  owner = error.found(state.moves.get(id)).owner
+
+  // `get` would copy the move, and the time that a refusal took would give away its size.
+  owner = error.found(state.moves.read(id, stored => copy stored.owner))
   if @only_customer() is some(customer) and customer != owner { fail error.not_found() }
   MoveFile { id, reader: private_rows.read_as(owner) }
 }
