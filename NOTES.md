@@ -14,6 +14,19 @@
   perhaps knowing of some damage, so with a crew's help a $2,000 sofa can come back at any price. The
   old entry stays on every record for an adjuster to see. The alternative is to fix the inventory for
   good at the first record.
+- **What if the crew never records a delivery, or keeps withdrawing a refused record?** The customer
+  can't claim, even for a whole lost truckload, and a withdrawal takes the dispute off the adjusters'
+  list. The alternative is to leave a refused record to an adjuster, and to let one declare an
+  undelivered move lost.
+- **May an adjuster correct a weight?** A ruling corrects only conditions. So once a later record is
+  signed, a wrong weight stands even if the customer refused the pickup over it, and a plan that pays
+  by weight pays on it.
+- **Should an item that was ruined at pickup earn anything?** It earns all of its cover if it's then
+  lost, or ruined in another way. The alternative is to take its old marks off its cover.
+- **Should one move's records and denied claims be limited?** They aren't, since a limit could leave a
+  move with no way to be delivered or claimed for. So staff are trusted not to fill the server. On a
+  move of 2,000 items, 350 records filled 256 MB of memory, and 200 denied claims for all of its items
+  left 2.4 GB on the disk.
 
 ## What must always hold
 1. Nobody can change a record that I've countersigned, and nobody else can countersign for me.

@@ -140,7 +140,8 @@ countersigned, refused once, or ruled on when it's disputed, two binding records
 their items, and a pending claim can be approved or denied.
 
 **Only tested:** that whole requests which are valid are accepted, and save what was sent; that a
-denied claim's items can be claimed again; the order of the handovers on the way;
-which staff may read what; comparisons; the rest
-of what replies show; and surviving crashes and races. A script runs the largest move through the
-built server.
+denied claim's items can be claimed again; the order of the handovers on the way; which staff may
+read what; comparisons; the order of the disputes, and the rest of what replies show; and surviving
+crashes and races. A script runs the largest move through the built server.
+
+**Not checked:** that a ruling, a withdrawal, a claim or a decision is saved with the right date.
