@@ -81,6 +81,32 @@ pub fn ready_move(name: Str, plan: Str) -> Booking {
   booking
 }
 
+pub fn list_item(booking: Booking, name: Str) -> Reply {
+  booking.crew.post(
+    "{booking.path}/items",
+    "\{\"items\":[\{\"name\":\"{name}\",\"weight_lb\":80}]}",
+  )
+}
+
+pub fn declare(booking: Booking, item: Int, dollars: Int) -> Reply {
+  booking.customer.post(
+    "{booking.path}/declared-values",
+    "\{\"values\":[\{\"item\":{item},\"value\":{dollars}}]}",
+  )
+}
+
+// A move that's ready for pickup, of items with these names and values. Each is listed at 80 lb.
+pub fn move_of(items: [(Str, Int)], plan: Str = full_value) -> Booking {
+  booking = book_move("ann")
+  for i, (name, dollars) in items {
+    expect list_item(booking, name).status() == 201
+    expect declare(booking, i + 1, dollars).status() == 204
+  }
+
+  expect choose(booking, plan).status() == 204
+  booking
+}
+
 pub const sound = `{}`
 pub const lost = `{"missing":true}`
 pub const scratched = `{"marks":[{"kind":"scratch","area":"top","severity":"minor"}]}`
@@ -93,12 +119,21 @@ pub fn hand_over(
   sofa: Str = sound,
   lamp: Str = sound,
 ) -> Reply {
-  booking.crew.post(
+  record_as(booking.crew, booking, from, to, [desk, sofa, lamp])
+}
+
+// The conditions are in the order of the items' numbers.
+pub fn record_as(
+  author: TestClient,
+  booking: Booking,
+  from: Str,
+  to: Str,
+  conditions: [Str],
+) -> Reply {
+  items = List.filled_by(conditions.size, i => "\{\"item\":{i + 1},\"condition\":{conditions[i]}}")
+  author.post(
     "{booking.path}/records",
-    """
-      \{"from":"{from}","to":"{to}","items":[
-      \{"item":1,"condition":{desk}},\{"item":2,"condition":{sofa}},\{"item":3,"condition":{lamp}}]}
-      """,
+    "\{\"from\":\"{from}\",\"to\":\"{to}\",\"items\":[{items.join(",")}]}",
   )
 }
 
@@ -115,6 +150,14 @@ pub fn refuse_record(booking: Booking, record: Int) -> Reply {
 
 pub fn withdraw_record(booking: Booking, record: Int) -> Reply {
   booking.crew.post("{booking.path}/records/{record}/withdrawal", `{"reason":"Our mistake."}`)
+}
+
+pub fn rule_on_record(
+  booking: Booking,
+  record: Int,
+  ruling: Str = `{"reason":"It stands."}`,
+) -> Reply {
+  booking.adjuster.post("{booking.path}/records/{record}/ruling", ruling)
 }
 
 // The desk was scratched from the start. On the way, the sofa was scratched and the lamp was lost.

@@ -1,6 +1,7 @@
 import server/scenarios { day, wait }
 import /src/scenes {
-  full_value, hand_over, outcome, ready_move, refuse_record, scratched, sign, with_server,
+  claim_for, figures, full_value, hand_over, move_of, outcome, ready_move, record_as, refuse_record,
+  rule_on_record, scratched, sign, sound, with_server, withdraw_record,
 }
 
 with scenarios
@@ -66,5 +67,41 @@ test "a customer who refuses after a week's silence keeps their place among the 
       disputes = ann.adjuster.get("/disputes")
       expect [0, 1].map(i => "/moves/{disputes.text_at("items.{i}.move")}") == [ann.path, bo.path]
     }
+  })
+}
+
+test "a refused delivery can't be withdrawn, so it's ruled on and claimed for" {
+  with_server(() => {
+    ann = move_of([("Desk", 900)])
+    expect record_as(ann.crew, ann, "old_home", "truck", [sound]).status() == 201
+    expect sign(ann, 1).status() == 200
+    expect record_as(ann.crew, ann, "truck", "new_home", [sound]).status() == 201
+    expect refuse_record(ann, 2).status() == 200
+    expect outcome(withdraw_record(ann, 2)) == "409 record_disputed"
+    expect ann.adjuster.get("/disputes").int_at("items.0.record.number") == 2
+
+    ruling = """
+      \{"reason":"It's cracked.","corrections":[
+      \{"item":1,"condition":\{"marks":[\{"kind":"crack","area":"top","severity":"severe"}]}}]}
+      """
+    expect rule_on_record(ann, 2, ruling).status() == 200
+    expect outcome(withdraw_record(ann, 2)) == "409 record_closed"
+    expect figures(claim_for(ann, [1])) == "540.00 - 250.00 = 290.00"
+  })
+}
+
+test "a week of silence keeps a pickup from being withdrawn, even if the next record was" {
+  with_server(() => {
+    (ann, bo) = (ready_move("ann", full_value), ready_move("bo", full_value))
+    for move in [ann, bo] {
+      expect hand_over(move, "old_home", "truck").status() == 201
+      expect hand_over(move, "truck", "truck").status() == 201
+      expect withdraw_record(move, 2).status() == 200
+    }
+
+    wait(day * 7 - 1m)
+    expect outcome(withdraw_record(ann, 1)) == "200"
+    wait(1m)
+    expect outcome(withdraw_record(bo, 1)) == "409 record_disputed"
   })
 }

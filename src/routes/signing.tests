@@ -1,8 +1,9 @@
 import tasks
 import server/scenarios
 import /src/scenes {
-  book_move, choose, claim_for, figures, full_value, hand_over, lost, office, outcome, ready_move,
-  refuse_record, released_value, scratched, sign, with_server, withdraw_record,
+  book_move, choose, claim_for, declare, figures, full_value, hand_over, list_item, lost, move_of,
+  office, outcome, ready_move, record_as, refuse_record, released_value, scratched, sign, sound,
+  with_server, withdraw_record,
 }
 
 with scenarios
@@ -55,6 +56,18 @@ test "the crew corrects a refused record by withdrawing it and making another" {
     expect ann.customer.get("{ann.path}/records/1").int_at("items.0.condition.marks.size") == 1
     expect hand_over(ann, "truck", "new_home").int_at("number") == 3
     expect outcome(withdraw_record(ann, 2)) == "409 not_latest"
+  })
+}
+
+test "a pickup that was refused over a forgotten lamp is withdrawn, and made again with it" {
+  with_server(() => {
+    ann = move_of([("Desk", 900)])
+    expect record_as(ann.crew, ann, "old_home", "truck", [sound]).status() == 201
+    expect refuse_record(ann, 1).status() == 200
+    expect withdraw_record(ann, 1).status() == 200
+    expect list_item(ann, "Lamp").status() == 201
+    expect declare(ann, 2, 100).status() == 204
+    expect record_as(ann.crew, ann, "old_home", "truck", [sound, sound]).status() == 201
   })
 }
 
