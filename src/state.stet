@@ -178,6 +178,12 @@ pub State is saved_state.Stored {
     )
     proved require kept_only_latest_is_withdrawn
 
+    kept_disputes_stand = tx.keeps_rule(
+      "a disputed record is never withdrawn once the goods have moved on",
+      disputes_stand(before, after, tx),
+    )
+    proved require kept_disputes_stand
+
     kept_records_list_inventory = tx.keeps_rule(
       "a record lists the move's items, as they were declared",
       records_list_inventory(before, after),

@@ -210,15 +210,29 @@ test "a move has one pickup, and nothing is recorded after delivery" {
 test "only the latest record that stands is withdrawn" {
   (delivery, rule) =
     (handover(:truck, :new_home), "only the latest record that stands is withdrawn")
-  expect withdrawing_pickup_before(delivery) == rule
-  expect withdrawing_pickup_before(countersigned("ann", delivery)) == rule
-  expect withdrawing_pickup_before(withdrawn("crew", delivery)) == ""
+  expect withdrawing_first([pickup(), delivery]) == rule
+  expect withdrawing_first([pickup(), countersigned("ann", delivery)]) == rule
+  expect withdrawing_first([pickup(), withdrawn("crew", delivery)]) == ""
 }
 
-fn withdrawing_pickup_before(later: Record) -> Text {
-  broken_by(journey_of([pickup(), later]), "crew", :crew, state => {
-    state.records.put(("m", 1), Private("ann", withdrawn("crew")))
+fn withdrawing_first(records: List<Record>) -> Text {
+  broken_by(journey_of(records), "crew", :crew, state => {
+    state.records.put(("m", 1), Private("ann", withdrawn("crew", records[0])))
   })
+}
+
+test "a disputed record is never withdrawn once the goods have moved on" {
+  rule = "a disputed record is never withdrawn once the goods have moved on"
+  taken_back =
+    withdrawn("crew", handover(:truck, each(Place.truck, Place.warehouse, Place.new_home)))
+  disputed = each(refused("ann"), pickup_aged(168h))
+  expect withdrawing_first([disputed, taken_back]) == rule
+  expect withdrawing_first([pickup_aged(168h - 1ms), taken_back]) == ""
+  expect withdrawing_first([disputed]) == ""
+}
+
+fn pickup_aged(age: Duration) -> Record {
+  Record(:old_home, :truck, pickup().entries, Signature { by: "crew", at: Moment.epoch() - age })
 }
 
 test "a move's records and claims are its customer's" {

@@ -135,6 +135,31 @@ fn State.has_no_leg_after(self, id: Text, number: Int) -> Bool {
   @records.keys_in(:under(id)).all(((_, later)) => later <= number or @leg(id, later) is none)
 }
 
+// Otherwise no adjuster could rule on it, and the customer might never be able to claim.
+inline fn disputes_stand(before: State, after: State, tx: Tx) -> Bool {
+  after.records.all_changes(before.records, ((id, _), _, now) => {
+    now is not some(stored)
+      or contents(stored).closing is not some(:withdrawn(_))
+      or not is_disputed(contents(stored), tx.now)
+      or not before.has_moved_on(id)
+  })
+}
+
+fn State.has_moved_on(self, id: Text) -> Bool {
+  claim if @has_only_pickups(id) { not result }
+
+  @records.keys_in(:under(id)).any(key => {
+    @records.read(key, stored => contents(stored).from is not :old_home) == true
+  })
+}
+
+// Withdrawn records count too.
+pub spec fn State.has_only_pickups(self, id: Text) -> Bool {
+  every number: Int {
+    if @records.row((id, number)) is some(stored) { contents(stored).from is :old_home }
+  }
+}
+
 // Returns where a record's goods came from and went to, unless it's missing or was withdrawn.
 pub fn State.leg(self, id: Str, number: Int) -> (Place, Place)? {
   try @records.read((id, number), stored => {
