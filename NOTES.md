@@ -14,10 +14,8 @@
   perhaps knowing of some damage, so with a crew's help a $2,000 sofa can come back at any price. The
   old entry stays on every record for an adjuster to see. The alternative is to fix the inventory for
   good at the first record.
-- **What if the crew never records a delivery, or keeps withdrawing a refused record?** The customer
-  can't claim, even for a whole lost truckload, and a withdrawal takes the dispute off the adjusters'
-  list. The alternative is to leave a refused record to an adjuster, and to let one declare an
-  undelivered move lost.
+- **What if the crew never records a delivery?** The customer can't claim, even for a whole lost
+  truckload.
 - **May an adjuster correct a weight?** A ruling corrects only conditions. So once a later record is
   signed, a wrong weight stands even if the customer refused the pickup over it, and a plan that pays
   by weight pays on it.
@@ -39,6 +37,7 @@
 8. My claim's figures come from the binding pickup and delivery records, and never change.
 9. My refusal to sign stays on file, and only an adjuster's ruling can correct a record.
 10. Once an item of mine is on a record, nobody can take it off my move.
+11. Once my goods have moved on, nobody can withdraw a record that I dispute.
 
 ## Other rules
 - Crews, adjusters and the office see every move. Crews aren't assigned to moves.

@@ -59,9 +59,14 @@ its weight at that rate. A lost item earns all of its cover. A new mark earns th
 marks add up, to its cover at most. The deductible comes off claims as they're approved, until it's
 used up. The service records payouts, and doesn't send money.
 
-**Refusing to sign.** The customer gives a reason, which stays on file, and the goods can move on.
-Then the customer signs after all, or the crew withdraws the record and makes another, or an adjuster
-rules on it and corrects any items that were wrong. A week of silence also lets an adjuster rule.
+**Moving on.** The goods have moved on once any handover other than a pickup has been recorded, even
+if it was withdrawn.
+
+**Refusing to sign.** The customer gives a reason, which stays on file, and the goods can move on. A
+record that's refused, or unanswered for a week, is disputed. Then the customer signs after all, or
+an adjuster rules on it and corrects any items that were wrong. Until the goods have moved on, a
+disputed pickup can also be withdrawn and made again. After that, withdrawing a disputed record gets
+409 `record_disputed`.
 Claims are taken once the pickup's and the delivery's records are each countersigned or ruled on.
 
 | Route | Who | Body |

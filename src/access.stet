@@ -122,6 +122,7 @@ pub fn MoveFile.save_move(self, edit state: State, take move: Move) {
 
 pub fn MoveFile.journey(self, state: State) -> Journey {
   claim result.records_made == state.records.count_in(:under(@id))
+  claim result.has_moved_on == not state.has_only_pickups(@id)
 
   // The stops are just the records that stand, and the last of them is the latest.
   claim every stop in result.stops { state.leg(@id, stop.record)?.1 == stop.place }
@@ -152,7 +153,9 @@ pub fn MoveFile.journey(self, state: State) -> Journey {
     })
   }
 
-  Journey { stops, records_made: state.records.count_under(@id) }
+  has_moved_on =
+    keys.any(key => state.records.read(key, stored => @read(stored).from is not :old_home) == true)
+  Journey { stops, records_made: state.records.count_under(@id), has_moved_on }
 }
 
 pub fn MoveFile.record(self, state: State, number: RecordNumber) -> Record {

@@ -22,8 +22,9 @@ pub type RecordNumber = Int where it >= 1
 
 pub data Stop { record: RecordNumber, place: Place }
 
-// `stops` leaves out the records that were withdrawn, and `records_made` counts them too.
-pub data Journey { stops: List<Stop>, records_made: Size }
+// `stops` leaves out the records that were withdrawn, and `records_made` counts them too. The goods
+// have moved on once any handover but a pickup has been recorded, even if it was withdrawn.
+pub data Journey { stops: List<Stop>, records_made: Size, has_moved_on: Bool }
 
 // Where the goods are now.
 pub fn Journey.place(self) -> Place { @stops.last()?.place else :old_home }

@@ -57,6 +57,9 @@ fn Model.place(self) -> Text { @standing().last()?.to else "old_home" }
 
 fn Model.is_open(self, number: Int) -> Bool { @sheets.get(number - 1)?.is_closed == false }
 
+// Only a pickup goes to a truck here.
+fn Model.has_moved_on(self) -> Bool { @sheets.any(sheet => sheet.to != "truck") }
+
 fn Model.move_on(edit self, move: Booking, sofa: Look) {
   to = match @place() {
     "old_home" => "truck"
@@ -78,7 +81,9 @@ fn Model.take_step(edit self, move: Booking, step: Step) {
     }
     :withdraw(n) => if agree(
       withdraw_record(move, n),
-      @is_open(n) and @sheets[n..].all(later => later.is_withdrawn),
+      @is_open(n)
+        and @sheets[n..].all(later => later.is_withdrawn)
+        and not (@sheets[n - 1].is_refused and @has_moved_on()),
     ) {
       @sheets[n - 1].is_closed = true
       @sheets[n - 1].is_withdrawn = true

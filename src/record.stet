@@ -4,7 +4,7 @@ import json { Json }
 import server/store
 import ./condition { compare, Condition, Difference }
 import ./item { Item, ItemNumber }
-import ./journey { Place }
+import ./journey { Journey, Place }
 import ./move { Move, unknown_item }
 import ./person { Signature, Statement }
 import ./state { lists_items }
@@ -100,6 +100,8 @@ pub fn Record.disputed_from(self) -> Moment? {
 
 fn Record.answer_due(self) -> Moment { @recorded.at + time_to_answer }
 
+fn Record.is_disputed(self, now: Moment) -> Bool { @refusal is not none or @answer_due() <= now }
+
 pub fn Record.rule_on(edit self, ruling: Statement, take corrections: Map<ItemNumber, Condition>) {
   claim if succeeds {
     @closing == :ruled(ruling) and identical(@corrections, old corrections)
@@ -113,7 +115,7 @@ pub fn Record.rule_on(edit self, ruling: Statement, take corrections: Map<ItemNu
   }
 
   @check_open()
-  if @refusal is none and ruling.at < @answer_due() {
+  if not @is_disputed(ruling.at) {
     fail error.conflict("The customer still has time to answer.", code: "not_disputed")
   }
 
@@ -126,11 +128,21 @@ pub fn Record.rule_on(edit self, ruling: Statement, take corrections: Map<ItemNu
 }
 
 // This is how the crew corrects a record: it stays on file, and they make another.
-pub fn Record.withdraw(edit self, withdrawal: Statement) {
-  claim succeeds == (old @closing is none)
+pub fn Record.withdraw(edit self, journey: Journey, withdrawal: Statement) {
+  claim succeeds
+    == (old @closing is none
+      and (not journey.has_moved_on
+        or (@refusal is none and withdrawal.at < @recorded.at + 24h * 7)))
   claim if succeeds { @closing == :withdrawn(withdrawal) }
 
   @check_open()
+  if journey.has_moved_on and @is_disputed(withdrawal.at) {
+    fail error.conflict(
+      "The record is disputed and the goods have moved on, so it can't be withdrawn.",
+      code: "record_disputed",
+    )
+  }
+
   @closing = :withdrawn(withdrawal)
 }
 

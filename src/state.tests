@@ -2,7 +2,7 @@
 // would notice if a rule were weakened or removed.
 import ./condition { Condition }
 import ./item { Item }
-import ./journey { Place }
+import ./journey { Journey, Place }
 import ./person { Reason }
 import ./record { Entry }
 import ./terms { Rate, Scale }
@@ -50,8 +50,11 @@ fn ruled(by: Str, take record: Record) -> Record {
   record
 }
 
+// A record lets itself be withdrawn from this journey, which leaves it to the rules to object.
+const not_moved_on = Journey { stops: [], records_made: 0, has_moved_on: false }
+
 fn withdrawn(by: Str, take record: Record = pickup()) -> Record {
-  record.withdraw(signed_by(by).because("Our mistake."))
+  record.withdraw(not_moved_on, signed_by(by).because("Our mistake."))
   record
 }
 

@@ -57,8 +57,9 @@ fn withdraw(
   database.write(request, caller, (state, tx) => {
     file = access.writer_for(tx).open(state, id, :record_handover)
     var record = file.record(state, number)
-    record.withdraw(access.signature(tx).because(why.reason))
-    file.journey(state).check_is_latest(number)
+    journey = file.journey(state)
+    record.withdraw(journey, access.signature(tx).because(why.reason))
+    journey.check_is_latest(number)
     file.save_record(edit state, number, record)
     http.json_of(200, summary(number, record))
   })

@@ -92,7 +92,6 @@ test "a crew that has lost the sofa can't write it out of the move by withdrawin
   with_server(() => {
     ann = ready_move("ann", full_value)
     expect hand_over(ann, "old_home", "truck").status() == 201
-    expect refuse_record(ann, 1).status() == 200
     expect hand_over(ann, "truck", "new_home", sofa: lost).status() == 201
     for record in [2, 1] { expect withdraw_record(ann, record).status() == 200 }
     expect outcome(ann.crew.delete("{ann.path}/items/2")) == "409 item_recorded"
