@@ -149,7 +149,11 @@ pub fn refuse_record(booking: Booking, record: Int) -> Reply {
 }
 
 pub fn withdraw_record(booking: Booking, record: Int) -> Reply {
-  booking.crew.post("{booking.path}/records/{record}/withdrawal", `{"reason":"Our mistake."}`)
+  withdraw_as(booking.crew, booking, record)
+}
+
+pub fn withdraw_as(caller: TestClient, booking: Booking, record: Int) -> Reply {
+  caller.post("{booking.path}/records/{record}/withdrawal", `{"reason":"Our mistake."}`)
 }
 
 pub fn rule_on_record(

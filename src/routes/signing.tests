@@ -1,9 +1,9 @@
 import tasks
 import server/scenarios
 import /src/scenes {
-  book_move, choose, claim_for, declare, figures, full_value, hand_over, list_item, lost, move_of,
-  office, outcome, ready_move, record_as, refuse_record, released_value, scratched, sign, sound,
-  with_server, withdraw_record,
+  book_move, choose, claim_for, declare, enroll, figures, full_value, hand_over, list_item, lost,
+  move_of, office, outcome, ready_move, record_as, refuse_record, released_value, scratched, sign,
+  sound, with_server, withdraw_as, withdraw_record,
 }
 
 with scenarios
@@ -118,5 +118,31 @@ test "of a countersignature and a withdrawal that race, only one is saved" {
     expect outcomes.sorted() == ["200", "409 record_closed"]
     winner = if outcomes[0] == "200" { "countersigned" } else { "withdrawn" }
     expect ann.customer.get("{ann.path}/records/1").text_at("status") == winner
+  })
+}
+
+test "an adjuster records a load that the crew never delivered, and the crew can't withdraw that" {
+  with_server(() => {
+    (ann, al) = (move_of([("Desk", 900), ("Sofa", 2_000)]), enroll("al", "adjuster"))
+    expect record_as(ann.crew, ann, "old_home", "truck", [sound, sound]).status() == 201
+    expect sign(ann, 1).status() == 200
+
+    recorded = record_as(al.client, ann, "truck", "new_home", [lost, lost])
+    expect outcome(recorded) == "201"
+    expect recorded.text_at("recorded.by") == al.id
+    expect outcome(withdraw_record(ann, 2)) == "403 wrong_role"
+    expect sign(ann, 2).status() == 200
+    expect figures(claim_for(ann, [1, 2])) == "2900.00 - 250.00 = 2650.00"
+  })
+}
+
+test "an adjuster withdraws an adjuster's record, but never the crew's" {
+  with_server(() => {
+    ann = move_of([("Desk", 900)])
+    expect record_as(ann.crew, ann, "old_home", "truck", [sound]).status() == 201
+    expect outcome(withdraw_as(ann.adjuster, ann, 1)) == "403 wrong_role"
+    expect outcome(record_as(ann.adjuster, ann, "truck", "warehouse", [sound])) == "201"
+    expect outcome(withdraw_as(ann.adjuster, ann, 2)) == "200"
+    expect ann.customer.get(ann.path).text_at("place") == "truck"
   })
 }
