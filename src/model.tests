@@ -3,8 +3,8 @@
 import json
 import server/scenarios
 import ./scenes {
-  approve_claim, Booking, claim_for, full_value, hand_over, ready_move, refuse_record, sign,
-  with_server, withdraw_record,
+  approve_claim, Booking, claim_for, full_value, ready_move, record_as, refuse_record, sign, sound,
+  with_server, withdraw_as,
 }
 
 // How bad a scratch and a dent are on an item's top, where 0 is none at all.
@@ -37,8 +37,15 @@ fn percent_owed(pickup: Look, delivery: Look) -> Int {
   min(owed, 100)
 }
 
+type Author = crew | adjuster
+
+fn Author.client(self, move: Booking) -> scenarios.TestClient {
+  if self is :crew { move.crew } else { move.adjuster }
+}
+
 // Only the $2,000 sofa's condition varies.
 data Sheet {
+  author: Author,
   to: Text,
   sofa: Look,
   is_refused: Bool = false,
@@ -47,7 +54,13 @@ data Sheet {
 }
 
 type Number = Int where 1 <= it <= 4
-type Step = move_on(Look) | sign(Number) | refuse(Number) | withdraw(Number) | rule(Number, Look)
+
+type Step =
+  | move_on(Author, Look)
+  | sign(Number)
+  | refuse(Number)
+  | withdraw(Author, Number)
+  | rule(Number, Look)
 
 type Model { sheets: List<Sheet> = [] }
 
@@ -60,7 +73,7 @@ fn Model.is_open(self, number: Int) -> Bool { @sheets.get(number - 1)?.is_closed
 // Only a pickup goes to a truck here.
 fn Model.has_moved_on(self) -> Bool { @sheets.any(sheet => sheet.to != "truck") }
 
-fn Model.move_on(edit self, move: Booking, sofa: Look) {
+fn Model.move_on(edit self, move: Booking, author: Author, sofa: Look) {
   to = match @place() {
     "old_home" => "truck"
     "truck" => "warehouse"
@@ -68,19 +81,23 @@ fn Model.move_on(edit self, move: Booking, sofa: Look) {
   }
 
   is_allowed = @place() != "new_home"
-  expect (hand_over(move, @place(), to, sofa: sofa.body()).status() == 201) == is_allowed
-  if is_allowed { @sheets.push(Sheet { to, sofa }) }
+  reply = record_as(author.client(move), move, @place(), to, [sound, sofa.body(), sound])
+  expect (reply.status() == 201) == is_allowed
+  if is_allowed { @sheets.push(Sheet { author, to, sofa }) }
 }
 
 fn Model.take_step(edit self, move: Booking, step: Step) {
   match step {
-    :move_on(sofa) => @move_on(move, sofa)
+    :move_on(author, sofa) => @move_on(move, author, sofa)
     :sign(n) => if agree(sign(move, n), @is_open(n)) { @sheets[n - 1].is_closed = true }
     :refuse(n) => if agree(refuse_record(move, n), @is_open(n) and not @sheets[n - 1].is_refused) {
       @sheets[n - 1].is_refused = true
     }
-    :withdraw(n) => if agree(
-      withdraw_record(move, n),
+    :withdraw(author, n) if n <= @sheets.size and @sheets[n - 1].author != author => {
+      expect withdraw_as(author.client(move), move, n).status() == 403
+    }
+    :withdraw(author, n) => if agree(
+      withdraw_as(author.client(move), move, n),
       @is_open(n)
         and @sheets[n..].all(later => later.is_withdrawn)
         and not (@sheets[n - 1].is_refused and @has_moved_on()),
@@ -113,9 +130,11 @@ test "whatever becomes of the records, the payout is the model's" (
   with_server(() => {
     move = ready_move("ann", full_value)
     var model = Model {}
-    model.move_on(move, first)
+    model.move_on(move, :crew, first)
     for step in steps { model.take_step(move, step) }
-    while model.place() != "new_home" { model.move_on(move, last) }
+
+    // Wherever the crew leaves off, the customer can be paid without them.
+    while model.place() != "new_home" { model.move_on(move, :adjuster, last) }
     for n in 1..=model.sheets.size {
       if model.is_open(n) { expect sign(move, n).status() == 200 }
     }
