@@ -14,8 +14,6 @@
   perhaps knowing of some damage, so with a crew's help a $2,000 sofa can come back at any price. The
   old entry stays on every record for an adjuster to see. The alternative is to fix the inventory for
   good at the first record.
-- **What if the crew never records a delivery?** The customer can't claim, even for a whole lost
-  truckload.
 - **May an adjuster correct a weight?** A ruling corrects only conditions. So once a later record is
   signed, a wrong weight stands even if the customer refused the pickup over it, and a plan that pays
   by weight pays on it.
@@ -38,6 +36,7 @@
 9. My refusal to sign stays on file, and only an adjuster's ruling can correct a record.
 10. Once an item of mine is on a record, nobody can take it off my move.
 11. Once my goods have moved on, nobody can withdraw a record that I dispute.
+12. No crew can withdraw an adjuster's record.
 
 ## Other rules
 - Crews, adjusters and the office see every move. Crews aren't assigned to moves.
@@ -48,7 +47,8 @@
 - Goods go from the old home to a truck, and from a truck to another truck, a warehouse or the new
   home. From a warehouse they go to a truck or the new home. Nothing is recorded after delivery.
 - Every record has every item, once. An item that's missing at pickup can never earn anything.
-- The crew can withdraw only the latest handover's record, and only while it's open.
+- Only the latest handover's record can be withdrawn, and only while it's open. The refusals come in
+  this order: `wrong_role`, `record_closed`, `record_disputed`, `not_latest`.
 - Withdrawing the pickup's record reopens the inventory. The plan and the values that were declared
   stay fixed, and the customer can only give a value to an item that has none. An item that's on any
   record can't be removed, so one that was listed by mistake is recorded as missing from then on.

@@ -59,6 +59,10 @@ its weight at that rate. A lost item earns all of its cover. A new mark earns th
 marks add up, to its cover at most. The deductible comes off claims as they're approved, until it's
 used up. The service records payouts, and doesn't send money.
 
+**If the crew records nothing,** an adjuster may record any handover in its place, in their own name
+and by the same rules. A lost load is a delivery with every item missing. Only an adjuster can
+withdraw an adjuster's record, and only a crew member a crew's.
+
 **Moving on.** The goods have moved on once any handover other than a pickup has been recorded, even
 if it was withdrawn.
 
@@ -81,10 +85,10 @@ Claims are taken once the pickup's and the delivery's records are each countersi
 | `POST /items`, `DELETE /items/:item` | crew | `items`: `name`, `weight_lb` |
 | `PUT /plan` | customer | `plan` |
 | `POST /declared-values` | customer | `values`: `item`, `value` |
-| `POST /records` | crew | `from`, `to` (old_home, truck, warehouse, new_home), `items`: `item`, `condition` |
+| `POST /records` | crew, adjuster | `from`, `to` (old_home, truck, warehouse, new_home), `items`: `item`, `condition` |
 | `POST /records/:n/countersignature` | customer | |
 | `POST /records/:n/refusal` | customer | `reason` |
-| `POST /records/:n/withdrawal` | crew | `reason` |
+| `POST /records/:n/withdrawal` | the role that made it | `reason` |
 | `POST /records/:n/ruling` | adjuster | `reason`, `corrections`: `item`, `condition` |
 | `GET /items`, `/records`, `/records/:n`, `/changes?from=1&to=2` | all | |
 | `POST /claims` | customer | `items` |

@@ -44,6 +44,8 @@ pub fn writer_for(tx: Tx) -> Viewer {
 
 pub fn signature(tx: Tx) -> Signature { Signature { by: tx.user_id, at: tx.now } }
 
+pub fn role_of(tx: Tx) -> Role { role_numbered(tx.role) }
+
 fn role_numbered(number: Int) -> Role {
   claim result.number == number
 
@@ -64,13 +66,14 @@ pub type Action =
   | adjust
 
 table may(role: Role, action: Action) -> Bool {
-  _                                 | :see_move                       => true
-  :customer or :adjuster or :office | :see_claims                     => true
+  _                                 | :see_move        => true
+  :customer or :adjuster or :office | :see_claims      => true
   :office                           | :manage_people or :manage_plans or :book_move => true
-  :crew                             | :list_items or :record_handover => true
-  :adjuster                         | :adjust                         => true
+  :crew                             | :list_items      => true
+  :crew or :adjuster                | :record_handover => true
+  :adjuster                         | :adjust          => true
   :customer                         | :choose_cover or :answer_record or :file_claim => true
-  _                                 | _                               => false
+  _                                 | _                => false
 }
 
 pub fn Viewer.permit(self, action: Action) {
@@ -78,6 +81,14 @@ pub fn Viewer.permit(self, action: Action) {
 
   if not may(@role, action) {
     fail error.forbidden("Your role can't do that.", code: "wrong_role")
+  }
+}
+
+pub fn Viewer.permit_withdrawal(self, record: Record) {
+  claim succeeds == (@role == record.author_role)
+
+  if @role != record.author_role {
+    fail error.forbidden("Only the role that made a record can withdraw it.", code: "wrong_role")
   }
 }
 

@@ -1,4 +1,5 @@
-// The record of one handover: the condition of every item, as a crew member found it.
+// The record of one handover: the condition of every item, as a crew member found it. An adjuster
+// may make one in the crew's place.
 import error
 import json { Json }
 import server/store
@@ -6,7 +7,7 @@ import ./condition { compare, Condition, Difference }
 import ./item { Item, ItemNumber }
 import ./journey { Journey, Place }
 import ./move { Move, unknown_item }
-import ./person { Signature, Statement }
+import ./person { Role, Signature, Statement }
 import ./state { lists_items }
 
 const time_to_answer = 168h  // a week
@@ -26,6 +27,7 @@ pub type Record {
   pub readonly refusal: Statement? = none,
   pub readonly closing: Closing? = none,
   pub readonly corrections: Map<ItemNumber, Condition> = Map(),
+  pub readonly author_role: Role = :crew,  // Records that were saved without this are the crew's.
 }
   // Only a ruling corrects a record, so a countersigned one stands as the crew wrote it.
   claim @corrections.is_empty() or @closing is some(:ruled(_))
@@ -38,8 +40,9 @@ pub fn Record.new(
   to: Place,
   take entries: Map<ItemNumber, Entry>,
   recorded: Signature,
+  author_role: Role,
 ) -> Record {
-  Record { from, to, entries, recorded }
+  Record { from, to, entries, recorded, author_role }
 }
 
 pub type Status = unanswered | refused | countersigned | ruled | withdrawn
@@ -127,7 +130,7 @@ pub fn Record.rule_on(edit self, ruling: Statement, take corrections: Map<ItemNu
   @corrections = corrections
 }
 
-// This is how the crew corrects a record: it stays on file, and they make another.
+// This is how its authors correct a record: it stays on file, and they make another.
 pub fn Record.withdraw(edit self, journey: Journey, withdrawal: Statement) {
   claim succeeds
     == (old @closing is none

@@ -166,11 +166,17 @@ pub State is saved_state.Stored {
     )
     proved require kept_ruled_by_adjuster
 
-    kept_recorded_by_crew = tx.keeps_rule(
-      "only the crew makes or withdraws a record",
-      recorded_by_crew(before, after, tx),
+    kept_recorded_in_own_name = tx.keeps_rule(
+      "only the crew or an adjuster makes a record, in their own name",
+      recorded_in_own_name(before, after, tx),
     )
-    proved require kept_recorded_by_crew
+    proved require kept_recorded_in_own_name
+
+    kept_withdrawn_by_own_role = tx.keeps_rule(
+      "only the role that made a record withdraws it",
+      withdrawn_by_own_role(before, after, tx),
+    )
+    proved require kept_withdrawn_by_own_role
 
     kept_only_latest_is_withdrawn = tx.keeps_rule(
       "only the latest record that stands is withdrawn",

@@ -27,7 +27,7 @@ fn anns_move(chosen: Plan? = plan, items: List<Item> = [desk]) -> Move {
 }
 
 fn handover(from: Place, to: Place, condition: Condition = Condition {}) -> Record {
-  Record(from, to, Map.of_pairs([(1, Entry { item: desk, condition })]), signed_by("crew"))
+  Record(from, to, Map.of_pairs([(1, Entry { item: desk, condition })]), signed_by("crew"), :crew)
 }
 
 fn pickup() -> Record { handover(:old_home, :truck) }
@@ -126,8 +126,12 @@ test "a closed record never changes" {
 
 test "what the crew recorded is never edited or removed" {
   rule = "what the crew recorded is never edited or removed"
-  expect saving_record(pickup(), Record(:old_home, :truck, Map(), signed_by("crew")), "crew", :crew)
-    == rule
+  expect saving_record(
+    pickup(),
+    Record(:old_home, :truck, Map(), signed_by("crew"), :crew),
+    "crew",
+    :crew,
+  ) == rule
   expect saving_record(pickup(), handover(:old_home, :warehouse), "crew", :crew) == rule
   expect broken_by(journey_of([pickup()]), "crew", :crew, state => state.records.remove(("m", 1)))
     == rule
@@ -183,20 +187,33 @@ fn adding_record(before: State, record: Record, user_id: Str = "crew", role: Rol
   broken_by(before, user_id, role, state => state.records.put(key, Private("ann", record)))
 }
 
-test "only the crew makes or withdraws a record" {
-  (rule, other_role) =
-    ("only the crew makes or withdraws a record", each(Role.customer, Role.adjuster, Role.office))
-  expect adding_record(booked(), pickup()) == ""
-  expect adding_record(booked(), pickup(), "crew", other_role) == rule
-  expect adding_record(booked(), pickup(), "other crew") == rule
+fn pickup_by(role: Role) -> Record {
+  Record(:old_home, :truck, pickup().entries, signed_by("cy"), role)
+}
+
+test "only the crew or an adjuster makes a record, in their own name" {
+  rule = "only the crew or an adjuster makes a record, in their own name"
+  (role, named) = (each(Role.all), each(Role.all))
+  expect adding_record(booked(), pickup_by(named), "cy", role)
+    == if role == named and role is :crew | :adjuster { "" } else { rule }
+  expect adding_record(booked(), pickup_by(role), "someone else", role) == rule
 
   // This would cut short the customer's week to answer.
-  backdated = Signature { by: "crew", at: Moment.epoch() - 168h }
-  expect adding_record(booked(), Record(:old_home, :truck, pickup().entries, backdated)) == rule
+  expect adding_record(booked(), pickup_aged(168h)) == rule
+}
 
-  expect saving_record(pickup(), withdrawn("cy"), "cy", :crew) == ""
-  expect saving_record(pickup(), withdrawn("cy"), "cy", other_role) == rule
-  expect saving_record(pickup(), withdrawn("cy"), "crew", :crew) == rule
+test "only the role that made a record withdraws it" {
+  rule = "only the role that made a record withdraws it"
+  (author, role) = (each(Role.crew, Role.adjuster), each(Role.all))
+  made = pickup_by(author)
+  expect saving_record(made, withdrawn("di", made), "di", role)
+    == if role == author { "" } else { rule }
+  expect saving_record(made, withdrawn("di", made), "someone else", role) == rule
+}
+
+test "the crew can't withdraw an adjuster's record by passing it off as theirs" {
+  expect saving_record(pickup_by(:adjuster), withdrawn("cy", pickup_by(:crew)), "cy", :crew)
+    == "what the crew recorded is never edited or removed"
 }
 
 test "a move has one pickup, and nothing is recorded after delivery" {
@@ -235,7 +252,13 @@ test "a disputed record is never withdrawn once the goods have moved on" {
 }
 
 fn pickup_aged(age: Duration) -> Record {
-  Record(:old_home, :truck, pickup().entries, Signature { by: "crew", at: Moment.epoch() - age })
+  Record(
+    :old_home,
+    :truck,
+    pickup().entries,
+    Signature { by: "crew", at: Moment.epoch() - age },
+    :crew,
+  )
 }
 
 test "a move's records and claims are its customer's" {
@@ -335,7 +358,7 @@ test "a record lists the move's items, as they were declared" {
   )
   var entries = Map<ItemNumber, Entry>()
   for i, item in items { entries[i + 1] = Entry { item, condition: Condition {} } }
-  expect adding_record(booked(), Record(:old_home, :truck, entries, signed_by("crew")))
+  expect adding_record(booked(), Record(:old_home, :truck, entries, signed_by("crew"), :crew))
     == "a record lists the move's items, as they were declared"
 }
 
@@ -353,7 +376,7 @@ fn picking_up(chosen: Plan?, item: Item) -> Text {
   var before = State {}
   before.moves.put("m", Private("ann", anns_move(chosen, [item])))
   entries = Map<ItemNumber, Entry>.of_pairs([(1, Entry { item, condition: Condition {} })])
-  adding_record(before, Record(:old_home, :truck, entries, signed_by("crew")))
+  adding_record(before, Record(:old_home, :truck, entries, signed_by("crew"), :crew))
 }
 
 test "nothing is picked up without cover" {

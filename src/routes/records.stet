@@ -83,7 +83,7 @@ fn record_handover(caller: SignedIn<Text>, request: Request, id: Str, new: NewRe
     if new.from is :old_home { move.check_ready_for_pickup() }
 
     entries = entries_for(move, conditions_of(new.items))
-    record = Record(new.from, new.to, entries, access.signature(tx))
+    record = Record(new.from, new.to, entries, access.signature(tx), access.role_of(tx))
     number = file.add_record(edit state, record)
     Created(summary(number, record)).respond()
   })

@@ -1,4 +1,4 @@
-// What becomes of a record once the crew has made it.
+// What becomes of a record once it's been made.
 import json { Json }
 import server/http { Request, Response, SignedIn }
 import server/verbs { Verbs }
@@ -55,8 +55,11 @@ fn withdraw(
   why: Why,
 ) -> Response {
   database.write(request, caller, (state, tx) => {
-    file = access.writer_for(tx).open(state, id, :record_handover)
+    viewer = access.writer_for(tx)
+    file = viewer.open(state, id, :record_handover)
     var record = file.record(state, number)
+    viewer.permit_withdrawal(record)
+
     journey = file.journey(state)
     record.withdraw(journey, access.signature(tx).because(why.reason))
     journey.check_is_latest(number)

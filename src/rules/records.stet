@@ -17,6 +17,7 @@ fn has_same_findings(earlier: Private<Record>, later: Private<Record>) -> Bool {
     and now.from == was.from
     and now.to == was.to
     and now.recorded == was.recorded
+    and now.author_role == was.author_role
     and now.entries == was.entries
 }
 
@@ -60,17 +61,23 @@ fn is_disputed(record: Record, now: Moment) -> Bool {
   record.refusal is not none or record.recorded.at + 24h * 7 <= now
 }
 
-inline fn recorded_by_crew(before: State, after: State, tx: Tx) -> Bool {
-  is_crew = tx.role == Role.crew.number
+inline fn recorded_in_own_name(before: State, after: State, tx: Tx) -> Bool {
   after.records.all_changes(before.records, (_, was, now) => {
     stored = now else return true
     record = contents(stored)
-    if was is none
-        and not (is_crew and record.recorded == Signature { by: tx.user_id, at: tx.now }) {
-      return false
-    }
+    was is not none
+      or (record.author_role is :crew | :adjuster
+        and record.author_role.number == tx.role
+        and record.recorded == Signature { by: tx.user_id, at: tx.now })
+  })
+}
 
-    record.closing is not some(:withdrawn(withdrawal)) or (is_crew and withdrawal.by == tx.user_id)
+inline fn withdrawn_by_own_role(before: State, after: State, tx: Tx) -> Bool {
+  after.records.all_changes(before.records, (_, _, now) => {
+    stored = now else return true
+    record = contents(stored)
+    record.closing is not some(:withdrawn(withdrawal))
+      or (record.author_role.number == tx.role and withdrawal.by == tx.user_id)
   })
 }
 
