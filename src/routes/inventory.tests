@@ -1,5 +1,8 @@
-import server/scenarios
-import /src/scenes { book_move, full_value, furniture, office, offer_plan, outcome, with_server }
+import server/scenarios { kill, start }
+import /src/scenes {
+  book_move, choose, declare, full_value, furniture, list_item, lost, move_of, offer_plan, office,
+  outcome, record_as, released_value, sound, with_server, withdraw_record,
+}
 
 with scenarios
 
@@ -52,5 +55,35 @@ test "a customer declares values, all or none" {
     expect outcome(ann.customer.post(path, two.replace("2", "1"))) == "400 repeated_item"
     expect ann.customer.post(path, two.replace("6", "-6")).status() == 400
     expect ann.customer.get("{ann.path}/items").json_at("items.0.declared_value") == "899.99"
+  })
+}
+
+// Records the move's one item as picked up and then lost, and withdraws both records.
+fn lose_and_withdraw(booking: scenes.Booking, lost_at: Str) {
+  expect record_as(booking.crew, booking, "old_home", "truck", [sound]).status() == 201
+  expect record_as(booking.crew, booking, "truck", lost_at, [lost]).status() == 201
+  for record in [2, 1] { expect withdraw_record(booking, record).status() == 200 }
+}
+
+test "a lost sofa can't be listed again once the goods have moved on" {
+  with_server(() => {
+    ann = move_of([("Sofa", 2_000)])
+    lose_and_withdraw(ann, "new_home")
+    expect outcome(list_item(ann, "Sofa")) == "409 picked_up"
+
+    kill()
+    start([])
+    expect outcome(list_item(ann, "Sofa")) == "409 picked_up"
+    expect record_as(ann.crew, ann, "old_home", "truck", [sound]).status() == 201
+  })
+}
+
+test "an item can't get even its first value once the goods have moved on" {
+  with_server(() => {
+    ann = book_move("ann")
+    expect list_item(ann, "Sofa").status() == 201
+    expect choose(ann, released_value).status() == 204
+    lose_and_withdraw(ann, "warehouse")
+    expect outcome(declare(ann, 1, 2_000)) == "409 picked_up"
   })
 }
