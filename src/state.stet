@@ -126,6 +126,12 @@ pub State is saved_state.Stored {
     )
     proved require kept_inventory_is_fixed
 
+    kept_nothing_is_added_late = tx.keeps_rule(
+      "no item or value is added once the goods have moved on",
+      nothing_is_added_late(before, after),
+    )
+    proved require kept_nothing_is_added_late
+
     kept_listed_by_crew = tx.keeps_rule(
       "only the crew lists or removes an item, and nobody renames or reweighs one",
       listed_by_crew(before, after, tx),

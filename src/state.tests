@@ -326,6 +326,18 @@ test "the inventory never changes while a record stands" {
     == ""
 }
 
+test "no item or value is added once the goods have moved on" {
+  rule = "no item or value is added once the goods have moved on"
+  onward = handover(:truck, each(Place.truck, Place.warehouse, Place.new_home))
+  var before = journey_of([withdrawn("crew"), withdrawn("crew", onward), withdrawn("crew")])
+  with_rug = anns_move(items: [desk, rug])
+  expect saving_move(before, with_rug, "crew", :crew) == rule
+
+  before.moves.put("m", Private("ann", with_rug))
+  expect saving_move(before, anns_move(items: [desk, Item { ..rug, declared_value: 1 }])) == rule
+  expect saving_move(before, anns_move(), "crew", :crew) == ""
+}
+
 test "only the crew lists or removes an item, and nobody renames or reweighs one" {
   rule = "only the crew lists or removes an item, and nobody renames or reweighs one"
   for move in [anns_move(items: []), anns_move(items: [desk, rug])] {

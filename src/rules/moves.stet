@@ -93,6 +93,16 @@ inline fn inventory_is_fixed(before: State, after: State) -> Bool {
   })
 }
 
+// By then the customer may know what was lost, and could have it listed again at any price.
+inline fn nothing_is_added_late(before: State, after: State) -> Bool {
+  after.moves.all_changes(before.moves, (id, was, now) => {
+    was is not some(earlier)
+      or now is not some(later)
+      or not before.has_moved_on(id)
+      or contents(later).items.all((number, item) => contents(earlier).items.get(number) == item)
+  })
+}
+
 // Nobody could claim for an item that had left the inventory, and no adjuster could put it back.
 inline fn recorded_items_stay(before: State, after: State) -> Bool {
   after.moves.all_changes(before.moves, (id, was, now) => {
