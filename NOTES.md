@@ -9,11 +9,6 @@
   adjuster approves or denies a claim whole.
 - **Who enrolls people, supplies the terms and books moves?** The spec doesn't say, so there's a
   fourth role, the office. It hands out every token, so it's trusted not to sign as a customer.
-- **May items be added after a withdrawn pickup?** They may, since that's the only way to list one
-  that was forgotten or to correct a weight. But the customer then gives the new item a value,
-  perhaps knowing of some damage, so with a crew's help a $2,000 sofa can come back at any price. The
-  old entry stays on every record for an adjuster to see. The alternative is to fix the inventory for
-  good at the first record.
 - **May an adjuster correct a weight?** A ruling corrects only conditions. So once a later record is
   signed, a wrong weight stands even if the customer refused the pickup over it, and a plan that pays
   by weight pays on it.
@@ -35,7 +30,8 @@
 8. My claim's figures come from the binding pickup and delivery records, and never change.
 9. My refusal to sign stays on file, and only an adjuster's ruling can correct a record.
 10. Once an item of mine is on a record, nobody can take it off my move.
-11. Once my goods have moved on, nobody can withdraw a record that I dispute.
+11. Once my goods have moved on, nobody can withdraw a record that I dispute, add an item to my
+    move, or declare a value for it.
 12. No crew can withdraw an adjuster's record.
 
 ## Other rules
@@ -49,9 +45,11 @@
 - Every record has every item, once. An item that's missing at pickup can never earn anything.
 - Only the latest handover's record can be withdrawn, and only while it's open. The refusals come in
   this order: `wrong_role`, `record_closed`, `record_disputed`, `not_latest`.
-- Withdrawing the pickup's record reopens the inventory. The plan and the values that were declared
-  stay fixed, and the customer can only give a value to an item that has none. An item that's on any
-  record can't be removed, so one that was listed by mistake is recorded as missing from then on.
+- Until the goods have moved on, withdrawing the pickup's record reopens the inventory. The plan and
+  the values that were declared stay fixed, and the customer can only give a value to an item that
+  has none.
+- An item that's on any record can't be removed, so one that was listed by mistake is recorded as
+  missing from then on. Any other can be removed whenever no record stands.
 - A customer can refuse a record once. An adjuster's ruling is final, and is shown beside what the
   crew wrote.
 - Disputes are listed from the oldest. One begins at the refusal or a week after the record was made,

@@ -64,7 +64,9 @@ and by the same rules. A lost load is a delivery with every item missing. Only a
 withdraw an adjuster's record, and only a crew member a crew's.
 
 **Moving on.** The goods have moved on once any handover other than a pickup has been recorded, even
-if it was withdrawn.
+if it was withdrawn. From then on, listing an item or declaring a value gets 409 `picked_up`. Before
+then, withdrawing the pickup lets a forgotten item be listed and valued, and the service can't tell a
+duplicate from a forgotten item.
 
 **Refusing to sign.** The customer gives a reason, which stays on file, and the goods can move on. A
 record that's refused, or unanswered for a week, is disputed. Then the customer signs after all, or

@@ -57,12 +57,17 @@ pub fn Journey.check_is_latest(self, record: RecordNumber) {
   }
 }
 
-// Withdrawing the pickup's record lets the crew add to the inventory.
+// Withdrawing the pickup's record reopens the inventory.
 pub fn Journey.check_inventory_open(self) {
   if not @stops.is_empty() { fail picked_up() }
 }
 
-// It doesn't let the customer choose again, since by then they may know of some damage.
+// Otherwise an item that was lost on the way could be listed again, at any price.
+pub fn Journey.check_takes_additions(self) {
+  if @has_moved_on or not @stops.is_empty() { fail picked_up() }
+}
+
+// No withdrawal lets the customer choose again, since by then they may know of some damage.
 pub fn Journey.check_cover_open(self) {
   if @records_made > 0 { fail picked_up() }
 }

@@ -71,10 +71,10 @@ pub fn Move.declare_values(edit self, journey: Journey, values: Map<ItemNumber, 
     }
   }
 
-  claim if succeeds { journey.stops.is_empty() }
+  claim if succeeds { journey.stops.is_empty() and not journey.has_moved_on }
   claim if journey.records_made > 0 { @keeps_values_of(old self) }
 
-  journey.check_inventory_open()
+  journey.check_takes_additions()
   for number, value in values {
     invariant @has_items_of(old self)
     invariant every other: ItemNumber {

@@ -43,7 +43,7 @@ data NewItems is Json { items: List<NewItem> }
 fn add_items(caller: SignedIn<Text>, request: Request, id: Str, new: NewItems) -> Response {
   database.write(request, caller, (state, tx) => {
     file = access.writer_for(tx).open(state, id, :list_items)
-    file.journey(state).check_inventory_open()
+    file.journey(state).check_takes_additions()
     var move = file.move(state), added = List<ItemView>()
     spec listed = move
     for sent in new.items {
