@@ -1,7 +1,8 @@
 import server/scenarios { day, wait }
 import /src/scenes {
-  claim_for, figures, full_value, hand_over, move_of, outcome, ready_move, record_as, refuse_record,
-  rule_on_record, scratched, sign, sound, with_server, withdraw_record,
+  claim_for, figures, full_value, hand_over, lost, move_of, outcome, ready_move, record_as,
+  refuse_record, released_value, rule_on_record, scratched, sign, sound, with_server,
+  withdraw_record,
 }
 
 with scenarios
@@ -103,5 +104,36 @@ test "a week of silence keeps a pickup from being withdrawn, even if the next re
     expect outcome(withdraw_record(ann, 1)) == "200"
     wait(1m)
     expect outcome(withdraw_record(bo, 1)) == "409 record_disputed"
+  })
+}
+
+fn weighing(weights: [(Int, Int)]) -> Text {
+  lines = weights.map(((item, pounds)) => "\{\"item\":{item},\"weight_lb\":{pounds}}")
+  "\{\"reason\":\"We weighed it.\",\"weights\":[{lines.join(",")}]}"
+}
+
+// The piano was listed at 80 lb and lost, and the customer has refused both records.
+fn disputed_piano() -> scenes.Booking {
+  ann = move_of([("Piano", 5_000)], released_value)
+  expect record_as(ann.crew, ann, "old_home", "truck", [sound]).status() == 201
+  expect refuse_record(ann, 1).status() == 200
+  expect record_as(ann.crew, ann, "truck", "new_home", [lost]).status() == 201
+  expect refuse_record(ann, 2).status() == 200
+  ann
+}
+
+test "a ruling on the pickup corrects a weight, and the claim is paid by that" {
+  with_server(() => {
+    ann = disputed_piano()
+    expect rule_on_record(ann, 2, weighing([(1, 800)])).status() == 400
+    expect rule_on_record(ann, 2).status() == 200
+    expect rule_on_record(ann, 1, weighing([(1, 20_001)])).status() == 400
+    expect rule_on_record(ann, 1, weighing([(1, 800)])).status() == 200
+
+    pickup = ann.customer.get("{ann.path}/records/1")
+    expect pickup.int_at("items.0.weight_lb") == 80
+    expect pickup.int_at("items.0.ruled_weight_lb") == 800
+    expect figures(claim_for(ann, [1])) == "480.00 - 0.00 = 480.00"
+    expect ann.customer.get("{ann.path}/claims/1").json_at("items.0.cover") == "480.00"
   })
 }
