@@ -3,8 +3,8 @@
 import json
 import server/scenarios
 import ./scenes {
-  approve_claim, Booking, claim_for, full_value, ready_move, record_as, refuse_record, sign, sound,
-  with_server, withdraw_as,
+  approve_claim, Booking, claim_for, full_value, ready_move, record_as, refuse_record,
+  released_value, rule_on_record, sign, sound, with_server, withdraw_as,
 }
 
 // How bad a scratch and a dent are on an item's top, where 0 is none at all.
@@ -43,11 +43,12 @@ fn Author.client(self, move: Booking) -> scenarios.TestClient {
   if self is :crew { move.crew } else { move.adjuster }
 }
 
-// Only the $2,000 sofa's condition varies.
+// Only the $2,000 sofa's condition and weight vary.
 data Sheet {
   author: Author,
   to: Text,
   sofa: Look,
+  sofa_lb: Int = 200,
   is_refused: Bool = false,
   is_closed: Bool = false,
   is_withdrawn: Bool = false,
@@ -55,12 +56,14 @@ data Sheet {
 
 type Number = Int where 1 <= it <= 4
 
+type Weight = Int where 1 <= it <= 20_000
+
 type Step =
   | move_on(Author, Look)
   | sign(Number)
   | refuse(Number)
   | withdraw(Author, Number)
-  | rule(Number, Look)
+  | rule(Number, Look, Weight?)
 
 type Model { sheets: List<Sheet> = [] }
 
@@ -105,16 +108,25 @@ fn Model.take_step(edit self, move: Booking, step: Step) {
       @sheets[n - 1].is_closed = true
       @sheets[n - 1].is_withdrawn = true
     }
-    :rule(n, sofa) => {
-      ruling = "\{\"reason\":\"So.\",\"corrections\":[\{\"item\":2,\"condition\":{sofa.body()}}]}"
-      reply = move.adjuster.post("{move.path}/records/{n}/ruling", ruling)
-      if agree(reply, @is_open(n) and @sheets[n - 1].is_refused) {
-        @sheets[n - 1].is_closed = true
-        @sheets[n - 1].sofa = sofa
-      }
-    }
+    :rule(n, sofa, weight) => @rule(move, n, sofa, weight)
   }
 }
+
+fn Model.rule(edit self, move: Booking, n: Number, sofa: Look, weight: Weight?) {
+  weights = weight.map(lb => ",\"weights\":[\{\"item\":2,\"weight_lb\":{lb}}]") else ""
+  corrections = "[\{\"item\":2,\"condition\":{sofa.body()}}]"
+  reply = rule_on_record(move, n, "\{\"reason\":\"So.\",\"corrections\":{corrections}{weights}}")
+  is_disputed = @is_open(n) and @sheets[n - 1].is_refused
+  if is_disputed and weight is not none and @sheets[n - 1].to != "truck" {
+    expect reply.status() == 400
+  } else if agree(reply, is_disputed) {
+    @sheets[n - 1].is_closed = true
+    @sheets[n - 1].sofa = sofa
+    if weight is some(lb) { @sheets[n - 1].sofa_lb = lb }
+  }
+}
+
+fn dollars(cents: Int) -> Text { "{cents / 100}.{(cents % 100).zero_pad(2)}" }
 
 fn agree(reply: scenarios.Reply, is_allowed: Bool) -> Bool {
   expect if is_allowed { reply.status() == 200 } else { reply.status() is 404 | 409 }
@@ -122,15 +134,18 @@ fn agree(reply: scenarios.Reply, is_allowed: Bool) -> Bool {
 }
 
 test "whatever becomes of the records, the payout is the model's" (
+  pays_by_weight: Bool,
   first: Look,
+  is_first_refused: Bool,
   steps: List<Step>,
   last: Look,
 ) with scenarios {
   set_time_limit(120s)
   with_server(() => {
-    move = ready_move("ann", full_value)
+    move = ready_move("ann", if pays_by_weight { released_value } else { full_value })
     var model = Model {}
     model.move_on(move, :crew, first)
+    if is_first_refused { model.take_step(move, :refuse(1)) }
     for step in steps { model.take_step(move, step) }
 
     // Wherever the crew leaves off, the customer can be paid without them.
@@ -140,8 +155,14 @@ test "whatever becomes of the records, the payout is the model's" (
     }
 
     standing = model.standing()
-    dollars = 20 * percent_owed(standing[0].sofa, standing[standing.size - 1].sofa)
-    expect claim_for(move, [1, 2, 3]).json_at("amount") == "{dollars}.00"
-    expect approve_claim(move, 1).json_at("payout") == "{max(dollars - 250, 0)}.00"
+    (cover, deductible) = if pays_by_weight {
+      (60 * standing[0].sofa_lb, 0)
+    } else {
+      (200_000, 25_000)
+    }
+
+    cents = (cover * percent_owed(standing[0].sofa, standing[standing.size - 1].sofa) + 50) / 100
+    expect claim_for(move, [1, 2, 3]).json_at("amount") == dollars(cents)
+    expect approve_claim(move, 1).json_at("payout") == dollars(max(cents - deductible, 0))
   })
 }
