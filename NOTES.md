@@ -9,9 +9,6 @@
   adjuster approves or denies a claim whole.
 - **Who enrolls people, supplies the terms and books moves?** The spec doesn't say, so there's a
   fourth role, the office. It hands out every token, so it's trusted not to sign as a customer.
-- **May an adjuster correct a weight?** A ruling corrects only conditions. So once a later record is
-  signed, a wrong weight stands even if the customer refused the pickup over it, and a plan that pays
-  by weight pays on it.
 - **Should an item that was ruined at pickup earn anything?** It earns all of its cover if it's then
   lost, or ruined in another way. The alternative is to take its old marks off its cover.
 - **Should one move's records and denied claims be limited?** They aren't, since a limit could leave a
@@ -32,7 +29,8 @@
 10. Once an item of mine is on a record, nobody can take it off my move.
 11. Once my goods have moved on, nobody can withdraw a record that I dispute, add an item to my
     move, or declare a value for it.
-12. No crew can withdraw an adjuster's record.
+12. No crew can withdraw an adjuster's record, and only an adjuster's ruling on my pickup changes the
+    weight that I'm paid by.
 
 ## Other rules
 - Crews, adjusters and the office see every move. Crews aren't assigned to moves.
@@ -52,6 +50,7 @@
   missing from then on. Any other can be removed whenever no record stands.
 - A customer can refuse a record once. An adjuster's ruling is final, and is shown beside what the
   crew wrote.
+- A ruled weight is shown only on the pickup's record. The inventory and later records keep the crew's.
 - Disputes are listed from the oldest. One begins at the refusal or a week after the record was made,
   whichever is first.
 - A claim for an item with no new harm is accepted, and valued at nothing.

@@ -75,6 +75,10 @@ disputed pickup can also be withdrawn and made again. After that, withdrawing a 
 409 `record_disputed`.
 Claims are taken once the pickup's and the delivery's records are each countersigned or ruled on.
 
+**A wrong weight.** A ruling on a pickup may have `weights`. The record then shows `ruled_weight_lb`
+beside the crew's `weight_lb`, and claims use the ruled one. A weight in a ruling on another handover
+gets 400 `not_a_pickup`.
+
 | Route | Who | Body |
 |-|-|-|
 | `POST /people`, `GET /people` | office | `name`, `role` |
@@ -91,7 +95,7 @@ Claims are taken once the pickup's and the delivery's records are each countersi
 | `POST /records/:n/countersignature` | customer | |
 | `POST /records/:n/refusal` | customer | `reason` |
 | `POST /records/:n/withdrawal` | the role that made it | `reason` |
-| `POST /records/:n/ruling` | adjuster | `reason`, `corrections`: `item`, `condition` |
+| `POST /records/:n/ruling` | adjuster | `reason`, `corrections`: `item`, `condition`, and `weights`: `item`, `weight_lb` |
 | `GET /items`, `/records`, `/records/:n`, `/changes?from=1&to=2` | all | |
 | `POST /claims` | customer | `items` |
 | `GET /claims`, `/claims/:n` | all but crew | |

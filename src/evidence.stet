@@ -54,7 +54,7 @@ pub fn Evidence.value_all(self, numbers: [ItemNumber]) -> Map<ItemNumber, Valuat
 fn Evidence.value(self, number: ItemNumber) -> Valuation {
   claim if succeeds { value_between(@terms, @pickup, @delivery, number) == result }
 
-  item = (@pickup.entries.get(number) else fail unknown_item(number)).item
+  item = @pickup.item_of(number) else fail unknown_item(number)
   at_pickup = @pickup.condition_of(number) else panic("the item is in the record")
   at_delivery = @delivery.condition_of(number) else panic("the inventory is fixed at pickup")
   valuation.value(@terms, item, at_pickup, at_delivery)

@@ -4,7 +4,7 @@ import error
 import json { Json }
 import server/store
 import ./condition { compare, Condition, Difference }
-import ./item { Item, ItemNumber }
+import ./item { Item, ItemNumber, Pounds }
 import ./journey { Journey, Place }
 import ./move { Move, unknown_item }
 import ./person { Role, Signature, Statement }
@@ -27,10 +27,12 @@ pub type Record {
   pub readonly refusal: Statement? = none,
   pub readonly closing: Closing? = none,
   pub readonly corrections: Map<ItemNumber, Condition> = Map(),
+  pub readonly ruled_weights: Map<ItemNumber, Pounds> = Map(),
   pub readonly author_role: Role = :crew,  // Records that were saved without this are the crew's.
 }
   // Only a ruling corrects a record, so a countersigned one stands as the crew wrote it.
   claim @corrections.is_empty() or @closing is some(:ruled(_))
+  claim @ruled_weights.is_empty() or (@closing is some(:ruled(_)) and @from is :old_home)
 
 pub Record is store.Row
 pub Record is Equal
@@ -63,6 +65,12 @@ pub fn Record.is_binding(self) -> Bool { @status() is :countersigned | :ruled }
 pub fn Record.condition_of(self, number: ItemNumber) -> Condition? {
   entry = try @entries.get(number)
   @corrections.get(number) else entry.condition
+}
+
+// An item with its weight as it stands, after any ruling.
+pub fn Record.item_of(self, number: ItemNumber) -> Item? {
+  item = (try @entries.get(number)).item
+  Item { ..item, weight_lb: @ruled_weights.get(number) else item.weight_lb }
 }
 
 // Returns none unless both records have the item. Only a withdrawn one can have other items.
@@ -105,15 +113,24 @@ fn Record.answer_due(self) -> Moment { @recorded.at + time_to_answer }
 
 fn Record.is_disputed(self, now: Moment) -> Bool { @refusal is not none or @answer_due() <= now }
 
-pub fn Record.rule_on(edit self, ruling: Statement, take corrections: Map<ItemNumber, Condition>) {
+pub fn Record.rule_on(
+  edit self,
+  ruling: Statement,
+  take corrections: Map<ItemNumber, Condition>,
+  take weights: Map<ItemNumber, Pounds>,
+) {
   claim if succeeds {
-    @closing == :ruled(ruling) and identical(@corrections, old corrections)
+    @closing == :ruled(ruling)
+      and identical(@corrections, old corrections)
+      and identical(@ruled_weights, old weights)
   }
 
   // A customer who won't answer can't hold up a ruling for more than a week.
   claim if old @closing is none
       and (@refusal is not none or @recorded.at + 24h * 7 <= ruling.at)
-      and every number, _ in old corrections { @entries.has(number) } {
+      and every number, _ in old corrections { @entries.has(number) }
+      and ((old weights).is_empty() or @from is :old_home)
+      and every number, _ in old weights { @entries.has(number) } {
     succeeds
   }
 
@@ -122,12 +139,23 @@ pub fn Record.rule_on(edit self, ruling: Statement, take corrections: Map<ItemNu
     fail error.conflict("The customer still has time to answer.", code: "not_disputed")
   }
 
-  if corrections.keys().first_where(number => not @entries.has(number)) is some(number) {
-    fail unknown_item(number)
-  }
+  error.check(
+    weights.is_empty() or @from is :old_home,
+    "Only a ruling on a pickup can correct a weight.",
+    code: "not_a_pickup",
+  )
 
+  @check_has_all(corrections.keys())
+  @check_has_all(weights.keys())
   @closing = :ruled(ruling)
   @corrections = corrections
+  @ruled_weights = weights
+}
+
+fn Record.check_has_all(self, numbers: [ItemNumber]) {
+  if numbers.first_where(number => not @entries.has(number)) is some(number) {
+    fail unknown_item(number)
+  }
 }
 
 // This is how its authors correct a record: it stays on file, and they make another.

@@ -46,7 +46,7 @@ fn refused(by: Str, reason: Reason = "No.") -> Record {
 // The ruling says that a week has passed, and that the desk was missing.
 fn ruled(by: Str, take record: Record) -> Record {
   ruling = Signature { by, at: Moment.epoch() + 168h }.because("So.")
-  record.rule_on(ruling, Map.of_pairs([(1, Condition { missing: true })]))
+  record.rule_on(ruling, Map.of_pairs([(1, Condition { missing: true })]), Map())
   record
 }
 
@@ -491,6 +491,18 @@ test "a claim is valued from what an adjuster ruled, and not from what the crew 
   ]
   expect filing(never_sent, claiming(desk_unharmed)) == ""
   expect filing(never_sent, claiming(desk_lost)) == valued_rule
+}
+
+test "a claim is valued by the weight that an adjuster ruled" {
+  var reweighed = refused("ann")
+  reweighed.rule_on(signed_by("al").because("So."), Map(), Map.of_pairs([(1, 800)]))
+  var state = journey_of([reweighed, countersigned("ann", lost_on(:truck, :new_home))])
+  by_weight = Terms { ..plan.terms, pays: :weight(Rate { per_pound: 0.60 }) }
+  state.moves.put("m", Private("ann", anns_move(Plan { ..plan, terms: by_weight })))
+
+  amount = each<Amount>(48, 480)
+  filed = claiming(Valuation { cover: amount, percent_lost: 100, amount }).claims[0]
+  expect state.supports("m", filed) == (amount == 480)
 }
 
 test "only its customer files a move's claims" {

@@ -68,14 +68,21 @@ def deliver(move, customer, crew, adjuster):
     after = findings(["tear", "stain", "water", "broken_part"])
     reason = {"reason": WIDE * 2000}
     call(crew, "POST", f"{move}/records", {"from": "old_home", "to": "truck", "items": before})
-    call(customer, "POST", f"{move}/records/1/countersignature")
+    call(customer, "POST", f"{move}/records/1/refusal", reason)
+    weights = [{"item": item, "weight_lb": 19_999} for item in ITEMS]
+    ruling = {**reason, "corrections": before, "weights": weights}
+    call(adjuster, "POST", f"{move}/records/1/ruling", ruling)
+    pickup = call(customer, "GET", f"{move}/records/1")["items"]
+    assert [item["ruled_weight_lb"] for item in pickup] == [19_999] * len(ITEMS)
     call(crew, "POST", f"{move}/records", {"from": "truck", "to": "warehouse", "items": before})
     call(crew, "POST", f"{move}/records/2/withdrawal", reason)
-    call(crew, "POST", f"{move}/records", {"from": "truck", "to": "new_home", "items": before})
-    call(customer, "POST", f"{move}/records/3/refusal", reason)
+    call(crew, "POST", f"{move}/records", {"from": "truck", "to": "truck", "items": before})
+    call(customer, "POST", f"{move}/records/3/countersignature")
+    call(adjuster, "POST", f"{move}/records", {"from": "truck", "to": "new_home", "items": before})
+    call(customer, "POST", f"{move}/records/4/refusal", reason)
     assert len(call(adjuster, "GET", "/disputes")["items"]) == 1
-    call(adjuster, "POST", f"{move}/records/3/ruling", {**reason, "corrections": after})
-    changes = call(customer, "GET", f"{move}/changes?from=1&to=3")["items"]
+    call(adjuster, "POST", f"{move}/records/4/ruling", {**reason, "corrections": after})
+    changes = call(customer, "GET", f"{move}/changes?from=1&to=4")["items"]
     assert [len(item["change"]["marks"]) for item in changes] == [40] * len(ITEMS)
 
 
@@ -100,12 +107,12 @@ try:
     move = book(person, crew)
     deliver(move, customer, crew, adjuster)
     claim(move, customer, adjuster)
-    delivery = call(customer, "GET", f"{move}/records/3")
+    delivery = call(customer, "GET", f"{move}/records/4")
 
     server.kill()
     server.wait()
     server = start()
-    assert call(customer, "GET", f"{move}/records/3") == delivery
+    assert call(customer, "GET", f"{move}/records/4") == delivery
     totals = call(customer, "GET", f"{move}/claims")
     assert (totals["deducted"], totals["payout"]) == (10_000_000, 19_990_000_000)
 

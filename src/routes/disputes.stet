@@ -3,6 +3,7 @@ import json { Json }
 import server/http { Request, Response, SignedIn }
 import server/verbs { Verbs }
 import /src/access
+import /src/item { by_number, ItemNumber, Pounds }
 import /src/journey { RecordNumber }
 import /src/person { Reason }
 import /src/state { database }
@@ -31,7 +32,8 @@ fn list(caller: SignedIn<Text>, request: Request, wanted: Wanted) -> Listing<Dis
   })
 }
 
-data Ruling is Json { reason: Reason, corrections: List<Finding> = [] }
+data Weight { item: ItemNumber, weight_lb: Pounds }
+data Ruling is Json { reason: Reason, corrections: List<Finding> = [], weights: List<Weight> = [] }
 
 fn rule_on(
   caller: SignedIn<Text>,
@@ -43,7 +45,11 @@ fn rule_on(
   database.write(request, caller, (state, tx) => {
     file = access.writer_for(tx).open(state, id, :adjust)
     var record = file.record(state, number)
-    record.rule_on(access.signature(tx).because(ruling.reason), conditions_of(ruling.corrections))
+    record.rule_on(
+      access.signature(tx).because(ruling.reason),
+      conditions_of(ruling.corrections),
+      by_number(ruling.weights.map(line => (line.item, line.weight_lb))),
+    )
     file.save_record(edit state, number, record)
     http.json_of(200, summary(number, record))
   })

@@ -137,3 +137,16 @@ test "a ruling on the pickup corrects a weight, and the claim is paid by that" {
     expect ann.customer.get("{ann.path}/claims/1").json_at("items.0.cover") == "480.00"
   })
 }
+
+test "a ruling with a bad weight saves nothing" {
+  with_server(() => {
+    ann = disputed_piano()
+    saved = [1, 2].map(record => ann.customer.get("{ann.path}/records/{record}").body)
+    expect outcome(rule_on_record(ann, 1, weighing([(1, 800), (2, 9)]))) == "400 unknown_item"
+    expect outcome(rule_on_record(ann, 1, weighing([(1, 800), (1, 800)]))) == "400 repeated_item"
+    expect rule_on_record(ann, 1, weighing([(1, 0)])).status() == 400
+    expect outcome(rule_on_record(ann, 2, weighing([(1, 800)]))) == "400 not_a_pickup"
+    expect [1, 2].map(record => ann.customer.get("{ann.path}/records/{record}").body) == saved
+    expect outcome(rule_on_record(ann, 2, weighing([]))) == "200"
+  })
+}

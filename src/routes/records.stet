@@ -5,7 +5,7 @@ import server/http { Created, Reply, Request, Response, SignedIn }
 import server/verbs { Verbs }
 import /src/access
 import /src/condition { Condition, Difference }
-import /src/item { by_number, ItemNumber }
+import /src/item { by_number, ItemNumber, Pounds }
 import /src/journey { Place, RecordNumber }
 import /src/person { Signature, Statement }
 import /src/record { Closing, entries_for, Record, Status }
@@ -46,6 +46,7 @@ data EntryView {
   item: Int,
   name: Text,
   weight_lb: Int,
+  ruled_weight_lb: Pounds?,
   declared_value: Amount?,
   condition: Condition,
   ruled_condition: Condition?,
@@ -58,6 +59,7 @@ fn view(number: RecordNumber, record: Record) -> RecordView {
     item,
     name: entry.item.name,
     weight_lb: entry.item.weight_lb,
+    ruled_weight_lb: record.ruled_weights.get(item),
     declared_value: entry.item.declared_value,
     condition: entry.condition,
     ruled_condition: record.corrections.get(item),

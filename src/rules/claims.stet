@@ -144,10 +144,11 @@ pub fn value_between(
   number: ItemNumber,
 ) -> Valuation? {
   (sent, arrived) = (try pickup.entries.get(number), try delivery.entries.get(number))
-  if valuation.cover(terms, sent.item) is none { return none }
+  item = Item { ..sent.item, weight_lb: pickup.ruled_weights.get(number) else sent.item.weight_lb }
+  if valuation.cover(terms, item) is none { return none }
   valuation.value(
     terms,
-    sent.item,
+    item,
     pickup.corrections.get(number) else sent.condition,
     delivery.corrections.get(number) else arrived.condition,
   )
