@@ -1,8 +1,9 @@
 import tasks
 import server/scenarios
 import /src/scenes {
-  claim_for, delivered_move, figures, full_value, hand_over, lost, outcome, ready_move,
-  refuse_record, released_value, scratched, sign, with_server, withdraw_record,
+  claim_for, delivered_move, figures, full_value, hand_over, lost, move_of, outcome, ready_move,
+  record_as, refuse_record, released_value, rule_on_record, scratched, sign, with_server,
+  withdraw_record,
 }
 
 with scenarios
@@ -77,5 +78,37 @@ test "only the customer claims, for their own items, once each" {
     outcomes =
       simulate(only: [], () => tasks.map_index(2, i => outcome(claim_for(ann, [2, 1 + i * 2]))))
     expect outcomes.sorted() == ["201", "409 already_claimed"]
+  })
+}
+
+test "an item that was ruined at pickup earns nothing, but a lesser mark takes nothing off a loss" {
+  with_server(() => {
+    ann = move_of([("Desk", 900), ("Desk", 900), ("Desk", 900)])
+    soaked = `{"marks":[{"kind":"water","area":"inside","severity":"ruined"}]}`
+    cracked_too = soaked.replace("]", `,{"kind":"crack","area":"top","severity":"severe"}]`)
+    gouged = scratched.replace("minor", "severe")
+    expect record_as(ann.crew, ann, "old_home", "truck", [soaked, soaked, gouged]).status() == 201
+    expect record_as(ann.crew, ann, "truck", "new_home", [lost, cracked_too, lost]).status() == 201
+    for record in [1, 2] { expect sign(ann, record).status() == 200 }
+
+    expect figures(claim_for(ann, [1, 2, 3])) == "900.00 - 250.00 = 650.00"
+    shown = ann.customer.get("{ann.path}/claims/1")
+    expect [0, 1, 2].map(i => shown.json_at("items.{i}.amount")) == ["0.00", "0.00", "900.00"]
+  })
+}
+
+test "it's the ruling on a pickup that says which item was ruined" {
+  with_server(() => {
+    (ann, ruined) = (ready_move("ann", full_value), scratched.replace("minor", "ruined"))
+    expect hand_over(ann, "old_home", "truck", desk: ruined).status() == 201
+    expect refuse_record(ann, 1).status() == 200
+    ruling = """
+      \{"reason":"It was the sofa.","corrections":[
+      \{"item":1,"condition":\{}},\{"item":2,"condition":{ruined}}]}
+      """
+    expect rule_on_record(ann, 1, ruling).status() == 200
+    expect hand_over(ann, "truck", "new_home", desk: lost, sofa: lost).status() == 201
+    expect sign(ann, 2).status() == 200
+    expect figures(claim_for(ann, [1, 2])) == "900.00 - 250.00 = 650.00"
   })
 }
