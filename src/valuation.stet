@@ -22,6 +22,9 @@ pub fn value(terms: Terms, item: Item, pickup: Condition, delivery: Condition) -
   claim if is_no_worse(pickup, delivery) { result.amount == 0 }
   claim result.amount <= result.cover
 
+  // An item that was worth nothing at pickup had nothing left to lose.
+  claim if was_ruined(pickup) { result.amount == 0 }
+
   // A customer whose item was lost gets all of its cover, whatever marks it had.
   claim if delivery.missing and not pickup.missing { result.amount == result.cover }
 
@@ -62,6 +65,10 @@ pub proof fn old_marks_earn_nothing(
 spec fn is_no_worse(pickup: Condition, delivery: Condition) -> Bool {
   pickup.missing
     or (not delivery.missing and every mark in delivery.marks { was_there(pickup, mark) })
+}
+
+spec fn was_ruined(pickup: Condition) -> Bool {
+  any noted in pickup.marks { noted.severity is :ruined }
 }
 
 spec fn was_there(pickup: Condition, mark: Mark) -> Bool {
