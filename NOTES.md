@@ -9,8 +9,6 @@
   adjuster approves or denies a claim whole.
 - **Who enrolls people, supplies the terms and books moves?** The spec doesn't say, so there's a
   fourth role, the office. It hands out every token, so it's trusted not to sign as a customer.
-- **Should an item that was ruined at pickup earn anything?** It earns all of its cover if it's then
-  lost, or ruined in another way. The alternative is to take its old marks off its cover.
 - **Should one move's records and denied claims be limited?** They aren't, since a limit could leave a
   move with no way to be delivered or claimed for. So staff are trusted not to fill the server. On a
   move of 2,000 items, 350 records filled 256 MB of memory, and 200 denied claims for all of its items
@@ -31,6 +29,7 @@
     move, or declare a value for it.
 12. No crew can withdraw an adjuster's record, and only an adjuster's ruling on my pickup changes the
     weight that I'm paid by.
+13. An item that was ruined at pickup earns nothing.
 
 ## Other rules
 - Crews, adjusters and the office see every move. Crews aren't assigned to moves.

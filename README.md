@@ -54,10 +54,11 @@ each kind and area. It may also have a `remark`, which is only for people to rea
 | `severity` | minor, moderate, severe, ruined. It's for all the damage of that kind on that area |
 
 **Payouts.** An item's cover is its declared value, or under `{"by": "weight", "per_pound": 0.60}`
-its weight at that rate. A lost item earns all of its cover. A new mark earns the plan's
-`damage_percent` of it (ruined is 100), and a mark that got worse earns the difference. An item's
-marks add up, to its cover at most. The deductible comes off claims as they're approved, until it's
-used up. The service records payouts, and doesn't send money.
+its weight at that rate. An item with any `ruined` mark at pickup, after corrections, earns nothing.
+Otherwise, a lost item earns all of its cover. A new mark earns the plan's `damage_percent` of it
+(ruined is 100), and a mark that got worse earns the difference. An item's marks add up, to its cover
+at most. The deductible comes off claims as they're approved, until it's used up. A claim keeps the
+figures that it was filed with. The service records payouts, and doesn't send money.
 
 **If the crew records nothing,** an adjuster may record any handover in its place, in their own name
 and by the same rules. A lost load is a delivery with every item missing. Only an adjuster can

@@ -30,6 +30,7 @@ fn Look.body(self) -> Text {
 
 fn percent_owed(pickup: Look, delivery: Look) -> Int {
   :seen(old_scratch, old_dent) = pickup else return 0
+  if severities[max(old_scratch, old_dent)] == "ruined" { return 0 }
   :seen(scratch, dent) = delivery else return 100
   var owed = 0
   if scratch > old_scratch { owed += percents[scratch] - percents[old_scratch] }

@@ -538,6 +538,21 @@ test "only an adjuster decides a claim, and the decision stands" {
   }
 }
 
+test "a claim is decided as it was filed, even if the records would be valued otherwise today" {
+  ruined = Condition { marks: [condition.Mark { kind: :water, area: :inside, severity: :ruined }] }
+  records: List<Record> = [
+    countersigned("ann", handover(:old_home, :truck, ruined)),
+    signed_loss()[1],
+  ]
+  expect filing(records, claiming(desk_lost)) == valued_rule
+
+  var before = journey_of(records), ledger = claiming(desk_lost)
+  before.ledgers.put("m", Private("ann", ledger))
+  ledger.approve(1, signed_by("al"))
+  expect broken_by(before, "al", :adjuster, state => state.ledgers.put("m", Private("ann", ledger)))
+    == ""
+}
+
 test "a decision names the adjuster who made it" {
   pending = claiming(desk_lost)
   var approved = copy pending, denied = copy pending

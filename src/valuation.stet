@@ -25,12 +25,15 @@ pub fn value(terms: Terms, item: Item, pickup: Condition, delivery: Condition) -
   // An item that was worth nothing at pickup had nothing left to lose.
   claim if was_ruined(pickup) { result.amount == 0 }
 
-  // A customer whose item was lost gets all of its cover, whatever marks it had.
-  claim if delivery.missing and not pickup.missing { result.amount == result.cover }
+  // A customer whose item was lost gets all of its cover, whatever lesser marks it had.
+  claim if delivery.missing and not pickup.missing and not was_ruined(pickup) {
+    result.amount == result.cover
+  }
 
   // A mark where there was none at pickup earns at least its share, whatever else happened.
   claim every mark in delivery.marks {
     if not pickup.missing
+        and not was_ruined(pickup)
         and every noted in pickup.marks { noted.kind != mark.kind or noted.area != mark.area } {
       result.percent_lost >= share(terms.damage_percent, mark.severity)
     }
@@ -81,7 +84,7 @@ spec fn was_there(pickup: Condition, mark: Mark) -> Bool {
 
 // README.md's rule for payouts. It calls none of the code below, so that a slip there shows.
 spec fn percent_owed(scale: Scale, pickup: Condition, delivery: Condition) -> Int {
-  if pickup.missing { return 0 }
+  if pickup.missing or was_ruined(pickup) { return 0 }
   if delivery.missing { return 100 }
   min(delivery.marks.sum(mark => owed_for_mark(scale, pickup, mark)), 100)
 }
@@ -107,7 +110,7 @@ pub fn cover(terms: Terms, item: Item) -> Amount? {
 }
 
 fn percent_lost(scale: Scale, pickup: Condition, delivery: Condition) -> Percent {
-  if pickup.missing { return 0 }
+  if pickup.missing or pickup.marks.any(mark => mark.severity is :ruined) { return 0 }
   if delivery.missing { return 100 }
   min(delivery.marks.sum(mark => percent_added(scale, pickup, mark)), 100)
 }

@@ -35,7 +35,8 @@ test "a mark earns only what it added since pickup" {
 
 test "a scratch from the first day earns nothing beside new damage" {
   expect paid([scratch(:moderate)], [scratch(:moderate), dent(:minor)]) == 90
-  expect paid([scratch(:ruined), dent(:minor)], [dent(:severe), scratch(:ruined)]) == 450
+  expect paid([scratch(:ruined), dent(:minor)], [dent(:severe), scratch(:ruined)]) == 0
+  expect paid([scratch(:severe), dent(:minor)], [dent(:severe), scratch(:severe)]) == 450
 }
 
 test "marks add up, to the item's cover at most" {
