@@ -30,6 +30,7 @@
 12. No crew can withdraw an adjuster's record, and only an adjuster's ruling on my pickup changes the
     weight that I'm paid by.
 13. An item that was ruined at pickup earns nothing.
+14. A ruling, a withdrawal, a claim and a decision are dated by the server's clock when they're made.
 
 ## Other rules
 - Crews, adjusters and the office see every move. Crews aren't assigned to moves.

@@ -159,5 +159,3 @@ their items, and a pending claim can be approved or denied.
 denied claim's items can be claimed again; the order of the handovers on the way; which staff may
 read what; comparisons; the order of the disputes, and the rest of what replies show; and surviving
 crashes and races. A script runs the largest move through the built server.
-
-**Not checked:** that a ruling, a withdrawal, a claim or a decision is saved with the right date.

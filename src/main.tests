@@ -1,13 +1,14 @@
 // Tests of the whole server: its failures, and every route against every kind of caller.
 import json
 import tasks
+import time
 import server/access_test { Customer }
 import server/request_search
-import server/scenarios { anonymous, power_loss, start }
+import server/scenarios { anonymous, power_loss, start, wait }
 import server/two_worlds
 import ./scenes {
   approve_claim, claim_for, delivered_move, deny_claim, enroll, full_value, hand_over, lost, office,
-  outcome, ready_move, refuse_record, scratched, sign, with_server, withdraw_record,
+  outcome, ready_move, refuse_record, rule_on_record, scratched, sign, with_server, withdraw_record,
 }
 
 with scenarios
@@ -51,6 +52,39 @@ test "a handover that's sent again under its idempotency key is recorded once" {
     retrying = scenes.Booking { ..ann, crew: ann.crew.with_header("idempotency-key", "k") }
     for _ in 0..2 {
       expect hand_over(retrying, "truck", "truck").int_at("number") == 2
+    }
+  })
+}
+
+// Takes a step an hour after the last, and returns when it began and ended.
+fn timed(step: fn() -> scenarios.Reply) -> (Moment, Moment) {
+  wait(1h)
+  began = Moment.from_ms(Clock.now().ms())  // The server's dates are in whole milliseconds.
+  expect step().status() is 200 | 201
+  (began, Clock.now())
+}
+
+test "a withdrawal, a ruling, a claim and a decision each have the time of their own step" {
+  with_server(() => {
+    ann = ready_move("ann", full_value)
+    expect hand_over(ann, "old_home", "truck").status() == 201
+    expect sign(ann, 1).status() == 200
+    expect hand_over(ann, "truck", "new_home").status() == 201
+    withdrawal = timed(() => withdraw_record(ann, 2))
+    expect hand_over(ann, "truck", "new_home", lost, lost).status() == 201
+    steps = [
+      ("records/2", "closed.at", withdrawal),
+      ("records/3", "refusal.at", timed(() => refuse_record(ann, 3))),
+      ("records/3", "closed.at", timed(() => rule_on_record(ann, 3))),
+      ("claims/1", "filed.at", timed(() => claim_for(ann, [1]))),
+      ("claims/2", "filed.at", timed(() => claim_for(ann, [2]))),
+      ("claims/1", "decided.at", timed(() => approve_claim(ann, 1))),
+      ("claims/2", "decided.at", timed(() => deny_claim(ann, 2))),
+    ]
+
+    for (path, field, (began, ended)) in steps {
+      shown = ann.customer.get("{ann.path}/{path}").text_at(field)
+      expect time.parse(shown) is some(at) and began <= at <= ended
     }
   })
 }

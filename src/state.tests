@@ -43,9 +43,9 @@ fn refused(by: Str, reason: Reason = "No.") -> Record {
   record
 }
 
-// The ruling says that a week has passed, and that the desk was missing.
+// The ruling is dated as early as it can be, and says that the desk was missing.
 fn ruled(by: Str, take record: Record) -> Record {
-  ruling = Signature { by, at: Moment.epoch() + 168h }.because("So.")
+  ruling = Signature { by, at: record.disputed_from() else panic("it's open") }.because("So.")
   record.rule_on(ruling, Map.of_pairs([(1, Condition { missing: true })]), Map())
   record
 }
@@ -180,6 +180,9 @@ test "only an adjuster rules on a record, and only on a disputed one" {
   ) == rule
   expect saving_record(disputed, ruled("zed", disputed), "al", :adjuster) == rule
   expect saving_record(pickup(), ruled("al", pickup()), "al", :adjuster) == rule
+
+  // This has the right name and date, but the record wasn't disputed before the change.
+  expect saving_record(pickup(), ruled("ann", disputed), "ann", :adjuster) == rule
 }
 
 fn adding_record(before: State, record: Record, user_id: Str = "crew", role: Role = :crew) -> Text {
@@ -560,4 +563,31 @@ test "a decision names the adjuster who made it" {
   denied.deny(1, signed_by("zed").because("No."))
   expect saving_ledger(pending, each(approved, denied), :adjuster)
     == "a decision names the adjuster who made it"
+}
+
+test "a ruling and a withdrawal are dated when they're made" {
+  misdated = Signature { by: "al", at: Moment.epoch() + each(-1ms, 1ms) }.because("So.")
+  var ruled_on = refused("ann"), taken_back = pickup()
+  ruled_on.rule_on(misdated, Map(), Map())
+  taken_back.withdraw(not_moved_on, misdated)
+  expect saving_record(refused("ann"), ruled_on, "al", :adjuster)
+    == "only an adjuster rules on a record, and only on a disputed one"
+  expect saving_record(pickup(), taken_back, "al", :crew)
+    == "only the role that made a record withdraws it"
+}
+
+test "a claim and its decision are dated when they're made" {
+  misdated = Signature { by: "al", at: Moment.epoch() + each(-1ms, 1ms) }
+  var filed = Ledger(250), approved = claiming(desk_lost), denied = claiming(desk_lost)
+  _ = filed.file(Map.of_pairs([(1, desk_lost)]), Signature { ..misdated, by: "ann" })
+  approved.approve(1, misdated)
+  denied.deny(1, misdated.because("No."))
+  for ledger in [filed, approved, denied] {
+    expect filing(signed_loss(), ledger) == "only its customer files a move's claims"
+  }
+
+  for ledger in [approved, denied] {
+    expect saving_ledger(claiming(desk_lost), ledger, :adjuster)
+      == "a decision names the adjuster who made it"
+  }
 }

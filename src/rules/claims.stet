@@ -40,16 +40,20 @@ inline fn decided_in_own_name(before: State, after: State, tx: Tx) -> Bool {
   after.ledgers.all_changes(before.ledgers, (_, was, now) => {
     was is not some(earlier)
       or now is not some(later)
-      or are_decided_by(tx.user_id, contents(earlier), contents(later))
+      or are_decided_by(
+        Signature { by: tx.user_id, at: tx.now },
+        contents(earlier),
+        contents(later),
+      )
   })
 }
 
-fn are_decided_by(user_id: Str, was: Ledger, now: Ledger) -> Bool {
+fn are_decided_by(caller: Signature, was: Ledger, now: Ledger) -> Bool {
   every i in 0..min(was.claims.size, now.claims.size) {
     was.claims[i].decision is not none or match now.claims[i].decision {
       none => true
-      some(:approved(signature, _)) => signature.by == user_id
-      some(:denied(denial)) => denial.by == user_id
+      some(:approved(signature, _)) => signature == caller
+      some(:denied(denial)) => denial.by == caller.by and denial.at == caller.at
     }
   }
 }
@@ -73,12 +77,20 @@ inline fn filed_by_customer(before: State, after: State, tx: Tx) -> Bool {
   after.ledgers.all_changes(before.ledgers, (_, was, now) => {
     now is not some(later)
       or filed_count(now) == filed_count(was)
-      or (later.owner == tx.user_id and are_filed_by(tx.user_id, contents(later), filed_count(was)))
+      or (later.owner == tx.user_id
+        and are_filed_by(
+          Signature { by: tx.user_id, at: tx.now },
+          contents(later),
+          filed_count(was),
+        ))
   })
 }
 
-fn are_filed_by(user_id: Str, ledger: Ledger, first: Size) -> Bool {
-  every i in first..ledger.claims.size { ledger.claims[i].filed.by == user_id }
+// A new claim is pending, so that its decision has to pass `decided_in_own_name`.
+fn are_filed_by(caller: Signature, ledger: Ledger, first: Size) -> Bool {
+  every i in first..ledger.claims.size {
+    ledger.claims[i].filed == caller and ledger.claims[i].decision is none
+  }
 }
 
 fn filed_count(stored: Private<Ledger>?) -> Size {

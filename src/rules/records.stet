@@ -49,6 +49,7 @@ inline fn ruled_by_adjuster(before: State, after: State, tx: Tx) -> Bool {
     if now is some(later) and contents(later).closing is some(:ruled(ruling)) {
       tx.role == Role.adjuster.number
         and ruling.by == tx.user_id
+        and ruling.at == tx.now
         and was is some(earlier)
         and is_disputed(contents(earlier), tx.now)
     } else {
@@ -77,7 +78,9 @@ inline fn withdrawn_by_own_role(before: State, after: State, tx: Tx) -> Bool {
     stored = now else return true
     record = contents(stored)
     record.closing is not some(:withdrawn(withdrawal))
-      or (record.author_role.number == tx.role and withdrawal.by == tx.user_id)
+      or (record.author_role.number == tx.role
+        and withdrawal.by == tx.user_id
+        and withdrawal.at == tx.now)
   })
 }
 
