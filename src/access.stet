@@ -44,7 +44,11 @@ pub fn writer_for(tx: Tx) -> Viewer {
 
 pub fn signature(tx: Tx) -> Signature { Signature { by: tx.user_id, at: tx.now } }
 
-pub fn role_of(tx: Tx) -> Role { role_numbered(tx.role) }
+pub fn role_of(tx: Tx) -> Role {
+  claim result.number == tx.role
+
+  role_numbered(tx.role)
+}
 
 fn role_numbered(number: Int) -> Role {
   claim result.number == number
@@ -204,6 +208,9 @@ pub fn MoveFile.add_record(self, edit state: State, take record: Record) -> Reco
 }
 
 pub fn MoveFile.save_record(self, edit state: State, number: RecordNumber, take record: Record) {
+  claim state.records.differs_only_at((old state).records, (@id, number))
+  claim state.records.row((@id, number)) is some(stored)
+    and identical(stored, Private(@customer(), old record))
   claim if (old state).journeys_have_two_ends()
       and (old state).leg(@id, number) == (old record.from, old record.to) {
     state.journeys_have_two_ends()

@@ -57,6 +57,7 @@ pub fn Move.add_item(edit self, take item: Item) -> ItemNumber {
 pub fn Move.remove_item(edit self, number: ItemNumber) {
   claim if succeeds { not @items.has(number) }
   claim every other, item in old @items { other == number or @items.get(other) == item }
+  claim every other, item in @items { (old @items).get(other) == item }
 
   if not @items.has(number) { fail error.not_found() }
   @items.retain((listed, _) => listed != number)

@@ -44,6 +44,10 @@ pub fn Record.new(
   recorded: Signature,
   author_role: Role,
 ) -> Record {
+  claim result.from == from and result.to == to and identical(result.entries, old entries)
+  claim result.recorded == recorded and result.author_role == author_role
+  claim result.refusal is none and result.closing is none
+
   Record { from, to, entries, recorded, author_role }
 }
 
@@ -165,6 +169,8 @@ pub fn Record.withdraw(edit self, journey: Journey, withdrawal: Statement) {
       and (not journey.has_moved_on
         or (@refusal is none and withdrawal.at < @recorded.at + 24h * 7)))
   claim if succeeds { @closing == :withdrawn(withdrawal) }
+  claim @refusal == old @refusal and @recorded == old @recorded and @author_role == old @author_role
+  claim @from == old @from and @to == old @to and identical(@entries, old @entries)
 
   @check_open()
   if journey.has_moved_on and @is_disputed(withdrawal.at) {

@@ -165,6 +165,7 @@ fn State.has_moved_on(self, id: Text) -> Bool {
 
 // Withdrawn records count too.
 pub spec fn State.has_only_pickups(self, id: Text) -> Bool {
+  opaque
   every number: Int {
     if @records.row((id, number)) is some(stored) { contents(stored).from is :old_home }
   }
