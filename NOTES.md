@@ -1,18 +1,9 @@
 # Notes
 
 ## Open questions
-- **Should damage that's found after delivery was signed for be paid?** The spec values claims from
-  the stored records, and a countersigned record can't change, so it earns nothing.
-- **Should damage that's noted on the way, but not at delivery, be paid?** It's taken to have been
-  repaired or noted by mistake, so it earns nothing.
-- **May an adjuster pay some other amount than the calculated one?** The spec says "reviews", so an
-  adjuster approves or denies a claim whole.
-- **Who enrolls people, supplies the terms and books moves?** The spec doesn't say, so there's a
-  fourth role, the office. It hands out every token, so it's trusted not to sign as a customer.
-- **Should one move's records and denied claims be limited?** They aren't, since a limit could leave a
-  move with no way to be delivered or claimed for. So staff are trusted not to fill the server. On a
-  move of 2,000 items, 350 records filled 256 MB of memory, and 200 denied claims for all of its items
-  left 2.4 GB on the disk.
+- **May an adjuster rule on a record that they made themselves?** Nothing forbids it, so they may. One
+  adjuster can then record a delivery, overrule the customer's refusal and decide the claim. The
+  alternative needs a second adjuster.
 
 ## What must always hold
 1. Nobody can change a record that I've countersigned, and nobody else can countersign for me.
@@ -33,6 +24,11 @@
 14. A ruling, a withdrawal, a claim and a decision are dated by the server's clock when they're made.
 
 ## Other rules
+- Only the binding pickup and delivery value a claim. Damage that's found after delivery was signed
+  for, or noted only on the way, earns nothing.
+- An adjuster approves or denies a claim whole.
+- The office enrolls people, supplies the terms and books moves. It hands out every token, so it's
+  trusted not to sign as a customer.
 - Crews, adjusters and the office see every move. Crews aren't assigned to moves.
 - A token is shown once, and lasts until the office replaces or revokes it.
 - A plan can't be edited. Retiring it changes nothing for the customers who have chosen it.

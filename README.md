@@ -105,6 +105,9 @@ gets 400 `not_a_pickup`.
 A list whose reply has `next` comes in pages: pass that as `?from=`. A refusal has an `error` code
 and a `message`. A write can be retried safely under an `Idempotency-Key` header.
 
+A move's records and denied claims have no limit, so staff are trusted not to fill the server. A token
+that's pasted into a path may be logged, and should be replaced.
+
 ## What's proved, and what isn't
 
 The proofs trust the server library's sign-in and store, and cover the calls that don't panic. A
@@ -116,7 +119,13 @@ change that panics saves nothing.
 - Only the move's customer countersigns or refuses a record. Their answer is dated by the server's
   clock, and a refusal stays on file. Only an adjuster rules, after a refusal or a week of silence,
   and only a ruled record has corrections.
-- Only the crew makes or withdraws a record, and it can withdraw only the latest that stands.
+- Only a pickup that an adjuster has ruled on has ruled weights.
+- Only the crew or an adjuster makes a record, in their own name. Only the role that made it can
+  withdraw it, and only if it's the latest that stands.
+- Once the goods have moved on, no disputed record is withdrawn, no item is added, and no item gets
+  a new value.
+- A record, a ruling, a withdrawal, a claim and a decision are each saved with the time on the
+  server's clock.
 - Only the move's customer chooses its plan, from those on offer, and declares its values. Nothing
   is picked up without a plan, or without a value if the plan pays by those. Once a pickup has been
   recorded, the plan can't change, and nor can a value while its item is listed.
@@ -125,11 +134,11 @@ change that panics saves nothing.
   withdrawn one, is never removed.
 - At most one pickup and one delivery stand, and nothing is recorded after delivery. (†)
 - A claim is saved only if those two records are countersigned or ruled on. Each line is what they
-  and the move's plan give for that item, after any corrections, and the amount is their sum. The
-  deductible is the plan's. (†)
+  and the move's plan give for that item, after any corrections and ruled weights, and the amount is
+  their sum. The deductible is the plan's. (†)
 - Only the move's customer files a claim, and its figures never change. Only an adjuster decides it,
   in their own name, and the decision stands.
-- Only the crew lists or removes an item, and an item's name and weight never change.
+- Only the crew lists or removes an item, and an item's name and listed weight never change.
 - A move keeps its customer. Only the office books a move, or changes people and plans.
 
 (†) These proofs assume that the saved data is as `src/rules/valid.stet` says. That's proved of a
@@ -137,7 +146,8 @@ new server and after each change, but isn't checked of data that an earlier vers
 
 **Proved of the calculations:**
 - An item earns exactly what Payouts says above, to the cent. So it never earns more than its cover,
-  and a mark that was as bad at pickup adds nothing, whatever else happened to the item.
+  and a mark that was as bad at pickup adds nothing, whatever else happened to the item. An item
+  that was ruined at pickup earns nothing.
 - A move's payouts add up to its approved claims less one deductible, or to nothing if that's
   larger. No item is paid for in two claims. A claim's summary shows the figures that were saved.
 
@@ -152,8 +162,9 @@ handover or a claim is only tested. The only test of timing is `slow/refusal_tim
 by hand, and checks that a stranger's 404 takes no longer for a move that exists.
 
 **Proved of single steps,** so that refusing everything wouldn't pass: an open record can be
-countersigned, refused once, or ruled on when it's disputed, two binding records can value any of
-their items, and a pending claim can be approved or denied.
+countersigned, refused once, ruled on when it's disputed, or withdrawn unless it's disputed and the
+goods have moved on. Two binding records can value any of their items, and a pending claim can be
+approved or denied.
 
 **Only tested:** that whole requests which are valid are accepted, and save what was sent; that a
 denied claim's items can be claimed again; the order of the handovers on the way; which staff may

@@ -4,14 +4,19 @@
 // - A countersigned record changes or is replaced, or someone signs for the customer:
 //   `State.rules`.
 // - A refusal is lost, or someone who isn't an adjuster corrects a record: `State.rules`, and the
-//   claim on `Record`.
-// - Old damage is paid for, or an item earns more than its cover: the claims in valuation.stet.
+//   claims on `Record`. That goes for its weights too.
+// - A crew withdraws an adjuster's record: `State.rules`.
+// - Once the goods have moved on, a disputed record is withdrawn, or an item or a value is added:
+//   `State.rules`.
+// - Old damage or an item that was already ruined is paid for, or an item earns more than its
+//   cover: the claims in valuation.stet.
 // - A saved claim has other figures than its records and its plan give: `State.rules`.
 // - The deductible comes off twice, or an item is paid for twice: the claims on `Ledger`.
 // - The plan or a declared value isn't the customer's, or changes after pickup: `State.rules`.
 // - An item that was picked up is taken off the move: `State.rules`.
 // - A customer reaches another's move: the claim below, those on `Viewer.open`, and privacy.stet.
 // - A claim is decided by someone who isn't an adjuster, or decided again: `State.rules`.
+// - A ruling, a withdrawal, a claim or a decision is misdated: `State.rules`.
 
 import cores
 import settings
