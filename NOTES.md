@@ -1,19 +1,19 @@
 # Notes
 
 ## Open questions
-- **May an adjuster rule on a record that they made themselves?** Nothing forbids it, so they may. One
-  adjuster can then record a delivery, overrule the customer's refusal and decide the claim. The
-  alternative needs a second adjuster.
+None.
 
 ## What must always hold
 1. Nobody can change a record that I've countersigned, and nobody else can countersign for me.
 2. Only damage or loss that appeared after pickup is paid. A scratch from the first day earns nothing.
 3. I bear the deductible once for my move, however many claims I file.
-4. No item is paid for twice, or for more than the plan covers it.
+4. However often I claim an item, it earns no more in all than one claim for all its damage would,
+   and never more than its cover.
 5. My claims are valued by the plan and the values that I chose before pickup.
 6. No other customer can see or touch my move.
 7. Only an adjuster decides a claim, and the decision stands.
-8. My claim's figures come from the binding pickup and delivery records, and never change.
+8. My claim's figures come from the binding pickup and delivery records, and from the findings and
+   approvals that were made before I filed it. They never change, and nor does the damage it shows.
 9. My refusal to sign stays on file, and only an adjuster's ruling can correct a record.
 10. Once an item of mine is on a record, nobody can take it off my move.
 11. Once my goods have moved on, nobody can withdraw a record that I dispute, add an item to my
@@ -21,11 +21,21 @@
 12. No crew can withdraw an adjuster's record, and only an adjuster's ruling on my pickup changes the
     weight that I'm paid by.
 13. An item that was ruined at pickup earns nothing.
-14. A ruling, a withdrawal, a claim and a decision are dated by the server's clock when they're made.
+14. A ruling, a withdrawal, a report, a finding, a claim and a decision are dated by the server's
+    clock when they're made.
+15. What I report earns nothing until an adjuster finds it. Only I can report for my move, and
+    neither my words nor a finding can ever be changed or removed.
+16. No report or finding changes a record, lowers what an item earns, or earns anything for a mark
+    that was as bad at pickup.
 
 ## Other rules
-- Only the binding pickup and delivery value a claim. Damage that's found after delivery was signed
-  for, or noted only on the way, earns nothing.
+- Damage that's noted only on the way earns nothing.
+- An adjuster may rule on a record that they made, since a small company has only one. Their name is
+  on both.
+- A report on an unknown item gets its 400 before any 409. A report or a finding that would take an
+  item past 20 marks gets its 400 only if no 409 applies.
+- A report is compared with the unpacked condition alone, so it's accepted even if the pickup's
+  record means that it can earn nothing. A finding's marks needn't be new.
 - An adjuster approves or denies a claim whole.
 - The office enrolls people, supplies the terms and books moves. It hands out every token, so it's
   trusted not to sign as a customer.
@@ -49,8 +59,9 @@
 - A ruled weight is shown only on the pickup's record. The inventory and later records keep the crew's.
 - Disputes are listed from the oldest. One begins at the refusal or a week after the record was made,
   whichever is first.
-- A claim for an item with no new harm is accepted, and valued at nothing.
-- An item can be in only one claim, unless that claim was denied.
+- A claim for an item with no new harm is accepted, and valued at nothing, unless the item is in a
+  pending or an approved claim. An approval for nothing counts as one.
+- A claim is refused whole if any of its items is `already_claimed`.
 - A pending claim shows what it would pay if it were approved now. That can rise when another claim
   is approved first.
 - Money has two decimal places, in one currency. Each item is rounded to the cent, with a half going
@@ -58,4 +69,4 @@
 - A move has at most 2,000 items, each of 1 to 20,000 whole pounds. A value or a deductible is at
   most 10,000,000, and a rate at most 500 a pound.
 - A name has at most 100 characters, a remark 200, an address 300 and a reason 2,000.
-- Moves, records and claims are never deleted.
+- Moves, records, reports and claims are never deleted.
