@@ -148,11 +148,11 @@ pub State is saved_state.Stored {
       tx.keeps_rule("a closed record never changes", closed_is_fixed(before, after))
     proved require kept_closed_is_fixed
 
-    kept_findings_are_fixed = tx.keeps_rule(
+    kept_entries_are_fixed = tx.keeps_rule(
       "what the crew recorded is never edited or removed",
-      findings_are_fixed(before, after),
+      entries_are_fixed(before, after),
     )
-    proved require kept_findings_are_fixed
+    proved require kept_entries_are_fixed
 
     kept_signed_by_customer = tx.keeps_rule(
       "only its customer countersigns a record",

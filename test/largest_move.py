@@ -36,7 +36,7 @@ def call(token, method, path, body=None):
     return json.loads(reply) if reply else None
 
 
-def findings(kinds):
+def conditions(kinds):
     marks = [{"kind": kind, "area": area, "severity": "moderate"} for kind in kinds for area in AREAS]
     return [{"item": item, "condition": {"marks": marks, "remark": WIDE * 200}} for item in ITEMS]
 
@@ -64,8 +64,8 @@ def book(customer, crew):
 
 
 def deliver(move, customer, crew, adjuster):
-    before = findings(["scratch", "dent", "chip", "crack"])
-    after = findings(["tear", "stain", "water", "broken_part"])
+    before = conditions(["scratch", "dent", "chip", "crack"])
+    after = conditions(["tear", "stain", "water", "broken_part"])
     reason = {"reason": WIDE * 2000}
     call(crew, "POST", f"{move}/records", {"from": "old_home", "to": "truck", "items": before})
     call(customer, "POST", f"{move}/records/1/refusal", reason)

@@ -8,7 +8,7 @@ import /src/journey { RecordNumber }
 import /src/person { Reason }
 import /src/state { database }
 import ./paging { Listing, Wanted }
-import ./records { conditions_of, Finding, summary, Summary }
+import ./records { conditions_of, ItemCondition, summary, Summary }
 
 pub fn add_routes(edit router: http.Router<Text>) {
   router.read("GET /disputes", list)
@@ -33,7 +33,12 @@ fn list(caller: SignedIn<Text>, request: Request, wanted: Wanted) -> Listing<Dis
 }
 
 data Weight { item: ItemNumber, weight_lb: Pounds }
-data Ruling is Json { reason: Reason, corrections: List<Finding> = [], weights: List<Weight> = [] }
+
+data Ruling is Json {
+  reason: Reason,
+  corrections: List<ItemCondition> = [],
+  weights: List<Weight> = [],
+}
 
 fn rule_on(
   caller: SignedIn<Text>,

@@ -68,14 +68,14 @@ fn view(number: RecordNumber, record: Record) -> RecordView {
   RecordView { summary: format.Flat(summary(number, record)), items }
 }
 
-pub data Finding is Json { item: ItemNumber, condition: Condition }
+pub data ItemCondition is Json { item: ItemNumber, condition: Condition }
 
-pub fn conditions_of(findings: [Finding]) -> Map<ItemNumber, Condition> {
-  by_number(findings.map(found => (found.item, found.condition)))
+pub fn conditions_of(lines: [ItemCondition]) -> Map<ItemNumber, Condition> {
+  by_number(lines.map(line => (line.item, line.condition)))
 }
 
 // `from` is asked for so that a request that's sent twice isn't taken for the next handover.
-data NewRecord is Json { from: Place, to: Place, items: List<Finding> }
+data NewRecord is Json { from: Place, to: Place, items: List<ItemCondition> }
 
 fn record_handover(caller: SignedIn<Text>, request: Request, id: Str, new: NewRecord) -> Response {
   database.write(request, caller, (state, tx) => {

@@ -40,7 +40,7 @@ test "a record comes from the crew, and has every item once" {
 }
 
 fn pickup_of(numbers: [ItemNumber]) -> Text {
-  items = numbers.map(item => Finding { item, condition: Condition {} })
+  items = numbers.map(item => ItemCondition { item, condition: Condition {} })
   json.encode(NewRecord { from: :old_home, to: :truck, items })
 }
 

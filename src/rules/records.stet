@@ -5,13 +5,13 @@ inline fn closed_is_fixed(before: State, after: State) -> Bool {
   after.records.all_old_rows(before.records, stored => contents(stored).closing is none)
 }
 
-inline fn findings_are_fixed(before: State, after: State) -> Bool {
+inline fn entries_are_fixed(before: State, after: State) -> Bool {
   after.records.all_changes(before.records, (_, was, now) => {
-    was is not some(earlier) or (now is some(later) and has_same_findings(earlier, later))
+    was is not some(earlier) or (now is some(later) and has_same_entries(earlier, later))
   })
 }
 
-fn has_same_findings(earlier: Private<Record>, later: Private<Record>) -> Bool {
+fn has_same_entries(earlier: Private<Record>, later: Private<Record>) -> Bool {
   (was, now) = (contents(earlier), contents(later))
   earlier.owner == later.owner
     and now.from == was.from
