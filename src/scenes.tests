@@ -39,6 +39,10 @@ pub const full_value = """
   "damage_percent":\{"minor":10,"moderate":30,"severe":60}}}
   """
 
+pub fn with_report_days(days: Int) -> Text {
+  full_value.replace(`"deductible"`, "\"report_days\":{days},\"deductible\"")
+}
+
 // Returns the plan's id.
 pub fn offer_plan(plan: Str) -> Text { office().post("/plans", plan).text_at("id") }
 

@@ -26,7 +26,16 @@ pub fn Scale.percent(self, severity: Severity) -> Percent {
   }
 }
 
-pub data Terms { pays: Basis, deductible: Amount, damage_percent: Scale }
+pub type ReportDays = Int where 0 <= it <= 365
+
+// `report_days` is how long the customer has to report damage that they find on unpacking.
+pub data Terms {
+  pays: Basis,
+  deductible: Amount,
+  damage_percent: Scale,
+  report_days: ReportDays = 14,
+}
+
 pub Terms is Json
 
 pub data Plan { name: Text, terms: Terms }

@@ -1,5 +1,7 @@
 import server/scenarios
-import /src/scenes { enroll, full_value, office, offer_plan, outcome, released_value, with_server }
+import /src/scenes {
+  enroll, full_value, office, offer_plan, outcome, released_value, with_report_days, with_server,
+}
 
 with scenarios
 
@@ -29,6 +31,19 @@ test "terms that make no sense are refused" {
       (`"severe":60`, `"severe":101`),
     ] {
       expect office().post("/plans", released_value.replace(good, bad)).status() == 400
+    }
+  })
+}
+
+test "a plan allows 0 to 365 days for a report, and 14 unless it says" {
+  with_server(() => {
+    expect office().post("/plans", full_value).int_at("terms.report_days") == 14
+    for days in [0, 365] {
+      expect office().post("/plans", with_report_days(days)).int_at("terms.report_days") == days
+    }
+
+    for days in [-1, 366] {
+      expect office().post("/plans", with_report_days(days)).status() == 400
     }
   })
 }
