@@ -24,8 +24,10 @@ pub Mark is Json
 
 pub fn Mark.is_same_spot(self, other: Mark) -> Bool { @kind == other.kind and @area == other.area }
 
+pub const max_marks = 20
+
 pub type Marks = List<Mark>
-  where it.size <= 20, "must have at most 20 marks",
+  where it.size <= max_marks, "must have at most 20 marks",
     every i in 0..it.size {
       every j in 0..i { not it[i].is_same_spot(it[j]) }
     }, "must have only one mark for each kind and area"
@@ -46,6 +48,29 @@ pub fn Condition.severity_at(self, spot: Mark) -> Severity? {
   }
 
   @marks.first_where(mark => mark.is_same_spot(spot))?.severity
+}
+
+// Whether these marks already say as much as this one does.
+pub fn has_as_bad(marks: [Mark], mark: Mark) -> Bool {
+  marks.any(noted => noted.is_same_spot(mark) and noted.severity.rank >= mark.severity.rank)
+}
+
+// Where a kind and an area match, the worst severity counts. Returns none if that leaves more marks
+// than an item can have. A missing item stays missing.
+pub fn Condition.with_marks(self, added: [Mark]) -> Condition? {
+  if @missing or added.is_empty() { return self }
+
+  var marks: List<Mark> = @marks
+  for mark in added { add_mark(edit marks, mark) }
+  if marks.size > max_marks { return none }
+  Condition { marks }
+}
+
+fn add_mark(edit marks: List<Mark>, mark: Mark) {
+  match marks.find_where(noted => noted.is_same_spot(mark)) {
+    none => marks.push(mark)
+    some(at) => if mark.severity.rank > marks[at].severity.rank { marks[at] = mark }
+  }
 }
 
 // A mark that came, went or changed its severity. None stands for no damage.

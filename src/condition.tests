@@ -35,3 +35,22 @@ test "a description that can't be compared is refused" {
 
   expect json.try_decode<Condition>(refused) is none
 }
+
+test "added marks join an item's own, and the worst of each kind and area counts" {
+  (gouge, dimple) = (Mark { ..scratch, severity: :severe }, Mark { ..dent, severity: :minor })
+  expect Condition { marks: [scratch] }.with_marks([dent, gouge, dimple, scratch])
+    == Condition { marks: [gouge, dent] }
+  expect Condition { missing: true }.with_marks([dent]) == Condition { missing: true }
+}
+
+test "an item with 20 marks can get a worse one, but not another" {
+  spots = Area.all.flat_map(area => [Kind.scratch, Kind.chip, Kind.tear].map(kind => Mark {
+    kind,
+    area,
+    severity: :minor,
+  }))
+
+  full = Condition {}.with_marks(spots[..20]) else panic("20 marks fit")
+  expect full.with_marks([Mark { ..scratch, severity: :ruined }])?.marks.size == 20
+  expect full.with_marks([spots[20]]) is none
+}
