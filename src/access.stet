@@ -13,6 +13,7 @@ import ./ledger { Claim, Ledger }
 import ./move { Move }
 import ./person { Role, Signature }
 import ./record { Record }
+import ./report { Report, ReportNumber }
 import ./state { database, is_valued_from, State }
 
 pub fn sign_in(request: http.SignInRequest, office_tokens: config.Tokens) -> auth.SignIn<Text> {
@@ -65,6 +66,7 @@ pub type Action =
   | choose_cover
   | record_handover
   | answer_record
+  | report_damage
   | file_claim
   | see_claims
   | adjust
@@ -76,7 +78,7 @@ table may(role: Role, action: Action) -> Bool {
   :crew                             | :list_items      => true
   :crew or :adjuster                | :record_handover => true
   :adjuster                         | :adjust          => true
-  :customer                         | :choose_cover or :answer_record or :file_claim => true
+  :customer                         | :choose_cover or :answer_record or :report_damage or :file_claim => true
   _                                 | _                => false
 }
 
@@ -243,6 +245,20 @@ pub fn MoveFile.evidence(self, state: State) -> Evidence {
   (pickup, delivery) = @journey(state).ends()
   plan = @move(state).plan else panic("nothing is picked up without a plan")
   Evidence(plan.terms, @record(state, pickup), @record(state, delivery))
+}
+
+pub fn MoveFile.report(self, state: State, number: ReportNumber) -> Report {
+  @read(error.found(state.reports.get((@id, number))))
+}
+
+pub fn MoveFile.reports_on(self, state: State, item: ItemNumber) -> List<Report> {
+  state.reports.all_with_key(it => it.item, (@id, item)).values().map(stored => @read(stored))
+}
+
+pub fn MoveFile.add_report(self, edit state: State, take report: Report) -> ReportNumber {
+  number = state.reports.count_under(@id) + 1
+  state.reports.insert((@id, number), Private(@customer(), report))
+  number
 }
 
 // It's none until the first claim is filed.

@@ -1,9 +1,10 @@
 // What a claim is valued from: the plan's terms, and the records of the pickup and the delivery.
 import error
-import ./condition { Difference }
+import ./condition { Condition, Difference }
 import ./item { by_number, ItemNumber }
 import ./move { unknown_item }
 import ./record { Record }
+import ./report { Report, Unpacking }
 import ./state { value_between }
 import ./terms { Terms }
 import ./valuation { Valuation }
@@ -33,6 +34,23 @@ pub fn Evidence.new(terms: Terms, take pickup: Record, take delivery: Record) ->
   Evidence { terms, pickup, delivery }
 }
 
+pub fn Evidence.check_report_in_time(self, now: Moment) {
+  picked_up = @pickup.binding_from() else panic("the record is binding")
+  delivered = @delivery.binding_from() else panic("the record is binding")
+  if now >= max(picked_up, delivered) + 24h * @terms.report_days {
+    fail error.conflict("The time to report damage has passed.", code: "too_late")
+  }
+}
+
+// `reports` are all of those on this item.
+pub fn Evidence.unpacking(self, number: ItemNumber, take reports: List<Report>) -> Unpacking {
+  Unpacking { delivered: @at_delivery(number), reports }
+}
+
+fn Evidence.at_delivery(self, number: ItemNumber) -> Condition {
+  @delivery.condition_of(number) else panic("the inventory is fixed at pickup")
+}
+
 // A claim's lines, one for each of these items.
 pub fn Evidence.value_all(self, numbers: [ItemNumber]) -> Map<ItemNumber, Valuation> {
   claim if numbers.all_distinct(number => number)
@@ -56,8 +74,7 @@ fn Evidence.value(self, number: ItemNumber) -> Valuation {
 
   item = @pickup.item_of(number) else fail unknown_item(number)
   at_pickup = @pickup.condition_of(number) else panic("the item is in the record")
-  at_delivery = @delivery.condition_of(number) else panic("the inventory is fixed at pickup")
-  valuation.value(@terms, item, at_pickup, at_delivery)
+  valuation.value(@terms, item, at_pickup, @at_delivery(number))
 }
 
 // A claimed item's name, and what happened to it.

@@ -34,6 +34,7 @@ import ./routes/moves
 import ./routes/people
 import ./routes/plans
 import ./routes/records
+import ./routes/reports
 import ./routes/reviews
 import ./routes/signing
 import ./state { database }
@@ -49,6 +50,7 @@ fn add_routes(edit router: http.Router<Text>) {
   // These may read, write or send something about every item in a move.
   router.with(http.Options { cpu: 2s }, whole_move => {
     signing.add_routes(edit whole_move)
+    reports.add_routes(edit whole_move)
     claims.add_routes(edit whole_move)
     reviews.add_routes(edit whole_move)
 

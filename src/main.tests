@@ -8,7 +8,8 @@ import server/scenarios { anonymous, power_loss, start, wait }
 import server/two_worlds
 import ./scenes {
   approve_claim, claim_for, delivered_move, deny_claim, enroll, full_value, hand_over, lost, office,
-  outcome, ready_move, refuse_record, rule_on_record, scratched, sign, with_server, withdraw_record,
+  outcome, ready_move, refuse_record, report_on, rule_on_record, scratched, sign, with_server,
+  withdraw_record,
 }
 
 with scenarios
@@ -95,7 +96,7 @@ const ruling = """
   \{"kind":"malfunction","area":"inside","severity":"minor"}]}}]}
   """
 
-// Takes a move through every step, and leaves a record open and a claim pending.
+// Takes a move through every step, and leaves a record and a report open, and a claim pending.
 fn set_up_customer(name: Str) -> Customer {
   move = ready_move(name, full_value)
   expect move.crew.post("{move.path}/items", `{"items":[{"name":"Rug","weight_lb":9}]}`).status()
@@ -114,6 +115,7 @@ fn set_up_customer(name: Str) -> Customer {
   expect deny_claim(move, 1).status() == 200
   for item in [2, 3] { expect claim_for(move, [item]).status() == 201 }
   expect approve_claim(move, 2).status() == 200
+  expect report_on(move, 1, ["severe crack back"]).status() == 201
 
   Customer {
     people: [move.customer],

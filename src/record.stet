@@ -65,6 +65,15 @@ pub fn Record.status(self) -> Status {
 
 pub fn Record.is_binding(self) -> Bool { @status() is :countersigned | :ruled }
 
+// When the record was countersigned or ruled on.
+pub fn Record.binding_from(self) -> Moment? {
+  match try @closing {
+    :countersigned(signature) => signature.at
+    :ruled(ruling) => ruling.at
+    :withdrawn(_) => none
+  }
+}
+
 // An item's condition as it stands, after any ruling. It's none if the record has no such item.
 pub fn Record.condition_of(self, number: ItemNumber) -> Condition? {
   entry = try @entries.get(number)

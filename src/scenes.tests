@@ -177,6 +177,44 @@ pub fn delivered_move(name: Str, plan: Str) -> Booking {
   booking
 }
 
+// Both handovers are recorded with these conditions, and countersigned.
+pub fn carry(booking: Booking, at_pickup: [Str], at_delivery: [Str]) {
+  expect record_as(booking.crew, booking, "old_home", "truck", at_pickup).status() == 201
+  expect record_as(booking.crew, booking, "truck", "new_home", at_delivery).status() == 201
+  for record in [1, 2] { expect sign(booking, record).status() == 200 }
+}
+
+// A JSON list of marks, each given as in "minor chip left".
+pub fn marks_of(marks: [Str]) -> Text {
+  objects = marks.map(mark => {
+    [severity, kind, area] = mark.words().list() else panic("a mark has three words")
+    json.object().put("kind", kind).put("area", area).put("severity", severity).finish()
+  })
+
+  "[{objects.join(",")}]"
+}
+
+pub fn marked(marks: [Str]) -> Text { "\{\"marks\":{marks_of(marks)}}" }
+
+// A condition with this many minor scratches, dents, chips and cracks.
+pub fn battered(count: Size) -> Text {
+  areas = ["top", "bottom", "front", "back", "left"]
+  marks =
+    ["scratch", "dent", "chip", "crack"].flat_map(kind => areas.map(area => "minor {kind} {area}"))
+  marked(marks[..count].map(mark => mark[..]))
+}
+
+pub fn report_on(booking: Booking, item: Int, marks: [Str]) -> Reply {
+  report_as(booking.customer, booking, item, marks)
+}
+
+pub fn report_as(caller: TestClient, booking: Booking, item: Int, marks: [Str]) -> Reply {
+  caller.post(
+    "{booking.path}/reports",
+    "\{\"item\":{item},\"marks\":{marks_of(marks)},\"reason\":\"I opened the carton.\"}",
+  )
+}
+
 pub fn claim_for(booking: Booking, items: List<Int>) -> Reply {
   booking.customer.post("{booking.path}/claims", json.object().put("items", items).finish())
 }

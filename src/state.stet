@@ -1,5 +1,5 @@
 // The stored data, and the rules that every change to it has to pass.
-part rules/moves, rules/records, rules/claims, rules/valid
+part rules/moves, rules/records, rules/reports, rules/claims, rules/valid
 
 import error
 import server/private_rows { Private }
@@ -11,6 +11,7 @@ import ./ledger { Claim, Ledger }
 import ./move { Move }
 import ./person { Person, Role, Signature, Statement }
 import ./record { Entry, Record }
+import ./report { Report }
 import ./terms { Amount, Plan, Terms }
 import ./valuation { Valuation }
 
@@ -38,6 +39,15 @@ pub RecordIndexes is store.Indexes<(Text, Int), Private<Record>> {
   }
 }
 
+// `item` is a move's id and an item's number.
+pub data ReportIndexes { item: store.Index<(Text, Int)> }
+
+pub ReportIndexes is store.Indexes<(Text, Int), Private<Report>> {
+  fn add_keys(edit self, key: (Text, Int), stored: Private<Report>) {
+    @item.add((key.0, stored.read_for_index(@item).item))
+  }
+}
+
 pub data LedgerIndexes { pending_since: store.Index<Moment> }
 
 pub LedgerIndexes is store.Indexes<Text, Private<Ledger>> {
@@ -56,6 +66,9 @@ pub type State {
   pub moves: store.Table<Text, Private<Move>, store.InMemory, MoveIndexes> = store.Table(),
   // A record's key is its move's id and its number.
   pub records: store.Table<(Text, Int), Private<Record>, store.InMemory, RecordIndexes> =
+    store.Table(),
+  // A report's key is its move's id and its number.
+  pub reports: store.Table<(Text, Int), Private<Report>, store.InMemory, ReportIndexes> =
     store.Table(),
   // A ledger's key is its move's id.
   pub ledgers: store.Table<Text, Private<Ledger>, store.InMemory, LedgerIndexes> = store.Table(),
@@ -79,7 +92,7 @@ pub State is saved_state.Stored {
   // Each rule's condition is in rules/, and is `inline` so that the proofs can see inside it.
   fn rules(before: State, after: State, edit tx: Tx) {
     // A new table won't compile until it's listed here.
-    State { people, plans, moves: _, records: _, ledgers: _ } = after
+    State { people, plans, moves: _, records: _, reports: _, ledgers: _ } = after
 
     by_office = people.all_changes(before.people, (_, _, _) => tx.role == Role.office.number)
       and plans.all_changes(before.plans, (_, _, _) => tx.role == Role.office.number)
@@ -97,7 +110,7 @@ pub State is saved_state.Stored {
     proved require kept_same_customer
 
     kept_rows_are_customers = tx.keeps_rule(
-      "a move's records and claims are its customer's",
+      "a move's records, reports and claims are its customer's",
       rows_are_customers(before, after),
     )
     proved require kept_rows_are_customers
@@ -205,6 +218,18 @@ pub State is saved_state.Stored {
     kept_pickup_is_covered =
       tx.keeps_rule("nothing is picked up without cover", pickup_is_covered(before, after))
     proved require kept_pickup_is_covered
+
+    kept_reports_are_fixed = tx.keeps_rule(
+      "what the customer reported is never edited or removed",
+      reports_are_fixed(before, after),
+    )
+    proved require kept_reports_are_fixed
+
+    kept_reported_by_customer = tx.keeps_rule(
+      "only its customer reports a move's damage",
+      reported_by_customer(before, after, tx),
+    )
+    proved require kept_reported_by_customer
 
     kept_decisions_stand =
       tx.keeps_rule("a decided claim never changes", decisions_stand(before, after))

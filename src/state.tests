@@ -1,10 +1,11 @@
 // These tests break each rule in `State.rules` on purpose. The routes never do, so nothing else
 // would notice if a rule were weakened or removed.
-import ./condition { Condition }
+import ./condition { Condition, Mark }
 import ./item { Item }
 import ./journey { Journey, Place }
 import ./person { Reason }
 import ./record { Entry }
+import ./report { Observation }
 import ./terms { Rate, Scale }
 
 const scale = Scale { minor: 10, moderate: 30, severe: 60 }
@@ -264,8 +265,8 @@ fn pickup_aged(age: Duration) -> Record {
   )
 }
 
-test "a move's records and claims are its customer's" {
-  rule = "a move's records and claims are its customer's"
+test "a move's records, reports and claims are its customer's" {
+  rule = "a move's records, reports and claims are its customer's"
   for (id, owner) in [("m", "bo"), ("no such move", "ann")] {
     expect broken_by(
       booked(),
@@ -278,6 +279,12 @@ test "a move's records and claims are its customer's" {
       owner,
       :customer,
       state => state.ledgers.put(id, Private(owner, Ledger(250))),
+    ) == rule
+    expect broken_by(
+      booked(),
+      owner,
+      :customer,
+      state => state.reports.put((id, 1), Private(owner, report_by(owner))),
     ) == rule
   }
 }
@@ -542,7 +549,7 @@ test "only an adjuster decides a claim, and the decision stands" {
 }
 
 test "a claim is decided as it was filed, even if the records would be valued otherwise today" {
-  ruined = Condition { marks: [condition.Mark { kind: :water, area: :inside, severity: :ruined }] }
+  ruined = Condition { marks: [Mark { kind: :water, area: :inside, severity: :ruined }] }
   records: List<Record> = [
     countersigned("ann", handover(:old_home, :truck, ruined)),
     signed_loss()[1],
@@ -590,4 +597,43 @@ test "a claim and its decision are dated when they're made" {
     expect saving_ledger(claiming(desk_lost), ledger, :adjuster)
       == "a decision names the adjuster who made it"
   }
+}
+
+const crack = Mark { kind: :crack, area: :front, severity: :severe }
+
+fn seen_by(id: Str) -> Observation { Observation(signed_by(id), "It's cracked.", [crack]) }
+
+fn report_by(id: Str) -> Report { Report { item: 1, reported: seen_by(id) } }
+
+// None stands for no report.
+fn saving_report(was: Report?, now: Report?, user_id: Str, role: Role) -> Text {
+  var before = booked()
+  if was is some(earlier) { before.reports.put(("m", 1), Private("ann", earlier)) }
+  broken_by(before, user_id, role, state => match now {
+    some(later) => state.reports.put(("m", 1), Private("ann", later))
+    none => state.reports.remove(("m", 1))
+  })
+}
+
+test "only its customer reports a move's damage" {
+  rule = "only its customer reports a move's damage"
+  expect saving_report(none, report_by("ann"), "ann", :customer) == ""
+  expect saving_report(none, report_by(each("ann", "bo")), "bo", each(Role.all)) == rule
+  expect saving_report(none, report_by("bo"), "ann", :customer) == rule
+
+  misdated = Observation { ..seen_by("ann"), at: Moment.epoch() + each(-1ms, 1ms) }
+  expect saving_report(none, Report { item: 1, reported: misdated }, "ann", :customer) == rule
+}
+
+test "what the customer reported is never edited or removed" {
+  made = report_by("ann")
+  later = each<Report?>(
+    none,
+    Report { ..made, item: 2 },
+    Report { ..made, reported: Observation { ..made.reported, reason: "Reworded." } },
+    Report { ..made, reported: Observation { ..made.reported, marks: [] } },
+  )
+
+  expect saving_report(made, later, "ann", each(Role.all))
+    == "what the customer reported is never edited or removed"
 }

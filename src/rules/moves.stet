@@ -15,6 +15,9 @@ inline fn rows_are_customers(before: State, after: State) -> Bool {
   after.records.all_changes(before.records, ((id, _), _, now) => {
     now is not some(record) or after.customer_of(id) == record.owner
   })
+    and after.reports.all_changes(before.reports, ((id, _), _, now) => {
+      now is not some(report) or after.customer_of(id) == report.owner
+    })
     and after.ledgers.all_changes(before.ledgers, (id, _, now) => {
       now is not some(ledger) or after.customer_of(id) == ledger.owner
     })
