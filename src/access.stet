@@ -261,6 +261,10 @@ pub fn MoveFile.add_report(self, edit state: State, take report: Report) -> Repo
   number
 }
 
+pub fn MoveFile.save_report(self, edit state: State, number: ReportNumber, take report: Report) {
+  state.reports.put((@id, number), Private(@customer(), report))
+}
+
 // It's none until the first claim is filed.
 pub fn MoveFile.ledger(self, state: State) -> Ledger? { @read(try state.ledgers.get(@id)) }
 

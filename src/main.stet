@@ -29,6 +29,7 @@ import ./access
 import ./privacy
 import ./routes/claims
 import ./routes/disputes
+import ./routes/inspections
 import ./routes/inventory
 import ./routes/moves
 import ./routes/people
@@ -51,6 +52,7 @@ fn add_routes(edit router: http.Router<Text>) {
   router.with(http.Options { cpu: 2s }, whole_move => {
     signing.add_routes(edit whole_move)
     reports.add_routes(edit whole_move)
+    inspections.add_routes(edit whole_move)
     claims.add_routes(edit whole_move)
     reviews.add_routes(edit whole_move)
 

@@ -7,9 +7,9 @@ import server/request_search
 import server/scenarios { anonymous, power_loss, start, wait }
 import server/two_worlds
 import ./scenes {
-  approve_claim, claim_for, delivered_move, deny_claim, enroll, full_value, hand_over, lost, office,
-  outcome, ready_move, refuse_record, report_on, rule_on_record, scratched, sign, with_server,
-  withdraw_record,
+  approve_claim, claim_for, delivered_move, deny_claim, enroll, find_on, full_value, hand_over,
+  lost, office, outcome, ready_move, refuse_record, report_as, report_on, rule_on_record, scratched,
+  sign, uphold, with_server, withdraw_record,
 }
 
 with scenarios
@@ -81,6 +81,8 @@ test "a withdrawal, a ruling, a claim and a decision each have the time of their
       ("claims/2", "filed.at", timed(() => claim_for(ann, [2]))),
       ("claims/1", "decided.at", timed(() => approve_claim(ann, 1))),
       ("claims/2", "decided.at", timed(() => deny_claim(ann, 2))),
+      ("reports/1", "reported.at", timed(() => report_on(ann, 3, ["minor chip top"]))),
+      ("reports/1", "finding.at", timed(() => find_on(ann, 1, []))),
     ]
 
     for (path, field, (began, ended)) in steps {
@@ -115,6 +117,7 @@ fn set_up_customer(name: Str) -> Customer {
   expect deny_claim(move, 1).status() == 200
   for item in [2, 3] { expect claim_for(move, [item]).status() == 201 }
   expect approve_claim(move, 2).status() == 200
+  uphold(move, 2, ["ruined water inside"])
   expect report_on(move, 1, ["severe crack back"]).status() == 201
 
   Customer {
@@ -123,6 +126,7 @@ fn set_up_customer(name: Str) -> Customer {
     staff_only: [
       "/people/*",
       "/disputes",
+      "/inspections",
       "/reviews",
       "POST DELETE /plans/*",
       "POST /moves",
@@ -130,10 +134,11 @@ fn set_up_customer(name: Str) -> Customer {
       "POST /moves/:id/records",
       "/moves/:id/records/:number/withdrawal",
       "/moves/:id/records/:number/ruling",
+      "/moves/:id/reports/:number/finding",
       "/moves/:id/claims/:number/approval",
       "/moves/:id/claims/:number/denial",
     ],
-    refused: [(move.crew, "/moves/:id/claims/*")],
+    refused: [(move.crew, "/moves/:id/claims/*"), (move.crew, "/moves/:id/reports/*")],
   }
 }
 
@@ -161,6 +166,19 @@ test "nobody else can tell that Ann has filed a claim" {
     expect outcome(bo.delete("{ann.path}/items/2")) == "403 wrong_role"
     expect outcome(bo.post("{ann.path}/records/2/withdrawal", `{"reason":"No."}`))
       == "403 wrong_role"
+  })
+}
+
+test "nobody else can tell that Ann has reported damage" {
+  set_time_limit(5m)
+  two_worlds.run(with_server, worlds => {
+    (ann, bo) = (delivered_move("ann", full_value), enroll("bo", "customer").client)
+    _ = worlds.secretly(owner: ann.customer, outsiders: [bo, ann.crew], () => {
+      report_on(ann, 1, ["minor dent top"])
+    })
+
+    expect report_as(bo, ann, 1, ["minor dent top"]).status() == 404
+    expect report_as(ann.crew, ann, 1, ["minor dent top"]).status() == 403
   })
 }
 

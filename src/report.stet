@@ -16,15 +16,24 @@ pub fn Observation.new(signature: Signature, reason: Reason, marks: Marks) -> Ob
 // A move's reports are numbered from 1, in the order that they were made.
 pub type ReportNumber = Int where it >= 1
 
-pub data Report { item: ItemNumber, reported: Observation }
+// The finding has the marks that an adjuster accepts as the mover's doing.
+pub data Report { item: ItemNumber, reported: Observation, finding: Observation? = none }
 
-pub type Status = open
+pub type Status = open | upheld | rejected
 pub Status is Json
 
-pub fn Report.status(self) -> Status { :open }
+pub fn Report.status(self) -> Status {
+  finding = @finding else return :open
+  if finding.marks.is_empty() { :rejected } else { :upheld }
+}
 
-// All that's known of one item since it was delivered.
+// One item's condition at delivery, after any ruling, and the reports on it since.
 pub data Unpacking { delivered: Condition, reports: List<Report> }
+
+pub fn Unpacking.condition(self) -> Condition {
+  found = @reports.filter_map(report => report.finding).flat_map(finding => finding.marks)
+  @delivered.with_marks(found) else panic("each finding's marks had room")
+}
 
 pub fn Unpacking.check_report(self, marks: [Mark]) {
   if @delivered.missing {
@@ -35,16 +44,26 @@ pub fn Unpacking.check_report(self, marks: [Mark]) {
     fail error.conflict("The item already has an open report.", code: "report_open")
   }
 
-  if marks.all(mark => has_as_bad(@delivered.marks, mark)) {
+  unpacked = @condition()
+  if marks.all(mark => has_as_bad(unpacked.marks, mark)) {
     fail error.conflict("The item is already known to have that damage.", code: "nothing_new")
   }
 
-  @check_has_room(marks)
+  check_has_room(unpacked, marks)
 }
 
-fn Unpacking.check_has_room(self, marks: [Mark]) {
+pub fn Report.decide(edit self, unpacked: Condition, take finding: Observation) {
+  if @finding is not none {
+    fail error.conflict("The report has been decided.", code: "already_decided")
+  }
+
+  check_has_room(unpacked, finding.marks)
+  @finding = finding
+}
+
+fn check_has_room(unpacked: Condition, marks: [Mark]) {
   error.check(
-    @delivered.with_marks(marks) is not none,
+    unpacked.with_marks(marks) is not none,
     "An item has at most {max_marks} marks.",
     code: "too_many_marks",
   )

@@ -215,6 +215,19 @@ pub fn report_as(caller: TestClient, booking: Booking, item: Int, marks: [Str]) 
   )
 }
 
+pub fn find_on(booking: Booking, report: Int, marks: [Str]) -> Reply {
+  booking.adjuster.post(
+    "{booking.path}/reports/{report}/finding",
+    "\{\"marks\":{marks_of(marks)},\"reason\":\"I went to see it.\"}",
+  )
+}
+
+// The customer reports these marks, and the adjuster finds the same.
+pub fn uphold(booking: Booking, item: Int, marks: [Str]) {
+  number = report_on(booking, item, marks).int_at("number")
+  expect find_on(booking, number, marks).text_at("status") == "upheld"
+}
+
 pub fn claim_for(booking: Booking, items: List<Int>) -> Reply {
   booking.customer.post("{booking.path}/claims", json.object().put("items", items).finish())
 }

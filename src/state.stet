@@ -11,7 +11,7 @@ import ./ledger { Claim, Ledger }
 import ./move { Move }
 import ./person { Person, Role, Signature, Statement }
 import ./record { Entry, Record }
-import ./report { Report }
+import ./report { Observation, Report }
 import ./terms { Amount, Plan, Terms }
 import ./valuation { Valuation }
 
@@ -40,11 +40,13 @@ pub RecordIndexes is store.Indexes<(Text, Int), Private<Record>> {
 }
 
 // `item` is a move's id and an item's number.
-pub data ReportIndexes { item: store.Index<(Text, Int)> }
+pub data ReportIndexes { item: store.Index<(Text, Int)>, open_since: store.Index<Moment> }
 
 pub ReportIndexes is store.Indexes<(Text, Int), Private<Report>> {
   fn add_keys(edit self, key: (Text, Int), stored: Private<Report>) {
     @item.add((key.0, stored.read_for_index(@item).item))
+    report = stored.read_for_index(@open_since)
+    if report.finding is none { @open_since.add(report.reported.at) }
   }
 }
 
@@ -230,6 +232,12 @@ pub State is saved_state.Stored {
       reported_by_customer(before, after, tx),
     )
     proved require kept_reported_by_customer
+
+    kept_found_by_adjuster = tx.keeps_rule(
+      "only an adjuster makes a finding, in their own name, and it stands",
+      found_by_adjuster(before, after, tx),
+    )
+    proved require kept_found_by_adjuster
 
     kept_decisions_stand =
       tx.keeps_rule("a decided claim never changes", decisions_stand(before, after))

@@ -5,7 +5,6 @@ import ./item { Item }
 import ./journey { Journey, Place }
 import ./person { Reason }
 import ./record { Entry }
-import ./report { Observation }
 import ./terms { Rate, Scale }
 
 const scale = Scale { minor: 10, moderate: 30, severe: 60 }
@@ -636,4 +635,21 @@ test "what the customer reported is never edited or removed" {
 
   expect saving_report(made, later, "ann", each(Role.all))
     == "what the customer reported is never edited or removed"
+}
+
+test "only an adjuster makes a finding, in their own name, and it stands" {
+  rule = "only an adjuster makes a finding, in their own name, and it stands"
+  open = report_by("ann")
+  upheld = Report { ..open, finding: seen_by("al") }
+  for role in Role.all {
+    expect saving_report(open, upheld, "al", role) == if role is :adjuster { "" } else { rule }
+  }
+
+  expect saving_report(open, upheld, "zed", :adjuster) == rule
+  expect saving_report(none, Report { ..open, finding: seen_by("ann") }, "ann", :customer) == rule
+  misdated = Observation { ..seen_by("al"), at: Moment.epoch() + each(-1ms, 1ms) }
+  expect saving_report(open, Report { ..open, finding: misdated }, "al", :adjuster) == rule
+
+  rejected = Report { ..open, finding: Observation { ..seen_by("al"), marks: [] } }
+  for later in [open, rejected] { expect saving_report(upheld, later, "al", :adjuster) == rule }
 }

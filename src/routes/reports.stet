@@ -17,10 +17,22 @@ pub fn add_routes(edit router: http.Router<Text>) {
   router.read("GET /moves/:id/reports/:number", show)
 }
 
-pub data ReportView is Json { number: Int, item: Int, status: Status, reported: Observation }
+pub data ReportView is Json {
+  number: Int,
+  item: Int,
+  status: Status,
+  reported: Observation,
+  finding: Observation?,
+}
 
 pub fn view(number: ReportNumber, report: Report) -> ReportView {
-  ReportView { number, item: report.item, status: report.status(), reported: report.reported }
+  ReportView {
+    number,
+    item: report.item,
+    status: report.status(),
+    reported: report.reported,
+    finding: report.finding,
+  }
 }
 
 type ReportedMarks = Marks where not it.is_empty(), "must have a mark"

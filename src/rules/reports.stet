@@ -18,3 +18,15 @@ inline fn reported_by_customer(before: State, after: State, tx: Tx) -> Bool {
       or (stored.owner == tx.user_id and reported.by == tx.user_id and reported.at == tx.now)
   })
 }
+
+inline fn found_by_adjuster(before: State, after: State, tx: Tx) -> Bool {
+  after.reports.all_changes(before.reports, (_, was, now) => {
+    finding_in(now) == finding_in(was)
+      or (finding_in(was) is none
+        and tx.role == Role.adjuster.number
+        and finding_in(now)?.by == tx.user_id
+        and finding_in(now)?.at == tx.now)
+  })
+}
+
+fn finding_in(stored: Private<Report>?) -> Observation? { contents(try stored).finding }
