@@ -14,7 +14,7 @@ import ./move { Move }
 import ./person { Role, Signature }
 import ./record { Record }
 import ./report { Report, ReportNumber }
-import ./state { database, is_valued_from, State }
+import ./state { database, State }
 
 pub fn sign_in(request: http.SignInRequest, office_tokens: config.Tokens) -> auth.SignIn<Text> {
   if auth.verify_token(request.bearer(), office_tokens) is some(proof) {
@@ -235,7 +235,7 @@ pub fn MoveFile.evidence(self, state: State) -> Evidence {
 
   claim if succeeds and state.journeys_have_two_ends() {
     every filed: Claim {
-      if is_valued_from(result.terms, result.pickup, result.delivery, filed)
+      if state.is_valued_from(@id, result.terms, result.pickup, result.delivery, filed)
           and state.supports(@id, filed) returns holds {
         holds
       }

@@ -1,6 +1,7 @@
 // What a claim is valued from: the plan's terms, and the records of the pickup and the delivery.
+// The findings on an item's reports add to what the delivery's record says.
 import error
-import ./condition { Condition, Difference }
+import ./condition { compare, Condition, Difference }
 import ./item { by_number, ItemNumber }
 import ./move { unknown_item }
 import ./record { Record }
@@ -47,40 +48,54 @@ pub fn Evidence.unpacking(self, number: ItemNumber, take reports: List<Report>) 
   Unpacking { delivered: @at_delivery(number), reports }
 }
 
+fn Evidence.at_pickup(self, number: ItemNumber) -> Condition {
+  @pickup.condition_of(number) else panic("the item is in the record")
+}
+
 fn Evidence.at_delivery(self, number: ItemNumber) -> Condition {
   @delivery.condition_of(number) else panic("the inventory is fixed at pickup")
 }
 
 // A claim's lines, one for each of these items.
-pub fn Evidence.value_all(self, numbers: [ItemNumber]) -> Map<ItemNumber, Valuation> {
+pub fn Evidence.value_all(
+  self,
+  numbers: [ItemNumber],
+  reports: Map<ItemNumber, List<Report>>,
+) -> Map<ItemNumber, Valuation> {
+  require every number in numbers { reports.has(number) }
+
   claim if numbers.all_distinct(number => number)
       and numbers.all(number => @pickup.entries.has(number)) {
     succeeds
   }
 
   claim if succeeds {
-    every number, line in result { value_between(@terms, @pickup, @delivery, number) == line }
+    every number, line in result {
+      reports.get(number) is some(on_item)
+        and value_between(@terms, @pickup, @delivery, number, on_item) == line
+    }
   }
 
   claim if succeeds {
     every number: ItemNumber { result.has(number) == numbers.has(number) }
   }
 
-  by_number(numbers.map(number => (number, @value(number))))
+  by_number(numbers.map(number => (number, @value(number, reports[number]))))
 }
 
-fn Evidence.value(self, number: ItemNumber) -> Valuation {
-  claim if succeeds { value_between(@terms, @pickup, @delivery, number) == result }
+fn Evidence.value(self, number: ItemNumber, reports: List<Report>) -> Valuation {
+  claim if succeeds {
+    value_between(@terms, @pickup, @delivery, number, reports) == result
+  }
 
   item = @pickup.item_of(number) else fail unknown_item(number)
-  at_pickup = @pickup.condition_of(number) else panic("the item is in the record")
-  valuation.value(@terms, item, at_pickup, @at_delivery(number))
+  unpacked = @unpacking(number, reports).condition()
+  valued = valuation.value(@terms, item, @at_pickup(number), unpacked)
+  if unpacked == @at_delivery(number) { valued } else { Valuation { ..valued, unpacked } }
 }
 
-// A claimed item's name, and what happened to it.
-pub fn Evidence.describe(self, number: ItemNumber) -> (Text, Difference) {
+// A claimed item's name, and what was known to have happened to it when it was claimed.
+pub fn Evidence.describe(self, number: ItemNumber, line: Valuation) -> (Text, Difference) {
   entry = @pickup.entries.get(number) else panic("a claimed item was picked up")
-  change =
-    @delivery.difference_since(@pickup, number) else panic("the inventory is fixed at pickup")
-  (entry.item.name, change)
+  (entry.item.name, compare(@at_pickup(number), line.unpacked else @at_delivery(number)))
 }

@@ -269,7 +269,10 @@ pub State is saved_state.Stored {
     tx.guard_rule("a move's deductible is its plan's", has_plans_deductible)
 
     is_valued = valued_from_records(before, after)
-    tx.guard_rule("a claim is valued from the binding records and the plan", is_valued)
+    tx.guard_rule(
+      "a claim is valued from the binding records, the findings and the plan",
+      is_valued,
+    )
 
     if not tx.skips_proof {
       proved require if before.is_valid() { has_two_ends }

@@ -445,7 +445,7 @@ fn signed_loss() -> List<Record> {
   [countersigned("ann"), countersigned("ann", lost_on(:truck, :new_home))]
 }
 
-const valued_rule = "a claim is valued from the binding records and the plan"
+const valued_rule = "a claim is valued from the binding records, the findings and the plan"
 
 test "a claim has the figures that the records and the plan give" {
   expect filing(signed_loss(), claiming(desk_lost)) == ""
@@ -652,4 +652,22 @@ test "only an adjuster makes a finding, in their own name, and it stands" {
 
   rejected = Report { ..open, finding: Observation { ..seen_by("al"), marks: [] } }
   for later in [open, rejected] { expect saving_report(upheld, later, "al", :adjuster) == rule }
+}
+
+test "a claim is valued from what an adjuster found, and not from what the customer reported" {
+  var state = journey_of([countersigned("ann"), countersigned("ann", handover(:truck, :new_home))])
+  (id, item, finding) = (each("m", "other"), each(1, 2), each(none, some(seen_by("al"))))
+  state.reports.put((id, 1), Private("ann", Report { item, reported: seen_by("ann"), finding }))
+  is_found = id == "m" and item == 1 and finding is not none
+
+  cracked = Valuation {
+    cover: 900,
+    percent_lost: 60,
+    amount: 540,
+    unpacked: Condition { marks: [crack] },
+  }
+
+  expect state.supports("m", claiming(cracked).claims[0]) == is_found
+  expect state.supports("m", claiming(desk_unharmed).claims[0]) != is_found
+  expect not state.supports("m", claiming(Valuation { ..cracked, unpacked: none }).claims[0])
 }

@@ -3,7 +3,14 @@ import ./condition { Condition, Mark, Severity }
 import ./item { Item }
 import ./terms { Amount, Money, Percent, Scale, Terms }
 
-pub data Valuation { cover: Amount, percent_lost: Percent, amount: Amount }
+// `unpacked` is the condition that was valued, if findings had changed it from the delivery's. A
+// claim keeps it, so that a later finding doesn't show there.
+pub data Valuation {
+  cover: Amount,
+  percent_lost: Percent,
+  amount: Amount,
+  unpacked: Condition? = none,
+}
 
 pub fn value(terms: Terms, item: Item, pickup: Condition, delivery: Condition) -> Valuation {
   require cover(terms, item) is not none

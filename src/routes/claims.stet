@@ -10,7 +10,7 @@ import /src/item { ItemNumber }
 import /src/ledger { ClaimNumber, Ledger, Split }
 import /src/move { max_items }
 import /src/person { Signature }
-import /src/state { database, is_valued_from, State }
+import /src/state { database, State }
 import /src/terms { Money }
 
 pub fn add_routes(edit router: http.Router<Text>) {
@@ -82,14 +82,15 @@ fn file_claim(caller: SignedIn<Text>, request: Request, id: Str, new: NewClaim) 
   database.write(request, caller, (state, tx) => {
     file = access.writer_for(tx).open(state, id, :file_claim)
     evidence = file.evidence(state)
-    lines = evidence.value_all(new.items)
+    reports = Map.of(new.items, item => (item, file.reports_on(state, item)))
+    lines = evidence.value_all(new.items, reports)
 
     var ledger = file.ledger(state) else Ledger(evidence.terms.deductible)
     number = ledger.file(lines, access.signature(tx))
 
     // These steps show the prover that the new claim has the figures that `State.rules` asks for.
     spec filed = ledger.claims[number - 1]
-    prove is_valued_from(evidence.terms, evidence.pickup, evidence.delivery, filed)
+    prove state.is_valued_from(file.id, evidence.terms, evidence.pickup, evidence.delivery, filed)
     prove if state.journeys_have_two_ends() and state.supports(file.id, filed) returns holds {
       holds
     }
@@ -142,7 +143,7 @@ pub fn claim_view(state: State, viewer: Viewer, id: Str, number: ClaimNumber) ->
   ledger = error.found(file.ledger(state))
   evidence = file.evidence(state)
   items = ledger.find(number).lines.map((item, valued) => {
-    (name, change) = evidence.describe(item)
+    (name, change) = evidence.describe(item, valued)
     Line {
       item,
       name,

@@ -1,9 +1,9 @@
 import tasks
-import server/scenarios
+import server/scenarios { power_loss, start }
 import /src/scenes {
-  claim_for, delivered_move, figures, full_value, hand_over, lost, move_of, outcome, ready_move,
-  record_as, refuse_record, released_value, rule_on_record, scratched, sign, with_server,
-  withdraw_record,
+  carry, claim_for, delivered_move, deny_claim, figures, find_on, full_value, hand_over, lost,
+  marked, move_of, outcome, ready_move, record_as, refuse_record, released_value, report_on,
+  rule_on_record, scratched, sign, sound, uphold, with_server, withdraw_record,
 }
 
 with scenarios
@@ -110,5 +110,73 @@ test "it's the ruling on a pickup that says which item was ruined" {
     expect hand_over(ann, "truck", "new_home", desk: lost, sofa: lost).status() == 201
     expect sign(ann, 2).status() == 200
     expect figures(claim_for(ann, [1, 2])) == "900.00 - 250.00 = 650.00"
+  })
+}
+
+test "a claim pays for what an adjuster found on unpacking, and the records stay as they were" {
+  with_server(() => {
+    ann = move_of([("Television", 1_200)])
+    carry(ann, [sound], [sound])
+    delivery = ann.customer.get("{ann.path}/records/2").body
+    expect ann.customer.get(ann.path).int_at("plan.terms.report_days") == 14
+    expect report_on(ann, 1, ["ruined crack front"]).int_at("number") == 1
+    expect ann.adjuster.get("/inspections").text_at("items.0.report.status") == "open"
+    expect outcome(report_on(ann, 1, ["ruined crack front"])) == "409 report_open"
+    expect find_on(ann, 1, ["severe crack front"]).text_at("status") == "upheld"
+    expect claim_for(ann, [1]).status() == 201
+
+    if each(false, true) {
+      power_loss()
+      start([])
+    }
+
+    report = ann.customer.get("{ann.path}/reports/1")
+    expect report.text_at("reported.marks.0.severity") == "ruined"
+    expect report.text_at("finding.marks.0.severity") == "severe"
+    expect ann.adjuster.get("/inspections").int_at("items.size") == 0
+    expect outcome(report_on(ann, 1, ["severe crack front"])) == "409 nothing_new"
+
+    shown = ann.customer.get("{ann.path}/claims/1")
+    expect figures(shown) == "720.00 - 250.00 = 470.00"
+    expect shown.text_at("items.0.change.marks.0.now") == "severe"
+    expect ann.customer.get("{ann.path}/records/2").body == delivery
+    expect ann.customer.get("{ann.path}/changes?from=1&to=2").int_at("items.size") == 0
+  })
+}
+
+test "a finding earns nothing for a mark that was as bad at pickup" {
+  with_server(() => {
+    ann = move_of([("Desk", 900)])
+    carry(ann, [marked(["severe scratch top"])], [sound])
+    uphold(ann, 1, ["severe scratch top", "minor stain inside"])
+    expect figures(claim_for(ann, [1])) == "90.00 - 90.00 = 0.00"
+  })
+}
+
+test "an open report earns nothing, and its finding leaves a filed claim as it was" {
+  with_server(() => {
+    ann = move_of([("Desk", 900)])
+    carry(ann, [sound], [marked(["moderate dent top"])])
+    expect report_on(ann, 1, ["severe crack back"]).status() == 201
+    expect claim_for(ann, [1]).json_at("amount") == "270.00"
+    filed = ann.customer.get("{ann.path}/claims/1").body
+
+    expect find_on(ann, 1, ["severe crack back"]).status() == 200
+    expect ann.customer.get("{ann.path}/claims/1").body == filed
+    expect outcome(claim_for(ann, [1])) == "409 already_claimed"
+    expect deny_claim(ann, 1).status() == 200
+    expect figures(claim_for(ann, [1])) == "810.00 - 250.00 = 560.00"
+  })
+}
+
+test "a rejection or a milder finding takes nothing off what was recorded at delivery" {
+  with_server(() => {
+    ann = move_of([("Sofa", 2_000), ("Desk", 900)])
+    carry(ann, [sound, sound], [lost, marked(["severe crack top"])])
+    expect report_on(ann, 2, ["ruined crack top"]).status() == 201
+    expect find_on(ann, 1, []).text_at("status") == "rejected"
+    expect report_on(ann, 2, ["ruined crack top"]).int_at("number") == 2
+    expect find_on(ann, 2, ["minor crack top"]).text_at("status") == "upheld"
+    expect claim_for(ann, [2]).json_at("amount") == "540.00"
   })
 }

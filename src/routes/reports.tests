@@ -1,9 +1,9 @@
 import tasks
 import server/scenarios { day, wait }
 import /src/scenes {
-  battered, carry, delivered_move, enroll, full_value, lost, marked, marks_of, move_of, office,
-  outcome, record_as, refuse_record, report_as, report_on, rule_on_record, sign, sound,
-  with_report_days, with_server,
+  battered, carry, claim_for, delivered_move, enroll, find_on, full_value, lost, marked, marks_of,
+  move_of, office, outcome, record_as, refuse_record, report_as, report_on, rule_on_record, sign,
+  sound, with_report_days, with_server,
 }
 
 with scenarios
@@ -73,6 +73,10 @@ test "the days to report start when the later record is settled" {
     expect outcome(report_on(ann, 1, ["severe crack back"])) == "201"
     wait(1m)
     expect outcome(report_on(ann, 2, ["severe crack back"])) == "409 too_late"
+
+    wait(day * 30)
+    expect outcome(find_on(ann, 1, ["severe crack back"])) == "200"
+    expect claim_for(ann, [1, 2]).json_at("amount") == "540.00"
   })
 }
 

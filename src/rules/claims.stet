@@ -97,8 +97,8 @@ fn filed_count(stored: Private<Ledger>?) -> Size {
   if stored is some(ledger) { contents(ledger).claims.size } else { 0 }
 }
 
-// It's enough to test a claim as it's filed, since other rules keep its figures, the plan and the
-// closed records from changing.
+// It's enough to test a claim as it's filed, since other rules keep its figures, the plan, the
+// closed records and the findings from changing.
 inline fn valued_from_records(before: State, after: State) -> Bool {
   after.ledgers.all_changes(before.ledgers, (id, was, now) => {
     now is not some(later)
@@ -117,7 +117,7 @@ pub fn State.supports(self, id: Text, filed: Claim) -> Bool {
   (first, last) = @ends_of(id) else return false
   is_supported = @records.read((id, first), pickup => {
     @records.read((id, last), delivery => {
-      is_valued_from(plan.terms, contents(pickup), contents(delivery), filed)
+      @is_valued_from(id, plan.terms, contents(pickup), contents(delivery), filed)
     }) == true
   })
 
@@ -142,26 +142,43 @@ fn State.ends_of(self, id: Text) -> (Int, Int)? {
   (pickup.1, delivery.1)
 }
 
-pub fn is_valued_from(terms: Terms, pickup: Record, delivery: Record, filed: Claim) -> Bool {
+pub fn State.is_valued_from(
+  self,
+  id: Text,
+  terms: Terms,
+  pickup: Record,
+  delivery: Record,
+  filed: Claim,
+) -> Bool {
   pickup.closing is some(:countersigned(_) | :ruled(_))
     and delivery.closing is some(:countersigned(_) | :ruled(_))
-    and filed.lines.all((number, line) => value_between(terms, pickup, delivery, number) == line)
+    and filed.lines.all(
+      (number, line) => value_between(terms, pickup, delivery, number, @reports_on(id, number))
+        == line
+    )
     and filed.amount == filed.lines.values().sum(line => line.amount)
 }
 
+pub fn State.reports_on(self, id: Text, item: ItemNumber) -> List<Report> {
+  @reports.all_with_key(it => it.item, (id, item)).values().map(stored => contents(stored))
+}
+
+// Only the reports' findings count, and not what the customer said.
 pub fn value_between(
   terms: Terms,
   pickup: Record,
   delivery: Record,
   number: ItemNumber,
+  reports: List<Report>,
 ) -> Valuation? {
   (sent, arrived) = (try pickup.entries.get(number), try delivery.entries.get(number))
   item = Item { ..sent.item, weight_lb: pickup.ruled_weights.get(number) else sent.item.weight_lb }
   if valuation.cover(terms, item) is none { return none }
-  valuation.value(
-    terms,
-    item,
-    pickup.corrections.get(number) else sent.condition,
-    delivery.corrections.get(number) else arrived.condition,
-  )
+
+  delivered = delivery.corrections.get(number) else arrived.condition
+  found = reports.filter_map(report => report.finding).flat_map(finding => finding.marks)
+  unpacked = try delivered.with_marks(found)
+  valued =
+    valuation.value(terms, item, pickup.corrections.get(number) else sent.condition, unpacked)
+  if unpacked == delivered { valued } else { Valuation { ..valued, unpacked } }
 }
