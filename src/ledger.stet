@@ -36,13 +36,15 @@ spec fn Claim.approved_cents(self) -> Int {
   if @decision is some(:approved(_, _)) { @amount.units } else { 0 }
 }
 
-// `holders` says which claim each item is in. A denied claim lets go of its items, so that the
-// customer can claim some of them again.
-pub type Ledger {
-  pub readonly deductible: Amount,
-  pub readonly claims: List<Claim> = [],
-  holders: Map<ItemNumber, ClaimNumber> = Map(),
+fn Claim.allowed_for(self, item: ItemNumber) -> Amount {
+  if @decision is some(:approved(_, _)) and @lines.get(item) is some(line) {
+    line.amount
+  } else {
+    0
+  }
 }
+
+pub type Ledger { pub readonly deductible: Amount, pub readonly claims: List<Claim> = [] }
   // However the losses are divided into claims, and in whatever order those are approved, the
   // company pays what it approved less one deductible, and the customer bears the rest.
   claim @claims.sum(one => one.paid().units)
@@ -50,21 +52,26 @@ pub type Ledger {
   claim @claims.sum(one => one.borne().units)
     == min(@claims.sum(one => one.approved_cents()), @deductible.units)
 
-  // allow(slow-guard): it visits each line of each claim once.
+  // An item's claims are decided one at a time, and each takes off what the earlier ones allowed.
+  // allow(slow-guard): it's only run when a ledger is loaded.
   claim every i in 0..@claims.size {
-    @claims[i].decision is some(:denied(_)) or every item, _ in @claims[i].lines {
-      @holders.get(item) is some(holder) and holder == i + 1
+    @claims[i].decision is some(:denied(_)) or every item, line in @claims[i].lines {
+      line.already_allowed.units == @claims[..i].sum(one => one.allowed_for(item).units)
+        and every j in 0..i {
+          @claims[j].decision is not none or not @claims[j].lines.has(item)
+        }
     }
   }
 
-pub Ledger is store.Row
+pub Ledger is store.Row { removed = ["holders"] }
 pub Ledger is Equal
 
-pub proof fn no_item_is_paid_twice(ledger: Ledger, first: Size, second: Size, item: ItemNumber) {
-  require first < second < ledger.claims.size
-  require ledger.claims[first].lines.has(item) and ledger.claims[second].lines.has(item)
+// Up to and including any approved claim, an item has earned just what that claim valued it at.
+pub proof fn no_damage_is_paid_twice(ledger: Ledger, at: Size, item: ItemNumber, whole: Valuation) {
+  require at < ledger.claims.size and ledger.claims[at].decision is some(:approved(_, _))
+  require ledger.claims[at].lines.get(item) is some(line) and line.is_rest_of(whole)
 
-  claim ledger.claims[first].paid() == 0 or ledger.claims[second].paid() == 0
+  claim ledger.claims[..at + 1].sum(one => one.allowed_for(item).units) == whole.amount.units
 }
 
 pub fn Ledger.new(deductible: Amount) -> Ledger { Ledger { deductible } }
@@ -77,41 +84,55 @@ pub fn Ledger.split(self, amount: Total) -> Split {
   Split { deducted, payout: amount - deducted }
 }
 
-pub fn Ledger.file(
-  edit self,
-  take lines: Map<ItemNumber, Valuation>,
-  filed: Signature,
-) -> ClaimNumber {
+// `valued` is what all of each item's damage is worth.
+pub fn Ledger.file(edit self, valued: Map<ItemNumber, Valuation>, filed: Signature) -> ClaimNumber {
   claim @deductible == old @deductible
   claim if succeeds {
     result == @claims.size == old @claims.size + 1
-      and identical(@claims[result - 1].lines, old lines)
-      and @claims[result - 1].amount == (old lines).values().sum(line => line.amount)
+      and are_rests_of(@claims[result - 1].lines, valued)
+      and @claims[result - 1].amount == @claims[result - 1].lines.values().sum(line => line.amount)
       and @claims[result - 1].filed == filed
       and @claims[result - 1].decision is none
   }
 
   claim every i in 0..old @claims.size { identical(@claims[i], (old @claims)[i]) }
 
-  items = lines.keys()
-  if items.first_where(item => @holders.has(item)) is some(item) {
+  var lines = Map<ItemNumber, Valuation>()
+  for item, whole in valued { lines[item] = @rest_of(item, whole) }
+
+  amount = lines.values().sum(line => line.amount)
+  @claims.push(Claim { lines, amount, filed })
+  @claims.size
+}
+
+spec fn are_rests_of(
+  lines: Map<ItemNumber, Valuation>,
+  valued: Map<ItemNumber, Valuation>,
+) -> Bool {
+  every item: ItemNumber {
+    if lines.get(item) is some(line) {
+      valued.get(item) is some(whole) and line.is_rest_of(whole)
+    } else {
+      not valued.has(item)
+    }
+  }
+}
+
+fn Ledger.rest_of(self, item: ItemNumber, whole: Valuation) -> Valuation {
+  allowed = @claims.sum(one => one.allowed_for(item))
+  is_claimed = @claims.any(
+    one => one.lines.has(item) and match one.decision {
+      none => true
+      some(:approved(_, _)) => whole.amount <= allowed
+      some(:denied(_)) => false
+    }
+  )
+
+  if is_claimed {
     fail error.conflict("Item {item} has already been claimed.", code: "already_claimed")
   }
 
-  number = @claims.size + 1
-  amount = lines.values().sum(line => line.amount)
-  hold(edit @holders, items, number)
-  @claims.push(Claim { lines, amount, filed })
-  number
-}
-
-fn hold(edit holders: Map<ItemNumber, ClaimNumber>, items: [ItemNumber], number: ClaimNumber) {
-  claim every item in items { holders.get(item) == number }
-  claim every other: ItemNumber {
-    items.has(other) or holders.get(other) == (old holders).get(other)
-  }
-
-  for item in items { holders[item] = number }
+  Valuation { ..whole, amount: whole.amount - allowed, already_allowed: allowed }
 }
 
 // The deductible comes off here and not at filing, so a claim that's denied uses none of it.
@@ -136,7 +157,6 @@ pub fn Ledger.deny(edit self, number: ClaimNumber, denial: Statement) {
 
   @check_pending(number)
   @claims[number - 1].decision = :denied(denial)
-  @holders.retain((_, holder) => holder != number)
 }
 
 spec fn Ledger.is_pending(self, number: ClaimNumber) -> Bool {

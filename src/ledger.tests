@@ -15,6 +15,22 @@ test "the deductible comes off once, across claims and in the order of approval"
     == ["150.00 750.00", "100.00 0.00", "0.00 40.00"]
 }
 
+test "an item that was approved, even for nothing, is claimed again only for more" {
+  first = each<Amount>(0, 100)
+  var ledger = Ledger(0)
+  ledger.approve(ledger.file(Map.of_pairs([lost(1, first)]), signed()), signed())
+  ledger.deny(ledger.file(Map.of_pairs([lost(1, 101)]), signed()), signed().because("No."))
+  for amount in [first, 0] {
+    expect ledger.file(Map.of_pairs([lost(1, amount)]), signed()) fails error.Error {
+      status: 409,
+      ..,
+    }
+  }
+
+  expect ledger.file(Map.of_pairs([lost(1, first + 0.01)]), signed()) == 3
+  expect ledger.claims[2].amount == 0.01 and ledger.claims[2].lines[1].already_allowed == first
+}
+
 // With so few items and claims, random steps often name the same one.
 type Few = Int where 1 <= it <= 4
 type Cents = Int where 0 <= it <= 500
@@ -33,16 +49,18 @@ test "a ledger agrees with a plain list of claims" (deductible: Cents, steps: Li
   for step in steps {
     match step {
       :file(lines) => {
-        is_taken = lines.any(
-          ((item, _)) => model.any(one => one.standing is not :denied and one.cents.has(item))
-        )
+        wholes = Map.of(lines, ((item, cents)) => (Int(item), Int(cents)))
+        var rests = Map<Int, Int>(), is_taken = false
+        for item, cents in wholes {
+          earlier = model.filter(one => one.standing is not :denied and one.cents.has(item))
+          rest = cents - earlier.sum(one => one.cents[item])
+          if earlier.any(one => one.standing is :pending or rest <= 0) { is_taken = true }
+          rests[item] = rest
+        }
+
         valued = Map.of_pairs(lines.map(((item, cents)) => lost(item, Money.units(cents))))
         expect is_refused(() => { _ = ledger.file(valued, signed()) }) == is_taken
-        if not is_taken {
-          model.push(ModelClaim {
-            cents: Map.of(lines, ((item, cents)) => (Int(item), Int(cents))),
-          })
-        }
+        if not is_taken { model.push(ModelClaim { cents: rests }) }
       }
       :approve(number) => {
         is_pending = model.get(number - 1)?.standing == :pending

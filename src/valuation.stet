@@ -3,13 +3,24 @@ import ./condition { Condition, Mark, Severity }
 import ./item { Item }
 import ./terms { Amount, Money, Percent, Scale, Terms }
 
+// In a claim, `amount` is what's left after `already_allowed`, which is what the item's approved
+// lines added up to when it was filed.
+//
 // `unpacked` is the condition that was valued, if findings had changed it from the delivery's. A
 // claim keeps it, so that a later finding doesn't show there.
 pub data Valuation {
   cover: Amount,
   percent_lost: Percent,
   amount: Amount,
+  already_allowed: Amount = 0,
   unpacked: Condition? = none,
+}
+
+pub fn Valuation.is_rest_of(self, whole: Valuation) -> Bool {
+  @already_allowed + @amount == whole.amount
+    and @cover == whole.cover
+    and @percent_lost == whole.percent_lost
+    and @unpacked == whole.unpacked
 }
 
 pub fn value(terms: Terms, item: Item, pickup: Condition, delivery: Condition) -> Valuation {

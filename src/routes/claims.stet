@@ -129,6 +129,7 @@ pub data Line {
   change: Difference,
   cover: Money,
   percent_lost: Int,
+  already_allowed: Money,
   amount: Money,
 }
 
@@ -150,6 +151,7 @@ pub fn claim_view(state: State, viewer: Viewer, id: Str, number: ClaimNumber) ->
       change,
       cover: valued.cover,
       percent_lost: valued.percent_lost,
+      already_allowed: valued.already_allowed,
       amount: valued.amount,
     }
   })

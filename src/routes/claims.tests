@@ -1,12 +1,23 @@
 import tasks
 import server/scenarios { power_loss, start }
 import /src/scenes {
-  carry, claim_for, delivered_move, deny_claim, figures, find_on, full_value, hand_over, lost,
-  marked, move_of, outcome, ready_move, record_as, refuse_record, released_value, report_on,
-  rule_on_record, scratched, sign, sound, uphold, with_server, withdraw_record,
+  approve_claim, Booking, carry, claim_for, delivered_move, deny_claim, figures, find_on,
+  full_value, hand_over, lost, marked, move_of, outcome, ready_move, record_as, refuse_record,
+  released_value, report_on, rule_on_record, scratched, sign, sound, uphold, with_server,
+  withdraw_record,
 }
 
 with scenarios
+
+// The figures on a claim's first line, and the kinds of damage that it shows.
+fn first_line(booking: Booking, number: Int) -> Text {
+  shown = booking.customer.get("{booking.path}/claims/{number}")
+  percent = shown.int_at("items.0.percent_lost")
+  (allowed, amount) = (shown.json_at("items.0.already_allowed"), shown.json_at("items.0.amount"))
+  marks = "items.0.change.marks"
+  kinds = List.filled_by(shown.int_at("{marks}.size"), i => shown.text_at("{marks}.{i}.kind"))
+  "{percent}% - {allowed} = {amount} for {kinds.join(", ")}"
+}
 
 test "a claim is valued from the records, and a scratch from the first day earns nothing" {
   with_server(() => {
@@ -166,6 +177,7 @@ test "an open report earns nothing, and its finding leaves a filed claim as it w
     expect outcome(claim_for(ann, [1])) == "409 already_claimed"
     expect deny_claim(ann, 1).status() == 200
     expect figures(claim_for(ann, [1])) == "810.00 - 250.00 = 560.00"
+    expect first_line(ann, 2) == "90% - 0.00 = 810.00 for dent, crack"
   })
 }
 
@@ -178,5 +190,47 @@ test "a rejection or a milder finding takes nothing off what was recorded at del
     expect report_on(ann, 2, ["ruined crack top"]).int_at("number") == 2
     expect find_on(ann, 2, ["minor crack top"]).text_at("status") == "upheld"
     expect claim_for(ann, [2]).json_at("amount") == "540.00"
+  })
+}
+
+test "an item is claimed again for what each finding adds, and the deductible comes off once" {
+  with_server(() => {
+    ann = move_of([("Desk", 900)])
+    carry(ann, [sound], [marked(["moderate dent top"])])
+    expect claim_for(ann, [1]).status() == 201
+    expect figures(approve_claim(ann, 1)) == "270.00 - 250.00 = 20.00"
+    expect outcome(claim_for(ann, [1])) == "409 already_claimed"
+
+    uphold(ann, 1, ["severe dent top", "minor chip left"])
+    expect claim_for(ann, [1]).status() == 201
+    expect figures(approve_claim(ann, 2)) == "360.00 - 0.00 = 360.00"
+
+    uphold(ann, 1, ["ruined water inside"])
+    expect claim_for(ann, [1]).status() == 201
+    power_loss()
+    start([])
+    expect approve_claim(ann, 3).status() == 200
+    expect ann.customer.get("{ann.path}/claims").json_at("payout") == "650.00"
+    expect [1, 2, 3].map(number => first_line(ann, number)) == [
+      "30% - 0.00 = 270.00 for dent",
+      "70% - 270.00 = 360.00 for dent, chip",
+      "100% - 630.00 = 270.00 for dent, chip, water",
+    ]
+
+    uphold(ann, 1, ["severe crack back"])
+    expect outcome(claim_for(ann, [1])) == "409 already_claimed"
+  })
+}
+
+test "two claims for an item are rounded as one would be" {
+  with_server(() => {
+    ann = ready_move("ann", released_value.replace("0.60", "0.61"))
+    carry(ann, [sound, sound, sound], [sound, sound, marked(["minor chip top"])])
+    expect claim_for(ann, [3]).json_at("amount") == "0.31"
+    expect approve_claim(ann, 1).status() == 200
+    uphold(ann, 3, ["minor malfunction inside"])
+    expect claim_for(ann, [3]).json_at("amount") == "0.30"
+    expect approve_claim(ann, 2).status() == 200
+    expect ann.customer.get("{ann.path}/claims").json_at("payout") == "0.61"
   })
 }

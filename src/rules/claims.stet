@@ -142,6 +142,7 @@ fn State.ends_of(self, id: Text) -> (Int, Int)? {
   (pickup.1, delivery.1)
 }
 
+// A claim on `Ledger` says what each line's `already_allowed` has to be.
 pub fn State.is_valued_from(
   self,
   id: Text,
@@ -152,10 +153,10 @@ pub fn State.is_valued_from(
 ) -> Bool {
   pickup.closing is some(:countersigned(_) | :ruled(_))
     and delivery.closing is some(:countersigned(_) | :ruled(_))
-    and filed.lines.all(
-      (number, line) => value_between(terms, pickup, delivery, number, @reports_on(id, number))
-        == line
-    )
+    and filed.lines.all((number, line) => {
+      value_between(terms, pickup, delivery, number, @reports_on(id, number)) is some(whole)
+        and line.is_rest_of(whole)
+    })
     and filed.amount == filed.lines.values().sum(line => line.amount)
 }
 
