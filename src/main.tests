@@ -152,20 +152,30 @@ test "no sequence of requests breaks a rule" (seed: request_search.Seed) {
   request_search.run(with_server, seed, set_up_customer)
 }
 
+// Another customer and the crew try the writes for which `two_worlds` can't find arguments.
+fn pry_into(ann: scenes.Booking, bo: scenarios.TestClient) {
+  expect bo.post("{ann.path}/records/1/refusal", `{"reason":"No."}`).status() == 404
+  expect outcome(ann.crew.post("{ann.path}/records/1/refusal", `{"reason":"No."}`))
+    == "403 wrong_role"
+  expect outcome(ann.crew.delete("{ann.path}/items/2")) == "409 picked_up"
+  expect outcome(withdraw_record(ann, 2)) == "409 record_closed"
+  expect outcome(bo.delete("{ann.path}/items/2")) == "403 wrong_role"
+  expect outcome(bo.post("{ann.path}/records/2/withdrawal", `{"reason":"No."}`)) == "403 wrong_role"
+  expect report_as(bo, ann, 1, ["minor dent top"]).status() == 404
+  expect outcome(report_as(ann.crew, ann, 1, ["minor dent top"])) == "403 wrong_role"
+  for outsider in [bo, ann.crew] {
+    expect outcome(outsider.post("{ann.path}/reports/1/finding", `{"reason":"No.","marks":[]}`))
+      == "403 wrong_role"
+  }
+}
+
 test "nobody else can tell that Ann has filed a claim" {
   set_time_limit(5m)
   two_worlds.run(with_server, worlds => {
     (ann, bo) = (delivered_move("ann", full_value), enroll("bo", "customer").client)
     outsiders = [bo, ann.crew, anonymous()]
     _ = worlds.secretly(owner: ann.customer, outsiders: outsiders, () => claim_for(ann, [2]))
-    expect bo.post("{ann.path}/records/1/refusal", `{"reason":"No."}`).status() == 404
-    expect outcome(ann.crew.post("{ann.path}/records/1/refusal", `{"reason":"No."}`))
-      == "403 wrong_role"
-    expect outcome(ann.crew.delete("{ann.path}/items/2")) == "409 picked_up"
-    expect outcome(withdraw_record(ann, 2)) == "409 record_closed"
-    expect outcome(bo.delete("{ann.path}/items/2")) == "403 wrong_role"
-    expect outcome(bo.post("{ann.path}/records/2/withdrawal", `{"reason":"No."}`))
-      == "403 wrong_role"
+    pry_into(ann, bo)
   })
 }
 
@@ -177,8 +187,7 @@ test "nobody else can tell that Ann has reported damage" {
       report_on(ann, 1, ["minor dent top"])
     })
 
-    expect report_as(bo, ann, 1, ["minor dent top"]).status() == 404
-    expect report_as(ann.crew, ann, 1, ["minor dent top"]).status() == 403
+    pry_into(ann, bo)
   })
 }
 

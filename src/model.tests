@@ -3,8 +3,8 @@
 import json
 import server/scenarios
 import ./scenes {
-  approve_claim, Booking, claim_for, full_value, ready_move, record_as, refuse_record,
-  released_value, rule_on_record, sign, sound, with_server, withdraw_as,
+  approve_claim, Booking, carry, claim_for, deny_claim, full_value, outcome, ready_move, record_as,
+  refuse_record, released_value, rule_on_record, sign, sound, with_server, withdraw_as,
 }
 
 // How bad a scratch and a dent are on an item's top, where 0 is none at all.
@@ -16,6 +16,10 @@ const percents = [0, 10, 30, 60, 100]
 
 fn Look.body(self) -> Text {
   :seen(scratch, dent) = self else return `{"missing":true}`
+  "\{\"marks\":{marks_body(scratch, dent)}}"
+}
+
+fn marks_body(scratch: Grade, dent: Grade) -> Text {
   marks = [("scratch", scratch), ("dent", dent)]
     .filter(((_, grade)) => grade > 0)
     .map(
@@ -25,7 +29,7 @@ fn Look.body(self) -> Text {
         .put("severity", severities[grade])
         .finish()
     )
-  "\{\"marks\":[{marks.join(",")}]}"
+  "[{marks.join(",")}]"
 }
 
 fn percent_owed(pickup: Look, delivery: Look) -> Int {
@@ -165,5 +169,108 @@ test "whatever becomes of the records, the payout is the model's" (
     cents = (cover * percent_owed(standing[0].sofa, standing[standing.size - 1].sofa) + 50) / 100
     expect claim_for(move, [1, 2, 3]).json_at("amount") == dollars(cents)
     expect approve_claim(move, 1).json_at("payout") == dollars(max(cents - deductible, 0))
+  })
+}
+
+// What becomes of the sofa after delivery. A finding is on the latest report, and a decision is on
+// the latest claim.
+type LaterStep = report(Grade, Grade) | find(Grade, Grade) | file | approve | deny | wait_a_week
+
+data Sofa {
+  pickup: Look,
+  unpacked: Look,
+  weeks: Int = 0,
+  reports: Int = 0,
+  is_report_open: Bool = false,
+  claims_shown: List<Text> = [],
+  pending_cents: Int? = none,
+  approved_cents: List<Int> = [],
+}
+
+fn Sofa.owed_cents(self) -> Int { 2_000 * percent_owed(@pickup, @unpacked) }
+
+fn Sofa.report_outcome(self, scratch: Grade, dent: Grade) -> Text {
+  if @weeks >= 2 { return "409 too_late" }
+  :seen(known_scratch, known_dent) = @unpacked else return "409 item_missing"
+  if @is_report_open { return "409 report_open" }
+  if scratch > known_scratch or dent > known_dent { "201" } else { "409 nothing_new" }
+}
+
+fn Sofa.report(edit self, move: Booking, scratch: Grade, dent: Grade) {
+  body = "\{\"item\":2,\"reason\":\"So.\",\"marks\":{marks_body(scratch, dent)}}"
+  reply = move.customer.post("{move.path}/reports", body)
+  if scratch + dent == 0 {
+    expect reply.status() == 400
+  } else {
+    expect outcome(reply) == @report_outcome(scratch, dent)
+  }
+
+  if reply.status() == 201 {
+    @reports += 1
+    @is_report_open = true
+  }
+}
+
+fn Sofa.find(edit self, move: Booking, scratch: Grade, dent: Grade) {
+  body = "\{\"reason\":\"So.\",\"marks\":{marks_body(scratch, dent)}}"
+  reply = move.adjuster.post("{move.path}/reports/{@reports}/finding", body)
+  if agree(reply, @is_report_open) and @unpacked is :seen(known_scratch, known_dent) {
+    @unpacked = :seen(max(scratch, known_scratch), max(dent, known_dent))
+    @is_report_open = false
+  }
+}
+
+fn Sofa.file(edit self, move: Booking) {
+  (reply, cents) = (claim_for(move, [2]), @owed_cents() - @approved_cents.sum())
+  if @pending_cents is not none or (cents <= 0 and not @approved_cents.is_empty()) {
+    expect outcome(reply) == "409 already_claimed"
+  } else {
+    expect reply.json_at("amount") == dollars(cents)
+    @pending_cents = cents
+    @claims_shown.push(lines_shown(move, @claims_shown.size + 1))
+  }
+}
+
+fn lines_shown(move: Booking, number: Int) -> Text {
+  move.customer.get("{move.path}/claims/{number}").json_at("items")
+}
+
+fn Sofa.take_step(edit self, move: Booking, step: LaterStep) {
+  match step {
+    :report(scratch, dent) => @report(move, scratch, dent)
+    :find(scratch, dent) => @find(move, scratch, dent)
+    :file => @file(move)
+    :approve => if agree(approve_claim(move, @claims_shown.size), @pending_cents is not none) {
+      @approved_cents.push(@pending_cents.take() else panic("it's pending"))
+    }
+    :deny => if agree(deny_claim(move, @claims_shown.size), @pending_cents is not none) {
+      @pending_cents = none
+    }
+    :wait_a_week => {
+      scenarios.wait(168h)
+      @weeks += 1
+    }
+  }
+}
+
+test "however an item is reported and claimed, it earns what one claim for all of it would" (
+  pickup: Look,
+  delivery: Look,
+  steps: List<LaterStep>,
+) with scenarios {
+  set_time_limit(120s)
+  with_server(() => {
+    move = ready_move("ann", full_value)
+    carry(move, [sound, pickup.body(), sound], [sound, delivery.body(), sound])
+    var sofa = Sofa { pickup, unpacked: delivery }
+    for step in steps { sofa.take_step(move, step) }
+
+    // Random steps seldom get as far as claiming again, so every run ends with that.
+    ending: List<LaterStep> = [:file, :report(4, 4), :find(2, 3), :approve, :file, :approve]
+    for step in ending { sofa.take_step(move, step) }
+
+    expect move.customer.get("{move.path}/claims").json_at("payout")
+      == dollars(max(sofa.owed_cents() - 25_000, 0))
+    for i, shown in sofa.claims_shown { expect lines_shown(move, i + 1) == shown }
   })
 }
