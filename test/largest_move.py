@@ -31,13 +31,25 @@ def call(token, method, path, body=None):
     with urllib.request.urlopen(request, timeout=60) as response:
         reply = response.read()
 
-    route = method + " " + re.sub(r"/[0-9a-f]+(?=/|$)", "/*", path)
+    route = method + " " + re.sub(r"/[0-9a-f]+(?=/|$)", "/*", path.partition("?")[0])
     slowest[route] = max(slowest.get(route, 0), time.monotonic() - began)
     return json.loads(reply) if reply else None
 
 
+def all_pages(token, path):
+    items, cursor = [], ""
+    while cursor is not None:
+        page = call(token, "GET", f"{path}?limit=200&from={cursor}")
+        items, cursor = items + page["items"], page["next"]
+    return items
+
+
+def marks_of(kinds, severity):
+    return [{"kind": kind, "area": area, "severity": severity} for kind in kinds for area in AREAS]
+
+
 def conditions(kinds):
-    marks = [{"kind": kind, "area": area, "severity": "moderate"} for kind in kinds for area in AREAS]
+    marks = marks_of(kinds, "moderate")
     return [{"item": item, "condition": {"marks": marks, "remark": WIDE * 200}} for item in ITEMS]
 
 
@@ -100,6 +112,29 @@ def claim(move, customer, adjuster):
         call(adjuster, "POST", f"{move}/claims/{pending['number']}/approval")
 
 
+def unpack(move, customer, crew, adjuster):
+    """Every item is approved for nothing, and then some are found ruined and claimed again."""
+    kinds = ["scratch", "dent", "chip", "crack"]
+    for number, (source, to) in enumerate([("old_home", "truck"), ("truck", "new_home")], 1):
+        call(crew, "POST", f"{move}/records", {"from": source, "to": to, "items": conditions(kinds)})
+        call(customer, "POST", f"{move}/records/{number}/countersignature")
+    call(customer, "POST", f"{move}/claims", {"items": list(ITEMS)})
+    call(adjuster, "POST", f"{move}/claims/1/approval")
+
+    # With REPORTS=2000 every item is reported.
+    reported = list(ITEMS[: int(os.environ.get("REPORTS", 200))])
+    seen = {"marks": marks_of(kinds, "ruined"), "reason": WIDE * 2000}
+    for item in reported:
+        call(customer, "POST", f"{move}/reports", {"item": item, **seen})
+    assert len(all_pages(adjuster, "/inspections")) == len(reported)
+    for number in reported:
+        call(adjuster, "POST", f"{move}/reports/{number}/finding", seen)
+    assert [report["item"] for report in all_pages(customer, f"{move}/reports")] == reported
+
+    call(customer, "POST", f"{move}/claims", {"items": reported})
+    assert call(adjuster, "POST", f"{move}/claims/2/approval")["amount"] == len(reported) * 10_000_000
+
+
 server = start()
 try:
     person, crew, adjuster = enroll("customer"), enroll("crew")["token"], enroll("adjuster")["token"]
@@ -108,11 +143,15 @@ try:
     deliver(move, customer, crew, adjuster)
     claim(move, customer, adjuster)
     delivery = call(customer, "GET", f"{move}/records/4")
+    unpacked = book(person, crew)
+    unpack(unpacked, customer, crew, adjuster)
+    second_claim = call(customer, "GET", f"{unpacked}/claims/2")
 
     server.kill()
     server.wait()
     server = start()
     assert call(customer, "GET", f"{move}/records/4") == delivery
+    assert call(customer, "GET", f"{unpacked}/claims/2") == second_claim
     totals = call(customer, "GET", f"{move}/claims")
     assert (totals["deducted"], totals["payout"]) == (10_000_000, 19_990_000_000)
 
