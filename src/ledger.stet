@@ -52,9 +52,17 @@ pub type Ledger { pub readonly deductible: Amount, pub readonly claims: List<Cla
   claim @claims.sum(one => one.borne().units)
     == min(@claims.sum(one => one.approved_cents()), @deductible.units)
 
-  // An item's claims are decided one at a time, and each takes off what the earlier ones allowed.
-  // allow(slow-guard): it's only run when a ledger is loaded.
-  claim every i in 0..@claims.size {
+  // As a claim about every value, this would be tested at each save, in quadratic time.
+  claim every method {
+    if (old self).credits_earlier_claims() { @credits_earlier_claims() }
+  }
+
+pub Ledger is store.Row { removed = ["holders"] }
+pub Ledger is Equal
+
+// An item's claims are decided one at a time, and each takes off what the earlier ones allowed.
+pub spec fn Ledger.credits_earlier_claims(self) -> Bool {
+  every i in 0..@claims.size {
     @claims[i].decision is some(:denied(_)) or every item, line in @claims[i].lines {
       line.already_allowed.units == @claims[..i].sum(one => one.allowed_for(item).units)
         and every j in 0..i {
@@ -62,19 +70,23 @@ pub type Ledger { pub readonly deductible: Amount, pub readonly claims: List<Cla
         }
     }
   }
-
-pub Ledger is store.Row { removed = ["holders"] }
-pub Ledger is Equal
+}
 
 // Up to and including any approved claim, an item has earned just what that claim valued it at.
 pub proof fn no_damage_is_paid_twice(ledger: Ledger, at: Size, item: ItemNumber, whole: Valuation) {
+  require ledger.credits_earlier_claims()
   require at < ledger.claims.size and ledger.claims[at].decision is some(:approved(_, _))
   require ledger.claims[at].lines.get(item) is some(line) and line.is_rest_of(whole)
 
   claim ledger.claims[..at + 1].sum(one => one.allowed_for(item).units) == whole.amount.units
 }
 
-pub fn Ledger.new(deductible: Amount) -> Ledger { Ledger { deductible } }
+pub fn Ledger.new(deductible: Amount) -> Ledger {
+  claim result.deductible == deductible and result.claims.is_empty()
+  claim result.credits_earlier_claims()
+
+  Ledger { deductible }
+}
 
 pub fn Ledger.deductible_left(self) -> Amount { @deductible - @claims.sum(one => one.borne()) }
 
@@ -86,6 +98,7 @@ pub fn Ledger.split(self, amount: Total) -> Split {
 
 // `valued` is what all of each item's damage is worth.
 pub fn Ledger.file(edit self, valued: Map<ItemNumber, Valuation>, filed: Signature) -> ClaimNumber {
+  claim succeeds == every item, whole in valued { (old self).can_claim(item, whole) }
   claim @deductible == old @deductible
   claim if succeeds {
     result == @claims.size == old @claims.size + 1
@@ -97,12 +110,23 @@ pub fn Ledger.file(edit self, valued: Map<ItemNumber, Valuation>, filed: Signatu
 
   claim every i in 0..old @claims.size { identical(@claims[i], (old @claims)[i]) }
 
-  var lines = Map<ItemNumber, Valuation>()
-  for item, whole in valued { lines[item] = @rest_of(item, whole) }
-
+  lines = @rests_of(valued)
   amount = lines.values().sum(line => line.amount)
   @claims.push(Claim { lines, amount, filed })
   @claims.size
+}
+
+spec fn Ledger.allowed_cents(self, item: ItemNumber) -> Int {
+  @claims.sum(one => one.allowed_for(item).units)
+}
+
+// The item is in no pending claim, and if it's in an approved one, it now has more to earn.
+spec fn Ledger.can_claim(self, item: ItemNumber, whole: Valuation) -> Bool {
+  every one in @claims {
+    if one.lines.has(item) and one.decision is not some(:denied(_)) {
+      one.decision is not none and whole.amount.units > @allowed_cents(item)
+    }
+  }
 }
 
 spec fn are_rests_of(
@@ -118,7 +142,37 @@ spec fn are_rests_of(
   }
 }
 
+fn Ledger.rests_of(self, valued: Map<ItemNumber, Valuation>) -> Map<ItemNumber, Valuation> {
+  claim succeeds == every item, whole in valued { @can_claim(item, whole) }
+  claim if succeeds {
+    are_rests_of(result, valued)
+      and every item, line in result { line.already_allowed.units == @allowed_cents(item) }
+  }
+
+  var lines = Map<ItemNumber, Valuation>()
+  for item, whole in valued {
+    invariant every other: ItemNumber {
+      lines.has(other) == (valued.has(other) and not _rest.has(other))
+    }
+
+    invariant every other, line in lines {
+      line.is_rest_of(valued[other])
+        and line.already_allowed.units == @allowed_cents(other)
+        and @can_claim(other, valued[other])
+    }
+
+    lines[item] = @rest_of(item, whole)
+  }
+
+  lines
+}
+
 fn Ledger.rest_of(self, item: ItemNumber, whole: Valuation) -> Valuation {
+  claim succeeds == @can_claim(item, whole)
+  claim if succeeds {
+    result.is_rest_of(whole) and result.already_allowed.units == @allowed_cents(item)
+  }
+
   allowed = @claims.sum(one => one.allowed_for(item))
   is_claimed = @claims.any(
     one => one.lines.has(item) and match one.decision {
