@@ -235,8 +235,11 @@ pub fn MoveFile.evidence(self, state: State) -> Evidence {
 
   claim if succeeds and state.journeys_have_two_ends() {
     every filed: Claim {
-      if state.is_valued_from(@id, result.terms, result.pickup, result.delivery, filed)
-          and state.supports(@id, filed) returns holds {
+      if (if state.is_valued_from(
+        @id, result.terms, result.pickup, result.delivery, filed,
+      ) returns is_valued {
+        is_valued
+      }) and state.supports(@id, filed) returns holds {
         holds
       }
     }
@@ -252,16 +255,41 @@ pub fn MoveFile.report(self, state: State, number: ReportNumber) -> Report {
 }
 
 pub fn MoveFile.reports_on(self, state: State, item: ItemNumber) -> List<Report> {
+  claim identical(result, state.reports_on(@id, item))
+
   state.reports.all_with_key(it => it.item, (@id, item)).values().map(stored => @read(stored))
 }
 
+pub fn MoveFile.reports_on_each(
+  self,
+  state: State,
+  items: [ItemNumber],
+) -> Map<ItemNumber, List<Report>> {
+  claim every item in items { result.has(item) }
+  claim every item, reports in result { identical(reports, state.reports_on(@id, item)) }
+
+  var found = Map<ItemNumber, List<Report>>()
+  for done, item in items {
+    invariant every i in 0..done { found.has(items[i]) }
+    invariant every other, reports in found { identical(reports, state.reports_on(@id, other)) }
+
+    found[item] = @reports_on(state, item)
+  }
+
+  found
+}
+
 pub fn MoveFile.add_report(self, edit state: State, take report: Report) -> ReportNumber {
+  claim if (old state).journeys_have_two_ends() { state.journeys_have_two_ends() }
+
   number = state.reports.count_under(@id) + 1
   state.reports.insert((@id, number), Private(@customer(), report))
   number
 }
 
 pub fn MoveFile.save_report(self, edit state: State, number: ReportNumber, take report: Report) {
+  claim if (old state).journeys_have_two_ends() { state.journeys_have_two_ends() }
+
   state.reports.put((@id, number), Private(@customer(), report))
 }
 
@@ -269,6 +297,9 @@ pub fn MoveFile.save_report(self, edit state: State, number: ReportNumber, take 
 pub fn MoveFile.ledger(self, state: State) -> Ledger? { @read(try state.ledgers.get(@id)) }
 
 pub fn MoveFile.save_ledger(self, edit state: State, take ledger: Ledger) {
+  claim state.ledgers.differs_only_at((old state).ledgers, @id)
+  claim state.ledgers.row(@id) is some(stored)
+    and identical(stored, Private(@customer(), old ledger))
   claim if (old state).journeys_have_two_ends() { state.journeys_have_two_ends() }
   claim if (old state).deductibles_are_the_plans()
       and (old state).deductible_of(@id) == old ledger.deductible

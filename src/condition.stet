@@ -52,21 +52,56 @@ pub fn Condition.severity_at(self, spot: Mark) -> Severity? {
 
 // Whether these marks already say as much as this one does.
 pub fn has_as_bad(marks: [Mark], mark: Mark) -> Bool {
+  claim result == includes(marks, mark)
+
   marks.any(noted => noted.is_same_spot(mark) and noted.severity.rank >= mark.severity.rank)
+}
+
+pub spec fn includes(marks: [Mark], mark: Mark) -> Bool {
+  any noted in marks {
+    noted.kind == mark.kind
+      and noted.area == mark.area
+      and noted.severity.rank >= mark.severity.rank
+  }
+}
+
+pub spec fn includes_all(marks: [Mark], others: [Mark]) -> Bool {
+  every mark in others { includes(marks, mark) }
 }
 
 // Where a kind and an area match, the worst severity counts. Returns none if that leaves more marks
 // than an item can have. A missing item stays missing.
 pub fn Condition.with_marks(self, added: [Mark]) -> Condition? {
+  claim if result is some(merged) {
+    merged.missing == @missing
+      and includes_all(merged.marks, @marks)
+      and (@missing or includes_all(merged.marks, added))
+      and every mark in merged.marks { @marks.has(mark) or added.has(mark) }
+  }
+
   if @missing or added.is_empty() { return self }
 
   var marks: List<Mark> = @marks
-  for mark in added { add_mark(edit marks, mark) }
+  for done, mark in added {
+    invariant includes_all(marks, @marks)
+    invariant every i in 0..done { includes(marks, added[i]) }
+    invariant every noted in marks { @marks.has(noted) or added.has(noted) }
+
+    add_mark(edit marks, mark)
+  }
+
   if marks.size > max_marks { return none }
   Condition { marks }
 }
 
 fn add_mark(edit marks: List<Mark>, mark: Mark) {
+  claim includes(marks, mark)
+  claim every other: Mark {
+    if includes(old marks, other) { includes(marks, other) }
+  }
+
+  claim every noted in marks { noted == mark or (old marks).has(noted) }
+
   match marks.find_where(noted => noted.is_same_spot(mark)) {
     none => marks.push(mark)
     some(at) => if mark.severity.rank > marks[at].severity.rank { marks[at] = mark }

@@ -7,7 +7,7 @@ import ./move { unknown_item }
 import ./record { Record }
 import ./report { Report, Unpacking }
 import ./state { value_between }
-import ./terms { Terms }
+import ./terms { ReportDays, Terms }
 import ./valuation { Valuation }
 
 pub type Evidence {
@@ -36,10 +36,23 @@ pub fn Evidence.new(terms: Terms, take pickup: Record, take delivery: Record) ->
 }
 
 pub fn Evidence.check_report_in_time(self, now: Moment) {
+  // The days have to have run out on both records, so they count from the later one.
+  claim fails
+    == (has_run_out(@pickup, @terms.report_days, now)
+      and has_run_out(@delivery, @terms.report_days, now))
+
   picked_up = @pickup.binding_from() else panic("the record is binding")
   delivered = @delivery.binding_from() else panic("the record is binding")
   if now >= max(picked_up, delivered) + 24h * @terms.report_days {
     fail error.conflict("The time to report damage has passed.", code: "too_late")
+  }
+}
+
+spec fn has_run_out(record: Record, days: ReportDays, now: Moment) -> Bool {
+  match record.closing {
+    some(:countersigned(signature)) => signature.at + 24h * days <= now
+    some(:ruled(ruling)) => ruling.at + 24h * days <= now
+    else => false
   }
 }
 

@@ -7,7 +7,10 @@ import ./access { Action }
 import ./ledger { ClaimNumber, Ledger }
 import ./move { Move }
 import ./person { Role }
+import ./report { ReportNumber }
 import ./routes/claims
+import ./routes/paging { Wanted }
+import ./routes/reports
 import ./state { State }
 
 type Outcome<T> = replied(T) | refused(error.Error)
@@ -60,4 +63,25 @@ pub fn claims_are_hidden(
   all_after = outcome(() => claims.claims_view(state, viewer, asked_id))
   one_after = outcome(() => claims.claim_view(state, viewer, asked_id, number))
   proof_only(identical(all_before, all_after) and identical(one_before, one_after))
+}
+
+// Whoever is refused a move's claims is refused its reports in just the same way, whatever reports
+// there are.
+pub fn reports_are_hidden_with_claims(
+  state: State,
+  caller: SignedIn<Text>,
+  id: Str,
+  number: ReportNumber,
+  wanted: Wanted,
+) -> ProofOnly<Bool> fails nothing {
+  claim result
+
+  viewer = access.viewer_for(caller)
+  :refused(refusal) =
+    outcome(() => viewer.open(state, id, :see_claims)) else return proof_only(true)
+  :refused(of_all) =
+    outcome(() => reports.reports_view(state, viewer, id, wanted)) else return proof_only(false)
+  :refused(of_one) =
+    outcome(() => reports.report_view(state, viewer, id, number)) else return proof_only(false)
+  proof_only(identical(of_all, refusal) and identical(of_one, refusal))
 }

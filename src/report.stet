@@ -1,9 +1,11 @@
 // Damage that a customer finds on unpacking, after the delivery's record has been closed.
 import error
 import json { Json }
-import ./condition { Condition, has_as_bad, Mark, Marks, max_marks }
-import ./item { ItemNumber }
+import ./condition { Condition, has_as_bad, includes, includes_all, Mark, Marks, max_marks }
+import ./item { Item, ItemNumber }
 import ./person { Reason, Signature }
+import ./terms { Terms }
+import ./valuation { cover, more_damage_never_earns_less, value }
 
 // The marks that someone saw on an item, when they said so, and their own words.
 pub data Observation { by: Text, at: Moment, reason: Reason, marks: Marks }
@@ -31,8 +33,45 @@ pub fn Report.status(self) -> Status {
 pub data Unpacking { delivered: Condition, reports: List<Report> }
 
 pub fn Unpacking.condition(self) -> Condition {
+  // It has all that was recorded at delivery or found since, and nothing that was only reported.
+  claim result.missing == @delivered.missing and includes_all(result.marks, @delivered.marks)
+  claim @delivered.missing or every mark: Mark {
+    if @was_found(mark) { includes(result.marks, mark) }
+  }
+
+  claim every mark in result.marks { @delivered.marks.has(mark) or @was_found(mark) }
+
   found = @reports.filter_map(report => report.finding).flat_map(finding => finding.marks)
   @delivered.with_marks(found) else panic("each finding's marks had room")
+}
+
+spec fn Unpacking.was_found(self, mark: Mark) -> Bool {
+  any report in @reports { report.finding is some(finding) and finding.marks.has(mark) }
+}
+
+// So long as its findings are kept, no report or finding lowers what an item earns. If the two
+// differ only in their open reports, this holds both ways, so those earn nothing.
+pub proof fn reports_never_lower_a_claim(
+  terms: Terms,
+  item: Item,
+  pickup: Condition,
+  earlier: Unpacking,
+  later: Unpacking,
+) {
+  require cover(terms, item) is not none and later.delivered == earlier.delivered
+  require every report in earlier.reports { report.finding is none or later.reports.has(report) }
+
+  claim if earlier.condition() returns milder and later.condition() returns worse {
+    value(terms, item, pickup, milder).amount <= value(terms, item, pickup, worse).amount
+  }
+
+  if earlier.condition() returns milder and later.condition() returns worse {
+    prove every mark: Mark {
+      if earlier.was_found(mark) { later.was_found(mark) }
+    }
+
+    more_damage_never_earns_less(terms, item, pickup, milder, worse)
+  }
 }
 
 pub fn Unpacking.check_report(self, marks: [Mark]) {
@@ -53,6 +92,10 @@ pub fn Unpacking.check_report(self, marks: [Mark]) {
 }
 
 pub fn Report.decide(edit self, unpacked: Condition, take finding: Observation) {
+  claim succeeds == (old @finding is none and unpacked.with_marks(old finding.marks) is not none)
+  claim if succeeds { @finding == old finding }
+  claim @item == old @item and @reported == old @reported
+
   if @finding is not none {
     fail error.conflict("The report has been decided.", code: "already_decided")
   }

@@ -1,5 +1,5 @@
 // What the harm to one item is worth, before the deductible.
-import ./condition { Condition, Mark, Severity }
+import ./condition { Condition, includes, includes_all, Mark, Severity }
 import ./item { Item }
 import ./terms { Amount, Money, Percent, Scale, Terms }
 
@@ -82,6 +82,44 @@ pub proof fn old_marks_earn_nothing(
   claim value(terms, item, pickup, delivery) == value(terms, item, pickup, only_new)
 }
 
+pub proof fn more_damage_never_earns_less(
+  terms: Terms,
+  item: Item,
+  pickup: Condition,
+  milder: Condition,
+  worse: Condition,
+) {
+  require cover(terms, item) is not none
+  require worse.missing == milder.missing and includes_all(worse.marks, milder.marks)
+
+  claim value(terms, item, pickup, milder).amount <= value(terms, item, pickup, worse).amount
+
+  worse_marks_are_owed_more(terms.damage_percent, pickup, milder.marks, worse.marks)
+}
+
+proof fn worse_marks_are_owed_more(scale: Scale, pickup: Condition, milder: [Mark], worse: [Mark]) {
+  require every i in 0..milder.size {
+    every j in 0..i { not milder[i].is_same_spot(milder[j]) }
+  }
+
+  require includes_all(worse, milder)
+
+  claim milder.sum(mark => owed_for_mark(scale, pickup, mark))
+    <= worse.sum(mark => owed_for_mark(scale, pickup, mark))
+
+  // Pair the last of the milder marks with one that's as bad, and take both away.
+  if milder.last() is some(last) {
+    prove includes(worse, last)
+    if worse.find_where(
+      mark => mark.is_same_spot(last) and mark.severity.rank >= last.severity.rank
+    ) is some(at) {
+      prove owed_for_mark(scale, pickup, last) <= owed_for_mark(scale, pickup, worse[at])
+      worse_marks_are_owed_more(scale, pickup, milder[..milder.size - 1], worse.without(at))
+      sum_without(worse, at, mark => owed_for_mark(scale, pickup, mark))
+    }
+  }
+}
+
 // The item was never handed over, or it arrived with only marks that were as bad at pickup.
 spec fn is_no_worse(pickup: Condition, delivery: Condition) -> Bool {
   pickup.missing
@@ -108,6 +146,8 @@ spec fn percent_owed(scale: Scale, pickup: Condition, delivery: Condition) -> In
 }
 
 spec fn owed_for_mark(scale: Scale, pickup: Condition, mark: Mark) -> Int {
+  claim result >= 0
+
   if was_there(pickup, mark) { return 0 }
   match pickup.marks.first_where(noted => noted.kind == mark.kind and noted.area == mark.area) {
     none => share(scale, mark.severity)

@@ -16,7 +16,7 @@ inline fn decisions_stand(before: State, after: State) -> Bool {
   })
 }
 
-fn keeps_decisions(was: Ledger, now: Ledger) -> Bool {
+pub fn keeps_decisions(was: Ledger, now: Ledger) -> Bool {
   was.claims.size <= now.claims.size and every i in 0..was.claims.size {
     was.claims[i].decision is none or now.claims[i] == was.claims[i]
   }
@@ -65,7 +65,7 @@ inline fn filings_are_fixed(before: State, after: State) -> Bool {
   })
 }
 
-fn keeps_filings(was: Ledger, now: Ledger) -> Bool {
+pub fn keeps_filings(was: Ledger, now: Ledger) -> Bool {
   was.claims.size <= now.claims.size and every i in 0..was.claims.size {
     now.claims[i].lines == was.claims[i].lines
       and now.claims[i].amount == was.claims[i].amount
