@@ -40,6 +40,12 @@ call $ann POST $move/records/2/countersignature
 
 call $ann POST $move/claims '{"items": [1]}'
 call $adjuster POST $move/claims/1/approval  # 60% of 900 for the crack, less 250: pays 290.00
+
+stain='{"kind": "stain", "area": "inside", "severity": "moderate"}'
+call $ann POST $move/reports '{"item": 1, "marks": ['"$stain"'], "reason": "Oil in a drawer."}'
+call $adjuster POST $move/reports/1/finding '{"marks": ['"$stain"'], "reason": "It is fresh."}'
+call $ann POST $move/claims '{"items": [1]}'
+call $adjuster POST $move/claims/2/approval  # 90% of 900, less the 540 allowed: pays 270.00
 ```
 
 ## How it works
@@ -59,6 +65,25 @@ Otherwise, a lost item earns all of its cover. A new mark earns the plan's `dama
 (ruined is 100), and a mark that got worse earns the difference. An item's marks add up, to its cover
 at most. The deductible comes off claims as they're approved, until it's used up. A claim keeps the
 figures that it was filed with. The service records payouts, and doesn't send money.
+
+**Damage found on unpacking.** The customer has the plan's `report_days` to report it: 0 to 365, and
+14 if left out. The days, of 24 hours each, start when the later of the pickup and the delivery is
+countersigned or ruled on, and the moment they end is too late. A report is `open` until an adjuster
+makes a finding, with the marks that they accept as the mover's doing. It's then `upheld`, or
+`rejected` if there are none. A report shows `reported` beside `finding`, each with `by`, `at`,
+`reason` and `marks`. Findings and claims have no deadline.
+
+An item's *unpacked condition* is its condition at delivery, after corrections, with every finding's
+marks added. Where kind and area match, the worst severity counts. Claims compare the pickup with
+that, while the records and `/changes` stay as they were. A report or a finding that would take it
+past 20 marks gets 400 `too_many_marks`. A report's 409s come in this order: `not_delivered` or
+`record_open`, `too_late`, `item_missing`, `report_open`, and `nothing_new` if no mark is new to the
+unpacked condition or worse.
+
+**Claiming again.** A claim's line shows `already_allowed`, which is what the item's approved lines
+added up to when it was filed. Its `percent_lost` is for all the damage, and its `amount` is the whole
+valuation less `already_allowed`. An item gets 409 `already_claimed` if it's in a pending claim, or
+in an approved one with nothing more to earn. A later finding alters nothing that a filed claim shows.
 
 **If the crew records nothing,** an adjuster may record any handover in its place, in their own name
 and by the same rules. A lost load is a delivery with every item missing. Only an adjuster can
@@ -87,7 +112,7 @@ gets 400 `not_a_pickup`.
 | `POST /plans`, `DELETE /plans/:id` | office | `name`, `terms` |
 | `POST /moves` | office | `customer`, `origin`, `destination` |
 | `GET /plans`, `/moves`, `/moves/:id` | all | |
-| `GET /disputes`, `/reviews` | adjuster | Records to rule on, and claims to decide |
+| `GET /disputes`, `/inspections`, `/reviews` | adjuster | Records to rule on, open reports, and claims to decide |
 | **Under `/moves/:id`** | | |
 | `POST /items`, `DELETE /items/:item` | crew | `items`: `name`, `weight_lb` |
 | `PUT /plan` | customer | `plan` |
@@ -98,6 +123,9 @@ gets 400 `not_a_pickup`.
 | `POST /records/:n/withdrawal` | the role that made it | `reason` |
 | `POST /records/:n/ruling` | adjuster | `reason`, `corrections`: `item`, `condition`, and `weights`: `item`, `weight_lb` |
 | `GET /items`, `/records`, `/records/:n`, `/changes?from=1&to=2` | all | |
+| `POST /reports` | customer | `item`, `marks`, `reason` |
+| `POST /reports/:n/finding` | adjuster | `marks`, `reason` |
+| `GET /reports`, `/reports/:n` | all but crew | |
 | `POST /claims` | customer | `items` |
 | `GET /claims`, `/claims/:n` | all but crew | |
 | `POST /claims/:n/approval`, `/claims/:n/denial` | adjuster | A denial has a `reason` |
@@ -105,8 +133,8 @@ gets 400 `not_a_pickup`.
 A list whose reply has `next` comes in pages: pass that as `?from=`. A refusal has an `error` code
 and a `message`. A write can be retried safely under an `Idempotency-Key` header.
 
-A move's records and denied claims have no limit, so staff are trusted not to fill the server. A token
-that's pasted into a path may be logged, and should be replaced.
+A move's records, decided reports and denied claims have no limit, so staff are trusted not to fill
+the server. A token that's pasted into a path may be logged, and should be replaced.
 
 ## What's proved, and what isn't
 
@@ -133,11 +161,14 @@ change that panics saves nothing.
   record stands. A record stands unless it's withdrawn. An item that's on any record, even a
   withdrawn one, is never removed.
 - At most one pickup and one delivery stand, and nothing is recorded after delivery. (†)
-- A claim is saved only if those two records are countersigned or ruled on. Each line is what they
-  and the move's plan give for that item, after any corrections and ruled weights, and the amount is
-  their sum. The deductible is the plan's. (†)
-- Only the move's customer files a claim, and its figures never change. Only an adjuster decides it,
-  in their own name, and the decision stands.
+- A claim is saved only if those two records are countersigned or ruled on. Each line's `amount` and
+  `already_allowed` add up to what they, the item's findings and the move's plan give for that item,
+  after any corrections and ruled weights. The claim's amount is the sum of its lines' amounts, and
+  the deductible is the plan's. (†)
+- Only the move's customer reports damage, and only an adjuster makes a finding, each in their own
+  name and by the server's clock. Neither is ever changed or removed.
+- Only the move's customer files a claim, and neither its figures nor the condition that it valued
+  ever change. Only an adjuster decides it, in their own name, and the decision stands.
 - Only the crew lists or removes an item, and an item's name and listed weight never change.
 - A move keeps its customer. Only the office books a move, or changes people and plans.
 
@@ -149,24 +180,33 @@ new server and after each change, but isn't checked of data that an earlier vers
   and a mark that was as bad at pickup adds nothing, whatever else happened to the item. An item
   that was ruined at pickup earns nothing.
 - A move's payouts add up to its approved claims less one deductible, or to nothing if that's
-  larger. No item is paid for in two claims. A claim's summary shows the figures that were saved.
+  larger. A claim's summary shows the figures that were saved.
+- An unpacked condition is at least as bad as the delivery's and each finding's marks, and has no
+  mark from anywhere else. So a report earns nothing until it's found, and no report or finding
+  lowers what an item earns.
+- An item's claims are decided one at a time, and with each approval its approved lines add up to
+  just that claim's whole valuation, which is within its cover. That's proved of a move's first claim
+  and each step after it, but isn't checked of claims that an earlier version saved.
 
 **Proved about privacy:**
 - A customer can open only their own moves, and no route looks inside a move's rows without opening
   a move of the same customer. Opening someone else's is refused just as if it didn't exist.
 - The two routes that read claims answer the crew, or another customer, the same whatever claims
-  there are. This trusts their handlers to pass on the real caller.
+  there are. The two that read reports refuse whoever is refused the claims, in the same way. This
+  trusts their handlers to pass on the real caller.
 
 A route can still count rows that it can't look inside. That no other reply gives away a booking, a
-handover or a claim is only tested. The only test of timing is `slow/refusal_time.py`, which is run
-by hand, and checks that a stranger's 404 takes no longer for a move that exists.
+handover, a report or a claim is only tested. The only test of timing is `slow/refusal_time.py`, which
+is run by hand, and checks that a stranger's 404 takes no longer for a move that exists.
 
 **Proved of single steps,** so that refusing everything wouldn't pass: an open record can be
 countersigned, refused once, ruled on when it's disputed, or withdrawn unless it's disputed and the
 goods have moved on. Two binding records can value any of their items, and a pending claim can be
-approved or denied.
+approved or denied. An item is refused as `already_claimed`, and a report as `too_late`, just when
+this page says.
 
-**Only tested:** that whole requests which are valid are accepted, and save what was sent; that a
-denied claim's items can be claimed again; the order of the handovers on the way; which staff may
-read what; comparisons; the order of the disputes, and the rest of what replies show; and surviving
-crashes and races. A script runs the largest move through the built server.
+**Only tested:** that whole requests which are valid are accepted, and save what was sent; that the
+route for reports applies the deadline and its other refusals; the index that finds an item's reports;
+the order of the handovers on the way; which staff may read what; comparisons; the order of the
+disputes and inspections, and the rest of what replies show; and surviving crashes and races. A
+script runs the largest move through the built server.

@@ -10,13 +10,16 @@
 //   `State.rules`.
 // - Old damage or an item that was already ruined is paid for, or an item earns more than its
 //   cover: the claims in valuation.stet.
-// - A saved claim has other figures than its records and its plan give: `State.rules`.
-// - The deductible comes off twice, or an item is paid for twice: the claims on `Ledger`.
+// - A saved claim has other figures than its records, findings and plan give: `State.rules`.
+// - The deductible comes off twice, or the same damage is paid for twice: the claims on `Ledger`.
 // - The plan or a declared value isn't the customer's, or changes after pickup: `State.rules`.
 // - An item that was picked up is taken off the move: `State.rules`.
 // - A customer reaches another's move: the claim below, those on `Viewer.open`, and privacy.stet.
 // - A claim is decided by someone who isn't an adjuster, or decided again: `State.rules`.
-// - A ruling, a withdrawal, a claim or a decision is misdated: `State.rules`.
+// - Someone reports for the customer, a finding isn't an adjuster's, or either changes:
+//   `State.rules`.
+// - A report earns something by itself, or a finding lowers a claim: the claims in report.stet.
+// - A ruling, a withdrawal, a report, a finding, a claim or a decision is misdated: `State.rules`.
 
 import cores
 import settings
