@@ -269,12 +269,7 @@ pub fn MoveFile.reports_on_each(
   claim every item, reports in result { identical(reports, state.reports_on(@id, item)) }
 
   var found = Map<ItemNumber, List<Report>>()
-  for done, item in items {
-    invariant every i in 0..done { found.has(items[i]) }
-    invariant every other, reports in found { identical(reports, state.reports_on(@id, other)) }
-
-    found[item] = @reports_on(state, item)
-  }
+  for item in items { found[item] = @reports_on(state, item) }
 
   found
 }

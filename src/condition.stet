@@ -82,13 +82,7 @@ pub fn Condition.with_marks(self, added: [Mark]) -> Condition? {
   if @missing or added.is_empty() { return self }
 
   var marks: List<Mark> = @marks
-  for done, mark in added {
-    invariant includes_all(marks, @marks)
-    invariant every i in 0..done { includes(marks, added[i]) }
-    invariant every noted in marks { @marks.has(noted) or added.has(noted) }
-
-    add_mark(edit marks, mark)
-  }
+  for mark in added { add_mark(edit marks, mark) }
 
   if marks.size > max_marks { return none }
   Condition { marks }

@@ -66,10 +66,6 @@ pub proof fn reports_never_lower_a_claim(
   }
 
   if earlier.condition() returns milder and later.condition() returns worse {
-    prove every mark: Mark {
-      if earlier.was_found(mark) { later.was_found(mark) }
-    }
-
     more_damage_never_earns_less(terms, item, pickup, milder, worse)
   }
 }

@@ -140,7 +140,6 @@ fn ledger_with_claim(
     holds
   }
 
-  prove if state.journeys_have_two_ends() and state.supports(file.id, added) returns holds { holds }
   ledger
 }
 
