@@ -1,7 +1,12 @@
 # Notes
 
 ## Open questions
-None.
+- Should a ruling reach a later record that has already carried the item over? The ticket says that
+  a carried item shows the previous record's condition "as corrected by any ruling". But that ruling
+  may come after the customer has read or countersigned the later record, and rules 1, 9 and 19 say
+  that it then stays as it was made. So only a ruling that came first is carried. After a later one,
+  `/changes` lists the item, and a mark that it takes off the pickup is paid for if the delivery
+  carried it. An adjuster can deny that claim, or correct the delivery if it's disputed.
 
 ## What must always hold
 1. Nobody can change a record that I've countersigned, and nobody else can countersign for me.
@@ -27,6 +32,12 @@ None.
     neither my words nor a finding can ever be changed or removed.
 16. No report or finding changes a record, lowers what an item earns, or earns anything for a mark
     that was as bad at pickup.
+17. Every record has every item of mine, once, and tells me which were carried over.
+18. A carried condition is the one that stood on the previous handover's record, after any ruling,
+    when the new record was made.
+19. A carried condition earns just what it would if the crew had written it out.
+20. No new claim is saved if one of its items is in another pending claim, or if a line's
+    `already_allowed` isn't what the item's approved lines add up to.
 
 ## Other rules
 - Damage that's noted only on the way earns nothing.
@@ -46,7 +57,9 @@ None.
   plan pays by those.
 - Goods go from the old home to a truck, and from a truck to another truck, a warehouse or the new
   home. From a warehouse they go to a truck or the new home. Nothing is recorded after delivery.
-- Every record has every item, once. An item that's missing at pickup can never earn anything.
+- An item that's missing at pickup can never earn anything.
+- An item that's listed isn't `carried_over`, even if its condition is the same as before. A ruling
+  doesn't change which items were carried over.
 - Only the latest handover's record can be withdrawn, and only while it's open. The refusals come in
   this order: `wrong_role`, `record_closed`, `record_disputed`, `not_latest`.
 - Until the goods have moved on, withdrawing the pickup's record reopens the inventory. The plan and
