@@ -50,6 +50,12 @@ pub fn Journey.check_handover(self, from: Place, to: Place) {
   )
 }
 
+// The record that the next handover can carry conditions over from, answered or not.
+pub fn Journey.record_to_carry(self) -> RecordNumber {
+  @stops.last()?.record
+    else fail error.bad_request("A pickup has no record to carry from.", code: "nothing_to_carry")
+}
+
 // Taking out an earlier record would leave a gap in the journey.
 pub fn Journey.check_is_latest(self, record: RecordNumber) {
   if @stops.last()?.record != record {

@@ -12,8 +12,9 @@ import ./state { lists_items }
 
 const time_to_answer = 168h  // a week
 
-// The item is a copy, so that a record holds all that the customer is asked to sign for.
-pub data Entry { item: Item, condition: Condition }
+// The item is a copy, and so is a condition that's carried over, so that a record holds all that
+// the customer is asked to sign for. A later ruling on the previous record doesn't reach it.
+pub data Entry { item: Item, condition: Condition, carried_over: Bool = false }
 
 pub type Closing = countersigned(Signature) | ruled(Statement) | withdrawn(Statement)
 pub Closing is Json { tag = :member("as") }
@@ -198,11 +199,21 @@ fn Record.check_open(self) {
   }
 }
 
-// An item that the crew leaves out isn't taken to be sound, or lost: the record is refused.
-pub fn entries_for(move: Move, conditions: Map<ItemNumber, Condition>) -> Map<ItemNumber, Entry> {
+// An item that the crew leaves out isn't taken to be sound, or lost. It's carried over if there's a
+// record to carry from, and otherwise the new one is refused.
+pub fn entries_for(
+  move: Move,
+  conditions: Map<ItemNumber, Condition>,
+  carried_from: Record?,
+) -> Map<ItemNumber, Entry> {
+  claim succeeds
+    == (every number, _ in conditions { move.items.has(number) } and every number, _ in move.items {
+      conditions.has(number) or (carried_from is some(previous) and previous.entries.has(number))
+    })
+
   claim if succeeds { lists_items(result, move.items) }
   claim if succeeds {
-    every number: ItemNumber { result.get(number)?.condition == conditions.get(number) }
+    every number, entry in result { entry.is_as_sent(number, conditions, carried_from) }
   }
 
   for number, _ in conditions {
@@ -215,16 +226,32 @@ pub fn entries_for(move: Move, conditions: Map<ItemNumber, Condition>) -> Map<It
       if move.items.has(other) and not _rest.has(other) {
         entries.get(other) is some(entry)
           and identical(entry.item, move.items[other])
-          and entry.condition == conditions.get(other)
+          and entry.is_as_sent(other, conditions, carried_from)
       } else {
         not entries.has(other)
       }
     }
 
     condition = conditions.get(number)
+      else carried_from?.condition_of(number)
       else fail error.bad_request("Item {number} has no condition.", code: "item_left_out")
-    entries[number] = Entry { item, condition }
+    entries[number] = Entry { item, condition, carried_over: not conditions.has(number) }
   }
 
   entries
+}
+
+// An item that's listed has just what was sent. Any other has the previous record's condition, as
+// corrected, and says so.
+spec fn Entry.is_as_sent(
+  self,
+  number: ItemNumber,
+  conditions: Map<ItemNumber, Condition>,
+  carried_from: Record?,
+) -> Bool {
+  if conditions.get(number) is some(sent) { return not @carried_over and @condition == sent }
+  @carried_over
+    and carried_from is some(previous)
+    and previous.entries.get(number) is some(entry)
+    and @condition == (previous.corrections.get(number) else entry.condition)
 }

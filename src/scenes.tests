@@ -141,6 +141,21 @@ pub fn record_as(
   )
 }
 
+// Only these items are listed, and the rest are said to be unchanged.
+pub fn record_changes(
+  author: TestClient,
+  booking: Booking,
+  from: Str,
+  to: Str,
+  changed: [(Int, Str)],
+) -> Reply {
+  items = changed.map(((item, condition)) => "\{\"item\":{item},\"condition\":{condition}}")
+  author.post(
+    "{booking.path}/records",
+    "\{\"from\":\"{from}\",\"to\":\"{to}\",\"rest_unchanged\":true,\"items\":[{items.join(",")}]}",
+  )
+}
+
 pub fn sign(booking: Booking, record: Int) -> Reply {
   booking.customer.post("{booking.path}/records/{record}/countersignature", "")
 }

@@ -49,6 +49,7 @@ data EntryView {
   ruled_weight_lb: Pounds?,
   declared_value: Amount?,
   condition: Condition,
+  carried_over: Bool,
   ruled_condition: Condition?,
 }
 
@@ -62,6 +63,7 @@ fn view(number: RecordNumber, record: Record) -> RecordView {
     ruled_weight_lb: record.ruled_weights.get(item),
     declared_value: entry.item.declared_value,
     condition: entry.condition,
+    carried_over: entry.carried_over,
     ruled_condition: record.corrections.get(item),
   })
 
@@ -75,16 +77,27 @@ pub fn conditions_of(lines: [ItemCondition]) -> Map<ItemNumber, Condition> {
 }
 
 // `from` is asked for so that a request that's sent twice isn't taken for the next handover.
-data NewRecord is Json { from: Place, to: Place, items: List<ItemCondition> }
+data NewRecord is Json {
+  from: Place,
+  to: Place,
+  items: List<ItemCondition>,
+  rest_unchanged: Bool = false,
+}
 
 fn record_handover(caller: SignedIn<Text>, request: Request, id: Str, new: NewRecord) -> Response {
   database.write(request, caller, (state, tx) => {
     file = access.writer_for(tx).open(state, id, :record_handover)
     (move, journey) = (file.move(state), file.journey(state))
     journey.check_handover(new.from, new.to)
+    carried_from = if new.rest_unchanged {
+      some(file.record(state, journey.record_to_carry()))
+    } else {
+      none
+    }
+
     if new.from is :old_home { move.check_ready_for_pickup() }
 
-    entries = entries_for(move, conditions_of(new.items))
+    entries = entries_for(move, conditions_of(new.items), carried_from)
     record = Record(new.from, new.to, entries, access.signature(tx), access.role_of(tx))
     number = file.add_record(edit state, record)
     Created(summary(number, record)).respond()

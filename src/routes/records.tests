@@ -1,7 +1,9 @@
-import server/scenarios
+import tasks
+import server/scenarios { kill, start }
 import /src/scenes {
   book_move, choose, furniture, full_value, hand_over, lost, outcome, ready_move, released_value,
-  scratched, with_server,
+  scratched, with_server, Booking, claim_for, figures, marked, marks_of, move_of, record_as,
+  record_changes, refuse_record, rule_on_record, sign, sound, withdraw_record,
 }
 
 with scenarios
@@ -84,5 +86,204 @@ test "two records are compared item by item" {
       == `[{"kind":"scratch","area":"top","was":null,"now":"minor"}]`
     expect changes.json_at("items.1.change") == `{"was_missing":false,"is_missing":true,"marks":[]}`
     expect ann.customer.get("{ann.path}/changes?from=1&to=3").status() == 404
+  })
+}
+
+const old_desk = `{"marks":[{"kind":"scratch","area":"top","severity":"minor"}],"remark":"old"}`
+
+fn household() -> Booking {
+  move_of([("Desk", 900), ("Television", 1_200), ("Lamp", 100)])
+}
+
+fn pick_up(ann: Booking) -> scenarios.Reply {
+  record_as(ann.crew, ann, "old_home", "truck", [old_desk, sound, sound])
+}
+
+fn signed_pickup() -> Booking {
+  ann = household()
+  expect sign(ann, pick_up(ann).int_at("number")).status() == 200
+  ann
+}
+
+// The crew records just these changes, and the customer countersigns.
+fn pass_on(ann: Booking, from: Str, to: Str, changed: [(Int, Str)]) {
+  made = record_changes(ann.crew, ann, from, to, changed)
+  expect made.status() == 201 and sign(ann, made.int_at("number")).status() == 200
+}
+
+// One field of each item on a record, as JSON.
+fn column(ann: Booking, record: Int, field: Str) -> List<Text> {
+  shown = ann.customer.get("{ann.path}/records/{record}")
+  List.filled_by(shown.int_at("items.size"), i => shown.json_at("items.{i}.{field}"))
+}
+
+// These conditions as a reply shows them, with the fields that were left out.
+fn in_full(conditions: [Str]) -> List<Text> {
+  conditions.map(sent => json.encode(json.decode<Condition>(sent)))
+}
+
+fn count_changes(ann: Booking, from: Int, to: Int) -> Int {
+  ann.customer.get("{ann.path}/changes?from={from}&to={to}").int_at("items.size")
+}
+
+fn correcting(item: Int, condition: Str) -> Text {
+  "\{\"reason\":\"So.\",\"corrections\":[\{\"item\":{item},\"condition\":{condition}}]}"
+}
+
+test "an item that's left out is carried over, and is paid for" {
+  with_server(() => {
+    (ann, cracked) = (signed_pickup(), marked(["severe crack front"]))
+    pass_on(ann, "truck", "warehouse", [(2, cracked)])
+    pass_on(ann, "warehouse", "new_home", [])
+    expect claim_for(ann, [1, 2, 3]).status() == 201
+
+    for _ in 0..2 {
+      for record in [2, 3] {
+        expect column(ann, record, "condition") == in_full([old_desk, cracked, sound])
+      }
+
+      expect column(ann, 1, "carried_over") == ["false", "false", "false"]
+      expect column(ann, 2, "carried_over") == ["true", "false", "true"]
+      expect column(ann, 3, "carried_over") == ["true", "true", "true"]
+      expect count_changes(ann, 2, 3) == 0
+      expect figures(ann.customer.get("{ann.path}/claims/1")) == "720.00 - 250.00 = 470.00"
+      kill()
+      start([])
+    }
+  })
+}
+
+test "an item that's listed has just the condition that was sent" {
+  with_server(() => {
+    (ann, dented) = (signed_pickup(), marked(["moderate dent left"]))
+    pass_on(ann, "truck", "new_home", [(1, dented)])
+    expect column(ann, 2, "condition") == in_full([dented, sound, sound])
+    expect figures(claim_for(ann, [1])) == "270.00 - 250.00 = 20.00"
+  })
+}
+
+test "a missing item stays missing until it's listed" {
+  with_server(() => {
+    (ann, turns_up) = (signed_pickup(), each(false, true))
+    pass_on(ann, "truck", "warehouse", [(3, lost)])
+    pass_on(ann, "warehouse", "new_home", if turns_up { [(3, sound)] } else { [] })
+    expect column(ann, 3, "condition.missing")[2] == "{not turns_up}"
+    expect claim_for(ann, [3]).json_at("amount") == if turns_up { "0.00" } else { "100.00" }
+  })
+}
+
+test "a condition is carried over as a ruling corrected it" {
+  with_server(() => {
+    (ann, gouged) = (household(), marked(["severe scratch top"]))
+    expect pick_up(ann).status() == 201 and refuse_record(ann, 1).status() == 200
+    expect rule_on_record(ann, 1, correcting(1, gouged)).status() == 200
+    pass_on(ann, "truck", "new_home", [])
+    expect column(ann, 2, "condition") == in_full([gouged, sound, sound])
+    expect not ann.customer.get("{ann.path}/records/2").contains("ruled_condition")
+    expect count_changes(ann, 1, 2) == 0
+    expect claim_for(ann, [1]).json_at("amount") == "0.00"
+  })
+}
+
+test "a ruling doesn't change a record that has already carried the item over" {
+  with_server(() => {
+    (ann, is_signed_first) = (household(), each(false, true))
+    expect pick_up(ann).status() == 201 and refuse_record(ann, 1).status() == 200
+    expect record_changes(ann.crew, ann, "truck", "new_home", []).status() == 201
+    if is_signed_first { expect sign(ann, 2).status() == 200 }
+    delivery = ann.customer.get("{ann.path}/records/2").body
+
+    expect rule_on_record(ann, 1, correcting(1, sound)).status() == 200
+    expect ann.customer.get("{ann.path}/records/2").body == delivery
+    expect count_changes(ann, 1, 2) == 1
+    if not is_signed_first { expect sign(ann, 2).status() == 200 }
+    expect claim_for(ann, [1]).json_at("amount") == "90.00"
+  })
+}
+
+test "conditions come from the latest record that wasn't withdrawn, even if it's unanswered" {
+  with_server(() => {
+    (ann, cracked) = (signed_pickup(), marked(["severe crack front"]))
+    expect record_changes(ann.crew, ann, "truck", "warehouse", [(2, cracked)]).status() == 201
+    if each(false, true) {
+      expect withdraw_record(ann, 2).status() == 200
+      pass_on(ann, "truck", "new_home", [])
+      expect column(ann, 3, "condition") == in_full([old_desk, sound, sound])
+    } else {
+      pass_on(ann, "warehouse", "new_home", [])
+      expect column(ann, 3, "condition") == in_full([old_desk, cracked, sound])
+    }
+  })
+}
+
+test "an adjuster can carry conditions over, and a ruling can correct them" {
+  with_server(() => {
+    ann = signed_pickup()
+    expect record_changes(ann.adjuster, ann, "truck", "new_home", []).status() == 201
+    expect refuse_record(ann, 2).status() == 200
+    expect rule_on_record(ann, 2, correcting(3, lost)).status() == 200
+    expect column(ann, 2, "condition") == in_full([old_desk, sound, sound])
+    expect column(ann, 2, "carried_over") == ["true", "true", "true"]
+    expect ann.customer.get("{ann.path}/records/2").json_at("items.2.ruled_condition.missing")
+      == "true"
+    expect claim_for(ann, [3]).json_at("amount") == "100.00"
+  })
+}
+
+test "a pickup has nothing to carry over" {
+  with_server(() => {
+    ann = household()
+    all: List<(Int, Str)> = [(1, old_desk), (2, sound), (3, sound)]
+    expect outcome(record_changes(ann.crew, ann, "old_home", "new_home", all))
+      == "400 no_such_handover"
+    expect outcome(record_changes(ann.crew, ann, "old_home", "truck", all))
+      == "400 nothing_to_carry"
+    expect pick_up(ann).int_at("number") == 1 and withdraw_record(ann, 1).status() == 200
+    expect outcome(record_changes(ann.crew, ann, "old_home", "truck", all))
+      == "400 nothing_to_carry"
+    expect pick_up(ann).int_at("number") == 2
+    expect outcome(record_changes(ann.crew, ann, "old_home", "truck", all)) == "409 wrong_place"
+    expect ann.customer.get("{ann.path}/records").int_at("items.size") == 2
+
+    // This comes before `no_items`, `no_plan` and what's wrong with the list.
+    bo = book_move("bo")
+    expect outcome(record_changes(bo.crew, bo, "old_home", "truck", all + all))
+      == "400 nothing_to_carry"
+  })
+}
+
+test "an item is only carried over on request, and the listed ones are still checked" {
+  with_server(() => {
+    ann = signed_pickup()
+    only_desk = `"from":"truck","to":"new_home","items":[{"item":1,"condition":{}}]`
+    for flag in ["", `,"rest_unchanged":false`] {
+      expect outcome(ann.crew.post("{ann.path}/records", "\{{only_desk}{flag}}"))
+        == "400 item_left_out"
+    }
+
+    expect outcome(record_changes(ann.crew, ann, "truck", "new_home", [(9, sound)]))
+      == "400 unknown_item"
+    expect outcome(record_changes(ann.crew, ann, "truck", "new_home", [(1, sound), (1, sound)]))
+      == "400 repeated_item"
+    expect outcome(record_changes(ann.customer, ann, "truck", "new_home", [])) == "403 wrong_role"
+    expect ann.customer.get("{ann.path}/records").int_at("items.size") == 1
+
+    // An item that's listed isn't carried over, even if it hasn't changed.
+    pass_on(ann, "truck", "new_home", [(1, old_desk)])
+    expect column(ann, 2, "carried_over") == ["false", "true", "true"]
+  })
+}
+
+test "of two records that are made at once, the later carries over what the earlier says" {
+  with_server(() => {
+    ann = signed_pickup()
+    made = simulate(
+      only: [],
+      () => tasks.map_index(2, i => record_changes(ann.crew, ann, "truck", "truck", [
+        (i + 2, lost),
+      ])),
+    )
+    expect made.map(reply => reply.int_at("number")).sorted() == [2, 3]
+    expect column(ann, 3, "condition") == in_full([old_desk, lost, lost])
   })
 }
