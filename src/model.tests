@@ -4,7 +4,8 @@ import json
 import server/scenarios
 import ./scenes {
   approve_claim, Booking, carry, claim_for, deny_claim, full_value, outcome, ready_move, record_as,
-  refuse_record, released_value, rule_on_record, sign, sound, with_server, withdraw_as,
+  record_changes, refuse_record, released_value, rule_on_record, sign, sound, with_server,
+  withdraw_as,
 }
 
 // How bad a scratch and a dent are on an item's top, where 0 is none at all.
@@ -53,6 +54,7 @@ data Sheet {
   author: Author,
   to: Text,
   sofa: Look,
+  is_carried: Bool,
   sofa_lb: Int = 200,
   is_refused: Bool = false,
   is_closed: Bool = false,
@@ -64,7 +66,7 @@ type Number = Int where 1 <= it <= 4
 type Weight = Int where 1 <= it <= 20_000
 
 type Step =
-  | move_on(Author, Look)
+  | move_on(Author, Look?)
   | sign(Number)
   | refuse(Number)
   | withdraw(Author, Number)
@@ -81,17 +83,25 @@ fn Model.is_open(self, number: Int) -> Bool { @sheets.get(number - 1)?.is_closed
 // Only a pickup goes to a truck here.
 fn Model.has_moved_on(self) -> Bool { @sheets.any(sheet => sheet.to != "truck") }
 
-fn Model.move_on(edit self, move: Booking, author: Author, sofa: Look) {
+// With no look, the sofa is left out and said to be unchanged.
+fn Model.move_on(edit self, move: Booking, author: Author, listed: Look?) {
   to = match @place() {
     "old_home" => "truck"
     "truck" => "warehouse"
     else => "new_home"
   }
 
-  is_allowed = @place() != "new_home"
-  reply = record_as(author.client(move), move, @place(), to, [sound, sofa.body(), sound])
-  expect (reply.status() == 201) == is_allowed
-  if is_allowed { @sheets.push(Sheet { author, to, sofa }) }
+  reply = match listed {
+    some(look) => record_as(author.client(move), move, @place(), to, [sound, look.body(), sound])
+    none => record_changes(author.client(move), move, @place(), to, [(1, sound)])
+  }
+
+  if @place() != "new_home" and (listed else @standing().last()?.sofa) is some(sofa) {
+    expect reply.status() == 201
+    @sheets.push(Sheet { author, to, sofa, is_carried: listed is none })
+  } else {
+    expect reply.status() == 400
+  }
 }
 
 fn Model.take_step(edit self, move: Booking, step: Step) {
@@ -143,7 +153,7 @@ test "whatever becomes of the records, the payout is the model's" (
   first: Look,
   is_first_refused: Bool,
   steps: List<Step>,
-  last: Look,
+  last: Look?,
 ) with scenarios {
   set_time_limit(120s)
   with_server(() => {
@@ -154,9 +164,12 @@ test "whatever becomes of the records, the payout is the model's" (
     for step in steps { model.take_step(move, step) }
 
     // Wherever the crew leaves off, the customer can be paid without them.
+    if model.place() == "old_home" { model.move_on(move, :adjuster, last else first) }
     while model.place() != "new_home" { model.move_on(move, :adjuster, last) }
     for n in 1..=model.sheets.size {
       if model.is_open(n) { expect sign(move, n).status() == 200 }
+      expect move.customer.get("{move.path}/records/{n}").json_at("items.1.carried_over")
+        == "{model.sheets[n - 1].is_carried}"
     }
 
     standing = model.standing()

@@ -98,6 +98,22 @@ def deliver(move, customer, crew, adjuster):
     assert [len(item["change"]["marks"]) for item in changes] == [40] * len(ITEMS)
 
 
+def carry_over(move, customer, crew, adjuster):
+    """Every item is carried over from a ruling, and then all but one from that record."""
+    before = conditions(["scratch", "dent", "chip", "crack"])
+    ruled = conditions(["tear", "stain", "water", "broken_part"])
+    call(crew, "POST", f"{move}/records", {"from": "old_home", "to": "truck", "items": before})
+    call(customer, "POST", f"{move}/records/1/refusal", {"reason": "No."})
+    call(adjuster, "POST", f"{move}/records/1/ruling", {"reason": "So.", "corrections": ruled})
+    for to, items in [("truck", []), ("new_home", before[:1])]:
+        handover = {"from": "truck", "to": to, "items": items, "rest_unchanged": True}
+        call(crew, "POST", f"{move}/records", handover)
+
+    delivery = call(customer, "GET", f"{move}/records/3")["items"]
+    assert [item["carried_over"] for item in delivery] == [item != 1 for item in ITEMS]
+    assert [item["item"] for item in call(customer, "GET", f"{move}/changes?from=1&to=3")["items"]] == [1]
+
+
 def claim(move, customer, adjuster):
     whole = call(customer, "POST", f"{move}/claims", {"items": list(ITEMS)})
     assert (whole["amount"], whole["payout"]) == (20_000_000_000, 19_990_000_000)
@@ -143,6 +159,7 @@ try:
     deliver(move, customer, crew, adjuster)
     claim(move, customer, adjuster)
     delivery = call(customer, "GET", f"{move}/records/4")
+    carry_over(book(person, crew), customer, crew, adjuster)
     unpacked = book(person, crew)
     unpack(unpacked, customer, crew, adjuster)
     second_claim = call(customer, "GET", f"{unpacked}/claims/2")
