@@ -217,6 +217,12 @@ pub State is saved_state.Stored {
     )
     proved require kept_records_list_inventory
 
+    kept_carried_from_previous = tx.keeps_rule(
+      "a carried condition is the one that stands on the previous record",
+      carried_from_previous(before, after),
+    )
+    proved require kept_carried_from_previous
+
     kept_pickup_is_covered =
       tx.keeps_rule("nothing is picked up without cover", pickup_is_covered(before, after))
     proved require kept_pickup_is_covered

@@ -133,6 +133,7 @@ test "what the crew recorded is never edited or removed" {
     :crew,
   ) == rule
   expect saving_record(pickup(), handover(:old_home, :warehouse), "crew", :crew) == rule
+  expect saving_record(carrying(Condition {}), handover(:truck, :truck), "crew", :crew) == rule
   expect broken_by(journey_of([pickup()]), "crew", :crew, state => state.records.remove(("m", 1)))
     == rule
 }
@@ -381,6 +382,31 @@ test "a record lists the move's items, as they were declared" {
   for i, item in items { entries[i + 1] = Entry { item, condition: Condition {} } }
   expect adding_record(booked(), Record(:old_home, :truck, entries, signed_by("crew"), :crew))
     == "a record lists the move's items, as they were declared"
+}
+
+fn carrying(condition: Condition, from: Place = :truck) -> Record {
+  entry = Entry { item: desk, condition, carried_over: true }
+  Record(from, :truck, Map.of_pairs([(1, entry)]), signed_by("crew"), :crew)
+}
+
+test "a carried condition is the one that stands on the previous record" {
+  rule = "a carried condition is the one that stands on the previous record"
+  loss = lost_on(:truck, :truck)
+  (records, is_missing) = each<(List<Record>, Bool)>(
+    ([pickup()], false),
+    ([ruled("al", pickup())], true),
+    ([pickup(), loss], true),
+    ([pickup(), withdrawn("crew", loss)], false),
+  )
+
+  before = journey_of(records)
+  expect adding_record(before, carrying(Condition { missing: is_missing })) == ""
+  expect adding_record(before, carrying(Condition { missing: not is_missing })) == rule
+  expect adding_record(before, carrying(Condition { missing: is_missing, remark: "New." })) == rule
+
+  for no_pickup in [booked(), journey_of([withdrawn("crew")])] {
+    expect adding_record(no_pickup, carrying(Condition {}, :old_home)) == rule
+  }
 }
 
 test "the change that records a pickup can't also add to the inventory" {

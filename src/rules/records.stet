@@ -99,6 +99,31 @@ pub fn lists_items(entries: Map<ItemNumber, Entry>, items: Map<ItemNumber, Item>
     and entries.all((number, _) => items.has(number))
 }
 
+// The customer may not look over an item that's said to be carried over, so that has to be true.
+inline fn carried_from_previous(before: State, after: State) -> Bool {
+  after.records.all_changes(before.records, ((id, _), was, now) => {
+    was is not none
+      or now is not some(added)
+      or before.supports_carrying(id, contents(added).entries)
+  })
+}
+
+// This finds the previous record for itself, and doesn't use `Journey`, so that a slip there shows.
+pub fn State.supports_carrying(self, id: Text, entries: Map<ItemNumber, Entry>) -> Bool {
+  if entries.all((_, entry) => not entry.carried_over) { return true }
+  latest =
+    @records.keys_in(:under(id)).last_where(key => @leg(id, key.1) is not none) else return false
+  @records.read(latest, previous => are_carried_from(contents(previous), entries)) == true
+}
+
+pub fn are_carried_from(previous: Record, entries: Map<ItemNumber, Entry>) -> Bool {
+  entries.all((number, entry) => {
+    not entry.carried_over
+      or (previous.entries.get(number) is some(earlier)
+        and entry.condition == (previous.corrections.get(number) else earlier.condition))
+  })
+}
+
 // The cover is fixed from then on, so an item that had none could never be claimed for.
 inline fn pickup_is_covered(before: State, after: State) -> Bool {
   after.records.all_changes(before.records, ((id, _), was, now) => {
