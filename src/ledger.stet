@@ -53,6 +53,7 @@ pub type Ledger { pub readonly deductible: Amount, pub readonly claims: List<Cla
     == min(@claims.sum(one => one.approved_cents()), @deductible.units)
 
   // As a claim about every value, this would be tested at each save, in quadratic time.
+  // `State.rules` tests just the new claim.
   claim every method {
     if (old self).credits_earlier_claims() { @credits_earlier_claims() }
   }

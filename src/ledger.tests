@@ -1,3 +1,9 @@
+import server/private_rows { Private }
+import server/saved_state
+import ./move { Move }
+import ./person { Role }
+import ./state { State }
+
 fn signed() -> Signature { Signature { by: "al", at: Moment.epoch() } }
 
 fn lost(item: ItemNumber, amount: Amount) -> (ItemNumber, Valuation) {
@@ -78,4 +84,67 @@ test "a ledger agrees with a plain list of claims" (deductible: Cents, steps: Li
     expect ledger.claims.sum(one => one.paid()).units == max(approved - deductible, 0)
     expect ledger.deductible_left().units == max(deductible - approved, 0)
   }
+}
+
+// The rule's tests are here and not in state.tests, since only this module can forge a ledger.
+const paid_once_rule =
+  "a new claim has no item that's pending, and takes off what was already allowed"
+
+// Each line is an item, its amount and what it says was already allowed.
+fn forged(lines: [(ItemNumber, Amount, Amount)], standing: Standing = :pending) -> Claim {
+  amount = lines.sum(line => line.1)
+  Claim {
+    lines: Map.of(
+      lines,
+      ((item, rest, already_allowed)) => (
+        item,
+        Valuation { cover: 900, percent_lost: 100, amount: rest, already_allowed },
+      ),
+    ),
+    amount,
+    filed: signed(),
+    decision: match standing {
+      :pending => none
+      :approved => some(:approved(signed(), Split { deducted: 0, payout: amount }))
+      :denied => some(:denied(signed().because("No.")))
+    },
+  }
+}
+
+// The rules that need a plan and records come after this one, so the move has neither.
+fn is_paid_twice(earlier: List<Claim>, added: List<Claim>) -> Bool {
+  var before = State {}, tx = saved_state.fake_tx("al", Moment.epoch(), Role.customer.number)
+  before.moves.put("m", Private("al", Move("Here", "There")))
+  if not earlier.is_empty() {
+    before.ledgers.put("m", Private("al", Ledger { deductible: 0, claims: earlier }))
+  }
+
+  var after = copy before
+  after.ledgers.put("m", Private("al", Ledger { deductible: 0, claims: earlier + added }))
+  saved_state.run_rules(before, after, edit tx)
+  tx.broken_rule?.text() == paid_once_rule
+}
+
+test "a new claim isn't saved if one of its items is in another pending claim" {
+  (first, second) = (forged([(1, each<Amount>(0, 100), 0)]), forged([(2, 50, 0), (1, 100, 0)]))
+  expect is_paid_twice([first], [second])
+  expect is_paid_twice([], [first, second])
+  expect not is_paid_twice([forged([(3, 100, 0)]), forged([(1, 100, 0)], :denied)], [second])
+}
+
+test "a new claim is saved only if it takes off what its items' approved lines add up to" {
+  earlier: List<Claim> = [
+    forged([(1, 100, 0), (2, 7, 0)], :approved),
+    forged([(1, 40, 100)], :denied),
+    forged([(1, 200, 100)], :approved),
+  ]
+
+  allowed = each<Amount>(0, 100, 200, 299.99, 300, 300.01, 307, 340)
+  expect is_paid_twice(earlier, [forged([(2, 1, 7), (1, 1, allowed)])]) == (allowed != 300)
+  expect is_paid_twice([], [forged([(1, 1, allowed)])]) == (allowed != 0)
+}
+
+test "the older claims aren't checked again" {
+  overlapping: List<Claim> = [forged([(1, 100, 0)]), forged([(1, 100, 5)])]
+  expect not is_paid_twice(overlapping, [forged([(2, 100, 0)])])
 }

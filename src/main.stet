@@ -12,7 +12,8 @@
 // - Old damage or an item that was already ruined is paid for, or an item earns more than its
 //   cover: the claims in valuation.stet.
 // - A saved claim has other figures than its records, findings and plan give: `State.rules`.
-// - The deductible comes off twice, or the same damage is paid for twice: the claims on `Ledger`.
+// - The deductible comes off twice: the claims on `Ledger`.
+// - The same damage is paid for twice: the claims on `Ledger`, and `State.rules` for a new claim.
 // - The plan or a declared value isn't the customer's, or changes after pickup: `State.rules`.
 // - An item that was picked up is taken off the move: `State.rules`.
 // - A customer reaches another's move: the claim below, those on `Viewer.open`, and privacy.stet.

@@ -257,6 +257,12 @@ pub State is saved_state.Stored {
       tx.keeps_rule("only its customer files a move's claims", filed_by_customer(before, after, tx))
     proved require kept_filed_by_customer
 
+    kept_nothing_is_paid_twice = tx.keeps_rule(
+      "a new claim has no item that's pending, and takes off what was already allowed",
+      nothing_is_paid_twice(before, after),
+    )
+    proved require kept_nothing_is_paid_twice
+
     kept_decided_by_adjuster =
       tx.keeps_rule("only an adjuster decides a claim", decided_by_adjuster(before, after, tx))
     proved require kept_decided_by_adjuster

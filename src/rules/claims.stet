@@ -97,6 +97,32 @@ fn filed_count(stored: Private<Ledger>?) -> Size {
   if stored is some(ledger) { contents(ledger).claims.size } else { 0 }
 }
 
+// Only the new claims are tested, since testing them all at each save takes quadratic time.
+inline fn nothing_is_paid_twice(before: State, after: State) -> Bool {
+  after.ledgers.all_changes(before.ledgers, (_, was, now) => {
+    now is not some(later) or credits_earlier_from(contents(later), filed_count(was))
+  })
+}
+
+pub fn credits_earlier_from(ledger: Ledger, first: Size) -> Bool {
+  every i in first..ledger.claims.size {
+    ledger.claims[i].lines.all((item, line) => credits(ledger.claims[..i], item, line))
+  }
+}
+
+// This adds up the lines for itself, and doesn't use `Ledger`'s methods, so that a slip there
+// shows.
+fn credits(earlier: [Claim], item: ItemNumber, line: Valuation) -> Bool {
+  earlier.all(one => one.decision is not none or not one.lines.has(item))
+    and line.already_allowed.units == earlier.sum(one => {
+      if one.decision is some(:approved(_, _)) and one.lines.get(item) is some(paid) {
+        paid.amount.units
+      } else {
+        0
+      }
+    })
+}
+
 // It's enough to test a claim as it's filed, since other rules keep its figures, the plan, the
 // closed records and the findings from changing.
 inline fn valued_from_records(before: State, after: State) -> Bool {
@@ -142,7 +168,7 @@ fn State.ends_of(self, id: Text) -> (Int, Int)? {
   (pickup.1, delivery.1)
 }
 
-// A claim on `Ledger` says what each line's `already_allowed` has to be.
+// `nothing_is_paid_twice` says what each line's `already_allowed` has to be.
 pub fn State.is_valued_from(
   self,
   id: Text,
