@@ -4,7 +4,7 @@ import error
 import ./condition { compare, Condition, Difference }
 import ./item { by_number, ItemNumber }
 import ./move { unknown_item }
-import ./record { Record }
+import ./record { Entry, Record }
 import ./report { Report, Unpacking }
 import ./state { value_between }
 import ./terms { ReportDays, Terms }
@@ -105,6 +105,23 @@ fn Evidence.value(self, number: ItemNumber, reports: List<Report>) -> Valuation 
   unpacked = @unpacking(number, reports).condition()
   valued = valuation.value(@terms, item, @at_pickup(number), unpacked)
   if unpacked == @at_delivery(number) { valued } else { Valuation { ..valued, unpacked } }
+}
+
+// A delivery that carried an item's condition over is valued as one that had it written out.
+pub proof fn carrying_earns_the_same(
+  terms: Terms,
+  pickup: Record,
+  carried: Record,
+  written: Record,
+  number: ItemNumber,
+  reports: List<Report>,
+) {
+  require carried.entries.get(number) is some(entry)
+    and written.entries.get(number) == Entry { ..entry, carried_over: false }
+  require written.corrections.get(number) == carried.corrections.get(number)
+
+  claim value_between(terms, pickup, carried, number, reports)
+    == value_between(terms, pickup, written, number, reports)
 }
 
 // A claimed item's name, and what was known to have happened to it when it was claimed.

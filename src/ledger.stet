@@ -64,12 +64,16 @@ pub Ledger is Equal
 // An item's claims are decided one at a time, and each takes off what the earlier ones allowed.
 pub spec fn Ledger.credits_earlier_claims(self) -> Bool {
   every i in 0..@claims.size {
-    @claims[i].decision is some(:denied(_)) or every item, line in @claims[i].lines {
-      line.already_allowed.units == @claims[..i].sum(one => one.allowed_for(item).units)
-        and every j in 0..i {
-          @claims[j].decision is not none or not @claims[j].lines.has(item)
-        }
-    }
+    @claims[i].decision is some(:denied(_)) or @credits_claims_before(i)
+  }
+}
+
+pub spec fn Ledger.credits_claims_before(self, at: Int) -> Bool {
+  0 <= at < @claims.size and every item, line in @claims[at].lines {
+    line.already_allowed.units == @claims[..at].sum(one => one.allowed_for(item).units)
+      and every j in 0..at {
+        @claims[j].decision is not none or not @claims[j].lines.has(item)
+      }
   }
 }
 
@@ -109,6 +113,7 @@ pub fn Ledger.file(edit self, valued: Map<ItemNumber, Valuation>, filed: Signatu
       and @claims[result - 1].decision is none
   }
 
+  claim if succeeds { @credits_claims_before(result - 1) }
   claim every i in 0..old @claims.size { identical(@claims[i], (old @claims)[i]) }
 
   lines = @rests_of(valued)

@@ -6,6 +6,7 @@
 // - A refusal is lost, or someone who isn't an adjuster corrects a record: `State.rules`, and the
 //   claims on `Record`. That goes for its weights too.
 // - A condition is said to be carried over, but isn't the previous record's: `State.rules`.
+// - A carried condition earns more or less than if it were written out: the proof in evidence.stet.
 // - A crew withdraws an adjuster's record: `State.rules`.
 // - Once the goods have moved on, a disputed record is withdrawn, or an item or a value is added:
 //   `State.rules`.

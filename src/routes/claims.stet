@@ -113,6 +113,8 @@ fn ledger_with_claim(
     }
   }
 
+  claim if succeeds { result.credits_claims_before(result.claims.size - 1) }
+
   claim if succeeds
       and state.journeys_have_two_ends()
       and state.supports_all(file.id, result, result.claims.size - 1) returns holds {

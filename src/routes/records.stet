@@ -9,7 +9,7 @@ import /src/item { by_number, ItemNumber, Pounds }
 import /src/journey { Place, RecordNumber }
 import /src/person { Signature, Statement }
 import /src/record { Closing, entries_for, Record, Status }
-import /src/state { database }
+import /src/state { are_carried_from, database }
 import /src/terms { Amount }
 import ./paging { Listing, Wanted }
 
@@ -98,6 +98,8 @@ fn record_handover(caller: SignedIn<Text>, request: Request, id: Str, new: NewRe
     if new.from is :old_home { move.check_ready_for_pickup() }
 
     entries = entries_for(move, conditions_of(new.items), carried_from)
+    prove if carried_from is some(previous) { are_carried_from(previous, entries) }
+    prove if state.supports_carrying(file.id, entries) returns holds { holds }
     record = Record(new.from, new.to, entries, access.signature(tx), access.role_of(tx))
     number = file.add_record(edit state, record)
     Created(summary(number, record)).respond()

@@ -105,6 +105,8 @@ inline fn nothing_is_paid_twice(before: State, after: State) -> Bool {
 }
 
 pub fn credits_earlier_from(ledger: Ledger, first: Size) -> Bool {
+  claim result == every i in first..ledger.claims.size { ledger.credits_claims_before(i) }
+
   every i in first..ledger.claims.size {
     ledger.claims[i].lines.all((item, line) => credits(ledger.claims[..i], item, line))
   }

@@ -110,6 +110,16 @@ inline fn carried_from_previous(before: State, after: State) -> Bool {
 
 // This finds the previous record for itself, and doesn't use `Journey`, so that a slip there shows.
 pub fn State.supports_carrying(self, id: Text, entries: Map<ItemNumber, Entry>) -> Bool {
+  claim if every _, entry in entries { not entry.carried_over } { result }
+  claim every number: Int {
+    if @leg(id, number) is not none
+        and every later: Int { later <= number or @leg(id, later) is none }
+        and @records.row((id, number)) is some(previous)
+        and are_carried_from(contents(previous), entries) {
+      result
+    }
+  }
+
   if entries.all((_, entry) => not entry.carried_over) { return true }
   latest =
     @records.keys_in(:under(id)).last_where(key => @leg(id, key.1) is not none) else return false
