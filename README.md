@@ -59,6 +59,14 @@ each kind and area. It may also have a `remark`, which is only for people to rea
 | `area` | top, bottom, front, back, left, right, inside |
 | `severity` | minor, moderate, severe, ruined. It's for all the damage of that kind on that area |
 
+**Recording only what changed.** A record has to list every item, or it gets 400 `item_left_out`.
+But with `"rest_unchanged": true`, `items` needs only those that changed, and may be empty. An item
+that's listed has just the condition that was sent. Any other is carried over: it has its marks, its
+remark and whether it's missing from the latest record that wasn't withdrawn, answered or not, after
+any corrections. They're copied as the record is made, so a later ruling on the earlier record
+doesn't change them. The record shows every item, with `carried_over` true for those that were left
+out. A pickup with `rest_unchanged` gets 400 `nothing_to_carry`, once its `from` and `to` have passed.
+
 **Payouts.** An item's cover is its declared value, or under `{"by": "weight", "per_pound": 0.60}`
 its weight at that rate. An item with any `ruined` mark at pickup, after corrections, earns nothing.
 Otherwise, a lost item earns all of its cover. A new mark earns the plan's `damage_percent` of it
@@ -117,7 +125,7 @@ gets 400 `not_a_pickup`.
 | `POST /items`, `DELETE /items/:item` | crew | `items`: `name`, `weight_lb` |
 | `PUT /plan` | customer | `plan` |
 | `POST /declared-values` | customer | `values`: `item`, `value` |
-| `POST /records` | crew, adjuster | `from`, `to` (old_home, truck, warehouse, new_home), `items`: `item`, `condition` |
+| `POST /records` | crew, adjuster | `from`, `to` (old_home, truck, warehouse, new_home), `rest_unchanged`, `items`: `item`, `condition` |
 | `POST /records/:n/countersignature` | customer | |
 | `POST /records/:n/refusal` | customer | `reason` |
 | `POST /records/:n/withdrawal` | the role that made it | `reason` |
@@ -160,11 +168,15 @@ change that panics saves nothing.
 - Every record lists the move's items as they were declared, and the inventory is fixed while any
   record stands. A record stands unless it's withdrawn. An item that's on any record, even a
   withdrawn one, is never removed.
+- A condition that's marked `carried_over` is the one on the latest record that stood when it was
+  recorded, after any corrections that had been made by then. Neither it nor the marking changes.
 - At most one pickup and one delivery stand, and nothing is recorded after delivery. (†)
 - A claim is saved only if those two records are countersigned or ruled on. Each line's `amount` and
   `already_allowed` add up to what they, the item's findings and the move's plan give for that item,
   after any corrections and ruled weights. The claim's amount is the sum of its lines' amounts, and
   the deductible is the plan's. (†)
+- A new claim is saved only if none of its items is in another pending claim, and each line's
+  `already_allowed` is what the item's approved lines add up to. Older claims aren't checked again.
 - Only the move's customer reports damage, and only an adjuster makes a finding, each in their own
   name and by the server's clock. Neither is ever changed or removed.
 - Only the move's customer files a claim, and neither its figures nor the condition that it valued
@@ -179,6 +191,8 @@ new server and after each change, but isn't checked of data that an earlier vers
 - An item earns exactly what Payouts says above, to the cent. So it never earns more than its cover,
   and a mark that was as bad at pickup adds nothing, whatever else happened to the item. An item
   that was ruined at pickup earns nothing.
+- A new record gives each listed item just the condition that's listed, and marks all the others,
+  and only those, as carried over. A carried condition earns what it would if it were written out.
 - A move's payouts add up to its approved claims less one deductible, or to nothing if that's
   larger. A claim's summary shows the figures that were saved.
 - An unpacked condition is at least as bad as the delivery's and each finding's marks, and has no
@@ -206,6 +220,7 @@ approved or denied. An item is refused as `already_claimed`, and a report as `to
 this page says.
 
 **Only tested:** that whole requests which are valid are accepted, and save what was sent; that the
+route for records carries items over only when it's asked to, and gives `nothing_to_carry`; that the
 route for reports applies the deadline and its other refusals; the index that finds an item's reports;
 the order of the handovers on the way; which staff may read what; comparisons; the order of the
 disputes and inspections, and the rest of what replies show; and surviving crashes and races. A

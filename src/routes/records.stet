@@ -98,8 +98,11 @@ fn record_handover(caller: SignedIn<Text>, request: Request, id: Str, new: NewRe
     if new.from is :old_home { move.check_ready_for_pickup() }
 
     entries = entries_for(move, conditions_of(new.items), carried_from)
+
+    // These are what the proof of `State.rules` needs.
     prove if carried_from is some(previous) { are_carried_from(previous, entries) }
     prove if state.supports_carrying(file.id, entries) returns holds { holds }
+
     record = Record(new.from, new.to, entries, access.signature(tx), access.role_of(tx))
     number = file.add_record(edit state, record)
     Created(summary(number, record)).respond()
