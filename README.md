@@ -68,11 +68,13 @@ doesn't change them. The record shows every item, with `carried_over` true for t
 out. A pickup with `rest_unchanged` gets 400 `nothing_to_carry`, once its `from` and `to` have passed.
 
 **Payouts.** An item's cover is its declared value, or under `{"by": "weight", "per_pound": 0.60}`
-its weight at that rate. An item with any `ruined` mark at pickup, after corrections, earns nothing.
-Otherwise, a lost item earns all of its cover. A new mark earns the plan's `damage_percent` of it
-(ruined is 100), and a mark that got worse earns the difference. An item's marks add up, to its cover
-at most. The deductible comes off claims as they're approved, until it's used up. A claim keeps the
-figures that it was filed with. The service records payouts, and doesn't send money.
+its weight at that rate. An item that was missing or had any `ruined` mark at pickup, after
+corrections, earns nothing. Otherwise, an item that's missing at delivery earns all of its cover. A
+new mark earns the plan's `damage_percent` of it (ruined is 100), and a mark that got worse earns the
+difference. An item's marks add up, to its cover at most. The deductible comes off claims as they're
+approved, until it's used up. A claim keeps the lines and the amount that it was filed with, but
+while it's pending, its payout can rise when another is approved. The service records payouts, and
+doesn't send money.
 
 **Damage found on unpacking.** The customer has the plan's `report_days` to report it: 0 to 365, and
 14 if left out. The days, of 24 hours each, start when the later of the pickup and the delivery is
@@ -146,8 +148,10 @@ the server. A token that's pasted into a path may be logged, and should be repla
 
 ## What's proved, and what isn't
 
-The proofs trust the server library's sign-in and store, and cover the calls that don't panic. A
-change that panics saves nothing.
+The proofs trust the server library's sign-in and store. They take the caller's name and role as
+given: matching a token to its person, and stopping a revoked one, are only tested. The office hands
+out the tokens, so it could act as anyone. The proofs don't cover a call that panics or runs out of
+time or memory. A change that panics saves nothing.
 
 **Proved for every route,** and also checked as each change is saved:
 - No record changes once it's countersigned, ruled on or withdrawn, and what the crew recorded is
@@ -171,16 +175,17 @@ change that panics saves nothing.
 - A condition that's marked `carried_over` is the one on the latest record that stood when it was
   recorded, after any corrections that had been made by then. Neither it nor the marking changes.
 - At most one pickup and one delivery stand, and nothing is recorded after delivery. (†)
-- A claim is saved only if those two records are countersigned or ruled on. Each line's `amount` and
-  `already_allowed` add up to what they, the item's findings and the move's plan give for that item,
-  after any corrections and ruled weights. The claim's amount is the sum of its lines' amounts, and
+- A claim is saved only if those two records are countersigned or ruled on. Each item is valued from
+  those records, after any rulings, and from its findings and the move's plan. Its line's `amount` is
+  that valuation less `already_allowed`. The claim's amount is the sum of its lines' amounts, and
   the deductible is the plan's. (†)
 - A new claim is saved only if none of its items is in another pending claim, and each line's
   `already_allowed` is what the item's approved lines add up to. Older claims aren't checked again.
 - Only the move's customer reports damage, and only an adjuster makes a finding, each in their own
   name and by the server's clock. Neither is ever changed or removed.
-- Only the move's customer files a claim, and neither its figures nor the condition that it valued
-  ever change. Only an adjuster decides it, in their own name, and the decision stands.
+- Only the move's customer files a claim. Its lines, its amount and the conditions that it valued
+  never change. Only an adjuster decides it, in their own name. The decision and its payout stand,
+  though a denied claim's items can be claimed again.
 - Only the crew lists or removes an item, and an item's name and listed weight never change.
 - A move keeps its customer. Only the office books a move, or changes people and plans.
 
@@ -190,38 +195,46 @@ new server and after each change, but isn't checked of data that an earlier vers
 **Proved of the calculations:**
 - An item earns exactly what Payouts says above, to the cent. So it never earns more than its cover,
   and a mark that was as bad at pickup adds nothing, whatever else happened to the item. An item
-  that was ruined at pickup earns nothing.
+  that was ruined at pickup earns nothing. Here "at pickup" means after any ruling. So if a ruling
+  takes a mark off the pickup after the delivery has carried it over, that mark is paid for.
 - A new record gives each listed item just the condition that's listed, and marks all the others,
-  and only those, as carried over. A carried condition earns what it would if it were written out.
+  and only those, as carried over. Reading that list from the request is only tested. A carried
+  condition earns what it would if it were written out.
 - A move's payouts add up to its approved claims less one deductible, or to nothing if that's
   larger. A claim's summary shows the figures that were saved.
 - An unpacked condition is at least as bad as the delivery's and each finding's marks, and has no
   mark from anywhere else. So a report earns nothing until it's found, and no report or finding
   lowers what an item earns.
-- An item's claims are decided one at a time, and with each approval its approved lines add up to
-  just that claim's whole valuation, which is within its cover. That's proved of a move's first claim
-  and each step after it, but isn't checked of claims that an earlier version saved.
+- No damage is paid for twice. An item is in one pending claim at most. Once that's approved, the
+  item has earned in all just what that claim valued all its damage at, which is within its cover.
+  This isn't checked of claims that an earlier version saved.
 
 **Proved about privacy:**
 - A customer can open only their own moves, and no route looks inside a move's rows without opening
   a move of the same customer. Opening someone else's is refused just as if it didn't exist.
-- The two routes that read claims answer the crew, or another customer, the same whatever claims
-  there are. The two that read reports refuse whoever is refused the claims, in the same way. This
-  trusts their handlers to pass on the real caller.
+- A move's `GET /claims` and `/claims/:n` tell the crew and other customers nothing about its claims.
+  Its `GET /reports` and `/reports/:n` refuse the same people, in the same way.
 
-A route can still count rows that it can't look inside. That no other reply gives away a booking, a
-handover, a report or a claim is only tested. The only test of timing is `slow/refusal_time.py`, which
-is run by hand, and checks that a stranger's 404 takes no longer for a move that exists.
+These trust each handler to pass on the real caller, and a route can still count rows that it can't
+look inside. That no other reply gives away a booking, a handover, a report or a claim is only
+tested, and that includes `/reviews`, `/inspections` and `/disputes`. The only test of timing is
+`slow/refusal_time.py`, which is run by hand, and checks that a stranger's 404 takes no longer for a
+move that exists.
 
-**Proved of single steps,** so that refusing everything wouldn't pass: an open record can be
-countersigned, refused once, ruled on when it's disputed, or withdrawn unless it's disputed and the
-goods have moved on. Two binding records can value any of their items, and a pending claim can be
-approved or denied. An item is refused as `already_claimed`, and a report as `too_late`, just when
-this page says.
+**Proved of single steps,** though not of the whole requests that take them:
+- An open record can be countersigned, refused once, or ruled on when it's disputed. The latest can
+  be withdrawn, unless it's disputed and the goods have moved on.
+- Once the pickup and the delivery are countersigned or ruled on, any of their items can be valued.
+- A pending claim can be approved or denied.
+- An item is refused as `already_claimed`, and a report as `too_late`, just when this page says.
 
-**Only tested:** that whole requests which are valid are accepted, and save what was sent; that the
-route for records carries items over only when it's asked to, and gives `nothing_to_carry`; that the
-route for reports applies the deadline and its other refusals; the index that finds an item's reports;
-the order of the handovers on the way; which staff may read what; comparisons; the order of the
-disputes and inspections, and the rest of what replies show; and surviving crashes and races. A
-script runs the largest move through the built server.
+**Only tested:**
+- A valid request is accepted, and saves what was sent. A script runs the largest move through the
+  built server.
+- Items are carried over only on request, and a pickup that asks gets `nothing_to_carry`.
+- The route for reports applies the deadline and its other refusals.
+- All of an item's reports are found when it's valued.
+- The handovers on the way come in order.
+- Which staff may read what.
+- Comparisons, the order of the disputes and inspections, and the rest of what replies show.
+- Surviving crashes and races.
