@@ -50,3 +50,60 @@ deductible of 250.
    even after a restart, so its items stay `already_claimed`. By then each of these requests took
    0.7 s, during which no other change can run, and a restart took 22 s. No ordinary move comes near
    this, but it takes only a stubborn customer and an adjuster who keeps denying.
+
+## 2027-01-07, at 518ca71
+
+**No bug found.** This review looked where the one above didn't. It adds six gaps, numbered on from
+that one's.
+
+### What was tried
+On a simulated clock and disk, in tests that aren't committed:
+- The last minute and the end of the week of silence, and of `report_days` 1, 14 and 365, each after
+  a power cut. A finding and a claim ten years later, and a clock that's set back.
+- An approval on a full disk and on a failing one, retried under its key, and again after a power cut.
+
+Against the built server:
+- 30 kills and stops while eight callers wrote 1,361 moves, retrying under idempotency keys. Nothing
+  was lost or done twice.
+- 10,000 moves of 150 items. They took 1.4 GB, and a restart took 3 s. Every payout was right, and
+  working through `/disputes`, `/inspections` and `/reviews` while paging them skipped nothing.
+  `/reviews` also stayed quick with 24,000 pending claims on 12 moves.
+- Data saved by the builds at 22a2fc4, 3e7a6bf, b6ab51b and 3b5a8a9, opened directly and through each
+  in turn, and then carried over, reported on and claimed again. Each old build refused the newer
+  data, and left it intact.
+- Full memory, a data folder reached through a link, and one replaced or removed while in use. No
+  write was acknowledged that wasn't saved.
+- Races of a pickup with a plan and a value, a ruling with a signature, a finding with a claim, and
+  of twin reports and findings.
+- Cursors that were cut, garbled or from another list, overlong ids, 8 MB of bad JSON, and README.md's
+  example. The tokens that were searched for were in neither the log nor the data.
+
+### For the owner to decide
+Worst first, with the same items and plan as above.
+
+7. **Refusing a delivery that never happened makes it permanent.** The goods are on the truck, and
+   the crew records `new_home` by mistake, with `rest_unchanged` and no items. The customer refuses:
+   "Nothing has been delivered." Now nobody can withdraw it (409 `record_disputed` for the crew, 403
+   for an adjuster), and the real handovers get 409 `wrong_place`. If the adjuster rules that the
+   customer is right, that makes the delivery binding and starts the days to report. A television
+   that's lost afterward earns 0.00 instead of 1,200.00. The only way out is to leave the dispute
+   open until the real delivery and correct it then, and nothing tells the adjuster so.
+8. **A body that's sent with a countersignature or an approval is ignored.** A customer countersigns
+   with `{"reason": "Signed, except that the television is missing."}`. That gets 200, the words
+   aren't kept, and the television earns 0.00. An adjuster approves a claim for a lost desk and
+   television with `{"items": [1]}`. That gets 200, and pays 1,850.00 for both. Neither can be
+   undone. README.md gives these routes no body, but those that have one refuse an unknown field.
+9. **A ruling's correction drops the marks that it doesn't repeat.** The delivery has a severe crack
+   on the desk. The customer refuses it over a minor dent that was left off, and the ruling corrects
+   the desk with just that dent. The claim is for 90.00 instead of 630.00, which is less than the
+   540.00 that signing would have earned. This is like 3, but a ruling can't be withdrawn or refused.
+10. **A pickup that's recorded by mistake fixes the plan for good.** The crew records it before
+    moving day, and withdraws it at once. The customer then can't change from a plan that pays by
+    weight (409 `picked_up`), though nothing has left the house. The office would have to book the
+    move again.
+11. **An item with 20 old marks can't be reported for a new one.** The desk is picked up with 20
+    minor marks, which the delivery carries over. A report of a severe crack gets 400
+    `too_many_marks`, so marks that earn nothing keep out one worth 540.00.
+12. **A retry is only safe for a day.** `POST /items` with three items was repeated under the same
+    `Idempotency-Key` 25 hours later, as a crew's phone might after a weekend offline. The inventory
+    then had six. README.md says that a write can be retried safely, and gives no limit.
