@@ -111,6 +111,10 @@ pub fn move_of(items: [(Str, Int)], plan: Str = full_value) -> Booking {
   booking
 }
 
+pub fn household() -> Booking {
+  move_of([("Desk", 900), ("Television", 1_200), ("Lamp", 100)])
+}
+
 pub const sound = `{}`
 pub const lost = `{"missing":true}`
 pub const scratched = `{"marks":[{"kind":"scratch","area":"top","severity":"minor"}]}`
@@ -158,6 +162,20 @@ pub fn record_changes(
 
 pub fn sign(booking: Booking, record: Int) -> Reply {
   booking.customer.post("{booking.path}/records/{record}/countersignature", "")
+}
+
+// The household is on the truck, and its pickup is countersigned.
+pub fn loaded(desk: Str = sound) -> Booking {
+  booking = household()
+  expect hand_over(booking, "old_home", "truck", desk).status() == 201
+  expect sign(booking, 1).status() == 200
+  booking
+}
+
+// The crew records just these changes, and the customer countersigns.
+pub fn pass_on(booking: Booking, from: Str, to: Str, changed: [(Int, Str)]) {
+  made = record_changes(booking.crew, booking, from, to, changed)
+  expect made.status() == 201 and sign(booking, made.int_at("number")).status() == 200
 }
 
 pub fn refuse_record(booking: Booking, record: Int) -> Reply {

@@ -3,7 +3,7 @@ import server/scenarios { kill, start }
 import /src/scenes {
   book_move, choose, furniture, full_value, hand_over, lost, outcome, ready_move, released_value,
   scratched, with_server, Booking, claim_for, figures, marked, marks_of, move_of, record_as,
-  record_changes, refuse_record, rule_on_record, sign, sound, withdraw_record,
+  record_changes, refuse_record, rule_on_record, sign, sound, withdraw_record, household, pass_on,
 }
 
 with scenarios
@@ -91,10 +91,6 @@ test "two records are compared item by item" {
 
 const old_desk = `{"marks":[{"kind":"scratch","area":"top","severity":"minor"}],"remark":"old"}`
 
-fn household() -> Booking {
-  move_of([("Desk", 900), ("Television", 1_200), ("Lamp", 100)])
-}
-
 fn pick_up(ann: Booking) -> scenarios.Reply {
   record_as(ann.crew, ann, "old_home", "truck", [old_desk, sound, sound])
 }
@@ -103,12 +99,6 @@ fn signed_pickup() -> Booking {
   ann = household()
   expect sign(ann, pick_up(ann).int_at("number")).status() == 200
   ann
-}
-
-// The crew records just these changes, and the customer countersigns.
-fn pass_on(ann: Booking, from: Str, to: Str, changed: [(Int, Str)]) {
-  made = record_changes(ann.crew, ann, from, to, changed)
-  expect made.status() == 201 and sign(ann, made.int_at("number")).status() == 200
 }
 
 // One field of each item on a record, as JSON.

@@ -1,9 +1,10 @@
 import tasks
-import server/scenarios
+import server/scenarios { day, kill, start, wait }
 import /src/scenes {
   book_move, choose, claim_for, declare, enroll, figures, full_value, hand_over, list_item, lost,
   move_of, office, outcome, ready_move, record_as, refuse_record, released_value, scratched, sign,
-  sound, with_server, withdraw_as, withdraw_record,
+  sound, with_server, withdraw_as, withdraw_record, household, loaded, pass_on, record_changes,
+  rule_on_record,
 }
 
 with scenarios
@@ -136,7 +137,7 @@ test "an adjuster records a load that the crew never delivered, and the crew can
   })
 }
 
-test "an adjuster withdraws an adjuster's record, but never the crew's" {
+test "of the records that nobody disputes, an adjuster withdraws only an adjuster's" {
   with_server(() => {
     ann = move_of([("Desk", 900)])
     expect record_as(ann.crew, ann, "old_home", "truck", [sound]).status() == 201
@@ -144,5 +145,106 @@ test "an adjuster withdraws an adjuster's record, but never the crew's" {
     expect outcome(record_as(ann.adjuster, ann, "truck", "warehouse", [sound])) == "201"
     expect outcome(withdraw_as(ann.adjuster, ann, 2)) == "200"
     expect ann.customer.get(ann.path).text_at("place") == "truck"
+  })
+}
+
+test "an adjuster withdraws a disputed delivery that never happened, and a later loss is paid" {
+  with_server(() => {
+    (ann, al, is_refused) = (loaded(), enroll("al", "adjuster"), each(true, false))
+    expect record_changes(ann.crew, ann, "truck", "new_home", []).status() == 201
+    expect outcome(withdraw_as(al.client, ann, 2)) == "403 wrong_role"
+    if is_refused {
+      expect refuse_record(ann, 2).status() == 200
+    } else {
+      wait(day * 7 - 1m)
+      expect outcome(withdraw_as(al.client, ann, 2)) == "403 wrong_role"
+      wait(1m)
+    }
+
+    expect outcome(withdraw_record(ann, 2)) == "409 record_disputed"
+    for other in [ann.customer, office()] {
+      expect outcome(withdraw_as(other, ann, 2)) == "403 wrong_role"
+    }
+
+    expect outcome(withdraw_as(al.client, ann, 2)) == "200"
+    for _ in 0..2 {
+      shown = ann.customer.get("{ann.path}/records/2")
+      expect shown.text_at("status") == "withdrawn"
+      expect shown.contains("not how it was.") == is_refused
+      expect shown.text_at("closed.by") == al.id
+      expect shown.text_at("closed.reason") == "Our mistake."
+      expect al.client.get("/disputes").int_at("items.size") == 0
+      expect ann.customer.get(ann.path).text_at("place") == "truck"
+      kill()
+      start([])
+    }
+
+    pass_on(ann, "truck", "new_home", [(2, lost)])
+    expect figures(claim_for(ann, [2])) == "1200.00 - 250.00 = 950.00"
+    kill()
+    start([])
+    expect figures(ann.customer.get("{ann.path}/claims/1")) == "1200.00 - 250.00 = 950.00"
+  })
+}
+
+test "an adjuster withdraws a disputed record only if it's the latest that stands" {
+  with_server(() => {
+    ann = loaded()
+    expect record_changes(ann.crew, ann, "truck", "warehouse", []).status() == 201
+    expect refuse_record(ann, 2).status() == 200
+    pass_on(ann, "warehouse", "new_home", [])
+    expect outcome(withdraw_as(ann.adjuster, ann, 2)) == "409 not_latest"
+    expect outcome(withdraw_as(ann.adjuster, ann, 3)) == "403 wrong_role"
+  })
+}
+
+test "nobody withdraws a disputed pickup once the goods have moved on" {
+  with_server(() => {
+    (ann, is_crews) = (household(), each(true, false))
+    (author, other) = if is_crews { (ann.crew, ann.adjuster) } else { (ann.adjuster, ann.crew) }
+    expect record_as(author, ann, "old_home", "truck", [sound, sound, sound]).status() == 201
+    expect refuse_record(ann, 1).status() == 200
+    expect record_changes(ann.crew, ann, "truck", "warehouse", []).status() == 201
+    expect withdraw_record(ann, 2).status() == 200
+    expect outcome(withdraw_as(other, ann, 1)) == "403 wrong_role"
+    expect outcome(withdraw_as(author, ann, 1)) == "409 record_disputed"
+  })
+}
+
+test "an adjuster's disputed delivery is withdrawn by an adjuster, and not by the crew" {
+  with_server(() => {
+    ann = loaded()
+    expect record_changes(ann.adjuster, ann, "truck", "new_home", []).status() == 201
+    expect refuse_record(ann, 2).status() == 200
+    expect outcome(withdraw_record(ann, 2)) == "403 wrong_role"
+    expect outcome(withdraw_as(ann.adjuster, ann, 2)) == "200"
+  })
+}
+
+test "a record that's been closed is no longer disputed, however old it is" {
+  with_server(() => {
+    ann = loaded()
+    expect record_changes(ann.crew, ann, "truck", "new_home", []).status() == 201
+    expect refuse_record(ann, 2).status() == 200
+    expect (if each(true, false) { sign(ann, 2) } else { rule_on_record(ann, 2) }).status() == 200
+    wait(day * 8)
+    expect outcome(withdraw_as(ann.adjuster, ann, 2)) == "403 wrong_role"
+    expect outcome(withdraw_record(ann, 2)) == "409 record_closed"
+  })
+}
+
+test "of a late countersignature and an adjuster's withdrawal that race, only one is saved" {
+  with_server(() => {
+    ann = loaded()
+    expect record_changes(ann.crew, ann, "truck", "new_home", []).status() == 201
+    expect refuse_record(ann, 2).status() == 200
+    outcomes = simulate(only: [], () => tasks.map_index(2, i => {
+      outcome(if i == 0 { sign(ann, 2) } else { withdraw_as(ann.adjuster, ann, 2) })
+    }))
+
+    expect outcomes == match ann.customer.get("{ann.path}/records/2").text_at("status") {
+      "countersigned" => ["200", "403 wrong_role"]
+      else => ["409 record_closed", "200"]
+    }
   })
 }
