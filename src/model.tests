@@ -57,9 +57,15 @@ data Sheet {
   is_carried: Bool,
   sofa_lb: Int = 200,
   is_refused: Bool = false,
+  is_week_old: Bool = false,
   is_closed: Bool = false,
   is_withdrawn: Bool = false,
 }
+
+// Only a pickup goes to a truck here.
+fn Sheet.is_pickup(self) -> Bool { @to == "truck" }
+
+fn Sheet.is_disputed(self) -> Bool { not @is_closed and (@is_refused or @is_week_old) }
 
 type Number = Int where 1 <= it <= 4
 
@@ -71,6 +77,10 @@ type Step =
   | refuse(Number)
   | withdraw(Author, Number)
   | rule(Number, Look, Weight?)
+  | wait_a_week
+  | record_by_mistake(Author, Look, Objection)
+
+type Objection = refusal | silence
 
 type Model { sheets: List<Sheet> = [] }
 
@@ -80,8 +90,7 @@ fn Model.place(self) -> Text { @standing().last()?.to else "old_home" }
 
 fn Model.is_open(self, number: Int) -> Bool { @sheets.get(number - 1)?.is_closed == false }
 
-// Only a pickup goes to a truck here.
-fn Model.has_moved_on(self) -> Bool { @sheets.any(sheet => sheet.to != "truck") }
+fn Model.has_moved_on(self) -> Bool { @sheets.any(sheet => not sheet.is_pickup()) }
 
 // With no look, the sofa is left out and said to be unchanged.
 fn Model.move_on(edit self, move: Booking, author: Author, listed: Look?) {
@@ -108,22 +117,63 @@ fn Model.take_step(edit self, move: Booking, step: Step) {
   match step {
     :move_on(author, sofa) => @move_on(move, author, sofa)
     :sign(n) => if agree(sign(move, n), @is_open(n)) { @sheets[n - 1].is_closed = true }
-    :refuse(n) => if agree(refuse_record(move, n), @is_open(n) and not @sheets[n - 1].is_refused) {
-      @sheets[n - 1].is_refused = true
-    }
-    :withdraw(author, n) if n <= @sheets.size and @sheets[n - 1].author != author => {
-      expect withdraw_as(author.client(move), move, n).status() == 403
-    }
-    :withdraw(author, n) => if agree(
-      withdraw_as(author.client(move), move, n),
-      @is_open(n)
-        and @sheets[n..].all(later => later.is_withdrawn)
-        and not (@sheets[n - 1].is_refused and @has_moved_on()),
-    ) {
-      @sheets[n - 1].is_closed = true
-      @sheets[n - 1].is_withdrawn = true
-    }
+    :refuse(n) => @refuse(move, n)
+    :withdraw(caller, n) => @withdraw(move, caller, n)
     :rule(n, sofa, weight) => @rule(move, n, sofa, weight)
+    :wait_a_week => @wait_a_week()
+    :record_by_mistake(author, sofa, objection) => @record_by_mistake(move, author, sofa, objection)
+  }
+}
+
+fn Model.wait_a_week(edit self) {
+  scenarios.wait(168h)
+  for edit sheet in @sheets { sheet.is_week_old = true }
+}
+
+fn Model.withdrawal_outcome(self, caller: Author, n: Int) -> Text {
+  sheet = @sheets.get(n - 1) else return "404 not_found"
+  if not (caller is :adjuster and sheet.is_disputed() and not sheet.is_pickup()) {
+    if caller != sheet.author { return "403 wrong_role" }
+    if sheet.is_closed { return "409 record_closed" }
+    if sheet.is_disputed() and @has_moved_on() { return "409 record_disputed" }
+  }
+
+  if @sheets[n..].all(later => later.is_withdrawn) { "200" } else { "409 not_latest" }
+}
+
+fn Model.withdraw(edit self, move: Booking, caller: Author, n: Int) {
+  expected = @withdrawal_outcome(caller, n)
+  expect outcome(withdraw_as(caller.client(move), move, n)) == expected
+  if expected == "200" {
+    @sheets[n - 1].is_closed = true
+    @sheets[n - 1].is_withdrawn = true
+  }
+}
+
+// Whatever came before, a customer who disputes a handover that never happened isn't stuck with it.
+fn Model.record_by_mistake(
+  edit self,
+  move: Booking,
+  author: Author,
+  sofa: Look,
+  objection: Objection,
+) {
+  place = @place()
+  if place == "old_home" or place == "new_home" { return }
+  @move_on(move, author, sofa)
+  n = @sheets.size
+  match objection {
+    :refusal => @refuse(move, n)
+    :silence => @wait_a_week()
+  }
+
+  for caller in Author.all { @withdraw(move, caller, n) }
+  expect move.customer.get(move.path).text_at("place") == place
+}
+
+fn Model.refuse(edit self, move: Booking, n: Int) {
+  if agree(refuse_record(move, n), @is_open(n) and not @sheets[n - 1].is_refused) {
+    @sheets[n - 1].is_refused = true
   }
 }
 
@@ -131,8 +181,8 @@ fn Model.rule(edit self, move: Booking, n: Number, sofa: Look, weight: Weight?) 
   weights = weight.map(lb => ",\"weights\":[\{\"item\":2,\"weight_lb\":{lb}}]") else ""
   corrections = "[\{\"item\":2,\"condition\":{sofa.body()}}]"
   reply = rule_on_record(move, n, "\{\"reason\":\"So.\",\"corrections\":{corrections}{weights}}")
-  is_disputed = @is_open(n) and @sheets[n - 1].is_refused
-  if is_disputed and weight is not none and @sheets[n - 1].to != "truck" {
+  is_disputed = @sheets.get(n - 1)?.is_disputed() == true
+  if is_disputed and weight is not none and not @sheets[n - 1].is_pickup() {
     expect reply.status() == 400
   } else if agree(reply, is_disputed) {
     @sheets[n - 1].is_closed = true
