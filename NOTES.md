@@ -9,7 +9,7 @@
   carried it. An adjuster can deny that claim, or correct the delivery if it's disputed.
 
 ## What must always hold
-1. Nobody can change a record that I've countersigned, and nobody else can countersign for me.
+1. Nobody can change or withdraw a record that I've countersigned, or countersign for me.
 2. Only damage or loss that appeared after pickup is paid. A scratch from the first day earns nothing.
 3. I bear the deductible once for my move, however many claims I file.
 4. However often I claim an item, it earns no more in all than one claim for all its damage would,
@@ -21,8 +21,8 @@
    approvals that were made before I filed it. They never change, and nor does the damage it shows.
 9. My refusal to sign stays on file, and only an adjuster's ruling can correct a record.
 10. Once an item of mine is on a record, nobody can take it off my move.
-11. Once my goods have moved on, nobody can withdraw a record that I dispute, add an item to my
-    move, or declare a value for it.
+11. Once my goods have moved on, only an adjuster can withdraw a record that I dispute, and never if
+    it's my pickup. Nor can anyone then add an item to my move, or declare a value for it.
 12. No crew can withdraw an adjuster's record, and only an adjuster's ruling on my pickup changes the
     weight that I'm paid by.
 13. An item that was ruined at pickup earns nothing.
@@ -61,7 +61,8 @@
 - An item that's listed isn't `carried_over`, even if its condition is the same as before. A ruling
   doesn't change which items were carried over.
 - Only the latest handover's record can be withdrawn, and only while it's open. The refusals come in
-  this order: `wrong_role`, `record_closed`, `record_disputed`, `not_latest`.
+  this order: `wrong_role`, `record_closed`, `record_disputed`, `not_latest`. A closed record isn't
+  disputed, so an adjuster gets `wrong_role` for a crew's, even if it was refused first.
 - Until the goods have moved on, withdrawing the pickup's record reopens the inventory. The plan and
   the values that were declared stay fixed, and the customer can only give a value to an item that
   has none.

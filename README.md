@@ -97,7 +97,7 @@ in an approved one with nothing more to earn. A later finding alters nothing tha
 
 **If the crew records nothing,** an adjuster may record any handover in its place, in their own name
 and by the same rules. A lost load is a delivery with every item missing. Only an adjuster can
-withdraw an adjuster's record, and only a crew member a crew's.
+withdraw an adjuster's record, and only a crew member a crew's, apart from the disputes below.
 
 **Moving on.** The goods have moved on once any handover other than a pickup has been recorded, even
 if it was withdrawn. From then on, listing an item or declaring a value gets 409 `picked_up`. Before
@@ -107,9 +107,14 @@ duplicate from a forgotten item.
 **Refusing to sign.** The customer gives a reason, which stays on file, and the goods can move on. A
 record that's refused, or unanswered for a week, is disputed. Then the customer signs after all, or
 an adjuster rules on it and corrects any items that were wrong. Until the goods have moved on, a
-disputed pickup can also be withdrawn and made again. After that, withdrawing a disputed record gets
-409 `record_disputed`.
+disputed pickup can also be withdrawn and made again. After that, the role that made it gets 409
+`record_disputed`, and so does the crew for any disputed record of theirs.
 Claims are taken once the pickup's and the delivery's records are each countersigned or ruled on.
+
+**A handover that never happened.** An adjuster may withdraw a disputed record, whoever made it,
+unless it's a pickup. It has to be the latest that stands, or they get 409 `not_latest`. It stays on
+file with any refusal, and the goods are back where they were before it. A ruling would make it
+binding, so withdraw it instead.
 
 **A wrong weight.** A ruling on a pickup may have `weights`. The record then shows `ruled_weight_lb`
 beside the crew's `weight_lb`, and claims use the ruled one. A weight in a ruling on another handover
@@ -130,7 +135,7 @@ gets 400 `not_a_pickup`.
 | `POST /records` | crew, adjuster | `from`, `to` (old_home, truck, warehouse, new_home), `rest_unchanged`, `items`: `item`, `condition` |
 | `POST /records/:n/countersignature` | customer | |
 | `POST /records/:n/refusal` | customer | `reason` |
-| `POST /records/:n/withdrawal` | the role that made it | `reason` |
+| `POST /records/:n/withdrawal` | the role that made it, or an adjuster as above | `reason` |
 | `POST /records/:n/ruling` | adjuster | `reason`, `corrections`: `item`, `condition`, and `weights`: `item`, `weight_lb` |
 | `GET /items`, `/records`, `/records/:n`, `/changes?from=1&to=2` | all | |
 | `POST /reports` | customer | `item`, `marks`, `reason` |
@@ -161,9 +166,10 @@ time or memory. A change that panics saves nothing.
   and only a ruled record has corrections.
 - Only a pickup that an adjuster has ruled on has ruled weights.
 - Only the crew or an adjuster makes a record, in their own name. Only the role that made it can
-  withdraw it, and only if it's the latest that stands.
-- Once the goods have moved on, no disputed record is withdrawn, no item is added, and no item gets
-  a new value.
+  withdraw it, or an adjuster if it's disputed and isn't a pickup, and only if it's the latest that
+  stands.
+- Once the goods have moved on, only an adjuster withdraws a disputed record, and nobody a disputed
+  pickup. No item is added, and no item gets a new value.
 - A record, a ruling, a withdrawal, a claim and a decision are each saved with the time on the
   server's clock.
 - Only the move's customer chooses its plan, from those on offer, and declares its values. Nothing
@@ -222,8 +228,9 @@ tested, and that includes `/reviews`, `/inspections` and `/disputes`. The only t
 move that exists.
 
 **Proved of single steps,** though not of the whole requests that take them:
-- An open record can be countersigned, refused once, or ruled on when it's disputed. The latest can
-  be withdrawn, unless it's disputed and the goods have moved on.
+- An open record can be countersigned, refused once, or ruled on when it's disputed. The role that
+  made it may withdraw it, unless it's disputed and the goods have moved on. An adjuster may if it's
+  disputed and isn't a pickup.
 - Once the pickup and the delivery are countersigned or ruled on, any of their items can be valued.
 - A pending claim can be approved or denied.
 - An item is refused as `already_claimed`, and a report as `too_late`, just when this page says.

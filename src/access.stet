@@ -90,12 +90,19 @@ pub fn Viewer.permit(self, action: Action) {
   }
 }
 
-pub fn Viewer.permit_withdrawal(self, record: Record) {
-  claim succeeds == (@role == record.author_role)
+pub fn Viewer.permit_withdrawal(self, record: Record, journey: Journey, now: Moment) {
+  spec is_disputed = record.refusal is not none or record.recorded.at + 24h * 7 <= now
+  claim succeeds
+    == (record.closing is none
+      and ((@role is :adjuster and is_disputed and record.from is not :old_home)
+        or (@role == record.author_role and not (is_disputed and journey.has_moved_on))))
 
+  if @role is :adjuster and record.is_disputed_after_pickup(now) { return }
   if @role != record.author_role {
     fail error.forbidden("Only the role that made a record can withdraw it.", code: "wrong_role")
   }
+
+  record.check_author_can_withdraw(journey, now)
 }
 
 // The customer whose moves are all that the viewer may see. It's none for staff, who see every

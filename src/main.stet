@@ -8,8 +8,8 @@
 // - A condition is said to be carried over, but isn't the previous record's: `State.rules`.
 // - A carried condition earns more or less than if it were written out: the proof in evidence.stet.
 // - A crew withdraws an adjuster's record: `State.rules`.
-// - Once the goods have moved on, a disputed record is withdrawn, or an item or a value is added:
-//   `State.rules`.
+// - Once the goods have moved on, a disputed pickup is withdrawn, the crew withdraws any disputed
+//   record, or an item or a value is added: `State.rules`.
 // - Old damage or an item that was already ruined is paid for, or an item earns more than its
 //   cover: the claims in valuation.stet.
 // - A saved claim has other figures than its records, findings and plan give: `State.rules`.

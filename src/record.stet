@@ -172,24 +172,31 @@ fn Record.check_has_all(self, numbers: [ItemNumber]) {
   }
 }
 
-// This is how its authors correct a record: it stays on file, and they make another.
-pub fn Record.withdraw(edit self, journey: Journey, withdrawal: Statement) {
-  claim succeeds
-    == (old @closing is none
-      and (not journey.has_moved_on
-        or (@refusal is none and withdrawal.at < @recorded.at + 24h * 7)))
-  claim if succeeds { @closing == :withdrawn(withdrawal) }
-  claim @refusal == old @refusal and @recorded == old @recorded and @author_role == old @author_role
-  claim @from == old @from and @to == old @to and identical(@entries, old @entries)
+// The handover may never have happened, and no ruling could put that right.
+pub fn Record.is_disputed_after_pickup(self, now: Moment) -> Bool {
+  @closing is none and @is_disputed(now) and @from is not :old_home
+}
 
+// Once the goods have moved on, a dispute is for an adjuster to settle, and not the record's
+// author.
+pub fn Record.check_author_can_withdraw(self, journey: Journey, now: Moment) {
   @check_open()
-  if journey.has_moved_on and @is_disputed(withdrawal.at) {
+  if journey.has_moved_on and @is_disputed(now) {
     fail error.conflict(
       "The record is disputed and the goods have moved on, so it can't be withdrawn.",
       code: "record_disputed",
     )
   }
+}
 
+// This is how a record is taken back: it stays on file, and another can be made in its place.
+pub fn Record.withdraw(edit self, withdrawal: Statement) {
+  claim succeeds == (old @closing is none)
+  claim if succeeds { @closing == :withdrawn(withdrawal) }
+  claim @refusal == old @refusal and @recorded == old @recorded and @author_role == old @author_role
+  claim @from == old @from and @to == old @to and identical(@entries, old @entries)
+
+  @check_open()
   @closing = :withdrawn(withdrawal)
 }
 

@@ -193,11 +193,11 @@ pub State is saved_state.Stored {
     )
     proved require kept_recorded_in_own_name
 
-    kept_withdrawn_by_own_role = tx.keeps_rule(
-      "only the role that made a record withdraws it",
-      withdrawn_by_own_role(before, after, tx),
+    kept_withdrawn_by_right_role = tx.keeps_rule(
+      "only its own role withdraws a record, or an adjuster a disputed one that isn't a pickup",
+      withdrawn_by_right_role(before, after, tx),
     )
-    proved require kept_withdrawn_by_own_role
+    proved require kept_withdrawn_by_right_role
 
     kept_only_latest_is_withdrawn = tx.keeps_rule(
       "only the latest record that stands is withdrawn",
@@ -206,7 +206,7 @@ pub State is saved_state.Stored {
     proved require kept_only_latest_is_withdrawn
 
     kept_disputes_stand = tx.keeps_rule(
-      "a disputed record is never withdrawn once the goods have moved on",
+      "once the goods have moved on, only an adjuster withdraws a disputed record, and no pickup",
       disputes_stand(before, after, tx),
     )
     proved require kept_disputes_stand

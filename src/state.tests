@@ -2,7 +2,7 @@
 // would notice if a rule were weakened or removed.
 import ./condition { Condition, Mark }
 import ./item { Item }
-import ./journey { Journey, Place }
+import ./journey { Place }
 import ./person { Reason }
 import ./record { Entry }
 import ./terms { Rate, Scale }
@@ -37,8 +37,7 @@ fn countersigned(by: Str, take record: Record = pickup()) -> Record {
   record
 }
 
-fn refused(by: Str, reason: Reason = "No.") -> Record {
-  var record = pickup()
+fn refused(by: Str, reason: Reason = "No.", take record: Record = pickup()) -> Record {
   record.refuse(signed_by(by).because(reason))
   record
 }
@@ -50,11 +49,8 @@ fn ruled(by: Str, take record: Record) -> Record {
   record
 }
 
-// A record lets itself be withdrawn from this journey, which leaves it to the rules to object.
-const not_moved_on = Journey { stops: [], records_made: 0, has_moved_on: false }
-
 fn withdrawn(by: Str, take record: Record = pickup()) -> Record {
-  record.withdraw(not_moved_on, signed_by(by).because("Our mistake."))
+  record.withdraw(signed_by(by).because("Our mistake."))
   record
 }
 
@@ -206,13 +202,15 @@ test "only the crew or an adjuster makes a record, in their own name" {
   expect adding_record(booked(), pickup_aged(168h)) == rule
 }
 
-test "only the role that made a record withdraws it" {
-  rule = "only the role that made a record withdraws it"
+const withdrawer_rule =
+  "only its own role withdraws a record, or an adjuster a disputed one that isn't a pickup"
+
+test "only the role that made a pickup withdraws it" {
   (author, role) = (each(Role.crew, Role.adjuster), each(Role.all))
-  made = pickup_by(author)
+  made = each(pickup_by(author), refused("ann", record: pickup_by(author)))
   expect saving_record(made, withdrawn("di", made), "di", role)
-    == if role == author { "" } else { rule }
-  expect saving_record(made, withdrawn("di", made), "someone else", role) == rule
+    == if role == author { "" } else { withdrawer_rule }
+  expect saving_record(made, withdrawn("di", made), "someone else", role) == withdrawer_rule
 }
 
 test "the crew can't withdraw an adjuster's record by passing it off as theirs" {
@@ -239,20 +237,45 @@ test "only the latest record that stands is withdrawn" {
   expect withdrawing_first([pickup(), withdrawn("crew", delivery)]) == ""
 }
 
-fn withdrawing_first(records: List<Record>) -> Text {
-  broken_by(journey_of(records), "crew", :crew, state => {
-    state.records.put(("m", 1), Private("ann", withdrawn("crew", records[0])))
+fn withdrawing(records: List<Record>, number: Int, role: Role) -> Text {
+  broken_by(journey_of(records), "di", role, state => {
+    state.records.put(("m", number), Private("ann", withdrawn("di", records[number - 1])))
   })
 }
 
-test "a disputed record is never withdrawn once the goods have moved on" {
-  rule = "a disputed record is never withdrawn once the goods have moved on"
+fn withdrawing_first(records: List<Record>) -> Text { withdrawing(records, 1, :crew) }
+
+const dispute_rule =
+  "once the goods have moved on, only an adjuster withdraws a disputed record, and no pickup"
+
+test "a disputed pickup is never withdrawn once the goods have moved on" {
   taken_back =
     withdrawn("crew", handover(:truck, each(Place.truck, Place.warehouse, Place.new_home)))
   disputed = each(refused("ann"), pickup_aged(168h))
-  expect withdrawing_first([disputed, taken_back]) == rule
+  expect withdrawing_first([disputed, taken_back]) == dispute_rule
   expect withdrawing_first([pickup_aged(168h - 1ms), taken_back]) == ""
   expect withdrawing_first([disputed]) == ""
+
+  adjusters = refused("ann", record: pickup_by(:adjuster))
+  expect withdrawing([adjusters, taken_back], 1, :adjuster) == dispute_rule
+}
+
+test "an adjuster withdraws a disputed record after the pickup, whoever made it" {
+  (author, role, age) = (each(Role.crew, Role.adjuster), each(Role.all), each(168h - 1ms, 168h))
+  recorded = Signature { by: "cy", at: Moment.epoch() - age }
+  made = Record(:truck, :new_home, pickup().entries, recorded, author)
+  if_disputed = if role is :adjuster {
+    ""
+  } else if role == author {
+    dispute_rule
+  } else {
+    withdrawer_rule
+  }
+
+  if_not = if role == author { "" } else { withdrawer_rule }
+
+  expect withdrawing([pickup(), refused("ann", record: made)], 2, role) == if_disputed
+  expect withdrawing([pickup(), made], 2, role) == if age == 168h { if_disputed } else { if_not }
 }
 
 fn pickup_aged(age: Duration) -> Record {
@@ -601,11 +624,10 @@ test "a ruling and a withdrawal are dated when they're made" {
   misdated = Signature { by: "al", at: Moment.epoch() + each(-1ms, 1ms) }.because("So.")
   var ruled_on = refused("ann"), taken_back = pickup()
   ruled_on.rule_on(misdated, Map(), Map())
-  taken_back.withdraw(not_moved_on, misdated)
+  taken_back.withdraw(misdated)
   expect saving_record(refused("ann"), ruled_on, "al", :adjuster)
     == "only an adjuster rules on a record, and only on a disputed one"
-  expect saving_record(pickup(), taken_back, "al", :crew)
-    == "only the role that made a record withdraws it"
+  expect saving_record(pickup(), taken_back, "al", :crew) == withdrawer_rule
 }
 
 test "a claim and its decision are dated when they're made" {

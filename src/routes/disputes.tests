@@ -71,7 +71,7 @@ test "a customer who refuses after a week's silence keeps their place among the 
   })
 }
 
-test "a refused delivery can't be withdrawn, so it's ruled on and claimed for" {
+test "the crew can't withdraw a refused delivery, which is ruled on and claimed for" {
   with_server(() => {
     ann = move_of([("Desk", 900)])
     expect record_as(ann.crew, ann, "old_home", "truck", [sound]).status() == 201

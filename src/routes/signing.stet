@@ -58,10 +58,9 @@ fn withdraw(
     viewer = access.writer_for(tx)
     file = viewer.open(state, id, :record_handover)
     var record = file.record(state, number)
-    viewer.permit_withdrawal(record)
-
     journey = file.journey(state)
-    record.withdraw(journey, access.signature(tx).because(why.reason))
+    viewer.permit_withdrawal(record, journey, tx.now)
+    record.withdraw(access.signature(tx).because(why.reason))
     journey.check_is_latest(number)
     file.save_record(edit state, number, record)
     http.json_of(200, summary(number, record))

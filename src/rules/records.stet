@@ -73,15 +73,19 @@ inline fn recorded_in_own_name(before: State, after: State, tx: Tx) -> Bool {
   })
 }
 
-inline fn withdrawn_by_own_role(before: State, after: State, tx: Tx) -> Bool {
+inline fn withdrawn_by_right_role(before: State, after: State, tx: Tx) -> Bool {
   after.records.all_changes(before.records, (_, _, now) => {
     stored = now else return true
     record = contents(stored)
     record.closing is not some(:withdrawn(withdrawal))
-      or (record.author_role.number == tx.role
+      or ((record.author_role.number == tx.role or adjuster_settles(record, tx))
         and withdrawal.by == tx.user_id
         and withdrawal.at == tx.now)
   })
+}
+
+fn adjuster_settles(record: Record, tx: Tx) -> Bool {
+  tx.role == Role.adjuster.number and is_disputed(record, tx.now) and record.from is not :old_home
 }
 
 // A claim is valued from the pickup's copy of an item, so this ties it to what was declared.
@@ -180,12 +184,14 @@ fn State.has_no_leg_after(self, id: Text, number: Int) -> Bool {
   @records.keys_in(:under(id)).all(((_, later)) => later <= number or @leg(id, later) is none)
 }
 
-// Otherwise no adjuster could rule on it, and the customer might never be able to claim.
+// Otherwise the crew could keep it from the adjusters, and the customer might never be able to
+// claim.
 inline fn disputes_stand(before: State, after: State, tx: Tx) -> Bool {
   after.records.all_changes(before.records, ((id, _), _, now) => {
     now is not some(stored)
       or contents(stored).closing is not some(:withdrawn(_))
       or not is_disputed(contents(stored), tx.now)
+      or adjuster_settles(contents(stored), tx)
       or not before.has_moved_on(id)
   })
 }
