@@ -1,6 +1,6 @@
-import server/scenarios
+import server/scenarios { fill_in_path, served_routes, stored_rows }
 import /src/scenes {
-  approve_claim, claim_for, household, loaded, lost, outcome, record_changes, with_server,
+  approve_claim, claim_for, household, loaded, lost, outcome, record_changes, with_server, office,
 }
 
 with scenarios
@@ -32,5 +32,28 @@ test "a countersignature can't have a reservation, and an approval can't be for 
     expect ann.customer.get("{ann.path}/claims/1").text_at("status") == "pending"
     approved = approve_claim(ann, 1)
     expect approved.status() == 200 and approved.json_at("payout") == "1850.00"
+  })
+}
+
+// This asks the server for its routes, so it covers those that are added later. A body is read
+// before the caller's role or the path's row, so a route that ignored it would give 403 or 404.
+test "every write refuses a field that it doesn't take, and a body that isn't an object" {
+  with_server(() => {
+    writes = served_routes().filter(((method, _)) => method != "GET")
+    expect writes.has(("DELETE", "/plans/:id"))
+
+    saved = stored_rows()
+    var wrong = List<Text>()
+    for (method, pattern) in writes {
+      path = fill_in_path(pattern, ["1"])[0]
+      for body in [`{"stray":1}`, `{"stray":null}`, "not json", " ", "null", "[]", `{}{}`] {
+        answer = outcome(office().call(method, path, body))
+        expected = if body.contains("stray") { "400 unknown_name" } else { "400 bad_request" }
+        if answer != expected { wrong.push_unique("{method} {pattern}: {answer}") }
+      }
+    }
+
+    expect wrong == []
+    expect stored_rows() == saved
   })
 }
