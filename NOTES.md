@@ -38,8 +38,11 @@
 19. A carried condition earns just what it would if the crew had written it out.
 20. No new claim is saved if one of its items is in another pending claim, or if a line's
     `already_allowed` isn't what the item's approved lines add up to.
+21. No write succeeds with a field in its body that its route doesn't take.
 
 ## Other rules
+- A bad body gets its 400 before any 403, 404 or 409, even on a route that takes none. A write's query
+  string is ignored.
 - Damage that's noted only on the way earns nothing.
 - An adjuster may rule on a record that they made, since a small company has only one. Their name is
   on both.

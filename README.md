@@ -145,6 +145,9 @@ gets 400 `not_a_pickup`.
 | `GET /claims`, `/claims/:n` | all but crew | |
 | `POST /claims/:n/approval`, `/claims/:n/denial` | adjuster | A denial has a `reason` |
 
+A body with a field that its route doesn't take gets 400 `unknown_name`. A write that takes no body
+accepts only none or `{}`, and anything else gets 400 and changes nothing.
+
 A list whose reply has `next` comes in pages: pass that as `?from=`. A refusal has an `error` code
 and a `message`. A write can be retried safely under an `Idempotency-Key` header.
 
@@ -238,6 +241,7 @@ move that exists.
 **Only tested:**
 - A valid request is accepted, and saves what was sent. A script runs the largest move through the
   built server.
+- Every write refuses a field that it doesn't take, and a body that isn't a JSON object.
 - Items are carried over only on request, and a pickup that asks gets `nothing_to_carry`.
 - The route for reports applies the deadline and its other refusals.
 - All of an item's reports are found when it's valued.

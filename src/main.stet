@@ -23,6 +23,7 @@
 //   `State.rules`.
 // - A report earns something by itself, or a finding lowers a claim: the claims in report.stet.
 // - A ruling, a withdrawal, a report, a finding, a claim or a decision is misdated: `State.rules`.
+// - A write ignores a field that it was sent: `NoBody`, and the test of every route beside it.
 
 import cores
 import settings

@@ -9,6 +9,7 @@ import /src/move { max_items }
 import /src/person { Name }
 import /src/state { database }
 import /src/terms { Amount }
+import ./no_body { NoBody }
 
 pub fn add_routes(edit router: http.Router<Text>) {
   router.read("GET /moves/:id/items", list_items)
@@ -58,7 +59,13 @@ fn add_items(caller: SignedIn<Text>, request: Request, id: Str, new: NewItems) -
   })
 }
 
-fn remove_item(caller: SignedIn<Text>, request: Request, id: Str, item: ItemNumber) -> Response {
+fn remove_item(
+  caller: SignedIn<Text>,
+  request: Request,
+  id: Str,
+  item: ItemNumber,
+  _: NoBody,
+) -> Response {
   database.write(request, caller, (state, tx) => {
     file = access.writer_for(tx).open(state, id, :list_items)
     file.journey(state).check_inventory_open()

@@ -1,6 +1,7 @@
 import server/scenarios { fill_in_path, served_routes, stored_rows }
 import /src/scenes {
   approve_claim, claim_for, household, loaded, lost, outcome, record_changes, with_server, office,
+  carry, enroll, full_value, offer_plan, sound,
 }
 
 with scenarios
@@ -55,5 +56,20 @@ test "every write refuses a field that it doesn't take, and a body that isn't an
 
     expect wrong == []
     expect stored_rows() == saved
+  })
+}
+
+test "a write that takes no body accepts none, or an empty object" {
+  with_server(() => {
+    (ann, body) = (household(), each("", `{}`, ` { } `))
+    expect outcome(ann.crew.call("DELETE", "{ann.path}/items/3", body)) == "204"
+    expect outcome(office().call("DELETE", "/plans/{offer_plan(full_value)}", body)) == "204"
+    token = "/people/{enroll("cy", "crew").id}/token"
+    expect outcome(office().call("POST", token, body)) == "200"
+    expect outcome(office().call("DELETE", token, body)) == "204"
+
+    carry(ann, [sound, sound], [lost, sound])
+    expect claim_for(ann, [1]).status() == 201
+    expect outcome(ann.adjuster.post("{ann.path}/claims/1/approval", body)) == "200"
   })
 }

@@ -8,6 +8,7 @@ import server/verbs { Verbs }
 import /src/access
 import /src/person { Name, Person, Role }
 import /src/state { database, State }
+import ./no_body { NoBody }
 import ./paging { Listing, Wanted }
 
 pub fn add_routes(edit router: http.Router<Text>) {
@@ -45,7 +46,7 @@ fn list(caller: SignedIn<Text>, request: Request, wanted: Wanted) -> Listing<Per
   })
 }
 
-fn replace_token(caller: SignedIn<Text>, request: Request, id: Str) -> Response {
+fn replace_token(caller: SignedIn<Text>, request: Request, id: Str, _: NoBody) -> Response {
   token = auth.new_token()
   database.write(request, caller, (state, tx) => {
     access.writer_for(tx).permit(:manage_people)
@@ -55,7 +56,7 @@ fn replace_token(caller: SignedIn<Text>, request: Request, id: Str) -> Response 
 }
 
 // The person stays, since records and claims name them.
-fn revoke_token(caller: SignedIn<Text>, request: Request, id: Str) -> Response {
+fn revoke_token(caller: SignedIn<Text>, request: Request, id: Str, _: NoBody) -> Response {
   database.write(request, caller, (state, tx) => {
     access.writer_for(tx).permit(:manage_people)
     set_token_hash(edit state, id, none)

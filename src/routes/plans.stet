@@ -7,6 +7,7 @@ import /src/access
 import /src/person { Name }
 import /src/state { database }
 import /src/terms { Plan, Terms }
+import ./no_body { NoBody }
 import ./paging { Listing, Wanted }
 
 pub fn add_routes(edit router: http.Router<Text>) {
@@ -38,7 +39,7 @@ fn list(_: SignedIn<Text>, request: Request, wanted: Wanted) -> Listing<PlanView
   })
 }
 
-fn retire(caller: SignedIn<Text>, request: Request, id: Str) -> Response {
+fn retire(caller: SignedIn<Text>, request: Request, id: Str, _: NoBody) -> Response {
   database.write(request, caller, (state, tx) => {
     access.writer_for(tx).permit(:manage_plans)
     if not state.plans.has(id) { fail error.not_found() }

@@ -7,6 +7,7 @@ import /src/access
 import /src/ledger { ClaimNumber }
 import /src/state { database }
 import ./claims { summary, Summary }
+import ./no_body { NoBody }
 import ./paging { Listing, Wanted }
 import ./signing { Why }
 
@@ -33,7 +34,13 @@ fn list(caller: SignedIn<Text>, request: Request, wanted: Wanted) -> Listing<Rev
   })
 }
 
-fn approve(caller: SignedIn<Text>, request: Request, id: Str, number: ClaimNumber) -> Response {
+fn approve(
+  caller: SignedIn<Text>,
+  request: Request,
+  id: Str,
+  number: ClaimNumber,
+  _: NoBody,
+) -> Response {
   database.write(request, caller, (state, tx) => {
     file = access.writer_for(tx).open(state, id, :adjust)
     var ledger = error.found(file.ledger(state))

@@ -6,6 +6,7 @@ import /src/access
 import /src/journey { RecordNumber }
 import /src/person { Reason }
 import /src/state { database }
+import ./no_body { NoBody }
 import ./records { summary }
 
 pub fn add_routes(edit router: http.Router<Text>) {
@@ -19,6 +20,7 @@ fn countersign(
   request: Request,
   id: Str,
   number: RecordNumber,
+  _: NoBody,
 ) -> Response {
   database.write(request, caller, (state, tx) => {
     file = access.writer_for(tx).open(state, id, :answer_record)
