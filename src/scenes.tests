@@ -201,6 +201,10 @@ pub fn rule_on_record(
   booking.adjuster.post("{booking.path}/records/{record}/ruling", ruling)
 }
 
+pub fn correcting(item: Int, condition: Str) -> Text {
+  "\{\"reason\":\"So.\",\"corrections\":[\{\"item\":{item},\"condition\":{condition}}]}"
+}
+
 // The desk was scratched from the start. On the way, the sofa was scratched and the lamp was lost.
 pub fn delivered_move(name: Str, plan: Str) -> Booking {
   booking = ready_move(name, plan)
@@ -228,6 +232,13 @@ pub fn marks_of(marks: [Str]) -> Text {
 }
 
 pub fn marked(marks: [Str]) -> Text { "\{\"marks\":{marks_of(marks)}}" }
+
+// This goes in a condition's place, and puts `drops_marks` beside it.
+pub fn dropping(condition: Str, drops_marks: Bool = true) -> Text {
+  "{condition},\"drops_marks\":{drops_marks}"
+}
+
+pub const crack = "severe crack left"
 
 // A condition with this many minor scratches, dents, chips and cracks.
 pub fn battered(count: Size) -> Text {

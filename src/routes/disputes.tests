@@ -2,7 +2,7 @@ import server/scenarios { day, wait }
 import /src/scenes {
   claim_for, figures, full_value, hand_over, lost, move_of, outcome, ready_move, record_as,
   refuse_record, released_value, rule_on_record, scratched, sign, sound, with_server,
-  withdraw_record,
+  withdraw_record, correcting, crack, dropping, loaded, marked, pass_on, record_changes,
 }
 
 with scenarios
@@ -104,6 +104,65 @@ test "a week of silence keeps a pickup from being withdrawn, even if the next re
     expect outcome(withdraw_record(ann, 1)) == "200"
     wait(1m)
     expect outcome(withdraw_record(bo, 1)) == "409 record_disputed"
+  })
+}
+
+const dent = "minor dent top"
+
+// The refused delivery, which is record 2, shows a crack on the desk.
+fn disputed_crack() -> scenes.Booking {
+  ann = loaded()
+  expect record_changes(ann.crew, ann, "truck", "new_home", [(1, marked([crack]))]).status() == 201
+  expect refuse_record(ann, 2).status() == 200
+  ann
+}
+
+test "a ruling doesn't drop the marks that it fails to repeat" {
+  with_server(() => {
+    ann = disputed_crack()
+    refused = rule_on_record(ann, 2, correcting(1, marked([dent])))
+    expect outcome(refused) == "409 mark_left_off"
+    expect refused.text_at("message").starts_with("Item 1 has a severe crack (left)")
+    expect ann.customer.get("{ann.path}/records/2").text_at("status") == "refused"
+
+    expect outcome(rule_on_record(ann, 2, correcting(1, marked([crack, dent])))) == "200"
+    expect claim_for(ann, [1]).json_at("amount") == "630.00"
+  })
+}
+
+test "a ruling can drop a mark on purpose, change its severity, or find the item missing" {
+  with_server(() => {
+    ann = disputed_crack()
+    (desk, amount) = each<(Text, Text)>(
+      (dropping(marked([dent])), "90.00"),
+      (dropping(marked([crack, dent])), "630.00"),
+      (marked(["moderate crack left"]), "270.00"),
+      (lost, "900.00"),
+    )
+
+    expect outcome(rule_on_record(ann, 2, correcting(1, desk))) == "200"
+    expect not ann.customer.get("{ann.path}/records/2").contains("drops_marks")
+    expect claim_for(ann, [1]).json_at("amount") == amount
+  })
+}
+
+test "a ruling keeps a carried mark too, and every other refusal comes first" {
+  with_server(() => {
+    (ann, repaired) = (loaded(), correcting(1, sound))
+    pass_on(ann, "truck", "warehouse", [(1, marked([crack]))])
+    expect outcome(rule_on_record(ann, 2, repaired)) == "409 record_closed"
+    expect record_changes(ann.crew, ann, "warehouse", "new_home", []).status() == 201
+    expect outcome(rule_on_record(ann, 3, repaired)) == "409 not_disputed"
+    expect refuse_record(ann, 3).status() == 200
+
+    for (rest, refusal) in [
+      (`],"weights":[{"item":1,"weight_lb":9}]}`, "400 not_a_pickup"),
+      (`,{"item":9,"condition":{}}]}`, "400 unknown_item"),
+      (`,{"item":1,"condition":{}}]}`, "400 repeated_item"),
+      (`]}`, "409 mark_left_off"),
+    ] {
+      expect outcome(rule_on_record(ann, 3, repaired.replace("]}", rest))) == refusal
+    }
   })
 }
 

@@ -4,6 +4,7 @@ import /src/scenes {
   book_move, choose, furniture, full_value, hand_over, lost, outcome, ready_move, released_value,
   scratched, with_server, Booking, claim_for, figures, marked, marks_of, move_of, record_as,
   record_changes, refuse_record, rule_on_record, sign, sound, withdraw_record, household, pass_on,
+  correcting, crack, dropping, loaded,
 }
 
 with scenarios
@@ -116,10 +117,6 @@ fn count_changes(ann: Booking, from: Int, to: Int) -> Int {
   ann.customer.get("{ann.path}/changes?from={from}&to={to}").int_at("items.size")
 }
 
-fn correcting(item: Int, condition: Str) -> Text {
-  "\{\"reason\":\"So.\",\"corrections\":[\{\"item\":{item},\"condition\":{condition}}]}"
-}
-
 test "an item that's left out is carried over, and is paid for" {
   with_server(() => {
     (ann, cracked) = (signed_pickup(), marked(["severe crack front"]))
@@ -149,6 +146,63 @@ test "an item that's listed has just the condition that was sent" {
     pass_on(ann, "truck", "new_home", [(1, dented)])
     expect column(ann, 2, "condition") == in_full([dented, sound, sound])
     expect figures(claim_for(ann, [1])) == "270.00 - 250.00 = 20.00"
+  })
+}
+
+const leg_loose = `{"remark":"leg loose"}`
+
+fn cracked_in_warehouse() -> Booking {
+  ann = loaded()
+  pass_on(ann, "truck", "warehouse", [(1, marked([crack]))])
+  ann
+}
+
+fn deliver(ann: Booking, changed: [(Int, Str)]) -> scenarios.Reply {
+  record_changes(ann.crew, ann, "warehouse", "new_home", changed)
+}
+
+test "listing an item doesn't drop the marks that would have been carried over" {
+  with_server(() => {
+    ann = cracked_in_warehouse()
+    refused = deliver(ann, [(1, leg_loose)])
+    expect outcome(refused) == "409 mark_left_off"
+    expect refused.text_at("message").starts_with("Item 1 has a severe crack (left)")
+    expect outcome(deliver(ann, [(1, leg_loose), (3, dropping(sound))])) == "409 mark_left_off"
+    expect outcome(deliver(ann, [(1, dropping(leg_loose, false))])) == "409 mark_left_off"
+    expect outcome(deliver(ann, [(1, leg_loose), (9, sound)])) == "400 unknown_item"
+    expect outcome(deliver(ann, [(1, leg_loose), (1, leg_loose)])) == "400 repeated_item"
+    expect ann.customer.get("{ann.path}/records").int_at("items.size") == 2
+
+    both = "\{\"remark\":\"leg loose\",\"marks\":{marks_of([crack])}}"
+    pass_on(ann, "warehouse", "new_home", [(1, both)])
+    expect claim_for(ann, [1]).json_at("amount") == "540.00"
+  })
+}
+
+test "a mark can be left off on purpose, with a missing item, or on a record that lists everything" {
+  with_server(() => {
+    ann = cracked_in_warehouse()
+    (made, desk, amount) = match each(0..3) {
+      0 => (deliver(ann, [(1, dropping(leg_loose))]), leg_loose, "0.00")
+      1 => (deliver(ann, [(1, lost)]), lost, "900.00")
+      else => (hand_over(ann, "warehouse", "new_home"), sound, "0.00")
+    }
+
+    expect made.status() == 201 and sign(ann, 3).status() == 200
+    expect column(ann, 3, "condition") == in_full([desk, sound, sound])
+    expect not ann.customer.get("{ann.path}/records/3").contains("drops_marks")
+    expect claim_for(ann, [1]).json_at("amount") == amount
+  })
+}
+
+test "a listed item is compared with the previous record as a ruling corrected it" {
+  with_server(() => {
+    (ann, dented) = (loaded(), marked(["minor dent top"]))
+    expect record_changes(ann.crew, ann, "truck", "warehouse", [(1, dented)]).status() == 201
+    expect refuse_record(ann, 2).status() == 200
+    expect rule_on_record(ann, 2, correcting(1, dropping(marked([crack])))).status() == 200
+    expect outcome(deliver(ann, [(1, dented)])) == "409 mark_left_off"
+    expect outcome(deliver(ann, [(1, marked([crack]))])) == "201"
   })
 }
 
