@@ -69,6 +69,13 @@ pub spec fn includes_all(marks: [Mark], others: [Mark]) -> Bool {
   every mark in others { includes(marks, mark) }
 }
 
+// The item is gone, or it still has each of its earlier marks, at some severity.
+pub spec fn keeps_marks(earlier: Condition, later: Condition) -> Bool {
+  later.missing or every mark in earlier.marks {
+    any kept in later.marks { kept.kind == mark.kind and kept.area == mark.area }
+  }
+}
+
 // Where a kind and an area match, the worst severity counts. Returns none if that leaves more marks
 // than an item can have. A missing item stays missing.
 pub fn Condition.with_marks(self, added: [Mark]) -> Condition? {

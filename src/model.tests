@@ -5,7 +5,7 @@ import server/scenarios
 import ./scenes {
   approve_claim, Booking, carry, claim_for, deny_claim, full_value, outcome, ready_move, record_as,
   record_changes, refuse_record, released_value, rule_on_record, sign, sound, with_server,
-  withdraw_as,
+  withdraw_as, dropping,
 }
 
 // How bad a scratch and a dent are on an item's top, where 0 is none at all.
@@ -43,6 +43,16 @@ fn percent_owed(pickup: Look, delivery: Look) -> Int {
   min(owed, 100)
 }
 
+fn leaves_mark_off(earlier: Look, later: Look) -> Bool {
+  :seen(old_scratch, old_dent) = earlier else return false
+  :seen(scratch, dent) = later else return false
+  (old_scratch > 0 and scratch == 0) or (old_dent > 0 and dent == 0)
+}
+
+// How a record gives the sofa. With the last two, the items that it leaves out are unchanged.
+type Listing = in_full(Look) | changed(Look, DropsMarks) | left_out
+type DropsMarks = Bool
+
 type Author = crew | adjuster
 
 fn Author.client(self, move: Booking) -> scenarios.TestClient {
@@ -72,11 +82,11 @@ type Number = Int where 1 <= it <= 4
 type Weight = Int where 1 <= it <= 20_000
 
 type Step =
-  | move_on(Author, Look?)
+  | move_on(Author, Listing)
   | sign(Number)
   | refuse(Number)
   | withdraw(Author, Number)
-  | rule(Number, Look, Weight?)
+  | rule(Number, Look, DropsMarks, Weight?)
   | wait_a_week
   | record_by_mistake(Author, Look, Objection)
 
@@ -92,34 +102,38 @@ fn Model.is_open(self, number: Int) -> Bool { @sheets.get(number - 1)?.is_closed
 
 fn Model.has_moved_on(self) -> Bool { @sheets.any(sheet => not sheet.is_pickup()) }
 
-// With no look, the sofa is left out and said to be unchanged.
-fn Model.move_on(edit self, move: Booking, author: Author, listed: Look?) {
-  to = match @place() {
+fn Model.move_on(edit self, move: Booking, author: Author, listing: Listing) {
+  (client, from, previous) = (author.client(move), @place(), @standing().last()?.sofa)
+  to = match from {
     "old_home" => "truck"
     "truck" => "warehouse"
     else => "new_home"
   }
 
-  reply = match listed {
-    some(look) => record_as(author.client(move), move, @place(), to, [sound, look.body(), sound])
-    none => record_changes(author.client(move), move, @place(), to, [(1, sound)])
+  (reply, sofa) = match listing {
+    :in_full(look) => (record_as(client, move, from, to, [sound, look.body(), sound]), look)
+    :changed(look, drops) =>
+      (record_changes(client, move, from, to, [(2, dropping(look.body(), drops))]), look)
+    :left_out => (record_changes(client, move, from, to, [(1, sound)]), previous else :gone)
   }
 
-  if @place() != "new_home" and (listed else @standing().last()?.sofa) is some(sofa) {
-    expect reply.status() == 201
-    @sheets.push(Sheet { author, to, sofa, is_carried: listed is none })
-  } else {
+  if from == "new_home" or (previous is none and listing is not :in_full(_)) {
     expect reply.status() == 400
+  } else if listing is :changed(_, false) and previous is some(was) and leaves_mark_off(was, sofa) {
+    expect outcome(reply) == "409 mark_left_off"
+  } else {
+    expect reply.status() == 201
+    @sheets.push(Sheet { author, to, sofa, is_carried: listing is :left_out })
   }
 }
 
 fn Model.take_step(edit self, move: Booking, step: Step) {
   match step {
-    :move_on(author, sofa) => @move_on(move, author, sofa)
+    :move_on(author, listing) => @move_on(move, author, listing)
     :sign(n) => if agree(sign(move, n), @is_open(n)) { @sheets[n - 1].is_closed = true }
     :refuse(n) => @refuse(move, n)
     :withdraw(caller, n) => @withdraw(move, caller, n)
-    :rule(n, sofa, weight) => @rule(move, n, sofa, weight)
+    :rule(n, sofa, drops, weight) => @rule(move, n, sofa, drops, weight)
     :wait_a_week => @wait_a_week()
     :record_by_mistake(author, sofa, objection) => @record_by_mistake(move, author, sofa, objection)
   }
@@ -160,7 +174,7 @@ fn Model.record_by_mistake(
 ) {
   place = @place()
   if place == "old_home" or place == "new_home" { return }
-  @move_on(move, author, sofa)
+  @move_on(move, author, :in_full(sofa))
   n = @sheets.size
   match objection {
     :refusal => @refuse(move, n)
@@ -177,13 +191,15 @@ fn Model.refuse(edit self, move: Booking, n: Int) {
   }
 }
 
-fn Model.rule(edit self, move: Booking, n: Number, sofa: Look, weight: Weight?) {
+fn Model.rule(edit self, move: Booking, n: Number, sofa: Look, drops: DropsMarks, weight: Weight?) {
   weights = weight.map(lb => ",\"weights\":[\{\"item\":2,\"weight_lb\":{lb}}]") else ""
-  corrections = "[\{\"item\":2,\"condition\":{sofa.body()}}]"
+  corrections = "[\{\"item\":2,\"condition\":{dropping(sofa.body(), drops)}}]"
   reply = rule_on_record(move, n, "\{\"reason\":\"So.\",\"corrections\":{corrections}{weights}}")
   is_disputed = @sheets.get(n - 1)?.is_disputed() == true
   if is_disputed and weight is not none and not @sheets[n - 1].is_pickup() {
     expect reply.status() == 400
+  } else if is_disputed and not drops and leaves_mark_off(@sheets[n - 1].sofa, sofa) {
+    expect outcome(reply) == "409 mark_left_off"
   } else if agree(reply, is_disputed) {
     @sheets[n - 1].is_closed = true
     @sheets[n - 1].sofa = sofa
@@ -209,13 +225,14 @@ test "whatever becomes of the records, the payout is the model's" (
   with_server(() => {
     move = ready_move("ann", if pays_by_weight { released_value } else { full_value })
     var model = Model {}
-    model.move_on(move, :crew, first)
+    model.move_on(move, :crew, :in_full(first))
     if is_first_refused { model.take_step(move, :refuse(1)) }
     for step in steps { model.take_step(move, step) }
 
     // Wherever the crew leaves off, the customer can be paid without them.
-    if model.place() == "old_home" { model.move_on(move, :adjuster, last else first) }
-    while model.place() != "new_home" { model.move_on(move, :adjuster, last) }
+    if model.place() == "old_home" { model.move_on(move, :adjuster, :in_full(last else first)) }
+    onward: Listing = if last is some(look) { :in_full(look) } else { :left_out }
+    while model.place() != "new_home" { model.move_on(move, :adjuster, onward) }
     for n in 1..=model.sheets.size {
       if model.is_open(n) { expect sign(move, n).status() == 200 }
       expect move.customer.get("{move.path}/records/{n}").json_at("items.1.carried_over")
@@ -232,6 +249,23 @@ test "whatever becomes of the records, the payout is the model's" (
     cents = (cover * percent_owed(standing[0].sofa, standing[standing.size - 1].sofa) + 50) / 100
     expect claim_for(move, [1, 2, 3]).json_at("amount") == dollars(cents)
     expect approve_claim(move, 1).json_at("payout") == dollars(max(cents - deductible, 0))
+  })
+}
+
+// Random steps seldom replace one set of marks with another, so every run of this does it twice.
+test "a ruling or a listing leaves a mark off just when the model does" (
+  first: Look,
+  ruled: (Look, DropsMarks),
+  listed: (Look, DropsMarks),
+) with scenarios {
+  with_server(() => {
+    move = ready_move("ann", full_value)
+    var model = Model {}
+    model.move_on(move, :crew, :in_full(first))
+    model.refuse(move, 1)
+    model.rule(move, 1, ruled.0, ruled.1, none)
+    model.move_on(move, :crew, :changed(listed.0, listed.1))
+    expect move.customer.get("{move.path}/records").int_at("items.size") == model.sheets.size
   })
 }
 

@@ -3,7 +3,7 @@
 import error
 import json { Json }
 import server/store
-import ./condition { compare, Condition, Difference }
+import ./condition { compare, Condition, Difference, keeps_marks }
 import ./item { Item, ItemNumber, Pounds }
 import ./journey { Journey, Place }
 import ./move { Move, unknown_item }
@@ -81,6 +81,11 @@ pub fn Record.condition_of(self, number: ItemNumber) -> Condition? {
   @corrections.get(number) else entry.condition
 }
 
+// The same, for claims.
+spec fn Record.standing(self, number: ItemNumber, entry: Entry) -> Condition {
+  @corrections.get(number) else entry.condition
+}
+
 // An item with its weight as it stands, after any ruling.
 pub fn Record.item_of(self, number: ItemNumber) -> Item? {
   item = (try @entries.get(number)).item
@@ -127,16 +132,25 @@ fn Record.answer_due(self) -> Moment { @recorded.at + time_to_answer }
 
 fn Record.is_disputed(self, now: Moment) -> Bool { @refusal is not none or @answer_due() <= now }
 
+// `may_drop` has the items that the adjuster means to take marks off.
 pub fn Record.rule_on(
   edit self,
   ruling: Statement,
   take corrections: Map<ItemNumber, Condition>,
   take weights: Map<ItemNumber, Pounds>,
+  may_drop: Set<ItemNumber>,
 ) {
   claim if succeeds {
     @closing == :ruled(ruling)
       and identical(@corrections, old corrections)
       and identical(@ruled_weights, old weights)
+  }
+
+  // No item loses a mark unless the adjuster said so.
+  claim if succeeds {
+    every number, entry in @entries {
+      may_drop.has(number) or keeps_marks(entry.condition, @standing(number, entry))
+    }
   }
 
   // A customer who won't answer can't hold up a ruling for more than a week.
@@ -207,11 +221,13 @@ fn Record.check_open(self) {
 }
 
 // An item that the crew leaves out isn't taken to be sound, or lost. It's carried over if there's a
-// record to carry from, and otherwise the new one is refused.
+// record to carry from, and otherwise the new one is refused. `may_drop` has the items that its
+// author means to take marks off.
 pub fn entries_for(
   move: Move,
   conditions: Map<ItemNumber, Condition>,
   carried_from: Record?,
+  may_drop: Set<ItemNumber>,
 ) -> Map<ItemNumber, Entry> {
   claim succeeds
     == (every number, _ in conditions { move.items.has(number) } and every number, _ in move.items {
@@ -221,6 +237,15 @@ pub fn entries_for(
   claim if succeeds { lists_items(result, move.items) }
   claim if succeeds {
     every number, entry in result { entry.is_as_sent(number, conditions, carried_from) }
+  }
+
+  // On a record of only what changed, no item loses a mark unless the author said so.
+  claim if succeeds and carried_from is some(previous) {
+    every number, entry in result {
+      may_drop.has(number)
+        or previous.entries.get(number) is not some(earlier)
+        or keeps_marks(previous.standing(number, earlier), entry.condition)
+    }
   }
 
   for number, _ in conditions {

@@ -45,7 +45,7 @@ fn refused(by: Str, reason: Reason = "No.", take record: Record = pickup()) -> R
 // The ruling is dated as early as it can be, and says that the desk was missing.
 fn ruled(by: Str, take record: Record) -> Record {
   ruling = Signature { by, at: record.disputed_from() else panic("it's open") }.because("So.")
-  record.rule_on(ruling, Map.of_pairs([(1, Condition { missing: true })]), Map())
+  record.rule_on(ruling, Map.of_pairs([(1, Condition { missing: true })]), Map(), Set())
   record
 }
 
@@ -553,7 +553,7 @@ test "a claim is valued from what an adjuster ruled, and not from what the crew 
 
 test "a claim is valued by the weight that an adjuster ruled" {
   var reweighed = refused("ann")
-  reweighed.rule_on(signed_by("al").because("So."), Map(), Map.of_pairs([(1, 800)]))
+  reweighed.rule_on(signed_by("al").because("So."), Map(), Map.of_pairs([(1, 800)]), Set())
   var state = journey_of([reweighed, countersigned("ann", lost_on(:truck, :new_home))])
   by_weight = Terms { ..plan.terms, pays: :weight(Rate { per_pound: 0.60 }) }
   state.moves.put("m", Private("ann", anns_move(Plan { ..plan, terms: by_weight })))
@@ -623,7 +623,7 @@ test "a decision names the adjuster who made it" {
 test "a ruling and a withdrawal are dated when they're made" {
   misdated = Signature { by: "al", at: Moment.epoch() + each(-1ms, 1ms) }.because("So.")
   var ruled_on = refused("ann"), taken_back = pickup()
-  ruled_on.rule_on(misdated, Map(), Map())
+  ruled_on.rule_on(misdated, Map(), Map(), Set())
   taken_back.withdraw(misdated)
   expect saving_record(refused("ann"), ruled_on, "al", :adjuster)
     == "only an adjuster rules on a record, and only on a disputed one"

@@ -8,7 +8,7 @@ import /src/journey { RecordNumber }
 import /src/person { Reason }
 import /src/state { database }
 import ./paging { Listing, Wanted }
-import ./records { conditions_of, ItemCondition, summary, Summary }
+import ./records { conditions_of, ItemCondition, items_dropping_marks, summary, Summary }
 
 pub fn add_routes(edit router: http.Router<Text>) {
   router.read("GET /disputes", list)
@@ -54,6 +54,7 @@ fn rule_on(
       access.signature(tx).because(ruling.reason),
       conditions_of(ruling.corrections),
       by_number(ruling.weights.map(line => (line.item, line.weight_lb))),
+      items_dropping_marks(ruling.corrections),
     )
     file.save_record(edit state, number, record)
     http.json_of(200, summary(number, record))

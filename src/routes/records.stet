@@ -70,10 +70,14 @@ fn view(number: RecordNumber, record: Record) -> RecordView {
   RecordView { summary: format.Flat(summary(number, record)), items }
 }
 
-pub data ItemCondition is Json { item: ItemNumber, condition: Condition }
+pub data ItemCondition is Json { item: ItemNumber, condition: Condition, drops_marks: Bool = false }
 
 pub fn conditions_of(lines: [ItemCondition]) -> Map<ItemNumber, Condition> {
   by_number(lines.map(line => (line.item, line.condition)))
+}
+
+pub fn items_dropping_marks(lines: [ItemCondition]) -> Set<ItemNumber> {
+  Set.of(lines.filter(line => line.drops_marks).map(line => line.item))
 }
 
 // `from` is asked for so that a request that's sent twice isn't taken for the next handover.
@@ -97,7 +101,8 @@ fn record_handover(caller: SignedIn<Text>, request: Request, id: Str, new: NewRe
 
     if new.from is :old_home { move.check_ready_for_pickup() }
 
-    entries = entries_for(move, conditions_of(new.items), carried_from)
+    entries =
+      entries_for(move, conditions_of(new.items), carried_from, items_dropping_marks(new.items))
 
     // These are what the proof of `State.rules` needs.
     prove if carried_from is some(previous) { are_carried_from(previous, entries) }
