@@ -39,6 +39,8 @@
 20. No new claim is saved if one of its items is in another pending claim, or if a line's
     `already_allowed` isn't what the item's approved lines add up to.
 21. No write succeeds with a field in its body that its route doesn't take.
+22. No ruling, and no record of only what changed, takes a mark off an item that's still there,
+    unless its author said so.
 
 ## Other rules
 - A bad body gets its 400 before any 403, 404 or 409, even on a route that takes none. A write's query
@@ -61,6 +63,8 @@
 - Goods go from the old home to a truck, and from a truck to another truck, a warehouse or the new
   home. From a warehouse they go to a truck or the new home. Nothing is recorded after delivery.
 - An item that's missing at pickup can never earn anything.
+- A missing item has no marks, so when it turns up, it can be listed without those that it had before
+  and needs no `drops_marks`. Leaving off a remark needs none either.
 - An item that's listed isn't `carried_over`, even if its condition is the same as before. A ruling
   doesn't change which items were carried over.
 - Only the latest handover's record can be withdrawn, and only while it's open. The refusals come in

@@ -67,6 +67,14 @@ any corrections. They're copied as the record is made, so a later ruling on the 
 doesn't change them. The record shows every item, with `carried_over` true for those that were left
 out. A pickup with `rest_unchanged` gets 400 `nothing_to_carry`, once its `from` and `to` have passed.
 
+**Leaving a mark off has to be meant.** A ruling's correction is compared with the item's condition on
+the record that's being ruled on. An item that's listed under `rest_unchanged` is compared with the
+condition that would have been carried over. If that has a mark whose kind and area the new one
+lacks, the whole request gets 409 `mark_left_off`, after every other refusal, and the message names
+an item and its mark. Repeat the mark, or send `"drops_marks": true` beside that item's `condition`.
+That's harmless where it isn't needed, and isn't shown afterward. It isn't needed to change a
+severity or to give the item as missing, or on a record without `rest_unchanged`.
+
 **Payouts.** An item's cover is its declared value, or under `{"by": "weight", "per_pound": 0.60}`
 its weight at that rate. An item that was missing or had any `ruined` mark at pickup, after
 corrections, earns nothing. Otherwise, an item that's missing at delivery earns all of its cover. A
@@ -132,11 +140,11 @@ gets 400 `not_a_pickup`.
 | `POST /items`, `DELETE /items/:item` | crew | `items`: `name`, `weight_lb` |
 | `PUT /plan` | customer | `plan` |
 | `POST /declared-values` | customer | `values`: `item`, `value` |
-| `POST /records` | crew, adjuster | `from`, `to` (old_home, truck, warehouse, new_home), `rest_unchanged`, `items`: `item`, `condition` |
+| `POST /records` | crew, adjuster | `from`, `to` (old_home, truck, warehouse, new_home), `rest_unchanged`, `items`: `item`, `condition`, `drops_marks` |
 | `POST /records/:n/countersignature` | customer | |
 | `POST /records/:n/refusal` | customer | `reason` |
 | `POST /records/:n/withdrawal` | the role that made it, or an adjuster as above | `reason` |
-| `POST /records/:n/ruling` | adjuster | `reason`, `corrections`: `item`, `condition`, and `weights`: `item`, `weight_lb` |
+| `POST /records/:n/ruling` | adjuster | `reason`, `corrections`: `item`, `condition`, `drops_marks`, and `weights`: `item`, `weight_lb` |
 | `GET /items`, `/records`, `/records/:n`, `/changes?from=1&to=2` | all | |
 | `POST /reports` | customer | `item`, `marks`, `reason` |
 | `POST /reports/:n/finding` | adjuster | `marks`, `reason` |
@@ -209,6 +217,8 @@ new server and after each change, but isn't checked of data that an earlier vers
 - A new record gives each listed item just the condition that's listed, and marks all the others,
   and only those, as carried over. Reading that list from the request is only tested. A carried
   condition earns what it would if it were written out.
+- No ruling, and no record that carries conditions over, takes a mark off an item that isn't missing,
+  unless its author said so for that item. Reading `drops_marks` from the request is only tested.
 - A move's payouts add up to its approved claims less one deductible, or to nothing if that's
   larger. A claim's summary shows the figures that were saved.
 - An unpacked condition is at least as bad as the delivery's and each finding's marks, and has no
@@ -231,9 +241,9 @@ tested, and that includes `/reviews`, `/inspections` and `/disputes`. The only t
 move that exists.
 
 **Proved of single steps,** though not of the whole requests that take them:
-- An open record can be countersigned, refused once, or ruled on when it's disputed. The role that
-  made it may withdraw it, unless it's disputed and the goods have moved on. An adjuster may if it's
-  disputed and isn't a pickup.
+- An open record can be countersigned, refused once, or ruled on when it's disputed, if the ruling
+  leaves no mark off by accident. The role that made it may withdraw it, unless it's disputed and the
+  goods have moved on. An adjuster may if it's disputed and isn't a pickup.
 - Once the pickup and the delivery are countersigned or ruled on, any of their items can be valued.
 - A pending claim can be approved or denied.
 - An item is refused as `already_claimed`, and a report as `too_late`, just when this page says.

@@ -69,6 +69,15 @@ pub spec fn includes_all(marks: [Mark], others: [Mark]) -> Bool {
   every mark in others { includes(marks, mark) }
 }
 
+// Returns one of these marks whose kind and area the later condition lacks. An item that's out of
+// sight hasn't lost any.
+pub fn Condition.mark_left_off(self, later: Condition) -> Mark? {
+  claim (result is none) == keeps_marks(self, later)
+
+  if later.missing { return none }
+  @marks.first_where(mark => later.severity_at(mark) is none)
+}
+
 // The item is gone, or it still has each of its earlier marks, at some severity.
 pub spec fn keeps_marks(earlier: Condition, later: Condition) -> Bool {
   later.missing or every mark in earlier.marks {

@@ -7,6 +7,7 @@
 //   claims on `Record`. That goes for its weights too.
 // - A condition is said to be carried over, but isn't the previous record's: `State.rules`.
 // - A carried condition earns more or less than if it were written out: the proof in evidence.stet.
+// - A ruling, or a record of what changed, drops a mark by accident: the claims in record.stet.
 // - A crew withdraws an adjuster's record: `State.rules`.
 // - Once the goods have moved on, a disputed pickup is withdrawn, the crew withdraws any disputed
 //   record, or an item or a value is added: `State.rules`.

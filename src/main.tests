@@ -94,7 +94,7 @@ test "a withdrawal, a ruling, a claim and a decision each have the time of their
 
 const ruling = """
   \{"reason":"It's worse than that.","corrections":[\{"item":3,"condition":\{"missing":true}},
-  \{"item":2,"condition":\{"marks":[\{"kind":"tear","area":"top","severity":"severe"},
+  \{"item":2,"drops_marks":true,"condition":\{"marks":[\{"kind":"tear","area":"top","severity":"severe"},
   \{"kind":"malfunction","area":"inside","severity":"minor"}]}}]}
   """
 

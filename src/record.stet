@@ -158,7 +158,8 @@ pub fn Record.rule_on(
       and (@refusal is not none or @recorded.at + 24h * 7 <= ruling.at)
       and every number, _ in old corrections { @entries.has(number) }
       and ((old weights).is_empty() or @from is :old_home)
-      and every number, _ in old weights { @entries.has(number) } {
+      and every number, _ in old weights { @entries.has(number) }
+      and (old self).has_marks_kept(old corrections, may_drop) {
     succeeds
   }
 
@@ -175,6 +176,7 @@ pub fn Record.rule_on(
 
   @check_has_all(corrections.keys())
   @check_has_all(weights.keys())
+  @check_marks_kept(corrections, may_drop)
   @closing = :ruled(ruling)
   @corrections = corrections
   @ruled_weights = weights
@@ -183,6 +185,37 @@ pub fn Record.rule_on(
 fn Record.check_has_all(self, numbers: [ItemNumber]) {
   if numbers.first_where(number => not @entries.has(number)) is some(number) {
     fail unknown_item(number)
+  }
+}
+
+// A condition that's sent takes the place of this record's whole, so a mark that it doesn't repeat
+// would be lost.
+fn Record.check_marks_kept(
+  self,
+  conditions: Map<ItemNumber, Condition>,
+  may_drop: Set<ItemNumber>,
+) {
+  claim succeeds == @has_marks_kept(conditions, may_drop)
+
+  for number, sent in conditions {
+    if not may_drop.has(number) and @condition_of(number)?.mark_left_off(sent) is some(mark) {
+      fail error.conflict(
+        "Item {number} has a {mark.severity} {mark.kind} ({mark.area}). Repeat it or set drops_marks.",
+        code: "mark_left_off",
+      )
+    }
+  }
+}
+
+spec fn Record.has_marks_kept(
+  self,
+  conditions: Map<ItemNumber, Condition>,
+  may_drop: Set<ItemNumber>,
+) -> Bool {
+  every number, sent in conditions {
+    may_drop.has(number)
+      or @entries.get(number) is not some(entry)
+      or keeps_marks(@standing(number, entry), sent)
   }
 }
 
@@ -230,9 +263,11 @@ pub fn entries_for(
   may_drop: Set<ItemNumber>,
 ) -> Map<ItemNumber, Entry> {
   claim succeeds
-    == (every number, _ in conditions { move.items.has(number) } and every number, _ in move.items {
-      conditions.has(number) or (carried_from is some(previous) and previous.entries.has(number))
-    })
+    == (every number, _ in conditions { move.items.has(number) }
+      and every number, _ in move.items {
+        conditions.has(number) or (carried_from is some(previous) and previous.entries.has(number))
+      }
+      and (carried_from is not some(previous) or previous.has_marks_kept(conditions, may_drop)))
 
   claim if succeeds { lists_items(result, move.items) }
   claim if succeeds {
@@ -270,6 +305,7 @@ pub fn entries_for(
     entries[number] = Entry { item, condition, carried_over: not conditions.has(number) }
   }
 
+  if carried_from is some(previous) { previous.check_marks_kept(conditions, may_drop) }
   entries
 }
 

@@ -53,6 +53,10 @@ def conditions(kinds):
     return [{"item": item, "condition": {"marks": marks, "remark": WIDE * 200}} for item in ITEMS]
 
 
+def dropping(lines):
+    return [{**line, "drops_marks": True} for line in lines]
+
+
 def enroll(role):
     return call(OFFICE, "POST", "/people", {"name": WIDE * 100, "role": role})
 
@@ -93,7 +97,7 @@ def deliver(move, customer, crew, adjuster):
     call(adjuster, "POST", f"{move}/records", {"from": "truck", "to": "new_home", "items": before})
     call(customer, "POST", f"{move}/records/4/refusal", reason)
     assert len(call(adjuster, "GET", "/disputes")["items"]) == 1
-    call(adjuster, "POST", f"{move}/records/4/ruling", {**reason, "corrections": after})
+    call(adjuster, "POST", f"{move}/records/4/ruling", {**reason, "corrections": dropping(after)})
     changes = call(customer, "GET", f"{move}/changes?from=1&to=4")["items"]
     assert [len(item["change"]["marks"]) for item in changes] == [40] * len(ITEMS)
 
@@ -101,11 +105,11 @@ def deliver(move, customer, crew, adjuster):
 def carry_over(move, customer, crew, adjuster):
     """Every item is carried over from a ruling, and then all but one from that record."""
     before = conditions(["scratch", "dent", "chip", "crack"])
-    ruled = conditions(["tear", "stain", "water", "broken_part"])
+    ruled = dropping(conditions(["tear", "stain", "water", "broken_part"]))
     call(crew, "POST", f"{move}/records", {"from": "old_home", "to": "truck", "items": before})
     call(customer, "POST", f"{move}/records/1/refusal", {"reason": "No."})
     call(adjuster, "POST", f"{move}/records/1/ruling", {"reason": "So.", "corrections": ruled})
-    for to, items in [("truck", []), ("new_home", before[:1])]:
+    for to, items in [("truck", []), ("new_home", dropping(before[:1]))]:
         handover = {"from": "truck", "to": to, "items": items, "rest_unchanged": True}
         call(crew, "POST", f"{move}/records", handover)
 

@@ -1,10 +1,10 @@
 import tasks
 import server/scenarios { power_loss, start }
 import /src/scenes {
-  approve_claim, Booking, carry, claim_for, delivered_move, deny_claim, figures, find_on,
-  full_value, hand_over, lost, marked, move_of, outcome, ready_move, record_as, refuse_record,
-  released_value, report_on, rule_on_record, scratched, sign, sound, uphold, with_server,
-  withdraw_record,
+  correcting, dropping, approve_claim, Booking, carry, claim_for, delivered_move, deny_claim,
+  figures, find_on, full_value, hand_over, lost, marked, move_of, outcome, ready_move, record_as,
+  refuse_record, released_value, report_on, rule_on_record, scratched, sign, sound, uphold,
+  with_server, withdraw_record,
 }
 
 with scenarios
@@ -52,7 +52,7 @@ test "a claim waits until the pickup and the delivery are both settled" {
     expect refuse_record(ann, 1).status() == 200
     expect outcome(claim_for(ann, [1])) == "409 record_open"
 
-    ruling = `{"reason":"The photos show none.","corrections":[{"item":1,"condition":{}}]}`
+    ruling = correcting(1, dropping(sound))
     expect ann.adjuster.post("{ann.path}/records/1/ruling", ruling).status() == 200
     expect figures(claim_for(ann, [1])) == "90.00 - 90.00 = 0.00"
   })
@@ -115,7 +115,7 @@ test "it's the ruling on a pickup that says which item was ruined" {
     expect refuse_record(ann, 1).status() == 200
     ruling = """
       \{"reason":"It was the sofa.","corrections":[
-      \{"item":1,"condition":\{}},\{"item":2,"condition":{ruined}}]}
+      \{"item":1,"condition":\{},"drops_marks":true},\{"item":2,"condition":{ruined}}]}
       """
     expect rule_on_record(ann, 1, ruling).status() == 200
     expect hand_over(ann, "truck", "new_home", desk: lost, sofa: lost).status() == 201

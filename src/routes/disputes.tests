@@ -7,7 +7,8 @@ import /src/scenes {
 
 with scenarios
 
-const no_scratch = `{"reason":"The photos show none.","corrections":[{"item":1,"condition":{}}]}`
+const no_scratch =
+  `{"reason":"The photos show none.","corrections":[{"item":1,"condition":{},"drops_marks":true}]}`
 
 test "an adjuster rules on a refused record, and the crew's findings stay beside the ruling" {
   with_server(() => {

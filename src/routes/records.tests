@@ -143,7 +143,7 @@ test "an item that's left out is carried over, and is paid for" {
 test "an item that's listed has just the condition that was sent" {
   with_server(() => {
     (ann, dented) = (signed_pickup(), marked(["moderate dent left"]))
-    pass_on(ann, "truck", "new_home", [(1, dented)])
+    pass_on(ann, "truck", "new_home", [(1, dropping(dented))])
     expect column(ann, 2, "condition") == in_full([dented, sound, sound])
     expect figures(claim_for(ann, [1])) == "270.00 - 250.00 = 20.00"
   })
@@ -237,7 +237,7 @@ test "a ruling doesn't change a record that has already carried the item over" {
     if is_signed_first { expect sign(ann, 2).status() == 200 }
     delivery = ann.customer.get("{ann.path}/records/2").body
 
-    expect rule_on_record(ann, 1, correcting(1, sound)).status() == 200
+    expect rule_on_record(ann, 1, correcting(1, dropping(sound))).status() == 200
     expect ann.customer.get("{ann.path}/records/2").body == delivery
     expect count_changes(ann, 1, 2) == 1
     if not is_signed_first { expect sign(ann, 2).status() == 200 }
