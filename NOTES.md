@@ -1,12 +1,7 @@
 # Notes
 
 ## Open questions
-- Should a ruling reach a later record that has already carried the item over? The ticket says that
-  a carried item shows the previous record's condition "as corrected by any ruling". But that ruling
-  may come after the customer has read or countersigned the later record, and rules 1, 9 and 19 say
-  that it then stays as it was made. So only a ruling that came first is carried. After a later one,
-  `/changes` lists the item, and a mark that it takes off the pickup is paid for if the delivery
-  carried it. An adjuster can deny that claim, or correct the delivery if it's disputed.
+None.
 
 ## What must always hold
 1. Nobody can change or withdraw a record that I've countersigned, or countersign for me.
@@ -34,7 +29,8 @@
     that was as bad at pickup.
 17. Every record has every item of mine, once, and tells me which were carried over.
 18. A carried condition is the one that stood on the previous handover's record, after any ruling,
-    when the new record was made.
+    when the new record was made. A later ruling doesn't reach it, even while it's unanswered, and
+    claims use the records as they stand.
 19. A carried condition earns just what it would if the crew had written it out.
 20. No new claim is saved if one of its items is in another pending claim, or if a line's
     `already_allowed` isn't what the item's approved lines add up to.

@@ -245,6 +245,18 @@ test "a ruling doesn't change a record that has already carried the item over" {
   })
 }
 
+test "a claim uses the records as they stand, even after a late ruling on the pickup" {
+  with_server(() => {
+    (ann, gouged) = (household(), marked(["severe scratch top"]))
+    expect hand_over(ann, "old_home", "truck", desk: gouged).status() == 201
+    expect refuse_record(ann, 1).status() == 200
+    pass_on(ann, "truck", "new_home", [])
+    expect rule_on_record(ann, 1, correcting(1, scratched)).status() == 200
+    expect column(ann, 2, "condition") == in_full([gouged, sound, sound])
+    expect claim_for(ann, [1]).json_at("amount") == "450.00"
+  })
+}
+
 test "conditions come from the latest record that wasn't withdrawn, even if it's unanswered" {
   with_server(() => {
     (ann, cracked) = (signed_pickup(), marked(["severe crack front"]))
