@@ -240,12 +240,19 @@ pub fn dropping(condition: Str, drops_marks: Bool = true) -> Text {
 
 pub const crack = "severe crack left"
 
-// A condition with this many minor scratches, dents, chips and cracks.
+// The 57 kinds and areas that a mark can have, as in "chip left". The cracks come last.
+pub fn spots() -> List<Text> {
+  kinds = ["scratch", "dent", "chip", "tear", "stain", "water", "broken_part", "crack"]
+  areas = ["top", "bottom", "front", "back", "left", "right", "inside"]
+  var all: List<Text> = ["malfunction inside"]
+  for kind in kinds { all.append(areas.map(area => "{kind} {area}")) }
+  all
+}
+
+// A condition with this many minor marks.
 pub fn battered(count: Size) -> Text {
-  areas = ["top", "bottom", "front", "back", "left"]
-  marks =
-    ["scratch", "dent", "chip", "crack"].flat_map(kind => areas.map(area => "minor {kind} {area}"))
-  marked(marks[..count].map(mark => mark[..]))
+  marks = spots()[..count].map(spot => "minor {spot}")
+  marked(marks.map(mark => mark[..]))
 }
 
 pub fn report_on(booking: Booking, item: Int, marks: [Str]) -> Reply {

@@ -2,7 +2,7 @@ import tasks
 import server/scenarios { wait }
 import /src/scenes {
   battered, carry, delivered_move, find_on, full_value, marks_of, move_of, office, outcome,
-  report_on, sound, uphold, with_server,
+  report_on, sound, uphold, with_server, claim_for, crack, loaded, pass_on,
 }
 
 with scenarios
@@ -79,6 +79,16 @@ test "findings count towards an item's 20 marks" {
     expect outcome(report_on(ann, 1, ["severe tear top"])) == "201"
     expect outcome(find_on(ann, 2, ["minor tear left"])) == "400 too_many_marks"
     expect outcome(find_on(ann, 2, ["severe dent top"])) == "200"
+  })
+}
+
+test "an item with 20 old marks can be reported for a new one" {
+  with_server(() => {
+    ann = loaded(desk: battered(20))
+    pass_on(ann, "truck", "new_home", [])
+    expect outcome(report_on(ann, 1, [crack])) == "201"
+    expect find_on(ann, 1, [crack]).text_at("status") == "upheld"
+    expect claim_for(ann, [1]).json_at("amount") == "540.00"
   })
 }
 

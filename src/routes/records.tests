@@ -4,7 +4,7 @@ import /src/scenes {
   book_move, choose, furniture, full_value, hand_over, lost, outcome, ready_move, released_value,
   scratched, with_server, Booking, claim_for, figures, marked, marks_of, move_of, record_as,
   record_changes, refuse_record, rule_on_record, sign, sound, withdraw_record, household, pass_on,
-  correcting, crack, dropping, loaded,
+  correcting, crack, dropping, loaded, battered,
 }
 
 with scenarios
@@ -283,6 +283,23 @@ test "an adjuster can carry conditions over, and a ruling can correct them" {
     expect ann.customer.get("{ann.path}/records/2").json_at("items.2.ruled_condition.missing")
       == "true"
     expect claim_for(ann, [3]).json_at("amount") == "100.00"
+  })
+}
+
+test "an item can have one mark for each kind and area, and no more" {
+  with_server(() => {
+    ann = loaded(desk: battered(57))
+    minor_crack = `{"kind":"crack","area":"left","severity":"minor"}`
+    severe_crack = minor_crack.replace("minor", "severe")
+    for twice in [
+      marked([crack, "minor crack left"]),
+      battered(57).replace("[", "[{severe_crack},"),
+    ] {
+      expect record_changes(ann.crew, ann, "truck", "new_home", [(1, twice)]).status() == 400
+    }
+
+    pass_on(ann, "truck", "new_home", [(1, battered(57).replace(minor_crack, severe_crack))])
+    expect claim_for(ann, [1]).json_at("amount") == "450.00"
   })
 }
 
