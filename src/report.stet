@@ -71,6 +71,12 @@ pub proof fn reports_never_lower_a_claim(
 }
 
 pub fn Unpacking.check_report(self, marks: [Mark]) {
+  // New damage can be reported, whatever other marks the item has.
+  claim succeeds
+    == (not @delivered.missing
+      and every report in @reports { report.finding is not none }
+      and any mark in marks { not @is_known(mark) })
+
   if @delivered.missing {
     fail error.conflict("The item was missing at delivery.", code: "item_missing")
   }
@@ -87,8 +93,14 @@ pub fn Unpacking.check_report(self, marks: [Mark]) {
   check_has_room(unpacked, marks)
 }
 
+spec fn Unpacking.is_known(self, mark: Mark) -> Bool {
+  includes(@delivered.marks, mark) or any report in @reports {
+    report.finding is some(finding) and includes(finding.marks, mark)
+  }
+}
+
 pub fn Report.decide(edit self, unpacked: Condition, take finding: Observation) {
-  claim succeeds == (old @finding is none and unpacked.with_marks(old finding.marks) is not none)
+  claim succeeds == (old @finding is none)
   claim if succeeds { @finding == old finding }
   claim @item == old @item and @reported == old @reported
 

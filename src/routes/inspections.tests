@@ -2,7 +2,8 @@ import tasks
 import server/scenarios { wait }
 import /src/scenes {
   battered, carry, delivered_move, find_on, full_value, marks_of, move_of, office, outcome,
-  report_on, sound, uphold, with_server, claim_for, crack, loaded, pass_on,
+  report_on, sound, uphold, with_server, claim_for, crack, loaded, pass_on, correcting, hand_over,
+  household, refuse_record, rule_on_record, spots,
 }
 
 with scenarios
@@ -89,6 +90,27 @@ test "an item with 20 old marks can be reported for a new one" {
     expect outcome(report_on(ann, 1, [crack])) == "201"
     expect find_on(ann, 1, [crack]).text_at("status") == "upheld"
     expect claim_for(ann, [1]).json_at("amount") == "540.00"
+  })
+}
+
+type MarkCount = Int where 0 <= it < 57
+
+test "however many marks an item has, all the others can be reported, found and paid for" (
+  recorded: MarkCount,
+  ruled: MarkCount,
+) {
+  with_server(() => {
+    (ann, known) = (household(), max(recorded, ruled))
+    expect hand_over(ann, "old_home", "truck", desk: battered(recorded)).status() == 201
+    expect refuse_record(ann, 1).status() == 200
+    expect rule_on_record(ann, 1, correcting(1, battered(known))).status() == 200
+    pass_on(ann, "truck", "new_home", [])
+
+    others = spots()[known..].map(spot => "minor {spot}")
+    uphold(ann, 1, others.map(mark => mark[..]))
+    expect claim_for(ann, [1]).json_at("amount") == "{min(90 * others.size, 900)}.00"
+    expect ann.customer.get("{ann.path}/claims/1").int_at("items.0.change.marks.size")
+      == others.size
   })
 }
 
