@@ -44,8 +44,7 @@ None.
 - Damage that's noted only on the way earns nothing.
 - An adjuster may rule on a record that they made, since a small company has only one. Their name is
   on both.
-- A report on an unknown item gets its 400 before any 409. A report or a finding that would take an
-  item past 20 marks gets its 400 only if no 409 applies.
+- A report on an unknown item gets its 400 before any 409.
 - A report is compared with the unpacked condition alone, so it's accepted even if the pickup's
   record means that it can earn nothing. A finding's marks needn't be new.
 - An adjuster approves or denies a claim whole.

@@ -50,8 +50,8 @@ call $adjuster POST $move/claims/2/approval  # 90% of 900, less the 540 allowed:
 
 ## How it works
 
-**Conditions.** An item is `{}` if it's sound, `{"missing": true}`, or has up to 20 `marks`, one for
-each kind and area. It may also have a `remark`, which is only for people to read.
+**Conditions.** An item is `{}` if it's sound, `{"missing": true}`, or has `marks`, at most one for
+each kind and area, which is 57. It may also have a `remark`, which is only for people to read.
 
 | A mark's | Is one of |
 |-|-|
@@ -93,10 +93,9 @@ makes a finding, with the marks that they accept as the mover's doing. It's then
 
 An item's *unpacked condition* is its condition at delivery, after corrections, with every finding's
 marks added. Where kind and area match, the worst severity counts. Claims compare the pickup with
-that, while the records and `/changes` stay as they were. A report or a finding that would take it
-past 20 marks gets 400 `too_many_marks`. A report's 409s come in this order: `not_delivered` or
-`record_open`, `too_late`, `item_missing`, `report_open`, and `nothing_new` if no mark is new to the
-unpacked condition or worse.
+that, while the records and `/changes` stay as they were. A report's 409s come in this order:
+`not_delivered` or `record_open`, `too_late`, `item_missing`, `report_open`, and `nothing_new` if no
+mark is new to the unpacked condition or worse.
 
 **Claiming again.** A claim's line shows `already_allowed`, which is what the item's approved lines
 added up to when it was filed. Its `percent_lost` is for all the damage, and its `amount` is the whole
@@ -245,6 +244,8 @@ move that exists.
   leaves no mark off by accident. The role that made it may withdraw it, unless it's disputed and the
   goods have moved on. An adjuster may if it's disputed and isn't a pickup.
 - Once the pickup and the delivery are countersigned or ruled on, any of their items can be valued.
+- However many marks an item has, new damage to it can be reported, unless it's missing or has an
+  open report. An open report can be given any finding.
 - A pending claim can be approved or denied.
 - An item is refused as `already_claimed`, and a report as `too_late`, just when this page says.
 

@@ -24,13 +24,10 @@ pub Mark is Json
 
 pub fn Mark.is_same_spot(self, other: Mark) -> Bool { @kind == other.kind and @area == other.area }
 
-pub const max_marks = 20
-
 pub type Marks = List<Mark>
-  where it.size <= max_marks, "must have at most 20 marks",
-    every i in 0..it.size {
-      every j in 0..i { not it[i].is_same_spot(it[j]) }
-    }, "must have only one mark for each kind and area"
+  where every i in 0..it.size {
+    every j in 0..i { not it[i].is_same_spot(it[j]) }
+  }, "must have only one mark for each kind and area"
 
 // Words for people to read. They're never compared or valued.
 pub type Remark = Text where it.char_count() <= 200, "must have at most 200 characters"
@@ -85,22 +82,17 @@ pub spec fn keeps_marks(earlier: Condition, later: Condition) -> Bool {
   }
 }
 
-// Where a kind and an area match, the worst severity counts. Returns none if that leaves more marks
-// than an item can have. A missing item stays missing.
-pub fn Condition.with_marks(self, added: [Mark]) -> Condition? {
-  claim if result is some(merged) {
-    merged.missing == @missing
-      and includes_all(merged.marks, @marks)
-      and (@missing or includes_all(merged.marks, added))
-      and every mark in merged.marks { @marks.has(mark) or added.has(mark) }
-  }
+// Where a kind and an area match, the worst severity counts. A missing item stays missing.
+pub fn Condition.with_marks(self, added: [Mark]) -> Condition {
+  claim result.missing == @missing and includes_all(result.marks, @marks)
+  claim @missing or includes_all(result.marks, added)
+  claim every mark in result.marks { @marks.has(mark) or added.has(mark) }
 
   if @missing or added.is_empty() { return self }
 
   var marks: List<Mark> = @marks
   for mark in added { add_mark(edit marks, mark) }
 
-  if marks.size > max_marks { return none }
   Condition { marks }
 }
 

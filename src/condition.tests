@@ -43,14 +43,14 @@ test "added marks join an item's own, and the worst of each kind and area counts
   expect Condition { missing: true }.with_marks([dent]) == Condition { missing: true }
 }
 
-test "an item with 20 marks can get a worse one, but not another" {
+test "an item with 20 marks can get a worse one, or another" {
   spots = Area.all.flat_map(area => [Kind.scratch, Kind.chip, Kind.tear].map(kind => Mark {
     kind,
     area,
     severity: :minor,
   }))
 
-  full = Condition {}.with_marks(spots[..20]) else panic("20 marks fit")
-  expect full.with_marks([Mark { ..scratch, severity: :ruined }])?.marks.size == 20
-  expect full.with_marks([spots[20]]) is none
+  battered = Condition {}.with_marks(spots[..20])
+  expect battered.with_marks([Mark { ..scratch, severity: :ruined }]).marks.size == 20
+  expect battered.with_marks([spots[20]]).marks == spots
 }

@@ -66,8 +66,12 @@ fn add_routes(edit router: http.Router<Text>) {
 
     whole_move.with(http.Options { max_body: 8 << 20 }, large_body => {
       inventory.add_routes(edit large_body)
-      records.add_routes(edit large_body)
-      disputes.add_routes(edit large_body)
+    })
+
+    // Every item, with all 57 marks and the longest remark, comes to 12 MB.
+    whole_move.with(http.Options { max_body: 16 << 20 }, all_conditions => {
+      records.add_routes(edit all_conditions)
+      disputes.add_routes(edit all_conditions)
     })
   })
 

@@ -1,7 +1,7 @@
 // Damage that a customer finds on unpacking, after the delivery's record has been closed.
 import error
 import json { Json }
-import ./condition { Condition, has_as_bad, includes, includes_all, Mark, Marks, max_marks }
+import ./condition { Condition, has_as_bad, includes, includes_all, Mark, Marks }
 import ./item { Item, ItemNumber }
 import ./person { Reason, Signature }
 import ./terms { Terms }
@@ -42,7 +42,7 @@ pub fn Unpacking.condition(self) -> Condition {
   claim every mark in result.marks { @delivered.marks.has(mark) or @was_found(mark) }
 
   found = @reports.filter_map(report => report.finding).flat_map(finding => finding.marks)
-  @delivered.with_marks(found) else panic("each finding's marks had room")
+  @delivered.with_marks(found)
 }
 
 spec fn Unpacking.was_found(self, mark: Mark) -> Bool {
@@ -89,8 +89,6 @@ pub fn Unpacking.check_report(self, marks: [Mark]) {
   if marks.all(mark => has_as_bad(unpacked.marks, mark)) {
     fail error.conflict("The item is already known to have that damage.", code: "nothing_new")
   }
-
-  check_has_room(unpacked, marks)
 }
 
 spec fn Unpacking.is_known(self, mark: Mark) -> Bool {
@@ -99,7 +97,7 @@ spec fn Unpacking.is_known(self, mark: Mark) -> Bool {
   }
 }
 
-pub fn Report.decide(edit self, unpacked: Condition, take finding: Observation) {
+pub fn Report.decide(edit self, take finding: Observation) {
   claim succeeds == (old @finding is none)
   claim if succeeds { @finding == old finding }
   claim @item == old @item and @reported == old @reported
@@ -108,14 +106,5 @@ pub fn Report.decide(edit self, unpacked: Condition, take finding: Observation) 
     fail error.conflict("The report has been decided.", code: "already_decided")
   }
 
-  check_has_room(unpacked, finding.marks)
   @finding = finding
-}
-
-fn check_has_room(unpacked: Condition, marks: [Mark]) {
-  error.check(
-    unpacked.with_marks(marks) is not none,
-    "An item has at most {max_marks} marks.",
-    code: "too_many_marks",
-  )
 }

@@ -9,7 +9,9 @@ import urllib.request
 
 OFFICE = "office-token-for-this-script"
 ITEMS = range(1, 2001)
-AREAS = ["top", "bottom", "front", "back", "left"]
+KINDS = ["scratch", "dent", "chip", "crack", "tear", "stain", "water", "broken_part"]
+AREAS = ["top", "bottom", "front", "back", "left", "right", "inside"]
+SPOTS = [(kind, area) for kind in KINDS for area in AREAS] + [("malfunction", "inside")]
 WIDE = "\U0001F4E6"  # a character that takes 4 bytes to store, and 12 in this script's JSON
 
 slowest = {}
@@ -44,17 +46,13 @@ def all_pages(token, path):
     return items
 
 
-def marks_of(kinds, severity):
-    return [{"kind": kind, "area": area, "severity": severity} for kind in kinds for area in AREAS]
+def all_marks(severity):
+    return [{"kind": kind, "area": area, "severity": severity} for kind, area in SPOTS]
 
 
-def conditions(kinds):
-    marks = marks_of(kinds, "moderate")
-    return [{"item": item, "condition": {"marks": marks, "remark": WIDE * 200}} for item in ITEMS]
-
-
-def dropping(lines):
-    return [{**line, "drops_marks": True} for line in lines]
+def conditions(severity):
+    condition = {"marks": all_marks(severity), "remark": WIDE * 200}
+    return [{"item": item, "condition": condition, "drops_marks": False} for item in ITEMS]
 
 
 def enroll(role):
@@ -80,8 +78,7 @@ def book(customer, crew):
 
 
 def deliver(move, customer, crew, adjuster):
-    before = conditions(["scratch", "dent", "chip", "crack"])
-    after = conditions(["tear", "stain", "water", "broken_part"])
+    before, after = conditions("moderate"), conditions("severe")
     reason = {"reason": WIDE * 2000}
     call(crew, "POST", f"{move}/records", {"from": "old_home", "to": "truck", "items": before})
     call(customer, "POST", f"{move}/records/1/refusal", reason)
@@ -97,25 +94,25 @@ def deliver(move, customer, crew, adjuster):
     call(adjuster, "POST", f"{move}/records", {"from": "truck", "to": "new_home", "items": before})
     call(customer, "POST", f"{move}/records/4/refusal", reason)
     assert len(call(adjuster, "GET", "/disputes")["items"]) == 1
-    call(adjuster, "POST", f"{move}/records/4/ruling", {**reason, "corrections": dropping(after)})
+    call(adjuster, "POST", f"{move}/records/4/ruling", {**reason, "corrections": after})
     changes = call(customer, "GET", f"{move}/changes?from=1&to=4")["items"]
-    assert [len(item["change"]["marks"]) for item in changes] == [40] * len(ITEMS)
+    assert [len(item["change"]["marks"]) for item in changes] == [len(SPOTS)] * len(ITEMS)
 
 
 def carry_over(move, customer, crew, adjuster):
-    """Every item is carried over from a ruling, and then all but one from that record."""
-    before = conditions(["scratch", "dent", "chip", "crack"])
-    ruled = dropping(conditions(["tear", "stain", "water", "broken_part"]))
+    """Every item is carried over from a ruling, then listed again, and then all but one carried over."""
+    before, ruled = conditions("moderate"), conditions("severe")
     call(crew, "POST", f"{move}/records", {"from": "old_home", "to": "truck", "items": before})
     call(customer, "POST", f"{move}/records/1/refusal", {"reason": "No."})
     call(adjuster, "POST", f"{move}/records/1/ruling", {"reason": "So.", "corrections": ruled})
-    for to, items in [("truck", []), ("new_home", dropping(before[:1]))]:
+    repaired = {"item": 1, "condition": {}, "drops_marks": True}
+    for to, items in [("truck", []), ("truck", ruled), ("new_home", [repaired])]:
         handover = {"from": "truck", "to": to, "items": items, "rest_unchanged": True}
         call(crew, "POST", f"{move}/records", handover)
 
-    delivery = call(customer, "GET", f"{move}/records/3")["items"]
+    delivery = call(customer, "GET", f"{move}/records/4")["items"]
     assert [item["carried_over"] for item in delivery] == [item != 1 for item in ITEMS]
-    assert [item["item"] for item in call(customer, "GET", f"{move}/changes?from=1&to=3")["items"]] == [1]
+    assert [item["item"] for item in call(customer, "GET", f"{move}/changes?from=1&to=4")["items"]] == [1]
 
 
 def claim(move, customer, adjuster):
@@ -134,16 +131,16 @@ def claim(move, customer, adjuster):
 
 def unpack(move, customer, crew, adjuster):
     """Every item is approved for nothing, and then some are found ruined and claimed again."""
-    kinds = ["scratch", "dent", "chip", "crack"]
+    items = conditions("moderate")
     for number, (source, to) in enumerate([("old_home", "truck"), ("truck", "new_home")], 1):
-        call(crew, "POST", f"{move}/records", {"from": source, "to": to, "items": conditions(kinds)})
+        call(crew, "POST", f"{move}/records", {"from": source, "to": to, "items": items})
         call(customer, "POST", f"{move}/records/{number}/countersignature")
     call(customer, "POST", f"{move}/claims", {"items": list(ITEMS)})
     call(adjuster, "POST", f"{move}/claims/1/approval")
 
     # With REPORTS=2000 every item is reported.
     reported = list(ITEMS[: int(os.environ.get("REPORTS", 200))])
-    seen = {"marks": marks_of(kinds, "ruined"), "reason": WIDE * 2000}
+    seen = {"marks": all_marks("ruined"), "reason": WIDE * 2000}
     for item in reported:
         call(customer, "POST", f"{move}/reports", {"item": item, **seen})
     assert len(all_pages(adjuster, "/inspections")) == len(reported)

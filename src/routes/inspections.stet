@@ -44,9 +44,7 @@ fn decide(
   database.write(request, caller, (state, tx) => {
     file = access.writer_for(tx).open(state, id, :adjust)
     var report = file.report(state, number)
-    unpacking = file.evidence(state).unpacking(report.item, file.reports_on(state, report.item))
-    finding = Observation(access.signature(tx), found.reason, found.marks)
-    report.decide(unpacking.condition(), finding)
+    report.decide(Observation(access.signature(tx), found.reason, found.marks))
     file.save_report(edit state, number, report)
     http.json_of(200, view(number, report))
   })

@@ -71,18 +71,6 @@ test "an item can be reported again, for damage that no finding has accepted" {
   })
 }
 
-test "findings count towards an item's 20 marks" {
-  with_server(() => {
-    ann = move_of([("Desk", 900)])
-    carry(ann, [sound], [battered(19)])
-    uphold(ann, 1, ["minor tear top"])
-    expect outcome(report_on(ann, 1, ["minor tear left"])) == "400 too_many_marks"
-    expect outcome(report_on(ann, 1, ["severe tear top"])) == "201"
-    expect outcome(find_on(ann, 2, ["minor tear left"])) == "400 too_many_marks"
-    expect outcome(find_on(ann, 2, ["severe dent top"])) == "200"
-  })
-}
-
 test "an item with 20 old marks can be reported for a new one" {
   with_server(() => {
     ann = loaded(desk: battered(20))

@@ -87,15 +87,6 @@ test "a plan with no days to report takes no reports" {
   })
 }
 
-test "a report can't take an item past 20 marks" {
-  with_server(() => {
-    ann = move_of([("Desk", 900)])
-    carry(ann, [sound], [battered(19)])
-    expect outcome(report_on(ann, 1, ["minor tear top", "minor tear left"])) == "400 too_many_marks"
-    expect outcome(report_on(ann, 1, ["minor tear top", "severe dent top"])) == "201"
-  })
-}
-
 test "of two reports on one item at the same time, one is taken" {
   with_server(() => {
     ann = delivered_move("ann", full_value)

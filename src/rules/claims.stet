@@ -206,7 +206,7 @@ pub fn value_between(
 
   delivered = delivery.corrections.get(number) else arrived.condition
   found = reports.filter_map(report => report.finding).flat_map(finding => finding.marks)
-  unpacked = try delivered.with_marks(found)
+  unpacked = delivered.with_marks(found)
   valued =
     valuation.value(terms, item, pickup.corrections.get(number) else sent.condition, unpacked)
   if unpacked == delivered { valued } else { Valuation { ..valued, unpacked } }
