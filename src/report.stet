@@ -86,6 +86,8 @@ pub fn Unpacking.check_report(self, marks: [Mark]) {
   }
 
   unpacked = @condition()
+  prove every mark: Mark { includes(unpacked.marks, mark) == @is_known(mark) }
+
   if marks.all(mark => has_as_bad(unpacked.marks, mark)) {
     fail error.conflict("The item is already known to have that damage.", code: "nothing_new")
   }
