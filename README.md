@@ -217,7 +217,8 @@ new server and after each change, but isn't checked of data that an earlier vers
   and only those, as carried over. Reading that list from the request is only tested. A carried
   condition earns what it would if it were written out.
 - No ruling, and no record that carries conditions over, takes a mark off an item that isn't missing,
-  unless its author said so for that item. Reading `drops_marks` from the request is only tested.
+  unless its author said so for that item. Reading `drops_marks` and `rest_unchanged` from the
+  request, and finding the record to compare with, are only tested.
 - A move's payouts add up to its approved claims less one deductible, or to nothing if that's
   larger. A claim's summary shows the figures that were saved.
 - An unpacked condition is at least as bad as the delivery's and each finding's marks, and has no

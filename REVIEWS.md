@@ -1,5 +1,7 @@
 # Reviews
 
+Of the gaps below, 3, 7, 8, 9 and 11 have since been fixed. The owner has left the others as they are.
+
 ## 2027-01-07, at e12c98a
 
 **No bug found.** Some gaps that README.md or NOTES.md name could hurt a user, and are listed below.

@@ -81,7 +81,7 @@ pub fn Record.condition_of(self, number: ItemNumber) -> Condition? {
   @corrections.get(number) else entry.condition
 }
 
-// The same, for claims.
+// The proofs' own version of that, so that a slip there shows.
 spec fn Record.standing(self, number: ItemNumber, entry: Entry) -> Condition {
   @corrections.get(number) else entry.condition
 }
