@@ -4,39 +4,39 @@
 None.
 
 ## What must always hold
-1. Nobody can change or withdraw a record that I've countersigned, or countersign for me.
-2. Only damage or loss that appeared after pickup is paid. A scratch from the first day earns nothing.
-3. I bear the deductible once for my move, however many claims I file.
-4. However often I claim an item, it earns no more in all than one claim for all its damage would,
-   and never more than its cover.
-5. My claims are valued by the plan and the values that I chose before pickup.
-6. No other customer can see or touch my move.
-7. Only an adjuster decides a claim, and the decision stands.
-8. My claim's figures come from the binding pickup and delivery records, and from the findings and
-   approvals that were made before I filed it. They never change, and nor does the damage it shows.
-9. My refusal to sign stays on file, and only an adjuster's ruling can correct a record.
-10. Once an item of mine is on a record, nobody can take it off my move.
-11. Once my goods have moved on, only an adjuster can withdraw a record that I dispute, and never if
-    it's my pickup. Nor can anyone then add an item to my move, or declare a value for it.
-12. No crew can withdraw an adjuster's record, and only an adjuster's ruling on my pickup changes the
-    weight that I'm paid by.
-13. An item that was ruined at pickup earns nothing.
-14. A ruling, a withdrawal, a report, a finding, a claim and a decision are dated by the server's
+These are in a customer's words. The top of src/main.stet says what enforces each, by its number.
+
+1. No other customer can see or touch my move.
+2. My claims are valued by the plan and the values that I chose before pickup.
+3. Once an item of mine is on a record, nobody can take it off my move. Once my goods have moved on,
+   nobody can add an item to it, or declare a value for one.
+4. Every record has every item of mine, once, and tells me which were carried over. A carried
+   condition is the one that stood on the previous handover's record, after any ruling, when the new
+   record was made. A later ruling doesn't reach it, even while it's unanswered, and it earns just
+   what it would if it had been written out.
+5. No ruling, and no record of only what changed, takes a mark off an item that's still there,
+   unless its author said so.
+6. Nobody can change or withdraw a record that I've countersigned, or countersign for me.
+7. My refusal to sign stays on file. Only an adjuster's ruling can correct a record, and only a
+   ruling on my pickup changes the weight that I'm paid by.
+8. No crew can withdraw an adjuster's record. Once my goods have moved on, only an adjuster can
+   withdraw a record that I dispute, and never if it's my pickup.
+9. Only I can report damage for my move, and it earns nothing until an adjuster finds it. Neither my
+   words nor a finding can be changed or removed, and neither changes a record or lowers what an
+   item earns.
+10. Only damage or loss that appeared after pickup is paid. A mark that was as bad at pickup earns
+    nothing, even in a finding, and nor does an item that was already ruined.
+11. My claim's figures come from the binding pickup and delivery records as they stand, and from the
+    findings and approvals that were made before I filed it. They never change, and nor does the
+    damage it shows.
+12. However often I claim an item, it earns no more in all than one claim for all its damage would,
+    and never more than its cover. So no new claim is saved if one of its items is in another pending
+    claim, or if a line's `already_allowed` isn't what the item's approved lines add up to.
+13. I bear the deductible once for my move, however many claims I file.
+14. Only an adjuster decides a claim, and the decision stands.
+15. A ruling, a withdrawal, a report, a finding, a claim and a decision are dated by the server's
     clock when they're made.
-15. What I report earns nothing until an adjuster finds it. Only I can report for my move, and
-    neither my words nor a finding can ever be changed or removed.
-16. No report or finding changes a record, lowers what an item earns, or earns anything for a mark
-    that was as bad at pickup.
-17. Every record has every item of mine, once, and tells me which were carried over.
-18. A carried condition is the one that stood on the previous handover's record, after any ruling,
-    when the new record was made. A later ruling doesn't reach it, even while it's unanswered, and
-    claims use the records as they stand.
-19. A carried condition earns just what it would if the crew had written it out.
-20. No new claim is saved if one of its items is in another pending claim, or if a line's
-    `already_allowed` isn't what the item's approved lines add up to.
-21. No write succeeds with a field in its body that its route doesn't take.
-22. No ruling, and no record of only what changed, takes a mark off an item that's still there,
-    unless its author said so.
+16. No write succeeds with a field in its body that its route doesn't take.
 
 ## Other rules
 - A bad body gets its 400 before any 403, 404 or 409, even on a route that takes none. A write's query

@@ -1,30 +1,20 @@
 // The claim desk: condition records for household moves, and the claims that are valued from them.
 //
-// What must never happen (NOTES.md), and what stops it:
-// - A countersigned record changes or is replaced, or someone signs for the customer:
-//   `State.rules`.
-// - A refusal is lost, or someone who isn't an adjuster corrects a record: `State.rules`, and the
-//   claims on `Record`. That goes for its weights too.
-// - A condition is said to be carried over, but isn't the previous record's: `State.rules`.
-// - A carried condition earns more or less than if it were written out: the proof in evidence.stet.
-// - A ruling, or a record of what changed, drops a mark by accident: the claims in record.stet.
-// - A crew withdraws an adjuster's record: `State.rules`.
-// - Once the goods have moved on, a disputed pickup is withdrawn, the crew withdraws any disputed
-//   record, or an item or a value is added: `State.rules`.
-// - Old damage or an item that was already ruined is paid for, or an item earns more than its
-//   cover: the claims in valuation.stet.
-// - A saved claim has other figures than its records, findings and plan give: `State.rules`.
-// - The deductible comes off twice: the claims on `Ledger`.
-// - The same damage is paid for twice: the claims on `Ledger`, and `State.rules` for a new claim.
-// - The plan or a declared value isn't the customer's, or changes after pickup: `State.rules`.
-// - An item that was picked up is taken off the move: `State.rules`.
-// - A customer reaches another's move: the claim below, those on `Viewer.open`, and privacy.stet.
-// - A claim is decided by someone who isn't an adjuster, or decided again: `State.rules`.
-// - Someone reports for the customer, a finding isn't an adjuster's, or either changes:
-//   `State.rules`.
-// - A report earns something by itself, or a finding lowers a claim: the claims in report.stet.
-// - A ruling, a withdrawal, a report, a finding, a claim or a decision is misdated: `State.rules`.
-// - A write ignores a field that it was sent: `NoBody`, and the test of every route beside it.
+// What enforces each of the numbered rules in NOTES.md. The files in rules/ have the conditions of
+// `State.rules`, which every change has to pass.
+// - 1: the claim below, those on `Viewer.open`, and privacy.stet.
+// - 2 and 3: rules/moves.stet, and for the values that a claim uses, rules/claims.stet.
+// - 4: rules/records.stet, and the proof in evidence.stet.
+// - 5: the claims in record.stet.
+// - 6 to 8: rules/records.stet, and the claims on `Record`.
+// - 9: rules/reports.stet, and the claims in report.stet.
+// - 10: the claims in valuation.stet.
+// - 11: rules/claims.stet.
+// - 12: rules/claims.stet, and the claims in ledger.stet and valuation.stet.
+// - 13: the claims on `Ledger`.
+// - 14: rules/claims.stet.
+// - 15: rules/records.stet, rules/reports.stet and rules/claims.stet.
+// - 16: `NoBody`, and the test of every route beside it.
 
 import cores
 import settings
