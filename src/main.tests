@@ -7,16 +7,16 @@ import server/request_search
 import server/scenarios { anonymous, power_loss, start, wait }
 import server/two_worlds
 import ./scenes {
-  approve_claim, claim_for, delivered_move, deny_claim, enroll, find_on, full_value, hand_over,
-  lost, office, outcome, ready_move, refuse_record, report_as, report_on, rule_on_record, scratched,
-  sign, uphold, with_server, withdraw_record,
+  approve_claim, claim_for, delivered_move, deny_claim, enroll, find_on, hand_over, household, lost,
+  office, outcome, refuse_record, report_as, report_on, rule_on_record, scratched, sign, uphold,
+  with_server, withdraw_record,
 }
 
 with scenarios
 
 test "records, claims and tokens outlast a power failure" {
   with_server(() => {
-    ann = delivered_move("ann", full_value)
+    ann = delivered_move()
     expect claim_for(ann, [2, 3]).status() == 201
     expect approve_claim(ann, 1).status() == 200
     paths = ["", "/items", "/records/1", "/records/2", "/claims", "/claims/1"]
@@ -31,7 +31,7 @@ test "records, claims and tokens outlast a power failure" {
 
 test "whatever fails, an acknowledged approval is kept and the deductible comes off once" {
   with_server(() => {
-    ann = delivered_move("ann", full_value)
+    ann = delivered_move()
     for item in [2, 3] { expect claim_for(ann, [item]).status() == 201 }
     replies = simulate(() => tasks.map_index(2, i => approve_claim(ann, i + 1)))
 
@@ -42,13 +42,13 @@ test "whatever fails, an acknowledged approval is kept and the deductible comes 
     }
 
     totals = ann.customer.get("{ann.path}/claims")
-    expect totals.json_at("deducted") == "250.00" and totals.json_at("payout") == "50.00"
+    expect totals.json_at("deducted") == "250.00" and totals.json_at("payout") == "90.00"
   })
 }
 
 test "a handover that's sent again under its idempotency key is recorded once" {
   with_server(() => {
-    ann = ready_move("ann", full_value)
+    ann = household()
     expect hand_over(ann, "old_home", "truck").status() == 201
     retrying = scenes.Booking { ..ann, crew: ann.crew.with_header("idempotency-key", "k") }
     for _ in 0..2 {
@@ -67,7 +67,7 @@ fn timed(step: fn() -> scenarios.Reply) -> (Moment, Moment) {
 
 test "a withdrawal, a ruling, a claim and a decision each have the time of their own step" {
   with_server(() => {
-    ann = ready_move("ann", full_value)
+    ann = household()
     expect hand_over(ann, "old_home", "truck").status() == 201
     expect sign(ann, 1).status() == 200
     expect hand_over(ann, "truck", "new_home").status() == 201
@@ -100,7 +100,7 @@ const ruling = """
 
 // Takes a move through every step, and leaves a record and a report open, and a claim pending.
 fn set_up_customer(name: Str) -> Customer {
-  move = ready_move(name, full_value)
+  move = household(name)
   expect move.crew.post("{move.path}/items", `{"items":[{"name":"Rug","weight_lb":9}]}`).status()
     == 201
   expect move.crew.delete("{move.path}/items/4").status() == 204
@@ -172,7 +172,7 @@ fn pry_into(ann: scenes.Booking, bo: scenarios.TestClient) {
 test "nobody else can tell that Ann has filed a claim" {
   set_time_limit(5m)
   two_worlds.run(with_server, worlds => {
-    (ann, bo) = (delivered_move("ann", full_value), enroll("bo", "customer").client)
+    (ann, bo) = (delivered_move(), enroll("bo", "customer").client)
     outsiders = [bo, ann.crew, anonymous()]
     _ = worlds.secretly(owner: ann.customer, outsiders: outsiders, () => claim_for(ann, [2]))
     pry_into(ann, bo)
@@ -182,7 +182,7 @@ test "nobody else can tell that Ann has filed a claim" {
 test "nobody else can tell that Ann has reported damage" {
   set_time_limit(5m)
   two_worlds.run(with_server, worlds => {
-    (ann, bo) = (delivered_move("ann", full_value), enroll("bo", "customer").client)
+    (ann, bo) = (delivered_move(), enroll("bo", "customer").client)
     _ = worlds.secretly(owner: ann.customer, outsiders: [bo, ann.crew], () => {
       report_on(ann, 1, ["minor dent top"])
     })
@@ -194,7 +194,7 @@ test "nobody else can tell that Ann has reported damage" {
 test "Bo can't tell that Ann has booked a move" {
   set_time_limit(5m)
   two_worlds.run(with_server, worlds => {
-    (ann, bo) = (enroll("ann", "customer"), delivered_move("bo", full_value))
+    (ann, bo) = (enroll("ann", "customer"), delivered_move("bo"))
     body =
       json.object().put("customer", ann.id).put("origin", "Elm").put("destination", "Oak").finish()
     booked = worlds.secretly(
@@ -211,7 +211,7 @@ test "Bo can't tell that Ann has booked a move" {
 test "Bo can't tell what became of Ann's goods" {
   set_time_limit(5m)
   two_worlds.run(with_server, worlds => {
-    (ann, bo) = (ready_move("ann", full_value), delivered_move("bo", full_value))
+    (ann, bo) = (household(), delivered_move("bo"))
     _ = worlds.secretly(owner: ann.customer, outsiders: [bo.customer], () => {
       expect hand_over(ann, "old_home", "truck", desk: scratched).status() == 201
       refuse_record(ann, 1)

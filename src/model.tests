@@ -3,9 +3,9 @@
 import json
 import server/scenarios
 import ./scenes {
-  approve_claim, Booking, carry, claim_for, deny_claim, full_value, outcome, ready_move, record_as,
-  record_changes, refuse_record, released_value, rule_on_record, sign, sound, with_server,
-  withdraw_as, dropping,
+  approve_claim, Booking, carry, claim_for, deny_claim, dropping, full_value, household, outcome,
+  record_as, record_changes, refuse_record, released_value, rule_on_record, sign, sound,
+  with_server, withdraw_as,
 }
 
 // How bad a scratch and a dent are on an item's top, where 0 is none at all.
@@ -49,7 +49,7 @@ fn leaves_mark_off(earlier: Look, later: Look) -> Bool {
   (old_scratch > 0 and scratch == 0) or (old_dent > 0 and dent == 0)
 }
 
-// How a record gives the sofa. With the last two, the items that it leaves out are unchanged.
+// How a record gives the television. With the last two, the items that it leaves out are unchanged.
 type Listing = in_full(Look) | changed(Look, DropsMarks) | left_out
 type DropsMarks = Bool
 
@@ -59,13 +59,13 @@ fn Author.client(self, move: Booking) -> scenarios.TestClient {
   if self is :crew { move.crew } else { move.adjuster }
 }
 
-// Only the $2,000 sofa's condition and weight vary.
+// Only the $1,200 television's condition and weight vary.
 data Sheet {
   author: Author,
   to: Text,
-  sofa: Look,
+  television: Look,
   is_carried: Bool,
-  sofa_lb: Int = 200,
+  weight_lb: Int = 200,
   is_refused: Bool = false,
   is_week_old: Bool = false,
   is_closed: Bool = false,
@@ -103,14 +103,14 @@ fn Model.is_open(self, number: Int) -> Bool { @sheets.get(number - 1)?.is_closed
 fn Model.has_moved_on(self) -> Bool { @sheets.any(sheet => not sheet.is_pickup()) }
 
 fn Model.move_on(edit self, move: Booking, author: Author, listing: Listing) {
-  (client, from, previous) = (author.client(move), @place(), @standing().last()?.sofa)
+  (client, from, previous) = (author.client(move), @place(), @standing().last()?.television)
   to = match from {
     "old_home" => "truck"
     "truck" => "warehouse"
     else => "new_home"
   }
 
-  (reply, sofa) = match listing {
+  (reply, television) = match listing {
     :in_full(look) => (record_as(client, move, from, to, [sound, look.body(), sound]), look)
     :changed(look, drops) =>
       (record_changes(client, move, from, to, [(2, dropping(look.body(), drops))]), look)
@@ -119,11 +119,13 @@ fn Model.move_on(edit self, move: Booking, author: Author, listing: Listing) {
 
   if from == "new_home" or (previous is none and listing is not :in_full(_)) {
     expect reply.status() == 400
-  } else if listing is :changed(_, false) and previous is some(was) and leaves_mark_off(was, sofa) {
+  } else if listing is :changed(_, false)
+      and previous is some(was)
+      and leaves_mark_off(was, television) {
     expect outcome(reply) == "409 mark_left_off"
   } else {
     expect reply.status() == 201
-    @sheets.push(Sheet { author, to, sofa, is_carried: listing is :left_out })
+    @sheets.push(Sheet { author, to, television, is_carried: listing is :left_out })
   }
 }
 
@@ -133,9 +135,10 @@ fn Model.take_step(edit self, move: Booking, step: Step) {
     :sign(n) => if agree(sign(move, n), @is_open(n)) { @sheets[n - 1].is_closed = true }
     :refuse(n) => @refuse(move, n)
     :withdraw(caller, n) => @withdraw(move, caller, n)
-    :rule(n, sofa, drops, weight) => @rule(move, n, sofa, drops, weight)
+    :rule(n, television, drops, weight) => @rule(move, n, television, drops, weight)
     :wait_a_week => @wait_a_week()
-    :record_by_mistake(author, sofa, objection) => @record_by_mistake(move, author, sofa, objection)
+    :record_by_mistake(author, television, objection) =>
+      @record_by_mistake(move, author, television, objection)
   }
 }
 
@@ -169,12 +172,12 @@ fn Model.record_by_mistake(
   edit self,
   move: Booking,
   author: Author,
-  sofa: Look,
+  television: Look,
   objection: Objection,
 ) {
   place = @place()
   if place == "old_home" or place == "new_home" { return }
-  @move_on(move, author, :in_full(sofa))
+  @move_on(move, author, :in_full(television))
   n = @sheets.size
   match objection {
     :refusal => @refuse(move, n)
@@ -191,19 +194,26 @@ fn Model.refuse(edit self, move: Booking, n: Int) {
   }
 }
 
-fn Model.rule(edit self, move: Booking, n: Number, sofa: Look, drops: DropsMarks, weight: Weight?) {
+fn Model.rule(
+  edit self,
+  move: Booking,
+  n: Number,
+  television: Look,
+  drops: DropsMarks,
+  weight: Weight?,
+) {
   weights = weight.map(lb => ",\"weights\":[\{\"item\":2,\"weight_lb\":{lb}}]") else ""
-  corrections = "[\{\"item\":2,\"condition\":{dropping(sofa.body(), drops)}}]"
+  corrections = "[\{\"item\":2,\"condition\":{dropping(television.body(), drops)}}]"
   reply = rule_on_record(move, n, "\{\"reason\":\"So.\",\"corrections\":{corrections}{weights}}")
   is_disputed = @sheets.get(n - 1)?.is_disputed() == true
   if is_disputed and weight is not none and not @sheets[n - 1].is_pickup() {
     expect reply.status() == 400
-  } else if is_disputed and not drops and leaves_mark_off(@sheets[n - 1].sofa, sofa) {
+  } else if is_disputed and not drops and leaves_mark_off(@sheets[n - 1].television, television) {
     expect outcome(reply) == "409 mark_left_off"
   } else if agree(reply, is_disputed) {
     @sheets[n - 1].is_closed = true
-    @sheets[n - 1].sofa = sofa
-    if weight is some(lb) { @sheets[n - 1].sofa_lb = lb }
+    @sheets[n - 1].television = television
+    if weight is some(lb) { @sheets[n - 1].weight_lb = lb }
   }
 }
 
@@ -223,7 +233,7 @@ test "whatever becomes of the records, the payout is the model's" (
 ) with scenarios {
   set_time_limit(120s)
   with_server(() => {
-    move = ready_move("ann", if pays_by_weight { released_value } else { full_value })
+    move = household(plan: if pays_by_weight { released_value } else { full_value })
     var model = Model {}
     model.move_on(move, :crew, :in_full(first))
     if is_first_refused { model.take_step(move, :refuse(1)) }
@@ -241,12 +251,14 @@ test "whatever becomes of the records, the payout is the model's" (
 
     standing = model.standing()
     (cover, deductible) = if pays_by_weight {
-      (60 * standing[0].sofa_lb, 0)
+      (60 * standing[0].weight_lb, 0)
     } else {
-      (200_000, 25_000)
+      (120_000, 25_000)
     }
 
-    cents = (cover * percent_owed(standing[0].sofa, standing[standing.size - 1].sofa) + 50) / 100
+    cents = (
+      cover * percent_owed(standing[0].television, standing[standing.size - 1].television) + 50
+    ) / 100
     expect claim_for(move, [1, 2, 3]).json_at("amount") == dollars(cents)
     expect approve_claim(move, 1).json_at("payout") == dollars(max(cents - deductible, 0))
   })
@@ -259,7 +271,7 @@ test "a ruling or a listing leaves a mark off just when the model does" (
   listed: (Look, DropsMarks),
 ) with scenarios {
   with_server(() => {
-    move = ready_move("ann", full_value)
+    move = household()
     var model = Model {}
     model.move_on(move, :crew, :in_full(first))
     model.refuse(move, 1)
@@ -269,11 +281,11 @@ test "a ruling or a listing leaves a mark off just when the model does" (
   })
 }
 
-// What becomes of the sofa after delivery. A finding is on the latest report, and a decision is on
-// the latest claim.
+// What becomes of the television after delivery. A finding is on the latest report, and a decision
+// is on the latest claim.
 type LaterStep = report(Grade, Grade) | find(Grade, Grade) | file | approve | deny | wait_a_week
 
-data Sofa {
+data Television {
   pickup: Look,
   unpacked: Look,
   weeks: Int = 0,
@@ -284,16 +296,16 @@ data Sofa {
   approved_cents: List<Int> = [],
 }
 
-fn Sofa.owed_cents(self) -> Int { 2_000 * percent_owed(@pickup, @unpacked) }
+fn Television.owed_cents(self) -> Int { 1_200 * percent_owed(@pickup, @unpacked) }
 
-fn Sofa.report_outcome(self, scratch: Grade, dent: Grade) -> Text {
+fn Television.report_outcome(self, scratch: Grade, dent: Grade) -> Text {
   if @weeks >= 2 { return "409 too_late" }
   :seen(known_scratch, known_dent) = @unpacked else return "409 item_missing"
   if @is_report_open { return "409 report_open" }
   if scratch > known_scratch or dent > known_dent { "201" } else { "409 nothing_new" }
 }
 
-fn Sofa.report(edit self, move: Booking, scratch: Grade, dent: Grade) {
+fn Television.report(edit self, move: Booking, scratch: Grade, dent: Grade) {
   body = "\{\"item\":2,\"reason\":\"So.\",\"marks\":{marks_body(scratch, dent)}}"
   reply = move.customer.post("{move.path}/reports", body)
   if scratch + dent == 0 {
@@ -308,7 +320,7 @@ fn Sofa.report(edit self, move: Booking, scratch: Grade, dent: Grade) {
   }
 }
 
-fn Sofa.find(edit self, move: Booking, scratch: Grade, dent: Grade) {
+fn Television.find(edit self, move: Booking, scratch: Grade, dent: Grade) {
   body = "\{\"reason\":\"So.\",\"marks\":{marks_body(scratch, dent)}}"
   reply = move.adjuster.post("{move.path}/reports/{@reports}/finding", body)
   if agree(reply, @is_report_open) and @unpacked is :seen(known_scratch, known_dent) {
@@ -317,7 +329,7 @@ fn Sofa.find(edit self, move: Booking, scratch: Grade, dent: Grade) {
   }
 }
 
-fn Sofa.file(edit self, move: Booking) {
+fn Television.file(edit self, move: Booking) {
   (reply, cents) = (claim_for(move, [2]), @owed_cents() - @approved_cents.sum())
   if @pending_cents is not none or (cents <= 0 and not @approved_cents.is_empty()) {
     expect outcome(reply) == "409 already_claimed"
@@ -332,7 +344,7 @@ fn lines_shown(move: Booking, number: Int) -> Text {
   move.customer.get("{move.path}/claims/{number}").json_at("items")
 }
 
-fn Sofa.take_step(edit self, move: Booking, step: LaterStep) {
+fn Television.take_step(edit self, move: Booking, step: LaterStep) {
   match step {
     :report(scratch, dent) => @report(move, scratch, dent)
     :find(scratch, dent) => @find(move, scratch, dent)
@@ -357,17 +369,17 @@ test "however an item is reported and claimed, it earns what one claim for all o
 ) with scenarios {
   set_time_limit(120s)
   with_server(() => {
-    move = ready_move("ann", full_value)
+    move = household()
     carry(move, [sound, pickup.body(), sound], [sound, delivery.body(), sound])
-    var sofa = Sofa { pickup, unpacked: delivery }
-    for step in steps { sofa.take_step(move, step) }
+    var television = Television { pickup, unpacked: delivery }
+    for step in steps { television.take_step(move, step) }
 
     // Random steps seldom get as far as claiming again, so every run ends with that.
     ending: List<LaterStep> = [:file, :report(4, 4), :find(2, 3), :approve, :file, :approve]
-    for step in ending { sofa.take_step(move, step) }
+    for step in ending { television.take_step(move, step) }
 
     expect move.customer.get("{move.path}/claims").json_at("payout")
-      == dollars(max(sofa.owed_cents() - 25_000, 0))
-    for i, shown in sofa.claims_shown { expect lines_shown(move, i + 1) == shown }
+      == dollars(max(television.owed_cents() - 25_000, 0))
+    for i, shown in television.claims_shown { expect lines_shown(move, i + 1) == shown }
   })
 }

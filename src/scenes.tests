@@ -66,7 +66,7 @@ pub fn book_move(name: Str) -> Booking {
 }
 
 pub const furniture = """
-  \{"items":[\{"name":"Desk","weight_lb":80},\{"name":"Sofa","weight_lb":200},
+  \{"items":[\{"name":"Desk","weight_lb":80},\{"name":"Television","weight_lb":200},
   \{"name":"Lamp","weight_lb":5}]}
   """
 
@@ -74,11 +74,11 @@ pub fn choose(booking: Booking, plan: Str) -> Reply {
   booking.customer.put("{booking.path}/plan", json.object().put("plan", offer_plan(plan)).finish())
 }
 
-// A move that's ready for pickup, of a $900 desk, a $2,000 sofa and a $100 lamp.
-pub fn ready_move(name: Str, plan: Str) -> Booking {
+// A move that's ready for pickup, of a $900 desk, a $1,200 television and a $100 lamp.
+pub fn household(name: Str = "ann", plan: Str = full_value) -> Booking {
   booking = book_move(name)
-  values = `{"values":[{"item":1,"value":900},{"item":2,"value":2000},{"item":3,"value":100}]}`
-  items = furniture.replace("Sofa", "{name}'s sofa")  // The access test knows a leak by the name.
+  values = `{"values":[{"item":1,"value":900},{"item":2,"value":1200},{"item":3,"value":100}]}`
+  items = furniture.replace("Television", "{name}'s television")  // A leak is known by the name.
   expect booking.crew.post("{booking.path}/items", items).status() == 201
   expect booking.customer.post("{booking.path}/declared-values", values).status() == 204
   expect choose(booking, plan).status() == 204
@@ -99,7 +99,8 @@ pub fn declare(booking: Booking, item: Int, dollars: Int) -> Reply {
   )
 }
 
-// A move that's ready for pickup, of items with these names and values. Each is listed at 80 lb.
+// A move that's ready for pickup, for a test that needs other items than the household's. Each has
+// a name and a value, and is listed at 80 lb.
 pub fn move_of(items: [(Str, Int)], plan: Str = full_value) -> Booking {
   booking = book_move("ann")
   for i, (name, dollars) in items {
@@ -111,10 +112,6 @@ pub fn move_of(items: [(Str, Int)], plan: Str = full_value) -> Booking {
   booking
 }
 
-pub fn household() -> Booking {
-  move_of([("Desk", 900), ("Television", 1_200), ("Lamp", 100)])
-}
-
 pub const sound = `{}`
 pub const lost = `{"missing":true}`
 pub const scratched = `{"marks":[{"kind":"scratch","area":"top","severity":"minor"}]}`
@@ -124,10 +121,10 @@ pub fn hand_over(
   from: Str,
   to: Str,
   desk: Str = sound,
-  sofa: Str = sound,
+  television: Str = sound,
   lamp: Str = sound,
 ) -> Reply {
-  record_as(booking.crew, booking, from, to, [desk, sofa, lamp])
+  record_as(booking.crew, booking, from, to, [desk, television, lamp])
 }
 
 // The conditions are in the order of the items' numbers.
@@ -205,11 +202,13 @@ pub fn correcting(item: Int, condition: Str) -> Text {
   "\{\"reason\":\"So.\",\"corrections\":[\{\"item\":{item},\"condition\":{condition}}]}"
 }
 
-// The desk was scratched from the start. On the way, the sofa was scratched and the lamp was lost.
-pub fn delivered_move(name: Str, plan: Str) -> Booking {
-  booking = ready_move(name, plan)
+// The desk was scratched from the start. On the way, the television was scratched and chipped, and
+// the lamp was lost. Those earn $240 and $100, so it takes both to use up the deductible.
+pub fn delivered_move(name: Str = "ann", plan: Str = full_value) -> Booking {
+  booking = household(name, plan)
   expect hand_over(booking, "old_home", "truck", desk: scratched).status() == 201
-  expect hand_over(booking, "truck", "new_home", scratched, scratched, lost).status() == 201
+  knocked = marked(["minor scratch top", "minor chip left"])
+  expect hand_over(booking, "truck", "new_home", scratched, knocked, lost).status() == 201
   for record in [1, 2] { expect sign(booking, record).status() == 200 }
   booking
 }

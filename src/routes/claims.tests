@@ -1,10 +1,10 @@
 import tasks
 import server/scenarios { power_loss, start }
 import /src/scenes {
-  correcting, dropping, approve_claim, Booking, carry, claim_for, delivered_move, deny_claim,
-  figures, find_on, full_value, hand_over, lost, marked, move_of, outcome, ready_move, record_as,
-  refuse_record, released_value, report_on, rule_on_record, scratched, sign, sound, uphold,
-  with_server, withdraw_record,
+  approve_claim, Booking, carry, claim_for, correcting, delivered_move, deny_claim, dropping,
+  figures, find_on, hand_over, household, lost, marked, move_of, outcome, record_as, refuse_record,
+  released_value, report_on, rule_on_record, scratched, sign, sound, uphold, with_server,
+  withdraw_record,
 }
 
 with scenarios
@@ -21,12 +21,12 @@ fn first_line(booking: Booking, number: Int) -> Text {
 
 test "a claim is valued from the records, and a scratch from the first day earns nothing" {
   with_server(() => {
-    ann = delivered_move("ann", full_value)
-    expect figures(claim_for(ann, [1, 2, 3])) == "300.00 - 250.00 = 50.00"
+    ann = delivered_move()
+    expect figures(claim_for(ann, [1, 2, 3])) == "340.00 - 250.00 = 90.00"
 
     shown = ann.adjuster.get("{ann.path}/claims/1")
     expect shown.text_at("status") == "pending"
-    expect [0, 1, 2].map(i => shown.json_at("items.{i}.amount")) == ["0.00", "200.00", "100.00"]
+    expect [0, 1, 2].map(i => shown.json_at("items.{i}.amount")) == ["0.00", "240.00", "100.00"]
     expect shown.text_at("items.1.change.marks.0.now") == "minor"
     expect ann.customer.get("{ann.path}/claims").json_at("payout") == "0.00"
     expect ann.customer.get("{ann.path}/claims/2").status() == 404
@@ -35,14 +35,14 @@ test "a claim is valued from the records, and a scratch from the first day earns
 
 test "the same harm is valued by weight under the other plan" {
   with_server(() => {
-    expect figures(claim_for(delivered_move("ann", released_value), [1, 2, 3]))
-      == "15.00 - 0.00 = 15.00"
+    expect figures(claim_for(delivered_move(plan: released_value), [1, 2, 3]))
+      == "27.00 - 0.00 = 27.00"
   })
 }
 
 test "a claim waits until the pickup and the delivery are both settled" {
   with_server(() => {
-    ann = ready_move("ann", full_value)
+    ann = household()
     expect outcome(claim_for(ann, [1])) == "409 not_delivered"
     expect hand_over(ann, "old_home", "truck", desk: scratched).status() == 201
     expect hand_over(ann, "truck", "warehouse", desk: scratched).status() == 201
@@ -60,12 +60,13 @@ test "a claim waits until the pickup and the delivery are both settled" {
 
 test "withdrawn records, and an item that turned up again, earn nothing" {
   with_server(() => {
-    ann = ready_move("ann", full_value)
+    ann = household()
     expect hand_over(ann, "old_home", "truck").status() == 201
     expect withdraw_record(ann, 1).status() == 200
     expect hand_over(ann, "old_home", "truck", desk: scratched).status() == 201
     expect hand_over(ann, "truck", "warehouse", desk: scratched, lamp: lost).status() == 201
-    expect hand_over(ann, "warehouse", "new_home", desk: scratched, sofa: lost).status() == 201
+    expect hand_over(ann, "warehouse", "new_home", desk: scratched, television: lost).status()
+      == 201
     expect withdraw_record(ann, 4).status() == 200
     expect hand_over(ann, "warehouse", "new_home", desk: scratched).status() == 201
     for record in [2, 3] { expect sign(ann, record).status() == 200 }
@@ -78,7 +79,7 @@ test "withdrawn records, and an item that turned up again, earn nothing" {
 
 test "only the customer claims, for their own items, once each" {
   with_server(() => {
-    ann = delivered_move("ann", full_value)
+    ann = delivered_move()
     expect outcome(ann.adjuster.post("{ann.path}/claims", `{"items":[2]}`)) == "403 wrong_role"
     expect outcome(ann.crew.get("{ann.path}/claims")) == "403 wrong_role"
     expect claim_for(ann, []).status() == 400
@@ -110,15 +111,15 @@ test "an item that was ruined at pickup earns nothing, but a lesser mark takes n
 
 test "it's the ruling on a pickup that says which item was ruined" {
   with_server(() => {
-    (ann, ruined) = (ready_move("ann", full_value), scratched.replace("minor", "ruined"))
+    (ann, ruined) = (household(), scratched.replace("minor", "ruined"))
     expect hand_over(ann, "old_home", "truck", desk: ruined).status() == 201
     expect refuse_record(ann, 1).status() == 200
     ruling = """
-      \{"reason":"It was the sofa.","corrections":[
+      \{"reason":"It was the television.","corrections":[
       \{"item":1,"condition":\{},"drops_marks":true},\{"item":2,"condition":{ruined}}]}
       """
     expect rule_on_record(ann, 1, ruling).status() == 200
-    expect hand_over(ann, "truck", "new_home", desk: lost, sofa: lost).status() == 201
+    expect hand_over(ann, "truck", "new_home", desk: lost, television: lost).status() == 201
     expect sign(ann, 2).status() == 200
     expect figures(claim_for(ann, [1, 2])) == "900.00 - 250.00 = 650.00"
   })
@@ -224,7 +225,7 @@ test "an item is claimed again for what each finding adds, and the deductible co
 
 test "two claims for an item are rounded as one would be" {
   with_server(() => {
-    ann = ready_move("ann", released_value.replace("0.60", "0.61"))
+    ann = household(plan: released_value.replace("0.60", "0.61"))
     carry(ann, [sound, sound, sound], [sound, sound, marked(["minor chip top"])])
     expect claim_for(ann, [3]).json_at("amount") == "0.31"
     expect approve_claim(ann, 1).status() == 200

@@ -1,8 +1,8 @@
 import server/scenarios { day, wait }
 import /src/scenes {
-  claim_for, figures, full_value, hand_over, lost, move_of, outcome, ready_move, record_as,
-  refuse_record, released_value, rule_on_record, scratched, sign, sound, with_server,
-  withdraw_record, correcting, crack, dropping, loaded, marked, pass_on, record_changes,
+  claim_for, correcting, crack, dropping, figures, hand_over, household, loaded, lost, marked,
+  move_of, outcome, pass_on, record_as, record_changes, refuse_record, released_value,
+  rule_on_record, scratched, sign, sound, with_server, withdraw_record,
 }
 
 with scenarios
@@ -12,7 +12,7 @@ const no_scratch =
 
 test "an adjuster rules on a refused record, and the crew's findings stay beside the ruling" {
   with_server(() => {
-    ann = ready_move("ann", full_value)
+    ann = household()
     path = "{ann.path}/records/1/ruling"
     expect hand_over(ann, "old_home", "truck", desk: scratched).status() == 201
     expect outcome(ann.adjuster.post(path, no_scratch)) == "409 not_disputed"
@@ -38,7 +38,7 @@ test "an adjuster rules on a refused record, and the crew's findings stay beside
 
 test "a week of silence counts as a refusal, but a signed record is never ruled on" {
   with_server(() => {
-    ann = ready_move("ann", full_value)
+    ann = household()
     (pickup, delivery) = ("{ann.path}/records/1/ruling", "{ann.path}/records/2/ruling")
     expect hand_over(ann, "old_home", "truck").status() == 201
     expect hand_over(ann, "truck", "new_home").status() == 201
@@ -58,7 +58,7 @@ test "a week of silence counts as a refusal, but a signed record is never ruled 
 
 test "a customer who refuses after a week's silence keeps their place among the disputes" {
   with_server(() => {
-    (ann, bo) = (ready_move("ann", full_value), ready_move("bo", full_value))
+    (ann, bo) = (household(), household("bo"))
     expect hand_over(ann, "old_home", "truck").status() == 201
     wait(day * 8)
     expect hand_over(bo, "old_home", "truck").status() == 201
@@ -94,7 +94,7 @@ test "the crew can't withdraw a refused delivery, which is ruled on and claimed 
 
 test "a week of silence keeps a pickup from being withdrawn, even if the next record was" {
   with_server(() => {
-    (ann, bo) = (ready_move("ann", full_value), ready_move("bo", full_value))
+    (ann, bo) = (household(), household("bo"))
     for move in [ann, bo] {
       expect hand_over(move, "old_home", "truck").status() == 201
       expect hand_over(move, "truck", "truck").status() == 201

@@ -1,16 +1,16 @@
 import tasks
 import server/scenarios { wait }
 import /src/scenes {
-  battered, carry, delivered_move, find_on, full_value, marks_of, move_of, office, outcome,
-  report_on, sound, uphold, with_server, claim_for, crack, loaded, pass_on, correcting, hand_over,
-  household, refuse_record, rule_on_record, spots,
+  battered, claim_for, correcting, crack, delivered_move, find_on, hand_over, household, loaded,
+  marks_of, office, outcome, pass_on, refuse_record, report_on, rule_on_record, spots, uphold,
+  with_server,
 }
 
 with scenarios
 
 test "a finding is shown beside the customer's words, and only an adjuster makes one" {
   with_server(() => {
-    ann = delivered_move("ann", full_value)
+    ann = delivered_move()
     path = "{ann.path}/reports/1/finding"
     expect find_on(ann, 1, []).status() == 404
     reported = report_on(ann, 1, ["ruined crack front"]).json_at("reported")
@@ -44,7 +44,7 @@ fn waiting_for(adjuster: scenarios.TestClient) -> List<Text> {
 
 test "open reports wait for inspection, from the oldest" {
   with_server(() => {
-    (ann, bo) = (delivered_move("ann", full_value), delivered_move("bo", full_value))
+    (ann, bo) = (delivered_move(), delivered_move("bo"))
     for (move, item) in [(bo, 2), (ann, 1), (bo, 1)] {
       wait(1s)
       expect report_on(move, item, ["minor dent top"]).status() == 201
@@ -58,7 +58,7 @@ test "open reports wait for inspection, from the oldest" {
 
 test "an item can be reported again, for damage that no finding has accepted" {
   with_server(() => {
-    ann = delivered_move("ann", full_value)
+    ann = delivered_move()
     expect report_on(ann, 1, ["ruined crack top"]).status() == 201
     expect find_on(ann, 1, []).text_at("status") == "rejected"
     expect outcome(find_on(ann, 1, ["ruined crack top"])) == "409 already_decided"
@@ -104,7 +104,7 @@ test "however many marks an item has, all the others can be reported, found and 
 
 test "of two findings at the same time, one stands" {
   with_server(() => {
-    ann = delivered_move("ann", full_value)
+    ann = delivered_move()
     expect report_on(ann, 1, ["minor dent top"]).status() == 201
     marks = ["minor dent top", "severe dent top"]
     replies = simulate(only: [], () => tasks.map_index(2, i => find_on(ann, 1, [marks[i]])))

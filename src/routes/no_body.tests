@@ -1,7 +1,7 @@
 import server/scenarios { fill_in_path, served_routes, stored_rows }
 import /src/scenes {
-  approve_claim, claim_for, household, loaded, lost, outcome, record_changes, with_server, office,
-  carry, enroll, full_value, offer_plan, sound,
+  approve_claim, carry, claim_for, enroll, full_value, household, loaded, lost, offer_plan, office,
+  outcome, record_changes, sound, with_server,
 }
 
 with scenarios

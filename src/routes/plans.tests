@@ -1,6 +1,6 @@
 import server/scenarios
 import /src/scenes {
-  enroll, full_value, office, offer_plan, outcome, released_value, with_report_days, with_server,
+  enroll, full_value, offer_plan, office, outcome, released_value, with_report_days, with_server,
 }
 
 with scenarios

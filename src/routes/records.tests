@@ -1,17 +1,17 @@
 import tasks
 import server/scenarios { kill, start }
 import /src/scenes {
-  book_move, choose, furniture, full_value, hand_over, lost, outcome, ready_move, released_value,
-  scratched, with_server, Booking, claim_for, figures, marked, marks_of, move_of, record_as,
-  record_changes, refuse_record, rule_on_record, sign, sound, withdraw_record, household, pass_on,
-  correcting, crack, dropping, loaded, battered,
+  battered, book_move, Booking, choose, claim_for, correcting, crack, dropping, figures, full_value,
+  furniture, hand_over, household, loaded, lost, marked, marks_of, outcome, pass_on, record_as,
+  record_changes, refuse_record, released_value, rule_on_record, scratched, sign, sound,
+  with_server, withdraw_record,
 }
 
 with scenarios
 
 test "goods pass from home to truck to warehouse to new home" {
   with_server(() => {
-    ann = ready_move("ann", full_value)
+    ann = household()
     expect outcome(hand_over(ann, "old_home", "new_home")) == "400 no_such_handover"
     expect hand_over(ann, "old_home", "truck", desk: scratched).int_at("number") == 1
     expect outcome(hand_over(ann, "old_home", "truck")) == "409 wrong_place"
@@ -30,7 +30,7 @@ test "goods pass from home to truck to warehouse to new home" {
 
 test "a record comes from the crew, and has every item once" {
   with_server(() => {
-    ann = ready_move("ann", full_value)
+    ann = household()
     expect outcome(ann.customer.post("{ann.path}/records", pickup_of([1, 2, 3])))
       == "403 wrong_role"
     expect outcome(ann.crew.post("{ann.path}/records", pickup_of([1, 2]))) == "400 item_left_out"
@@ -62,7 +62,7 @@ test "nothing is picked up until every item is covered" {
 
 test "the items, their values and the plan are fixed at pickup" {
   with_server(() => {
-    ann = ready_move("ann", released_value)
+    ann = household(plan: released_value)
     expect hand_over(ann, "old_home", "truck").status() == 201
     expect outcome(choose(ann, full_value)) == "409 picked_up"
     expect outcome(ann.crew.post("{ann.path}/items", furniture)) == "409 picked_up"
@@ -75,14 +75,15 @@ test "the items, their values and the plan are fixed at pickup" {
 
 test "two records are compared item by item" {
   with_server(() => {
-    ann = ready_move("ann", full_value)
+    ann = household()
     expect hand_over(ann, "old_home", "truck", desk: scratched).status() == 201
-    expect hand_over(ann, "truck", "warehouse", desk: scratched, sofa: scratched, lamp: lost)
+    expect hand_over(ann, "truck", "warehouse", desk: scratched, television: scratched, lamp: lost)
         .status()
       == 201
 
     changes = ann.customer.get("{ann.path}/changes?from=1&to=2")
-    expect changes.int_at("items.size") == 2 and changes.text_at("items.0.name") == "ann's sofa"
+    expect changes.int_at("items.size") == 2
+      and changes.text_at("items.0.name") == "ann's television"
     expect changes.json_at("items.0.change.marks")
       == `[{"kind":"scratch","area":"top","was":null,"now":"minor"}]`
     expect changes.json_at("items.1.change") == `{"was_missing":false,"is_missing":true,"marks":[]}`

@@ -1,16 +1,16 @@
 import tasks
 import server/scenarios { day, wait }
 import /src/scenes {
-  battered, carry, claim_for, delivered_move, enroll, find_on, full_value, lost, marked, marks_of,
-  move_of, office, outcome, record_as, refuse_record, report_as, report_on, rule_on_record, sign,
-  sound, with_report_days, with_server,
+  claim_for, delivered_move, enroll, find_on, lost, marked, marks_of, move_of, office, outcome,
+  record_as, refuse_record, report_as, report_on, rule_on_record, sign, sound, with_report_days,
+  with_server,
 }
 
 with scenarios
 
 test "reports are numbered from 1 in each move, and show the customer's words" {
   with_server(() => {
-    (ann, bo) = (delivered_move("ann", full_value), delivered_move("bo", full_value))
+    (ann, bo) = (delivered_move(), delivered_move("bo"))
     made = report_on(ann, 2, ["ruined crack front"])
     expect made.status() == 201 and made.int_at("number") == 1 and made.text_at("status") == "open"
     expect made.int_at("item") == 2
@@ -82,14 +82,14 @@ test "the days to report start when the later record is settled" {
 
 test "a plan with no days to report takes no reports" {
   with_server(() => {
-    ann = delivered_move("ann", with_report_days(0))
+    ann = delivered_move(plan: with_report_days(0))
     expect outcome(report_on(ann, 1, ["severe crack back"])) == "409 too_late"
   })
 }
 
 test "of two reports on one item at the same time, one is taken" {
   with_server(() => {
-    ann = delivered_move("ann", full_value)
+    ann = delivered_move()
     outcomes = simulate(only: [], () => {
       tasks.map_index(3, i => outcome(report_on(ann, 1 + i / 2, ["minor dent top"])))
     })
@@ -100,7 +100,7 @@ test "of two reports on one item at the same time, one is taken" {
 
 test "only the customer reports, and only those who may read claims read reports" {
   with_server(() => {
-    (ann, bo) = (delivered_move("ann", full_value), enroll("bo", "customer").client)
+    (ann, bo) = (delivered_move(), enroll("bo", "customer").client)
     expect report_on(ann, 1, ["minor dent top"]).status() == 201
     for path in ["reports", "reports/1"] {
       expect outcome(ann.crew.get("{ann.path}/{path}")) == "403 wrong_role"

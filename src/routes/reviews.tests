@@ -1,15 +1,14 @@
 import tasks
 import server/scenarios
 import /src/scenes {
-  approve_claim, claim_for, delivered_move, deny_claim, figures, full_value, office, outcome,
-  with_server,
+  approve_claim, claim_for, delivered_move, deny_claim, figures, office, outcome, with_server,
 }
 
 with scenarios
 
 test "only an adjuster decides a claim, and only once" {
   with_server(() => {
-    ann = delivered_move("ann", full_value)
+    ann = delivered_move()
     expect approve_claim(ann, 1).status() == 404
     expect claim_for(ann, [2, 3]).status() == 201
     for other in [ann.customer, ann.crew, office()] {
@@ -19,8 +18,8 @@ test "only an adjuster decides a claim, and only once" {
         == "403 wrong_role"
     }
 
-    expect ann.adjuster.get("/reviews").json_at("items.0.claims.0.payout") == "50.00"
-    expect figures(approve_claim(ann, 1)) == "300.00 - 250.00 = 50.00"
+    expect ann.adjuster.get("/reviews").json_at("items.0.claims.0.payout") == "90.00"
+    expect figures(approve_claim(ann, 1)) == "340.00 - 250.00 = 90.00"
     expect outcome(approve_claim(ann, 1)) == "409 already_decided"
     expect outcome(deny_claim(ann, 1)) == "409 already_decided"
     expect outcome(claim_for(ann, [3])) == "409 already_claimed"
@@ -30,23 +29,23 @@ test "only an adjuster decides a claim, and only once" {
 
 test "a denied claim uses none of the deductible, and its items can be claimed again" {
   with_server(() => {
-    ann = delivered_move("ann", full_value)
+    ann = delivered_move()
     expect claim_for(ann, [2, 3]).status() == 201
-    expect figures(deny_claim(ann, 1)) == "300.00 - 0.00 = 0.00"
+    expect figures(deny_claim(ann, 1)) == "340.00 - 0.00 = 0.00"
     expect ann.customer.get("{ann.path}/claims/1").text_at("reason") == "We found the lamp."
-    expect figures(claim_for(ann, [2])) == "200.00 - 200.00 = 0.00"
+    expect figures(claim_for(ann, [2])) == "240.00 - 240.00 = 0.00"
   })
 }
 
 test "two claims that are approved at the same time share one deductible" {
   with_server(() => {
-    ann = delivered_move("ann", full_value)
+    ann = delivered_move()
     for item in [2, 3] { expect claim_for(ann, [item]).json_at("payout") == "0.00" }
     payouts =
       simulate(only: [], () => tasks.map_index(2, i => approve_claim(ann, i + 1).json_at("payout")))
-    expect payouts.sorted() == ["0.00", "50.00"]
+    expect payouts.sorted() == ["0.00", "90.00"]
 
     totals = ann.customer.get("{ann.path}/claims")
-    expect totals.json_at("deducted") == "250.00" and totals.json_at("payout") == "50.00"
+    expect totals.json_at("deducted") == "250.00" and totals.json_at("payout") == "90.00"
   })
 }

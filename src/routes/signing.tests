@@ -1,17 +1,16 @@
 import tasks
 import server/scenarios { day, kill, start, wait }
 import /src/scenes {
-  book_move, choose, claim_for, declare, enroll, figures, full_value, hand_over, list_item, lost,
-  move_of, office, outcome, ready_move, record_as, refuse_record, released_value, scratched, sign,
-  sound, with_server, withdraw_as, withdraw_record, household, loaded, pass_on, record_changes,
-  rule_on_record,
+  book_move, choose, claim_for, declare, enroll, figures, hand_over, household, list_item, loaded,
+  lost, move_of, office, outcome, pass_on, record_as, record_changes, refuse_record, released_value,
+  rule_on_record, scratched, sign, sound, with_server, withdraw_as, withdraw_record,
 }
 
 with scenarios
 
 test "only the move's customer countersigns, and that closes the record" {
   with_server(() => {
-    ann = ready_move("ann", full_value)
+    ann = household()
     path = "{ann.path}/records/1"
     expect hand_over(ann, "old_home", "truck").text_at("status") == "unanswered"
     for staff in [ann.crew, ann.adjuster, office()] {
@@ -32,7 +31,7 @@ test "only the move's customer countersigns, and that closes the record" {
 
 test "a refusal doesn't hold up the truck, and stays on file if the customer signs after all" {
   with_server(() => {
-    ann = ready_move("ann", full_value)
+    ann = household()
     expect hand_over(ann, "old_home", "truck").status() == 201
     expect ann.customer.post("{ann.path}/records/1/refusal", `{"reason":""}`).status() == 400
     expect refuse_record(ann, 1).text_at("status") == "refused"
@@ -47,7 +46,7 @@ test "a refusal doesn't hold up the truck, and stays on file if the customer sig
 
 test "the crew corrects a refused record by withdrawing it and making another" {
   with_server(() => {
-    ann = ready_move("ann", full_value)
+    ann = household()
     expect hand_over(ann, "old_home", "truck", desk: scratched).status() == 201
     expect refuse_record(ann, 1).status() == 200
     expect withdraw_record(ann, 1).text_at("status") == "withdrawn"
@@ -74,7 +73,7 @@ test "a pickup that was refused over a forgotten lamp is withdrawn, and made aga
 
 test "withdrawing the pickup reopens the inventory, but not the cover" {
   with_server(() => {
-    ann = ready_move("ann", full_value)
+    ann = household()
     expect hand_over(ann, "old_home", "truck").status() == 201
     expect withdraw_record(ann, 1).status() == 200
     expect outcome(choose(ann, released_value)) == "409 picked_up"
@@ -89,28 +88,28 @@ test "withdrawing the pickup reopens the inventory, but not the cover" {
   })
 }
 
-test "a crew that has lost the sofa can't write it out of the move by withdrawing its records" {
+test "a crew that has lost an item can't write it out of the move by withdrawing its records" {
   with_server(() => {
-    ann = ready_move("ann", full_value)
+    ann = household()
     expect hand_over(ann, "old_home", "truck").status() == 201
-    expect hand_over(ann, "truck", "new_home", sofa: lost).status() == 201
+    expect hand_over(ann, "truck", "new_home", television: lost).status() == 201
     for record in [2, 1] { expect withdraw_record(ann, record).status() == 200 }
     expect outcome(ann.crew.delete("{ann.path}/items/2")) == "409 item_recorded"
 
     // They can say that they never had it, but an adjuster can overrule that.
-    expect hand_over(ann, "old_home", "truck", sofa: lost).status() == 201
-    expect hand_over(ann, "truck", "new_home", sofa: lost).status() == 201
+    expect hand_over(ann, "old_home", "truck", television: lost).status() == 201
+    expect hand_over(ann, "truck", "new_home", television: lost).status() == 201
     expect refuse_record(ann, 3).status() == 200
     ruling = `{"reason":"Record 1 has it.","corrections":[{"item":2,"condition":{}}]}`
     expect ann.adjuster.post("{ann.path}/records/3/ruling", ruling).status() == 200
     expect sign(ann, 4).status() == 200
-    expect figures(claim_for(ann, [2])) == "2000.00 - 250.00 = 1750.00"
+    expect figures(claim_for(ann, [2])) == "1200.00 - 250.00 = 950.00"
   })
 }
 
 test "of a countersignature and a withdrawal that race, only one is saved" {
   with_server(() => {
-    ann = ready_move("ann", full_value)
+    ann = household()
     expect hand_over(ann, "old_home", "truck").status() == 201
     outcomes = simulate(only: [], () => tasks.map_index(2, i => {
       outcome(if i == 0 { sign(ann, 1) } else { withdraw_record(ann, 1) })
