@@ -7,9 +7,9 @@ import server/request_search
 import server/scenarios { anonymous, power_loss, start, wait }
 import server/two_worlds
 import ./scenes {
-  approve_claim, claim_for, delivered_move, deny_claim, enroll, find_on, hand_over, household, lost,
-  office, outcome, refuse_record, report_as, report_on, rule_on_record, scratched, sign, uphold,
-  with_server, withdraw_record,
+  approve_claim, claim_for, delivered_move, deny_claim, enroll, find_on, hand_over, household,
+  listed, lost, marked, office, outcome, refuse_record, report_as, report_on, rule_on_record,
+  scratched, sign, uphold, with_server, withdraw_record,
 }
 
 with scenarios
@@ -92,12 +92,6 @@ test "a withdrawal, a ruling, a claim and a decision each have the time of their
   })
 }
 
-const ruling = """
-  \{"reason":"It's worse than that.","corrections":[\{"item":3,"condition":\{"missing":true}},
-  \{"item":2,"drops_marks":true,"condition":\{"marks":[\{"kind":"tear","area":"top","severity":"severe"},
-  \{"kind":"malfunction","area":"inside","severity":"minor"}]}}]}
-  """
-
 // Takes a move through every step, and leaves a record and a report open, and a claim pending.
 fn set_up_customer(name: Str) -> Customer {
   move = household(name)
@@ -111,7 +105,9 @@ fn set_up_customer(name: Str) -> Customer {
   expect hand_over(move, "warehouse", "new_home", scratched, scratched, lost).status() == 201
   expect sign(move, 2).status() == 200
   expect refuse_record(move, 4).status() == 200
-  expect move.adjuster.post("{move.path}/records/4/ruling", ruling).status() == 200
+  worse = marked(["severe tear top", "minor malfunction inside"])
+  expect rule_on_record(move, 4, [listed(3, lost), listed(2, worse, drops_marks: true)]).status()
+    == 200
   expect move.customer.get("{move.path}/changes?from=2&to=4").status() == 200
   expect claim_for(move, [1, 2]).status() == 201
   expect deny_claim(move, 1).status() == 200

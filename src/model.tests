@@ -3,7 +3,7 @@
 import json
 import server/scenarios
 import ./scenes {
-  approve_claim, Booking, carry, claim_for, deny_claim, dropping, full_value, household, outcome,
+  approve_claim, Booking, carry, claim_for, deny_claim, full_value, household, listed, outcome,
   record_as, record_changes, refuse_record, released_value, rule_on_record, sign, sound,
   with_server, withdraw_as,
 }
@@ -113,8 +113,8 @@ fn Model.move_on(edit self, move: Booking, author: Author, listing: Listing) {
   (reply, television) = match listing {
     :in_full(look) => (record_as(client, move, from, to, [sound, look.body(), sound]), look)
     :changed(look, drops) =>
-      (record_changes(client, move, from, to, [(2, dropping(look.body(), drops))]), look)
-    :left_out => (record_changes(client, move, from, to, [(1, sound)]), previous else :gone)
+      (record_changes(client, move, from, to, [listed(2, look.body(), drops_marks: drops)]), look)
+    :left_out => (record_changes(client, move, from, to, [listed(1, sound)]), previous else :gone)
   }
 
   if from == "new_home" or (previous is none and listing is not :in_full(_)) {
@@ -202,9 +202,8 @@ fn Model.rule(
   drops: DropsMarks,
   weight: Weight?,
 ) {
-  weights = weight.map(lb => ",\"weights\":[\{\"item\":2,\"weight_lb\":{lb}}]") else ""
-  corrections = "[\{\"item\":2,\"condition\":{dropping(television.body(), drops)}}]"
-  reply = rule_on_record(move, n, "\{\"reason\":\"So.\",\"corrections\":{corrections}{weights}}")
+  weights = weight.map(lb => List.filled(1, (2, Int(lb))))
+  reply = rule_on_record(move, n, [listed(2, television.body(), drops_marks: drops)], weights)
   is_disputed = @sheets.get(n - 1)?.is_disputed() == true
   if is_disputed and weight is not none and not @sheets[n - 1].is_pickup() {
     expect reply.status() == 400
@@ -268,7 +267,7 @@ test "whatever becomes of the records, the payout is the model's" (
 test "a ruling or a listing leaves a mark off just when the model does" (
   first: Look,
   ruled: (Look, DropsMarks),
-  listed: (Look, DropsMarks),
+  sent: (Look, DropsMarks),
 ) with scenarios {
   with_server(() => {
     move = household()
@@ -276,7 +275,7 @@ test "a ruling or a listing leaves a mark off just when the model does" (
     model.move_on(move, :crew, :in_full(first))
     model.refuse(move, 1)
     model.rule(move, 1, ruled.0, ruled.1, none)
-    model.move_on(move, :crew, :changed(listed.0, listed.1))
+    model.move_on(move, :crew, :changed(sent.0, sent.1))
     expect move.customer.get("{move.path}/records").int_at("items.size") == model.sheets.size
   })
 }

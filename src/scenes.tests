@@ -116,6 +116,18 @@ pub const sound = `{}`
 pub const lost = `{"missing":true}`
 pub const scratched = `{"marks":[{"kind":"scratch","area":"top","severity":"minor"}]}`
 
+// What a record or a ruling says of one item. `drops_marks` is only sent if it's given.
+pub data Line { item: Int, condition: Text, drops_marks: Bool? }
+
+pub fn listed(item: Int, condition: Str, drops_marks: Bool? = none) -> Line {
+  Line { item, condition, drops_marks }
+}
+
+fn Line.body(self) -> Text {
+  body = json.object().put("item", @item).raw("condition", @condition)
+  if @drops_marks is some(drops) { body.put("drops_marks", drops).finish() } else { body.finish() }
+}
+
 pub fn hand_over(
   booking: Booking,
   from: Str,
@@ -148,9 +160,9 @@ pub fn record_changes(
   booking: Booking,
   from: Str,
   to: Str,
-  changed: [(Int, Str)],
+  changed: [Line],
 ) -> Reply {
-  items = changed.map(((item, condition)) => "\{\"item\":{item},\"condition\":{condition}}")
+  items = changed.map(line => line.body())
   author.post(
     "{booking.path}/records",
     "\{\"from\":\"{from}\",\"to\":\"{to}\",\"rest_unchanged\":true,\"items\":[{items.join(",")}]}",
@@ -170,7 +182,7 @@ pub fn loaded(desk: Str = sound) -> Booking {
 }
 
 // The crew records just these changes, and the customer countersigns.
-pub fn pass_on(booking: Booking, from: Str, to: Str, changed: [(Int, Str)]) {
+pub fn pass_on(booking: Booking, from: Str, to: Str, changed: [Line]) {
   made = record_changes(booking.crew, booking, from, to, changed)
   expect made.status() == 201 and sign(booking, made.int_at("number")).status() == 200
 }
@@ -190,16 +202,26 @@ pub fn withdraw_as(caller: TestClient, booking: Booking, record: Int) -> Reply {
   caller.post("{booking.path}/records/{record}/withdrawal", `{"reason":"Our mistake."}`)
 }
 
+// A weight is an item's number and its pounds.
 pub fn rule_on_record(
   booking: Booking,
   record: Int,
-  ruling: Str = `{"reason":"It stands."}`,
+  corrections: [Line] = [],
+  weights: List<(Int, Int)>? = none,
+  by: TestClient? = none,
 ) -> Reply {
-  booking.adjuster.post("{booking.path}/records/{record}/ruling", ruling)
-}
+  var body = json.object().put("reason", "So.")
+  if not corrections.is_empty() {
+    body = body.raw_list("corrections", corrections.map(line => line.body()))
+  }
 
-pub fn correcting(item: Int, condition: Str) -> Text {
-  "\{\"reason\":\"So.\",\"corrections\":[\{\"item\":{item},\"condition\":{condition}}]}"
+  if weights is some(ruled) {
+    body = body.raw_list("weights", ruled.map(((item, pounds)) => {
+      json.object().put("item", item).put("weight_lb", pounds).finish()
+    }))
+  }
+
+  (by else booking.adjuster).post("{booking.path}/records/{record}/ruling", body.finish())
 }
 
 // The desk was scratched from the start. On the way, the television was scratched and chipped, and
@@ -231,11 +253,6 @@ pub fn marks_of(marks: [Str]) -> Text {
 }
 
 pub fn marked(marks: [Str]) -> Text { "\{\"marks\":{marks_of(marks)}}" }
-
-// This goes in a condition's place, and puts `drops_marks` beside it.
-pub fn dropping(condition: Str, drops_marks: Bool = true) -> Text {
-  "{condition},\"drops_marks\":{drops_marks}"
-}
 
 pub const crack = "severe crack left"
 

@@ -1,10 +1,9 @@
 import tasks
 import server/scenarios { power_loss, start }
 import /src/scenes {
-  approve_claim, Booking, carry, claim_for, correcting, delivered_move, deny_claim, dropping,
-  figures, find_on, hand_over, household, lost, marked, move_of, outcome, record_as, refuse_record,
-  released_value, report_on, rule_on_record, scratched, sign, sound, uphold, with_server,
-  withdraw_record,
+  approve_claim, Booking, carry, claim_for, delivered_move, deny_claim, figures, find_on, hand_over,
+  household, listed, lost, marked, move_of, outcome, record_as, refuse_record, released_value,
+  report_on, rule_on_record, scratched, sign, sound, uphold, with_server, withdraw_record,
 }
 
 with scenarios
@@ -52,8 +51,7 @@ test "a claim waits until the pickup and the delivery are both settled" {
     expect refuse_record(ann, 1).status() == 200
     expect outcome(claim_for(ann, [1])) == "409 record_open"
 
-    ruling = correcting(1, dropping(sound))
-    expect ann.adjuster.post("{ann.path}/records/1/ruling", ruling).status() == 200
+    expect rule_on_record(ann, 1, [listed(1, sound, drops_marks: true)]).status() == 200
     expect figures(claim_for(ann, [1])) == "90.00 - 90.00 = 0.00"
   })
 }
@@ -114,11 +112,8 @@ test "it's the ruling on a pickup that says which item was ruined" {
     (ann, ruined) = (household(), scratched.replace("minor", "ruined"))
     expect hand_over(ann, "old_home", "truck", desk: ruined).status() == 201
     expect refuse_record(ann, 1).status() == 200
-    ruling = """
-      \{"reason":"It was the television.","corrections":[
-      \{"item":1,"condition":\{},"drops_marks":true},\{"item":2,"condition":{ruined}}]}
-      """
-    expect rule_on_record(ann, 1, ruling).status() == 200
+    corrections = [listed(1, sound, drops_marks: true), listed(2, ruined)]
+    expect rule_on_record(ann, 1, corrections).status() == 200
     expect hand_over(ann, "truck", "new_home", desk: lost, television: lost).status() == 201
     expect sign(ann, 2).status() == 200
     expect figures(claim_for(ann, [1, 2])) == "900.00 - 250.00 = 650.00"

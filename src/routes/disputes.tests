@@ -1,32 +1,30 @@
 import server/scenarios { day, wait }
 import /src/scenes {
-  claim_for, correcting, crack, dropping, figures, hand_over, household, loaded, lost, marked,
-  move_of, outcome, pass_on, record_as, record_changes, refuse_record, released_value,
-  rule_on_record, scratched, sign, sound, with_server, withdraw_record,
+  claim_for, crack, figures, hand_over, household, Line, listed, loaded, lost, marked, move_of,
+  outcome, pass_on, record_as, record_changes, refuse_record, released_value, rule_on_record,
+  scratched, sign, sound, with_server, withdraw_record,
 }
 
 with scenarios
 
-const no_scratch =
-  `{"reason":"The photos show none.","corrections":[{"item":1,"condition":{},"drops_marks":true}]}`
+fn no_scratch() -> Line { listed(1, sound, drops_marks: true) }
 
 test "an adjuster rules on a refused record, and the crew's findings stay beside the ruling" {
   with_server(() => {
     ann = household()
-    path = "{ann.path}/records/1/ruling"
     expect hand_over(ann, "old_home", "truck", desk: scratched).status() == 201
-    expect outcome(ann.adjuster.post(path, no_scratch)) == "409 not_disputed"
+    expect outcome(rule_on_record(ann, 1, [no_scratch()])) == "409 not_disputed"
     expect refuse_record(ann, 1).status() == 200
     expect ann.adjuster.get("/disputes").text_at("items.0.record.status") == "refused"
 
     for other in [ann.customer, ann.crew] {
       expect outcome(other.get("/disputes")) == "403 wrong_role"
-      expect outcome(other.post(path, no_scratch)) == "403 wrong_role"
+      expect outcome(rule_on_record(ann, 1, [no_scratch()], by: other)) == "403 wrong_role"
     }
 
-    expect outcome(ann.adjuster.post(path, no_scratch.replace("1", "9"))) == "400 unknown_item"
-    expect ann.adjuster.post(path, no_scratch).text_at("status") == "ruled"
-    expect outcome(ann.adjuster.post(path, no_scratch)) == "409 record_closed"
+    expect outcome(rule_on_record(ann, 1, [Line { ..no_scratch(), item: 9 }])) == "400 unknown_item"
+    expect rule_on_record(ann, 1, [no_scratch()]).text_at("status") == "ruled"
+    expect outcome(rule_on_record(ann, 1, [no_scratch()])) == "409 record_closed"
     expect outcome(sign(ann, 1)) == "409 record_closed"
     expect ann.adjuster.get("/disputes").int_at("items.size") == 0
 
@@ -39,20 +37,19 @@ test "an adjuster rules on a refused record, and the crew's findings stay beside
 test "a week of silence counts as a refusal, but a signed record is never ruled on" {
   with_server(() => {
     ann = household()
-    (pickup, delivery) = ("{ann.path}/records/1/ruling", "{ann.path}/records/2/ruling")
     expect hand_over(ann, "old_home", "truck").status() == 201
     expect hand_over(ann, "truck", "new_home").status() == 201
     expect sign(ann, 1).status() == 200
 
     wait(day * 7 - 1m)
     expect ann.adjuster.get("/disputes").int_at("items.size") == 0
-    expect outcome(ann.adjuster.post(delivery, no_scratch)) == "409 not_disputed"
+    expect outcome(rule_on_record(ann, 2, [no_scratch()])) == "409 not_disputed"
 
     wait(1m)
     disputes = ann.adjuster.get("/disputes")
     expect disputes.int_at("items.size") == 1 and disputes.int_at("items.0.record.number") == 2
-    expect outcome(ann.adjuster.post(pickup, no_scratch)) == "409 record_closed"
-    expect outcome(ann.adjuster.post(delivery, no_scratch)) == "200"
+    expect outcome(rule_on_record(ann, 1, [no_scratch()])) == "409 record_closed"
+    expect outcome(rule_on_record(ann, 2, [no_scratch()])) == "200"
   })
 }
 
@@ -82,11 +79,7 @@ test "the crew can't withdraw a refused delivery, which is ruled on and claimed 
     expect outcome(withdraw_record(ann, 2)) == "409 record_disputed"
     expect ann.adjuster.get("/disputes").int_at("items.0.record.number") == 2
 
-    ruling = """
-      \{"reason":"It's cracked.","corrections":[
-      \{"item":1,"condition":\{"marks":[\{"kind":"crack","area":"top","severity":"severe"}]}}]}
-      """
-    expect rule_on_record(ann, 2, ruling).status() == 200
+    expect rule_on_record(ann, 2, [listed(1, marked(["severe crack top"]))]).status() == 200
     expect outcome(withdraw_record(ann, 2)) == "409 record_closed"
     expect figures(claim_for(ann, [1])) == "540.00 - 250.00 = 290.00"
   })
@@ -113,7 +106,8 @@ const dent = "minor dent top"
 // The refused delivery, which is record 2, shows a crack on the desk.
 fn disputed_crack() -> scenes.Booking {
   ann = loaded()
-  expect record_changes(ann.crew, ann, "truck", "new_home", [(1, marked([crack]))]).status() == 201
+  expect record_changes(ann.crew, ann, "truck", "new_home", [listed(1, marked([crack]))]).status()
+    == 201
   expect refuse_record(ann, 2).status() == 200
   ann
 }
@@ -121,12 +115,12 @@ fn disputed_crack() -> scenes.Booking {
 test "a ruling doesn't drop the marks that it fails to repeat" {
   with_server(() => {
     ann = disputed_crack()
-    refused = rule_on_record(ann, 2, correcting(1, marked([dent])))
+    refused = rule_on_record(ann, 2, [listed(1, marked([dent]))])
     expect outcome(refused) == "409 mark_left_off"
     expect refused.text_at("message").starts_with("Item 1 has a severe crack (left)")
     expect ann.customer.get("{ann.path}/records/2").text_at("status") == "refused"
 
-    expect outcome(rule_on_record(ann, 2, correcting(1, marked([crack, dent])))) == "200"
+    expect outcome(rule_on_record(ann, 2, [listed(1, marked([crack, dent]))])) == "200"
     expect claim_for(ann, [1]).json_at("amount") == "630.00"
   })
 }
@@ -134,14 +128,14 @@ test "a ruling doesn't drop the marks that it fails to repeat" {
 test "a ruling can drop a mark on purpose, change its severity, or find the item missing" {
   with_server(() => {
     ann = disputed_crack()
-    (desk, amount) = each<(Text, Text)>(
-      (dropping(marked([dent])), "90.00"),
-      (dropping(marked([crack, dent])), "630.00"),
-      (marked(["moderate crack left"]), "270.00"),
-      (lost, "900.00"),
+    (desk, amount) = each<(Line, Text)>(
+      (listed(1, marked([dent]), drops_marks: true), "90.00"),
+      (listed(1, marked([crack, dent]), drops_marks: true), "630.00"),
+      (listed(1, marked(["moderate crack left"])), "270.00"),
+      (listed(1, lost), "900.00"),
     )
 
-    expect outcome(rule_on_record(ann, 2, correcting(1, desk))) == "200"
+    expect outcome(rule_on_record(ann, 2, [desk])) == "200"
     expect not ann.customer.get("{ann.path}/records/2").contains("drops_marks")
     expect claim_for(ann, [1]).json_at("amount") == amount
   })
@@ -149,27 +143,18 @@ test "a ruling can drop a mark on purpose, change its severity, or find the item
 
 test "a ruling keeps a carried mark too, and every other refusal comes first" {
   with_server(() => {
-    (ann, repaired) = (loaded(), correcting(1, sound))
-    pass_on(ann, "truck", "warehouse", [(1, marked([crack]))])
-    expect outcome(rule_on_record(ann, 2, repaired)) == "409 record_closed"
+    (ann, repaired) = (loaded(), listed(1, sound))
+    pass_on(ann, "truck", "warehouse", [listed(1, marked([crack]))])
+    expect outcome(rule_on_record(ann, 2, [repaired])) == "409 record_closed"
     expect record_changes(ann.crew, ann, "warehouse", "new_home", []).status() == 201
-    expect outcome(rule_on_record(ann, 3, repaired)) == "409 not_disputed"
+    expect outcome(rule_on_record(ann, 3, [repaired])) == "409 not_disputed"
     expect refuse_record(ann, 3).status() == 200
 
-    for (rest, refusal) in [
-      (`],"weights":[{"item":1,"weight_lb":9}]}`, "400 not_a_pickup"),
-      (`,{"item":9,"condition":{}}]}`, "400 unknown_item"),
-      (`,{"item":1,"condition":{}}]}`, "400 repeated_item"),
-      (`]}`, "409 mark_left_off"),
-    ] {
-      expect outcome(rule_on_record(ann, 3, repaired.replace("]}", rest))) == refusal
-    }
+    expect outcome(rule_on_record(ann, 3, [repaired], weights: [(1, 9)])) == "400 not_a_pickup"
+    expect outcome(rule_on_record(ann, 3, [repaired, listed(9, sound)])) == "400 unknown_item"
+    expect outcome(rule_on_record(ann, 3, [repaired, repaired])) == "400 repeated_item"
+    expect outcome(rule_on_record(ann, 3, [repaired])) == "409 mark_left_off"
   })
-}
-
-fn weighing(weights: [(Int, Int)]) -> Text {
-  lines = weights.map(((item, pounds)) => "\{\"item\":{item},\"weight_lb\":{pounds}}")
-  "\{\"reason\":\"We weighed it.\",\"weights\":[{lines.join(",")}]}"
 }
 
 // The piano was listed at 80 lb and lost, and the customer has refused both records.
@@ -185,10 +170,10 @@ fn disputed_piano() -> scenes.Booking {
 test "a ruling on the pickup corrects a weight, and the claim is paid by that" {
   with_server(() => {
     ann = disputed_piano()
-    expect rule_on_record(ann, 2, weighing([(1, 800)])).status() == 400
+    expect rule_on_record(ann, 2, weights: [(1, 800)]).status() == 400
     expect rule_on_record(ann, 2).status() == 200
-    expect rule_on_record(ann, 1, weighing([(1, 20_001)])).status() == 400
-    expect rule_on_record(ann, 1, weighing([(1, 800)])).status() == 200
+    expect rule_on_record(ann, 1, weights: [(1, 20_001)]).status() == 400
+    expect rule_on_record(ann, 1, weights: [(1, 800)]).status() == 200
 
     pickup = ann.customer.get("{ann.path}/records/1")
     expect pickup.int_at("items.0.weight_lb") == 80
@@ -202,11 +187,11 @@ test "a ruling with a bad weight saves nothing" {
   with_server(() => {
     ann = disputed_piano()
     saved = [1, 2].map(record => ann.customer.get("{ann.path}/records/{record}").body)
-    expect outcome(rule_on_record(ann, 1, weighing([(1, 800), (2, 9)]))) == "400 unknown_item"
-    expect outcome(rule_on_record(ann, 1, weighing([(1, 800), (1, 800)]))) == "400 repeated_item"
-    expect rule_on_record(ann, 1, weighing([(1, 0)])).status() == 400
-    expect outcome(rule_on_record(ann, 2, weighing([(1, 800)]))) == "400 not_a_pickup"
+    expect outcome(rule_on_record(ann, 1, weights: [(1, 800), (2, 9)])) == "400 unknown_item"
+    expect outcome(rule_on_record(ann, 1, weights: [(1, 800), (1, 800)])) == "400 repeated_item"
+    expect rule_on_record(ann, 1, weights: [(1, 0)]).status() == 400
+    expect outcome(rule_on_record(ann, 2, weights: [(1, 800)])) == "400 not_a_pickup"
     expect [1, 2].map(record => ann.customer.get("{ann.path}/records/{record}").body) == saved
-    expect outcome(rule_on_record(ann, 2, weighing([]))) == "200"
+    expect outcome(rule_on_record(ann, 2, weights: [])) == "200"
   })
 }

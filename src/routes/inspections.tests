@@ -1,7 +1,7 @@
 import tasks
 import server/scenarios { wait }
 import /src/scenes {
-  battered, claim_for, correcting, crack, delivered_move, find_on, hand_over, household, loaded,
+  battered, claim_for, crack, delivered_move, find_on, hand_over, household, listed, loaded,
   marks_of, office, outcome, pass_on, refuse_record, report_on, rule_on_record, spots, uphold,
   with_server,
 }
@@ -91,7 +91,7 @@ test "however many marks an item has, all the others can be reported, found and 
     (ann, known) = (household(), max(recorded, ruled))
     expect hand_over(ann, "old_home", "truck", desk: battered(recorded)).status() == 201
     expect refuse_record(ann, 1).status() == 200
-    expect rule_on_record(ann, 1, correcting(1, battered(known))).status() == 200
+    expect rule_on_record(ann, 1, [listed(1, battered(known))]).status() == 200
     pass_on(ann, "truck", "new_home", [])
 
     others = spots()[known..].map(spot => "minor {spot}")

@@ -1,7 +1,7 @@
 import server/scenarios { fill_in_path, served_routes, stored_rows }
 import /src/scenes {
-  approve_claim, carry, claim_for, enroll, full_value, household, loaded, lost, offer_plan, office,
-  outcome, record_changes, sound, with_server,
+  approve_claim, carry, claim_for, enroll, full_value, household, listed, loaded, lost, offer_plan,
+  office, outcome, record_changes, sound, with_server,
 }
 
 with scenarios
@@ -18,7 +18,8 @@ test "a removal that names another item in its body removes nothing" {
 test "a countersignature can't have a reservation, and an approval can't be for part of a claim" {
   with_server(() => {
     ann = loaded()
-    expect record_changes(ann.crew, ann, "truck", "new_home", [(1, lost), (2, lost)]).status()
+    expect record_changes(ann.crew, ann, "truck", "new_home", [listed(1, lost), listed(2, lost)])
+        .status()
       == 201
     signing = "{ann.path}/records/2/countersignature"
     expect outcome(ann.customer.post(signing, `{"reason":"Except the lamp."}`))

@@ -1,8 +1,8 @@
 import tasks
 import server/scenarios { kill, start }
 import /src/scenes {
-  battered, book_move, Booking, choose, claim_for, correcting, crack, dropping, figures, full_value,
-  furniture, hand_over, household, loaded, lost, marked, marks_of, outcome, pass_on, record_as,
+  battered, book_move, Booking, choose, claim_for, crack, figures, full_value, furniture, hand_over,
+  household, Line, listed, loaded, lost, marked, marks_of, outcome, pass_on, record_as,
   record_changes, refuse_record, released_value, rule_on_record, scratched, sign, sound,
   with_server, withdraw_record,
 }
@@ -121,7 +121,7 @@ fn count_changes(ann: Booking, from: Int, to: Int) -> Int {
 test "an item that's left out is carried over, and is paid for" {
   with_server(() => {
     (ann, cracked) = (signed_pickup(), marked(["severe crack front"]))
-    pass_on(ann, "truck", "warehouse", [(2, cracked)])
+    pass_on(ann, "truck", "warehouse", [listed(2, cracked)])
     pass_on(ann, "warehouse", "new_home", [])
     expect claim_for(ann, [1, 2, 3]).status() == 201
 
@@ -144,7 +144,7 @@ test "an item that's left out is carried over, and is paid for" {
 test "an item that's listed has just the condition that was sent" {
   with_server(() => {
     (ann, dented) = (signed_pickup(), marked(["moderate dent left"]))
-    pass_on(ann, "truck", "new_home", [(1, dropping(dented))])
+    pass_on(ann, "truck", "new_home", [listed(1, dented, drops_marks: true)])
     expect column(ann, 2, "condition") == in_full([dented, sound, sound])
     expect figures(claim_for(ann, [1])) == "270.00 - 250.00 = 20.00"
   })
@@ -154,28 +154,30 @@ const leg_loose = `{"remark":"leg loose"}`
 
 fn cracked_in_warehouse() -> Booking {
   ann = loaded()
-  pass_on(ann, "truck", "warehouse", [(1, marked([crack]))])
+  pass_on(ann, "truck", "warehouse", [listed(1, marked([crack]))])
   ann
 }
 
-fn deliver(ann: Booking, changed: [(Int, Str)]) -> scenarios.Reply {
+fn deliver(ann: Booking, changed: [Line]) -> scenarios.Reply {
   record_changes(ann.crew, ann, "warehouse", "new_home", changed)
 }
 
 test "listing an item doesn't drop the marks that would have been carried over" {
   with_server(() => {
     ann = cracked_in_warehouse()
-    refused = deliver(ann, [(1, leg_loose)])
+    refused = deliver(ann, [listed(1, leg_loose)])
     expect outcome(refused) == "409 mark_left_off"
     expect refused.text_at("message").starts_with("Item 1 has a severe crack (left)")
-    expect outcome(deliver(ann, [(1, leg_loose), (3, dropping(sound))])) == "409 mark_left_off"
-    expect outcome(deliver(ann, [(1, dropping(leg_loose, false))])) == "409 mark_left_off"
-    expect outcome(deliver(ann, [(1, leg_loose), (9, sound)])) == "400 unknown_item"
-    expect outcome(deliver(ann, [(1, leg_loose), (1, leg_loose)])) == "400 repeated_item"
+    expect outcome(deliver(ann, [listed(1, leg_loose), listed(3, sound, drops_marks: true)]))
+      == "409 mark_left_off"
+    expect outcome(deliver(ann, [listed(1, leg_loose, drops_marks: false)])) == "409 mark_left_off"
+    expect outcome(deliver(ann, [listed(1, leg_loose), listed(9, sound)])) == "400 unknown_item"
+    expect outcome(deliver(ann, [listed(1, leg_loose), listed(1, leg_loose)]))
+      == "400 repeated_item"
     expect ann.customer.get("{ann.path}/records").int_at("items.size") == 2
 
     both = "\{\"remark\":\"leg loose\",\"marks\":{marks_of([crack])}}"
-    pass_on(ann, "warehouse", "new_home", [(1, both)])
+    pass_on(ann, "warehouse", "new_home", [listed(1, both)])
     expect claim_for(ann, [1]).json_at("amount") == "540.00"
   })
 }
@@ -184,8 +186,8 @@ test "a mark can be left off on purpose, with a missing item, or on a record tha
   with_server(() => {
     ann = cracked_in_warehouse()
     (made, desk, amount) = match each(0..3) {
-      0 => (deliver(ann, [(1, dropping(leg_loose))]), leg_loose, "0.00")
-      1 => (deliver(ann, [(1, lost)]), lost, "900.00")
+      0 => (deliver(ann, [listed(1, leg_loose, drops_marks: true)]), leg_loose, "0.00")
+      1 => (deliver(ann, [listed(1, lost)]), lost, "900.00")
       else => (hand_over(ann, "warehouse", "new_home"), sound, "0.00")
     }
 
@@ -199,19 +201,19 @@ test "a mark can be left off on purpose, with a missing item, or on a record tha
 test "a listed item is compared with the previous record as a ruling corrected it" {
   with_server(() => {
     (ann, dented) = (loaded(), marked(["minor dent top"]))
-    expect record_changes(ann.crew, ann, "truck", "warehouse", [(1, dented)]).status() == 201
+    expect record_changes(ann.crew, ann, "truck", "warehouse", [listed(1, dented)]).status() == 201
     expect refuse_record(ann, 2).status() == 200
-    expect rule_on_record(ann, 2, correcting(1, dropping(marked([crack])))).status() == 200
-    expect outcome(deliver(ann, [(1, dented)])) == "409 mark_left_off"
-    expect outcome(deliver(ann, [(1, marked([crack]))])) == "201"
+    expect rule_on_record(ann, 2, [listed(1, marked([crack]), drops_marks: true)]).status() == 200
+    expect outcome(deliver(ann, [listed(1, dented)])) == "409 mark_left_off"
+    expect outcome(deliver(ann, [listed(1, marked([crack]))])) == "201"
   })
 }
 
 test "a missing item stays missing until it's listed" {
   with_server(() => {
     (ann, turns_up) = (signed_pickup(), each(false, true))
-    pass_on(ann, "truck", "warehouse", [(3, lost)])
-    pass_on(ann, "warehouse", "new_home", if turns_up { [(3, sound)] } else { [] })
+    pass_on(ann, "truck", "warehouse", [listed(3, lost)])
+    pass_on(ann, "warehouse", "new_home", if turns_up { [listed(3, sound)] } else { [] })
     expect column(ann, 3, "condition.missing")[2] == "{not turns_up}"
     expect claim_for(ann, [3]).json_at("amount") == if turns_up { "0.00" } else { "100.00" }
   })
@@ -221,7 +223,7 @@ test "a condition is carried over as a ruling corrected it" {
   with_server(() => {
     (ann, gouged) = (household(), marked(["severe scratch top"]))
     expect pick_up(ann).status() == 201 and refuse_record(ann, 1).status() == 200
-    expect rule_on_record(ann, 1, correcting(1, gouged)).status() == 200
+    expect rule_on_record(ann, 1, [listed(1, gouged)]).status() == 200
     pass_on(ann, "truck", "new_home", [])
     expect column(ann, 2, "condition") == in_full([gouged, sound, sound])
     expect not ann.customer.get("{ann.path}/records/2").contains("ruled_condition")
@@ -238,7 +240,7 @@ test "a ruling doesn't change a record that has already carried the item over" {
     if is_signed_first { expect sign(ann, 2).status() == 200 }
     delivery = ann.customer.get("{ann.path}/records/2").body
 
-    expect rule_on_record(ann, 1, correcting(1, dropping(sound))).status() == 200
+    expect rule_on_record(ann, 1, [listed(1, sound, drops_marks: true)]).status() == 200
     expect ann.customer.get("{ann.path}/records/2").body == delivery
     expect count_changes(ann, 1, 2) == 1
     if not is_signed_first { expect sign(ann, 2).status() == 200 }
@@ -252,7 +254,7 @@ test "a claim uses the records as they stand, even after a late ruling on the pi
     expect hand_over(ann, "old_home", "truck", desk: gouged).status() == 201
     expect refuse_record(ann, 1).status() == 200
     pass_on(ann, "truck", "new_home", [])
-    expect rule_on_record(ann, 1, correcting(1, scratched)).status() == 200
+    expect rule_on_record(ann, 1, [listed(1, scratched)]).status() == 200
     expect column(ann, 2, "condition") == in_full([gouged, sound, sound])
     expect claim_for(ann, [1]).json_at("amount") == "450.00"
   })
@@ -261,7 +263,7 @@ test "a claim uses the records as they stand, even after a late ruling on the pi
 test "conditions come from the latest record that wasn't withdrawn, even if it's unanswered" {
   with_server(() => {
     (ann, cracked) = (signed_pickup(), marked(["severe crack front"]))
-    expect record_changes(ann.crew, ann, "truck", "warehouse", [(2, cracked)]).status() == 201
+    expect record_changes(ann.crew, ann, "truck", "warehouse", [listed(2, cracked)]).status() == 201
     if each(false, true) {
       expect withdraw_record(ann, 2).status() == 200
       pass_on(ann, "truck", "new_home", [])
@@ -278,7 +280,7 @@ test "an adjuster can carry conditions over, and a ruling can correct them" {
     ann = signed_pickup()
     expect record_changes(ann.adjuster, ann, "truck", "new_home", []).status() == 201
     expect refuse_record(ann, 2).status() == 200
-    expect rule_on_record(ann, 2, correcting(3, lost)).status() == 200
+    expect rule_on_record(ann, 2, [listed(3, lost)]).status() == 200
     expect column(ann, 2, "condition") == in_full([old_desk, sound, sound])
     expect column(ann, 2, "carried_over") == ["true", "true", "true"]
     expect ann.customer.get("{ann.path}/records/2").json_at("items.2.ruled_condition.missing")
@@ -296,10 +298,10 @@ test "an item can have one mark for each kind and area, and no more" {
       marked([crack, "minor crack left"]),
       battered(57).replace("[", "[{severe_crack},"),
     ] {
-      expect record_changes(ann.crew, ann, "truck", "new_home", [(1, twice)]).status() == 400
+      expect record_changes(ann.crew, ann, "truck", "new_home", [listed(1, twice)]).status() == 400
     }
 
-    pass_on(ann, "truck", "new_home", [(1, battered(57).replace(minor_crack, severe_crack))])
+    pass_on(ann, "truck", "new_home", [listed(1, battered(57).replace(minor_crack, severe_crack))])
     expect claim_for(ann, [1]).json_at("amount") == "450.00"
   })
 }
@@ -307,7 +309,7 @@ test "an item can have one mark for each kind and area, and no more" {
 test "a pickup has nothing to carry over" {
   with_server(() => {
     ann = household()
-    all: List<(Int, Str)> = [(1, old_desk), (2, sound), (3, sound)]
+    all: List<Line> = [listed(1, old_desk), listed(2, sound), listed(3, sound)]
     expect outcome(record_changes(ann.crew, ann, "old_home", "new_home", all))
       == "400 no_such_handover"
     expect outcome(record_changes(ann.crew, ann, "old_home", "truck", all))
@@ -335,15 +337,17 @@ test "an item is only carried over on request, and the listed ones are still che
         == "400 item_left_out"
     }
 
-    expect outcome(record_changes(ann.crew, ann, "truck", "new_home", [(9, sound)]))
+    expect outcome(record_changes(ann.crew, ann, "truck", "new_home", [listed(9, sound)]))
       == "400 unknown_item"
-    expect outcome(record_changes(ann.crew, ann, "truck", "new_home", [(1, sound), (1, sound)]))
-      == "400 repeated_item"
+    expect outcome(record_changes(ann.crew, ann, "truck", "new_home", [
+      listed(1, sound),
+      listed(1, sound),
+    ])) == "400 repeated_item"
     expect outcome(record_changes(ann.customer, ann, "truck", "new_home", [])) == "403 wrong_role"
     expect ann.customer.get("{ann.path}/records").int_at("items.size") == 1
 
     // An item that's listed isn't carried over, even if it hasn't changed.
-    pass_on(ann, "truck", "new_home", [(1, old_desk)])
+    pass_on(ann, "truck", "new_home", [listed(1, old_desk)])
     expect column(ann, 2, "carried_over") == ["false", "true", "true"]
   })
 }
@@ -354,7 +358,7 @@ test "of two records that are made at once, the later carries over what the earl
     made = simulate(
       only: [],
       () => tasks.map_index(2, i => record_changes(ann.crew, ann, "truck", "truck", [
-        (i + 2, lost),
+        listed(i + 2, lost),
       ])),
     )
     expect made.map(reply => reply.int_at("number")).sorted() == [2, 3]

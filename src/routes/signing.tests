@@ -1,9 +1,9 @@
 import tasks
 import server/scenarios { day, kill, start, wait }
 import /src/scenes {
-  book_move, choose, claim_for, declare, enroll, figures, hand_over, household, list_item, loaded,
-  lost, move_of, office, outcome, pass_on, record_as, record_changes, refuse_record, released_value,
-  rule_on_record, scratched, sign, sound, with_server, withdraw_as, withdraw_record,
+  book_move, choose, claim_for, declare, enroll, figures, hand_over, household, list_item, listed,
+  loaded, lost, move_of, office, outcome, pass_on, record_as, record_changes, refuse_record,
+  released_value, rule_on_record, scratched, sign, sound, with_server, withdraw_as, withdraw_record,
 }
 
 with scenarios
@@ -100,8 +100,7 @@ test "a crew that has lost an item can't write it out of the move by withdrawing
     expect hand_over(ann, "old_home", "truck", television: lost).status() == 201
     expect hand_over(ann, "truck", "new_home", television: lost).status() == 201
     expect refuse_record(ann, 3).status() == 200
-    ruling = `{"reason":"Record 1 has it.","corrections":[{"item":2,"condition":{}}]}`
-    expect ann.adjuster.post("{ann.path}/records/3/ruling", ruling).status() == 200
+    expect rule_on_record(ann, 3, [listed(2, sound)]).status() == 200
     expect sign(ann, 4).status() == 200
     expect figures(claim_for(ann, [2])) == "1200.00 - 250.00 = 950.00"
   })
@@ -178,7 +177,7 @@ test "an adjuster withdraws a disputed delivery that never happened, and a later
       start([])
     }
 
-    pass_on(ann, "truck", "new_home", [(2, lost)])
+    pass_on(ann, "truck", "new_home", [listed(2, lost)])
     expect figures(claim_for(ann, [2])) == "1200.00 - 250.00 = 950.00"
     kill()
     start([])
