@@ -8,8 +8,8 @@ import server/scenarios { anonymous, power_loss, start, wait }
 import server/two_worlds
 import ./scenes {
   approve_claim, claim_for, delivered_move, deny_claim, enroll, find_on, hand_over, household,
-  listed, lost, marked, office, outcome, refuse_record, report_as, report_on, rule_on_record,
-  scratched, sign, uphold, with_server, withdraw_record,
+  in_full, listed, lost, marked, office, outcome, refuse_record, report_on, rule_on_record,
+  scratched, sign, sound, uphold, with_server, withdraw_record,
 }
 
 with scenarios
@@ -72,7 +72,7 @@ test "a withdrawal, a ruling, a claim and a decision each have the time of their
     expect sign(ann, 1).status() == 200
     expect hand_over(ann, "truck", "new_home").status() == 201
     withdrawal = timed(() => withdraw_record(ann, 2))
-    expect hand_over(ann, "truck", "new_home", lost, lost).status() == 201
+    expect hand_over(ann, "truck", "new_home", in_full([lost, lost, sound])).status() == 201
     steps = [
       ("records/2", "closed.at", withdrawal),
       ("records/3", "refusal.at", timed(() => refuse_record(ann, 3))),
@@ -100,9 +100,10 @@ fn set_up_customer(name: Str) -> Customer {
   expect move.crew.delete("{move.path}/items/4").status() == 204
   expect hand_over(move, "old_home", "truck").status() == 201
   expect withdraw_record(move, 1).status() == 200
-  expect hand_over(move, "old_home", "truck", desk: scratched).status() == 201
-  expect hand_over(move, "truck", "warehouse", desk: scratched).status() == 201
-  expect hand_over(move, "warehouse", "new_home", scratched, scratched, lost).status() == 201
+  expect hand_over(move, "old_home", "truck", in_full([scratched, sound, sound])).status() == 201
+  expect hand_over(move, "truck", "warehouse", in_full([scratched, sound, sound])).status() == 201
+  expect hand_over(move, "warehouse", "new_home", in_full([scratched, scratched, lost])).status()
+    == 201
   expect sign(move, 2).status() == 200
   expect refuse_record(move, 4).status() == 200
   worse = marked(["severe tear top", "minor malfunction inside"])
@@ -157,8 +158,8 @@ fn pry_into(ann: scenes.Booking, bo: scenarios.TestClient) {
   expect outcome(withdraw_record(ann, 2)) == "409 record_closed"
   expect outcome(bo.delete("{ann.path}/items/2")) == "403 wrong_role"
   expect outcome(bo.post("{ann.path}/records/2/withdrawal", `{"reason":"No."}`)) == "403 wrong_role"
-  expect report_as(bo, ann, 1, ["minor dent top"]).status() == 404
-  expect outcome(report_as(ann.crew, ann, 1, ["minor dent top"])) == "403 wrong_role"
+  expect report_on(ann, 1, ["minor dent top"], by: bo).status() == 404
+  expect outcome(report_on(ann, 1, ["minor dent top"], by: ann.crew)) == "403 wrong_role"
   for outsider in [bo, ann.crew] {
     expect outcome(outsider.post("{ann.path}/reports/1/finding", `{"reason":"No.","marks":[]}`))
       == "403 wrong_role"
@@ -209,7 +210,7 @@ test "Bo can't tell what became of Ann's goods" {
   two_worlds.run(with_server, worlds => {
     (ann, bo) = (household(), delivered_move("bo"))
     _ = worlds.secretly(owner: ann.customer, outsiders: [bo.customer], () => {
-      expect hand_over(ann, "old_home", "truck", desk: scratched).status() == 201
+      expect hand_over(ann, "old_home", "truck", in_full([scratched, sound, sound])).status() == 201
       refuse_record(ann, 1)
     })
 

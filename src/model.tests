@@ -3,9 +3,9 @@
 import json
 import server/scenarios
 import ./scenes {
-  approve_claim, Booking, carry, claim_for, deny_claim, full_value, household, listed, outcome,
-  record_as, record_changes, refuse_record, released_value, rule_on_record, sign, sound,
-  with_server, withdraw_as,
+  approve_claim, Booking, changing, claim_for, deny_claim, full_value, hand_over, household,
+  in_full, listed, outcome, pick_up_and_deliver, refuse_record, released_value, rule_on_record,
+  sign, sound, with_server, withdraw_record,
 }
 
 // How bad a scratch and a dent are on an item's top, where 0 is none at all.
@@ -111,10 +111,14 @@ fn Model.move_on(edit self, move: Booking, author: Author, listing: Listing) {
   }
 
   (reply, television) = match listing {
-    :in_full(look) => (record_as(client, move, from, to, [sound, look.body(), sound]), look)
-    :changed(look, drops) =>
-      (record_changes(client, move, from, to, [listed(2, look.body(), drops_marks: drops)]), look)
-    :left_out => (record_changes(client, move, from, to, [listed(1, sound)]), previous else :gone)
+    :in_full(look) =>
+      (hand_over(move, from, to, in_full([sound, look.body(), sound]), by: client), look)
+    :changed(look, drops) => (
+      hand_over(move, from, to, changing([listed(2, look.body(), drops_marks: drops)]), by: client),
+      look,
+    )
+    :left_out =>
+      (hand_over(move, from, to, changing([listed(1, sound)]), by: client), previous else :gone)
   }
 
   if from == "new_home" or (previous is none and listing is not :in_full(_)) {
@@ -160,7 +164,7 @@ fn Model.withdrawal_outcome(self, caller: Author, n: Int) -> Text {
 
 fn Model.withdraw(edit self, move: Booking, caller: Author, n: Int) {
   expected = @withdrawal_outcome(caller, n)
-  expect outcome(withdraw_as(caller.client(move), move, n)) == expected
+  expect outcome(withdraw_record(move, n, by: caller.client(move))) == expected
   if expected == "200" {
     @sheets[n - 1].is_closed = true
     @sheets[n - 1].is_withdrawn = true
@@ -369,7 +373,7 @@ test "however an item is reported and claimed, it earns what one claim for all o
   set_time_limit(120s)
   with_server(() => {
     move = household()
-    carry(move, [sound, pickup.body(), sound], [sound, delivery.body(), sound])
+    pick_up_and_deliver(move, [sound, pickup.body(), sound], [sound, delivery.body(), sound])
     var television = Television { pickup, unpacked: delivery }
     for step in steps { television.take_step(move, step) }
 

@@ -29,6 +29,8 @@ pub fn outcome(reply: Reply) -> Text {
   }
 }
 
+// Plans, bookings and inventories.
+
 pub const released_value = """
   \{"name":"Released value","terms":\{"pays":\{"by":"weight","per_pound":0.60},"deductible":0,
   "damage_percent":\{"minor":10,"moderate":30,"severe":60}}}
@@ -112,135 +114,11 @@ pub fn move_of(items: [(Str, Int)], plan: Str = full_value) -> Booking {
   booking
 }
 
+// Conditions.
+
 pub const sound = `{}`
 pub const lost = `{"missing":true}`
 pub const scratched = `{"marks":[{"kind":"scratch","area":"top","severity":"minor"}]}`
-
-// What a record or a ruling says of one item. `drops_marks` is only sent if it's given.
-pub data Line { item: Int, condition: Text, drops_marks: Bool? }
-
-pub fn listed(item: Int, condition: Str, drops_marks: Bool? = none) -> Line {
-  Line { item, condition, drops_marks }
-}
-
-fn Line.body(self) -> Text {
-  body = json.object().put("item", @item).raw("condition", @condition)
-  if @drops_marks is some(drops) { body.put("drops_marks", drops).finish() } else { body.finish() }
-}
-
-pub fn hand_over(
-  booking: Booking,
-  from: Str,
-  to: Str,
-  desk: Str = sound,
-  television: Str = sound,
-  lamp: Str = sound,
-) -> Reply {
-  record_as(booking.crew, booking, from, to, [desk, television, lamp])
-}
-
-// The conditions are in the order of the items' numbers.
-pub fn record_as(
-  author: TestClient,
-  booking: Booking,
-  from: Str,
-  to: Str,
-  conditions: [Str],
-) -> Reply {
-  items = List.filled_by(conditions.size, i => "\{\"item\":{i + 1},\"condition\":{conditions[i]}}")
-  author.post(
-    "{booking.path}/records",
-    "\{\"from\":\"{from}\",\"to\":\"{to}\",\"items\":[{items.join(",")}]}",
-  )
-}
-
-// Only these items are listed, and the rest are said to be unchanged.
-pub fn record_changes(
-  author: TestClient,
-  booking: Booking,
-  from: Str,
-  to: Str,
-  changed: [Line],
-) -> Reply {
-  items = changed.map(line => line.body())
-  author.post(
-    "{booking.path}/records",
-    "\{\"from\":\"{from}\",\"to\":\"{to}\",\"rest_unchanged\":true,\"items\":[{items.join(",")}]}",
-  )
-}
-
-pub fn sign(booking: Booking, record: Int) -> Reply {
-  booking.customer.post("{booking.path}/records/{record}/countersignature", "")
-}
-
-// The household is on the truck, and its pickup is countersigned.
-pub fn loaded(desk: Str = sound) -> Booking {
-  booking = household()
-  expect hand_over(booking, "old_home", "truck", desk).status() == 201
-  expect sign(booking, 1).status() == 200
-  booking
-}
-
-// The crew records just these changes, and the customer countersigns.
-pub fn pass_on(booking: Booking, from: Str, to: Str, changed: [Line]) {
-  made = record_changes(booking.crew, booking, from, to, changed)
-  expect made.status() == 201 and sign(booking, made.int_at("number")).status() == 200
-}
-
-pub fn refuse_record(booking: Booking, record: Int) -> Reply {
-  booking.customer.post(
-    "{booking.path}/records/{record}/refusal",
-    `{"reason":"That's not how it was."}`,
-  )
-}
-
-pub fn withdraw_record(booking: Booking, record: Int) -> Reply {
-  withdraw_as(booking.crew, booking, record)
-}
-
-pub fn withdraw_as(caller: TestClient, booking: Booking, record: Int) -> Reply {
-  caller.post("{booking.path}/records/{record}/withdrawal", `{"reason":"Our mistake."}`)
-}
-
-// A weight is an item's number and its pounds.
-pub fn rule_on_record(
-  booking: Booking,
-  record: Int,
-  corrections: [Line] = [],
-  weights: List<(Int, Int)>? = none,
-  by: TestClient? = none,
-) -> Reply {
-  var body = json.object().put("reason", "So.")
-  if not corrections.is_empty() {
-    body = body.raw_list("corrections", corrections.map(line => line.body()))
-  }
-
-  if weights is some(ruled) {
-    body = body.raw_list("weights", ruled.map(((item, pounds)) => {
-      json.object().put("item", item).put("weight_lb", pounds).finish()
-    }))
-  }
-
-  (by else booking.adjuster).post("{booking.path}/records/{record}/ruling", body.finish())
-}
-
-// The desk was scratched from the start. On the way, the television was scratched and chipped, and
-// the lamp was lost. Those earn $240 and $100, so it takes both to use up the deductible.
-pub fn delivered_move(name: Str = "ann", plan: Str = full_value) -> Booking {
-  booking = household(name, plan)
-  expect hand_over(booking, "old_home", "truck", desk: scratched).status() == 201
-  knocked = marked(["minor scratch top", "minor chip left"])
-  expect hand_over(booking, "truck", "new_home", scratched, knocked, lost).status() == 201
-  for record in [1, 2] { expect sign(booking, record).status() == 200 }
-  booking
-}
-
-// Both handovers are recorded with these conditions, and countersigned.
-pub fn carry(booking: Booking, at_pickup: [Str], at_delivery: [Str]) {
-  expect record_as(booking.crew, booking, "old_home", "truck", at_pickup).status() == 201
-  expect record_as(booking.crew, booking, "truck", "new_home", at_delivery).status() == 201
-  for record in [1, 2] { expect sign(booking, record).status() == 200 }
-}
 
 // A JSON list of marks, each given as in "minor chip left".
 pub fn marks_of(marks: [Str]) -> Text {
@@ -271,12 +149,96 @@ pub fn battered(count: Size) -> Text {
   marked(marks.map(mark => mark[..]))
 }
 
-pub fn report_on(booking: Booking, item: Int, marks: [Str]) -> Reply {
-  report_as(booking.customer, booking, item, marks)
+// Handovers, and what becomes of their records.
+
+// What a record or a ruling says of one item. `drops_marks` is only sent if it's given.
+pub data Line { item: Int, condition: Text, drops_marks: Bool? }
+
+pub fn listed(item: Int, condition: Str, drops_marks: Bool? = none) -> Line {
+  Line { item, condition, drops_marks }
 }
 
-pub fn report_as(caller: TestClient, booking: Booking, item: Int, marks: [Str]) -> Reply {
-  caller.post(
+fn Line.body(self) -> Text {
+  body = json.object().put("item", @item).raw("condition", @condition)
+  if @drops_marks is some(drops) { body.put("drops_marks", drops).finish() } else { body.finish() }
+}
+
+// What a record lists. `rest_unchanged` is only sent if it's given.
+pub data Items { lines: List<Line>, rest_unchanged: Bool? = none }
+
+// Every item's condition, in the order of their numbers.
+pub fn in_full(conditions: [Str]) -> Items {
+  Items { lines: List.filled_by(conditions.size, i => listed(i + 1, conditions[i])) }
+}
+
+// Only these items are listed, and the rest are said to be unchanged.
+pub fn changing(lines: [Line]) -> Items { Items { lines, rest_unchanged: true } }
+
+// Unless a test says otherwise, the crew records the household's three items as sound.
+pub fn hand_over(
+  booking: Booking,
+  from: Str,
+  to: Str,
+  items: Items = in_full([sound, sound, sound]),
+  by: TestClient? = none,
+) -> Reply {
+  var body = json.object()
+    .put("from", from)
+    .put("to", to)
+    .raw_list("items", items.lines.map(line => line.body()))
+  if items.rest_unchanged is some(flag) { body = body.put("rest_unchanged", flag) }
+  (by else booking.crew).post("{booking.path}/records", body.finish())
+}
+
+pub fn sign(booking: Booking, record: Int) -> Reply {
+  booking.customer.post("{booking.path}/records/{record}/countersignature", "")
+}
+
+// The handover has to have been recorded, and the customer countersigns it.
+pub fn sign_for(booking: Booking, handover: Reply) {
+  expect handover.status() == 201 and sign(booking, handover.int_at("number")).status() == 200
+}
+
+pub fn refuse_record(booking: Booking, record: Int) -> Reply {
+  booking.customer.post(
+    "{booking.path}/records/{record}/refusal",
+    `{"reason":"That's not how it was."}`,
+  )
+}
+
+pub fn withdraw_record(booking: Booking, record: Int, by: TestClient? = none) -> Reply {
+  (by else booking.crew).post(
+    "{booking.path}/records/{record}/withdrawal",
+    `{"reason":"Our mistake."}`,
+  )
+}
+
+// A weight is an item's number and its pounds.
+pub fn rule_on_record(
+  booking: Booking,
+  record: Int,
+  corrections: [Line] = [],
+  weights: List<(Int, Int)>? = none,
+  by: TestClient? = none,
+) -> Reply {
+  var body = json.object().put("reason", "So.")
+  if not corrections.is_empty() {
+    body = body.raw_list("corrections", corrections.map(line => line.body()))
+  }
+
+  if weights is some(ruled) {
+    body = body.raw_list("weights", ruled.map(((item, pounds)) => {
+      json.object().put("item", item).put("weight_lb", pounds).finish()
+    }))
+  }
+
+  (by else booking.adjuster).post("{booking.path}/records/{record}/ruling", body.finish())
+}
+
+// Reports and claims.
+
+pub fn report_on(booking: Booking, item: Int, marks: [Str], by: TestClient? = none) -> Reply {
+  (by else booking.customer).post(
     "{booking.path}/reports",
     "\{\"item\":{item},\"marks\":{marks_of(marks)},\"reason\":\"I opened the carton.\"}",
   )
@@ -310,4 +272,28 @@ pub fn approve_claim(booking: Booking, number: Int) -> Reply {
 
 pub fn deny_claim(booking: Booking, number: Int) -> Reply {
   booking.adjuster.post("{booking.path}/claims/{number}/denial", `{"reason":"We found the lamp."}`)
+}
+
+// Moves that are already under way.
+
+// The household is on the truck, and its pickup is countersigned.
+pub fn loaded(desk: Str = sound) -> Booking {
+  booking = household()
+  sign_for(booking, hand_over(booking, "old_home", "truck", in_full([desk, sound, sound])))
+  booking
+}
+
+// Both handovers are recorded with these conditions, and then countersigned.
+pub fn pick_up_and_deliver(booking: Booking, at_pickup: [Str], at_delivery: [Str]) {
+  expect hand_over(booking, "old_home", "truck", in_full(at_pickup)).status() == 201
+  expect hand_over(booking, "truck", "new_home", in_full(at_delivery)).status() == 201
+  for record in [1, 2] { expect sign(booking, record).status() == 200 }
+}
+
+// The desk was scratched from the start. On the way, the television was scratched and chipped, and
+// the lamp was lost. Those earn $240 and $100, so it takes both to use up the deductible.
+pub fn delivered_move(name: Str = "ann", plan: Str = full_value) -> Booking {
+  (booking, knocked) = (household(name, plan), marked(["minor scratch top", "minor chip left"]))
+  pick_up_and_deliver(booking, [scratched, sound, sound], [scratched, knocked, lost])
+  booking
 }

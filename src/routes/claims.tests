@@ -1,9 +1,10 @@
 import tasks
 import server/scenarios { power_loss, start }
 import /src/scenes {
-  approve_claim, Booking, carry, claim_for, delivered_move, deny_claim, figures, find_on, hand_over,
-  household, listed, lost, marked, move_of, outcome, record_as, refuse_record, released_value,
-  report_on, rule_on_record, scratched, sign, sound, uphold, with_server, withdraw_record,
+  approve_claim, Booking, claim_for, delivered_move, deny_claim, figures, find_on, hand_over,
+  household, in_full, listed, lost, marked, move_of, outcome, pick_up_and_deliver, refuse_record,
+  released_value, report_on, rule_on_record, scratched, sign, sound, uphold, with_server,
+  withdraw_record,
 }
 
 with scenarios
@@ -43,10 +44,11 @@ test "a claim waits until the pickup and the delivery are both settled" {
   with_server(() => {
     ann = household()
     expect outcome(claim_for(ann, [1])) == "409 not_delivered"
-    expect hand_over(ann, "old_home", "truck", desk: scratched).status() == 201
-    expect hand_over(ann, "truck", "warehouse", desk: scratched).status() == 201
+    expect hand_over(ann, "old_home", "truck", in_full([scratched, sound, sound])).status() == 201
+    expect hand_over(ann, "truck", "warehouse", in_full([scratched, sound, sound])).status() == 201
     expect outcome(claim_for(ann, [1])) == "409 not_delivered"
-    expect hand_over(ann, "warehouse", "new_home", desk: scratched).status() == 201
+    expect hand_over(ann, "warehouse", "new_home", in_full([scratched, sound, sound])).status()
+      == 201
     expect sign(ann, 3).status() == 200
     expect refuse_record(ann, 1).status() == 200
     expect outcome(claim_for(ann, [1])) == "409 record_open"
@@ -61,12 +63,13 @@ test "withdrawn records, and an item that turned up again, earn nothing" {
     ann = household()
     expect hand_over(ann, "old_home", "truck").status() == 201
     expect withdraw_record(ann, 1).status() == 200
-    expect hand_over(ann, "old_home", "truck", desk: scratched).status() == 201
-    expect hand_over(ann, "truck", "warehouse", desk: scratched, lamp: lost).status() == 201
-    expect hand_over(ann, "warehouse", "new_home", desk: scratched, television: lost).status()
+    expect hand_over(ann, "old_home", "truck", in_full([scratched, sound, sound])).status() == 201
+    expect hand_over(ann, "truck", "warehouse", in_full([scratched, sound, lost])).status() == 201
+    expect hand_over(ann, "warehouse", "new_home", in_full([scratched, lost, sound])).status()
       == 201
     expect withdraw_record(ann, 4).status() == 200
-    expect hand_over(ann, "warehouse", "new_home", desk: scratched).status() == 201
+    expect hand_over(ann, "warehouse", "new_home", in_full([scratched, sound, sound])).status()
+      == 201
     for record in [2, 3] { expect sign(ann, record).status() == 200 }
     expect outcome(claim_for(ann, [1])) == "409 record_open"
 
@@ -97,8 +100,8 @@ test "an item that was ruined at pickup earns nothing, but a lesser mark takes n
     soaked = `{"marks":[{"kind":"water","area":"inside","severity":"ruined"}]}`
     cracked_too = soaked.replace("]", `,{"kind":"crack","area":"top","severity":"severe"}]`)
     gouged = scratched.replace("minor", "severe")
-    expect record_as(ann.crew, ann, "old_home", "truck", [soaked, soaked, gouged]).status() == 201
-    expect record_as(ann.crew, ann, "truck", "new_home", [lost, cracked_too, lost]).status() == 201
+    expect hand_over(ann, "old_home", "truck", in_full([soaked, soaked, gouged])).status() == 201
+    expect hand_over(ann, "truck", "new_home", in_full([lost, cracked_too, lost])).status() == 201
     for record in [1, 2] { expect sign(ann, record).status() == 200 }
 
     expect figures(claim_for(ann, [1, 2, 3])) == "900.00 - 250.00 = 650.00"
@@ -110,11 +113,11 @@ test "an item that was ruined at pickup earns nothing, but a lesser mark takes n
 test "it's the ruling on a pickup that says which item was ruined" {
   with_server(() => {
     (ann, ruined) = (household(), scratched.replace("minor", "ruined"))
-    expect hand_over(ann, "old_home", "truck", desk: ruined).status() == 201
+    expect hand_over(ann, "old_home", "truck", in_full([ruined, sound, sound])).status() == 201
     expect refuse_record(ann, 1).status() == 200
     corrections = [listed(1, sound, drops_marks: true), listed(2, ruined)]
     expect rule_on_record(ann, 1, corrections).status() == 200
-    expect hand_over(ann, "truck", "new_home", desk: lost, television: lost).status() == 201
+    expect hand_over(ann, "truck", "new_home", in_full([lost, lost, sound])).status() == 201
     expect sign(ann, 2).status() == 200
     expect figures(claim_for(ann, [1, 2])) == "900.00 - 250.00 = 650.00"
   })
@@ -123,7 +126,7 @@ test "it's the ruling on a pickup that says which item was ruined" {
 test "a claim pays for what an adjuster found on unpacking, and the records stay as they were" {
   with_server(() => {
     ann = move_of([("Television", 1_200)])
-    carry(ann, [sound], [sound])
+    pick_up_and_deliver(ann, [sound], [sound])
     delivery = ann.customer.get("{ann.path}/records/2").body
     expect ann.customer.get(ann.path).int_at("plan.terms.report_days") == 14
     expect report_on(ann, 1, ["ruined crack front"]).int_at("number") == 1
@@ -154,7 +157,7 @@ test "a claim pays for what an adjuster found on unpacking, and the records stay
 test "a finding earns nothing for a mark that was as bad at pickup" {
   with_server(() => {
     ann = move_of([("Desk", 900)])
-    carry(ann, [marked(["severe scratch top"])], [sound])
+    pick_up_and_deliver(ann, [marked(["severe scratch top"])], [sound])
     uphold(ann, 1, ["severe scratch top", "minor stain inside"])
     expect figures(claim_for(ann, [1])) == "90.00 - 90.00 = 0.00"
   })
@@ -163,7 +166,7 @@ test "a finding earns nothing for a mark that was as bad at pickup" {
 test "an open report earns nothing, and its finding leaves a filed claim as it was" {
   with_server(() => {
     ann = move_of([("Desk", 900)])
-    carry(ann, [sound], [marked(["moderate dent top"])])
+    pick_up_and_deliver(ann, [sound], [marked(["moderate dent top"])])
     expect report_on(ann, 1, ["severe crack back"]).status() == 201
     expect claim_for(ann, [1]).json_at("amount") == "270.00"
     filed = ann.customer.get("{ann.path}/claims/1").body
@@ -180,7 +183,7 @@ test "an open report earns nothing, and its finding leaves a filed claim as it w
 test "a rejection or a milder finding takes nothing off what was recorded at delivery" {
   with_server(() => {
     ann = move_of([("Sofa", 2_000), ("Desk", 900)])
-    carry(ann, [sound, sound], [lost, marked(["severe crack top"])])
+    pick_up_and_deliver(ann, [sound, sound], [lost, marked(["severe crack top"])])
     expect report_on(ann, 2, ["ruined crack top"]).status() == 201
     expect find_on(ann, 1, []).text_at("status") == "rejected"
     expect report_on(ann, 2, ["ruined crack top"]).int_at("number") == 2
@@ -192,7 +195,7 @@ test "a rejection or a milder finding takes nothing off what was recorded at del
 test "an item is claimed again for what each finding adds, and the deductible comes off once" {
   with_server(() => {
     ann = move_of([("Desk", 900)])
-    carry(ann, [sound], [marked(["moderate dent top"])])
+    pick_up_and_deliver(ann, [sound], [marked(["moderate dent top"])])
     expect claim_for(ann, [1]).status() == 201
     expect figures(approve_claim(ann, 1)) == "270.00 - 250.00 = 20.00"
     expect outcome(claim_for(ann, [1])) == "409 already_claimed"
@@ -221,7 +224,7 @@ test "an item is claimed again for what each finding adds, and the deductible co
 test "two claims for an item are rounded as one would be" {
   with_server(() => {
     ann = household(plan: released_value.replace("0.60", "0.61"))
-    carry(ann, [sound, sound, sound], [sound, sound, marked(["minor chip top"])])
+    pick_up_and_deliver(ann, [sound, sound, sound], [sound, sound, marked(["minor chip top"])])
     expect claim_for(ann, [3]).json_at("amount") == "0.31"
     expect approve_claim(ann, 1).status() == 200
     uphold(ann, 3, ["minor malfunction inside"])

@@ -1,8 +1,8 @@
 import server/scenarios { day, wait }
 import /src/scenes {
-  claim_for, crack, figures, hand_over, household, Line, listed, loaded, lost, marked, move_of,
-  outcome, pass_on, record_as, record_changes, refuse_record, released_value, rule_on_record,
-  scratched, sign, sound, with_server, withdraw_record,
+  changing, claim_for, crack, figures, hand_over, household, in_full, Line, listed, loaded, lost,
+  marked, move_of, outcome, refuse_record, released_value, rule_on_record, scratched, sign,
+  sign_for, sound, with_server, withdraw_record,
 }
 
 with scenarios
@@ -12,7 +12,7 @@ fn no_scratch() -> Line { listed(1, sound, drops_marks: true) }
 test "an adjuster rules on a refused record, and the crew's findings stay beside the ruling" {
   with_server(() => {
     ann = household()
-    expect hand_over(ann, "old_home", "truck", desk: scratched).status() == 201
+    expect hand_over(ann, "old_home", "truck", in_full([scratched, sound, sound])).status() == 201
     expect outcome(rule_on_record(ann, 1, [no_scratch()])) == "409 not_disputed"
     expect refuse_record(ann, 1).status() == 200
     expect ann.adjuster.get("/disputes").text_at("items.0.record.status") == "refused"
@@ -72,9 +72,9 @@ test "a customer who refuses after a week's silence keeps their place among the 
 test "the crew can't withdraw a refused delivery, which is ruled on and claimed for" {
   with_server(() => {
     ann = move_of([("Desk", 900)])
-    expect record_as(ann.crew, ann, "old_home", "truck", [sound]).status() == 201
+    expect hand_over(ann, "old_home", "truck", in_full([sound])).status() == 201
     expect sign(ann, 1).status() == 200
-    expect record_as(ann.crew, ann, "truck", "new_home", [sound]).status() == 201
+    expect hand_over(ann, "truck", "new_home", in_full([sound])).status() == 201
     expect refuse_record(ann, 2).status() == 200
     expect outcome(withdraw_record(ann, 2)) == "409 record_disputed"
     expect ann.adjuster.get("/disputes").int_at("items.0.record.number") == 2
@@ -106,8 +106,7 @@ const dent = "minor dent top"
 // The refused delivery, which is record 2, shows a crack on the desk.
 fn disputed_crack() -> scenes.Booking {
   ann = loaded()
-  expect record_changes(ann.crew, ann, "truck", "new_home", [listed(1, marked([crack]))]).status()
-    == 201
+  expect hand_over(ann, "truck", "new_home", changing([listed(1, marked([crack]))])).status() == 201
   expect refuse_record(ann, 2).status() == 200
   ann
 }
@@ -144,9 +143,9 @@ test "a ruling can drop a mark on purpose, change its severity, or find the item
 test "a ruling keeps a carried mark too, and every other refusal comes first" {
   with_server(() => {
     (ann, repaired) = (loaded(), listed(1, sound))
-    pass_on(ann, "truck", "warehouse", [listed(1, marked([crack]))])
+    sign_for(ann, hand_over(ann, "truck", "warehouse", changing([listed(1, marked([crack]))])))
     expect outcome(rule_on_record(ann, 2, [repaired])) == "409 record_closed"
-    expect record_changes(ann.crew, ann, "warehouse", "new_home", []).status() == 201
+    expect hand_over(ann, "warehouse", "new_home", changing([])).status() == 201
     expect outcome(rule_on_record(ann, 3, [repaired])) == "409 not_disputed"
     expect refuse_record(ann, 3).status() == 200
 
@@ -160,9 +159,9 @@ test "a ruling keeps a carried mark too, and every other refusal comes first" {
 // The piano was listed at 80 lb and lost, and the customer has refused both records.
 fn disputed_piano() -> scenes.Booking {
   ann = move_of([("Piano", 5_000)], released_value)
-  expect record_as(ann.crew, ann, "old_home", "truck", [sound]).status() == 201
+  expect hand_over(ann, "old_home", "truck", in_full([sound])).status() == 201
   expect refuse_record(ann, 1).status() == 200
-  expect record_as(ann.crew, ann, "truck", "new_home", [lost]).status() == 201
+  expect hand_over(ann, "truck", "new_home", in_full([lost])).status() == 201
   expect refuse_record(ann, 2).status() == 200
   ann
 }

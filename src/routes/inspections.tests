@@ -1,9 +1,9 @@
 import tasks
 import server/scenarios { wait }
 import /src/scenes {
-  battered, claim_for, crack, delivered_move, find_on, hand_over, household, listed, loaded,
-  marks_of, office, outcome, pass_on, refuse_record, report_on, rule_on_record, spots, uphold,
-  with_server,
+  battered, changing, claim_for, crack, delivered_move, find_on, hand_over, household, in_full,
+  listed, loaded, marks_of, office, outcome, refuse_record, report_on, rule_on_record, sign_for,
+  sound, spots, uphold, with_server,
 }
 
 with scenarios
@@ -74,7 +74,7 @@ test "an item can be reported again, for damage that no finding has accepted" {
 test "an item with 20 old marks can be reported for a new one" {
   with_server(() => {
     ann = loaded(desk: battered(20))
-    pass_on(ann, "truck", "new_home", [])
+    sign_for(ann, hand_over(ann, "truck", "new_home", changing([])))
     expect outcome(report_on(ann, 1, [crack])) == "201"
     expect find_on(ann, 1, [crack]).text_at("status") == "upheld"
     expect claim_for(ann, [1]).json_at("amount") == "540.00"
@@ -89,10 +89,11 @@ test "however many marks an item has, all the others can be reported, found and 
 ) {
   with_server(() => {
     (ann, known) = (household(), max(recorded, ruled))
-    expect hand_over(ann, "old_home", "truck", desk: battered(recorded)).status() == 201
+    expect hand_over(ann, "old_home", "truck", in_full([battered(recorded), sound, sound])).status()
+      == 201
     expect refuse_record(ann, 1).status() == 200
     expect rule_on_record(ann, 1, [listed(1, battered(known))]).status() == 200
-    pass_on(ann, "truck", "new_home", [])
+    sign_for(ann, hand_over(ann, "truck", "new_home", changing([])))
 
     others = spots()[known..].map(spot => "minor {spot}")
     uphold(ann, 1, others.map(mark => mark[..]))

@@ -1,7 +1,7 @@
 import server/scenarios { kill, start }
 import /src/scenes {
-  book_move, choose, declare, full_value, furniture, list_item, lost, move_of, offer_plan, office,
-  outcome, record_as, released_value, sound, with_server, withdraw_record,
+  book_move, choose, declare, full_value, furniture, hand_over, in_full, list_item, lost, move_of,
+  offer_plan, office, outcome, released_value, sound, with_server, withdraw_record,
 }
 
 with scenarios
@@ -60,8 +60,8 @@ test "a customer declares values, all or none" {
 
 // Records the move's one item as picked up and then lost, and withdraws both records.
 fn lose_and_withdraw(booking: scenes.Booking, lost_at: Str) {
-  expect record_as(booking.crew, booking, "old_home", "truck", [sound]).status() == 201
-  expect record_as(booking.crew, booking, "truck", lost_at, [lost]).status() == 201
+  expect hand_over(booking, "old_home", "truck", in_full([sound])).status() == 201
+  expect hand_over(booking, "truck", lost_at, in_full([lost])).status() == 201
   for record in [2, 1] { expect withdraw_record(booking, record).status() == 200 }
 }
 
@@ -74,7 +74,7 @@ test "a lost sofa can't be listed again once the goods have moved on" {
     kill()
     start([])
     expect outcome(list_item(ann, "Sofa")) == "409 picked_up"
-    expect record_as(ann.crew, ann, "old_home", "truck", [sound]).status() == 201
+    expect hand_over(ann, "old_home", "truck", in_full([sound])).status() == 201
   })
 }
 

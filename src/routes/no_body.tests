@@ -1,7 +1,7 @@
 import server/scenarios { fill_in_path, served_routes, stored_rows }
 import /src/scenes {
-  approve_claim, carry, claim_for, enroll, full_value, household, listed, loaded, lost, offer_plan,
-  office, outcome, record_changes, sound, with_server,
+  approve_claim, changing, claim_for, enroll, full_value, hand_over, household, listed, loaded,
+  lost, offer_plan, office, outcome, pick_up_and_deliver, sound, with_server,
 }
 
 with scenarios
@@ -18,7 +18,7 @@ test "a removal that names another item in its body removes nothing" {
 test "a countersignature can't have a reservation, and an approval can't be for part of a claim" {
   with_server(() => {
     ann = loaded()
-    expect record_changes(ann.crew, ann, "truck", "new_home", [listed(1, lost), listed(2, lost)])
+    expect hand_over(ann, "truck", "new_home", changing([listed(1, lost), listed(2, lost)]))
         .status()
       == 201
     signing = "{ann.path}/records/2/countersignature"
@@ -69,7 +69,7 @@ test "a write that takes no body accepts none, or an empty object" {
     expect outcome(office().call("POST", token, body)) == "200"
     expect outcome(office().call("DELETE", token, body)) == "204"
 
-    carry(ann, [sound, sound], [lost, sound])
+    pick_up_and_deliver(ann, [sound, sound], [lost, sound])
     expect claim_for(ann, [1]).status() == 201
     expect outcome(ann.adjuster.post("{ann.path}/claims/1/approval", body)) == "200"
   })

@@ -1,10 +1,10 @@
 import tasks
 import server/scenarios { kill, start }
 import /src/scenes {
-  battered, book_move, Booking, choose, claim_for, crack, figures, full_value, furniture, hand_over,
-  household, Line, listed, loaded, lost, marked, marks_of, outcome, pass_on, record_as,
-  record_changes, refuse_record, released_value, rule_on_record, scratched, sign, sound,
-  with_server, withdraw_record,
+  battered, book_move, Booking, changing, choose, claim_for, crack, figures, full_value, furniture,
+  hand_over, household, in_full, Items, Line, listed, loaded, lost, marked, marks_of, outcome,
+  refuse_record, released_value, rule_on_record, scratched, sign, sign_for, sound, with_server,
+  withdraw_record,
 }
 
 with scenarios
@@ -13,7 +13,8 @@ test "goods pass from home to truck to warehouse to new home" {
   with_server(() => {
     ann = household()
     expect outcome(hand_over(ann, "old_home", "new_home")) == "400 no_such_handover"
-    expect hand_over(ann, "old_home", "truck", desk: scratched).int_at("number") == 1
+    expect hand_over(ann, "old_home", "truck", in_full([scratched, sound, sound])).int_at("number")
+      == 1
     expect outcome(hand_over(ann, "old_home", "truck")) == "409 wrong_place"
     expect hand_over(ann, "truck", "warehouse").int_at("number") == 2
     expect hand_over(ann, "warehouse", "new_home").int_at("number") == 3
@@ -31,26 +32,26 @@ test "goods pass from home to truck to warehouse to new home" {
 test "a record comes from the crew, and has every item once" {
   with_server(() => {
     ann = household()
-    expect outcome(ann.customer.post("{ann.path}/records", pickup_of([1, 2, 3])))
-      == "403 wrong_role"
-    expect outcome(ann.crew.post("{ann.path}/records", pickup_of([1, 2]))) == "400 item_left_out"
-    expect outcome(ann.crew.post("{ann.path}/records", pickup_of([1, 2, 3, 4])))
-      == "400 unknown_item"
-    expect outcome(ann.crew.post("{ann.path}/records", pickup_of([1, 2, 3, 3])))
-      == "400 repeated_item"
-    expect outcome(ann.crew.post("{ann.path}/records", pickup_of([3, 1, 2]))) == "201"
-  })
-}
+    expect outcome(hand_over(ann, "old_home", "truck", by: ann.customer)) == "403 wrong_role"
 
-fn pickup_of(numbers: [ItemNumber]) -> Text {
-  items = numbers.map(item => ItemCondition { item, condition: Condition {} })
-  json.encode(NewRecord { from: :old_home, to: :truck, items })
+    spelled_out = `{"missing":false,"marks":[],"remark":""}`
+    (numbers, expected) = each<(List<Int>, Text)>(
+      ([1, 2], "400 item_left_out"),
+      ([1, 2, 3, 4], "400 unknown_item"),
+      ([1, 2, 3, 3], "400 repeated_item"),
+      ([3, 1, 2], "201"),
+    )
+
+    lines = numbers.map(item => listed(item, spelled_out, drops_marks: false))
+    expect outcome(hand_over(ann, "old_home", "truck", Items { lines, rest_unchanged: false }))
+      == expected
+  })
 }
 
 test "nothing is picked up until every item is covered" {
   with_server(() => {
     ann = book_move("ann")
-    expect outcome(ann.crew.post("{ann.path}/records", pickup_of([]))) == "409 no_items"
+    expect outcome(hand_over(ann, "old_home", "truck", in_full([]))) == "409 no_items"
     expect ann.crew.post("{ann.path}/items", furniture).status() == 201
     expect outcome(hand_over(ann, "old_home", "truck")) == "409 no_plan"
     expect choose(ann, full_value).status() == 204
@@ -76,9 +77,8 @@ test "the items, their values and the plan are fixed at pickup" {
 test "two records are compared item by item" {
   with_server(() => {
     ann = household()
-    expect hand_over(ann, "old_home", "truck", desk: scratched).status() == 201
-    expect hand_over(ann, "truck", "warehouse", desk: scratched, television: scratched, lamp: lost)
-        .status()
+    expect hand_over(ann, "old_home", "truck", in_full([scratched, sound, sound])).status() == 201
+    expect hand_over(ann, "truck", "warehouse", in_full([scratched, scratched, lost])).status()
       == 201
 
     changes = ann.customer.get("{ann.path}/changes?from=1&to=2")
@@ -93,16 +93,6 @@ test "two records are compared item by item" {
 
 const old_desk = `{"marks":[{"kind":"scratch","area":"top","severity":"minor"}],"remark":"old"}`
 
-fn pick_up(ann: Booking) -> scenarios.Reply {
-  record_as(ann.crew, ann, "old_home", "truck", [old_desk, sound, sound])
-}
-
-fn signed_pickup() -> Booking {
-  ann = household()
-  expect sign(ann, pick_up(ann).int_at("number")).status() == 200
-  ann
-}
-
 // One field of each item on a record, as JSON.
 fn column(ann: Booking, record: Int, field: Str) -> List<Text> {
   shown = ann.customer.get("{ann.path}/records/{record}")
@@ -110,7 +100,7 @@ fn column(ann: Booking, record: Int, field: Str) -> List<Text> {
 }
 
 // These conditions as a reply shows them, with the fields that were left out.
-fn in_full(conditions: [Str]) -> List<Text> {
+fn as_shown(conditions: [Str]) -> List<Text> {
   conditions.map(sent => json.encode(json.decode<Condition>(sent)))
 }
 
@@ -120,14 +110,14 @@ fn count_changes(ann: Booking, from: Int, to: Int) -> Int {
 
 test "an item that's left out is carried over, and is paid for" {
   with_server(() => {
-    (ann, cracked) = (signed_pickup(), marked(["severe crack front"]))
-    pass_on(ann, "truck", "warehouse", [listed(2, cracked)])
-    pass_on(ann, "warehouse", "new_home", [])
+    (ann, cracked) = (loaded(desk: old_desk), marked(["severe crack front"]))
+    sign_for(ann, hand_over(ann, "truck", "warehouse", changing([listed(2, cracked)])))
+    sign_for(ann, hand_over(ann, "warehouse", "new_home", changing([])))
     expect claim_for(ann, [1, 2, 3]).status() == 201
 
     for _ in 0..2 {
       for record in [2, 3] {
-        expect column(ann, record, "condition") == in_full([old_desk, cracked, sound])
+        expect column(ann, record, "condition") == as_shown([old_desk, cracked, sound])
       }
 
       expect column(ann, 1, "carried_over") == ["false", "false", "false"]
@@ -143,9 +133,10 @@ test "an item that's left out is carried over, and is paid for" {
 
 test "an item that's listed has just the condition that was sent" {
   with_server(() => {
-    (ann, dented) = (signed_pickup(), marked(["moderate dent left"]))
-    pass_on(ann, "truck", "new_home", [listed(1, dented, drops_marks: true)])
-    expect column(ann, 2, "condition") == in_full([dented, sound, sound])
+    (ann, dented) = (loaded(desk: old_desk), marked(["moderate dent left"]))
+    desk = listed(1, dented, drops_marks: true)
+    sign_for(ann, hand_over(ann, "truck", "new_home", changing([desk])))
+    expect column(ann, 2, "condition") == as_shown([dented, sound, sound])
     expect figures(claim_for(ann, [1])) == "270.00 - 250.00 = 20.00"
   })
 }
@@ -154,12 +145,12 @@ const leg_loose = `{"remark":"leg loose"}`
 
 fn cracked_in_warehouse() -> Booking {
   ann = loaded()
-  pass_on(ann, "truck", "warehouse", [listed(1, marked([crack]))])
+  sign_for(ann, hand_over(ann, "truck", "warehouse", changing([listed(1, marked([crack]))])))
   ann
 }
 
 fn deliver(ann: Booking, changed: [Line]) -> scenarios.Reply {
-  record_changes(ann.crew, ann, "warehouse", "new_home", changed)
+  hand_over(ann, "warehouse", "new_home", changing(changed))
 }
 
 test "listing an item doesn't drop the marks that would have been carried over" {
@@ -177,7 +168,7 @@ test "listing an item doesn't drop the marks that would have been carried over" 
     expect ann.customer.get("{ann.path}/records").int_at("items.size") == 2
 
     both = "\{\"remark\":\"leg loose\",\"marks\":{marks_of([crack])}}"
-    pass_on(ann, "warehouse", "new_home", [listed(1, both)])
+    sign_for(ann, deliver(ann, [listed(1, both)]))
     expect claim_for(ann, [1]).json_at("amount") == "540.00"
   })
 }
@@ -192,7 +183,7 @@ test "a mark can be left off on purpose, with a missing item, or on a record tha
     }
 
     expect made.status() == 201 and sign(ann, 3).status() == 200
-    expect column(ann, 3, "condition") == in_full([desk, sound, sound])
+    expect column(ann, 3, "condition") == as_shown([desk, sound, sound])
     expect not ann.customer.get("{ann.path}/records/3").contains("drops_marks")
     expect claim_for(ann, [1]).json_at("amount") == amount
   })
@@ -201,7 +192,7 @@ test "a mark can be left off on purpose, with a missing item, or on a record tha
 test "a listed item is compared with the previous record as a ruling corrected it" {
   with_server(() => {
     (ann, dented) = (loaded(), marked(["minor dent top"]))
-    expect record_changes(ann.crew, ann, "truck", "warehouse", [listed(1, dented)]).status() == 201
+    expect hand_over(ann, "truck", "warehouse", changing([listed(1, dented)])).status() == 201
     expect refuse_record(ann, 2).status() == 200
     expect rule_on_record(ann, 2, [listed(1, marked([crack]), drops_marks: true)]).status() == 200
     expect outcome(deliver(ann, [listed(1, dented)])) == "409 mark_left_off"
@@ -211,9 +202,10 @@ test "a listed item is compared with the previous record as a ruling corrected i
 
 test "a missing item stays missing until it's listed" {
   with_server(() => {
-    (ann, turns_up) = (signed_pickup(), each(false, true))
-    pass_on(ann, "truck", "warehouse", [listed(3, lost)])
-    pass_on(ann, "warehouse", "new_home", if turns_up { [listed(3, sound)] } else { [] })
+    (ann, turns_up) = (loaded(desk: old_desk), each(false, true))
+    sign_for(ann, hand_over(ann, "truck", "warehouse", changing([listed(3, lost)])))
+    found: List<Line> = if turns_up { [listed(3, sound)] } else { [] }
+    sign_for(ann, deliver(ann, found))
     expect column(ann, 3, "condition.missing")[2] == "{not turns_up}"
     expect claim_for(ann, [3]).json_at("amount") == if turns_up { "0.00" } else { "100.00" }
   })
@@ -222,10 +214,11 @@ test "a missing item stays missing until it's listed" {
 test "a condition is carried over as a ruling corrected it" {
   with_server(() => {
     (ann, gouged) = (household(), marked(["severe scratch top"]))
-    expect pick_up(ann).status() == 201 and refuse_record(ann, 1).status() == 200
+    expect hand_over(ann, "old_home", "truck", in_full([old_desk, sound, sound])).status() == 201
+    expect refuse_record(ann, 1).status() == 200
     expect rule_on_record(ann, 1, [listed(1, gouged)]).status() == 200
-    pass_on(ann, "truck", "new_home", [])
-    expect column(ann, 2, "condition") == in_full([gouged, sound, sound])
+    sign_for(ann, hand_over(ann, "truck", "new_home", changing([])))
+    expect column(ann, 2, "condition") == as_shown([gouged, sound, sound])
     expect not ann.customer.get("{ann.path}/records/2").contains("ruled_condition")
     expect count_changes(ann, 1, 2) == 0
     expect claim_for(ann, [1]).json_at("amount") == "0.00"
@@ -235,8 +228,9 @@ test "a condition is carried over as a ruling corrected it" {
 test "a ruling doesn't change a record that has already carried the item over" {
   with_server(() => {
     (ann, is_signed_first) = (household(), each(false, true))
-    expect pick_up(ann).status() == 201 and refuse_record(ann, 1).status() == 200
-    expect record_changes(ann.crew, ann, "truck", "new_home", []).status() == 201
+    expect hand_over(ann, "old_home", "truck", in_full([old_desk, sound, sound])).status() == 201
+    expect refuse_record(ann, 1).status() == 200
+    expect hand_over(ann, "truck", "new_home", changing([])).status() == 201
     if is_signed_first { expect sign(ann, 2).status() == 200 }
     delivery = ann.customer.get("{ann.path}/records/2").body
 
@@ -251,37 +245,37 @@ test "a ruling doesn't change a record that has already carried the item over" {
 test "a claim uses the records as they stand, even after a late ruling on the pickup" {
   with_server(() => {
     (ann, gouged) = (household(), marked(["severe scratch top"]))
-    expect hand_over(ann, "old_home", "truck", desk: gouged).status() == 201
+    expect hand_over(ann, "old_home", "truck", in_full([gouged, sound, sound])).status() == 201
     expect refuse_record(ann, 1).status() == 200
-    pass_on(ann, "truck", "new_home", [])
+    sign_for(ann, hand_over(ann, "truck", "new_home", changing([])))
     expect rule_on_record(ann, 1, [listed(1, scratched)]).status() == 200
-    expect column(ann, 2, "condition") == in_full([gouged, sound, sound])
+    expect column(ann, 2, "condition") == as_shown([gouged, sound, sound])
     expect claim_for(ann, [1]).json_at("amount") == "450.00"
   })
 }
 
 test "conditions come from the latest record that wasn't withdrawn, even if it's unanswered" {
   with_server(() => {
-    (ann, cracked) = (signed_pickup(), marked(["severe crack front"]))
-    expect record_changes(ann.crew, ann, "truck", "warehouse", [listed(2, cracked)]).status() == 201
+    (ann, cracked) = (loaded(desk: old_desk), marked(["severe crack front"]))
+    expect hand_over(ann, "truck", "warehouse", changing([listed(2, cracked)])).status() == 201
     if each(false, true) {
       expect withdraw_record(ann, 2).status() == 200
-      pass_on(ann, "truck", "new_home", [])
-      expect column(ann, 3, "condition") == in_full([old_desk, sound, sound])
+      sign_for(ann, hand_over(ann, "truck", "new_home", changing([])))
+      expect column(ann, 3, "condition") == as_shown([old_desk, sound, sound])
     } else {
-      pass_on(ann, "warehouse", "new_home", [])
-      expect column(ann, 3, "condition") == in_full([old_desk, cracked, sound])
+      sign_for(ann, hand_over(ann, "warehouse", "new_home", changing([])))
+      expect column(ann, 3, "condition") == as_shown([old_desk, cracked, sound])
     }
   })
 }
 
 test "an adjuster can carry conditions over, and a ruling can correct them" {
   with_server(() => {
-    ann = signed_pickup()
-    expect record_changes(ann.adjuster, ann, "truck", "new_home", []).status() == 201
+    ann = loaded(desk: old_desk)
+    expect hand_over(ann, "truck", "new_home", changing([]), by: ann.adjuster).status() == 201
     expect refuse_record(ann, 2).status() == 200
     expect rule_on_record(ann, 2, [listed(3, lost)]).status() == 200
-    expect column(ann, 2, "condition") == in_full([old_desk, sound, sound])
+    expect column(ann, 2, "condition") == as_shown([old_desk, sound, sound])
     expect column(ann, 2, "carried_over") == ["true", "true", "true"]
     expect ann.customer.get("{ann.path}/records/2").json_at("items.2.ruled_condition.missing")
       == "true"
@@ -298,10 +292,11 @@ test "an item can have one mark for each kind and area, and no more" {
       marked([crack, "minor crack left"]),
       battered(57).replace("[", "[{severe_crack},"),
     ] {
-      expect record_changes(ann.crew, ann, "truck", "new_home", [listed(1, twice)]).status() == 400
+      expect hand_over(ann, "truck", "new_home", changing([listed(1, twice)])).status() == 400
     }
 
-    pass_on(ann, "truck", "new_home", [listed(1, battered(57).replace(minor_crack, severe_crack))])
+    worse = battered(57).replace(minor_crack, severe_crack)
+    sign_for(ann, hand_over(ann, "truck", "new_home", changing([listed(1, worse)])))
     expect claim_for(ann, [1]).json_at("amount") == "450.00"
   })
 }
@@ -310,58 +305,52 @@ test "a pickup has nothing to carry over" {
   with_server(() => {
     ann = household()
     all: List<Line> = [listed(1, old_desk), listed(2, sound), listed(3, sound)]
-    expect outcome(record_changes(ann.crew, ann, "old_home", "new_home", all))
-      == "400 no_such_handover"
-    expect outcome(record_changes(ann.crew, ann, "old_home", "truck", all))
-      == "400 nothing_to_carry"
-    expect pick_up(ann).int_at("number") == 1 and withdraw_record(ann, 1).status() == 200
-    expect outcome(record_changes(ann.crew, ann, "old_home", "truck", all))
-      == "400 nothing_to_carry"
-    expect pick_up(ann).int_at("number") == 2
-    expect outcome(record_changes(ann.crew, ann, "old_home", "truck", all)) == "409 wrong_place"
+    expect outcome(hand_over(ann, "old_home", "new_home", changing(all))) == "400 no_such_handover"
+    expect outcome(hand_over(ann, "old_home", "truck", changing(all))) == "400 nothing_to_carry"
+    expect hand_over(ann, "old_home", "truck", Items { lines: all }).int_at("number") == 1
+    expect withdraw_record(ann, 1).status() == 200
+    expect outcome(hand_over(ann, "old_home", "truck", changing(all))) == "400 nothing_to_carry"
+    expect hand_over(ann, "old_home", "truck", Items { lines: all }).int_at("number") == 2
+    expect outcome(hand_over(ann, "old_home", "truck", changing(all))) == "409 wrong_place"
     expect ann.customer.get("{ann.path}/records").int_at("items.size") == 2
 
     // This comes before `no_items`, `no_plan` and what's wrong with the list.
     bo = book_move("bo")
-    expect outcome(record_changes(bo.crew, bo, "old_home", "truck", all + all))
+    expect outcome(hand_over(bo, "old_home", "truck", changing(all + all)))
       == "400 nothing_to_carry"
   })
 }
 
 test "an item is only carried over on request, and the listed ones are still checked" {
   with_server(() => {
-    ann = signed_pickup()
-    only_desk = `"from":"truck","to":"new_home","items":[{"item":1,"condition":{}}]`
-    for flag in ["", `,"rest_unchanged":false`] {
-      expect outcome(ann.crew.post("{ann.path}/records", "\{{only_desk}{flag}}"))
-        == "400 item_left_out"
+    ann = loaded(desk: old_desk)
+    for rest_unchanged in [none, some(false)] {
+      only_desk = Items { lines: [listed(1, sound)], rest_unchanged }
+      expect outcome(hand_over(ann, "truck", "new_home", only_desk)) == "400 item_left_out"
     }
 
-    expect outcome(record_changes(ann.crew, ann, "truck", "new_home", [listed(9, sound)]))
+    expect outcome(hand_over(ann, "truck", "new_home", changing([listed(9, sound)])))
       == "400 unknown_item"
-    expect outcome(record_changes(ann.crew, ann, "truck", "new_home", [
-      listed(1, sound),
-      listed(1, sound),
-    ])) == "400 repeated_item"
-    expect outcome(record_changes(ann.customer, ann, "truck", "new_home", [])) == "403 wrong_role"
+    twice = changing([listed(1, sound), listed(1, sound)])
+    expect outcome(hand_over(ann, "truck", "new_home", twice)) == "400 repeated_item"
+    expect outcome(hand_over(ann, "truck", "new_home", changing([]), by: ann.customer))
+      == "403 wrong_role"
     expect ann.customer.get("{ann.path}/records").int_at("items.size") == 1
 
     // An item that's listed isn't carried over, even if it hasn't changed.
-    pass_on(ann, "truck", "new_home", [listed(1, old_desk)])
+    sign_for(ann, hand_over(ann, "truck", "new_home", changing([listed(1, old_desk)])))
     expect column(ann, 2, "carried_over") == ["false", "true", "true"]
   })
 }
 
 test "of two records that are made at once, the later carries over what the earlier says" {
   with_server(() => {
-    ann = signed_pickup()
-    made = simulate(
-      only: [],
-      () => tasks.map_index(2, i => record_changes(ann.crew, ann, "truck", "truck", [
-        listed(i + 2, lost),
-      ])),
-    )
+    ann = loaded(desk: old_desk)
+    made = simulate(only: [], () => tasks.map_index(2, i => {
+      hand_over(ann, "truck", "truck", changing([listed(i + 2, lost)]))
+    }))
+
     expect made.map(reply => reply.int_at("number")).sorted() == [2, 3]
-    expect column(ann, 3, "condition") == in_full([old_desk, lost, lost])
+    expect column(ann, 3, "condition") == as_shown([old_desk, lost, lost])
   })
 }

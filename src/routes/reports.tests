@@ -1,8 +1,8 @@
 import tasks
 import server/scenarios { day, wait }
 import /src/scenes {
-  claim_for, delivered_move, enroll, find_on, lost, marked, marks_of, move_of, office, outcome,
-  record_as, refuse_record, report_as, report_on, rule_on_record, sign, sound, with_report_days,
+  claim_for, delivered_move, enroll, find_on, hand_over, in_full, lost, marked, marks_of, move_of,
+  office, outcome, refuse_record, report_on, rule_on_record, sign, sound, with_report_days,
   with_server,
 }
 
@@ -34,11 +34,11 @@ test "a report's refusals come in order" {
     expect report_on(ann, 1, []).status() == 400
     expect report_on(ann, 1, ["minor crack top", "severe crack top"]).status() == 400
     expect outcome(report_on(ann, 3, crack)) == "400 unknown_item"
-    expect record_as(ann.crew, ann, "old_home", "truck", [sound, sound]).status() == 201
+    expect hand_over(ann, "old_home", "truck", in_full([sound, sound])).status() == 201
     expect outcome(report_on(ann, 1, crack)) == "409 not_delivered"
 
     cracked = marked(["severe crack top"])
-    expect record_as(ann.crew, ann, "truck", "new_home", [lost, cracked]).status() == 201
+    expect hand_over(ann, "truck", "new_home", in_full([lost, cracked])).status() == 201
     for record in [2, 1] {
       expect outcome(report_on(ann, 1, crack)) == "409 record_open"
       expect sign(ann, record).status() == 200
@@ -61,8 +61,8 @@ test "the days to report start when the later record is settled" {
   with_server(() => {
     ann = move_of([("Chair", 900), ("Chair", 900)], with_report_days(3))
     (signed, ruled) = each((1, 2), (2, 1))
-    expect record_as(ann.crew, ann, "old_home", "truck", [sound, sound]).status() == 201
-    expect record_as(ann.crew, ann, "truck", "new_home", [sound, sound]).status() == 201
+    expect hand_over(ann, "old_home", "truck", in_full([sound, sound])).status() == 201
+    expect hand_over(ann, "truck", "new_home", in_full([sound, sound])).status() == 201
     expect sign(ann, signed).status() == 200
     expect refuse_record(ann, ruled).status() == 200
     expect outcome(report_on(ann, 1, ["severe crack back"])) == "409 record_open"
@@ -111,9 +111,9 @@ test "only the customer reports, and only those who may read claims read reports
       }
     }
 
-    expect report_as(bo, ann, 2, ["minor dent top"]).status() == 404
+    expect report_on(ann, 2, ["minor dent top"], by: bo).status() == 404
     for other in [ann.crew, ann.adjuster, office()] {
-      expect outcome(report_as(other, ann, 2, ["minor dent top"])) == "403 wrong_role"
+      expect outcome(report_on(ann, 2, ["minor dent top"], by: other)) == "403 wrong_role"
     }
   })
 }

@@ -1,9 +1,9 @@
 import tasks
 import server/scenarios { day, kill, start, wait }
 import /src/scenes {
-  book_move, choose, claim_for, declare, enroll, figures, hand_over, household, list_item, listed,
-  loaded, lost, move_of, office, outcome, pass_on, record_as, record_changes, refuse_record,
-  released_value, rule_on_record, scratched, sign, sound, with_server, withdraw_as, withdraw_record,
+  book_move, changing, choose, claim_for, declare, enroll, figures, hand_over, household, in_full,
+  list_item, listed, loaded, lost, move_of, office, outcome, refuse_record, released_value,
+  rule_on_record, scratched, sign, sign_for, sound, with_server, withdraw_record,
 }
 
 with scenarios
@@ -47,7 +47,7 @@ test "a refusal doesn't hold up the truck, and stays on file if the customer sig
 test "the crew corrects a refused record by withdrawing it and making another" {
   with_server(() => {
     ann = household()
-    expect hand_over(ann, "old_home", "truck", desk: scratched).status() == 201
+    expect hand_over(ann, "old_home", "truck", in_full([scratched, sound, sound])).status() == 201
     expect refuse_record(ann, 1).status() == 200
     expect withdraw_record(ann, 1).text_at("status") == "withdrawn"
     expect hand_over(ann, "old_home", "truck").int_at("number") == 2
@@ -62,12 +62,12 @@ test "the crew corrects a refused record by withdrawing it and making another" {
 test "a pickup that was refused over a forgotten lamp is withdrawn, and made again with it" {
   with_server(() => {
     ann = move_of([("Desk", 900)])
-    expect record_as(ann.crew, ann, "old_home", "truck", [sound]).status() == 201
+    expect hand_over(ann, "old_home", "truck", in_full([sound])).status() == 201
     expect refuse_record(ann, 1).status() == 200
     expect withdraw_record(ann, 1).status() == 200
     expect list_item(ann, "Lamp").status() == 201
     expect declare(ann, 2, 100).status() == 204
-    expect record_as(ann.crew, ann, "old_home", "truck", [sound, sound]).status() == 201
+    expect hand_over(ann, "old_home", "truck", in_full([sound, sound])).status() == 201
   })
 }
 
@@ -92,13 +92,13 @@ test "a crew that has lost an item can't write it out of the move by withdrawing
   with_server(() => {
     ann = household()
     expect hand_over(ann, "old_home", "truck").status() == 201
-    expect hand_over(ann, "truck", "new_home", television: lost).status() == 201
+    expect hand_over(ann, "truck", "new_home", in_full([sound, lost, sound])).status() == 201
     for record in [2, 1] { expect withdraw_record(ann, record).status() == 200 }
     expect outcome(ann.crew.delete("{ann.path}/items/2")) == "409 item_recorded"
 
     // They can say that they never had it, but an adjuster can overrule that.
-    expect hand_over(ann, "old_home", "truck", television: lost).status() == 201
-    expect hand_over(ann, "truck", "new_home", television: lost).status() == 201
+    expect hand_over(ann, "old_home", "truck", in_full([sound, lost, sound])).status() == 201
+    expect hand_over(ann, "truck", "new_home", in_full([sound, lost, sound])).status() == 201
     expect refuse_record(ann, 3).status() == 200
     expect rule_on_record(ann, 3, [listed(2, sound)]).status() == 200
     expect sign(ann, 4).status() == 200
@@ -123,10 +123,10 @@ test "of a countersignature and a withdrawal that race, only one is saved" {
 test "an adjuster records a load that the crew never delivered, and the crew can't withdraw that" {
   with_server(() => {
     (ann, al) = (move_of([("Desk", 900), ("Sofa", 2_000)]), enroll("al", "adjuster"))
-    expect record_as(ann.crew, ann, "old_home", "truck", [sound, sound]).status() == 201
+    expect hand_over(ann, "old_home", "truck", in_full([sound, sound])).status() == 201
     expect sign(ann, 1).status() == 200
 
-    recorded = record_as(al.client, ann, "truck", "new_home", [lost, lost])
+    recorded = hand_over(ann, "truck", "new_home", in_full([lost, lost]), by: al.client)
     expect outcome(recorded) == "201"
     expect recorded.text_at("recorded.by") == al.id
     expect outcome(withdraw_record(ann, 2)) == "403 wrong_role"
@@ -138,10 +138,11 @@ test "an adjuster records a load that the crew never delivered, and the crew can
 test "of the records that nobody disputes, an adjuster withdraws only an adjuster's" {
   with_server(() => {
     ann = move_of([("Desk", 900)])
-    expect record_as(ann.crew, ann, "old_home", "truck", [sound]).status() == 201
-    expect outcome(withdraw_as(ann.adjuster, ann, 1)) == "403 wrong_role"
-    expect outcome(record_as(ann.adjuster, ann, "truck", "warehouse", [sound])) == "201"
-    expect outcome(withdraw_as(ann.adjuster, ann, 2)) == "200"
+    expect hand_over(ann, "old_home", "truck", in_full([sound])).status() == 201
+    expect outcome(withdraw_record(ann, 1, by: ann.adjuster)) == "403 wrong_role"
+    expect outcome(hand_over(ann, "truck", "warehouse", in_full([sound]), by: ann.adjuster))
+      == "201"
+    expect outcome(withdraw_record(ann, 2, by: ann.adjuster)) == "200"
     expect ann.customer.get(ann.path).text_at("place") == "truck"
   })
 }
@@ -149,22 +150,22 @@ test "of the records that nobody disputes, an adjuster withdraws only an adjuste
 test "an adjuster withdraws a disputed delivery that never happened, and a later loss is paid" {
   with_server(() => {
     (ann, al, is_refused) = (loaded(), enroll("al", "adjuster"), each(true, false))
-    expect record_changes(ann.crew, ann, "truck", "new_home", []).status() == 201
-    expect outcome(withdraw_as(al.client, ann, 2)) == "403 wrong_role"
+    expect hand_over(ann, "truck", "new_home", changing([])).status() == 201
+    expect outcome(withdraw_record(ann, 2, by: al.client)) == "403 wrong_role"
     if is_refused {
       expect refuse_record(ann, 2).status() == 200
     } else {
       wait(day * 7 - 1m)
-      expect outcome(withdraw_as(al.client, ann, 2)) == "403 wrong_role"
+      expect outcome(withdraw_record(ann, 2, by: al.client)) == "403 wrong_role"
       wait(1m)
     }
 
     expect outcome(withdraw_record(ann, 2)) == "409 record_disputed"
     for other in [ann.customer, office()] {
-      expect outcome(withdraw_as(other, ann, 2)) == "403 wrong_role"
+      expect outcome(withdraw_record(ann, 2, by: other)) == "403 wrong_role"
     }
 
-    expect outcome(withdraw_as(al.client, ann, 2)) == "200"
+    expect outcome(withdraw_record(ann, 2, by: al.client)) == "200"
     for _ in 0..2 {
       shown = ann.customer.get("{ann.path}/records/2")
       expect shown.text_at("status") == "withdrawn"
@@ -177,7 +178,7 @@ test "an adjuster withdraws a disputed delivery that never happened, and a later
       start([])
     }
 
-    pass_on(ann, "truck", "new_home", [listed(2, lost)])
+    sign_for(ann, hand_over(ann, "truck", "new_home", changing([listed(2, lost)])))
     expect figures(claim_for(ann, [2])) == "1200.00 - 250.00 = 950.00"
     kill()
     start([])
@@ -188,11 +189,11 @@ test "an adjuster withdraws a disputed delivery that never happened, and a later
 test "an adjuster withdraws a disputed record only if it's the latest that stands" {
   with_server(() => {
     ann = loaded()
-    expect record_changes(ann.crew, ann, "truck", "warehouse", []).status() == 201
+    expect hand_over(ann, "truck", "warehouse", changing([])).status() == 201
     expect refuse_record(ann, 2).status() == 200
-    pass_on(ann, "warehouse", "new_home", [])
-    expect outcome(withdraw_as(ann.adjuster, ann, 2)) == "409 not_latest"
-    expect outcome(withdraw_as(ann.adjuster, ann, 3)) == "403 wrong_role"
+    sign_for(ann, hand_over(ann, "warehouse", "new_home", changing([])))
+    expect outcome(withdraw_record(ann, 2, by: ann.adjuster)) == "409 not_latest"
+    expect outcome(withdraw_record(ann, 3, by: ann.adjuster)) == "403 wrong_role"
   })
 }
 
@@ -200,33 +201,33 @@ test "nobody withdraws a disputed pickup once the goods have moved on" {
   with_server(() => {
     (ann, is_crews) = (household(), each(true, false))
     (author, other) = if is_crews { (ann.crew, ann.adjuster) } else { (ann.adjuster, ann.crew) }
-    expect record_as(author, ann, "old_home", "truck", [sound, sound, sound]).status() == 201
+    expect hand_over(ann, "old_home", "truck", by: author).status() == 201
     expect refuse_record(ann, 1).status() == 200
-    expect record_changes(ann.crew, ann, "truck", "warehouse", []).status() == 201
+    expect hand_over(ann, "truck", "warehouse", changing([])).status() == 201
     expect withdraw_record(ann, 2).status() == 200
-    expect outcome(withdraw_as(other, ann, 1)) == "403 wrong_role"
-    expect outcome(withdraw_as(author, ann, 1)) == "409 record_disputed"
+    expect outcome(withdraw_record(ann, 1, by: other)) == "403 wrong_role"
+    expect outcome(withdraw_record(ann, 1, by: author)) == "409 record_disputed"
   })
 }
 
 test "an adjuster's disputed delivery is withdrawn by an adjuster, and not by the crew" {
   with_server(() => {
     ann = loaded()
-    expect record_changes(ann.adjuster, ann, "truck", "new_home", []).status() == 201
+    expect hand_over(ann, "truck", "new_home", changing([]), by: ann.adjuster).status() == 201
     expect refuse_record(ann, 2).status() == 200
     expect outcome(withdraw_record(ann, 2)) == "403 wrong_role"
-    expect outcome(withdraw_as(ann.adjuster, ann, 2)) == "200"
+    expect outcome(withdraw_record(ann, 2, by: ann.adjuster)) == "200"
   })
 }
 
 test "a record that's been closed is no longer disputed, however old it is" {
   with_server(() => {
     ann = loaded()
-    expect record_changes(ann.crew, ann, "truck", "new_home", []).status() == 201
+    expect hand_over(ann, "truck", "new_home", changing([])).status() == 201
     expect refuse_record(ann, 2).status() == 200
     expect (if each(true, false) { sign(ann, 2) } else { rule_on_record(ann, 2) }).status() == 200
     wait(day * 8)
-    expect outcome(withdraw_as(ann.adjuster, ann, 2)) == "403 wrong_role"
+    expect outcome(withdraw_record(ann, 2, by: ann.adjuster)) == "403 wrong_role"
     expect outcome(withdraw_record(ann, 2)) == "409 record_closed"
   })
 }
@@ -234,10 +235,10 @@ test "a record that's been closed is no longer disputed, however old it is" {
 test "of a late countersignature and an adjuster's withdrawal that race, only one is saved" {
   with_server(() => {
     ann = loaded()
-    expect record_changes(ann.crew, ann, "truck", "new_home", []).status() == 201
+    expect hand_over(ann, "truck", "new_home", changing([])).status() == 201
     expect refuse_record(ann, 2).status() == 200
     outcomes = simulate(only: [], () => tasks.map_index(2, i => {
-      outcome(if i == 0 { sign(ann, 2) } else { withdraw_as(ann.adjuster, ann, 2) })
+      outcome(if i == 0 { sign(ann, 2) } else { withdraw_record(ann, 2, by: ann.adjuster) })
     }))
 
     expect outcomes == match ann.customer.get("{ann.path}/records/2").text_at("status") {
