@@ -1,10 +1,10 @@
 import tasks
 import server/scenarios { power_loss, start }
 import /src/scenes {
-  approve_claim, Booking, claim_for, delivered_move, deny_claim, figures, find_on, hand_over,
-  household, in_full, listed, lost, marked, move_of, outcome, pick_up_and_deliver, refuse_record,
-  released_value, report_on, rule_on_record, scratched, sign, sound, uphold, with_server,
-  withdraw_record,
+  approve_claim, Booking, changing, claim_for, delivered_move, deny_claim, figures, find_on,
+  hand_over, household, in_full, listed, lost, marked, move_of, outcome, pick_up_and_deliver,
+  refuse_record, released_value, report_on, rule_on_record, scratched, sign, sign_for, sound,
+  uphold, with_server, withdraw_record,
 }
 
 with scenarios
@@ -107,6 +107,16 @@ test "an item that was ruined at pickup earns nothing, but a lesser mark takes n
     expect figures(claim_for(ann, [1, 2, 3])) == "900.00 - 250.00 = 650.00"
     shown = ann.customer.get("{ann.path}/claims/1")
     expect [0, 1, 2].map(i => shown.json_at("items.{i}.amount")) == ["0.00", "0.00", "900.00"]
+  })
+}
+
+test "an item that's missing at pickup has no cover, even if it's loaded later" {
+  with_server(() => {
+    ann = household()
+    sign_for(ann, hand_over(ann, "old_home", "truck", in_full([sound, lost, sound])))
+    sign_for(ann, hand_over(ann, "truck", "warehouse", changing([listed(2, sound)])))
+    sign_for(ann, hand_over(ann, "warehouse", "new_home", changing([listed(2, lost)])))
+    expect claim_for(ann, [2]).json_at("amount") == "0.00"
   })
 }
 

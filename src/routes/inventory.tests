@@ -1,7 +1,8 @@
-import server/scenarios { kill, start }
+import server/scenarios { kill, start, wait }
 import /src/scenes {
-  book_move, choose, declare, full_value, furniture, hand_over, in_full, list_item, lost, move_of,
-  offer_plan, office, outcome, released_value, sound, with_server, withdraw_record,
+  book_move, Booking, choose, declare, full_value, furniture, hand_over, household, in_full,
+  list_item, lost, move_of, offer_plan, office, outcome, released_value, sound, with_server,
+  withdraw_record,
 }
 
 with scenarios
@@ -15,6 +16,21 @@ test "the crew lists items, and a number is never given out twice" {
     expect ann.crew.delete("{ann.path}/items/3").status() == 404
     expect ann.crew.post("{ann.path}/items", furniture).int_at("items.0.item") == 4
     expect ann.customer.get("{ann.path}/items").int_at("items.size") == 5
+  })
+}
+
+test "a retry under an idempotency key is safe for a day only" {
+  with_server(() => {
+    ann = household()
+    retrying = Booking { ..ann, crew: ann.crew.with_header("idempotency-key", "k") }
+    first = list_item(retrying, "Rug")
+    wait(1h)
+    again = list_item(retrying, "Rug")
+    expect again.status() == 201 and again.body == first.body
+    expect ann.crew.get("{ann.path}/items").int_at("items.size") == 4
+
+    wait(24h)
+    expect list_item(retrying, "Rug").int_at("items.0.item") == 5
   })
 }
 
@@ -59,7 +75,7 @@ test "a customer declares values, all or none" {
 }
 
 // Records the move's one item as picked up and then lost, and withdraws both records.
-fn lose_and_withdraw(booking: scenes.Booking, lost_at: Str) {
+fn lose_and_withdraw(booking: Booking, lost_at: Str) {
   expect hand_over(booking, "old_home", "truck", in_full([sound])).status() == 201
   expect hand_over(booking, "truck", lost_at, in_full([lost])).status() == 201
   for record in [2, 1] { expect withdraw_record(booking, record).status() == 200 }

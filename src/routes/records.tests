@@ -1,10 +1,10 @@
 import tasks
 import server/scenarios { kill, start }
 import /src/scenes {
-  battered, book_move, Booking, changing, choose, claim_for, crack, figures, full_value, furniture,
-  hand_over, household, in_full, Items, Line, listed, loaded, lost, marked, marks_of, outcome,
-  refuse_record, released_value, rule_on_record, scratched, sign, sign_for, sound, with_server,
-  withdraw_record,
+  battered, book_move, Booking, changing, choose, claim_for, crack, declare, figures, full_value,
+  furniture, hand_over, household, in_full, Items, Line, list_item, listed, loaded, lost, marked,
+  marks_of, outcome, refuse_record, released_value, rule_on_record, scratched, sign, sign_for,
+  sound, with_server, withdraw_record,
 }
 
 with scenarios
@@ -88,6 +88,27 @@ test "two records are compared item by item" {
       == `[{"kind":"scratch","area":"top","was":null,"now":"minor"}]`
     expect changes.json_at("items.1.change") == `{"was_missing":false,"is_missing":true,"marks":[]}`
     expect ann.customer.get("{ann.path}/changes?from=1&to=3").status() == 404
+  })
+}
+
+test "a withdrawn record is compared, in either order, on the items that both records have" {
+  with_server(() => {
+    ann = household()
+    expect hand_over(ann, "old_home", "truck", in_full([marked([crack]), sound, sound])).status()
+      == 201
+    expect withdraw_record(ann, 1).status() == 200
+    expect list_item(ann, "Rug").status() == 201 and declare(ann, 4, 300).status() == 204
+    with_rug = in_full([sound, sound, sound, marked(["minor dent top"])])
+    sign_for(ann, hand_over(ann, "old_home", "truck", with_rug))
+
+    for (between, mark) in [
+      ("from=1&to=2", `[{"kind":"crack","area":"left","was":"severe","now":null}]`),
+      ("from=2&to=1", `[{"kind":"crack","area":"left","was":null,"now":"severe"}]`),
+    ] {
+      changes = ann.customer.get("{ann.path}/changes?{between}")
+      expect changes.int_at("items.size") == 1 and changes.int_at("items.0.item") == 1
+      expect changes.json_at("items.0.change.marks") == mark
+    }
   })
 }
 
@@ -211,6 +232,32 @@ test "a missing item stays missing until it's listed" {
   })
 }
 
+test "an item that goes missing and turns up has only the marks that it's then listed with" {
+  with_server(() => {
+    ann = loaded()
+    sign_for(ann, hand_over(ann, "truck", "truck", changing([listed(1, marked([crack]))])))
+    sign_for(ann, hand_over(ann, "truck", "warehouse", changing([listed(1, lost)])))
+    sign_for(ann, deliver(ann, [listed(1, sound)]))
+    expect claim_for(ann, [1]).json_at("amount") == "0.00"
+  })
+}
+
+test "a remark has at most 200 characters, and leaving one off is no change" {
+  with_server(() => {
+    ann = household()
+    too_long = json.object().put("remark", "é".repeat(201)).finish()
+    expect hand_over(ann, "old_home", "truck", in_full([too_long, sound, sound])).status() == 400
+
+    longest = json.object().raw("marks", marks_of([crack])).put("remark", "é".repeat(200)).finish()
+    sign_for(ann, hand_over(ann, "old_home", "truck", in_full([longest, sound, sound])))
+    expect hand_over(ann, "truck", "new_home", changing([listed(1, marked([crack]))])).status()
+      == 201
+    expect column(ann, 2, "condition.remark")[0] == `""`
+    expect column(ann, 2, "carried_over")[0] == "false"
+    expect count_changes(ann, 1, 2) == 0
+  })
+}
+
 test "a condition is carried over as a ruling corrected it" {
   with_server(() => {
     (ann, gouged) = (household(), marked(["severe scratch top"]))
@@ -251,6 +298,21 @@ test "a claim uses the records as they stand, even after a late ruling on the pi
     expect rule_on_record(ann, 1, [listed(1, scratched)]).status() == 200
     expect column(ann, 2, "condition") == as_shown([gouged, sound, sound])
     expect claim_for(ann, [1]).json_at("amount") == "450.00"
+  })
+}
+
+test "a late ruling on the way doesn't reach a delivery that carried the item over" {
+  with_server(() => {
+    ann = loaded()
+    expect hand_over(ann, "truck", "warehouse", changing([])).status() == 201
+    expect refuse_record(ann, 2).status() == 200
+    sign_for(ann, deliver(ann, []))
+    expect rule_on_record(ann, 2, [listed(2, lost)]).status() == 200
+
+    changes = ann.customer.get("{ann.path}/changes?from=2&to=3")
+    expect changes.int_at("items.size") == 1 and changes.int_at("items.0.item") == 2
+    expect changes.json_at("items.0.change") == `{"was_missing":true,"is_missing":false,"marks":[]}`
+    expect claim_for(ann, [2]).json_at("amount") == "0.00"
   })
 }
 

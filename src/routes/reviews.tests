@@ -1,7 +1,8 @@
 import tasks
 import server/scenarios
 import /src/scenes {
-  approve_claim, claim_for, delivered_move, deny_claim, figures, office, outcome, with_server,
+  approve_claim, changing, claim_for, delivered_move, deny_claim, figures, hand_over, listed,
+  loaded, lost, office, outcome, sign_for, with_server,
 }
 
 with scenarios
@@ -34,6 +35,21 @@ test "a denied claim uses none of the deductible, and its items can be claimed a
     expect figures(deny_claim(ann, 1)) == "340.00 - 0.00 = 0.00"
     expect ann.customer.get("{ann.path}/claims/1").text_at("reason") == "We found the lamp."
     expect figures(claim_for(ann, [2])) == "240.00 - 240.00 = 0.00"
+  })
+}
+
+test "a pending claim's payout rises when another claim is approved first" {
+  with_server(() => {
+    ann = loaded()
+    sign_for(ann, hand_over(ann, "truck", "new_home", changing([listed(2, lost), listed(3, lost)])))
+    for item in [3, 2] { expect claim_for(ann, [item]).status() == 201 }
+    both = ann.customer.get("{ann.path}/claims")
+    expect [0, 1].map(i => both.json_at("items.{i}.payout")) == ["0.00", "950.00"]
+
+    expect approve_claim(ann, 2).json_at("payout") == "950.00"
+    first = ann.customer.get("{ann.path}/claims/1")
+    expect first.text_at("status") == "pending" and first.json_at("payout") == "100.00"
+    expect ann.adjuster.get("/reviews").json_at("items.0.claims.0.payout") == "100.00"
   })
 }
 

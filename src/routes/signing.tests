@@ -1,5 +1,5 @@
 import tasks
-import server/scenarios { day, kill, start, wait }
+import server/scenarios { anonymous, day, kill, start, wait }
 import /src/scenes {
   book_move, changing, choose, claim_for, declare, enroll, figures, hand_over, household, in_full,
   list_item, listed, loaded, lost, move_of, office, outcome, refuse_record, released_value,
@@ -41,6 +41,18 @@ test "a refusal doesn't hold up the truck, and stays on file if the customer sig
     signed = sign(ann, 1)
     expect signed.text_at("status") == "countersigned"
     expect signed.text_at("refusal.reason") == "That's not how it was."
+  })
+}
+
+test "the token is checked first, then the body, the role, and what the path names" {
+  with_server(() => {
+    (ann, bo) = (loaded(), enroll("bo", "customer").client)
+    (path, reason, stray) =
+      ("{ann.path}/records/1/refusal", `{"reason":"No."}`, `{"reason":"No.","x":1}`)
+    expect anonymous().post(path, stray).status() == 401
+    expect outcome(bo.post(path, stray)) == "400 unknown_name"
+    expect outcome(bo.post(path, reason)) == "404 not_found"
+    expect outcome(ann.crew.post("{ann.path}/records/9/refusal", reason)) == "403 wrong_role"
   })
 }
 
