@@ -86,7 +86,8 @@ test "a ledger agrees with a plain list of claims" (deductible: Cents, steps: Li
   }
 }
 
-// The rule's tests are here and not in state.tests, since only this module can forge a ledger.
+// The rule's tests are here and not in rules/claims.tests, since only this module can forge a
+// ledger.
 const paid_once_rule =
   "a new claim has no item that's pending, and takes off what was already allowed"
 
