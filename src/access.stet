@@ -90,19 +90,42 @@ pub fn Viewer.permit(self, action: Action) {
   }
 }
 
-pub fn Viewer.permit_withdrawal(self, record: Record, journey: Journey, now: Moment) {
-  spec is_disputed = record.refusal is not none or record.recorded.at + 24h * 7 <= now
+// Who may withdraw a record, and every refusal of a withdrawal, in order.
+pub fn Viewer.check_can_withdraw(
+  self,
+  record: Record,
+  number: RecordNumber,
+  journey: Journey,
+  now: Moment,
+) {
+  spec is_refused_or_overdue = record.refusal is not none or record.recorded.at + 24h * 7 <= now
   claim succeeds
     == (record.closing is none
-      and ((@role is :adjuster and is_disputed and record.from is not :old_home)
-        or (@role == record.author_role and not (is_disputed and journey.has_moved_on))))
+      and ((@role is :adjuster and is_refused_or_overdue and record.from is not :old_home)
+        or (@role == record.author_role and not (is_refused_or_overdue and journey.has_moved_on)))
+      and journey.stops.last()?.record == number)
 
-  if @role is :adjuster and record.is_disputed_after_pickup(now) { return }
-  if @role != record.author_role {
+  // A disputed handover may never have happened, and no ruling could put that right. So an adjuster
+  // may withdraw its record, whoever made it, unless it's the pickup.
+  settles_dispute = @role is :adjuster and record.is_disputed(now) and record.from is not :old_home
+  if @role != record.author_role and not settles_dispute {
     fail error.forbidden("Only the role that made a record can withdraw it.", code: "wrong_role")
   }
 
-  record.check_author_can_withdraw(journey, now)
+  record.check_open()
+
+  // Otherwise a record's author could keep the dispute from the adjusters.
+  if record.is_disputed(now) and journey.has_moved_on and not settles_dispute {
+    fail error.conflict(
+      "The record is disputed and the goods have moved on, so it can't be withdrawn.",
+      code: "record_disputed",
+    )
+  }
+
+  // Taking out an earlier record would leave a gap in the journey.
+  if journey.latest_record() != number {
+    fail error.conflict("Only the latest handover's record can be withdrawn.", code: "not_latest")
+  }
 }
 
 // The customer whose moves are all that the viewer may see. It's none for staff, who see every

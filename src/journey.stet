@@ -29,6 +29,9 @@ pub data Journey { stops: List<Stop>, records_made: Size, has_moved_on: Bool }
 // Where the goods are now.
 pub fn Journey.place(self) -> Place { @stops.last()?.place else :old_home }
 
+// The latest record that wasn't withdrawn.
+pub fn Journey.latest_record(self) -> RecordNumber? { @stops.last()?.record }
+
 // Returns the numbers of the pickup's and the delivery's records.
 pub fn Journey.ends(self) -> (RecordNumber, RecordNumber) {
   if @place() is not :new_home {
@@ -52,15 +55,8 @@ pub fn Journey.check_handover(self, from: Place, to: Place) {
 
 // The record that the next handover can carry conditions over from, answered or not.
 pub fn Journey.record_to_carry(self) -> RecordNumber {
-  @stops.last()?.record
+  @latest_record()
     else fail error.bad_request("A pickup has no record to carry from.", code: "nothing_to_carry")
-}
-
-// Taking out an earlier record would leave a gap in the journey.
-pub fn Journey.check_is_latest(self, record: RecordNumber) {
-  if @stops.last()?.record != record {
-    fail error.conflict("Only the latest handover's record can be withdrawn.", code: "not_latest")
-  }
 }
 
 // Withdrawing the pickup's record reopens the inventory.

@@ -118,8 +118,17 @@ pub fn Record.refuse(edit self, refusal: Statement) {
   @refusal = refusal
 }
 
-// When an adjuster may step in, which is once the customer has refused or has had time to answer.
-// It's none for a closed record.
+// An open record is disputed once the customer has refused it, or has had time to answer. A closed
+// one never is.
+pub fn Record.is_disputed(self, now: Moment) -> Bool {
+  // So every record in the list of disputes is one.
+  claim if @disputed_from() is some(from) and from <= now { result }
+
+  // A refusal's date isn't compared, so that it still counts if the clock is set back.
+  @closing is none and (@refusal is not none or @answer_due() <= now)
+}
+
+// When the dispute began, or will if there's no answer. It's none for a closed record.
 pub fn Record.disputed_from(self) -> Moment? {
   // Whatever the customer does, an open record comes before the adjusters within a week.
   claim if @closing is none { result is some(from) and from <= @recorded.at + 24h * 7 }
@@ -129,8 +138,6 @@ pub fn Record.disputed_from(self) -> Moment? {
 }
 
 fn Record.answer_due(self) -> Moment { @recorded.at + time_to_answer }
-
-fn Record.is_disputed(self, now: Moment) -> Bool { @refusal is not none or @answer_due() <= now }
 
 // `may_drop` has the items that the adjuster means to take marks off.
 pub fn Record.rule_on(
@@ -219,24 +226,8 @@ spec fn Record.has_marks_kept(
   }
 }
 
-// The handover may never have happened, and no ruling could put that right.
-pub fn Record.is_disputed_after_pickup(self, now: Moment) -> Bool {
-  @closing is none and @is_disputed(now) and @from is not :old_home
-}
-
-// Once the goods have moved on, a dispute is for an adjuster to settle, and not the record's
-// author.
-pub fn Record.check_author_can_withdraw(self, journey: Journey, now: Moment) {
-  @check_open()
-  if journey.has_moved_on and @is_disputed(now) {
-    fail error.conflict(
-      "The record is disputed and the goods have moved on, so it can't be withdrawn.",
-      code: "record_disputed",
-    )
-  }
-}
-
 // This is how a record is taken back: it stays on file, and another can be made in its place.
+// `Viewer.check_can_withdraw` says who may do it, and when.
 pub fn Record.withdraw(edit self, withdrawal: Statement) {
   claim succeeds == (old @closing is none)
   claim if succeeds { @closing == :withdrawn(withdrawal) }
@@ -247,7 +238,7 @@ pub fn Record.withdraw(edit self, withdrawal: Statement) {
   @closing = :withdrawn(withdrawal)
 }
 
-fn Record.check_open(self) {
+pub fn Record.check_open(self) {
   if @closing is not none {
     fail error.conflict("The record is {@status()}, and can't change.", code: "record_closed")
   }

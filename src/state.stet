@@ -205,11 +205,11 @@ pub State is saved_state.Stored {
     )
     proved require kept_only_latest_is_withdrawn
 
-    kept_disputes_stand = tx.keeps_rule(
+    kept_only_adjuster_withdraws_dispute = tx.keeps_rule(
       "once the goods have moved on, only an adjuster withdraws a disputed record, and no pickup",
-      disputes_stand(before, after, tx),
+      only_adjuster_withdraws_dispute(before, after, tx),
     )
-    proved require kept_disputes_stand
+    proved require kept_only_adjuster_withdraws_dispute
 
     kept_records_list_inventory = tx.keeps_rule(
       "a record lists the move's items, as they were declared",

@@ -60,10 +60,8 @@ fn withdraw(
     viewer = access.writer_for(tx)
     file = viewer.open(state, id, :record_handover)
     var record = file.record(state, number)
-    journey = file.journey(state)
-    viewer.permit_withdrawal(record, journey, tx.now)
+    viewer.check_can_withdraw(record, number, file.journey(state), tx.now)
     record.withdraw(access.signature(tx).because(why.reason))
-    journey.check_is_latest(number)
     file.save_record(edit state, number, record)
     http.json_of(200, summary(number, record))
   })

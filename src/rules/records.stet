@@ -51,14 +51,16 @@ inline fn ruled_by_adjuster(before: State, after: State, tx: Tx) -> Bool {
         and ruling.by == tx.user_id
         and ruling.at == tx.now
         and was is some(earlier)
-        and is_disputed(contents(earlier), tx.now)
+        and is_refused_or_overdue(contents(earlier), tx.now)
     } else {
       true
     }
   })
 }
 
-fn is_disputed(record: Record, now: Moment) -> Bool {
+// This is what makes an open record disputed. It leaves out whether the record is open, since the
+// rules also ask it of one that's just been withdrawn.
+fn is_refused_or_overdue(record: Record, now: Moment) -> Bool {
   record.refusal is not none or record.recorded.at + 24h * 7 <= now
 }
 
@@ -85,7 +87,9 @@ inline fn withdrawn_by_right_role(before: State, after: State, tx: Tx) -> Bool {
 }
 
 fn adjuster_settles(record: Record, tx: Tx) -> Bool {
-  tx.role == Role.adjuster.number and is_disputed(record, tx.now) and record.from is not :old_home
+  tx.role == Role.adjuster.number
+    and is_refused_or_overdue(record, tx.now)
+    and record.from is not :old_home
 }
 
 // A claim is valued from the pickup's copy of an item, so this ties it to what was declared.
@@ -186,11 +190,11 @@ fn State.has_no_leg_after(self, id: Text, number: Int) -> Bool {
 
 // Otherwise the crew could keep it from the adjusters, and the customer might never be able to
 // claim.
-inline fn disputes_stand(before: State, after: State, tx: Tx) -> Bool {
+inline fn only_adjuster_withdraws_dispute(before: State, after: State, tx: Tx) -> Bool {
   after.records.all_changes(before.records, ((id, _), _, now) => {
     now is not some(stored)
       or contents(stored).closing is not some(:withdrawn(_))
-      or not is_disputed(contents(stored), tx.now)
+      or not is_refused_or_overdue(contents(stored), tx.now)
       or adjuster_settles(contents(stored), tx)
       or not before.has_moved_on(id)
   })
