@@ -4,11 +4,12 @@ import format
 import json { Json }
 import server/http { Created, Reply, Request, Response, SignedIn }
 import server/verbs { Verbs }
-import /src/access { MoveFile, Viewer }
+import /src/access { Viewer }
 import /src/condition { Difference }
 import /src/item { ItemNumber }
 import /src/ledger { ClaimNumber, Ledger, Split }
 import /src/move { max_items }
+import /src/move_file { MoveFile }
 import /src/person { Signature }
 import /src/state { database, keeps_decisions, keeps_filings, State, value_between }
 import /src/terms { Money }

@@ -4,9 +4,10 @@ import json { Json }
 import server/http { Created, Reply, Request, Response, SignedIn }
 import server/private_rows { Private }
 import server/verbs { Verbs }
-import /src/access { MoveFile }
+import /src/access
 import /src/journey { Place }
 import /src/move { Address, Move }
+import /src/move_file { MoveFile }
 import /src/state { database, State }
 import /src/terms { Plan }
 import ./paging { Listing, Wanted }
