@@ -8,7 +8,7 @@ import ./ledger { Claim, Ledger }
 import ./move { Move }
 import ./record { Record }
 import ./report { Report, ReportNumber }
-import ./state { State }
+import ./state { one_leg_changes, State }
 
 // The right to one move's rows, which is the only way that a handler can look inside them.
 pub check MoveFile { pub readonly id: Text, reader: Reader }
@@ -92,13 +92,7 @@ pub fn MoveFile.add_record(self, edit state: State, take record: Record) -> Reco
 
   number = state.records.count_under(@id) + 1
   state.records.insert((@id, number), Private(@customer(), record))
-  prove every id: Text {
-    every other: Int {
-      (id == @id and other == number) or state.leg(id, other) == (old state).leg(id, other)
-    }
-  }
-
-  prove state.leg(@id, number) is none or state.leg(@id, number) == (old record.from, old record.to)
+  proof one_leg_changes(old state, state, @id, number)
   number
 }
 
@@ -112,13 +106,7 @@ pub fn MoveFile.save_record(self, edit state: State, number: RecordNumber, take 
   }
 
   state.records.put((@id, number), Private(@customer(), record))
-  prove every id: Text {
-    every other: Int {
-      (id == @id and other == number) or state.leg(id, other) == (old state).leg(id, other)
-    }
-  }
-
-  prove state.leg(@id, number) is none or state.leg(@id, number) == (old record.from, old record.to)
+  proof one_leg_changes(old state, state, @id, number)
 }
 
 pub fn MoveFile.evidence(self, state: State) -> Evidence {

@@ -32,6 +32,21 @@ pub spec fn State.has_two_ends(self, id: Text) -> Bool {
   }
 }
 
+// Saving a record leaves every other record's leg as it was, and its own is the one that it gives.
+pub proof fn one_leg_changes(before: State, after: State, id: Text, number: Int) {
+  require after.records.differs_only_at(before.records, (id, number))
+
+  claim every move: Text {
+    every other: Int {
+      (move == id and other == number) or after.leg(move, other) == before.leg(move, other)
+    }
+  }
+
+  claim if after.records.row((id, number)) is some(saved) and after.leg(id, number) is some(leg) {
+    leg == (contents(saved).from, contents(saved).to)
+  }
+}
+
 // No record of this move stands in the way of a handover that starts at `from`.
 pub spec fn State.can_leave(self, id: Text, from: Place) -> Bool {
   every number: Int {
