@@ -6,12 +6,12 @@ import server/http { Created, Reply, Request, Response, SignedIn }
 import server/verbs { Verbs }
 import /src/access { Viewer }
 import /src/condition { Difference }
+import /src/filing { ledger_with_claim }
 import /src/item { ItemNumber }
 import /src/ledger { ClaimNumber, Ledger, Split }
 import /src/move { max_items }
-import /src/move_file { MoveFile }
 import /src/person { Signature }
-import /src/state { database, keeps_decisions, keeps_filings, State, value_between }
+import /src/state { database, State }
 import /src/terms { Money }
 
 pub fn add_routes(edit router: http.Router<Text>) {
@@ -86,64 +86,6 @@ fn file_claim(caller: SignedIn<Text>, request: Request, id: Str, new: NewClaim) 
     file.save_ledger(edit state, ledger)
     Created(summary(ledger, ledger.claims.size)).respond()
   })
-}
-
-// The move's ledger, with a new claim for these items. Its claims are what `State.rules` needs.
-fn ledger_with_claim(
-  state: State,
-  file: MoveFile,
-  items: [ItemNumber],
-  filed: Signature,
-) -> Ledger {
-  claim if succeeds {
-    result.claims.size > 0
-      and result.claims[result.claims.size - 1].filed == filed
-      and result.claims[result.claims.size - 1].decision is none
-      and state.records.count_in(:under(file.id)) > 0
-  }
-
-  claim if succeeds {
-    if file.ledger(state) is some(was) {
-      result.deductible == was.deductible
-        and result.claims.size == was.claims.size + 1
-        and every i in 0..was.claims.size { identical(result.claims[i], was.claims[i]) }
-        and keeps_decisions(was, result)
-        and keeps_filings(was, result)
-    } else {
-      state.deductible_of(file.id) == result.deductible and result.claims.size == 1
-    }
-  }
-
-  claim if succeeds { result.credits_claims_before(result.claims.size - 1) }
-
-  claim if succeeds
-      and state.journeys_have_two_ends()
-      and state.supports_all(file.id, result, result.claims.size - 1) returns holds {
-    holds
-  }
-
-  evidence = file.evidence(state)
-  valued = evidence.value_all(items, file.reports_on_each(state, items))
-  var ledger = file.ledger(state) else Ledger(evidence.terms.deductible)
-  _ = ledger.file(valued, filed)
-
-  spec added = ledger.claims[ledger.claims.size - 1]
-  prove every item, line in added.lines {
-    if state.reports_on(file.id, item) returns reports
-        and value_between(
-          evidence.terms, evidence.pickup, evidence.delivery, item, reports,
-        ) returns due {
-      due is some(whole) and line.is_rest_of(whole)
-    }
-  }
-
-  prove if state.is_valued_from(
-    file.id, evidence.terms, evidence.pickup, evidence.delivery, added,
-  ) returns holds {
-    holds
-  }
-
-  ledger
 }
 
 // The totals are those of the approved claims.
