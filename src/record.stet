@@ -16,6 +16,10 @@ const time_to_answer = 168h  // a week
 // the customer is asked to sign for. A later ruling on the previous record doesn't reach it.
 pub data Entry { item: Item, condition: Condition, carried_over: Bool = false }
 
+// What a new record or a ruling says of one item. `drops_marks` is true if its author means to take
+// marks off the item.
+pub data SentCondition { condition: Condition, drops_marks: Bool = false }
+
 pub type Closing = countersigned(Signature) | ruled(Statement) | withdrawn(Statement)
 pub Closing is Json { tag = :member("as") }
 
@@ -139,24 +143,24 @@ pub fn Record.disputed_from(self) -> Moment? {
 
 fn Record.answer_due(self) -> Moment { @recorded.at + time_to_answer }
 
-// `may_drop` has the items that the adjuster means to take marks off.
 pub fn Record.rule_on(
   edit self,
   ruling: Statement,
-  take corrections: Map<ItemNumber, Condition>,
+  take corrections: Map<ItemNumber, SentCondition>,
   take weights: Map<ItemNumber, Pounds>,
-  may_drop: Set<ItemNumber>,
 ) {
   claim if succeeds {
     @closing == :ruled(ruling)
-      and identical(@corrections, old corrections)
+      and @corrections.keys() == (old corrections).keys()
+      and every number, sent in old corrections { @corrections.get(number) == sent.condition }
       and identical(@ruled_weights, old weights)
   }
 
   // No item loses a mark unless the adjuster said so.
   claim if succeeds {
     every number, entry in @entries {
-      may_drop.has(number) or keeps_marks(entry.condition, @standing(number, entry))
+      (old corrections).get(number)?.drops_marks == true
+        or keeps_marks(entry.condition, @standing(number, entry))
     }
   }
 
@@ -166,7 +170,7 @@ pub fn Record.rule_on(
       and every number, _ in old corrections { @entries.has(number) }
       and ((old weights).is_empty() or @from is :old_home)
       and every number, _ in old weights { @entries.has(number) }
-      and (old self).has_marks_kept(old corrections, may_drop) {
+      and (old self).has_marks_kept(old corrections) {
     succeeds
   }
 
@@ -183,10 +187,26 @@ pub fn Record.rule_on(
 
   @check_has_all(corrections.keys())
   @check_has_all(weights.keys())
-  @check_marks_kept(corrections, may_drop)
+  @check_marks_kept(corrections)
   @closing = :ruled(ruling)
-  @corrections = corrections
+  @corrections = conditions_in(corrections)
   @ruled_weights = weights
+}
+
+// `drops_marks` isn't saved.
+fn conditions_in(take sent: Map<ItemNumber, SentCondition>) -> Map<ItemNumber, Condition> {
+  claim result.keys() == (old sent).keys()
+  claim every number: ItemNumber { result.get(number) == (old sent).get(number)?.condition }
+
+  var conditions = Map<ItemNumber, Condition>()
+  for done, (number, one) in take sent.into_list() {
+    invariant conditions.keys() == (old sent).keys()[..done]
+    invariant every other, condition in conditions { (old sent).get(other)?.condition == condition }
+
+    conditions[number] = take one.condition
+  }
+
+  conditions
 }
 
 fn Record.check_has_all(self, numbers: [ItemNumber]) {
@@ -197,15 +217,11 @@ fn Record.check_has_all(self, numbers: [ItemNumber]) {
 
 // A condition that's sent takes the place of this record's whole, so a mark that it doesn't repeat
 // would be lost.
-fn Record.check_marks_kept(
-  self,
-  conditions: Map<ItemNumber, Condition>,
-  may_drop: Set<ItemNumber>,
-) {
-  claim succeeds == @has_marks_kept(conditions, may_drop)
+fn Record.check_marks_kept(self, conditions: Map<ItemNumber, SentCondition>) {
+  claim succeeds == @has_marks_kept(conditions)
 
   for number, sent in conditions {
-    if not may_drop.has(number) and @condition_of(number)?.mark_left_off(sent) is some(mark) {
+    if not sent.drops_marks and @condition_of(number)?.mark_left_off(sent.condition) is some(mark) {
       fail error.conflict(
         "Item {number} has a {mark.severity} {mark.kind} ({mark.area}). Repeat it or set drops_marks.",
         code: "mark_left_off",
@@ -214,15 +230,11 @@ fn Record.check_marks_kept(
   }
 }
 
-spec fn Record.has_marks_kept(
-  self,
-  conditions: Map<ItemNumber, Condition>,
-  may_drop: Set<ItemNumber>,
-) -> Bool {
+spec fn Record.has_marks_kept(self, conditions: Map<ItemNumber, SentCondition>) -> Bool {
   every number, sent in conditions {
-    may_drop.has(number)
+    sent.drops_marks
       or @entries.get(number) is not some(entry)
-      or keeps_marks(@standing(number, entry), sent)
+      or keeps_marks(@standing(number, entry), sent.condition)
   }
 }
 
@@ -245,20 +257,18 @@ pub fn Record.check_open(self) {
 }
 
 // An item that the crew leaves out isn't taken to be sound, or lost. It's carried over if there's a
-// record to carry from, and otherwise the new one is refused. `may_drop` has the items that its
-// author means to take marks off.
+// record to carry from, and otherwise the new one is refused.
 pub fn entries_for(
   move: Move,
-  conditions: Map<ItemNumber, Condition>,
+  conditions: Map<ItemNumber, SentCondition>,
   carried_from: Record?,
-  may_drop: Set<ItemNumber>,
 ) -> Map<ItemNumber, Entry> {
   claim succeeds
     == (every number, _ in conditions { move.items.has(number) }
       and every number, _ in move.items {
         conditions.has(number) or (carried_from is some(previous) and previous.entries.has(number))
       }
-      and (carried_from is not some(previous) or previous.has_marks_kept(conditions, may_drop)))
+      and (carried_from is not some(previous) or previous.has_marks_kept(conditions)))
 
   claim if succeeds { lists_items(result, move.items) }
   claim if succeeds {
@@ -268,7 +278,7 @@ pub fn entries_for(
   // On a record of only what changed, no item loses a mark unless the author said so.
   claim if succeeds and carried_from is some(previous) {
     every number, entry in result {
-      may_drop.has(number)
+      conditions.get(number)?.drops_marks == true
         or previous.entries.get(number) is not some(earlier)
         or keeps_marks(previous.standing(number, earlier), entry.condition)
     }
@@ -290,13 +300,13 @@ pub fn entries_for(
       }
     }
 
-    condition = conditions.get(number)
+    condition = conditions.get(number)?.condition
       else carried_from?.condition_of(number)
       else fail error.bad_request("Item {number} has no condition.", code: "item_left_out")
     entries[number] = Entry { item, condition, carried_over: not conditions.has(number) }
   }
 
-  if carried_from is some(previous) { previous.check_marks_kept(conditions, may_drop) }
+  if carried_from is some(previous) { previous.check_marks_kept(conditions) }
   entries
 }
 
@@ -305,10 +315,13 @@ pub fn entries_for(
 spec fn Entry.is_as_sent(
   self,
   number: ItemNumber,
-  conditions: Map<ItemNumber, Condition>,
+  conditions: Map<ItemNumber, SentCondition>,
   carried_from: Record?,
 ) -> Bool {
-  if conditions.get(number) is some(sent) { return not @carried_over and @condition == sent }
+  if conditions.get(number) is some(sent) {
+    return not @carried_over and @condition == sent.condition
+  }
+
   @carried_over
     and carried_from is some(previous)
     and previous.entries.get(number) is some(entry)

@@ -7,7 +7,7 @@ import ./condition { Condition, Mark }
 import ./item { Item }
 import ./journey { Place }
 import ./person { Reason }
-import ./record { Entry }
+import ./record { Entry, SentCondition }
 import ./terms { Scale }
 
 const scale = Scale { minor: 10, moderate: 30, severe: 60 }
@@ -53,7 +53,11 @@ fn refused(by: Str, reason: Reason = "No.", take record: Record = pickup()) -> R
 // The ruling is dated as early as it can be, and says that the desk was missing.
 fn ruled(by: Str, take record: Record) -> Record {
   ruling = Signature { by, at: record.disputed_from() else panic("it's open") }.because("So.")
-  record.rule_on(ruling, Map.of_pairs([(1, Condition { missing: true })]), Map(), Set())
+  record.rule_on(
+    ruling,
+    Map.of_pairs([(1, SentCondition { condition: Condition { missing: true } })]),
+    Map(),
+  )
   record
 }
 

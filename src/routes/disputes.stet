@@ -7,8 +7,9 @@ import /src/item { by_number, ItemNumber, Pounds }
 import /src/journey { RecordNumber }
 import /src/person { Reason }
 import /src/state { database }
+import ./bodies { by_item, ItemCondition }
 import ./paging { Listing, Wanted }
-import ./records { conditions_of, ItemCondition, items_dropping_marks, summary, Summary }
+import ./records { summary, Summary }
 
 pub fn add_routes(edit router: http.Router<Text>) {
   router.read("GET /disputes", list)
@@ -52,9 +53,8 @@ fn rule_on(
     var record = file.record(state, number)
     record.rule_on(
       access.signature(tx).because(ruling.reason),
-      conditions_of(ruling.corrections),
+      by_item(ruling.corrections),
       by_number(ruling.weights.map(line => (line.item, line.weight_lb))),
-      items_dropping_marks(ruling.corrections),
     )
     file.save_record(edit state, number, record)
     http.json_of(200, summary(number, record))

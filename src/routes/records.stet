@@ -5,12 +5,13 @@ import server/http { Created, Reply, Request, Response, SignedIn }
 import server/verbs { Verbs }
 import /src/access
 import /src/condition { Condition, Difference }
-import /src/item { by_number, ItemNumber, Pounds }
+import /src/item { Pounds }
 import /src/journey { Place, RecordNumber }
 import /src/person { Signature, Statement }
 import /src/record { Closing, entries_for, Record, Status }
 import /src/state { are_carried_from, database }
 import /src/terms { Amount }
+import ./bodies { by_item, ItemCondition }
 import ./paging { Listing, Wanted }
 
 pub fn add_routes(edit router: http.Router<Text>) {
@@ -70,16 +71,6 @@ fn view(number: RecordNumber, record: Record) -> RecordView {
   RecordView { summary: format.Flat(summary(number, record)), items }
 }
 
-pub data ItemCondition is Json { item: ItemNumber, condition: Condition, drops_marks: Bool = false }
-
-pub fn conditions_of(lines: [ItemCondition]) -> Map<ItemNumber, Condition> {
-  by_number(lines.map(line => (line.item, line.condition)))
-}
-
-pub fn items_dropping_marks(lines: [ItemCondition]) -> Set<ItemNumber> {
-  Set.of(lines.filter(line => line.drops_marks).map(line => line.item))
-}
-
 // `from` is asked for so that a request that's sent twice isn't taken for the next handover.
 data NewRecord is Json {
   from: Place,
@@ -101,8 +92,7 @@ fn record_handover(caller: SignedIn<Text>, request: Request, id: Str, new: NewRe
 
     if new.from is :old_home { move.check_ready_for_pickup() }
 
-    entries =
-      entries_for(move, conditions_of(new.items), carried_from, items_dropping_marks(new.items))
+    entries = entries_for(move, by_item(new.items), carried_from)
 
     // These are what the proof of `State.rules` needs.
     prove if carried_from is some(previous) { are_carried_from(previous, entries) }

@@ -6,10 +6,10 @@ import server/verbs { Verbs }
 import /src/access
 import /src/ledger { ClaimNumber }
 import /src/state { database }
+import ./bodies { Why }
 import ./claims { summary, Summary }
 import ./no_body { NoBody }
 import ./paging { Listing, Wanted }
-import ./signing { Why }
 
 pub fn add_routes(edit router: http.Router<Text>) {
   router.read("GET /reviews", list)

@@ -1,11 +1,10 @@
 // What becomes of a record once it's been made.
-import json { Json }
 import server/http { Request, Response, SignedIn }
 import server/verbs { Verbs }
 import /src/access
 import /src/journey { RecordNumber }
-import /src/person { Reason }
 import /src/state { database }
+import ./bodies { Why }
 import ./no_body { NoBody }
 import ./records { summary }
 
@@ -30,8 +29,6 @@ fn countersign(
     http.json_of(200, summary(number, record))
   })
 }
-
-pub data Why is Json { reason: Reason }
 
 fn refuse(
   caller: SignedIn<Text>,

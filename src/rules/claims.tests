@@ -153,7 +153,7 @@ test "a claim is valued from what an adjuster ruled, and not from what the crew 
 
 test "a claim is valued by the weight that an adjuster ruled" {
   var reweighed = refused("ann")
-  reweighed.rule_on(signed_by("al").because("So."), Map(), Map.of_pairs([(1, 800)]), Set())
+  reweighed.rule_on(signed_by("al").because("So."), Map(), Map.of_pairs([(1, 800)]))
   var state = journey_of([reweighed, countersigned("ann", lost_on(:truck, :new_home))])
   by_weight = Terms { ..plan.terms, pays: :weight(Rate { per_pound: 0.60 }) }
   state.moves.put("m", Private("ann", anns_move(Plan { ..plan, terms: by_weight })))

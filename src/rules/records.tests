@@ -151,7 +151,7 @@ test "only the role that made a pickup withdraws it" {
 test "a ruling and a withdrawal are dated when they're made" {
   misdated = Signature { by: "al", at: Moment.epoch() + each(-1ms, 1ms) }.because("So.")
   var ruled_on = refused("ann"), taken_back = pickup()
-  ruled_on.rule_on(misdated, Map(), Map(), Set())
+  ruled_on.rule_on(misdated, Map(), Map())
   taken_back.withdraw(misdated)
   expect saving_record(refused("ann"), ruled_on, "al", :adjuster)
     == "only an adjuster rules on a record, and only on a disputed one"
