@@ -3,6 +3,7 @@
 import error
 import ./condition { compare, Condition, Difference }
 import ./item { by_number, ItemNumber }
+import ./ledger { ClaimLine }
 import ./move { unknown_item }
 import ./record { Entry, Record }
 import ./report { Report, Unpacking }
@@ -69,7 +70,7 @@ fn Evidence.at_delivery(self, number: ItemNumber) -> Condition {
   @delivery.condition_of(number) else panic("the inventory is fixed at pickup")
 }
 
-// A claim's lines, one for each of these items.
+// What all the damage to each of these items is worth.
 pub fn Evidence.value_all(
   self,
   numbers: [ItemNumber],
@@ -83,9 +84,9 @@ pub fn Evidence.value_all(
   }
 
   claim if succeeds {
-    every number, line in result {
+    every number, valued in result {
       reports.get(number) is some(on_item)
-        and value_between(@terms, @pickup, @delivery, number, on_item) == line
+        and value_between(@terms, @pickup, @delivery, number, on_item) == valued
     }
   }
 
@@ -125,7 +126,7 @@ pub proof fn carrying_earns_the_same(
 }
 
 // A claimed item's name, and what was known to have happened to it when it was claimed.
-pub fn Evidence.describe(self, number: ItemNumber, line: Valuation) -> (Text, Difference) {
+pub fn Evidence.describe(self, number: ItemNumber, line: ClaimLine) -> (Text, Difference) {
   entry = @pickup.entries.get(number) else panic("a claimed item was picked up")
   (entry.item.name, compare(@at_pickup(number), line.unpacked else @at_delivery(number)))
 }

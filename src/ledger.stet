@@ -1,9 +1,10 @@
 // A move's claims. They're kept together because they share one deductible, and one set of items.
 import error
 import server/store
+import ./condition { Condition }
 import ./item { ItemNumber }
 import ./person { Signature, Statement }
-import ./terms { Amount, Money }
+import ./terms { Amount, Money, Percent }
 import ./valuation { Valuation }
 
 // A move's claims are numbered from 1, in the order that they were filed.
@@ -17,8 +18,28 @@ pub data Split { deducted: Total, payout: Total }
 
 pub type Decision = approved(Signature, Split) | denied(Statement)
 
+// One item in a claim. `amount` is what's left of its valuation after `already_allowed`, which is
+// what the item's approved lines added up to when the claim was filed.
+//
+// The rest is the valuation's. `unpacked` is kept so that a later finding doesn't show in the
+// claim.
+pub data ClaimLine {
+  cover: Amount,
+  percent_lost: Percent,
+  amount: Amount,
+  already_allowed: Amount = 0,
+  unpacked: Condition? = none,
+}
+
+pub fn ClaimLine.is_rest_of(self, whole: Valuation) -> Bool {
+  @already_allowed + @amount == whole.worth
+    and @cover == whole.cover
+    and @percent_lost == whole.percent_lost
+    and @unpacked == whole.unpacked
+}
+
 pub data Claim {
-  lines: Map<ItemNumber, Valuation>,
+  lines: Map<ItemNumber, ClaimLine>,
   amount: Total,
   filed: Signature,
   decision: Decision? = none,
@@ -83,7 +104,7 @@ pub proof fn no_damage_is_paid_twice(ledger: Ledger, at: Size, item: ItemNumber,
   require at < ledger.claims.size and ledger.claims[at].decision is some(:approved(_, _))
   require ledger.claims[at].lines.get(item) is some(line) and line.is_rest_of(whole)
 
-  claim ledger.claims[..at + 1].sum(one => one.allowed_for(item).units) == whole.amount.units
+  claim ledger.claims[..at + 1].sum(one => one.allowed_for(item).units) == whole.worth.units
 }
 
 pub fn Ledger.new(deductible: Amount) -> Ledger {
@@ -101,7 +122,6 @@ pub fn Ledger.split(self, amount: Total) -> Split {
   Split { deducted, payout: amount - deducted }
 }
 
-// `valued` is what all of each item's damage is worth.
 pub fn Ledger.file(edit self, valued: Map<ItemNumber, Valuation>, filed: Signature) -> ClaimNumber {
   claim succeeds == every item, whole in valued { (old self).can_claim(item, whole) }
   claim @deductible == old @deductible
@@ -130,13 +150,13 @@ spec fn Ledger.allowed_cents(self, item: ItemNumber) -> Int {
 spec fn Ledger.can_claim(self, item: ItemNumber, whole: Valuation) -> Bool {
   every one in @claims {
     if one.lines.has(item) and one.decision is not some(:denied(_)) {
-      one.decision is not none and whole.amount.units > @allowed_cents(item)
+      one.decision is not none and whole.worth.units > @allowed_cents(item)
     }
   }
 }
 
 spec fn are_rests_of(
-  lines: Map<ItemNumber, Valuation>,
+  lines: Map<ItemNumber, ClaimLine>,
   valued: Map<ItemNumber, Valuation>,
 ) -> Bool {
   every item: ItemNumber {
@@ -148,14 +168,14 @@ spec fn are_rests_of(
   }
 }
 
-fn Ledger.rests_of(self, valued: Map<ItemNumber, Valuation>) -> Map<ItemNumber, Valuation> {
+fn Ledger.rests_of(self, valued: Map<ItemNumber, Valuation>) -> Map<ItemNumber, ClaimLine> {
   claim succeeds == every item, whole in valued { @can_claim(item, whole) }
   claim if succeeds {
     are_rests_of(result, valued)
       and every item, line in result { line.already_allowed.units == @allowed_cents(item) }
   }
 
-  var lines = Map<ItemNumber, Valuation>()
+  var lines = Map<ItemNumber, ClaimLine>()
   for item, whole in valued {
     invariant every other: ItemNumber {
       lines.has(other) == (valued.has(other) and not _rest.has(other))
@@ -173,7 +193,7 @@ fn Ledger.rests_of(self, valued: Map<ItemNumber, Valuation>) -> Map<ItemNumber, 
   lines
 }
 
-fn Ledger.rest_of(self, item: ItemNumber, whole: Valuation) -> Valuation {
+fn Ledger.rest_of(self, item: ItemNumber, whole: Valuation) -> ClaimLine {
   claim succeeds == @can_claim(item, whole)
   claim if succeeds {
     result.is_rest_of(whole) and result.already_allowed.units == @allowed_cents(item)
@@ -183,7 +203,7 @@ fn Ledger.rest_of(self, item: ItemNumber, whole: Valuation) -> Valuation {
   is_claimed = @claims.any(
     one => one.lines.has(item) and match one.decision {
       none => true
-      some(:approved(_, _)) => whole.amount <= allowed
+      some(:approved(_, _)) => whole.worth <= allowed
       some(:denied(_)) => false
     }
   )
@@ -192,7 +212,13 @@ fn Ledger.rest_of(self, item: ItemNumber, whole: Valuation) -> Valuation {
     fail error.conflict("Item {item} has already been claimed.", code: "already_claimed")
   }
 
-  Valuation { ..whole, amount: whole.amount - allowed, already_allowed: allowed }
+  ClaimLine {
+    cover: whole.cover,
+    percent_lost: whole.percent_lost,
+    amount: whole.worth - allowed,
+    already_allowed: allowed,
+    unpacked: whole.unpacked,
+  }
 }
 
 // The deductible comes off here and not at filing, so a claim that's denied uses none of it.

@@ -7,7 +7,7 @@ import ./state { State }
 fn signed() -> Signature { Signature { by: "al", at: Moment.epoch() } }
 
 fn lost(item: ItemNumber, amount: Amount) -> (ItemNumber, Valuation) {
-  (item, Valuation { cover: amount, percent_lost: 100, amount })
+  (item, Valuation { cover: amount, percent_lost: 100, worth: amount })
 }
 
 test "the deductible comes off once, across claims and in the order of approval" {
@@ -99,7 +99,7 @@ fn forged(lines: [(ItemNumber, Amount, Amount)], standing: Standing = :pending) 
       lines,
       ((item, rest, already_allowed)) => (
         item,
-        Valuation { cover: 900, percent_lost: 100, amount: rest, already_allowed },
+        ClaimLine { cover: 900, percent_lost: 100, amount: rest, already_allowed },
       ),
     ),
     amount,

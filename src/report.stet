@@ -62,7 +62,7 @@ pub proof fn reports_never_lower_a_claim(
   require every report in earlier.reports { report.finding is none or later.reports.has(report) }
 
   claim if earlier.condition() returns milder and later.condition() returns worse {
-    value(terms, item, pickup, milder).amount <= value(terms, item, pickup, worse).amount
+    value(terms, item, pickup, milder).worth <= value(terms, item, pickup, worse).worth
   }
 
   if earlier.condition() returns milder and later.condition() returns worse {

@@ -7,7 +7,7 @@ import server/saved_state { Tx }
 import server/store
 import ./item { Item, ItemNumber }
 import ./journey { Place }
-import ./ledger { Claim, Ledger }
+import ./ledger { Claim, ClaimLine, Ledger }
 import ./move { Move }
 import ./person { Person, Role, Signature, Statement }
 import ./record { Entry, Record }

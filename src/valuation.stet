@@ -3,27 +3,17 @@ import ./condition { Condition, includes, includes_all, Mark, Severity }
 import ./item { Item }
 import ./terms { Amount, Money, Percent, Scale, Terms }
 
-// In a claim, `amount` is what's left after `already_allowed`, which is what the item's approved
-// lines added up to when it was filed.
-//
-// `unpacked` is the condition that was valued, if findings had changed it from the delivery's. A
-// claim keeps it, so that a later finding doesn't show there.
+// `worth` is for all of the item's damage, whatever has been claimed before. `unpacked` is the
+// condition that was valued, if findings had changed it from the delivery's.
 pub data Valuation {
   cover: Amount,
   percent_lost: Percent,
-  amount: Amount,
-  already_allowed: Amount = 0,
+  worth: Amount,
   unpacked: Condition? = none,
 }
 
-pub fn Valuation.is_rest_of(self, whole: Valuation) -> Bool {
-  @already_allowed + @amount == whole.amount
-    and @cover == whole.cover
-    and @percent_lost == whole.percent_lost
-    and @unpacked == whole.unpacked
-}
-
-pub fn value(terms: Terms, item: Item, pickup: Condition, delivery: Condition) -> Valuation {
+// `unpacked` is the item's condition at delivery, after any ruling, with the findings' marks added.
+pub fn value(terms: Terms, item: Item, pickup: Condition, unpacked: Condition) -> Valuation {
   require cover(terms, item) is not none
 
   claim match terms.pays {
@@ -31,25 +21,25 @@ pub fn value(terms: Terms, item: Item, pickup: Condition, delivery: Condition) -
     :declared_value => result.cover == item.declared_value
   }
 
-  claim result.percent_lost == percent_owed(terms.damage_percent, pickup, delivery)
+  claim result.percent_lost == percent_owed(terms.damage_percent, pickup, unpacked)
 
-  // The amount is that share of the cover, to the nearest cent, with a half going to the customer.
-  claim -50 < result.amount.units * 100 - result.cover.units * result.percent_lost <= 50
+  // It's worth that share of the cover, to the nearest cent, with a half going to the customer.
+  claim -50 < result.worth.units * 100 - result.cover.units * result.percent_lost <= 50
 
   // The company never pays for what was already there, or more than the item is covered for.
-  claim if is_no_worse(pickup, delivery) { result.amount == 0 }
-  claim result.amount <= result.cover
+  claim if is_no_worse(pickup, unpacked) { result.worth == 0 }
+  claim result.worth <= result.cover
 
   // An item that was worth nothing at pickup had nothing left to lose.
-  claim if was_ruined(pickup) { result.amount == 0 }
+  claim if was_ruined(pickup) { result.worth == 0 }
 
   // A customer whose item was lost gets all of its cover, whatever lesser marks it had.
-  claim if delivery.missing and not pickup.missing and not was_ruined(pickup) {
-    result.amount == result.cover
+  claim if unpacked.missing and not pickup.missing and not was_ruined(pickup) {
+    result.worth == result.cover
   }
 
   // A mark where there was none at pickup earns at least its share, whatever else happened.
-  claim every mark in delivery.marks {
+  claim every mark in unpacked.marks {
     if not pickup.missing
         and not was_ruined(pickup)
         and every noted in pickup.marks { noted.kind != mark.kind or noted.area != mark.area } {
@@ -58,28 +48,24 @@ pub fn value(terms: Terms, item: Item, pickup: Condition, delivery: Condition) -
   }
 
   covered = cover(terms, item) else panic("the item has a cover")
-  percent = percent_lost(terms.damage_percent, pickup, delivery)
-  Valuation {
-    cover: covered,
-    percent_lost: percent,
-    amount: (covered * percent).div(100, :half_up),
-  }
+  percent = percent_lost(terms.damage_percent, pickup, unpacked)
+  Valuation { cover: covered, percent_lost: percent, worth: (covered * percent).div(100, :half_up) }
 }
 
 // Whatever else happened to an item, it earns the same as if the marks from the first day had been
-// left off the delivery's record.
+// left off its unpacked condition.
 pub proof fn old_marks_earn_nothing(
   terms: Terms,
   item: Item,
   pickup: Condition,
-  delivery: Condition,
+  unpacked: Condition,
   only_new: Condition,
 ) {
   require cover(terms, item) is not none
-  require only_new.missing == delivery.missing
-  require only_new.marks == delivery.marks.filter(mark => not was_there(pickup, mark))
+  require only_new.missing == unpacked.missing
+  require only_new.marks == unpacked.marks.filter(mark => not was_there(pickup, mark))
 
-  claim value(terms, item, pickup, delivery) == value(terms, item, pickup, only_new)
+  claim value(terms, item, pickup, unpacked) == value(terms, item, pickup, only_new)
 }
 
 pub proof fn more_damage_never_earns_less(
@@ -92,7 +78,7 @@ pub proof fn more_damage_never_earns_less(
   require cover(terms, item) is not none
   require worse.missing == milder.missing and includes_all(worse.marks, milder.marks)
 
-  claim value(terms, item, pickup, milder).amount <= value(terms, item, pickup, worse).amount
+  claim value(terms, item, pickup, milder).worth <= value(terms, item, pickup, worse).worth
 
   worse_marks_are_owed_more(terms.damage_percent, pickup, milder.marks, worse.marks)
 }
@@ -121,9 +107,9 @@ proof fn worse_marks_are_owed_more(scale: Scale, pickup: Condition, milder: [Mar
 }
 
 // The item was never handed over, or it arrived with only marks that were as bad at pickup.
-spec fn is_no_worse(pickup: Condition, delivery: Condition) -> Bool {
+spec fn is_no_worse(pickup: Condition, unpacked: Condition) -> Bool {
   pickup.missing
-    or (not delivery.missing and every mark in delivery.marks { was_there(pickup, mark) })
+    or (not unpacked.missing and every mark in unpacked.marks { was_there(pickup, mark) })
 }
 
 spec fn was_ruined(pickup: Condition) -> Bool {
@@ -139,10 +125,10 @@ spec fn was_there(pickup: Condition, mark: Mark) -> Bool {
 }
 
 // README.md's rule for payouts. It calls none of the code below, so that a slip there shows.
-spec fn percent_owed(scale: Scale, pickup: Condition, delivery: Condition) -> Int {
+spec fn percent_owed(scale: Scale, pickup: Condition, unpacked: Condition) -> Int {
   if pickup.missing or was_ruined(pickup) { return 0 }
-  if delivery.missing { return 100 }
-  min(delivery.marks.sum(mark => owed_for_mark(scale, pickup, mark)), 100)
+  if unpacked.missing { return 100 }
+  min(unpacked.marks.sum(mark => owed_for_mark(scale, pickup, mark)), 100)
 }
 
 spec fn owed_for_mark(scale: Scale, pickup: Condition, mark: Mark) -> Int {
@@ -167,10 +153,10 @@ pub fn cover(terms: Terms, item: Item) -> Amount? {
   }
 }
 
-fn percent_lost(scale: Scale, pickup: Condition, delivery: Condition) -> Percent {
+fn percent_lost(scale: Scale, pickup: Condition, unpacked: Condition) -> Percent {
   if pickup.missing or pickup.marks.any(mark => mark.severity is :ruined) { return 0 }
-  if delivery.missing { return 100 }
-  min(delivery.marks.sum(mark => percent_added(scale, pickup, mark)), 100)
+  if unpacked.missing { return 100 }
+  min(unpacked.marks.sum(mark => percent_added(scale, pickup, mark)), 100)
 }
 
 // A mark that got worse earns only the difference. One that got better takes nothing off the

@@ -10,19 +10,19 @@ fn scratch(severity: Severity) -> Mark { Mark { kind: :scratch, area: :top, seve
 
 fn dent(severity: Severity) -> Mark { Mark { kind: :dent, area: :top, severity } }
 
-fn paid(at_pickup: List<Mark>, at_delivery: List<Mark>) -> Money {
-  value(by_value, desk, Condition { marks: at_pickup }, Condition { marks: at_delivery }).amount
+fn paid(at_pickup: List<Mark>, unpacked: List<Mark>) -> Money {
+  value(by_value, desk, Condition { marks: at_pickup }, Condition { marks: unpacked }).worth
 }
 
 test "a lost item is paid by its weight or its declared value" {
   (scratched, lost) = (Condition { marks: [scratch(:severe)] }, Condition { missing: true })
-  expect value(by_weight, desk, scratched, lost).amount == 48
-  expect value(by_value, desk, scratched, lost).amount == 900
+  expect value(by_weight, desk, scratched, lost).worth == 48
+  expect value(by_value, desk, scratched, lost).worth == 900
 }
 
 test "an item that was missing at pickup earns nothing" {
-  delivery = each(Condition { missing: true }, Condition { marks: [dent(:ruined)] })
-  expect value(by_value, desk, Condition { missing: true }, delivery).amount == 0
+  unpacked = each(Condition { missing: true }, Condition { marks: [dent(:ruined)] })
+  expect value(by_value, desk, Condition { missing: true }, unpacked).worth == 0
 }
 
 test "a mark earns only what it added since pickup" {
@@ -47,5 +47,5 @@ test "marks add up, to the item's cover at most" {
 test "half a cent goes to the customer" {
   (cheap, scratched) =
     (Item { ..desk, declared_value: 0.05 }, Condition { marks: [scratch(:minor)] })
-  expect value(by_value, cheap, Condition {}, scratched).amount == 0.01
+  expect value(by_value, cheap, Condition {}, scratched).worth == 0.01
 }

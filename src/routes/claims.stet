@@ -106,7 +106,7 @@ pub fn claims_view(state: State, viewer: Viewer, id: Str) -> ClaimsView {
   }
 }
 
-pub data Line {
+pub data LineView {
   item: Int,
   name: Text,
   change: Difference,
@@ -116,7 +116,7 @@ pub data Line {
   amount: Money,
 }
 
-pub data ClaimView is Json { summary: format.Flat<Summary>, items: List<Line> }
+pub data ClaimView is Json { summary: format.Flat<Summary>, items: List<LineView> }
 
 fn show(caller: SignedIn<Text>, request: Request, id: Str, number: ClaimNumber) -> ClaimView {
   database.read(request, state => claim_view(state, access.viewer_for(caller), id, number))
@@ -126,16 +126,16 @@ pub fn claim_view(state: State, viewer: Viewer, id: Str, number: ClaimNumber) ->
   file = viewer.open(state, id, :see_claims)
   ledger = error.found(file.ledger(state))
   evidence = file.evidence(state)
-  items = ledger.find(number).lines.map((item, valued) => {
-    (name, change) = evidence.describe(item, valued)
-    Line {
+  items = ledger.find(number).lines.map((item, line) => {
+    (name, change) = evidence.describe(item, line)
+    LineView {
       item,
       name,
       change,
-      cover: valued.cover,
-      percent_lost: valued.percent_lost,
-      already_allowed: valued.already_allowed,
-      amount: valued.amount,
+      cover: line.cover,
+      percent_lost: line.percent_lost,
+      already_allowed: line.already_allowed,
+      amount: line.amount,
     }
   })
 

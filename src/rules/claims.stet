@@ -114,7 +114,7 @@ pub fn credits_earlier_from(ledger: Ledger, first: Size) -> Bool {
 
 // This adds up the lines for itself, and doesn't use `Ledger`'s methods, so that a slip there
 // shows.
-fn credits(earlier: [Claim], item: ItemNumber, line: Valuation) -> Bool {
+fn credits(earlier: [Claim], item: ItemNumber, line: ClaimLine) -> Bool {
   earlier.all(one => one.decision is not none or not one.lines.has(item))
     and line.already_allowed.units == earlier.sum(one => {
       if one.decision is some(:approved(_, _)) and one.lines.get(item) is some(paid) {

@@ -4,14 +4,14 @@ import /src/terms { Rate }
 
 const valued_rule = "a claim is valued from the binding records, the findings and the plan"
 
-const desk_lost = Valuation { cover: 900, percent_lost: 100, amount: 900 }
+const desk_lost = Valuation { cover: 900, percent_lost: 100, worth: 900 }
 
-const desk_unharmed = Valuation { cover: 900, percent_lost: 0, amount: 0 }
+const desk_unharmed = Valuation { cover: 900, percent_lost: 0, worth: 0 }
 
 // A ledger with one pending claim.
-fn claiming(line: Valuation, item: ItemNumber = 1, by: Str = "ann") -> Ledger {
+fn claiming(valued: Valuation, item: ItemNumber = 1, by: Str = "ann") -> Ledger {
   var ledger = Ledger(250)
-  _ = ledger.file(Map.of_pairs([(item, line)]), signed_by(by))
+  _ = ledger.file(Map.of_pairs([(item, valued)]), signed_by(by))
   ledger
 }
 
@@ -100,14 +100,14 @@ test "a claim has the figures that the records and the plan give" {
   expect filing(signed_loss(), claiming(desk_lost)) == ""
   expect filing(signed_loss(), claiming(desk_lost, item: 2)) == valued_rule
 
-  line = each(
+  valued = each(
     desk_unharmed,
-    Valuation { ..desk_lost, amount: 900.01 },
+    Valuation { ..desk_lost, worth: 900.01 },
     Valuation { ..desk_lost, cover: 901 },
     Valuation { ..desk_lost, percent_lost: 99 },
   )
 
-  expect filing(signed_loss(), claiming(line)) == valued_rule
+  expect filing(signed_loss(), claiming(valued)) == valued_rule
 }
 
 // No Ledger can be made to hold such a claim, so this asks the rule's condition directly.
@@ -159,7 +159,7 @@ test "a claim is valued by the weight that an adjuster ruled" {
   state.moves.put("m", Private("ann", anns_move(Plan { ..plan, terms: by_weight })))
 
   amount = each<Amount>(48, 480)
-  filed = claiming(Valuation { cover: amount, percent_lost: 100, amount }).claims[0]
+  filed = claiming(Valuation { cover: amount, percent_lost: 100, worth: amount }).claims[0]
   expect state.supports("m", filed) == (amount == 480)
 }
 
@@ -172,7 +172,7 @@ test "a claim is valued from what an adjuster found, and not from what the custo
   cracked = Valuation {
     cover: 900,
     percent_lost: 60,
-    amount: 540,
+    worth: 540,
     unpacked: Condition { marks: [crack] },
   }
 
