@@ -43,14 +43,13 @@ test "added marks join an item's own, and the worst of each kind and area counts
   expect Condition { missing: true }.with_marks([dent]) == Condition { missing: true }
 }
 
-test "an item with 20 marks can get a worse one, or another" {
-  spots = Area.all.flat_map(area => [Kind.scratch, Kind.chip, Kind.tear].map(kind => Mark {
-    kind,
-    area,
-    severity: :minor,
-  }))
+test "however many marks an item has, it can get a worse one, or another" {
+  kinds = Kind.all.filter(kind => kind is not :malfunction)
+  var spots = Area.all.flat_map(area => kinds.map(kind => Mark { kind, area, severity: :minor }))
+  spots.push(Mark { kind: :malfunction, area: :inside, severity: :minor })
 
-  battered = Condition {}.with_marks(spots[..20])
-  expect battered.with_marks([Mark { ..scratch, severity: :ruined }]).marks.size == 20
-  expect battered.with_marks([spots[20]]).marks == spots
+  count = each(1..spots.size)
+  battered = Condition {}.with_marks(spots[..count])
+  expect battered.with_marks([Mark { ..scratch, severity: :ruined }]).marks.size == count
+  expect battered.with_marks([spots[count]]).marks == spots[..count + 1]
 }

@@ -1,11 +1,11 @@
-// The record of one handover: the condition of every item, as a crew member found it. An adjuster
-// may make one in the crew's place.
+// The record of one handover: the condition of every item, as its author found it. The author is
+// a crew member, or an adjuster in the crew's place.
 import error
 import json { Json }
 import server/store
 import ./condition { compare, Condition, Difference, keeps_marks }
 import ./item { Item, ItemNumber, Pounds }
-import ./journey { Journey, Place }
+import ./journey { Place }
 import ./move { Move, unknown_item }
 import ./person { Role, Signature, Statement }
 import ./state { lists_items }
@@ -23,7 +23,7 @@ pub data SentCondition { condition: Condition, drops_marks: Bool = false }
 pub type Closing = countersigned(Signature) | ruled(Statement) | withdrawn(Statement)
 pub Closing is Json { tag = :member("as") }
 
-// What the crew wrote is never edited, so a record's number stands for exactly what's signed.
+// What its author wrote is never edited, so a record's number stands for exactly what's signed.
 pub type Record {
   pub readonly from: Place,
   pub readonly to: Place,
@@ -35,7 +35,7 @@ pub type Record {
   pub readonly ruled_weights: Map<ItemNumber, Pounds> = Map(),
   pub readonly author_role: Role = :crew,  // Records that were saved without this are the crew's.
 }
-  // Only a ruling corrects a record, so a countersigned one stands as the crew wrote it.
+  // Only a ruling corrects a record, so a countersigned one stands as its author wrote it.
   claim @corrections.is_empty() or @closing is some(:ruled(_))
   claim @ruled_weights.is_empty() or (@closing is some(:ruled(_)) and @from is :old_home)
 
@@ -256,7 +256,7 @@ pub fn Record.check_open(self) {
   }
 }
 
-// An item that the crew leaves out isn't taken to be sound, or lost. It's carried over if there's a
+// An item that's left out isn't taken to be sound, or lost. It's carried over if there's a
 // record to carry from, and otherwise the new one is refused.
 pub fn entries_for(
   move: Move,

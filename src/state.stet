@@ -164,7 +164,7 @@ pub State is saved_state.Stored {
     proved require kept_closed_is_fixed
 
     kept_entries_are_fixed = tx.keeps_rule(
-      "what the crew recorded is never edited or removed",
+      "what a record's author wrote is never edited or removed",
       entries_are_fixed(before, after),
     )
     proved require kept_entries_are_fixed

@@ -1,7 +1,7 @@
 // What the harm to one item is worth, before the deductible.
 import ./condition { Condition, includes, includes_all, Mark, Severity }
 import ./item { Item }
-import ./terms { Amount, Money, Percent, Scale, Terms }
+import ./terms { Amount, Percent, Scale, Terms }
 
 // `worth` is for all of the item's damage, whatever has been claimed before. `unpacked` is the
 // condition that was valued, if findings had changed it from the delivery's.

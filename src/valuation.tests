@@ -1,5 +1,4 @@
-import ./condition { Area, Kind }
-import ./terms { Rate }
+import ./terms { Money, Rate }
 
 const scale = Scale { minor: 10, moderate: 30, severe: 60 }
 const by_value = Terms { pays: :declared_value, deductible: 250, damage_percent: scale }

@@ -9,7 +9,7 @@ with scenarios
 
 fn no_scratch() -> Line { listed(1, sound, drops_marks: true) }
 
-test "an adjuster rules on a refused record, and the crew's findings stay beside the ruling" {
+test "an adjuster rules on a refused record, and what its author wrote stays beside the ruling" {
   with_server(() => {
     ann = household()
     expect hand_over(ann, "old_home", "truck", in_full([scratched, sound, sound])).status() == 201

@@ -1,4 +1,4 @@
-// How every list is asked for and sent.
+// How a list that comes in pages is asked for and sent. A move's items and claims come whole.
 import json { Json }
 import server/http
 

@@ -29,7 +29,7 @@ test "goods pass from home to truck to warehouse to new home" {
   })
 }
 
-test "a record comes from the crew, and has every item once" {
+test "a record has every item once, and doesn't come from the customer" {
   with_server(() => {
     ann = household()
     expect outcome(hand_over(ann, "old_home", "truck", by: ann.customer)) == "403 wrong_role"

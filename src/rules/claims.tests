@@ -138,7 +138,7 @@ test "a claim can't be valued from a record that's open, withdrawn or made on th
   expect filing(records, claiming(desk_lost)) == valued_rule
 }
 
-test "a claim is valued from what an adjuster ruled, and not from what the crew wrote" {
+test "a claim is valued from what an adjuster ruled, and not from what the record's author wrote" {
   lost_by_ruling: List<Record> = [countersigned("ann"), ruled("al", handover(:truck, :new_home))]
   expect filing(lost_by_ruling, claiming(desk_lost)) == ""
   expect filing(lost_by_ruling, claiming(desk_unharmed)) == valued_rule

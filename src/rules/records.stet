@@ -188,8 +188,8 @@ fn State.has_no_leg_after(self, id: Text, number: Int) -> Bool {
   @records.keys_in(:under(id)).all(((_, later)) => later <= number or @leg(id, later) is none)
 }
 
-// Otherwise the crew could keep it from the adjusters, and the customer might never be able to
-// claim.
+// Otherwise a record's author could keep a dispute from the adjusters, and the customer might never
+// be able to claim.
 inline fn only_adjuster_withdraws_dispute(before: State, after: State, tx: Tx) -> Bool {
   after.records.all_changes(before.records, ((id, _), _, now) => {
     now is not some(stored)

@@ -62,8 +62,8 @@ test "a closed record never changes" {
     == rule
 }
 
-test "what the crew recorded is never edited or removed" {
-  rule = "what the crew recorded is never edited or removed"
+test "what a record's author wrote is never edited or removed" {
+  rule = "what a record's author wrote is never edited or removed"
   expect saving_record(
     pickup(),
     Record(:old_home, :truck, Map(), signed_by("crew"), :crew),
@@ -78,7 +78,7 @@ test "what the crew recorded is never edited or removed" {
 
 test "the crew can't withdraw an adjuster's record by passing it off as theirs" {
   expect saving_record(pickup_by(:adjuster), withdrawn("cy", pickup_by(:crew)), "cy", :crew)
-    == "what the crew recorded is never edited or removed"
+    == "what a record's author wrote is never edited or removed"
 }
 
 test "only its customer countersigns a record" {
