@@ -39,50 +39,70 @@ These are in a customer's words. The top of src/main.stet says what enforces eac
 16. No write succeeds with a field in its body that its route doesn't take.
 
 ## Other rules
-- A bad body gets its 400 before any 403, 404 or 409, even on a route that takes none. A write's query
-  string is ignored.
-- Damage that's noted only on the way earns nothing.
-- An adjuster may rule on a record that they made, since a small company has only one. Their name is
-  on both.
-- A report on an unknown item gets its 400 before any 409.
-- A report is compared with the unpacked condition alone, so it's accepted even if the pickup's
-  record means that it can earn nothing. A finding's marks needn't be new.
-- An adjuster approves or denies a claim whole.
-- The office enrolls people, supplies the terms and books moves. It hands out every token, so it's
-  trusted not to sign as a customer.
-- Crews, adjusters and the office see every move. Crews aren't assigned to moves.
-- A token is shown once, and lasts until the office replaces or revokes it.
-- A plan can't be edited. Retiring it changes nothing for the customers who have chosen it.
-- A pickup is refused until there's an item and a plan, and every item has a declared value if the
-  plan pays by those.
-- Goods go from the old home to a truck, and from a truck to another truck, a warehouse or the new
-  home. From a warehouse they go to a truck or the new home. Nothing is recorded after delivery.
-- An item that's missing at pickup can never earn anything.
-- A missing item has no marks, so when it turns up, it can be listed without those that it had before
-  and needs no `drops_marks`. Leaving off a remark needs none either.
-- An item that's listed isn't `carried_over`, even if its condition is the same as before. A ruling
-  doesn't change which items were carried over.
-- Only the latest handover's record can be withdrawn, and only while it's open. The refusals come in
-  this order: `wrong_role`, `record_closed`, `record_disputed`, `not_latest`. A closed record isn't
-  disputed, so an adjuster gets `wrong_role` for a crew's, even if it was refused first.
-- Until the goods have moved on, withdrawing the pickup's record reopens the inventory. The plan and
-  the values that were declared stay fixed, and the customer can only give a value to an item that
-  has none.
-- An item that's on any record can't be removed, so one that was listed by mistake is recorded as
-  missing from then on. Any other can be removed whenever no record stands.
-- A customer can refuse a record once. An adjuster's ruling is final, and is shown beside what the
-  crew wrote.
-- A ruled weight is shown only on the pickup's record. The inventory and later records keep the crew's.
-- Disputes are listed from the oldest. One begins at the refusal or a week after the record was made,
-  whichever is first.
-- A claim for an item with no new harm is accepted, and valued at nothing, unless the item is in a
-  pending or an approved claim. An approval for nothing counts as one.
-- A claim is refused whole if any of its items is `already_claimed`.
-- A pending claim shows what it would pay if it were approved now. That can rise when another claim
-  is approved first.
-- Money has two decimal places, in one currency. Each item is rounded to the cent, with a half going
-  to the customer.
-- A move has at most 2,000 items, each of 1 to 20,000 whole pounds. A value or a deductible is at
-  most 10,000,000, and a rate at most 500 a pound.
+These are the ones that neither SPEC.md nor README.md gives.
+
+### Requests
+- A bad body gets its 400 after a missing token's 401, and before any 403, 404 or 409.
+- A field that a route doesn't take gets 400 `unknown_name`. A write that takes no body accepts only
+  none or `{}`.
+- A move has at most 2,000 items, each of 1 to 20,000 whole pounds. Money has two decimal places, in
+  one currency. A value or a deductible is at most 10,000,000, and a rate at most 500 a pound.
 - A name has at most 100 characters, a remark 200, an address 300 and a reason 2,000.
 - Moves, records, reports and claims are never deleted.
+
+### Booking and the inventory
+- A token is shown once, and lasts until the office replaces or revokes it.
+- Crews aren't assigned to moves.
+- A customer chooses from the plans on offer. A plan can't be edited, and retiring it changes nothing
+  for those who have chosen it.
+- A pickup needs at least one item. An item's name and listed weight never change.
+- The inventory is fixed (409 `picked_up`) while any record stands, that is, isn't withdrawn. Until
+  the goods have moved on, withdrawing the pickup lets a forgotten item be listed, and the service
+  can't tell that from a duplicate. The customer can then only give a value to an item that has none.
+- The goods have moved on even if the handover that moved them was withdrawn.
+- An item that's on no record can be removed whenever no record stands. One that's on any, even a
+  withdrawn one, and was listed by mistake, is recorded as missing from then on.
+
+### Records
+- Goods go from the old home to a truck, and from a truck to another truck, a warehouse or the new
+  home. From a warehouse they go to a truck or the new home. A lost load is recorded as a delivery
+  with every item missing.
+- Without `rest_unchanged`, a record that leaves out an item gets 400 `item_left_out`. With it, a
+  pickup gets 400 `nothing_to_carry`, once its `from` and `to` have passed.
+- A whole condition is carried over, with its remark, from the latest record that stands, answered or
+  not. An item that's listed isn't `carried_over`, even if its condition is the same as before, and a
+  ruling doesn't change which items were.
+- A correction is compared with the record that's being ruled on, and a listed item with the condition
+  that would have been carried over. If it lacks a kind and area that's there, the whole request gets
+  409 `mark_left_off`, after every other refusal, and the message names an item and its mark.
+- `drops_marks` isn't needed to change a severity or leave off a remark, or on a record without
+  `rest_unchanged`. It's harmless where it isn't needed, and isn't shown afterward.
+- `/changes` compares two records, in either order, on the items that both have. It ignores remarks.
+
+### Disputes
+- A customer can refuse a record once.
+- Disputes are listed from the oldest. One begins at the refusal or a week after the record was made,
+  whichever is first.
+- An adjuster may rule on a record that they made, since a small company has only one. Their name is
+  on both.
+- A ruling is shown beside what the record's author wrote. A ruled weight is shown only on the
+  pickup's record, as `ruled_weight_lb`. One in any other ruling gets 400 `not_a_pickup`.
+- A withdrawal's refusals come in this order: `wrong_role`, `record_closed`, `record_disputed`,
+  `not_latest`. A closed record isn't disputed, so an adjuster gets `wrong_role` for a crew's, even if
+  it was refused first.
+
+### Reports and claims
+- `report_days` is 0 to 365, and 14 if left out. The days have 24 hours each, and the moment that they
+  end is too late. Findings and claims have no deadline.
+- A report's refusals come in this order: 400 `unknown_item`, and then the 409s `not_delivered` or
+  `record_open`, `too_late`, `item_missing`, `report_open` if the item has an open report, and
+  `nothing_new` if no mark is new to the unpacked condition or worse.
+- A report is compared with the unpacked condition alone, so it's accepted even if the pickup's
+  record means that it can earn nothing. A finding's marks needn't be new.
+- A report is `open` until its finding. It's then `upheld`, or `rejected` if that has no marks. It
+  shows `reported` beside `finding`, each with `by`, `at`, `reason` and `marks`.
+- A claim for an item with no new harm is accepted, and valued at nothing, unless the item is in a
+  pending or an approved claim. An approval for nothing counts as one.
+- A claim is refused whole, with 409 `already_claimed`, if any of its items can't be claimed again.
+- On a claim's line, `percent_lost` is for all of the item's damage, and `amount` is what's left after
+  `already_allowed`. A pending claim shows what it would pay if it were approved now.
